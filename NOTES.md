@@ -1,0 +1,47 @@
+# Notes
+
+## Open questions
+The brief leaves these open. Each says what the app does today.
+
+- **Does a survey close a report that was noticed at the very time of the measurement?** No. Times are entered to the minute, so the report may be the later of the two, and it stays open.
+- **Does a pilot's reading count before the office has looked at it?** No, only a temporary depth does. Until there is one, every berth beyond the report carries a warning.
+- **If two doubtful stretches on a route are equally shallow, which is limiting the berth?** Both. Each counts that berth in the ranking, or the pair would never come up. Neither is said to win anything back alone.
+- **Is the admin a surveyor?** No. The admin decides who is one, though, so could make a second account for that.
+- **Is listing something new "raising a depth"?** No, since it had no depth before. So the office could rename a berth, and give its old name to a new one in deeper water. The log would show both steps.
+
+## Rules that must always hold
+
+### Who may do what
+Everyone is invited by an admin. A visitor sees only the sign-in form.
+
+| | Pilot | Survey office | Surveyor | Admin |
+|-|-|-|-|-|
+| See the channel, berths, reports, surveys and log | yes | yes | yes | yes |
+| Report shallow water, and withdraw their own report until it has a temporary depth | yes | yes | yes | yes |
+| Give a report a temporary depth, or lower one | | yes | yes | yes |
+| Add or rename a stretch or a berth, lower a listed depth, remove an unused stretch | | yes | yes | yes |
+| Enter a survey, raise a temporary depth, move a stretch or a berth, remove a berth | | | yes | |
+| See email addresses, invite and disable people, give roles | | | | yes |
+
+### Depths
+- A berth's depth is always the smallest along its route from the sea, counting temporary depths on open reports.
+- Only surveyors can raise a depth. That covers the roundabout ways too: closing a report that has a temporary depth, changing a route, and removing a berth to add it again elsewhere.
+- A listed depth only goes up by a survey, and is then the depth that was measured.
+- Every stretch and berth has exactly one route from the sea.
+
+### Reports and surveys
+- A survey never closes a report of something noticed after the measurement was taken.
+- A survey closes every open report on its stretch that was noticed before the measurement, and none on another stretch.
+- An older measurement never replaces a newer one.
+- Nothing is noticed or measured in the future.
+- Nobody reports or surveys in someone else's name.
+- What a pilot reported is never rewritten or deleted. Nor is a closed report, a survey or a line of the log.
+
+## Other rules that a user would notice
+- Depths are in meters below chart datum, to a tenth, from 0.0 to 99.9. Tides are left to the pilot.
+- A berth has no depth of its own. To count the water alongside, list it as a stretch.
+- Every stretch that has an open report is a survey request. Requests are ranked by how many berths they limit, then by the meters they could win back over all berths, and then by the oldest report.
+- "Could win back" assumes that the survey finds the listed depth and closes all of the stretch's reports, and that nothing else changes.
+- A temporary depth can't be set deeper than the stretch's listed depth.
+- A report that comes in after a survey was entered stays open, even if it was noticed before the measurement. A surveyor can enter that measurement again to close it, which is also how a mistyped depth is corrected.
+- Times are entered and shown in the time zone of the person's device.
