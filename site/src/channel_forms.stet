@@ -1,0 +1,31 @@
+// The dialogs in which the survey office changes the channel.
+import ../../share/chart { Chart }
+import ../../src/channel
+import ./forms { DepthField, FormButtons, FormDialog, StretchSelect }
+import ./layout { Field }
+
+pub view NewStretchDialog(chart: Chart, on.close) {
+  <FormDialog title="New stretch" on.close={on.close()}>
+    <form
+      on.submit={
+        _ = await Server.channel.add_stretch(form)
+        on.close()
+      }
+    >
+      <Field label="Name" name="name" required autocomplete="off" autofocus/>
+      <StretchSelect
+        label="Leads on from"
+        blank="The open sea"
+        stretches={chart.stretches}
+        name="parent_id"
+      />
+      <DepthField
+        label="Listed depth (m)"
+        hint="Once it's listed, only a survey can raise it."
+        name="listed"
+        required
+      />
+      <FormButtons label="Add stretch" on.cancel={on.close()}/>
+    </form>
+  </FormDialog>
+}

@@ -1,0 +1,46 @@
+import test_tabs { css }
+import server/scenarios { anonymous }
+import ./main { play }
+import ./people { invited }
+import ./port
+
+with scenarios
+
+test "the office lists a stretch from the sea, and one that leads on from it" with test_tabs {
+  play(() => {
+    (office, _) = invited("olga", :office)
+    tab = office.open_tab("/")
+    expect tab.is_visible("The survey office hasn't listed any stretches yet.")
+    for (name, parent, depth) in [("Bar", "The open sea", "12"), ("Reach", "Bar", "10.5")] {
+      tab.click("New stretch")
+      tab.type("Name", name)
+      tab.type("Leads on from", parent)
+      tab.type("Listed depth (m)", depth)
+      tab.click("Add stretch")
+    }
+
+    expect tab.texts(css("[role=treeitem][aria-level='1']")) == ["Bar 12.0 m"]
+    expect tab.texts(css("[role=treeitem][aria-level='2']")) == ["Reach 10.5 m"]
+  })
+}
+
+test "a stretch needs a name of its own, and a parent that exists" {
+  play(() => {
+    (office, _) = invited("olga", :office)
+    _ = office.send(Server.channel.add_stretch(none, "Bar", 12.0))
+    expect office.send(Server.channel.add_stretch(none, " BAR", 9.0)) fails e
+      and e.message == "There's already a stretch called Bar."
+    expect office.send(Server.channel.add_stretch("gone", "Cut", 9.0)) fails e
+      and e.message == "That stretch isn't in the channel any more."
+  })
+}
+
+test "a pilot can't add a stretch, and a visitor can't see one" with test_tabs {
+  play(() => {
+    (pilot, _) = invited("pia")
+    expect not pilot.open_tab("/").is_visible("New stretch")
+    expect pilot.send(Server.channel.add_stretch(none, "Bar", 12.0)) fails e
+      and e.message == "Only the survey office can change the channel."
+    expect anonymous().send(Server.port.chart()) fails e and e.kind is :signed_out
+  })
+}

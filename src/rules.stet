@@ -1,0 +1,46 @@
+// The rules of NOTES.md that are about saved data. They run after every change, whichever mutation
+// made it, and if one is broken, nothing is saved. state.tests breaks each of them on purpose.
+part of state
+
+pub State is saved_state.Stored {
+  keeps_members = true
+  keeps_jobs = true
+  staff_role = Role.admin.rank()  // Only an admin may call an export that takes `Staff`.
+
+  fn rules(before: State, after: State, edit tx: saved_state.Tx) {
+    // A new table won't compile until it's listed here.
+    State { names, stretches } = after
+
+    only_own_name = names.all_changes(before.names, (member_id, _, _) => member_id == tx.user_id)
+    tx.guard_rule(
+      "only an admin can set someone else's name",
+      only_own_name or tx.role >= Role.admin.rank(),
+    )
+
+    is_channel_unchanged = stretches.all_changes(before.stretches, (_, was, now) => was == now)
+    kept_channel = tx.keeps_rule(
+      "a pilot can't change the channel",
+      tx.role != Role.pilot.rank() or is_channel_unchanged,
+    )
+    proved require kept_channel
+  }
+
+  fn invariants(before: State, after: State, edit checks: saved_state.Checks) {
+    reach_the_sea = after.stretches.all_changes(before.stretches, (id, _, now) => {
+      now is none or after.reaches_the_sea(id)
+    })
+
+    checks.guard_rule("every stretch has a route from the sea", reach_the_sea)
+  }
+}
+
+// A route that's longer than the number of stretches has gone round in a circle.
+fn State.reaches_the_sea(self, stretch_id: Str) -> Bool {
+  var id = Text(stretch_id)
+  for _ in 0..@stretches.size() {
+    stretch = @stretches.get(id) else return false
+    id = stretch.parent_id else return true
+  }
+
+  false
+}
