@@ -1,12 +1,29 @@
-// Reads the chart from the saved rows.
+// Reads the chart from the saved rows. A berth's depth isn't saved anywhere, but is worked out here
+// for each reply, so it can't fall behind.
 import server/backend { User }
-import ../share/chart { Chart, Stretch }
+import ../share/chart { Berth, Chart, Route, Stretch, shallowest }
 import ./state { State }
 
 export query chart(_user: User, db: State) -> Chart {
-  Chart { stretches: db.stretches.all().map(row => charted(row.key(), row.value())) }
+  Chart {
+    stretches: db.stretches.all().keys().map(id => stretch(db, id)),
+    berths: db.berths.all().map(row => berth(db, row.key(), row.value())),
+  }
 }
 
-fn charted(id: Str, saved: state.Stretch) -> Stretch {
+fn stretch(db: State, id: Str) -> Stretch {
+  saved = db.stretches.get(id) else panic("a stretch that's in use is never removed")
   Stretch { id, name: saved.name, parent_id: saved.parent_id, listed: saved.listed }
+}
+
+fn berth(db: State, id: Str, saved: state.Berth) -> Berth {
+  route = route_to(db, saved.stretch_id)
+  Berth { id, name: saved.name, depth: shallowest(route).listed, route }
+}
+
+// This ends, since `State.invariants` keeps circles out of the channel.
+fn route_to(db: State, stretch_id: Str) -> Route {
+  var route: List<Stretch> = [stretch(db, stretch_id)]
+  while route[0].parent_id is some(parent_id) { route.insert(0, stretch(db, parent_id)) }
+  route
 }

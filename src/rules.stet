@@ -9,7 +9,7 @@ pub State is saved_state.Stored {
 
   fn rules(before: State, after: State, edit tx: saved_state.Tx) {
     // A new table won't compile until it's listed here.
-    State { names, stretches } = after
+    State { names, stretches, berths } = after
 
     only_own_name = names.all_changes(before.names, (member_id, _, _) => member_id == tx.user_id)
     tx.guard_rule(
@@ -18,6 +18,7 @@ pub State is saved_state.Stored {
     )
 
     is_channel_unchanged = stretches.all_changes(before.stretches, (_, was, now) => was == now)
+      and berths.all_changes(before.berths, (_, was, now) => was == now)
     kept_channel = tx.keeps_rule(
       "a pilot can't change the channel",
       tx.role != Role.pilot.rank() or is_channel_unchanged,
@@ -31,6 +32,10 @@ pub State is saved_state.Stored {
     })
 
     checks.guard_rule("every stretch has a route from the sea", reach_the_sea)
+
+    are_on_the_channel =
+      after.berths.all_new_values(before.berths, it => it.stretch_id, id => after.stretches.has(id))
+    checks.guard_rule("every berth lies on a stretch", are_on_the_channel)
   }
 }
 

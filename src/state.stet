@@ -27,11 +27,20 @@ pub StretchIndexes is store.Indexes<Text, Stretch> {
   }
 }
 
+pub data Berth { name: PlaceName, stretch_id: Text }
+
+pub data BerthIndexes { name: store.Index<Text> }
+
+pub BerthIndexes is store.Indexes<Text, Berth> {
+  fn add_keys(edit self, _id: Text, berth: Berth) { @name.add_unique(unicode.name_key(berth.name)) }
+}
+
 // Each table is by id. Everyone who is signed in may see all of these rows.
 pub type State {
   // Show these to others, and not email addresses.
   pub names: store.Table<Text, UserName> = store.Table(),
   pub stretches: store.Table<Text, Stretch, store.InMemory, StretchIndexes> = store.Table(),
+  pub berths: store.Table<Text, Berth, store.InMemory, BerthIndexes> = store.Table(),
 }
 
 pub State is store.Tables

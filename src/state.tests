@@ -1,11 +1,12 @@
 // These tests break each rule in rules.stet on purpose. The mutations never do, so nothing else
 // would notice if a rule were weakened or removed.
 
-// The bar starts at the sea, and the reach leads on from it.
+// The bar starts at the sea, and the reach leads on from it to the quay.
 fn small_port() -> State {
   var db = State {}
   db.stretches.insert("bar", Stretch { name: "Bar", parent_id: none, listed: 12.0 })
   db.stretches.insert("reach", Stretch { name: "Reach", parent_id: "bar", listed: 11.0 })
+  db.berths.insert("quay", Berth { name: "Quay", stretch_id: "reach" })
   db
 }
 
@@ -19,6 +20,7 @@ fn broken_by(role: Role, make_edit: fn(edit State)) -> Text {
 }
 
 fn cut_from(parent_id: Text?) -> Stretch { Stretch { name: "Cut", parent_id, listed: 9.0 } }
+fn pier_on(stretch_id: Str) -> Berth { Berth { name: "Pier", stretch_id } }
 
 test "only an admin can set someone else's name" {
   expect broken_by(:pilot, db => db.names.put("ann", "Ann")) == ""
@@ -31,10 +33,18 @@ test "a pilot can't change the channel" {
   expect broken_by(:office, db => db.stretches.put("cut", cut_from("bar"))) == ""
   expect broken_by(:pilot, db => db.stretches.put("cut", cut_from("bar")))
     == "a pilot can't change the channel"
+  expect broken_by(:pilot, db => db.berths.put("pier", pier_on("bar")))
+    == "a pilot can't change the channel"
 }
 
 test "every stretch has a route from the sea" {
   rule = "every stretch has a route from the sea"
   expect broken_by(:surveyor, db => db.stretches.put("cut", cut_from("nowhere"))) == rule
   expect broken_by(:surveyor, db => db.stretches.put("bar", cut_from(each("bar", "reach")))) == rule
+}
+
+test "every berth lies on a stretch" {
+  expect broken_by(:office, db => db.berths.put("pier", pier_on("bar"))) == ""
+  expect broken_by(:office, db => db.berths.put("pier", pier_on("nowhere")))
+    == "every berth lies on a stretch"
 }

@@ -1,5 +1,6 @@
 // The dialogs in which the survey office changes the channel.
 import ../../share/chart { Chart }
+import ../../src/berths
 import ../../src/channel
 import ./forms { DepthField, FormButtons, FormDialog, StretchSelect }
 import ./layout { Field }
@@ -26,6 +27,27 @@ pub view NewStretchDialog(chart: Chart, on.close) {
         required
       />
       <FormButtons label="Add stretch" on.cancel={on.close()}/>
+    </form>
+  </FormDialog>
+}
+
+pub view NewBerthDialog(chart: Chart, on.close) {
+  <FormDialog title="New berth" on.close={on.close()}>
+    <form
+      on.submit={
+        _ = await Server.berths.add(form)
+        on.close()
+      }
+    >
+      <Field label="Name" name="name" required autocomplete="off" autofocus/>
+      <StretchSelect
+        label="Lies on"
+        blank="Choose a stretch"
+        stretches={chart.stretches}
+        name="stretch_id"
+        required
+      />
+      <FormButtons label="Add berth" on.cancel={on.close()}/>
     </form>
   </FormDialog>
 }

@@ -34,6 +34,7 @@ pub view Shell(children: view()) in Layout {
       <a class="brand" href="/"><Icon name={icons.waves}/>"Which Shoal"</a>
       <nav>
         <NavLink href="/" section=""><Icon name={icons.git_fork}/>"Channel"</NavLink>
+        <NavLink href="/berths" section="berths"><Icon name={icons.anchor}/>"Berths"</NavLink>
       </nav>
       <div class="row">
         <a class="me" href="/account" aria-label="Your account">

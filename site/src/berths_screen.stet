@@ -1,0 +1,65 @@
+// Every berth, with its depth and the shallowest point on the way to it.
+import fields
+import icons { Icon }
+import extra/data_table
+import ../../share/chart { Berth, shallowest }
+import ../../share/depths { Depth }
+import ../../src/account
+import ../../src/port
+import ./channel_forms { NewBerthDialog }
+import ./layout { Shell }
+
+data Row { id: Text, name: Text, depth: Depth, shallowest: Text }
+
+Row is fields.Fields
+
+fn Row.new(berth: Berth) -> Row {
+  Row {
+    id: berth.id,
+    name: berth.name,
+    depth: berth.depth,
+    shallowest: shallowest(berth.route).name,
+  }
+}
+
+view BerthsScreen() at "/berths" in Shell {
+  live me = await Server.account.me()
+  live chart = await Server.port.chart()
+  var is_adding = false
+
+  <title>"Berths"</title>
+  <main class="flow">
+    <header>
+      <hgroup>
+        <h1>"Berths"</h1>
+        <p>"A berth is only as deep as the shallowest point on the way to it."</p>
+      </hgroup>
+      if @me.allowed.has(:keep_channel) and not @chart.stretches.is_empty() {
+        <button on.click={@is_adding = true}><Icon name={icons.plus}/>"New berth"</button>
+      }
+    </header>
+    <BerthTable berths={@chart.berths}/>
+  </main>
+  if @is_adding {
+    <NewBerthDialog chart={@chart} on.close={@is_adding = false}/>
+  }
+}
+
+view BerthTable(berths: [Berth]) {
+  live columns = [
+    data_table.column("name", "Berth"),
+    data_table.column("depth", "Usable depth"),
+    data_table.column("shallowest", "Shallowest point", filter: true),
+  ]
+  live table =
+    data_table.table(berths.map(berth => Row(berth)), row => row.id, @columns, default_sort: "name")
+
+  <data_table.DataTable table={@table} label="Berths" empty="No berths have been listed yet.">
+    view cell(row, field) {
+      match field {
+        "depth" => <strong>"{row.depth} m"</strong>
+        else => "{@table.cell_text(row, field)}"
+      }
+    }
+  </data_table.DataTable>
+}

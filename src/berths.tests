@@ -1,0 +1,38 @@
+import test_tabs { css }
+import server/scenarios
+import ./main { play }
+import ./small_port { small_port }
+
+with scenarios
+
+test "each berth is listed with the shallowest point on its own route" with test_tabs {
+  play(() => {
+    tab = small_port().pilot.open_tab("/berths")
+    expect tab.texts(css("tbody tr"))
+      == ["Dry Dock 9.0 m Dock Cut", "Oil Jetty 13.0 m Bar", "Ore Quay 12.0 m North Reach"]
+  })
+}
+
+test "the office adds a berth, but not under a name that's taken" with test_tabs {
+  play(() => {
+    port = small_port()
+    tab = port.office.open_tab("/berths")
+    tab.click("New berth")
+    tab.type("Name", "ore quay")
+    tab.type("Lies on", "Dock Cut")
+    tab.click("Add berth")
+    expect tab.is_visible("There's already a berth called Ore Quay.")
+    tab.type("Name", "Slipway")
+    tab.click("Add berth")
+    expect port.chart().berths[3].route.map(it => it.name) == ["Bar", "North Reach", "Dock Cut"]
+  })
+}
+
+test "a pilot can't add a berth, and nobody can add one off the channel" with test_tabs {
+  play(() => {
+    port = small_port()
+    expect not port.pilot.open_tab("/berths").is_visible("New berth")
+    expect port.pilot.send(Server.berths.add(port.bar, "Pier")) fails e and e.kind is :forbidden
+    expect port.office.send(Server.berths.add("gone", "Pier")) fails e and e.kind is :not_found
+  })
+}

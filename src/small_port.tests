@@ -1,0 +1,41 @@
+// A small port for scenes to work in, whose depths are all different, so that a mistake shows.
+//
+//     sea ── Bar 13.0 ─┬─ North Reach 12.0 ─┬─ Ore Quay
+//                      │                    └─ Dock Cut 9.0 ── Dry Dock
+//                      └─ South Reach 14.0 ── Oil Jetty
+import server/scenarios { TestClient }
+import ../share/chart { Chart }
+import ../share/depths { Depth }
+import ./berths
+import ./channel
+import ./people { invited }
+import ./port
+
+pub data SmallPort {
+  pilot: TestClient,
+  office: TestClient,
+  surveyor: TestClient,
+  bar: Text,
+  north: Text,
+  south: Text,
+  cut: Text,
+}
+
+pub fn small_port() -> SmallPort {
+  office = invited("olga", :office).0
+  bar = office.send(Server.channel.add_stretch(none, "Bar", 13.0))
+  north = office.send(Server.channel.add_stretch(bar, "North Reach", 12.0))
+  south = office.send(Server.channel.add_stretch(bar, "South Reach", 14.0))
+  cut = office.send(Server.channel.add_stretch(north, "Dock Cut", 9.0))
+  for (stretch_id, name) in [(north, "Ore Quay"), (cut, "Dry Dock"), (south, "Oil Jetty")] {
+    _ = office.send(Server.berths.add(stretch_id, name))
+  }
+
+  (pilot, surveyor) = (invited("pia").0, invited("sam", :surveyor).0)
+  SmallPort { pilot, office, surveyor, bar, north, south, cut }
+}
+
+pub fn SmallPort.chart(self) -> Chart { @pilot.send(Server.port.chart()) }
+
+// Those of Ore Quay, Dry Dock and Oil Jetty, which begin as 12.0, 9.0 and 13.0.
+pub fn SmallPort.depths(self) -> List<Depth> { @chart().berths.map(berth => berth.depth) }
