@@ -25,3 +25,18 @@ fieldset[name=code] { display: contents }
 input.depth { max-width: 8rem }
 
 .channel-tree { max-height: 70vh }
+
+/* Two links that switch between views of one screen */
+.switch { display: flex; padding: 3px; border-radius: var(--radius); background: var(--muted) }
+.switch a { padding: 0.3rem 0.9rem; border-radius: calc(var(--radius) - 2px); color: var(--muted-foreground); text-decoration: none }
+.switch a[aria-current] { background: var(--card); color: var(--foreground); font-weight: 600 }
+
+/* Reports */
+.cards { display: grid; gap: 0.75rem; margin: 0; padding: 0; list-style: none }
+.figures { display: flex; gap: 1.5rem; margin: 0 }
+.figures dt { font-size: 0.8rem; color: var(--muted-foreground) }
+.figures dd { margin: 0; font-size: 1.15rem; font-weight: 600; font-variant-numeric: tabular-nums; white-space: nowrap }
+.report { display: flex; flex-wrap: wrap; align-items: start; gap: 0.75rem 2rem }
+.report > .stack { flex: 1 1 18rem; min-width: 0; --gap: 0.35rem }
+.report > footer { flex-basis: 100% }
+.remarks { white-space: pre-line; overflow-wrap: anywhere }

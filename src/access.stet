@@ -3,6 +3,7 @@
 import calls
 import ./roles
 import ./roles { Role }
+import ./state { Report }
 
 // Each action has the words that someone gets if it isn't theirs to do.
 pub table Action | refusal: Str {
@@ -25,4 +26,14 @@ pub fn allowed(rank: Int) -> List<Action> {
 
 pub fn permit(rank: Int, action: Action) {
   if not may(roles.with_rank(rank), action) { fail calls.forbidden(action.refusal) }
+}
+
+// Returns why this person may not withdraw the report, or none if they may.
+pub fn withdrawal_refusal(user_id: Str, report: Report) -> Str? {
+  if report.sighting.reporter_id != user_id {
+    return "Only the person who filed a report can withdraw it."
+  }
+
+  if report.status is not :open { return "That report has already been closed." }
+  none
 }

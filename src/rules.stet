@@ -9,7 +9,7 @@ pub State is saved_state.Stored {
 
   fn rules(before: State, after: State, edit tx: saved_state.Tx) {
     // A new table won't compile until it's listed here.
-    State { names, stretches, berths } = after
+    State { names, stretches, berths, reports } = after
 
     only_own_name = names.all_changes(before.names, (member_id, _, _) => member_id == tx.user_id)
     tx.guard_rule(
@@ -24,6 +24,32 @@ pub State is saved_state.Stored {
       tx.role != Role.pilot.rank() or is_channel_unchanged,
     )
     proved require kept_channel
+
+    are_own_reports = reports.all_changes(before.reports, (_, was, now) => {
+      added = now else return true
+      was is not none
+        or (added.sighting.reporter_id == tx.user_id and added.sighting.noticed_at <= tx.now)
+    })
+
+    kept_own_reports =
+      tx.keeps_rule("a report is of what its own filer has already noticed", are_own_reports)
+    proved require kept_own_reports
+
+    are_on_record = reports.all_changes(before.reports, (_, was, now) => {
+      earlier = was else return true
+      now?.sighting == earlier.sighting and (earlier.status is :open or now == was)
+    })
+
+    kept_on_record = tx.keeps_rule("a report is never rewritten or reopened", are_on_record)
+    proved require kept_on_record
+
+    are_own_withdrawals = reports.all_changes(before.reports, (_, was, now) => {
+      report = now else return true
+      was == now or report.status is not :withdrawn or report.sighting.reporter_id == tx.user_id
+    })
+
+    kept_withdrawals = tx.keeps_rule("only its filer withdraws a report", are_own_withdrawals)
+    proved require kept_withdrawals
   }
 
   fn invariants(before: State, after: State, edit checks: saved_state.Checks) {

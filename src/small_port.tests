@@ -10,6 +10,7 @@ import ./berths
 import ./channel
 import ./people { invited }
 import ./port
+import ./reports { ListedReport }
 
 pub data SmallPort {
   pilot: TestClient,
@@ -39,3 +40,10 @@ pub fn SmallPort.chart(self) -> Chart { @pilot.send(Server.port.chart()) }
 
 // Those of Ore Quay, Dry Dock and Oil Jetty, which begin as 12.0, 9.0 and 13.0.
 pub fn SmallPort.depths(self) -> List<Depth> { @chart().berths.map(berth => berth.depth) }
+
+// Has the pilot report a stretch, and returns the report's id.
+pub fn SmallPort.report(self, stretch_id: Str, ago: Duration = 2h) -> Text {
+  @pilot.send(Server.reports.file(stretch_id, Clock.now() - ago, none, "It felt shallow."))
+}
+
+pub fn SmallPort.open_reports(self) -> List<ListedReport> { @pilot.send(Server.reports.open()) }

@@ -35,12 +35,40 @@ pub BerthIndexes is store.Indexes<Text, Berth> {
   fn add_keys(edit self, _id: Text, berth: Berth) { @name.add_unique(unicode.name_key(berth.name)) }
 }
 
+pub type Remarks = Text
+  where not it.is_blank() and it.char_count() <= 1_000,
+    "Say what you noticed, in up to 1,000 characters."
+
+// What someone reported, which never changes. `reading` is the depth that they saw, if they have
+// one.
+pub data Sighting {
+  stretch_id: Text,
+  reporter_id: Text,
+  noticed_at: Moment,
+  reading: Depth?,
+  remarks: Remarks,
+}
+
+pub type ReportStatus = open | withdrawn
+
+pub data Report { sighting: Sighting, status: ReportStatus = :open }
+
+// `open_on` finds a stretch's open reports by its id.
+pub data ReportIndexes { open_on: store.Index<Text> }
+
+pub ReportIndexes is store.Indexes<Text, Report> {
+  fn add_keys(edit self, _id: Text, report: Report) {
+    if report.status is :open { @open_on.add(report.sighting.stretch_id) }
+  }
+}
+
 // Each table is by id. Everyone who is signed in may see all of these rows.
 pub type State {
   // Show these to others, and not email addresses.
   pub names: store.Table<Text, UserName> = store.Table(),
   pub stretches: store.Table<Text, Stretch, store.InMemory, StretchIndexes> = store.Table(),
   pub berths: store.Table<Text, Berth, store.InMemory, BerthIndexes> = store.Table(),
+  pub reports: store.Table<Text, Report, store.InMemory, ReportIndexes> = store.Table(),
 }
 
 pub State is store.Tables

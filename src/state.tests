@@ -1,19 +1,40 @@
 // These tests break each rule in rules.stet on purpose. The mutations never do, so nothing else
 // would notice if a rule were weakened or removed.
 
+const noon = Moment.epoch() + 12h
+
+fn report_by(reporter_id: Str, noticed_at: Moment = noon - 2h) -> Report {
+  Report {
+    sighting: Sighting {
+      stretch_id: "reach",
+      reporter_id,
+      noticed_at,
+      reading: none,
+      remarks: "Mud",
+    },
+  }
+}
+
+fn set_status(edit db: State, id: Str, status: ReportStatus) {
+  _ = db.reports.update(id, report => { report.status = copy status })
+}
+
 // The bar starts at the sea, and the reach leads on from it to the quay.
 fn small_port() -> State {
   var db = State {}
   db.stretches.insert("bar", Stretch { name: "Bar", parent_id: none, listed: 12.0 })
   db.stretches.insert("reach", Stretch { name: "Reach", parent_id: "bar", listed: 11.0 })
   db.berths.insert("quay", Berth { name: "Quay", stretch_id: "reach" })
+  db.reports.insert("new", report_by("ann"))
+  db.reports.insert("bo's", report_by("bo"))
+  db.reports.insert("old", Report { ..report_by("ann"), status: :withdrawn })
   db
 }
 
 // Returns the rule that Ann would break by making this edit in that role, or "" if there's none.
 fn broken_by(role: Role, make_edit: fn(edit State)) -> Text {
   before = small_port()
-  var after = copy before, tx = saved_state.fake_tx("ann", Moment.epoch(), role.rank())
+  var after = copy before, tx = saved_state.fake_tx("ann", noon, role.rank())
   make_edit(edit after)
   saved_state.run_rules(before, after, edit tx)
   if tx.broken_rule is some(rule) { "{rule.text()}" } else { "" }
@@ -47,4 +68,26 @@ test "every berth lies on a stretch" {
   expect broken_by(:office, db => db.berths.put("pier", pier_on("bar"))) == ""
   expect broken_by(:office, db => db.berths.put("pier", pier_on("nowhere")))
     == "every berth lies on a stretch"
+}
+
+test "a report is of what its own filer has already noticed" {
+  rule = "a report is of what its own filer has already noticed"
+  expect broken_by(:pilot, db => db.reports.put("next", report_by("ann", noticed_at: noon))) == ""
+  expect broken_by(:admin, db => db.reports.put("next", report_by("bo"))) == rule
+  expect broken_by(:pilot, db => db.reports.put("next", report_by("ann", noticed_at: noon + 1s)))
+    == rule
+}
+
+test "a report is never rewritten or reopened" {
+  rule = "a report is never rewritten or reopened"
+  expect broken_by(:surveyor, db => db.reports.remove(each("new", "old"))) == rule
+  expect broken_by(:surveyor, db => db.reports.put("new", report_by("ann", noticed_at: noon - 9h)))
+    == rule
+  expect broken_by(:surveyor, db => set_status(edit db, "old", :open)) == rule
+}
+
+test "only its filer withdraws a report" {
+  expect broken_by(:pilot, db => set_status(edit db, "new", :withdrawn)) == ""
+  expect broken_by(each(Role.all), db => set_status(edit db, "bo's", :withdrawn))
+    == "only its filer withdraws a report"
 }

@@ -6,7 +6,9 @@ import ./layout { Layout }
 import ./account_screen
 import ./berths_screen
 import ./channel_screen
+import ./new_report_screen
 import ./people_screen
+import ./reports_screen
 import ./reset_screens
 import ./sign_in { SignInForm }
 

@@ -1,4 +1,5 @@
 // The parts that forms are made of.
+import locale
 import widgets/dialog
 import ../../share/chart { Stretch }
 
@@ -37,4 +38,9 @@ pub view FormButtons(label: Str, on.cancel) {
     <button type="button" on.click={on.cancel()}>"Cancel"</button>
     <button class="primary">{label}</button>
   </footer>
+}
+
+// Whether a survey closes a report turns on two people's times, so each is told whose clock it is.
+pub fn time_zone_hint() -> Text {
+  "By this device's clock, in {(locale.zone_name() else "UTC").replace("_", " ")} time."
 }

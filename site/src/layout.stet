@@ -35,6 +35,7 @@ pub view Shell(children: view()) in Layout {
       <nav>
         <NavLink href="/" section=""><Icon name={icons.git_fork}/>"Channel"</NavLink>
         <NavLink href="/berths" section="berths"><Icon name={icons.anchor}/>"Berths"</NavLink>
+        <NavLink href="/reports" section="reports"><Icon name={icons.flag}/>"Reports"</NavLink>
       </nav>
       <div class="row">
         <a class="me" href="/account" aria-label="Your account">

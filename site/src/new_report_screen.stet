@@ -1,0 +1,71 @@
+// The form in which a pilot reports shallow water. It's often filled in on a phone.
+import router
+import widgets/toasts
+import ../../src/port
+import ../../src/reports
+import ./forms { DepthField, FormButtons, StretchSelect, time_zone_hint }
+import ./layout { Shell }
+
+// `stretch` is the id of the one to begin with.
+view NewReport(stretch: Text = "") at "/reports/new" in Shell {
+  live chart = await Server.port.chart()
+  var now = Clock.now()
+
+  // The time keeps up until it's typed over. If it stayed at when the form was opened, a survey
+  // taken since then could close a report of something that was noticed afterward.
+  task keep_time {
+    loop {
+      await sleep(5s)
+      @now = Clock.now()
+    }
+  }
+
+  <title>"Report shallow water"</title>
+  <main class="flow narrow">
+    <hgroup>
+      <h1>"Report shallow water"</h1>
+      <p>"The survey office will give your report a cautious depth, until it can be measured."</p>
+    </hgroup>
+    <form
+      class="card"
+      on.submit={
+        _ = await Server.reports.file(form)
+        toasts.show("Your report is with the survey office.", kind: :success)
+        router.push("/reports")
+      }
+    >
+      <StretchSelect
+        label="Stretch"
+        blank="Choose a stretch"
+        stretches={@chart.stretches}
+        name="stretch_id"
+        value={stretch}
+        required
+      />
+      <div class="field">
+        <label>
+          "When did you notice it?"
+          <input name="noticed_at" type="datetime-local" value={@now} required/>
+        </label>
+        <small class="muted">{time_zone_hint()}</small>
+      </div>
+      <DepthField
+        label="Your reading (m)"
+        hint="If you have one. Take off the tide, so that it's below chart datum."
+        name="reading"
+      />
+      <div>
+        <label>
+          "What did you notice?"
+          <textarea
+            name="remarks"
+            rows="3"
+            placeholder="Where in the stretch, and on which ship"
+            required
+          ></textarea>
+        </label>
+      </div>
+      <FormButtons label="Send report" on.cancel={router.return_to("/reports")}/>
+    </form>
+  </main>
+}

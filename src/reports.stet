@@ -1,0 +1,91 @@
+// Reports of shallow water, from when one is filed to when it's closed.
+import calls
+import server/backend { Tx, User }
+import ../share/depths { Depth }
+import ./access
+import ./account
+import ./channel
+import ./state { Remarks, Report, Sighting, State }
+import ./times
+
+pub type Outcome = open | withdrawn
+
+pub data ListedReport {
+  key id: Text,
+  stretch_id: Text,
+  stretch_name: Text,
+  listed: Depth,
+  reporter: Text,
+  noticed_at: Moment,
+  reading: Depth?,
+  remarks: Text,
+  outcome: Outcome,
+  may_withdraw: Bool,
+}
+
+// `next` is what to pass as `before` for the following page, if there is one.
+pub data ReportPage { reports: List<ListedReport>, next: Text? }
+
+const page_size = 30
+
+// Gives the longest-standing first.
+export query open(user: User, db: State) -> List<ListedReport> {
+  db.reports
+    .all_by(it => it.open_on)
+    .map(row => listed(db, user, row.key(), row.value()))
+    .sorted_by(report => report.noticed_at)
+}
+
+// Gives the last to be filed first.
+export query closed(user: User, db: State, before: Text?) -> ReportPage {
+  page = db.reports.all().reversed().page(before else "", page_size, (id, report) => {
+    if report.status is :open { none } else { some(listed(db, user, id, report)) }
+  })
+
+  ReportPage { reports: page.items, next: page.next }
+}
+
+fn listed(db: State, user: User, id: Str, report: Report) -> ListedReport {
+  sighting = report.sighting
+  stretch = db.stretches.get(sighting.stretch_id) else panic("stretches are never removed")
+  ListedReport {
+    id,
+    stretch_id: sighting.stretch_id,
+    stretch_name: stretch.name,
+    listed: stretch.listed,
+    reporter: account.name_of(db, sighting.reporter_id),
+    noticed_at: sighting.noticed_at,
+    reading: sighting.reading,
+    remarks: sighting.remarks,
+    outcome: if report.status is :open { :open } else { :withdrawn },
+    may_withdraw: access.withdrawal_refusal(user.id, report) is none,
+  }
+}
+
+// Returns the new report's id.
+export mutation file(
+  edit db: State,
+  edit tx: Tx,
+  stretch_id: Text,
+  noticed_at: Moment,
+  reading: Depth?,
+  remarks: Remarks,
+) -> Text {
+  _ = channel.stretch(db, stretch_id)
+  is_clock_fast = tx.now < noticed_at and noticed_at <= tx.now + times.clock_tolerance
+  at = if is_clock_fast { tx.now } else { noticed_at }
+  times.check_is_recent(at, tx.now, "noticed_at")
+
+  id = tx.new_id()
+  sighting = Sighting { stretch_id, reporter_id: tx.user_id, noticed_at: at, reading, remarks }
+  db.reports.insert(id, Report { sighting })
+  id
+}
+
+// For a report that was filed by mistake, as on the wrong stretch.
+export mutation withdraw(edit db: State, edit tx: Tx, id: Text) {
+  var report = db.reports.get(id) else fail calls.not_found("There's no such report.")
+  if access.withdrawal_refusal(tx.user_id, report) is some(reason) { fail calls.forbidden(reason) }
+  report.status = :withdrawn
+  db.reports.put(id, report)
+}
