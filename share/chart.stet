@@ -1,8 +1,18 @@
 // The port as the server shows it to everyone who works there.
 import ./depths { Depth }
 
-// `parent_id` is the next stretch toward the sea, and is none for one that starts there.
-pub data Stretch { key id: Text, name: Text, parent_id: Text?, listed: Depth }
+// - `parent_id` is the next stretch toward the sea, and is none for one that starts there.
+// - `temporary` is the smallest temporary depth of its open reports.
+// - `unassessed` counts the open reports that have no temporary depth yet.
+pub data Stretch {
+  key id: Text,
+  name: Text,
+  parent_id: Text?,
+  listed: Depth,
+  temporary: Depth? = none,
+  open_reports: Int = 0,
+  unassessed: Int = 0,
+}
 
 // The stretches that a ship passes, beginning at the sea.
 pub type Route = List<Stretch> where not it.is_empty()
@@ -11,12 +21,41 @@ pub data Berth { key id: Text, name: Text, route: Route, depth: Depth }
 
 pub data Chart { stretches: List<Stretch>, berths: List<Berth> }
 
-// The shallowest point of a route. Of several that are equal, it's the first that a ship comes to.
-pub fn shallowest(route: Route) -> Stretch {
-  claim route.has(result)
-  claim every stretch in route { result.listed <= stretch.listed }
+// The depth that a ship can count on in this stretch.
+pub fn Stretch.usable(self) -> Depth {
+  claim result <= @listed
+  claim if @temporary is some(temporary) { result <= temporary }
+  claim result == @listed or @temporary == result
 
-  route.min_by(stretch => stretch.listed) else never
+  min(@listed, @temporary else @listed)
+}
+
+// Whether a temporary depth has taken the place of the listed one.
+pub fn Stretch.is_reduced(self) -> Bool { @usable() < @listed }
+
+// The depth that a ship can count on over a whole route.
+pub fn depth_along(route: Route) -> Depth {
+  claim every stretch in route { result <= stretch.usable() }
+  claim any stretch in route { result == stretch.usable() }
+
+  route.map(stretch => stretch.usable()).min() else never
+}
+
+// What the route's depth would be if it had no open reports.
+pub fn listed_along(route: Route) -> Depth {
+  claim every stretch in route { result <= stretch.listed }
+  claim any stretch in route { result == stretch.listed }
+
+  route.map(stretch => stretch.listed).min() else never
+}
+
+// The shallowest point of a route, or all of them if several are equal.
+pub fn shallowest(route: Route) -> List<Stretch> {
+  depth = depth_along(route)
+  route.filter(stretch => stretch.usable() == depth)
 }
 
 pub fn Berth.stretch_id(self) -> Text { @route[@route.size - 1].id }
+
+// The reports on the way to this berth that its depth doesn't count yet.
+pub fn Berth.unassessed(self) -> Int { @route.sum(stretch => stretch.unassessed) }

@@ -3,7 +3,11 @@
 /* The build works out the page's colors from this one, which is a sea chart's deep blue. */
 @palette { color: #14608f; gray: cool }
 
-:root { --radius: 0.5rem; --font-heading: "Iowan Old Style", Charter, Georgia, serif }
+:root {
+  --radius: 0.5rem;
+  --font-heading: "Iowan Old Style", Charter, Georgia, serif;
+  --doubt: light-dark(#a85400, #f5b155);
+}
 
 /* Signing in */
 .sign-in { width: min(26rem, 100% - 2rem); margin: 12vh auto 0 }
@@ -40,3 +44,6 @@ input.depth { max-width: 8rem }
 .report > .stack { flex: 1 1 18rem; min-width: 0; --gap: 0.35rem }
 .report > footer { flex-basis: 100% }
 .remarks { white-space: pre-line; overflow-wrap: anywhere }
+.doubt dd:not(.muted) { color: var(--doubt) }
+.badges { --gap: 0.35rem; display: inline-flex }
+.assess { align-items: end }

@@ -7,16 +7,19 @@ import ./state { Report }
 
 // Each action has the words that someone gets if it isn't theirs to do.
 pub table Action | refusal: Str {
+  assess         | "Only the survey office can set a temporary depth."
   keep_channel   | "Only the survey office can change the channel."
+  raise_depth    | "Only a surveyor can raise a depth."
   manage_people  | "Only an admin can manage people."
 }
 
 // The first row that matches wins.
 table may(role: Role, action: Action) -> Bool {
-  :pilot | _              => false
-  _      | :keep_channel  => true
-  :admin | :manage_people => true
-  _      | _              => false
+  :pilot    | _                        => false
+  _         | :assess or :keep_channel => true
+  :surveyor | :raise_depth             => true
+  :admin    | :manage_people           => true
+  _         | _                        => false
 }
 
 // The page asks this, so that it offers only what the server would allow.
@@ -35,5 +38,9 @@ pub fn withdrawal_refusal(user_id: Str, report: Report) -> Str? {
   }
 
   if report.status is not :open { return "That report has already been closed." }
+  if report.temporary is not none {
+    return "That report has a temporary depth now, so only a survey can close it."
+  }
+
   none
 }

@@ -8,8 +8,11 @@ with scenarios
 test "each berth is listed with the shallowest point on its own route" with test_tabs {
   play(() => {
     tab = small_port().pilot.open_tab("/berths")
-    expect tab.texts(css("tbody tr"))
-      == ["Dry Dock 9.0 m Dock Cut", "Oil Jetty 13.0 m Bar", "Ore Quay 12.0 m North Reach"]
+    expect tab.texts(css("tbody tr")) == [
+      "Dry Dock 9.0 m 9.0 m Dock Cut As listed",
+      "Oil Jetty 13.0 m 13.0 m Bar As listed",
+      "Ore Quay 12.0 m 12.0 m North Reach As listed",
+    ]
   })
 }
 

@@ -1,7 +1,7 @@
 // Reads the chart from the saved rows. A berth's depth isn't saved anywhere, but is worked out here
 // for each reply, so it can't fall behind.
 import server/backend { User }
-import ../share/chart { Berth, Chart, Route, Stretch, shallowest }
+import ../share/chart { Berth, Chart, Route, Stretch, depth_along }
 import ./state { State }
 
 export query chart(_user: User, db: State) -> Chart {
@@ -13,12 +13,21 @@ export query chart(_user: User, db: State) -> Chart {
 
 fn stretch(db: State, id: Str) -> Stretch {
   saved = db.stretches.get(id) else panic("a stretch that's in use is never removed")
-  Stretch { id, name: saved.name, parent_id: saved.parent_id, listed: saved.listed }
+  reports = db.reports.all_with_key(it => it.open_on, id).values()
+  Stretch {
+    id,
+    name: saved.name,
+    parent_id: saved.parent_id,
+    listed: saved.listed,
+    temporary: reports.filter_map(report => report.temporary).min(),
+    open_reports: reports.size,
+    unassessed: reports.count(report => report.temporary is none),
+  }
 }
 
 fn berth(db: State, id: Str, saved: state.Berth) -> Berth {
   route = route_to(db, saved.stretch_id)
-  Berth { id, name: saved.name, depth: shallowest(route).listed, route }
+  Berth { id, name: saved.name, depth: depth_along(route), route }
 }
 
 // This ends, since `State.invariants` keeps circles out of the channel.

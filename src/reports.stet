@@ -1,5 +1,5 @@
 // Reports of shallow water, from when one is filed to when it's closed.
-import calls
+import calls { Seen }
 import server/backend { Tx, User }
 import ../share/depths { Depth }
 import ./access
@@ -10,6 +10,9 @@ import ./times
 
 pub type Outcome = open | withdrawn
 
+// A report's temporary depth as someone saw it when they chose to change it.
+pub data Assessment { key report_id: Text, temporary: Depth? }
+
 pub data ListedReport {
   key id: Text,
   stretch_id: Text,
@@ -19,7 +22,9 @@ pub data ListedReport {
   noticed_at: Moment,
   reading: Depth?,
   remarks: Text,
+  assessment: Assessment,
   outcome: Outcome,
+  may_assess: Bool,
   may_withdraw: Bool,
 }
 
@@ -57,7 +62,9 @@ fn listed(db: State, user: User, id: Str, report: Report) -> ListedReport {
     noticed_at: sighting.noticed_at,
     reading: sighting.reading,
     remarks: sighting.remarks,
+    assessment: Assessment { report_id: id, temporary: report.temporary },
     outcome: if report.status is :open { :open } else { :withdrawn },
+    may_assess: report.status is :open and access.allowed(user.role).has(:assess),
     may_withdraw: access.withdrawal_refusal(user.id, report) is none,
   }
 }
@@ -82,10 +89,33 @@ export mutation file(
   id
 }
 
+// Gives a report its temporary depth, or changes that.
+export mutation assess(edit db: State, edit tx: Tx, seen: Seen<Assessment>, depth: Depth) {
+  access.permit(tx.role, :assess)
+  id = seen.value.report_id
+  var report = saved_report(db, id)
+  if report.status is not :open { fail calls.invalid("That report has already been closed.") }
+  seen.check_unchanged(Assessment { report_id: id, temporary: report.temporary })
+  if report.temporary is some(current) and depth > current { access.permit(tx.role, :raise_depth) }
+
+  stretch = channel.stretch(db, report.sighting.stretch_id)
+  if depth > stretch.listed {
+    message = "A temporary depth can't be deeper than the listed {stretch.listed} m."
+    fail calls.invalid(message, field: "depth")
+  }
+
+  report.temporary = depth
+  db.reports.put(id, report)
+}
+
 // For a report that was filed by mistake, as on the wrong stretch.
 export mutation withdraw(edit db: State, edit tx: Tx, id: Text) {
-  var report = db.reports.get(id) else fail calls.not_found("There's no such report.")
+  var report = saved_report(db, id)
   if access.withdrawal_refusal(tx.user_id, report) is some(reason) { fail calls.forbidden(reason) }
   report.status = :withdrawn
   db.reports.put(id, report)
+}
+
+fn saved_report(db: State, id: Str) -> Report {
+  db.reports.get(id) else fail calls.not_found("There's no such report.")
 }

@@ -23,7 +23,7 @@ test "a pilot reports from another time zone, and the office sees it at once" wi
     phone.click("Send report")
     wait(5s)
     expect desk.texts(css(".report h3")) == ["North Reach"]
-    expect desk.texts(css(".report dd")) == ["12.0 m", "10.4 m"]
+    expect desk.texts(css(".report dd")) == ["12.0 m", "10.4 m", "None"]
     expect desk.is_visible("Noticed by pia, Mar 1, 2027, 6:30 AM (2 hours ago)")
   })
 }

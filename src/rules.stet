@@ -50,6 +50,25 @@ pub State is saved_state.Stored {
 
     kept_withdrawals = tx.keeps_rule("only its filer withdraws a report", are_own_withdrawals)
     proved require kept_withdrawals
+
+    are_unassessed =
+      reports.all_changes(before.reports, (_, was, now) => { now?.temporary == was?.temporary })
+    kept_assessments = tx.keeps_rule(
+      "a pilot can't set a temporary depth",
+      tx.role != Role.pilot.rank() or are_unassessed,
+    )
+    proved require kept_assessments
+
+    nothing_is_raised = reports.all_changes(before.reports, (_, was, now) => {
+      limit = was?.limit() else return true
+      now?.limit() is some(new_limit) and new_limit <= limit
+    })
+
+    kept_depths = tx.keeps_rule(
+      "only a surveyor can raise a depth",
+      tx.role == Role.surveyor.rank() or nothing_is_raised,
+    )
+    proved require kept_depths
   }
 
   fn invariants(before: State, after: State, edit checks: saved_state.Checks) {
@@ -74,4 +93,9 @@ fn State.reaches_the_sea(self, stretch_id: Str) -> Bool {
   }
 
   false
+}
+
+// The depth to which this report holds its stretch, if it does.
+fn Report.limit(self) -> Depth? {
+  if @status is :open { @temporary } else { none }
 }

@@ -3,6 +3,7 @@
 //     sea ── Bar 13.0 ─┬─ North Reach 12.0 ─┬─ Ore Quay
 //                      │                    └─ Dock Cut 9.0 ── Dry Dock
 //                      └─ South Reach 14.0 ── Oil Jetty
+import calls { Seen }
 import server/scenarios { TestClient }
 import ../share/chart { Chart }
 import ../share/depths { Depth }
@@ -10,7 +11,7 @@ import ./berths
 import ./channel
 import ./people { invited }
 import ./port
-import ./reports { ListedReport }
+import ./reports { Assessment, ListedReport }
 
 pub data SmallPort {
   pilot: TestClient,
@@ -47,3 +48,14 @@ pub fn SmallPort.report(self, stretch_id: Str, ago: Duration = 2h) -> Text {
 }
 
 pub fn SmallPort.open_reports(self) -> List<ListedReport> { @pilot.send(Server.reports.open()) }
+
+pub fn SmallPort.assessment(self, id: Str) -> Assessment {
+  (@open_reports().first_where(report => report.id == id) else panic("it isn't open")).assessment
+}
+
+// Has the pilot report a stretch, and the office give that a temporary depth.
+pub fn SmallPort.doubt(self, stretch_id: Str, depth: Depth, ago: Duration = 2h) -> Text {
+  id = @report(stretch_id, ago: ago)
+  @office.send(Server.reports.assess(Seen.of(@assessment(id)), depth))
+  id
+}

@@ -51,7 +51,8 @@ pub data Sighting {
 
 pub type ReportStatus = open | withdrawn
 
-pub data Report { sighting: Sighting, status: ReportStatus = :open }
+// `temporary` is the cautious depth that the survey office has given it.
+pub data Report { sighting: Sighting, temporary: Depth? = none, status: ReportStatus = :open }
 
 // `open_on` finds a stretch's open reports by its id.
 pub data ReportIndexes { open_on: store.Index<Text> }

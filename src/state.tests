@@ -19,6 +19,10 @@ fn set_status(edit db: State, id: Str, status: ReportStatus) {
   _ = db.reports.update(id, report => { report.status = copy status })
 }
 
+fn set_temporary(edit db: State, id: Str, depth: Depth?) {
+  _ = db.reports.update(id, report => { report.temporary = depth })
+}
+
 // The bar starts at the sea, and the reach leads on from it to the quay.
 fn small_port() -> State {
   var db = State {}
@@ -27,6 +31,7 @@ fn small_port() -> State {
   db.berths.insert("quay", Berth { name: "Quay", stretch_id: "reach" })
   db.reports.insert("new", report_by("ann"))
   db.reports.insert("bo's", report_by("bo"))
+  db.reports.insert("assessed", Report { ..report_by("ann"), temporary: 9.0 })
   db.reports.insert("old", Report { ..report_by("ann"), status: :withdrawn })
   db
 }
@@ -90,4 +95,18 @@ test "only its filer withdraws a report" {
   expect broken_by(:pilot, db => set_status(edit db, "new", :withdrawn)) == ""
   expect broken_by(each(Role.all), db => set_status(edit db, "bo's", :withdrawn))
     == "only its filer withdraws a report"
+}
+
+test "a pilot can't set a temporary depth" {
+  expect broken_by(:office, db => set_temporary(edit db, each("new", "assessed"), 8.0)) == ""
+  expect broken_by(:pilot, db => set_temporary(edit db, each("new", "assessed"), 8.0))
+    == "a pilot can't set a temporary depth"
+}
+
+test "only a surveyor can raise or lift a temporary depth" {
+  (rule, role) = ("only a surveyor can raise a depth", each(Role.office, Role.admin))
+  expect broken_by(:surveyor, db => set_temporary(edit db, "assessed", 9.1)) == ""
+  expect broken_by(role, db => set_temporary(edit db, "assessed", 9.1)) == rule
+  expect broken_by(role, db => set_temporary(edit db, "assessed", none)) == rule
+  expect broken_by(role, db => set_status(edit db, "assessed", :withdrawn)) == rule
 }

@@ -2,23 +2,28 @@
 import fields
 import icons { Icon }
 import extra/data_table
-import ../../share/chart { Berth, shallowest }
-import ../../share/depths { Depth }
+import ../../share/chart { Berth, listed_along, shallowest }
+import ../../share/depths { Depth, Meters }
 import ../../src/account
 import ../../src/port
 import ./channel_forms { NewBerthDialog }
+import ./figures { BerthStatus }
 import ./layout { Shell }
 
-data Row { id: Text, name: Text, depth: Depth, shallowest: Text }
+// `lost` is how much depth the open reports are costing it.
+data Row { id: Text, name: Text, depth: Depth, listed: Depth, shallowest: Text, lost: Meters }
 
 Row is fields.Fields
 
 fn Row.new(berth: Berth) -> Row {
+  listed = listed_along(berth.route)
   Row {
     id: berth.id,
     name: berth.name,
     depth: berth.depth,
-    shallowest: shallowest(berth.route).name,
+    listed,
+    shallowest: shallowest(berth.route).map(stretch => stretch.name).join(" and "),
+    lost: listed - berth.depth,
   }
 }
 
@@ -49,7 +54,9 @@ view BerthTable(berths: [Berth]) {
   live columns = [
     data_table.column("name", "Berth"),
     data_table.column("depth", "Usable depth"),
+    data_table.column("listed", "As listed"),
     data_table.column("shallowest", "Shallowest point", filter: true),
+    data_table.column("lost", "Status", searchable: false),
   ]
   live table =
     data_table.table(berths.map(berth => Row(berth)), row => row.id, @columns, default_sort: "name")
@@ -58,6 +65,8 @@ view BerthTable(berths: [Berth]) {
     view cell(row, field) {
       match field {
         "depth" => <strong>"{row.depth} m"</strong>
+        "listed" => <span class="muted">"{row.listed} m"</span>
+        "lost" => for berth in berths if berth.id == row.id { <BerthStatus berth={berth}/> }
         else => "{@table.cell_text(row, field)}"
       }
     }

@@ -3,12 +3,17 @@ import locale
 import widgets/dialog
 import widgets/relative_time { RelativeTime }
 import ../../src/reports { ListedReport }
+import ./assess_form { AssessForm }
+import ./figures { Figure }
 
 pub view ReportCard(report: ListedReport) {
   <li class="card report" tabindex="-1">
     <div class="stack">
       <div class="row">
         <h3>{report.stretch_name}</h3>
+        if report.outcome is :open and report.assessment.temporary is none {
+          <span class="badge danger">"Needs a temporary depth"</span>
+        }
         if report.outcome is :withdrawn { <span class="badge">"Withdrawn"</span> }
       </div>
       <p class="remarks">{report.remarks}</p>
@@ -19,16 +24,19 @@ pub view ReportCard(report: ListedReport) {
       </small>
     </div>
     <dl class="figures">
-      <div><dt>"Listed"</dt><dd>"{report.listed} m"</dd></div>
-      <div>
-        <dt>"Reading"</dt>
-        <dd>
-          if report.reading is some(reading) { "{reading} m" } else { "None" }
-        </dd>
-      </div>
+      <Figure label="Listed" depth={report.listed}/>
+      <Figure label="Reading" depth={report.reading}/>
+      <Figure
+        label="Temporary"
+        depth={report.assessment.temporary}
+        class.doubt={report.outcome is :open}
+      />
     </dl>
-    if report.may_withdraw {
-      <footer class="row"><WithdrawButton id={report.id}/></footer>
+    if report.may_assess or report.may_withdraw {
+      <footer class="row">
+        if report.may_assess { <AssessForm report={report}/> }
+        if report.may_withdraw { <WithdrawButton id={report.id}/> }
+      </footer>
     }
   </li>
 }

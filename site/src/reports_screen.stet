@@ -10,8 +10,11 @@ view OpenReports() at "/reports" in Shell {
   <main class="flow">
     <ReportsHeader shows_closed={false}/>
     if @open.is_empty() { <p class="empty">"There are no open reports."</p> }
+    // Those that have no temporary depth come first, since no berth's depth counts them yet.
     <ul class="cards">
-      for report in @open { <ReportCard report={report}/> }
+      for report in @open.sorted_by(it => it.assessment.temporary is not none) {
+        <ReportCard report={report}/>
+      }
     </ul>
   </main>
 }

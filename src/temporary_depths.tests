@@ -1,0 +1,98 @@
+import calls { Seen }
+import test_tabs { css }
+import server/scenarios
+import server/scenarios { wait }
+import ./main { play }
+import ./reports
+import ./small_port { small_port }
+
+with scenarios
+
+test "a report only warns until it has a temporary depth, which then limits the berths beyond it"
+    with test_tabs {
+  play(() => {
+    port = small_port()
+    _ = port.pilot.send(Server.reports.file(port.north, Clock.now() - 1h, 10.4, "Mud"))
+    (berths, desk) = (port.pilot.open_tab("/berths"), port.office.open_tab("/reports"))
+    expect berths.texts(css("tbody tr")) == [
+      "Dry Dock 9.0 m 9.0 m Dock Cut Report not counted yet",
+      "Oil Jetty 13.0 m 13.0 m Bar As listed",
+      "Ore Quay 12.0 m 12.0 m North Reach Report not counted yet",
+    ]
+
+    expect desk.value("Temporary depth (m)") == "10.1"
+    desk.click("Set depth")
+    wait(5s)
+    expect desk.texts(css(".report dd")) == ["12.0 m", "10.4 m", "10.1 m"]
+    expect berths.texts(css("tbody tr")) == [
+      "Dry Dock 9.0 m 9.0 m Dock Cut As listed",
+      "Oil Jetty 13.0 m 13.0 m Bar As listed",
+      "Ore Quay 10.1 m 12.0 m North Reach Down 1.9 m",
+    ]
+  })
+}
+
+test "the smallest of a stretch's temporary depths counts, whichever came first" {
+  play(() => {
+    port = small_port()
+    _ = port.doubt(port.bar, 11.5)
+    _ = port.doubt(port.bar, 8.5)
+    _ = port.doubt(port.bar, 12.5)
+    expect port.depths() == [8.5, 8.5, 8.5]
+  })
+}
+
+test "the office can lower a temporary depth, and only a surveyor can raise one" with test_tabs {
+  play(() => {
+    port = small_port()
+    id = port.doubt(port.south, 11.0)
+    tab = port.office.open_tab("/reports")
+    tab.type("New temporary depth (m)", "11.1")
+    tab.click("Change depth")
+    expect tab.is_visible("Only a surveyor can raise a depth.")
+    tab.type("New temporary depth (m)", "10.9")
+    tab.click("Change depth")
+    expect port.depths()[2] == 10.9
+
+    port.surveyor.send(Server.reports.assess(Seen.of(port.assessment(id)), 12.0))
+    expect port.depths()[2] == 12.0
+    expect port.surveyor.send(Server.reports.assess(Seen.of(port.assessment(id)), 14.1)) fails e
+      and e.message == "A temporary depth can't be deeper than the listed 14.0 m."
+  })
+}
+
+test "a pilot can't set a temporary depth, or get rid of one by withdrawing the report"
+    with test_tabs {
+  play(() => {
+    port = small_port()
+    id = port.doubt(port.south, 11.0)
+    expect port.pilot.open_tab("/reports").count(css(".report button")) == 0
+    expect port.pilot.send(Server.reports.assess(Seen.of(port.assessment(id)), 9.0)) fails e
+      and e.message == "Only the survey office can set a temporary depth."
+    expect port.pilot.send(Server.reports.withdraw(id)) fails e
+      and e.message == "That report has a temporary depth now, so only a survey can close it."
+  })
+}
+
+test "a surveyor whose screen is behind doesn't raise a depth without knowing" {
+  play(() => {
+    port = small_port()
+    id = port.report(port.south)
+    seen = port.assessment(id)
+    port.office.send(Server.reports.assess(Seen.of(seen), 10.0))
+    expect port.surveyor.send(Server.reports.assess(Seen.of(seen), 11.0)) fails e
+      and e.code == "changed_elsewhere"
+    expect port.depths()[2] == 10.0
+  })
+}
+
+test "a report that has been withdrawn can't be given a depth" {
+  play(() => {
+    port = small_port()
+    id = port.report(port.south)
+    seen = port.assessment(id)
+    port.pilot.send(Server.reports.withdraw(id))
+    expect port.office.send(Server.reports.assess(Seen.of(seen), 10.0)) fails e
+      and e.message == "That report has already been closed."
+  })
+}
