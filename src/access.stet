@@ -10,6 +10,7 @@ pub table Action | refusal: Str {
   assess         | "Only the survey office can set a temporary depth."
   keep_channel   | "Only the survey office can change the channel."
   raise_depth    | "Only a surveyor can raise a depth."
+  survey         | "Only a surveyor can enter a survey."
   manage_people  | "Only an admin can manage people."
 }
 
@@ -17,7 +18,7 @@ pub table Action | refusal: Str {
 table may(role: Role, action: Action) -> Bool {
   :pilot    | _                        => false
   _         | :assess or :keep_channel => true
-  :surveyor | :raise_depth             => true
+  :surveyor | :raise_depth or :survey  => true
   :admin    | :manage_people           => true
   _         | _                        => false
 }

@@ -8,7 +8,7 @@ import ./channel
 import ./state { Remarks, Report, Sighting, State }
 import ./times
 
-pub type Outcome = open | withdrawn
+pub type Outcome = open | withdrawn | surveyed(surveyor: Text, measured_at: Moment, depth: Depth)
 
 // A report's temporary depth as someone saw it when they chose to change it.
 pub data Assessment { key report_id: Text, temporary: Depth? }
@@ -63,9 +63,20 @@ fn listed(db: State, user: User, id: Str, report: Report) -> ListedReport {
     reading: sighting.reading,
     remarks: sighting.remarks,
     assessment: Assessment { report_id: id, temporary: report.temporary },
-    outcome: if report.status is :open { :open } else { :withdrawn },
+    outcome: outcome(db, report),
     may_assess: report.status is :open and access.allowed(user.role).has(:assess),
     may_withdraw: access.withdrawal_refusal(user.id, report) is none,
+  }
+}
+
+fn outcome(db: State, report: Report) -> Outcome {
+  match report.status {
+    :open => :open
+    :withdrawn => :withdrawn
+    :surveyed(survey_id) => {
+      survey = db.surveys.get(survey_id) else panic("surveys are never removed")
+      :surveyed(account.name_of(db, survey.surveyor_id), survey.measured_at, survey.depth)
+    }
   }
 }
 

@@ -1,5 +1,6 @@
 // The rules of NOTES.md that are about saved data. They run after every change, whichever mutation
-// made it, and if one is broken, nothing is saved. state.tests breaks each of them on purpose.
+// made it, and if one is broken, nothing is saved. Where a rule ends in `proved require`, it's also
+// proved that no mutation breaks it. state.tests breaks each of them on purpose.
 part of state
 
 pub State is saved_state.Stored {
@@ -8,67 +9,65 @@ pub State is saved_state.Stored {
   staff_role = Role.admin.rank()  // Only an admin may call an export that takes `Staff`.
 
   fn rules(before: State, after: State, edit tx: saved_state.Tx) {
-    // A new table won't compile until it's listed here.
-    State { names, stretches, berths, reports } = after
+    // A new table won't compile until it's listed here, as a reminder to give it rules.
+    State { names, stretches: _, berths: _, reports: _, surveys: _ } = after
 
-    only_own_name = names.all_changes(before.names, (member_id, _, _) => member_id == tx.user_id)
     tx.guard_rule(
       "only an admin can set someone else's name",
-      only_own_name or tx.role >= Role.admin.rank(),
+      tx.role >= Role.admin.rank()
+        or names.all_changes(before.names, (id, _, _) => id == tx.user_id),
     )
 
-    is_channel_unchanged = stretches.all_changes(before.stretches, (_, was, now) => was == now)
-      and berths.all_changes(before.berths, (_, was, now) => was == now)
-    kept_channel = tx.keeps_rule(
-      "a pilot can't change the channel",
-      tx.role != Role.pilot.rank() or is_channel_unchanged,
+    kept_pilots = tx.keeps_rule(
+      "a pilot can't change the channel or set a temporary depth",
+      tx.role != Role.pilot.rank() or is_pilots_work(before, after),
     )
-    proved require kept_channel
-
-    are_own_reports = reports.all_changes(before.reports, (_, was, now) => {
-      added = now else return true
-      was is not none
-        or (added.sighting.reporter_id == tx.user_id and added.sighting.noticed_at <= tx.now)
-    })
-
-    kept_own_reports =
-      tx.keeps_rule("a report is of what its own filer has already noticed", are_own_reports)
-    proved require kept_own_reports
-
-    are_on_record = reports.all_changes(before.reports, (_, was, now) => {
-      earlier = was else return true
-      now?.sighting == earlier.sighting and (earlier.status is :open or now == was)
-    })
-
-    kept_on_record = tx.keeps_rule("a report is never rewritten or reopened", are_on_record)
-    proved require kept_on_record
-
-    are_own_withdrawals = reports.all_changes(before.reports, (_, was, now) => {
-      report = now else return true
-      was == now or report.status is not :withdrawn or report.sighting.reporter_id == tx.user_id
-    })
-
-    kept_withdrawals = tx.keeps_rule("only its filer withdraws a report", are_own_withdrawals)
-    proved require kept_withdrawals
-
-    are_unassessed =
-      reports.all_changes(before.reports, (_, was, now) => { now?.temporary == was?.temporary })
-    kept_assessments = tx.keeps_rule(
-      "a pilot can't set a temporary depth",
-      tx.role != Role.pilot.rank() or are_unassessed,
-    )
-    proved require kept_assessments
-
-    nothing_is_raised = reports.all_changes(before.reports, (_, was, now) => {
-      limit = was?.limit() else return true
-      now?.limit() is some(new_limit) and new_limit <= limit
-    })
+    proved require kept_pilots
 
     kept_depths = tx.keeps_rule(
       "only a surveyor can raise a depth",
-      tx.role == Role.surveyor.rank() or nothing_is_raised,
+      tx.role == Role.surveyor.rank() or raises_nothing(before, after),
     )
     proved require kept_depths
+
+    kept_own_reports = tx.keeps_rule(
+      "a report is of what its own filer has already noticed",
+      files_own_reports(before, after, tx.user_id, tx.now),
+    )
+    proved require kept_own_reports
+
+    kept_on_record =
+      tx.keeps_rule("a report is never rewritten or reopened", keeps_reports(before, after))
+    proved require kept_on_record
+
+    kept_withdrawals = tx.keeps_rule(
+      "only its filer withdraws a report",
+      withdraws_own_reports(before, after, tx.user_id),
+    )
+    proved require kept_withdrawals
+
+    kept_own_surveys = tx.keeps_rule(
+      "a survey is a surveyor's own past measurement, and is final",
+      adds_own_surveys(before, after, tx.user_id, tx.role, tx.now),
+    )
+    proved require kept_own_surveys
+
+    kept_later_reports = tx.keeps_rule(
+      "a survey only closes what was noticed on its stretch before it",
+      closes_only_earlier_reports(before, after),
+    )
+    proved require kept_later_reports
+
+    tx.guard_rule(
+      "a survey closes all that was noticed on its stretch before it",
+      closes_all_earlier_reports(before, after),
+    )
+
+    kept_measured = tx.keeps_rule(
+      "a listed depth only goes up to the newest measurement",
+      lists_what_was_measured(before, after),
+    )
+    proved require kept_measured
   }
 
   fn invariants(before: State, after: State, edit checks: saved_state.Checks) {
@@ -84,6 +83,107 @@ pub State is saved_state.Stored {
   }
 }
 
+// ## Roles
+// In each closure, `was` is none for a row that's being added, and `now` for one that's removed.
+
+fn is_pilots_work(before: State, after: State) -> Bool {
+  after.stretches.all_changes(before.stretches, (_, was, now) => was == now)
+    and after.berths.all_changes(before.berths, (_, was, now) => was == now)
+    and after.reports.all_changes(before.reports, (_, was, now) => was?.temporary == now?.temporary)
+}
+
+// Every route stays as it was, and no listed or temporary depth on one goes up or goes away.
+fn raises_nothing(before: State, after: State) -> Bool {
+  keeps_stretches = after.stretches.all_changes(before.stretches, (_, was, now) => {
+    earlier = was else return true
+    now is some(later) and later.parent_id == earlier.parent_id and later.listed <= earlier.listed
+  })
+
+  keeps_berths = after.berths.all_changes(before.berths, (_, was, now) => {
+    was is none or now?.stretch_id == was?.stretch_id
+  })
+
+  keeps_limits = after.reports.all_changes(before.reports, (_, was, now) => {
+    limit = was?.limit() else return true
+    now?.limit() is some(new_limit) and new_limit <= limit
+  })
+
+  keeps_stretches and keeps_berths and keeps_limits
+}
+
+// The depth to which this report holds its stretch, if it does.
+fn Report.limit(self) -> Depth? {
+  if @status is :open { @temporary } else { none }
+}
+
+// ## Reports
+
+fn files_own_reports(before: State, after: State, user_id: Str, time: Moment) -> Bool {
+  after.reports.all_changes(before.reports, (_, was, now) => {
+    (none, some(added)) = (was, now) else return true
+    added.sighting.reporter_id == user_id and added.sighting.noticed_at <= time
+  })
+}
+
+fn keeps_reports(before: State, after: State) -> Bool {
+  after.reports.all_changes(before.reports, (_, was, now) => {
+    earlier = was else return true
+    now?.sighting == earlier.sighting and (earlier.status is :open or now == was)
+  })
+}
+
+fn withdraws_own_reports(before: State, after: State, user_id: Str) -> Bool {
+  after.reports.all_changes(before.reports, (_, was, now) => {
+    report = now else return true
+    was == now or report.status is not :withdrawn or report.sighting.reporter_id == user_id
+  })
+}
+
+// ## Surveys
+
+fn adds_own_surveys(before: State, after: State, user_id: Str, rank: Int, time: Moment) -> Bool {
+  after.surveys.all_changes(before.surveys, (_, was, now) => {
+    (none, some(added)) = (was, now) else return was == now
+    rank == Role.surveyor.rank() and added.surveyor_id == user_id and added.measured_at <= time
+  })
+}
+
+// This compares the times itself, so that a slip in `closing.is_answered` can't hide here too.
+fn closes_only_earlier_reports(before: State, after: State) -> Bool {
+  after.reports.all_changes(before.reports, (_, was, now) => {
+    if was == now { return true }
+    report = now else return true
+    :surveyed(survey_id) = report.status else return true
+    survey = after.surveys.get(survey_id) else return false
+    not before.surveys.has(survey_id)
+      and survey.stretch_id == report.sighting.stretch_id
+      and report.sighting.noticed_at < survey.measured_at
+  })
+}
+
+fn closes_all_earlier_reports(before: State, after: State) -> Bool {
+  after.surveys.all_changes(before.surveys, (_, _, now) => {
+    survey = now else return true
+    still_open = after.reports.all_with_key(it => it.open_on, survey.stretch_id).values()
+    still_open.all(report => report.sighting.noticed_at >= survey.measured_at)
+  })
+}
+
+fn lists_what_was_measured(before: State, after: State) -> Bool {
+  after.stretches.all_changes(before.stretches, (id, was, now) => {
+    (some(earlier), some(later)) = (was, now) else return true
+    if later.survey_id == earlier.survey_id and later.listed <= earlier.listed { return true }
+    survey_id = later.survey_id else return false
+    survey = after.surveys.get(survey_id) else return false
+    not before.surveys.has(survey_id)
+      and survey.stretch_id == id
+      and survey.depth == later.listed
+      and (before.last_measured_at(earlier) else survey.measured_at) <= survey.measured_at
+  })
+}
+
+// ## The tree
+
 // A route that's longer than the number of stretches has gone round in a circle.
 fn State.reaches_the_sea(self, stretch_id: Str) -> Bool {
   var id = Text(stretch_id)
@@ -93,9 +193,4 @@ fn State.reaches_the_sea(self, stretch_id: Str) -> Bool {
   }
 
   false
-}
-
-// The depth to which this report holds its stretch, if it does.
-fn Report.limit(self) -> Depth? {
-  if @status is :open { @temporary } else { none }
 }

@@ -12,6 +12,7 @@ import ./channel
 import ./people { invited }
 import ./port
 import ./reports { Assessment, ListedReport }
+import ./surveys { Request, Tally }
 
 pub data SmallPort {
   pilot: TestClient,
@@ -58,4 +59,13 @@ pub fn SmallPort.doubt(self, stretch_id: Str, depth: Depth, ago: Duration = 2h) 
   id = @report(stretch_id, ago: ago)
   @office.send(Server.reports.assess(Seen.of(@assessment(id)), depth))
   id
+}
+
+// A stretch and its open reports, as the surveyor sees them now.
+pub fn SmallPort.request(self, stretch_id: Str) -> Seen<Request> {
+  Seen.of(@surveyor.send(Server.surveys.request(stretch_id)))
+}
+
+pub fn SmallPort.survey(self, stretch_id: Str, depth: Depth, ago: Duration = 1h) -> Tally {
+  @surveyor.send(Server.surveys.enter(@request(stretch_id), depth, Clock.now() - ago))
 }

@@ -17,7 +17,8 @@ pub type PlaceName = Text
   where not it.is_blank() and it.char_count() <= 40, "Enter a name of up to 40 characters."
 
 // A length of channel. `parent_id` is the next one toward the sea, and is none if it starts there.
-pub data Stretch { name: PlaceName, parent_id: Text?, listed: Depth }
+// `survey_id` is its latest survey.
+pub data Stretch { name: PlaceName, parent_id: Text?, listed: Depth, survey_id: Text? = none }
 
 pub data StretchIndexes { name: store.Index<Text> }
 
@@ -49,7 +50,7 @@ pub data Sighting {
   remarks: Remarks,
 }
 
-pub type ReportStatus = open | withdrawn
+pub type ReportStatus = open | withdrawn | surveyed(survey_id: Text)
 
 // `temporary` is the cautious depth that the survey office has given it.
 pub data Report { sighting: Sighting, temporary: Depth? = none, status: ReportStatus = :open }
@@ -63,6 +64,8 @@ pub ReportIndexes is store.Indexes<Text, Report> {
   }
 }
 
+pub data Survey { stretch_id: Text, surveyor_id: Text, measured_at: Moment, depth: Depth }
+
 // Each table is by id. Everyone who is signed in may see all of these rows.
 pub type State {
   // Show these to others, and not email addresses.
@@ -70,9 +73,14 @@ pub type State {
   pub stretches: store.Table<Text, Stretch, store.InMemory, StretchIndexes> = store.Table(),
   pub berths: store.Table<Text, Berth, store.InMemory, BerthIndexes> = store.Table(),
   pub reports: store.Table<Text, Report, store.InMemory, ReportIndexes> = store.Table(),
+  pub surveys: store.Table<Text, Survey> = store.Table(),
 }
 
 pub State is store.Tables
+
+pub fn State.last_measured_at(self, stretch: Stretch) -> Moment? {
+  @surveys.get(try stretch.survey_id)?.measured_at
+}
 
 pub const database = saved_state.Database<State>.new()
 

@@ -27,7 +27,14 @@ fn set_temporary(edit db: State, id: Str, depth: Depth?) {
 fn small_port() -> State {
   var db = State {}
   db.stretches.insert("bar", Stretch { name: "Bar", parent_id: none, listed: 12.0 })
-  db.stretches.insert("reach", Stretch { name: "Reach", parent_id: "bar", listed: 11.0 })
+  db.stretches.insert("reach", Stretch {
+    name: "Reach",
+    parent_id: "bar",
+    listed: 11.0,
+    survey_id: "last",
+  })
+
+  db.surveys.insert("last", Survey { ..survey_at(noon - 6h), depth: 11.0 })
   db.berths.insert("quay", Berth { name: "Quay", stretch_id: "reach" })
   db.reports.insert("new", report_by("ann"))
   db.reports.insert("bo's", report_by("bo"))
@@ -45,6 +52,22 @@ fn broken_by(role: Role, make_edit: fn(edit State)) -> Text {
   if tx.broken_rule is some(rule) { "{rule.text()}" } else { "" }
 }
 
+fn survey_at(measured_at: Moment) -> Survey {
+  Survey { stretch_id: "reach", surveyor_id: "ann", measured_at, depth: 11.5 }
+}
+
+// Saves a survey of the reach with none of the mutation's checks. By default it closes all three of
+// the open reports, which were noticed at ten.
+fn force_survey(edit db: State, survey: Survey, closing: [Str] = ["new", "bo's", "assessed"]) {
+  db.surveys.put("next", survey)
+  _ = db.stretches.update("reach", reach => {
+    reach.listed = 11.5
+    reach.survey_id = "next"
+  })
+
+  for id in closing { set_status(edit db, id, :surveyed("next")) }
+}
+
 fn cut_from(parent_id: Text?) -> Stretch { Stretch { name: "Cut", parent_id, listed: 9.0 } }
 fn pier_on(stretch_id: Str) -> Berth { Berth { name: "Pier", stretch_id } }
 
@@ -58,9 +81,9 @@ test "only an admin can set someone else's name" {
 test "a pilot can't change the channel" {
   expect broken_by(:office, db => db.stretches.put("cut", cut_from("bar"))) == ""
   expect broken_by(:pilot, db => db.stretches.put("cut", cut_from("bar")))
-    == "a pilot can't change the channel"
+    == "a pilot can't change the channel or set a temporary depth"
   expect broken_by(:pilot, db => db.berths.put("pier", pier_on("bar")))
-    == "a pilot can't change the channel"
+    == "a pilot can't change the channel or set a temporary depth"
 }
 
 test "every stretch has a route from the sea" {
@@ -100,7 +123,7 @@ test "only its filer withdraws a report" {
 test "a pilot can't set a temporary depth" {
   expect broken_by(:office, db => set_temporary(edit db, each("new", "assessed"), 8.0)) == ""
   expect broken_by(:pilot, db => set_temporary(edit db, each("new", "assessed"), 8.0))
-    == "a pilot can't set a temporary depth"
+    == "a pilot can't change the channel or set a temporary depth"
 }
 
 test "only a surveyor can raise or lift a temporary depth" {
@@ -109,4 +132,51 @@ test "only a surveyor can raise or lift a temporary depth" {
   expect broken_by(role, db => set_temporary(edit db, "assessed", 9.1)) == rule
   expect broken_by(role, db => set_temporary(edit db, "assessed", none)) == rule
   expect broken_by(role, db => set_status(edit db, "assessed", :withdrawn)) == rule
+}
+
+test "only a surveyor can raise a depth by changing a route" {
+  (rule, role) = ("only a surveyor can raise a depth", each(Role.office, Role.admin))
+  expect broken_by(:surveyor, db => db.berths.put("quay", pier_on("bar"))) == ""
+  expect broken_by(role, db => db.berths.put("quay", pier_on("bar"))) == rule
+  expect broken_by(role, db => db.berths.remove("quay")) == rule
+  expect broken_by(role, db => _ = db.stretches.update("reach", it => { it.parent_id = none }))
+    == rule
+}
+
+test "a survey is a surveyor's own past measurement, and is final" {
+  rule = "a survey is a surveyor's own past measurement, and is final"
+  expect broken_by(:surveyor, db => force_survey(edit db, survey_at(noon))) == ""
+  expect broken_by(:surveyor, db => force_survey(edit db, survey_at(noon + 1s))) == rule
+  by_bo = Survey { ..survey_at(noon), surveyor_id: "bo" }
+  expect broken_by(:surveyor, db => force_survey(edit db, by_bo)) == rule
+  expect broken_by(:admin, db => db.surveys.put("next", survey_at(noon - 3h))) == rule
+  expect broken_by(:surveyor, db => db.surveys.put("last", survey_at(noon - 3h))) == rule
+  expect broken_by(:surveyor, db => db.surveys.remove("last")) == rule
+}
+
+test "a survey only closes what was noticed on its stretch before it" {
+  rule = "a survey only closes what was noticed on its stretch before it"
+  expect broken_by(:surveyor, db => force_survey(edit db, survey_at(noon - each(2h, 3h)))) == rule
+  of_the_bar = Survey { ..survey_at(noon), stretch_id: "bar" }
+  expect broken_by(:surveyor, db => force_survey(edit db, of_the_bar)) == rule
+  expect broken_by(:surveyor, db => set_status(edit db, "new", :surveyed("no such survey"))) == rule
+}
+
+test "a survey closes all that was noticed on its stretch before it" {
+  expect broken_by(:surveyor, db => force_survey(edit db, survey_at(noon), closing: ["new"]))
+    == "a survey closes all that was noticed on its stretch before it"
+}
+
+test "a listed depth only goes up to the newest measurement" {
+  rule = "a listed depth only goes up to the newest measurement"
+  role = each(Role.office, Role.surveyor)
+  expect broken_by(role, db => _ = db.stretches.update("reach", it => { it.listed = 11.1 }))
+    == if role is :surveyor { rule } else { "only a surveyor can raise a depth" }
+  expect broken_by(:surveyor, db => force_survey(edit db, survey_at(noon - 5h), closing: [])) == ""
+  expect broken_by(:surveyor, db => force_survey(edit db, survey_at(noon - 7h), closing: []))
+    == rule
+  expect broken_by(:surveyor, db => force_survey(edit db, Survey {
+    ..survey_at(noon),
+    depth: 11.4,
+  })) == rule
 }

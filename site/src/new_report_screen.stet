@@ -26,6 +26,7 @@ view NewReport(stretch: Text = "") at "/reports/new" in Shell {
       <h1>"Report shallow water"</h1>
       <p>"The survey office will give your report a cautious depth, until it can be measured."</p>
     </hgroup>
+    // allow(unchecked-edit): this only adds a report, and suggests its stretch and its time.
     <form
       class="card"
       on.submit={

@@ -1,0 +1,84 @@
+// Entering a measured depth, which closes the reports that it answers.
+import calls { Seen }
+import server/backend { Tx, User }
+import ../share/closing { is_answered }
+import ../share/depths { Depth }
+import ./access
+import ./channel
+import ./state { State, Survey }
+import ./times
+
+pub data OpenReport { key id: Text, noticed_at: Moment, temporary: Depth? }
+
+// All that a survey of one stretch would replace or close. The surveyor sends it back as they saw
+// it, so they can't close a report that they haven't been shown.
+pub data Request {
+  key stretch_id: Text,
+  listed: Depth,
+  last_measured_at: Moment?,
+  reports: List<OpenReport>,
+}
+
+pub data Tally { closed: Int, still_open: Int }
+
+export query request(user: User, db: State, stretch_id: Text) -> Request {
+  access.permit(user.role, :survey)
+  current_request(db, stretch_id)
+}
+
+fn current_request(db: State, stretch_id: Str) -> Request {
+  stretch = channel.stretch(db, stretch_id)
+  Request {
+    stretch_id,
+    listed: stretch.listed,
+    last_measured_at: db.last_measured_at(stretch),
+    reports: db.reports.all_with_key(it => it.open_on, stretch_id).map(row => OpenReport {
+      id: row.key(),
+      noticed_at: row.value().sighting.noticed_at,
+      temporary: row.value().temporary,
+    }),
+  }
+}
+
+export mutation enter(
+  edit db: State,
+  edit tx: Tx,
+  seen: Seen<Request>,
+  depth: Depth,
+  measured_at: Moment,
+) -> Tally {
+  access.permit(tx.role, :survey)
+  stretch_id = seen.value.stretch_id
+  seen.check_unchanged(current_request(db, stretch_id))
+  times.check_is_recent(measured_at, tx.now, "measured_at")
+
+  var stretch = channel.stretch(db, stretch_id)
+  if db.last_measured_at(stretch) is some(last) and measured_at < last {
+    message = "This stretch has been measured since then, and the later measurement stands."
+    fail calls.invalid(message, field: "measured_at")
+  }
+
+  id = tx.new_id()
+  survey = Survey { stretch_id, surveyor_id: tx.user_id, measured_at, depth }
+  db.surveys.insert(id, survey)
+  stretch.listed = depth
+  stretch.survey_id = id
+  db.stretches.put(stretch_id, stretch)
+  close_reports(edit db, id, survey)
+}
+
+fn close_reports(edit db: State, survey_id: Str, survey: Survey) -> Tally {
+  var tally = Tally { closed: 0, still_open: 0 }
+  for id in db.reports.all_with_key(it => it.open_on, survey.stretch_id).keys() {
+    var report = db.reports.get(id) else panic("the index has just given it")
+    if is_answered(report.sighting.noticed_at, survey.measured_at) {
+      report.status = :surveyed(survey_id)
+      db.reports.put(id, report)
+      tally.closed += 1
+    } else {
+      tally.still_open += 1
+    }
+  }
+
+  tally
+}
