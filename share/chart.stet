@@ -59,3 +59,12 @@ pub fn Berth.stretch_id(self) -> Text { @route[@route.size - 1].id }
 
 // The reports on the way to this berth that its depth doesn't count yet.
 pub fn Berth.unassessed(self) -> Int { @route.sum(stretch => stretch.unassessed) }
+
+pub fn Berth.is_beyond(self, stretch_id: Str) -> Bool { @route.any(it => it.id == stretch_id) }
+
+pub fn Chart.stretch(self, id: Str) -> Stretch? { @stretches.first_where(it => it.id == id) }
+
+// The berths whose routes pass through this stretch.
+pub fn Chart.berths_beyond(self, stretch_id: Str) -> List<Berth> {
+  @berths.filter(berth => berth.is_beyond(stretch_id))
+}

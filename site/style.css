@@ -47,3 +47,7 @@ input.depth { max-width: 8rem }
 .doubt dd:not(.muted) { color: var(--doubt) }
 .badges { --gap: 0.35rem; display: inline-flex }
 .assess { align-items: end }
+.change { font-variant-numeric: tabular-nums; white-space: nowrap }
+.survey { align-items: start; --gap: 2rem }
+.survey > .stack { --gap: 0.5rem }
+.survey h2:not(:first-child) { margin-top: 1rem }

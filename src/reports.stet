@@ -25,6 +25,7 @@ pub data ListedReport {
   assessment: Assessment,
   outcome: Outcome,
   may_assess: Bool,
+  may_survey: Bool,
   may_withdraw: Bool,
 }
 
@@ -65,6 +66,7 @@ fn listed(db: State, user: User, id: Str, report: Report) -> ListedReport {
     assessment: Assessment { report_id: id, temporary: report.temporary },
     outcome: outcome(db, report),
     may_assess: report.status is :open and access.allowed(user.role).has(:assess),
+    may_survey: report.status is :open and access.allowed(user.role).has(:survey),
     may_withdraw: access.withdrawal_refusal(user.id, report) is none,
   }
 }

@@ -1,5 +1,6 @@
+import test_tabs { css }
 import server/scenarios
-import server/scenarios { kill, start }
+import server/scenarios { kill, start, wait }
 import ./account { signed_in }
 import ./main { play }
 import ./small_port { small_port }
@@ -91,5 +92,91 @@ test "a survey is entered once, even if it's sent again after the server is kill
     start([])
     expect same_call.send(entering) == Tally { closed: 1, still_open: 0 }
     expect port.depths() == [11.8, 9.0, 13.0]
+  })
+}
+
+// ## Through the page
+
+test "the form shows what a survey would do, and saving it does that" with test_tabs {
+  play(() => {
+    port = small_port()
+    _ = (port.doubt(port.north, 8.0, ago: 5h), port.doubt(port.north, 11.0, ago: 30m))
+    tab = port.surveyor.open_tab("/survey/{port.north}")
+    expect tab.value("When was it measured?") == ""
+    expect tab.texts(css(".berth-preview li")) == ["Ore Quay 8.0 m", "Dry Dock 8.0 m"]
+
+    tab.type("Least depth measured (m)", "13.5")
+    tab.type("When was it measured?", "2027-03-01T08:45")
+    expect tab.is_visible("That's 1.5 m deeper than listed.")
+    expect tab.texts(css(".change")) == ["8.0 → 13.0 m", "8.0 → 9.0 m"]
+    tab.type("When was it measured?", "2027-03-01T08:00")
+    expect tab.texts(css(".report-preview .badge")) == ["Will close", "Stays open"]
+    expect tab.texts(css(".change")) == ["8.0 → 11.0 m", "8.0 → 9.0 m"]
+
+    tab.click("Save survey")
+    expect tab.is_visible("Survey saved. It closed 1 report, and left 1 open.")
+    expect port.depths() == [11.0, 9.0, 13.0]
+    tab.visit("/reports/closed")
+    expect tab.is_visible("Measured at 13.5 m by sam, Mar 1, 2027, 8:00 AM")
+  })
+}
+
+test "a surveyor is stopped once if a report arrives while they fill in the form" with test_tabs {
+  play(() => {
+    port = small_port()
+    _ = port.doubt(port.north, 10.0)
+    tab = port.surveyor.open_tab("/reports")
+    tab.click("Enter survey")
+    tab.type("Least depth measured (m)", "11.9")
+    tab.type("When was it measured?", "2027-03-01T08:00")
+    _ = port.report(port.north, ago: 3h)
+    wait(5s)
+    tab.click("Save survey")
+    expect tab.has_text(css("body"), "has changed since") and port.open_reports().size == 2
+    tab.click("Save survey")
+    expect port.open_reports().is_empty()
+  })
+}
+
+test "a report that overtakes a slow survey isn't closed unseen" with test_tabs {
+  play(() => {
+    port = small_port()
+    tab = port.surveyor.open_tab("/survey/{port.north}")
+    tab.type("Least depth measured (m)", "11.9")
+    tab.type("When was it measured?", "2027-03-01T08:00")
+    tab.set_network(:late_request(2s))
+    tab.click("Save survey")
+    _ = port.report(port.north, ago: 3h)
+    wait(10s)
+    expect tab.has_text(css("body"), "changed since") and port.open_reports().size == 1
+  })
+}
+
+test "a depth that's out of range or too fine is explained" with test_tabs {
+  play(() => {
+    port = small_port()
+    tab = port.surveyor.open_tab("/survey/{port.north}")
+    tab.type("When was it measured?", "2027-03-01T08:00")
+    for (typed, reason) in [
+      ("119", "Enter a depth from 0.0 to 99.9 meters."),
+      ("11.95", "Enter a plain number such as 1.5, with at most 1 decimal place."),
+    ] {
+      tab.type("Least depth measured (m)", typed)
+      tab.click("Save survey")
+      expect tab.texts(css(".field-error")) == [reason]
+    }
+
+    expect port.depths()[0] == 12.0
+  })
+}
+
+test "the office isn't offered the survey form, and is told why if it opens that" with test_tabs {
+  play(() => {
+    port = small_port()
+    _ = port.report(port.north)
+    tab = port.office.open_tab("/reports")
+    expect not tab.is_visible("Enter survey")
+    tab.visit("/survey/{port.north}")
+    expect tab.is_visible("Only a surveyor can enter a survey.")
   })
 }

@@ -11,6 +11,7 @@ import ./people_screen
 import ./reports_screen
 import ./reset_screens
 import ./sign_in { SignInForm }
+import ./survey_screen
 
 const config = site.Config {}
 

@@ -23,3 +23,16 @@ pub view BerthStatus(berth: Berth) {
     }
   </span>
 }
+
+pub view DepthChange(from: Depth, to: Depth) {
+  <span class="change">
+    if from == to {
+      <span>"{from} m"</span>
+    } else {
+      <span class="muted">"{from} → "</span>
+      <strong class={if to > from { "success" } else { "danger" }}>
+        "{to} m"
+      </strong>
+    }
+  </span>
+}

@@ -22,6 +22,11 @@ pub view ReportCard(report: ListedReport) {
         <RelativeTime at={report.noticed_at} is_past={true}/>
         ")"
       </small>
+      if report.outcome is :surveyed(surveyor, measured_at, depth) {
+        <p class="status success">
+          "Measured at {depth} m by {surveyor}, {locale.date_time(measured_at)}"
+        </p>
+      }
     </div>
     <dl class="figures">
       <Figure label="Listed" depth={report.listed}/>
@@ -35,6 +40,9 @@ pub view ReportCard(report: ListedReport) {
     if report.may_assess or report.may_withdraw {
       <footer class="row">
         if report.may_assess { <AssessForm report={report}/> }
+        if report.may_survey {
+          <a class="button end" href="/survey/{report.stretch_id}">"Enter survey"</a>
+        }
         if report.may_withdraw { <WithdrawButton id={report.id}/> }
       </footer>
     }

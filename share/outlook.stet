@@ -1,0 +1,17 @@
+// What a berth's depth would be after surveys that haven't been entered.
+import ./chart { Route }
+import ./depths { Depth }
+
+// The route's depth if one stretch could be counted on for `usable`, and the rest stayed the same.
+pub fn depth_if_found(route: Route, stretch_id: Str, usable: Depth) -> Depth {
+  claim every stretch in route {
+    result <= if stretch.id == stretch_id { usable } else { stretch.usable() }
+  }
+
+  claim any stretch in route {
+    result == if stretch.id == stretch_id { usable } else { stretch.usable() }
+  }
+
+  route.map(stretch => if stretch.id == stretch_id { usable } else { stretch.usable() }).min()
+    else never
+}

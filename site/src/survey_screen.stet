@@ -1,0 +1,130 @@
+// The form in which a surveyor enters a measurement. Beside it is what saving that would do, since
+// a slip here could send a ship into water that's too shallow for it.
+import calls
+import locale
+import router
+import widgets/toasts
+import ../../share/chart { Berth }
+import ../../share/closing { is_answered }
+import ../../share/depths { Depth }
+import ../../share/outlook { depth_if_found }
+import ../../src/port
+import ../../src/reports { ListedReport }
+import ../../src/surveys { Request, Tally }
+import ./figures { DepthChange }
+import ./forms { DepthField, FormButtons, time_zone_hint }
+import ./layout { Shell }
+
+view SurveyScreen(id: Text) at "/survey/{id}" in Shell {
+  live request = await Server.surveys.request(id)
+  live chart = await Server.port.chart()
+  live open = await Server.reports.open()
+  live name = @chart.stretch(id)?.name else ""
+  live decision = calls.deciding_on(@request)
+  var depth: Depth? = none
+
+  // This has no default. If it began as the present, a survey that's entered a day late would close
+  // that day's reports.
+  var measured_at: Moment? = none
+
+  fn enter(depth: Depth, measured_at: Moment) {
+    tally = await Server.surveys.enter(@decision.seen, depth, measured_at)
+    toasts.show(summary(tally), kind: :success)
+    router.push("/reports")
+  }
+
+  <title>"Survey of {@name}"</title>
+  <main class="flow">
+    <hgroup>
+      <h1>"Survey of {@name}"</h1>
+      <p>
+        "Listed at {@request.listed} m"
+        if @request.last_measured_at is some(at) { ", last measured {locale.date_time(at)}" }
+      </p>
+    </hgroup>
+    <div class="columns survey">
+      <form class="card" on.submit={await enter(form)}>
+        <DepthField
+          label="Least depth measured (m)"
+          hint="Below chart datum, rounded down to a tenth. It becomes the listed depth."
+          name="depth"
+          value={edit @depth}
+          required
+        />
+        <div class="field">
+          <label>
+            "When was it measured?"
+            <input name="measured_at" type="datetime-local" value={edit @measured_at} required/>
+          </label>
+          <small class="muted">"When the sounding began, and not now. {time_zone_hint()}"</small>
+        </div>
+        if @depth is some(found) and found > @request.listed {
+          <p class="alert warning">"That's {found - @request.listed} m deeper than listed."</p>
+        }
+        <FormButtons label="Save survey" on.cancel={router.return_to("/")}/>
+      </form>
+      <div class="stack wide">
+        <ReportPreview
+          reports={@open.filter(it => it.stretch_id == id)}
+          measured_at={@measured_at}
+        />
+        <BerthPreview
+          berths={@chart.berths_beyond(id)}
+          stretch_id={id}
+          usable={usable_after(@request, @depth, @measured_at)}
+        />
+      </div>
+    </div>
+  </main>
+}
+
+// What the stretch could be counted on for, which a report that stays open may still hold down.
+// It's none until both fields are filled in.
+fn usable_after(request: Request, depth: Depth?, measured_at: Moment?) -> Depth? {
+  (found, at) = (try depth, try measured_at)
+  staying = request.reports.filter(report => not is_answered(report.noticed_at, at))
+  min(found, staying.filter_map(report => report.temporary).min() else found)
+}
+
+fn summary(tally: Tally) -> Text {
+  closed: Text = "Survey saved. It closed {tally.closed.with_noun("report", "reports")}"
+  if tally.still_open == 0 { "{closed}." } else { "{closed}, and left {tally.still_open} open." }
+}
+
+view ReportPreview(reports: [ListedReport], measured_at: Moment?) {
+  <h2>"Open reports"</h2>
+  if reports.is_empty() { <p class="muted">"There are none on this stretch."</p> }
+  <ul class="list report-preview">
+    for report in reports {
+      <li>
+        <div>
+          <span class="remarks">{report.remarks}</span>
+          <small>"Noticed by {report.reporter}, {locale.date_time(report.noticed_at)}"</small>
+        </div>
+        if measured_at is some(at) {
+          if is_answered(report.noticed_at, at) {
+            <span class="badge success">"Will close"</span>
+          } else {
+            <span class="badge warning">"Stays open"</span>
+          }
+        }
+      </li>
+    }
+  </ul>
+  if measured_at is some(at) and reports.any(report => not is_answered(report.noticed_at, at)) {
+    <small class="muted">"A survey only closes what was noticed before it was measured."</small>
+  }
+}
+
+view BerthPreview(berths: [Berth], stretch_id: Str, usable: Depth?) {
+  <h2>"Berths beyond it"</h2>
+  if berths.is_empty() {
+    <p class="muted">"No berth is reached through this stretch."</p>
+  }
+  <ul class="list berth-preview">
+    for berth in berths {
+      after = usable.map(depth => depth_if_found(berth.route, stretch_id, depth)) else berth.depth
+      <li><div>{berth.name}</div><DepthChange from={berth.depth} to={after}/></li>
+    }
+  </ul>
+}
