@@ -4,6 +4,7 @@ import ./depths { Depth }
 // - `parent_id` is the next stretch toward the sea, and is none for one that starts there.
 // - `temporary` is the smallest temporary depth of its open reports.
 // - `unassessed` counts the open reports that have no temporary depth yet.
+// - `doubted_since` is when the first of them all was noticed.
 pub data Stretch {
   key id: Text,
   name: Text,
@@ -12,6 +13,7 @@ pub data Stretch {
   temporary: Depth? = none,
   open_reports: Int = 0,
   unassessed: Int = 0,
+  doubted_since: Moment? = none,
 }
 
 // The stretches that a ship passes, beginning at the sea.

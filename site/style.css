@@ -51,3 +51,21 @@ input.depth { max-width: 8rem }
 .survey { align-items: start; --gap: 2rem }
 .survey > .stack { --gap: 0.5rem }
 .survey h2:not(:first-child) { margin-top: 1rem }
+
+/* The ranking */
+.shoal { display: grid; grid-template-columns: auto minmax(0, 1fr); gap: 1rem; align-items: start }
+.shoal > .stack { --gap: 0.6rem }
+.shoal header { display: flex; flex-wrap: wrap; align-items: center; gap: 0.5rem 1.5rem }
+.shoal header > div { flex: 1 1 16rem }
+.shoal header .badge { margin-inline-start: 0.5rem }
+.shoal details { border: 0; padding: 0 }
+.shoal summary { padding: 0; font-size: 0.875rem; font-weight: 400; color: var(--muted-foreground) }
+.place {
+  display: grid; place-items: center; width: 2.25rem; height: 2.25rem; border-radius: 50%;
+  background: var(--doubt); color: var(--background); font-weight: 700; font-size: 1.1rem;
+}
+.idle .place { background: var(--muted); color: var(--muted-foreground) }
+.reduced { color: var(--doubt) }
+.stakes { margin: 0; padding: 0; list-style: none }
+.stakes li { display: flex; align-items: baseline; gap: 0 0.6rem; padding: 0.35rem 0; border-top: 1px solid var(--border) }
+.stakes .change { margin-inline-start: auto }

@@ -9,7 +9,7 @@ with scenarios
 test "the office lists a stretch from the sea, and one that leads on from it" with test_tabs {
   play(() => {
     (office, _) = invited("olga", :office)
-    tab = office.open_tab("/")
+    tab = office.open_tab("/channel")
     expect tab.is_visible("The survey office hasn't listed any stretches yet.")
     for (name, parent, depth) in [("Bar", "The open sea", "12"), ("Reach", "Bar", "10.5")] {
       tab.click("New stretch")
@@ -38,7 +38,7 @@ test "a stretch needs a name of its own, and a parent that exists" {
 test "a pilot can't add a stretch, and a visitor can't see one" with test_tabs {
   play(() => {
     (pilot, _) = invited("pia")
-    expect not pilot.open_tab("/").is_visible("New stretch")
+    expect not pilot.open_tab("/channel").is_visible("New stretch")
     expect pilot.send(Server.channel.add_stretch(none, "Bar", 12.0)) fails e
       and e.message == "Only the survey office can change the channel."
     expect anonymous().send(Server.port.chart()) fails e and e.kind is :signed_out

@@ -22,6 +22,7 @@ fn stretch(db: State, id: Str) -> Stretch {
     temporary: reports.filter_map(report => report.temporary).min(),
     open_reports: reports.size,
     unassessed: reports.count(report => report.temporary is none),
+    doubted_since: reports.map(report => report.sighting.noticed_at).min(),
   }
 }
 

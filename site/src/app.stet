@@ -6,6 +6,7 @@ import ./layout { Layout }
 import ./account_screen
 import ./berths_screen
 import ./channel_screen
+import ./desk_screen
 import ./new_report_screen
 import ./people_screen
 import ./reports_screen

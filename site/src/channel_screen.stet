@@ -8,7 +8,7 @@ import ../../src/port
 import ./channel_forms { NewStretchDialog }
 import ./layout { Shell }
 
-view ChannelScreen() at "/" in Shell {
+view ChannelScreen() at "/channel" in Shell {
   live me = await Server.account.me()
   live chart = await Server.port.chart()
   var is_adding = false

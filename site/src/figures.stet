@@ -1,6 +1,6 @@
 // Small parts that show a depth or its state.
 import ../../share/chart { Berth, listed_along }
-import ../../share/depths { Depth }
+import ../../share/depths { Depth, Meters }
 
 // One entry of a `<dl class="figures">`.
 pub view Figure(label: Str, depth: Depth?, ...div) {
@@ -24,7 +24,7 @@ pub view BerthStatus(berth: Berth) {
   </span>
 }
 
-pub view DepthChange(from: Depth, to: Depth) {
+pub view DepthChange(from: Meters, to: Meters) {
   <span class="change">
     if from == to {
       <span>"{from} m"</span>

@@ -33,9 +33,10 @@ pub view Shell(children: view()) in Layout {
     <header>
       <a class="brand" href="/"><Icon name={icons.waves}/>"Which Shoal"</a>
       <nav>
-        <NavLink href="/" section=""><Icon name={icons.git_fork}/>"Channel"</NavLink>
+        <NavLink href="/" section=""><Icon name={icons.list_ordered}/>"Desk"</NavLink>
         <NavLink href="/berths" section="berths"><Icon name={icons.anchor}/>"Berths"</NavLink>
         <NavLink href="/reports" section="reports"><Icon name={icons.flag}/>"Reports"</NavLink>
+        <NavLink href="/channel" section="channel"><Icon name={icons.git_fork}/>"Channel"</NavLink>
       </nav>
       <div class="row">
         <a class="me" href="/account" aria-label="Your account">

@@ -30,7 +30,7 @@ view SurveyScreen(id: Text) at "/survey/{id}" in Shell {
   fn enter(depth: Depth, measured_at: Moment) {
     tally = await Server.surveys.enter(@decision.seen, depth, measured_at)
     toasts.show(summary(tally), kind: :success)
-    router.push("/reports")
+    router.push("/")
   }
 
   <title>"Survey of {@name}"</title>

@@ -1,0 +1,65 @@
+import ./depths { Depth }
+
+// Builds a stretch that has one open report if it's given a temporary depth.
+fn stretch(name: Str, listed: Depth, temporary: Depth? = none, since: Duration = 0s) -> Stretch {
+  if temporary is none { return Stretch { id: name, name, parent_id: none, listed } }
+  doubted_since = Moment.epoch() + since
+  Stretch { id: name, name, parent_id: none, listed, temporary, open_reports: 1, doubted_since }
+}
+
+// Builds a chart with one berth at the end of each route.
+fn chart_of(routes: [Route]) -> Chart {
+  var chart = Chart { stretches: [], berths: [] }
+  for i, route in routes {
+    chart.berths.push(Berth { id: "{i}", name: "{i}", route, depth: depth_along(route) })
+    for it in route {
+      if not chart.stretches.has(it) { chart.stretches.push(it) }
+    }
+  }
+
+  chart
+}
+
+fn summary(routes: [Route]) -> List<Text> {
+  rank(chart_of(routes)).map(it => "{it.stretch.name} {it.limited_berths()} {it.total_gain()}")
+}
+
+expect summary([]) == []
+expect summary([[stretch("bar", 12.0)]]) == []
+
+test "a survey wins back only as far as the next shallowest point" {
+  expect summary([[stretch("bar", 14.0, 9.0), stretch("cut", 10.5)]]) == ["bar 1 1.5"]
+}
+
+test "a shoal on the way to many berths comes last if they're all shallower anyway" {
+  (bar, creek) = (stretch("bar", 14.0, 10.0), stretch("creek", 8.0))
+  cut = stretch("cut", 7.0, 6.8)
+  expect summary([[bar, creek], [bar, creek], [bar, creek, cut]]) == ["cut 1 0.2", "bar 0 0.0"]
+}
+
+test "a shoal that's hidden behind a worse one limits nothing yet" {
+  route: Route = [stretch("bar", 14.0, 10.0), stretch("reach", 13.0, 9.0)]
+  expect summary([route]) == ["reach 1 1.0", "bar 0 0.0"]
+}
+
+test "a shoal that's level with a listed depth limits nothing" {
+  expect summary([[stretch("bar", 14.0, 9.0), stretch("cut", 9.0)]]) == ["bar 0 0.0"]
+}
+
+test "a temporary depth that's deeper than the listed one changes nothing" {
+  expect summary([[stretch("bar", 9.0, 11.0)]]) == ["bar 0 0.0"]
+}
+
+test "two shoals that are level both limit the berth, but neither wins anything alone" {
+  route: Route = [stretch("bar", 14.0, 9.0), stretch("reach", 13.0, 9.0)]
+  expect summary([[stretch("cut", 8.0, 5.0)], route, route])
+    == ["bar 2 0.0", "reach 2 0.0", "cut 1 3.0"]
+}
+
+test "more berths come before more meters, and those before the older report" {
+  wide = stretch("wide", 10.0, 9.9, since: 4h)
+  deep = stretch("deep", 10.0, 5.0, since: 3h)
+  (newer, older) = (stretch("newer", 10.0, 9.0, since: 2h), stretch("older", 10.0, 9.0, since: 1h))
+  expect summary([[newer], [older], [deep], [wide], [wide]])
+    == ["wide 2 0.2", "deep 1 5.0", "older 1 1.0", "newer 1 1.0"]
+}

@@ -1,0 +1,80 @@
+// The first screen, which answers the question in the app's name.
+import icons { Icon }
+import ../../share/chart { Chart, listed_along }
+import ../../share/ranking
+import ../../src/account
+import ../../src/port
+import ./layout { Shell }
+import ./shoal_card { ShoalCard }
+
+view Desk() at "/" in Shell {
+  live me = await Server.account.me()
+  live chart = await Server.port.chart()
+  live shoals = ranking.rank(@chart)
+
+  <main class="flow">
+    <header>
+      <hgroup>
+        <h1>"Which shoal to survey first"</h1>
+        <p>"Doubtful stretches, ranked by the berths that they're really limiting."</p>
+      </hgroup>
+      if not @chart.stretches.is_empty() {
+        <a class="button" class.primary={@me.role is :pilot} href="/reports/new">
+          <Icon name={icons.flag}/>
+          "Report shallow water"
+        </a>
+      }
+    </header>
+    if @chart.stretches.is_empty() {
+      <NoChannel may_keep={@me.allowed.has(:keep_channel)}/>
+    } else {
+      <UnassessedAlert chart={@chart}/>
+      <Totals chart={@chart}/>
+      <h2>"Survey requests"</h2>
+      if @shoals.is_empty() {
+        <p class="empty">"No stretch is in doubt, so every berth has its listed depth."</p>
+      }
+      <ol class="cards">
+        for i, shoal in @shoals key shoal.stretch.id {
+          <ShoalCard shoal={shoal} place={i + 1} may_survey={@me.allowed.has(:survey)}/>
+        }
+      </ol>
+    }
+  </main>
+}
+
+view NoChannel(may_keep: Bool) {
+  <div class="empty stack">
+    <p>"The survey office hasn't listed the channel yet."</p>
+    if may_keep {
+      <a class="button primary" href="/channel">"List the first stretch"</a>
+    }
+  </div>
+}
+
+// The ranking can't weigh these reports, so they're called out above it.
+view UnassessedAlert(chart: Chart) {
+  live count = chart.stretches.sum(stretch => stretch.unassessed)
+
+  if @count > 0 {
+    <p class="alert danger">
+      <span>
+        "{@count.with_noun("report has", "reports have")} no temporary depth yet, so there may be less water than is shown here. "
+        <a href="/reports">"See the reports"</a>
+      </span>
+    </p>
+  }
+}
+
+view Totals(chart: Chart) {
+  live losses = chart.berths.map(berth => listed_along(berth.route) - berth.depth)
+
+  <dl class="stats">
+    <div>
+      <dt>"Berths below their listed depth"</dt>
+      <dd>"{@losses.count(loss => loss > 0.0)} of {chart.berths.size}"</dd>
+    </div>
+    <div><dt>"Depth lost, over all berths"</dt><dd>"{@losses.sum()} m"</dd></div>
+    <div><dt>"Open reports"</dt><dd>"{chart.stretches.sum(it => it.open_reports)}"</dd></div>
+  </dl>
+}

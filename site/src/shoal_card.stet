@@ -1,0 +1,89 @@
+// One survey request in the ranking, with what each berth beyond it has to gain.
+import locale
+import widgets/relative_time { RelativeTime }
+import ../../share/chart { Stretch }
+import ../../share/ranking { Shoal, Stake }
+import ./figures { DepthChange }
+
+pub view ShoalCard(shoal: Shoal, place: Int, may_survey: Bool) {
+  live stretch = shoal.stretch
+  live limited = shoal.stakes.filter(stake => stake.is_limited)
+  live others = shoal.stakes.filter(stake => not stake.is_limited)
+
+  <li class="card shoal" class.idle={@limited.is_empty()}>
+    <span class="place">"{place}"</span>
+    <div class="stack">
+      <header>
+        <div>
+          <h3>{@stretch.name}</h3>
+          <Doubt stretch={@stretch}/>
+        </div>
+        <dl class="figures">
+          <div><dt>"Limits"</dt><dd>{@limited.size.with_noun("berth", "berths")}</dd></div>
+          <div><dt>"Could win back"</dt><dd>"{shoal.total_gain()} m"</dd></div>
+        </dl>
+        if may_survey {
+          <a
+            class="button"
+            class.primary={place == 1}
+            href="/survey/{@stretch.id}"
+            aria-label="Enter a survey of {@stretch.name}"
+          >
+            "Enter survey"
+          </a>
+        }
+      </header>
+      if not @limited.is_empty() {
+        <Stakes stakes={@limited} stretch={@stretch} class="limited"/>
+      }
+      if not @others.is_empty() {
+        <details>
+          <summary>
+            "{@others.size.with_noun("berth lies", "berths lie")} beyond it with nothing to win yet"
+          </summary>
+          <Stakes stakes={@others} stretch={@stretch} class="others"/>
+        </details>
+      }
+    </div>
+  </li>
+}
+
+view Doubt(stretch: Stretch) {
+  <small class="muted">
+    if stretch.is_reduced() {
+      <strong class="reduced">"{stretch.usable()} m"</strong>
+      " for now, listed {stretch.listed} m"
+    } else {
+      "Listed {stretch.listed} m"
+    }
+    " · {stretch.open_reports.with_noun("report", "reports")}"
+    if stretch.doubted_since is some(since) {
+      ", first noticed "
+      <RelativeTime at={since} is_past={true}/>
+    }
+  </small>
+  if stretch.unassessed > 0 { <span class="badge danger">"Needs a temporary depth"</span> }
+}
+
+view Stakes(stakes: [Stake], stretch: Stretch, ...ul) {
+  <ul class="stakes" ...>
+    for stake in stakes key stake.berth.id {
+      berth = stake.berth
+      <li>
+        <span>{berth.name}</span>
+        <small class="muted">{explanation(stake, stretch)}</small>
+        <DepthChange from={berth.depth} to={stake.best()}/>
+      </li>
+    }
+  </ul>
+}
+
+// Says why a berth wouldn't get the stretch's whole listed depth.
+fn explanation(stake: Stake, surveyed: Stretch) -> Text {
+  holding = stake.berth.route.filter(it => it.id != surveyed.id and it.usable() == stake.best())
+  if holding.is_empty() or stake.best() == surveyed.listed { return "" }
+
+  names = locale.list(holding.map(it => it.name))
+  if stake.gain > 0.0 { return "then held by {names}" }
+  if stake.is_limited { "needs {names} surveyed too" } else { "held by {names}" }
+}

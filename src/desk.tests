@@ -1,0 +1,63 @@
+// The ranking as people see it. share/ranking.tests has the odd cases.
+import test_tabs { css }
+import server/scenarios
+import server/scenarios { wait }
+import ./main { play }
+import ./small_port { small_port }
+
+with scenarios, test_tabs
+
+test "the desk ranks the requests, says what each berth would gain, and follows a survey" {
+  play(() => {
+    port = small_port()
+    _ = (port.doubt(port.south, 11.5), port.doubt(port.cut, 8.8), port.doubt(port.bar, 10.0))
+    _ = port.doubt(port.bar, 12.0, ago: 72h)
+    tab = port.pilot.open_tab("/")
+    expect tab.texts(css(".stats dd")) == ["3 of 3", "5.2 m", "4"]
+    expect tab.texts(css(".shoal h3")) == ["Bar", "Dock Cut", "South Reach"]
+    expect tab.texts(css(".shoal dd"))
+      == ["2 berths", "3.5 m", "1 berth", "0.2 m", "0 berths", "0.0 m"]
+    expect tab.is_visible("10.0 m for now, listed 13.0 m · 2 reports, first noticed 3 days ago")
+    expect tab.texts(css(".limited li")) == [
+      "Ore Quay then held by North Reach 10.0 → 12.0 m",
+      "Oil Jetty then held by South Reach 10.0 → 11.5 m",
+      "Dry Dock 8.8 → 9.0 m",
+    ]
+
+    tab.click(css(".shoal:first-child summary"))
+    expect tab.texts(css(".shoal:first-child .others li")) == ["Dry Dock held by Dock Cut 8.8 m"]
+
+    _ = port.survey(port.bar, 13.0)
+    wait(5s)
+    expect port.depths() == [12.0, 8.8, 11.5]
+    expect tab.texts(css(".shoal h3")) == ["South Reach", "Dock Cut"]
+    expect tab.texts(css(".stats dd")) == ["2 of 3", "1.7 m", "2"]
+  })
+}
+
+test "two shoals that are level each name the other" {
+  play(() => {
+    port = small_port()
+    _ = (port.doubt(port.north, 8.0), port.doubt(port.cut, 8.0))
+    expect port.pilot.open_tab("/").texts(css(".limited li")) == [
+      "Ore Quay 8.0 → 12.0 m",
+      "Dry Dock needs Dock Cut surveyed too 8.0 m",
+      "Dry Dock needs North Reach surveyed too 8.0 m",
+    ]
+  })
+}
+
+test "a report with no temporary depth is called out, and is a request all the same" {
+  play(() => {
+    port = small_port()
+    tab = port.surveyor.open_tab("/")
+    expect tab.is_visible("No stretch is in doubt, so every berth has its listed depth.")
+    expect tab.count(css(".alert")) == 0
+    _ = port.report(port.south)
+    wait(5s)
+    expect tab.has_text(css(".alert"), "1 report has no temporary depth yet")
+    expect not port.office.open_tab("/").is_visible("Enter a survey of South Reach")
+    tab.click("Enter a survey of South Reach")
+    expect tab.is_visible("Survey of South Reach")
+  })
+}
