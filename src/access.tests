@@ -4,6 +4,7 @@ import server/two_worlds
 import ./account { joined, signed_in }
 import ./main { play }
 import ./people { invited }
+import ./sample
 
 // This finds each export by itself, and fails if a visitor, someone who has left or the wrong role
 // can use one. The whole port works on the same data, so nothing is kept apart between its people.
@@ -17,13 +18,14 @@ test "each route refuses those who may not use it" with scenarios {
 test "only an admin can tell what someone's email address is" with scenarios {
   set_time_limit(5m)
   two_worlds.run(play, worlds => {
-    (admin, (bo, _)) = (signed_in("admin"), invited("bo"))
+    (admin, (bo, _), (sam, _)) = (signed_in("admin"), invited("bo"), invited("sam", :surveyor))
     _ = worlds.secretly_either(
       owner: admin,
-      outsiders: [bo, anonymous()],
+      outsiders: [bo, copy sam, anonymous()],
       () => admin.post_call(Server.people.invite("Ann", "ann@example.com", :pilot)),
       () => admin.post_call(Server.people.invite("Ann", "amy@example.com", :pilot)),
     )
+    sam.send(Server.sample.load())
   })
 }
 

@@ -1,9 +1,11 @@
 // The first screen, which answers the question in the app's name.
 import icons { Icon }
+import widgets/dialog
 import ../../share/chart { Chart, listed_along }
 import ../../share/ranking
 import ../../src/account
 import ../../src/port
+import ../../src/sample
 import ./layout { Shell }
 import ./shoal_card { ShoalCard }
 
@@ -47,9 +49,19 @@ view NoChannel(may_keep: Bool) {
   <div class="empty stack">
     <p>"The survey office hasn't listed the channel yet."</p>
     if may_keep {
-      <a class="button primary" href="/channel">"List the first stretch"</a>
+      <div class="row">
+        <a class="button primary" href="/channel">"List the first stretch"</a>
+        <button on.click={await offer_sample()}>"Load a sample port"</button>
+      </div>
     }
   </div>
+}
+
+fn offer_sample() {
+  detail = "It's made up, and its reports stay on record for good. Only load it on a trial server."
+  if await dialog.confirm("Load a sample port?", detail: detail, accept: "Load it") {
+    await Server.sample.load()
+  }
 }
 
 // The ranking can't weigh these reports, so they're called out above it.
