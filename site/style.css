@@ -7,6 +7,10 @@
   --radius: 0.5rem;
   --font-heading: "Iowan Old Style", Charter, Georgia, serif;
   --doubt: light-dark(#a85400, #f5b155);
+  --doubt-fill: light-dark(#fbdfb0, #5a3b10);
+  --water: light-dark(#cde6f5, #17405c);
+  --seabed: light-dark(#e9dfc8, #3a3529);
+  --hatching: repeating-linear-gradient(135deg, var(--doubt) 0 2px, var(--doubt-fill) 2px 8px);
 }
 
 /* Signing in */
@@ -26,6 +30,7 @@ fieldset[name=code] { display: contents }
 
 /* Forms */
 .field { display: grid; gap: 0.25rem }
+input.needed { width: 10rem }
 input.depth { max-width: 8rem }
 
 .channel-tree { max-height: 70vh }

@@ -39,3 +39,36 @@ test "a pilot can't add a berth, and nobody can add one off the channel" with te
     expect port.office.send(Server.berths.add("gone", "Pier")) fails e and e.kind is :not_found
   })
 }
+
+test "a pilot narrows the list to the berths that have the water a ship needs" with test_tabs {
+  play(() => {
+    port = small_port()
+    _ = port.doubt(port.south, 11.9)
+    tab = port.pilot.open_tab("/berths")
+    tab.type("Depth needed (m)", "12")
+    expect tab.texts(css("tbody a")) == ["Ore Quay"]
+    tab.type("Depth needed (m)", "12.1")
+    expect tab.is_visible("No berth has that much water.")
+  })
+}
+
+test "a berth's page draws its route to scale, with the reports on that route alone"
+    with test_tabs {
+  play(() => {
+    port = small_port()
+    _ = (port.doubt(port.north, 7.0), port.doubt(port.south, 5.0))
+    tab = port.pilot.open_tab("/berths")
+    tab.click("Dry Dock")
+    expect tab.texts(css(".stats dd")) == ["7.0 m", "North Reach", "9.0 m"]
+    expect tab.texts(css(".profile li"))
+      == ["13.0 m Bar", "7.0 m North Reach listed 12.0 m Shallowest", "9.0 m Dock Cut"]
+    expect tab.texts(css(".report h3")) == ["North Reach"]
+
+    // The picture is 14 m tall, which is a meter more than the bar.
+    for (part, share) in [
+      (".shallowest .water", "50%"), (".doubtful", "35.7%"), (".profile ol", "50%"),
+    ] {
+      expect (tab.attribute(css(part), "style") else "").contains(share)
+    }
+  })
+}

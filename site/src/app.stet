@@ -4,6 +4,7 @@ import calls { CallError }
 import site
 import ./layout { Layout }
 import ./account_screen
+import ./berth_screen
 import ./berths_screen
 import ./channel_screen
 import ./desk_screen

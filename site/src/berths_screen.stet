@@ -51,6 +51,14 @@ view BerthsScreen() at "/berths" in Shell {
 }
 
 view BerthTable(berths: [Berth]) {
+  var needed: Depth? = none
+  live deep_enough = berths.filter(berth => berth.depth >= (@needed else 0.0))
+  live why_empty = if berths.is_empty() {
+    "No berths have been listed yet."
+  } else {
+    "No berth has that much water."
+  }
+
   live columns = [
     data_table.column("name", "Berth"),
     data_table.column("depth", "Usable depth"),
@@ -58,12 +66,27 @@ view BerthTable(berths: [Berth]) {
     data_table.column("shallowest", "Shallowest point", filter: true),
     data_table.column("lost", "Status", searchable: false),
   ]
-  live table =
-    data_table.table(berths.map(berth => Row(berth)), row => row.id, @columns, default_sort: "name")
+  live table = data_table.table(
+    @deep_enough.map(berth => Row(berth)),
+    row => row.id,
+    @columns,
+    default_sort: "name",
+  )
 
-  <data_table.DataTable table={@table} label="Berths" empty="No berths have been listed yet.">
+  <data_table.DataTable table={@table} label="Berths" empty={@why_empty}>
+    view filters() {
+      <input
+        class="needed"
+        aria-label="Depth needed (m)"
+        placeholder="Depth needed (m)"
+        inputmode="decimal"
+        data-never-store=""
+        value={edit @needed}
+      />
+    }
     view cell(row, field) {
       match field {
+        "name" => <a class="row-link" href="/berths/{row.id}">{row.name}</a>
         "depth" => <strong>"{row.depth} m"</strong>
         "listed" => <span class="muted">"{row.listed} m"</span>
         "lost" => for berth in berths if berth.id == row.id { <BerthStatus berth={berth}/> }

@@ -1,0 +1,49 @@
+// One berth, with the route to it and the reports along that.
+import locale
+import ../../share/chart { Berth, listed_along, shallowest }
+import ../../src/port
+import ../../src/reports
+import ./depth_profile { DepthProfile }
+import ./figures { BerthStatus }
+import ./layout { Shell }
+import ./report_card { ReportCard }
+
+view BerthScreen(id: Text) at "/berths/{id}" in Shell {
+  live chart = await Server.port.chart()
+  live open = await Server.reports.open()
+
+  <main class="flow">
+    if @chart.berths.first_where(it => it.id == id) is some(berth) {
+      on_the_way = @open.filter(report => berth.is_beyond(report.stretch_id))
+      <title>{berth.name}</title>
+      <header>
+        <hgroup>
+          <h1>{berth.name}</h1>
+          <BerthStatus berth={berth}/>
+        </hgroup>
+      </header>
+      <BerthFigures berth={berth}/>
+      <h2>"From the sea to the berth"</h2>
+      <DepthProfile berth={berth}/>
+      <h2>"Open reports on the way"</h2>
+      if on_the_way.is_empty() { <p class="empty">"No stretch of this route is in doubt."</p> }
+      <ul class="cards">
+        for report in on_the_way { <ReportCard report={report}/> }
+      </ul>
+    } else {
+      <h1>"That berth isn't in the port any more."</h1>
+      <a href="/berths">"See all the berths"</a>
+    }
+  </main>
+}
+
+view BerthFigures(berth: Berth) {
+  <dl class="stats">
+    <div><dt>"Usable depth"</dt><dd>"{berth.depth} m"</dd></div>
+    <div>
+      <dt>"Shallowest point"</dt>
+      <dd>{locale.list(shallowest(berth.route).map(stretch => stretch.name))}</dd>
+    </div>
+    <div><dt>"With no open reports"</dt><dd>"{listed_along(berth.route)} m"</dd></div>
+  </dl>
+}
