@@ -5,6 +5,7 @@ import ./depths { Depth }
 // - `temporary` is the smallest temporary depth of its open reports.
 // - `unassessed` counts the open reports that have no temporary depth yet.
 // - `doubted_since` is when the first of them all was noticed.
+// - `measured_at` is the time of its latest survey.
 pub data Stretch {
   key id: Text,
   name: Text,
@@ -14,6 +15,7 @@ pub data Stretch {
   open_reports: Int = 0,
   unassessed: Int = 0,
   doubted_since: Moment? = none,
+  measured_at: Moment? = none,
 }
 
 // The stretches that a ship passes, beginning at the sea.

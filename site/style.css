@@ -33,7 +33,21 @@ fieldset[name=code] { display: contents }
 input.needed { width: 10rem }
 input.depth { max-width: 8rem }
 
-.channel-tree { max-height: 70vh }
+/* The channel's tree and one stretch. A phone shows one of them at a time. */
+.channel { display: grid; grid-template-columns: 19rem minmax(0, 1fr); gap: 2.5rem; align-items: start; width: 100%; max-width: 75rem; margin-inline: auto; padding: 2rem }
+.channel > aside { position: sticky; top: 5rem }
+.channel article > h2 { margin-top: 1rem }
+.channel-tree { max-height: calc(100dvh - 12rem) }
+.channel-tree .end { margin-inline-start: auto }
+
+@media (width < 48rem) {
+  .channel { display: block; padding: 1rem }
+  .channel.has-stretch > aside, .channel:not(.has-stretch) > article { display: none }
+}
+
+/* A place's name is a link nearly everywhere, so it only looks like one under the pointer. */
+:is(h3, .stakes, .berths-beyond, .profile) a { color: inherit; text-decoration: none }
+:is(h3, .stakes, .berths-beyond, .profile) a:hover { color: var(--primary-text); text-decoration: underline }
 
 /* Two links that switch between views of one screen */
 .switch { display: flex; padding: 3px; border-radius: var(--radius); background: var(--muted) }

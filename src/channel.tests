@@ -3,6 +3,7 @@ import server/scenarios { anonymous }
 import ./main { play }
 import ./people { invited }
 import ./port
+import ./small_port { small_port }
 
 with scenarios
 
@@ -42,5 +43,20 @@ test "a pilot can't add a stretch, and a visitor can't see one" with test_tabs {
     expect pilot.send(Server.channel.add_stretch(none, "Bar", 12.0)) fails e
       and e.message == "Only the survey office can change the channel."
     expect anonymous().send(Server.port.chart()) fails e and e.kind is :signed_out
+  })
+}
+
+test "a stretch's page has its own figures and reports, and the berths beyond it" with test_tabs {
+  play(() => {
+    port = small_port()
+    _ = port.survey(port.north, 12.2, ago: 48h)
+    _ = (port.doubt(port.north, 10.0), port.doubt(port.cut, 8.0))
+    tab = port.pilot.open_tab("/channel")
+    tab.click(css("[role=treeitem]", text: "North Reach 10.0 m"))
+    expect tab.is_visible("Leads on from Bar") and not tab.is_visible("Enter survey")
+    expect tab.texts(css(".stats dd")) == ["10.0 m", "12.2 m", "Feb 27, 2027"]
+    expect tab.texts(css(".report h3")) == ["North Reach"]
+    expect tab.texts(css(".berths-beyond li"))
+      == ["Ore Quay Down 2.2 m 10.0 m", "Dry Dock Down 1.0 m 8.0 m"]
   })
 }

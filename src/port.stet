@@ -23,6 +23,7 @@ fn stretch(db: State, id: Str) -> Stretch {
     open_reports: reports.size,
     unassessed: reports.count(report => report.temporary is none),
     doubted_since: reports.map(report => report.sighting.noticed_at).min(),
+    measured_at: db.last_measured_at(saved),
   }
 }
 

@@ -13,6 +13,7 @@ import ./people_screen
 import ./reports_screen
 import ./reset_screens
 import ./sign_in { SignInForm }
+import ./stretch_screen
 import ./survey_screen
 
 const config = site.Config {}

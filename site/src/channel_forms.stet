@@ -5,8 +5,10 @@ import ../../src/channel
 import ./forms { DepthField, FormButtons, FormDialog, StretchSelect }
 import ./layout { Field }
 
-pub view NewStretchDialog(chart: Chart, on.close) {
+// `parent_id` is the stretch to suggest that it leads on from.
+pub view NewStretchDialog(chart: Chart, parent_id: Str, on.close) {
   <FormDialog title="New stretch" on.close={on.close()}>
+    // allow(unchecked-edit): this only adds a stretch, and suggests its parent.
     <form
       on.submit={
         _ = await Server.channel.add_stretch(form)
@@ -19,6 +21,7 @@ pub view NewStretchDialog(chart: Chart, on.close) {
         blank="The open sea"
         stretches={chart.stretches}
         name="parent_id"
+        value={parent_id}
       />
       <DepthField
         label="Listed depth (m)"

@@ -29,7 +29,7 @@ view Column(stretch: Stretch, floor: F64, is_shallowest: Bool) {
         ></div>
       }
     </div>
-    <span>{stretch.name}</span>
+    <a href="/channel/{stretch.id}">{stretch.name}</a>
     if stretch.is_reduced() { <small class="muted">"listed {stretch.listed} m"</small> }
     if is_shallowest { <span class="badge primary">"Shallowest"</span> }
     if stretch.unassessed > 0 { <span class="badge danger">"New report"</span> }

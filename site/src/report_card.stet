@@ -10,7 +10,7 @@ pub view ReportCard(report: ListedReport) {
   <li class="card report" tabindex="-1">
     <div class="stack">
       <div class="row">
-        <h3>{report.stretch_name}</h3>
+        <h3><a href="/channel/{report.stretch_id}">{report.stretch_name}</a></h3>
         if report.outcome is :open and report.assessment.temporary is none {
           <span class="badge danger">"Needs a temporary depth"</span>
         }

@@ -15,7 +15,7 @@ pub view ShoalCard(shoal: Shoal, place: Int, may_survey: Bool) {
     <div class="stack">
       <header>
         <div>
-          <h3>{@stretch.name}</h3>
+          <h3><a href="/channel/{@stretch.id}">{@stretch.name}</a></h3>
           <Doubt stretch={@stretch}/>
         </div>
         <dl class="figures">
@@ -70,7 +70,7 @@ view Stakes(stakes: [Stake], stretch: Stretch, ...ul) {
     for stake in stakes key stake.berth.id {
       berth = stake.berth
       <li>
-        <span>{berth.name}</span>
+        <a href="/berths/{berth.id}">{berth.name}</a>
         <small class="muted">{explanation(stake, stretch)}</small>
         <DepthChange from={berth.depth} to={stake.best()}/>
       </li>

@@ -1,0 +1,81 @@
+// One stretch, with its open reports and the berths that are reached through it.
+import icons { Icon }
+import locale
+import ../../share/chart { Berth, Chart, Stretch }
+import ../../src/account { Profile }
+import ../../src/port
+import ../../src/reports
+import ./channel_screen { ChannelLayout }
+import ./figures { BerthStatus }
+import ./report_card { ReportCard }
+
+view StretchScreen(id: Text) at "/channel/{id}" in ChannelLayout {
+  live me = await Server.account.me()
+  live chart = await Server.port.chart()
+  live open = await Server.reports.open()
+  live here = @open.filter(report => report.stretch_id == id)
+
+  <a class="narrow-only" href="/channel">"← The whole channel"</a>
+  if @chart.stretch(id) is some(stretch) {
+    <title>{stretch.name}</title>
+    <StretchHeader stretch={stretch} chart={@chart} me={@me}/>
+    <StretchFigures stretch={stretch}/>
+    <h2>"Open reports"</h2>
+    if @here.is_empty() { <p class="muted">"Nobody doubts this stretch."</p> }
+    <ul class="cards">
+      for report in @here { <ReportCard report={report}/> }
+    </ul>
+    <h2>"Berths beyond it"</h2>
+    <BerthList berths={@chart.berths_beyond(id)}/>
+  } else {
+    <h1>"That stretch isn't in the channel any more."</h1>
+  }
+}
+
+view StretchHeader(stretch: Stretch, chart: Chart, me: Profile) {
+  live parent = chart.stretch(stretch.parent_id else "")
+
+  <header class="row">
+    <hgroup>
+      <h1>{stretch.name}</h1>
+      <p>"Leads on from {@parent?.name else "the open sea"}"</p>
+    </hgroup>
+    <div class="row end">
+      <a class="button" href="/reports/new?stretch={stretch.id}">
+        <Icon name={icons.flag}/>"Report"
+      </a>
+      if me.allowed.has(:survey) {
+        <a class="button primary" href="/survey/{stretch.id}">"Enter survey"</a>
+      }
+    </div>
+  </header>
+}
+
+view StretchFigures(stretch: Stretch) {
+  <dl class="stats">
+    <div>
+      <dt>"Usable depth"</dt>
+      <dd class.reduced={stretch.is_reduced()}>"{stretch.usable()} m"</dd>
+    </div>
+    <div><dt>"Listed depth"</dt><dd>"{stretch.listed} m"</dd></div>
+    <div>
+      <dt>"Last measured"</dt>
+      <dd>{stretch.measured_at.map(at => locale.moment_date(at)) else "Not yet"}</dd>
+    </div>
+  </dl>
+}
+
+view BerthList(berths: [Berth]) {
+  if berths.is_empty() {
+    <p class="muted">"No berth is reached through this stretch."</p>
+  }
+  <ul class="list berths-beyond">
+    for berth in berths {
+      <li>
+        <div><a href="/berths/{berth.id}">{berth.name}</a></div>
+        <BerthStatus berth={berth}/>
+        <strong class="change">"{berth.depth} m"</strong>
+      </li>
+    }
+  </ul>
+}
