@@ -19,13 +19,13 @@ Everyone is invited by an admin. A visitor sees only the sign-in form.
 | See the channel, berths, reports, surveys and log | yes | yes | yes | yes |
 | Report shallow water, and withdraw their own report until it has a temporary depth | yes | yes | yes | yes |
 | Give a report a temporary depth, or lower one | | yes | yes | yes |
-| Add or rename a stretch or a berth, lower a listed depth, remove an unused stretch | | yes | yes | yes |
-| Enter a survey, raise a temporary depth, move a stretch or a berth, remove a berth | | | yes | |
+| Add or rename a stretch or a berth, or lower a listed depth | | yes | yes | yes |
+| Enter a survey, raise a temporary depth, or move or remove a stretch or a berth | | | yes | |
 | See email addresses, invite and disable people, give roles | | | | yes |
 
 ### Depths
 - A berth's depth is always the smallest along its route from the sea, counting temporary depths on open reports.
-- Only surveyors can raise a depth. That covers the roundabout ways too: closing a report that has a temporary depth, changing a route, and removing a berth to add it again elsewhere.
+- Only surveyors can raise a depth. That covers the roundabout ways too: closing a report that has a temporary depth, changing a route, and removing a stretch or a berth to add it again deeper.
 - A listed depth only goes up by a survey, and is then the depth that was measured.
 - Every stretch and berth has exactly one route from the sea.
 
@@ -44,4 +44,7 @@ Everyone is invited by an admin. A visitor sees only the sign-in form.
 - "Could win back" assumes that the survey finds the listed depth and closes all of the stretch's reports, and that nothing else changes.
 - A temporary depth can't be set deeper than the stretch's listed depth.
 - A report that comes in after a survey was entered stays open, even if it was noticed before the measurement. A surveyor can enter that measurement again to close it, which is also how a mistyped depth is corrected.
+- A stretch can only be removed once it has no open report, and nothing lies beyond it.
+- No two stretches have the same name, whatever its case, and nor do two berths.
+- A time that's over a year ago is refused as a likely slip. A report that's up to five minutes ahead is dated when it arrives, since a phone's clock may be fast.
 - Times are entered and shown in the time zone of the person's device.

@@ -1,6 +1,9 @@
 // The port as the server shows it to everyone who works there.
 import ./depths { Depth }
 
+pub type PlaceName = Text
+  where not it.is_blank() and it.char_count() <= 40, "Enter a name of up to 40 characters."
+
 // - `parent_id` is the next stretch toward the sea, and is none for one that starts there.
 // - `temporary` is the smallest temporary depth of its open reports.
 // - `unassessed` counts the open reports that have no temporary depth yet.
@@ -8,7 +11,7 @@ import ./depths { Depth }
 // - `measured_at` is the time of its latest survey.
 pub data Stretch {
   key id: Text,
-  name: Text,
+  name: PlaceName,
   parent_id: Text?,
   listed: Depth,
   temporary: Depth? = none,
@@ -21,7 +24,7 @@ pub data Stretch {
 // The stretches that a ship passes, beginning at the sea.
 pub type Route = List<Stretch> where not it.is_empty()
 
-pub data Berth { key id: Text, name: Text, route: Route, depth: Depth }
+pub data Berth { key id: Text, name: PlaceName, route: Route, depth: Depth }
 
 pub data Chart { stretches: List<Stretch>, berths: List<Berth> }
 

@@ -30,6 +30,7 @@ fieldset[name=code] { display: contents }
 
 /* Forms */
 .field { display: grid; gap: 0.25rem }
+footer > .remove { margin-inline-end: auto }
 input.needed { width: 10rem }
 input.depth { max-width: 8rem }
 

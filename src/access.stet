@@ -10,17 +10,18 @@ pub table Action | refusal: Str {
   assess         | "Only the survey office can set a temporary depth."
   keep_channel   | "Only the survey office can change the channel."
   raise_depth    | "Only a surveyor can raise a depth."
+  reroute        | "Only a surveyor can move or remove a stretch or a berth, since that could raise a depth."
   survey         | "Only a surveyor can enter a survey."
   manage_people  | "Only an admin can manage people."
 }
 
 // The first row that matches wins.
 table may(role: Role, action: Action) -> Bool {
-  :pilot    | _                        => false
-  _         | :assess or :keep_channel => true
-  :surveyor | :raise_depth or :survey  => true
-  :admin    | :manage_people           => true
-  _         | _                        => false
+  :pilot    | _                                   => false
+  _         | :assess or :keep_channel            => true
+  :surveyor | :raise_depth or :reroute or :survey => true
+  :admin    | :manage_people                      => true
+  _         | _                                   => false
 }
 
 // The page asks this, so that it offers only what the server would allow.

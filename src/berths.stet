@@ -1,10 +1,18 @@
 // The survey office's upkeep of the berths.
-import calls
+import calls { Edit, Seen }
 import unicode
 import server/backend { Tx }
+import ../share/chart { PlaceName }
 import ./access
 import ./channel
-import ./state { Berth, PlaceName, State }
+import ./state { Berth, State }
+
+pub data BerthDetails { name: PlaceName, stretch_id: Text }
+
+fn details_of(db: State, id: Str) -> BerthDetails {
+  saved = db.berths.get(id) else fail calls.not_found("That berth isn't in the port any more.")
+  BerthDetails { name: saved.name, stretch_id: saved.stretch_id }
+}
 
 // Returns the new berth's id.
 export mutation add(edit db: State, edit tx: Tx, stretch_id: Text, name: PlaceName) -> Text {
@@ -14,6 +22,31 @@ export mutation add(edit db: State, edit tx: Tx, stretch_id: Text, name: PlaceNa
   check_name_is_free(db, id, name)
   db.berths.insert(id, Berth { name, stretch_id })
   id
+}
+
+export mutation update(
+  edit db: State,
+  edit tx: Tx,
+  id: Text,
+  change: Edit<BerthDetails>,
+) -> BerthDetails {
+  access.permit(tx.role, :keep_channel)
+  saved = details_of(db, id)
+  details = change.over(saved)
+  check_name_is_free(db, id, details.name)
+  if details.stretch_id != saved.stretch_id {
+    access.permit(tx.role, :reroute)
+    _ = channel.stretch(db, details.stretch_id)
+  }
+
+  db.berths.put(id, Berth { name: details.name, stretch_id: details.stretch_id })
+  details
+}
+
+export mutation remove(edit db: State, edit tx: Tx, id: Text, seen: Seen<BerthDetails>) {
+  access.permit(tx.role, :reroute)
+  seen.check_unchanged(details_of(db, id))
+  db.berths.remove(id)
 }
 
 fn check_name_is_free(db: State, id: Str, name: Str) {

@@ -1,10 +1,18 @@
 // The survey office's upkeep of the tree of stretches.
-import calls
+import calls { Edit, Seen }
 import unicode
 import server/backend { Tx }
+import ../share/chart { PlaceName }
 import ../share/depths { Depth }
 import ./access
-import ./state { PlaceName, State, Stretch }
+import ./port
+import ./state { State, Stretch }
+
+pub data StretchDetails { name: PlaceName, parent_id: Text?, listed: Depth }
+
+fn StretchDetails.new(saved: Stretch) -> StretchDetails {
+  StretchDetails { name: saved.name, parent_id: saved.parent_id, listed: saved.listed }
+}
 
 // Anyone can call an export with any id, and a screen may show a stretch that has since gone.
 pub fn stretch(db: State, id: Str) -> Stretch {
@@ -25,6 +33,52 @@ export mutation add_stretch(
   check_name_is_free(db, id, name)
   db.stretches.insert(id, Stretch { name, parent_id, listed })
   id
+}
+
+export mutation update(
+  edit db: State,
+  edit tx: Tx,
+  id: Text,
+  change: Edit<StretchDetails>,
+) -> StretchDetails {
+  access.permit(tx.role, :keep_channel)
+  saved = stretch(db, id)
+  details = change.over(StretchDetails(saved))
+  StretchDetails { name, parent_id, listed } = details
+  check_name_is_free(db, id, name)
+  if listed > saved.listed {
+    fail calls.invalid("A listed depth can only be raised by entering a survey.", field: "listed")
+  }
+
+  if parent_id != saved.parent_id {
+    access.permit(tx.role, :reroute)
+    if parent_id is some(parent) { check_makes_no_circle(db, id, parent) }
+  }
+
+  db.stretches.put(id, Stretch { ..saved, name, parent_id, listed })
+  details
+}
+
+export mutation remove(edit db: State, edit tx: Tx, id: Text, seen: Seen<StretchDetails>) {
+  access.permit(tx.role, :reroute)
+  seen.check_unchanged(StretchDetails(stretch(db, id)))
+  if db.leads_anywhere(id) {
+    fail calls.invalid("Move or remove the stretches and berths beyond it first.")
+  }
+
+  if db.is_in_doubt(id) {
+    fail calls.invalid("It has open reports, which a survey has to close first.")
+  }
+
+  db.stretches.remove(id)
+}
+
+fn check_makes_no_circle(db: State, id: Str, parent_id: Str) {
+  _ = stretch(db, parent_id)
+  if port.route_to(db, parent_id).any(it => it.id == id) {
+    message = "A stretch can't lead on from itself, or from one that lies beyond it."
+    fail calls.invalid(message, field: "parent_id")
+  }
 }
 
 fn check_name_is_free(db: State, id: Str, name: Str) {

@@ -33,7 +33,7 @@ fn berth(db: State, id: Str, saved: state.Berth) -> Berth {
 }
 
 // This ends, since `State.invariants` keeps circles out of the channel.
-fn route_to(db: State, stretch_id: Str) -> Route {
+pub fn route_to(db: State, stretch_id: Str) -> Route {
   var route: List<Stretch> = [stretch(db, stretch_id)]
   while route[0].parent_id is some(parent_id) { route.insert(0, stretch(db, parent_id)) }
   route

@@ -17,7 +17,7 @@ pub data ListedReport {
   key id: Text,
   stretch_id: Text,
   stretch_name: Text,
-  listed: Depth,
+  listed: Depth?,  // This is none once the report is closed, since it may be another depth by then.
   reporter: Text,
   noticed_at: Moment,
   reading: Depth?,
@@ -53,12 +53,12 @@ export query closed(user: User, db: State, before: Text?) -> ReportPage {
 
 fn listed(db: State, user: User, id: Str, report: Report) -> ListedReport {
   sighting = report.sighting
-  stretch = db.stretches.get(sighting.stretch_id) else panic("stretches are never removed")
+  stretch = db.stretches.get(sighting.stretch_id)
   ListedReport {
     id,
     stretch_id: sighting.stretch_id,
-    stretch_name: stretch.name,
-    listed: stretch.listed,
+    stretch_name: stretch?.name else "A stretch that has been removed",
+    listed: if report.status is :open { stretch?.listed } else { none },
     reporter: account.name_of(db, sighting.reporter_id),
     noticed_at: sighting.noticed_at,
     reading: sighting.reading,

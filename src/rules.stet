@@ -80,6 +80,12 @@ pub State is saved_state.Stored {
     are_on_the_channel =
       after.berths.all_new_values(before.berths, it => it.stretch_id, id => after.stretches.has(id))
     checks.guard_rule("every berth lies on a stretch", are_on_the_channel)
+
+    leave_nothing_behind = after.stretches.all_changes(before.stretches, (id, _, now) => {
+      now is not none or not (after.leads_anywhere(id) or after.is_in_doubt(id))
+    })
+
+    checks.guard_rule("a stretch that's in use isn't removed", leave_nothing_behind)
   }
 }
 

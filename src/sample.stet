@@ -2,12 +2,13 @@
 // the ordinary mutations, in the name of whoever loads it, and so follows the same rules.
 import calls { Seen }
 import server/backend { Tx }
+import ../share/chart { PlaceName }
 import ../share/depths { Depth }
 import ./access
 import ./berths
 import ./channel
 import ./reports
-import ./state { PlaceName, Remarks, State }
+import ./state { Remarks, State }
 
 data SampleStretch { name: PlaceName, parent: Text, listed: Depth, berths: List<PlaceName> = [] }
 

@@ -6,6 +6,7 @@ import unicode
 import server/members
 import server/saved_state
 import server/store
+import ../share/chart { PlaceName }
 import ../share/depths { Depth }
 import ./roles { Role }
 
@@ -13,27 +14,28 @@ import ./roles { Role }
 pub type UserName = Text
   where not it.is_blank() and it.char_count() <= 100, "Enter a name of up to 100 characters."
 
-pub type PlaceName = Text
-  where not it.is_blank() and it.char_count() <= 40, "Enter a name of up to 40 characters."
-
 // A length of channel. `parent_id` is the next one toward the sea, and is none if it starts there.
 // `survey_id` is its latest survey.
 pub data Stretch { name: PlaceName, parent_id: Text?, listed: Depth, survey_id: Text? = none }
 
-pub data StretchIndexes { name: store.Index<Text> }
+pub data StretchIndexes { name: store.Index<Text>, parent: store.Index<Text> }
 
 pub StretchIndexes is store.Indexes<Text, Stretch> {
   fn add_keys(edit self, _id: Text, stretch: Stretch) {
     @name.add_unique(unicode.name_key(stretch.name))
+    if stretch.parent_id is some(parent_id) { @parent.add(parent_id) }
   }
 }
 
 pub data Berth { name: PlaceName, stretch_id: Text }
 
-pub data BerthIndexes { name: store.Index<Text> }
+pub data BerthIndexes { name: store.Index<Text>, stretch: store.Index<Text> }
 
 pub BerthIndexes is store.Indexes<Text, Berth> {
-  fn add_keys(edit self, _id: Text, berth: Berth) { @name.add_unique(unicode.name_key(berth.name)) }
+  fn add_keys(edit self, _id: Text, berth: Berth) {
+    @name.add_unique(unicode.name_key(berth.name))
+    @stretch.add(berth.stretch_id)
+  }
 }
 
 pub type Remarks = Text
@@ -80,6 +82,16 @@ pub State is store.Tables
 
 pub fn State.last_measured_at(self, stretch: Stretch) -> Moment? {
   @surveys.get(try stretch.survey_id)?.measured_at
+}
+
+// Whether any stretch or berth is reached through this one.
+pub fn State.leads_anywhere(self, stretch_id: Str) -> Bool {
+  @stretches.count_by(it => it.parent, stretch_id) > 0
+    or @berths.count_by(it => it.stretch, stretch_id) > 0
+}
+
+pub fn State.is_in_doubt(self, stretch_id: Str) -> Bool {
+  @reports.count_by(it => it.open_on, stretch_id) > 0
 }
 
 pub const database = saved_state.Database<State>.new()

@@ -180,3 +180,12 @@ test "a listed depth only goes up to the newest measurement" {
     depth: 11.4,
   })) == rule
 }
+
+test "a stretch that's in use isn't removed" {
+  rule = "a stretch that's in use isn't removed"
+  expect broken_by(:surveyor, db => db.stretches.remove(each("bar", "reach"))) == rule
+  expect broken_by(:surveyor, db => {
+    db.berths.remove("quay")
+    db.stretches.remove("reach")
+  }) == rule
+}

@@ -37,6 +37,6 @@ pub view AssessForm(report: ListedReport) {
 }
 
 fn suggestion(report: ListedReport) -> Text {
-  reading = report.reading else return ""
-  "{max(0.0, min(reading - margin, report.listed))}"
+  (some(reading), some(listed)) = (report.reading, report.listed) else return ""
+  "{max(0.0, min(reading - margin, listed))}"
 }

@@ -1,14 +1,17 @@
 // One berth, with the route to it and the reports along that.
 import locale
-import ../../share/chart { Berth, listed_along, shallowest }
+import ../../share/chart { Berth, Chart, listed_along, shallowest }
+import ../../src/account { Profile }
 import ../../src/port
 import ../../src/reports
 import ./depth_profile { DepthProfile }
+import ./edit_dialogs { BerthEditor }
 import ./figures { BerthStatus }
 import ./layout { Shell }
 import ./report_card { ReportCard }
 
 view BerthScreen(id: Text) at "/berths/{id}" in Shell {
+  live me = await Server.account.me()
   live chart = await Server.port.chart()
   live open = await Server.reports.open()
 
@@ -16,12 +19,7 @@ view BerthScreen(id: Text) at "/berths/{id}" in Shell {
     if @chart.berths.first_where(it => it.id == id) is some(berth) {
       on_the_way = @open.filter(report => berth.is_beyond(report.stretch_id))
       <title>{berth.name}</title>
-      <header>
-        <hgroup>
-          <h1>{berth.name}</h1>
-          <BerthStatus berth={berth}/>
-        </hgroup>
-      </header>
+      <BerthHeader berth={berth} chart={@chart} me={@me}/>
       <BerthFigures berth={berth}/>
       <h2>"From the sea to the berth"</h2>
       <DepthProfile berth={berth}/>
@@ -35,6 +33,23 @@ view BerthScreen(id: Text) at "/berths/{id}" in Shell {
       <a href="/berths">"See all the berths"</a>
     }
   </main>
+}
+
+view BerthHeader(berth: Berth, chart: Chart, me: Profile) {
+  var is_editing = false
+
+  <header>
+    <div class="row"><h1>{berth.name}</h1><BerthStatus berth={berth}/></div>
+    if me.allowed.has(:keep_channel) { <button on.click={@is_editing = true}>"Edit"</button> }
+  </header>
+  if @is_editing {
+    <BerthEditor
+      berth={berth}
+      chart={chart}
+      may_reroute={me.allowed.has(:reroute)}
+      on.close={@is_editing = false}
+    />
+  }
 }
 
 view BerthFigures(berth: Berth) {

@@ -33,8 +33,10 @@ pub view FormDialog(title: Str, children: view(), on.close) {
   </dialog.Dialog>
 }
 
-pub view FormButtons(label: Str, on.cancel) {
+// Any `children` go before Cancel and the button that sends the form.
+pub view FormButtons(label: Str, children: view(), on.cancel) {
   <footer>
+    children()
     <button type="button" on.click={on.cancel()}>"Cancel"</button>
     <button class="primary">{label}</button>
   </footer>

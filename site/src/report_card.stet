@@ -29,7 +29,7 @@ pub view ReportCard(report: ListedReport) {
       }
     </div>
     <dl class="figures">
-      <Figure label="Listed" depth={report.listed}/>
+      if report.listed is not none { <Figure label="Listed" depth={report.listed}/> }
       <Figure label="Reading" depth={report.reading}/>
       <Figure
         label="Temporary"

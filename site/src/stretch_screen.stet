@@ -6,6 +6,7 @@ import ../../src/account { Profile }
 import ../../src/port
 import ../../src/reports
 import ./channel_screen { ChannelLayout }
+import ./edit_dialogs { StretchEditor }
 import ./figures { BerthStatus }
 import ./report_card { ReportCard }
 
@@ -34,6 +35,7 @@ view StretchScreen(id: Text) at "/channel/{id}" in ChannelLayout {
 
 view StretchHeader(stretch: Stretch, chart: Chart, me: Profile) {
   live parent = chart.stretch(stretch.parent_id else "")
+  var is_editing = false
 
   <header class="row">
     <hgroup>
@@ -41,6 +43,7 @@ view StretchHeader(stretch: Stretch, chart: Chart, me: Profile) {
       <p>"Leads on from {@parent?.name else "the open sea"}"</p>
     </hgroup>
     <div class="row end">
+      if me.allowed.has(:keep_channel) { <button on.click={@is_editing = true}>"Edit"</button> }
       <a class="button" href="/reports/new?stretch={stretch.id}">
         <Icon name={icons.flag}/>"Report"
       </a>
@@ -49,6 +52,14 @@ view StretchHeader(stretch: Stretch, chart: Chart, me: Profile) {
       }
     </div>
   </header>
+  if @is_editing {
+    <StretchEditor
+      stretch={stretch}
+      chart={chart}
+      may_reroute={me.allowed.has(:reroute)}
+      on.close={@is_editing = false}
+    />
+  }
 }
 
 view StretchFigures(stretch: Stretch) {

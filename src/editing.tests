@@ -1,0 +1,139 @@
+// Changing and removing stretches and berths, which is where a depth could be raised by stealth.
+import calls { Edit, ExportCall, Seen }
+import tasks
+import test_tabs { css }
+import server/scenarios
+import ../share/depths { Depth }
+import ./account { signed_in }
+import ./berths { BerthDetails }
+import ./channel { StretchDetails }
+import ./main { play }
+import ./small_port { SmallPort, small_port }
+
+with scenarios
+
+fn details_of(port: SmallPort, id: Str) -> StretchDetails {
+  stretch = port.chart().stretch(id) else panic("it isn't charted")
+  StretchDetails { name: stretch.name, parent_id: stretch.parent_id, listed: stretch.listed }
+}
+
+fn moving(port: SmallPort, id: Str, parent_id: Text?) -> ExportCall<StretchDetails> {
+  seen = details_of(port, id)
+  Server.channel.update(id, Edit.of(seen, StretchDetails { ..seen, parent_id }))
+}
+
+fn relisting(port: SmallPort, id: Str, listed: Depth) -> ExportCall<StretchDetails> {
+  seen = details_of(port, id)
+  Server.channel.update(id, Edit.of(seen, StretchDetails { ..seen, listed }))
+}
+
+fn removing(port: SmallPort, id: Str) -> ExportCall<()> {
+  Server.channel.remove(id, Seen.of(details_of(port, id)))
+}
+
+test "the office renames a stretch and lowers it, but can't raise it" with test_tabs {
+  play(() => {
+    port = small_port()
+    tab = port.office.open_tab("/channel/{port.north}")
+    tab.click("Edit")
+    expect tab.is_disabled("Leads on from") and not tab.is_visible("Remove")
+    tab.type("Name", "Ore Reach")
+    tab.type("Listed depth (m)", "12.1")
+    tab.click("Save")
+    expect tab.is_visible("A listed depth can only be raised by entering a survey.")
+    tab.type("Listed depth (m)", "11.9")
+    tab.click("Save")
+    expect tab.texts(css("h1")) == ["Ore Reach"] and port.depths() == [11.9, 9.0, 13.0]
+  })
+}
+
+test "a form from before a survey can't put the old depth back" {
+  play(() => {
+    port = small_port()
+    stale = relisting(port, port.north, 11.5)
+    _ = port.survey(port.north, 10.0)
+    expect port.office.send(stale) fails e and e.code == "changed_elsewhere"
+    expect port.surveyor.send(relisting(port, port.north, 11.5)) fails e and e.kind is :invalid
+    expect port.depths()[0] == 10.0
+  })
+}
+
+test "only a surveyor can move or remove a stretch or a berth" {
+  play(() => {
+    port = small_port()
+    dock = BerthDetails { name: "Dry Dock", stretch_id: port.cut }
+    (dock_id, moved) =
+      (copy port.chart().berths[1].id, BerthDetails { ..dock, stretch_id: port.bar })
+    for person in [copy port.pilot, copy port.office, signed_in("admin")] {
+      expect person.send(moving(port, port.cut, none)) fails e and e.kind is :forbidden
+      expect person.send(removing(port, port.cut)) fails e and e.kind is :forbidden
+      expect person.send(Server.berths.update(dock_id, Edit.of(dock, moved))) fails e
+        and e.kind is :forbidden
+      expect person.send(Server.berths.remove(dock_id, Seen.of(dock))) fails e
+        and e.kind is :forbidden
+    }
+  })
+}
+
+test "a surveyor moves a stretch and a berth, and their depths follow the new routes"
+    with test_tabs {
+  play(() => {
+    port = small_port()
+    tab = port.surveyor.open_tab("/channel/{port.south}")
+    tab.click("Edit")
+    tab.type("Leads on from", "The open sea")
+    tab.click("Save")
+    expect port.depths() == [12.0, 9.0, 14.0]
+
+    tab.visit("/berths/{port.chart().berths[0].id}")
+    tab.click("Edit")
+    tab.type("Lies on", "Dock Cut")
+    tab.click("Save")
+    expect port.depths() == [9.0, 9.0, 14.0]
+  })
+}
+
+test "a stretch can't lead on from itself or from one beyond it" {
+  play(() => {
+    port = small_port()
+    for parent_id in [copy port.bar, copy port.cut] {
+      expect port.surveyor.send(moving(port, port.bar, parent_id)) fails e
+        and e.message == "A stretch can't lead on from itself, or from one that lies beyond it."
+    }
+  })
+}
+
+test "of two moves at once that would make a circle, just one is saved" {
+  play(() => {
+    simulate(only: [], () => {
+      port = small_port()
+      moves = [moving(port, port.north, port.south), moving(port, port.south, port.north)]
+      replies = tasks.map_index(2, i => port.surveyor.post_call(moves[i]))
+      expect replies.count(reply => reply.status() == 200) == 1
+      expect replies.all(reply => reply.status() < 500)
+    })
+  })
+}
+
+test "a stretch is only removed once nothing depends on it, and its reports stay on record"
+    with test_tabs {
+  play(() => {
+    port = small_port()
+    _ = port.doubt(port.cut, 8.0)
+    expect port.surveyor.send(removing(port, each(copy port.bar, copy port.cut))) fails e
+      and e.message == "Move or remove the stretches and berths beyond it first."
+
+    tab = port.surveyor.open_tab("/berths/{port.chart().berths[1].id}")
+    for step in ["Edit", "Remove", "Remove it"] { tab.click(step) }
+    expect tab.texts(css("tbody a")) == ["Oil Jetty", "Ore Quay"]
+    expect port.surveyor.send(removing(port, port.cut)) fails e
+      and e.message == "It has open reports, which a survey has to close first."
+
+    _ = port.survey(port.cut, 8.5)
+    tab.visit("/channel/{port.cut}")
+    for step in ["Edit", "Remove", "Remove it"] { tab.click(step) }
+    expect tab.address() == "/channel" and port.chart().stretches.size == 3
+    tab.visit("/reports/closed")
+    expect tab.texts(css(".report h3")) == ["A stretch that has been removed"]
+  })
+}
