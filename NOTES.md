@@ -35,6 +35,7 @@ Everyone is invited by an admin. A visitor sees only the sign-in form.
 - An older measurement never replaces a newer one.
 - Nothing is noticed or measured in the future.
 - Nobody reports or surveys in someone else's name.
+- Every change to a stretch, a berth or a report adds a line to the log.
 - What a pilot reported is never rewritten or deleted. Nor is a closed report, a survey or a line of the log.
 
 ## Other rules that a user would notice

@@ -33,7 +33,7 @@ test "only an admin can tell what someone's email address is" with scenarios {
 const not_for_pilots = """
   /_calls/* except /_calls/session /_calls/sign_out /_calls/live /_calls/account/* /_calls/reset/*
   /_calls/port/* /_calls/reports/open /_calls/reports/closed /_calls/reports/file
-  /_calls/reports/withdraw
+  /_calls/reports/withdraw /_calls/log/*
   """
 
 // This is called for each of two users, on one server. If the test can't make an export work, it

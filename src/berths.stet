@@ -5,6 +5,7 @@ import server/backend { Tx }
 import ../share/chart { PlaceName }
 import ./access
 import ./channel
+import ./log
 import ./state { Berth, State }
 
 pub data BerthDetails { name: PlaceName, stretch_id: Text }
@@ -17,10 +18,11 @@ fn details_of(db: State, id: Str) -> BerthDetails {
 // Returns the new berth's id.
 export mutation add(edit db: State, edit tx: Tx, stretch_id: Text, name: PlaceName) -> Text {
   access.permit(tx.role, :keep_channel)
-  _ = channel.stretch(db, stretch_id)
+  stretch = channel.stretch(db, stretch_id)
   id = tx.new_id()
   check_name_is_free(db, id, name)
   db.berths.insert(id, Berth { name, stretch_id })
+  log.record(edit db, edit tx, :channel, stretch_id, "added the berth {name} on {stretch.name}")
   id
 }
 
@@ -33,20 +35,28 @@ export mutation update(
   access.permit(tx.role, :keep_channel)
   saved = details_of(db, id)
   details = change.over(saved)
-  check_name_is_free(db, id, details.name)
-  if details.stretch_id != saved.stretch_id {
-    access.permit(tx.role, :reroute)
-    _ = channel.stretch(db, details.stretch_id)
+  BerthDetails { name, stretch_id } = details
+  if name != saved.name {
+    check_name_is_free(db, id, name)
+    log.record(edit db, edit tx, :channel, stretch_id, "renamed the berth {saved.name} to {name}")
   }
 
-  db.berths.put(id, Berth { name: details.name, stretch_id: details.stretch_id })
+  if stretch_id != saved.stretch_id {
+    access.permit(tx.role, :reroute)
+    stretch = channel.stretch(db, stretch_id)
+    log.record(edit db, edit tx, :channel, stretch_id, "moved the berth {name} to {stretch.name}")
+  }
+
+  db.berths.put(id, Berth { name, stretch_id })
   details
 }
 
 export mutation remove(edit db: State, edit tx: Tx, id: Text, seen: Seen<BerthDetails>) {
   access.permit(tx.role, :reroute)
-  seen.check_unchanged(details_of(db, id))
+  saved = details_of(db, id)
+  seen.check_unchanged(saved)
   db.berths.remove(id)
+  log.record(edit db, edit tx, :channel, saved.stretch_id, "removed the berth {saved.name}")
 }
 
 fn check_name_is_free(db: State, id: Str, name: Str) {

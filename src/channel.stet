@@ -5,6 +5,7 @@ import server/backend { Tx }
 import ../share/chart { PlaceName }
 import ../share/depths { Depth }
 import ./access
+import ./log
 import ./port
 import ./state { State, Stretch }
 
@@ -32,6 +33,7 @@ export mutation add_stretch(
   id = tx.new_id()
   check_name_is_free(db, id, name)
   db.stretches.insert(id, Stretch { name, parent_id, listed })
+  log.record(edit db, edit tx, :channel, id, "added {name}, listed at {listed} m")
   id
 }
 
@@ -56,12 +58,32 @@ export mutation update(
   }
 
   db.stretches.put(id, Stretch { ..saved, name, parent_id, listed })
+  for text in changes_in_words(db, saved, details) {
+    log.record(edit db, edit tx, :channel, id, text)
+  }
+
   details
+}
+
+fn changes_in_words(db: State, was: Stretch, now: StretchDetails) -> List<Text> {
+  var changes = List<Text>()
+  if now.name != was.name { changes.push("renamed {was.name} to {now.name}") }
+  if now.listed != was.listed {
+    changes.push("lowered {now.name} from {was.listed} m to {now.listed} m")
+  }
+
+  if now.parent_id != was.parent_id {
+    parent = db.stretches.get(now.parent_id else "")
+    changes.push("made {now.name} lead on from {parent?.name else "the open sea"}")
+  }
+
+  changes
 }
 
 export mutation remove(edit db: State, edit tx: Tx, id: Text, seen: Seen<StretchDetails>) {
   access.permit(tx.role, :reroute)
-  seen.check_unchanged(StretchDetails(stretch(db, id)))
+  saved = stretch(db, id)
+  seen.check_unchanged(StretchDetails(saved))
   if db.leads_anywhere(id) {
     fail calls.invalid("Move or remove the stretches and berths beyond it first.")
   }
@@ -71,6 +93,7 @@ export mutation remove(edit db: State, edit tx: Tx, id: Text, seen: Seen<Stretch
   }
 
   db.stretches.remove(id)
+  log.record(edit db, edit tx, :channel, id, "removed {saved.name}")
 }
 
 fn check_makes_no_circle(db: State, id: Str, parent_id: Str) {

@@ -5,6 +5,7 @@ import ../share/depths { Depth }
 import ./access
 import ./account
 import ./channel
+import ./log
 import ./state { Remarks, Report, Sighting, State }
 import ./times
 
@@ -91,7 +92,7 @@ export mutation file(
   reading: Depth?,
   remarks: Remarks,
 ) -> Text {
-  _ = channel.stretch(db, stretch_id)
+  stretch = channel.stretch(db, stretch_id)
   is_clock_fast = tx.now < noticed_at and noticed_at <= tx.now + times.clock_tolerance
   at = if is_clock_fast { tx.now } else { noticed_at }
   times.check_is_recent(at, tx.now, "noticed_at")
@@ -99,6 +100,8 @@ export mutation file(
   id = tx.new_id()
   sighting = Sighting { stretch_id, reporter_id: tx.user_id, noticed_at: at, reading, remarks }
   db.reports.insert(id, Report { sighting })
+  text: Text = "reported shallow water in {stretch.name}"
+  log.record(edit db, edit tx, :report, stretch_id, text, observed_at: at)
   id
 }
 
@@ -117,6 +120,12 @@ export mutation assess(edit db: State, edit tx: Tx, seen: Seen<Assessment>, dept
     fail calls.invalid(message, field: "depth")
   }
 
+  text: Text = match report.temporary {
+    none => "set a temporary depth of {depth} m in {stretch.name}"
+    some(was) => "changed a temporary depth in {stretch.name} from {was} m to {depth} m"
+  }
+
+  log.record(edit db, edit tx, :report, report.sighting.stretch_id, text)
   report.temporary = depth
   db.reports.put(id, report)
 }
@@ -125,6 +134,9 @@ export mutation assess(edit db: State, edit tx: Tx, seen: Seen<Assessment>, dept
 export mutation withdraw(edit db: State, edit tx: Tx, id: Text) {
   var report = saved_report(db, id)
   if access.withdrawal_refusal(tx.user_id, report) is some(reason) { fail calls.forbidden(reason) }
+  stretch_id = copy report.sighting.stretch_id
+  name = channel.stretch(db, stretch_id).name
+  log.record(edit db, edit tx, :report, stretch_id, "withdrew a report on {name}")
   report.status = :withdrawn
   db.reports.put(id, report)
 }

@@ -5,6 +5,7 @@ import ./account
 import ./account_mail
 import ./berths
 import ./channel
+import ./log
 import ./people
 import ./port
 import ./reports
@@ -25,6 +26,7 @@ pub fn add(edit router: backend.Router) {
   account.add_routes(edit router)
   berths.add_routes(edit router)
   channel.add_routes(edit router)
+  log.add_routes(edit router)
   people.add_routes(edit router)
   port.add_routes(edit router)
   reports.add_routes(edit router)

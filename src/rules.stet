@@ -10,7 +10,7 @@ pub State is saved_state.Stored {
 
   fn rules(before: State, after: State, edit tx: saved_state.Tx) {
     // A new table won't compile until it's listed here, as a reminder to give it rules.
-    State { names, stretches: _, berths: _, reports: _, surveys: _ } = after
+    State { names, log, stretches: _, berths: _, reports: _, surveys: _ } = after
 
     tx.guard_rule(
       "only an admin can set someone else's name",
@@ -68,6 +68,14 @@ pub State is saved_state.Stored {
       lists_what_was_measured(before, after),
     )
     proved require kept_measured
+
+    kept_log = tx.keeps_rule("the log is never edited", log.all_old_rows(before.log, _ => false))
+    proved require kept_log
+
+    tx.guard_rule(
+      "every change to the port is logged",
+      log.size() > before.log.size() or is_same_port(before, after),
+    )
   }
 
   fn invariants(before: State, after: State, edit checks: saved_state.Checks) {
@@ -186,6 +194,14 @@ fn lists_what_was_measured(before: State, after: State) -> Bool {
       and survey.depth == later.listed
       and (before.last_measured_at(earlier) else survey.measured_at) <= survey.measured_at
   })
+}
+
+// ## The log
+
+fn is_same_port(before: State, after: State) -> Bool {
+  after.stretches.all_changes(before.stretches, (_, was, now) => was == now)
+    and after.berths.all_changes(before.berths, (_, was, now) => was == now)
+    and after.reports.all_changes(before.reports, (_, was, now) => was == now)
 }
 
 // ## The tree

@@ -68,6 +68,25 @@ pub ReportIndexes is store.Indexes<Text, Report> {
 
 pub data Survey { stretch_id: Text, surveyor_id: Text, measured_at: Moment, depth: Depth }
 
+pub type Topic = channel | report | survey
+
+// `observed_at` is when a report was noticed or a survey was measured, and `at` when it was
+// entered.
+pub data LogEntry {
+  at: Moment,
+  user_id: Text,
+  topic: Topic,
+  stretch_id: Text,
+  text: Text,
+  observed_at: Moment? = none,
+}
+
+pub data LogIndexes { stretch: store.Index<Text> }
+
+pub LogIndexes is store.Indexes<Text, LogEntry> {
+  fn add_keys(edit self, _id: Text, entry: LogEntry) { @stretch.add(entry.stretch_id) }
+}
+
 // Each table is by id. Everyone who is signed in may see all of these rows.
 pub type State {
   // Show these to others, and not email addresses.
@@ -76,6 +95,7 @@ pub type State {
   pub berths: store.Table<Text, Berth, store.InMemory, BerthIndexes> = store.Table(),
   pub reports: store.Table<Text, Report, store.InMemory, ReportIndexes> = store.Table(),
   pub surveys: store.Table<Text, Survey> = store.Table(),
+  pub log: store.Table<Text, LogEntry, store.InMemory, LogIndexes> = store.Table(),
 }
 
 pub State is store.Tables

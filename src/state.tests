@@ -35,6 +35,7 @@ fn small_port() -> State {
   })
 
   db.surveys.insert("last", Survey { ..survey_at(noon - 6h), depth: 11.0 })
+  db.log.insert("first", entry)
   db.berths.insert("quay", Berth { name: "Quay", stretch_id: "reach" })
   db.reports.insert("new", report_by("ann"))
   db.reports.insert("bo's", report_by("bo"))
@@ -43,11 +44,20 @@ fn small_port() -> State {
   db
 }
 
+const entry = LogEntry {
+  at: noon,
+  user_id: "ann",
+  topic: :channel,
+  stretch_id: "bar",
+  text: "did it",
+}
+
 // Returns the rule that Ann would break by making this edit in that role, or "" if there's none.
-fn broken_by(role: Role, make_edit: fn(edit State)) -> Text {
+fn broken_by(role: Role, is_logged: Bool = true, make_edit: fn(edit State)) -> Text {
   before = small_port()
   var after = copy before, tx = saved_state.fake_tx("ann", noon, role.rank())
   make_edit(edit after)
+  if is_logged { after.log.insert("second", entry) }
   saved_state.run_rules(before, after, edit tx)
   if tx.broken_rule is some(rule) { "{rule.text()}" } else { "" }
 }
@@ -188,4 +198,15 @@ test "a stretch that's in use isn't removed" {
     db.berths.remove("quay")
     db.stretches.remove("reach")
   }) == rule
+}
+
+test "every change to the port is logged, and the log is never edited" {
+  rule = "every change to the port is logged"
+  expect broken_by(:office, is_logged: false, db => db.stretches.put("cut", cut_from("bar")))
+    == rule
+  expect broken_by(:office, is_logged: false, db => db.berths.put("pier", pier_on("bar"))) == rule
+  expect broken_by(:office, is_logged: false, db => set_temporary(edit db, "new", 8.0)) == rule
+  expect broken_by(:admin, db => db.log.remove("first")) == "the log is never edited"
+  expect broken_by(:admin, db => db.log.put("first", LogEntry { ..entry, text: "didn't" }))
+    == "the log is never edited"
 }

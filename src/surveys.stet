@@ -5,7 +5,8 @@ import ../share/closing { is_answered }
 import ../share/depths { Depth }
 import ./access
 import ./channel
-import ./state { State, Survey }
+import ./log
+import ./state { State, Stretch, Survey }
 import ./times
 
 pub data OpenReport { key id: Text, noticed_at: Moment, temporary: Depth? }
@@ -52,7 +53,7 @@ export mutation enter(
   seen.check_unchanged(current_request(db, stretch_id))
   times.check_is_recent(measured_at, tx.now, "measured_at")
 
-  var stretch = channel.stretch(db, stretch_id)
+  stretch = channel.stretch(db, stretch_id)
   if db.last_measured_at(stretch) is some(last) and measured_at < last {
     message = "This stretch has been measured since then, and the later measurement stands."
     fail calls.invalid(message, field: "measured_at")
@@ -61,10 +62,16 @@ export mutation enter(
   id = tx.new_id()
   survey = Survey { stretch_id, surveyor_id: tx.user_id, measured_at, depth }
   db.surveys.insert(id, survey)
-  stretch.listed = depth
-  stretch.survey_id = id
-  db.stretches.put(stretch_id, stretch)
-  close_reports(edit db, id, survey)
+  db.stretches.put(stretch_id, Stretch { ..stretch, listed: depth, survey_id: id })
+  tally = close_reports(edit db, id, survey)
+  text = in_words(stretch, depth, tally)
+  log.record(edit db, edit tx, :survey, stretch_id, text, observed_at: measured_at)
+  tally
+}
+
+fn in_words(was: Stretch, depth: Depth, tally: Tally) -> Text {
+  closed = tally.closed.with_noun("report", "reports")
+  "measured {depth} m in {was.name}, which was listed at {was.listed} m, and closed {closed}"
 }
 
 fn close_reports(edit db: State, survey_id: Str, survey: Survey) -> Tally {

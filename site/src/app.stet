@@ -8,6 +8,7 @@ import ./berth_screen
 import ./berths_screen
 import ./channel_screen
 import ./desk_screen
+import ./log_screen
 import ./new_report_screen
 import ./people_screen
 import ./reports_screen

@@ -37,6 +37,7 @@ pub view Shell(children: view()) in Layout {
         <NavLink href="/berths" section="berths"><Icon name={icons.anchor}/>"Berths"</NavLink>
         <NavLink href="/reports" section="reports"><Icon name={icons.flag}/>"Reports"</NavLink>
         <NavLink href="/channel" section="channel"><Icon name={icons.git_fork}/>"Channel"</NavLink>
+        <NavLink href="/log" section="log"><Icon name={icons.scroll_text}/>"Log"</NavLink>
       </nav>
       <div class="row">
         <a class="me" href="/account" aria-label="Your account">

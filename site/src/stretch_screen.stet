@@ -3,17 +3,20 @@ import icons { Icon }
 import locale
 import ../../share/chart { Berth, Chart, Stretch }
 import ../../src/account { Profile }
+import ../../src/log
 import ../../src/port
 import ../../src/reports
 import ./channel_screen { ChannelLayout }
 import ./edit_dialogs { StretchEditor }
 import ./figures { BerthStatus }
+import ./log_screen { LogLines }
 import ./report_card { ReportCard }
 
 view StretchScreen(id: Text) at "/channel/{id}" in ChannelLayout {
   live me = await Server.account.me()
   live chart = await Server.port.chart()
   live open = await Server.reports.open()
+  live history = await Server.log.lines(id, none)
   live here = @open.filter(report => report.stretch_id == id)
 
   <a class="narrow-only" href="/channel">"← The whole channel"</a>
@@ -28,6 +31,9 @@ view StretchScreen(id: Text) at "/channel/{id}" in ChannelLayout {
     </ul>
     <h2>"Berths beyond it"</h2>
     <BerthList berths={@chart.berths_beyond(id)}/>
+    <h2>"History"</h2>
+    <LogLines lines={@history.lines}/>
+    if @history.next is some(next) { <a href="/log?stretch={id}&before={next}">"Older lines"</a> }
   } else {
     <h1>"That stretch isn't in the channel any more."</h1>
   }
