@@ -61,3 +61,23 @@ test "a report with no temporary depth is called out, and is a request all the s
     expect tab.is_visible("Survey of South Reach")
   })
 }
+
+test "the map shows each depth and rank, and picks out the route to a berth" {
+  play(() => {
+    port = small_port()
+    _ = (port.report(port.south), port.doubt(port.north, 10.0))
+    tab = port.pilot.open_tab("/")
+    expect tab.texts(css(".stretch text"))
+      == ["Dock Cut", "9.0", "North Reach", "10.0", "1", "South Reach", "14.0", "2", "Bar", "13.0"]
+
+    expect tab.texts(css(".berth text"))
+      == ["Ore Quay", "10.0 m", "Dry Dock", "9.0 m", "Oil Jetty", "13.0 m"]
+    expect tab.texts(css("g.reduced .depth")) == ["10.0 m", "10.0"]
+    expect tab.texts(css("g.unassessed .depth")) == ["13.0 m", "14.0"]
+
+    tab.hover(css(".berth text", text: "Ore Quay"))
+    expect tab.texts(css("g.dim .depth")) == ["9.0 m", "13.0 m", "9.0", "14.0"]
+    tab.click(css(".berth text", text: "Ore Quay"))
+    expect tab.texts(css("h1")) == ["Ore Quay"]
+  })
+}

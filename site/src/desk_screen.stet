@@ -7,6 +7,7 @@ import ../../src/account
 import ../../src/port
 import ../../src/sample
 import ./layout { Shell }
+import ./port_map { PortMap }
 import ./shoal_card { ShoalCard }
 
 view Desk() at "/" in Shell {
@@ -32,6 +33,7 @@ view Desk() at "/" in Shell {
     } else {
       <UnassessedAlert chart={@chart}/>
       <Totals chart={@chart}/>
+      <PortMap chart={@chart} shoals={@shoals}/>
       <h2>"Survey requests"</h2>
       if @shoals.is_empty() {
         <p class="empty">"No stretch is in doubt, so every berth has its listed depth."</p>
