@@ -1,5 +1,5 @@
 // What a berth's depth would be after surveys that haven't been entered.
-import ./chart { Route }
+import ./chart { Route, depth_along, listed_along }
 import ./depths { Depth }
 
 // The route's depth if one stretch could be counted on for `usable`, and the rest stayed the same.
@@ -13,5 +13,15 @@ pub fn depth_if_found(route: Route, stretch_id: Str, usable: Depth) -> Depth {
   }
 
   route.map(stretch => if stretch.id == stretch_id { usable } else { stretch.usable() }).min()
+    else never
+}
+
+// The route's depth if surveys found each of these stretches to be as listed.
+pub fn depth_if_cleared(route: Route, stretch_ids: [Text]) -> Depth {
+  claim depth_along(route) <= result <= listed_along(route)
+
+  route
+      .map(stretch => if stretch_ids.has(stretch.id) { stretch.listed } else { stretch.usable() })
+      .min()
     else never
 }

@@ -73,6 +73,10 @@ input.depth { max-width: 8rem }
 .survey h2:not(:first-child) { margin-top: 1rem }
 
 /* The ranking */
+.requests { display: flex; flex-wrap: wrap; align-items: start; gap: 0.75rem 1.25rem }
+.requests > ol { flex: 999 1 36rem; min-width: 0 }
+.planner { flex: 1 1 19rem; position: sticky; top: 4.5rem; --gap: 0.75rem }
+.planner .choices { display: grid; gap: 0.5rem }
 .shoal { display: grid; grid-template-columns: auto minmax(0, 1fr); gap: 1rem; align-items: start }
 .shoal > .stack { --gap: 0.6rem }
 .shoal header { display: flex; flex-wrap: wrap; align-items: center; gap: 0.5rem 1.5rem }

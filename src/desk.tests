@@ -13,7 +13,7 @@ test "the desk ranks the requests, says what each berth would gain, and follows 
     _ = (port.doubt(port.south, 11.5), port.doubt(port.cut, 8.8), port.doubt(port.bar, 10.0))
     _ = port.doubt(port.bar, 12.0, ago: 72h)
     tab = port.pilot.open_tab("/")
-    expect tab.texts(css(".stats dd")) == ["3 of 3", "5.2 m", "4"]
+    expect tab.texts(css(".stats dd")) == ["Bar", "3 of 3", "5.2 m", "4"]
     expect tab.texts(css(".shoal h3")) == ["Bar", "Dock Cut", "South Reach"]
     expect tab.texts(css(".shoal dd"))
       == ["2 berths", "3.5 m", "1 berth", "0.2 m", "0 berths", "0.0 m"]
@@ -31,7 +31,7 @@ test "the desk ranks the requests, says what each berth would gain, and follows 
     wait(5s)
     expect port.depths() == [12.0, 8.8, 11.5]
     expect tab.texts(css(".shoal h3")) == ["South Reach", "Dock Cut"]
-    expect tab.texts(css(".stats dd")) == ["2 of 3", "1.7 m", "2"]
+    expect tab.texts(css(".stats dd")) == ["South Reach", "2 of 3", "1.7 m", "2"]
   })
 }
 
@@ -79,5 +79,21 @@ test "the map shows each depth and rank, and picks out the route to a berth" {
     expect tab.texts(css("g.dim .depth")) == ["9.0 m", "13.0 m", "9.0", "14.0"]
     tab.click(css(".berth text", text: "Ore Quay"))
     expect tab.texts(css("h1")) == ["Ore Quay"]
+  })
+}
+
+test "a trip to two shoals can win back more than the sum of each" {
+  play(() => {
+    port = small_port()
+    _ = (port.doubt(port.bar, 10.0), port.doubt(port.south, 11.5))
+    tab = port.pilot.open_tab("/")
+    expect tab.texts(css(".shoal dd")) == ["2 berths", "3.5 m", "0 berths", "0.0 m"]
+    tab.click("Survey South Reach")
+    expect tab.is_visible("No berth would be any deeper.")
+    tab.click("Survey Bar")
+    expect tab.is_visible("Up to 5.0 m over 2 berths")
+    expect tab.texts(css(".planner li")) == ["Ore Quay 10.0 → 12.0 m", "Oil Jetty 10.0 → 13.0 m"]
+    tab.click("Survey South Reach")
+    expect tab.is_visible("Up to 3.5 m over 2 berths")
   })
 }

@@ -1,14 +1,16 @@
 // The first screen, which answers the question in the app's name.
 import icons { Icon }
 import widgets/dialog
-import ../../share/chart { Chart, listed_along }
+import ../../share/chart { Chart, Stretch, listed_along }
 import ../../share/ranking
+import ../../share/ranking { Shoal }
 import ../../src/account
 import ../../src/port
 import ../../src/sample
 import ./layout { Shell }
 import ./port_map { PortMap }
 import ./shoal_card { ShoalCard }
+import ./trip_planner { TripPlanner }
 
 view Desk() at "/" in Shell {
   live me = await Server.account.me()
@@ -32,19 +34,26 @@ view Desk() at "/" in Shell {
       <NoChannel may_keep={@me.allowed.has(:keep_channel)}/>
     } else {
       <UnassessedAlert chart={@chart}/>
-      <Totals chart={@chart}/>
+      <Totals chart={@chart} first={@shoals.first()?.stretch}/>
       <PortMap chart={@chart} shoals={@shoals}/>
       <h2>"Survey requests"</h2>
-      if @shoals.is_empty() {
-        <p class="empty">"No stretch is in doubt, so every berth has its listed depth."</p>
-      }
-      <ol class="cards">
-        for i, shoal in @shoals key shoal.stretch.id {
-          <ShoalCard shoal={shoal} place={i + 1} may_survey={@me.allowed.has(:survey)}/>
-        }
-      </ol>
+      <Requests shoals={@shoals} chart={@chart} may_survey={@me.allowed.has(:survey)}/>
     }
   </main>
+}
+
+view Requests(shoals: [Shoal], chart: Chart, may_survey: Bool) {
+  if shoals.is_empty() {
+    <p class="empty">"No stretch is in doubt, so every berth has its listed depth."</p>
+  }
+  <div class="requests">
+    <ol class="cards">
+      for i, shoal in shoals key shoal.stretch.id {
+        <ShoalCard shoal={shoal} place={i + 1} may_survey={may_survey}/>
+      }
+    </ol>
+    if shoals.size > 1 { <TripPlanner shoals={shoals} berths={chart.berths}/> }
+  </div>
 }
 
 view NoChannel(may_keep: Bool) {
@@ -80,15 +89,18 @@ view UnassessedAlert(chart: Chart) {
   }
 }
 
-view Totals(chart: Chart) {
+view Totals(chart: Chart, first: Stretch?) {
   live losses = chart.berths.map(berth => listed_along(berth.route) - berth.depth)
 
   <dl class="stats">
     <div>
-      <dt>"Berths below their listed depth"</dt>
+      <dt>"Survey first"</dt><dd class.reduced={first is not none}>{first?.name else "Nothing"}</dd>
+    </div>
+    <div>
+      <dt>"Berths that lost depth"</dt>
       <dd>"{@losses.count(loss => loss > 0.0)} of {chart.berths.size}"</dd>
     </div>
-    <div><dt>"Depth lost, over all berths"</dt><dd>"{@losses.sum()} m"</dd></div>
+    <div><dt>"Lost over all berths"</dt><dd>"{@losses.sum()} m"</dd></div>
     <div><dt>"Open reports"</dt><dd>"{chart.stretches.sum(it => it.open_reports)}"</dd></div>
   </dl>
 }

@@ -34,9 +34,7 @@ pub view PortMap(chart: Chart, shoals: [Shoal]) {
     <Zoomable label="Map of the port">
       <svg viewBox="0 0 {@width} {@height}">
         <rect class="sea" width={sea_width} height={@height}/>
-        <text class="sea-name" transform="translate(22 16) rotate(-90)">
-          "Open sea"
-        </text>
+        <text class="sea-name" transform="translate(22 16) rotate(-90)">"Open sea"</text>
         for id, placed in @grid.stretches {
           <path class="bend" class.dim={@lit?.has(id) == false} d={way_in(@grid, placed)}/>
         }
