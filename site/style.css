@@ -24,6 +24,9 @@
 .sign-in-again::backdrop { background: var(--background) }
 fieldset[name=code] { display: contents }
 
+.alert, .narrow > form.card { max-width: none }
+.card h3 { font-size: 1.1rem }
+
 /* The bar */
 .me { display: flex; align-items: center; gap: 0.5rem; color: inherit; text-decoration: none; line-height: 1.2 }
 .me small { display: block; color: var(--muted-foreground) }
@@ -57,16 +60,21 @@ input.depth { max-width: 8rem }
 
 /* Reports */
 .cards { display: grid; gap: 0.75rem; margin: 0; padding: 0; list-style: none }
+.cards:empty { display: none }
 .figures { display: flex; gap: 1.5rem; margin: 0 }
 .figures dt { font-size: 0.8rem; color: var(--muted-foreground) }
 .figures dd { margin: 0; font-size: 1.15rem; font-weight: 600; font-variant-numeric: tabular-nums; white-space: nowrap }
 .report { display: flex; flex-wrap: wrap; align-items: start; gap: 0.75rem 2rem }
 .report > .stack { flex: 1 1 18rem; min-width: 0; --gap: 0.35rem }
-.report > footer { flex-basis: 100% }
+.report > footer { flex-basis: 100%; margin: 0 }
+.report .figures > div { min-width: 3.75rem }
 .remarks { white-space: pre-line; overflow-wrap: anywhere }
 .doubt dd:not(.muted) { color: var(--doubt) }
 .badges { --gap: 0.35rem; display: inline-flex }
-.assess { align-items: end }
+.assess { display: flex; flex-wrap: wrap; align-items: center; gap: 0.5rem; flex: 1 1 auto; max-width: none }
+.assess > label { display: flex; align-items: center; gap: 0.5rem; white-space: nowrap }
+.assess input { width: 5rem }
+.assess > :is(.field-error, .form-error) { flex-basis: 100%; order: 1 }
 .change { font-variant-numeric: tabular-nums; white-space: nowrap }
 .survey { align-items: start; --gap: 2rem }
 .survey > .stack { --gap: 0.5rem }
@@ -80,8 +88,9 @@ input.depth { max-width: 8rem }
 .shoal { display: grid; grid-template-columns: auto minmax(0, 1fr); gap: 1rem; align-items: start }
 .shoal > .stack { --gap: 0.6rem }
 .shoal header { display: flex; flex-wrap: wrap; align-items: center; gap: 0.5rem 1.5rem }
-.shoal header > div { flex: 1 1 16rem }
-.shoal header .badge { margin-inline-start: 0.5rem }
+.shoal header > div { flex: 1 1 14rem; display: grid; justify-items: start; gap: 0.15rem }
+.shoal h3 { margin: 0 }
+.shoal .figures > div { min-width: 5rem }
 .shoal details { border: 0; padding: 0 }
 .shoal summary { padding: 0; font-size: 0.875rem; font-weight: 400; color: var(--muted-foreground) }
 .place {
@@ -91,5 +100,15 @@ input.depth { max-width: 8rem }
 .idle .place { background: var(--muted); color: var(--muted-foreground) }
 .reduced { color: var(--doubt) }
 .stakes { margin: 0; padding: 0; list-style: none }
+.stakes:empty { display: none }
 .stakes li { display: flex; align-items: baseline; gap: 0 0.6rem; padding: 0.35rem 0; border-top: 1px solid var(--border) }
 .stakes .change { margin-inline-start: auto }
+
+@media (width < 36rem) {
+  .shoal { gap: 0.75rem }
+  .stakes li { flex-wrap: wrap }
+  .stakes small { order: 1; flex-basis: 100% }
+  .log li { flex-wrap: wrap; row-gap: 0 }
+  .log li > div { flex-basis: 80% }
+  .log li > small { margin-inline-start: auto }
+}

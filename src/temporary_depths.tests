@@ -47,11 +47,12 @@ test "the office can lower a temporary depth, and only a surveyor can raise one"
     port = small_port()
     id = port.doubt(port.south, 11.0)
     tab = port.office.open_tab("/reports")
+    tab.click("Change temporary depth")
     tab.type("New temporary depth (m)", "11.1")
-    tab.click("Change depth")
+    tab.click("Set depth")
     expect tab.is_visible("Only a surveyor can raise a depth.")
     tab.type("New temporary depth (m)", "10.9")
-    tab.click("Change depth")
+    tab.click("Set depth")
     expect port.depths()[2] == 10.9
 
     port.surveyor.send(Server.reports.assess(Seen.of(port.assessment(id)), 12.0))

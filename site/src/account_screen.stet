@@ -8,10 +8,7 @@ view AccountScreen() at "/account" in Shell {
 
   <title>"Your account"</title>
   <main class="flow narrow">
-    <header>
-      <hgroup><h1>{@me.name}</h1><p>{@me.role.title}</p></hgroup>
-      if @me.allowed.has(:manage_people) { <a class="button" href="/people">"People"</a> }
-    </header>
+    <hgroup><h1>{@me.name}</h1><p>{@me.role.title}</p></hgroup>
     <form
       class="card"
       on.submit={

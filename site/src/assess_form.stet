@@ -1,4 +1,4 @@
-// The form in which the survey office gives a report its temporary depth.
+// The form in which the survey office gives a report its temporary depth, or changes that.
 import calls
 import ../../share/depths { Depth }
 import ../../src/reports { ListedReport }
@@ -9,15 +9,16 @@ const margin: Depth = 0.3
 pub view AssessForm(report: ListedReport) {
   live decision = calls.deciding_on(report.assessment)
   live is_first = report.assessment.temporary is none
+  var is_changing = false
 
-  <form
-    class="row assess"
-    on.submit={
-      await Server.reports.assess(@decision.seen, form)
-      form.reset()
-    }
-  >
-    <div>
+  if @is_first or @is_changing {
+    <form
+      class="assess"
+      on.submit={
+        await Server.reports.assess(@decision.seen, form)
+        @is_changing = false
+      }
+    >
       <label>
         if @is_first { "Temporary depth (m)" } else { "New temporary depth (m)" }
         <input
@@ -26,14 +27,18 @@ pub view AssessForm(report: ListedReport) {
           inputmode="decimal"
           autocomplete="off"
           value={if @is_first { suggestion(report) } else { "" }}
+          autofocus={@is_changing}
           required
         />
       </label>
-    </div>
-    <button class.primary={@is_first}>
-      if @is_first { "Set depth" } else { "Change depth" }
-    </button>
-  </form>
+      <button class="primary">"Set depth"</button>
+      if @is_changing {
+        <button type="button" class="ghost" on.click={@is_changing = false}>"Cancel"</button>
+      }
+    </form>
+  } else {
+    <button class="small" on.click={@is_changing = true}>"Change temporary depth"</button>
+  }
 }
 
 fn suggestion(report: ListedReport) -> Text {

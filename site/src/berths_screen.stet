@@ -61,8 +61,8 @@ view BerthTable(berths: [Berth]) {
 
   live columns = [
     data_table.column("name", "Berth"),
-    data_table.column("depth", "Usable depth"),
-    data_table.column("listed", "As listed"),
+    data_table.column("depth", "Usable depth", cell_class: "card-top"),
+    data_table.column("listed", "As listed", cell_class: "wide-only"),
     data_table.column("shallowest", "Shallowest point", filter: true),
     data_table.column("lost", "Status", searchable: false),
   ]

@@ -38,6 +38,9 @@ pub view Shell(children: view()) in Layout {
         <NavLink href="/reports" section="reports"><Icon name={icons.flag}/>"Reports"</NavLink>
         <NavLink href="/channel" section="channel"><Icon name={icons.git_fork}/>"Channel"</NavLink>
         <NavLink href="/log" section="log"><Icon name={icons.scroll_text}/>"Log"</NavLink>
+        if @me.allowed.has(:manage_people) {
+          <NavLink href="/people" section="people"><Icon name={icons.users}/>"People"</NavLink>
+        }
       </nav>
       <div class="row">
         <a class="me" href="/account" aria-label="Your account">

@@ -41,7 +41,7 @@ pub view ReportCard(report: ListedReport) {
       <footer class="row">
         if report.may_assess { <AssessForm report={report}/> }
         if report.may_survey {
-          <a class="button end" href="/survey/{report.stretch_id}">"Enter survey"</a>
+          <a class="button small" href="/survey/{report.stretch_id}">"Enter survey"</a>
         }
         if report.may_withdraw { <WithdrawButton id={report.id}/> }
       </footer>
@@ -51,7 +51,7 @@ pub view ReportCard(report: ListedReport) {
 
 view WithdrawButton(id: Str) {
   <button
-    class="ghost"
+    class="ghost small"
     on.click={
       detail = "It stays on record, but won't ask for a survey any more."
       if await dialog.confirm("Withdraw this report?", detail: detail, accept: "Withdraw it") {

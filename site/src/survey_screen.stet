@@ -56,7 +56,7 @@ view SurveyScreen(id: Text) at "/survey/{id}" in Shell {
             "When was it measured?"
             <input name="measured_at" type="datetime-local" value={edit @measured_at} required/>
           </label>
-          <small class="muted">"When the sounding began, and not now. {time_zone_hint()}"</small>
+          <small class="muted">"Give the time that the sounding began. {time_zone_hint()}"</small>
         </div>
         if @depth is some(found) and found > @request.listed {
           <p class="alert warning">"That's {found - @request.listed} m deeper than listed."</p>
