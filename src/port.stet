@@ -4,7 +4,9 @@ import server/backend { User }
 import ../share/chart { Berth, Chart, Route, Stretch, depth_along }
 import ./state { State }
 
-export query chart(_user: User, db: State) -> Chart {
+export query chart(_user: User, db: State) -> Chart { read_chart(db) }
+
+fn read_chart(db: State) -> Chart {
   Chart {
     stretches: db.stretches.all().keys().map(id => stretch(db, id)),
     berths: db.berths.all().map(row => berth(db, row.key(), row.value())),

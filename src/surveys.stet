@@ -27,7 +27,7 @@ export query request(user: User, db: State, stretch_id: Text) -> Request {
   current_request(db, stretch_id)
 }
 
-fn current_request(db: State, stretch_id: Str) -> Request {
+pub fn current_request(db: State, stretch_id: Str) -> Request {
   stretch = channel.stretch(db, stretch_id)
   Request {
     stretch_id,

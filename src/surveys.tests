@@ -1,9 +1,12 @@
+import tasks
 import test_tabs { css }
 import server/scenarios
 import server/scenarios { kill, start, wait }
 import ./account { signed_in }
 import ./main { play }
+import ./people { invited }
 import ./small_port { small_port }
+import ./reports
 
 with scenarios
 
@@ -92,6 +95,50 @@ test "a survey is entered once, even if it's sent again after the server is kill
     start([])
     expect same_call.send(entering) == Tally { closed: 1, still_open: 0 }
     expect port.depths() == [11.8, 9.0, 13.0]
+  })
+}
+
+test "a survey is saved whole or not at all, even if the server crashes or its disk fails" {
+  play(() => {
+    port = small_port()
+    _ = (port.doubt(port.north, 10.0), port.doubt(port.north, 8.0))
+    entering = Server.surveys.enter(port.request(port.north), 11.8, Clock.now() - 1h)
+    _ = simulate(() => port.surveyor.post_call(entering))
+    outcome = (port.depths()[0], port.open_reports().size)
+    expect outcome == (8.0, 2) or outcome == (11.8, 0)
+  })
+}
+
+test "of two surveys and a new report at once, one survey at most is saved, and the report stays" {
+  play(() => {
+    simulate(only: [], () => {
+      port = small_port()
+      _ = port.doubt(port.north, 10.0)
+      (seen, at, tom) = (port.request(port.north), Clock.now() - 1h, invited("tom", :surveyor).0)
+      replies = tasks.map_index(3, i => match i {
+        0 => port.surveyor.post_call(Server.surveys.enter(seen, 11.1, at))
+        1 => tom.post_call(Server.surveys.enter(seen, 11.2, at))
+        else => port.pilot.post_call(Server.reports.file(port.north, at + 5m, none, "Later"))
+      })
+
+      expected: Depth = match replies.map(reply => reply.status() == 200) {
+        [true, false, true] => 11.1
+        [false, true, true] => 11.2
+        [false, false, true] => 10.0
+        else => panic("both surveys were saved, or the report wasn't")
+      }
+
+      expect port.depths()[0] == expected and port.open_reports().last()?.remarks == "Later"
+    })
+  })
+}
+
+test "a surveyor who is demoted with the form open can't save it" {
+  play(() => {
+    (port, (tom, tom_id)) = (small_port(), invited("tom", :surveyor))
+    entering = Server.surveys.enter(port.request(port.north), 12.9, Clock.now() - 1h)
+    signed_in("admin").send(Server.people.set_role(tom_id, :office))
+    expect tom.send(entering) fails e and e.message == "Only a surveyor can enter a survey."
   })
 }
 
