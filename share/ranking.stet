@@ -30,6 +30,12 @@ pub fn Shoal.total_gain(self) -> Meters { @stakes.sum(stake => stake.gain) }
 
 // Returns every stretch that has an open report, with the one to survey first at the front.
 pub fn rank(chart: Chart) -> List<Shoal> {
+  claim every stretch in chart.stretches {
+    stretch.doubted_since is none or any shoal in result { shoal.stretch == stretch }
+  }
+
+  claim every i in 1..result.size { goes_before(result[i - 1], result[i]) }
+
   chart.stretches
     .filter_map(stretch => shoal_at(chart, stretch))
     .sorted_by(shoal => (-shoal.limited_berths(), -shoal.total_gain(), shoal.since))
@@ -44,4 +50,37 @@ fn shoal_at(chart: Chart, stretch: Stretch) -> Shoal? {
   })
 
   Shoal { stretch, since, stakes }
+}
+
+// ## What's proved
+
+spec fn goes_before(first: Shoal, second: Shoal) -> Bool {
+  if first.limited_berths() != second.limited_berths() {
+    return first.limited_berths() > second.limited_berths()
+  }
+
+  if first.total_gain() != second.total_gain() { return first.total_gain() > second.total_gain() }
+  first.since <= second.since
+}
+
+// A survey boat isn't sent out on a false promise.
+pub proof fn gain_is_real(route: Route, stretch: Stretch) {
+  require route.has(stretch) and every other in route { other.id != stretch.id or other == stretch }
+
+  // It's never more than the report has taken from the stretch, or from the berth.
+  claim 0.0 <= gain_from(route, stretch) <= stretch.listed - stretch.usable()
+  claim depth_along(route) + gain_from(route, stretch) <= listed_along(route)
+
+  // There's a gain just when the stretch is reduced, and every other on the route is deeper.
+  claim (gain_from(route, stretch) > 0.0)
+    == (stretch.usable() < stretch.listed
+      and every other in route { other.id == stretch.id or other.usable() > stretch.usable() })
+  claim if gain_from(route, stretch) > 0.0 { is_limiting(route, stretch) }
+}
+
+// A berth that has lost depth always counts toward some request, even if no survey could help
+// alone.
+pub proof fn no_berth_is_forgotten(route: Route) {
+  claim (depth_along(route) < listed_along(route))
+    == any stretch in route { is_limiting(route, stretch) }
 }
