@@ -4,6 +4,7 @@ import server/scenarios
 import server/scenarios { wait }
 import ./main { play }
 import ./small_port { small_port }
+import ./berths
 
 with scenarios, test_tabs
 
@@ -95,5 +96,35 @@ test "a trip to two shoals can win back more than the sum of each" {
     expect tab.texts(css(".planner li")) == ["Ore Quay 10.0 → 12.0 m", "Oil Jetty 10.0 → 13.0 m"]
     tab.click("Survey South Reach")
     expect tab.is_visible("Up to 3.5 m over 2 berths")
+  })
+}
+
+test "a large port's map goes below the ranking, with its long names cut short" {
+  play(() => {
+    port = small_port()
+    tab = port.pilot.open_tab("/")
+    expect tab.count(css("figure + h2")) == 1
+    for i in 0..12 {
+      _ = port.office.send(Server.berths.add(port.bar, "{i} Woodchip Terminal East"))
+    }
+
+    wait(5s)
+    expect tab.count(css("figure")) == 1 and tab.count(css(".requests + figure")) == 1
+    expect tab.texts(css(".berth text"))[0] == "0 Woodchip Termin…"
+    expect tab.title() == "Which Shoal to Survey First"
+  })
+}
+
+test "a desk that has lost the server says so, and then catches up" {
+  play(() => {
+    port = small_port()
+    tab = port.pilot.open_tab("/")
+    tab.set_network(:offline)
+    _ = port.doubt(port.bar, 8.0)
+    wait(2m)
+    expect tab.has_text(css("body"), "brought up to date")
+    tab.set_network(:ok)
+    wait(2m)
+    expect tab.texts(css(".berth .depth")) == ["8.0 m", "8.0 m", "8.0 m"]
   })
 }

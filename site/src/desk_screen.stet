@@ -17,6 +17,9 @@ view Desk() at "/" in Shell {
   live chart = await Server.port.chart()
   live shoals = ranking.rank(@chart)
 
+  // The map has a row for each berth, so a large port's would push the ranking far down the page.
+  live is_map_first = @chart.berths.size <= 14
+
   <main class="flow">
     <header>
       <hgroup>
@@ -35,9 +38,10 @@ view Desk() at "/" in Shell {
     } else {
       <UnassessedAlert chart={@chart}/>
       <Totals chart={@chart} first={@shoals.first()?.stretch}/>
-      <PortMap chart={@chart} shoals={@shoals}/>
+      if @is_map_first { <PortMap chart={@chart} shoals={@shoals}/> }
       <h2>"Survey requests"</h2>
       <Requests shoals={@shoals} chart={@chart} may_survey={@me.allowed.has(:survey)}/>
+      if not @is_map_first { <PortMap chart={@chart} shoals={@shoals}/> }
     }
   </main>
 }

@@ -92,9 +92,10 @@ view StretchMark(placed: PlacedStretch, rank: Int?, ...g) {
     ...
   >
     <a href="/channel/{@stretch.id}" aria-label="{@stretch.name}, {@stretch.usable()} m">
+      <title>{@stretch.name}</title>
       <g transform="translate({left_of(placed.column)} {middle_of(placed.row)})">
         <rect y="-13" width={stretch_width} height="26" rx="6"/>
-        <text x="14">{shortened(@stretch.name, 17)}</text>
+        <text x="14">{shortened(@stretch.name, 15)}</text>
         <text class="depth" x={stretch_width - 8.0}>"{@stretch.usable()}"</text>
         if rank is some(place) {
           <circle cx="-1" r="10"/>
@@ -119,8 +120,9 @@ view BerthMark(grid: Grid, placed: PlacedBerth, x: F64, ...g) {
       <path d="{bend(left_of(last.column) + stretch_width, middle_of(last.row), @y)} H {x}"/>
     }
     <a href="/berths/{@berth.id}" aria-label="{@berth.name}, {@berth.depth} m">
+      <title>{@berth.name}</title>
       <circle cx={x} cy={@y} r="5"/>
-      <text x={x + 14.0} y={@y}>{shortened(@berth.name, 19)}</text>
+      <text x={x + 14.0} y={@y}>{shortened(@berth.name, 18)}</text>
       <text class="depth" x={x + berth_width - 14.0} y={@y}>"{@berth.depth} m"</text>
     </a>
   </g>
