@@ -49,6 +49,10 @@ test "a pilot narrows the list to the berths that have the water a ship needs" w
     expect tab.texts(css("tbody a")) == ["Ore Quay"]
     tab.type("Depth needed (m)", "12.1")
     expect tab.is_visible("No berth has that much water.")
+    tab.type("Depth needed (m)", each("11.95", "11,95"))
+    expect tab.texts(css("tbody a")) == ["Ore Quay"]
+    tab.type("Depth needed (m)", "12 m")
+    expect tab.is_visible("Enter the depth needed as a number, such as 9.85.")
   })
 }
 

@@ -51,14 +51,14 @@ view BerthsScreen() at "/berths" in Shell {
 }
 
 view BerthTable(berths: [Berth]) {
-  var needed: Depth? = none
-  live deep_enough = berths.filter(berth => berth.depth >= (@needed else 0.0))
-  live why_empty = if berths.is_empty() {
-    "No berths have been listed yet."
-  } else {
-    "No berth has that much water."
+  var typed = ""
+  live needed = depth_needed(@typed)
+  live deep_enough = berths.filter(berth => @needed is some(least) and F64(berth.depth) >= least)
+  live why_empty = match (berths.is_empty(), @needed) {
+    (true, _) => "No berths have been listed yet."
+    (false, none) => "Enter the depth needed as a number, such as 9.85."
+    (false, some(_)) => "No berth has that much water."
   }
-
   live columns = [
     data_table.column("name", "Berth"),
     data_table.column("depth", "Usable depth", cell_class: "card-top"),
@@ -81,7 +81,7 @@ view BerthTable(berths: [Berth]) {
         placeholder="Depth needed (m)"
         inputmode="decimal"
         data-never-store=""
-        value={edit @needed}
+        value={edit @typed}
       />
     }
     view cell(row, field) {
@@ -94,4 +94,10 @@ view BerthTable(berths: [Berth]) {
       }
     }
   </data_table.DataTable>
+}
+
+// A ship's needs may be finer than a tenth. What can't be read gives none, and then no berth is
+// listed, since listing them all would look as if they were all deep enough.
+fn depth_needed(typed: Str) -> F64? {
+  if typed.is_blank() { 0.0 } else { typed.trim().replace(",", ".").to_float() }
 }
