@@ -36,6 +36,8 @@ const not_for_pilots = """
   /_calls/reports/withdraw /_calls/log/*
   """
 
+const only_for_surveyors = "/_calls/surveys/* /_calls/channel/remove /_calls/berths/remove"
+
 // This is called for each of two users, on one server. If the test can't make an export work, it
 // prints a line to add here, and a release waits for that.
 fn set_up_users(name: Str) -> Customer {
@@ -45,10 +47,14 @@ fn set_up_users(name: Str) -> Customer {
   (surveyor, _) = invited("surveyor-{name}", :surveyor)
   (leaver, leaver_id) = invited("left-{name}", :surveyor)
   Customer {
-    people: [surveyor, office, copy pilot],
+    people: [surveyor, copy office, copy pilot],
     staff: [copy admin],
     staff_only: ["/_calls/people/*"],
-    refused: [(signed_out, "/_calls/account/me"), (pilot, not_for_pilots)],
+    refused: [
+      (signed_out, "/_calls/account/me"),
+      (pilot, not_for_pilots),
+      (office, only_for_surveyors),
+    ],
     leavers: [(leaver, admin.new_call(Server.people.set_disabled(leaver_id, true)))],
   }
 }

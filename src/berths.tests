@@ -76,3 +76,13 @@ test "a berth's page draws its route to scale, with the reports on that route al
     }
   })
 }
+
+test "sorting by status goes by how much depth each berth has lost" with test_tabs {
+  play(() => {
+    port = small_port()
+    _ = (port.doubt(port.south, 10.0), port.doubt(port.cut, 8.5))
+    tab = port.pilot.open_tab("/berths")
+    tab.click(css("th button", text: "Status"))
+    expect tab.texts(css("tbody a")) == ["Ore Quay", "Dry Dock", "Oil Jetty"]
+  })
+}

@@ -52,6 +52,8 @@ test "a stretch's page has its own figures and reports, and the berths beyond it
     _ = port.survey(port.north, 12.2, ago: 48h)
     _ = (port.doubt(port.north, 10.0), port.doubt(port.cut, 8.0))
     tab = port.pilot.open_tab("/channel")
+    expect tab.texts(css("[role=treeitem]:has(.reduced)"))
+      == ["North Reach 10.0 m", "Dock Cut 8.0 m"]
     tab.click(css("[role=treeitem]", text: "North Reach 10.0 m"))
     expect tab.is_visible("Leads on from Bar") and not tab.is_visible("Enter survey")
     expect tab.texts(css(".stats dd")) == ["10.0 m", "12.2 m", "Feb 27, 2027"]

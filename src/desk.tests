@@ -16,6 +16,7 @@ test "the desk ranks the requests, says what each berth would gain, and follows 
     tab = port.pilot.open_tab("/")
     expect tab.texts(css(".stats dd")) == ["Bar", "3 of 3", "5.2 m", "4"]
     expect tab.texts(css(".shoal h3")) == ["Bar", "Dock Cut", "South Reach"]
+    expect tab.texts(css(".place")) == ["1", "2", "3"]
     expect tab.texts(css(".shoal dd"))
       == ["2 berths", "3.5 m", "1 berth", "0.2 m", "0 berths", "0.0 m"]
     expect tab.is_visible("10.0 m for now, listed 13.0 m · 2 reports, first noticed 3 days ago")
@@ -75,6 +76,9 @@ test "the map shows each depth and rank, and picks out the route to a berth" {
       == ["Ore Quay", "10.0 m", "Dry Dock", "9.0 m", "Oil Jetty", "13.0 m"]
     expect tab.texts(css("g.reduced .depth")) == ["10.0 m", "10.0"]
     expect tab.texts(css("g.unassessed .depth")) == ["13.0 m", "14.0"]
+
+    // Dock Cut is in the third column and the second row, and North Reach is half a row above it.
+    expect tab.attribute(css(".bend:first-of-type"), "d") == "M 452 46 C 470 46 470 64 488 64"
 
     tab.hover(css(".berth text", text: "Ore Quay"))
     expect tab.texts(css("g.dim .depth")) == ["9.0 m", "13.0 m", "9.0", "14.0"]

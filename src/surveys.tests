@@ -148,6 +148,7 @@ test "the form shows what a survey would do, and saving it does that" with test_
   play(() => {
     port = small_port()
     _ = (port.doubt(port.north, 8.0, ago: 5h), port.doubt(port.north, 11.0, ago: 30m))
+    _ = (port.doubt(port.north, 11.5, ago: 20m), port.report(port.south))
     tab = port.surveyor.open_tab("/survey/{port.north}")
     expect tab.value("When was it measured?") == ""
     expect tab.texts(css(".berth-preview li")) == ["Ore Quay 8.0 m", "Dry Dock 8.0 m"]
@@ -157,11 +158,11 @@ test "the form shows what a survey would do, and saving it does that" with test_
     expect tab.is_visible("That's 1.5 m deeper than listed.")
     expect tab.texts(css(".change")) == ["8.0 → 13.0 m", "8.0 → 9.0 m"]
     tab.type("When was it measured?", "2027-03-01T08:00")
-    expect tab.texts(css(".report-preview .badge")) == ["Will close", "Stays open"]
+    expect tab.texts(css(".report-preview .badge")) == ["Will close", "Stays open", "Stays open"]
     expect tab.texts(css(".change")) == ["8.0 → 11.0 m", "8.0 → 9.0 m"]
 
     tab.click("Save survey")
-    expect tab.is_visible("Survey saved. It closed 1 report, and left 1 open.")
+    expect tab.is_visible("Survey saved. It closed 1 report, and left 2 open.")
     expect port.depths() == [11.0, 9.0, 13.0]
     tab.visit("/reports/closed")
     expect tab.is_visible("Measured at 13.5 m by sam, Mar 1, 2027, 8:00 AM")

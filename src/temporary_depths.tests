@@ -2,6 +2,7 @@ import calls { Seen }
 import test_tabs { css }
 import server/scenarios
 import server/scenarios { wait }
+import ../share/depths { Depth }
 import ./main { play }
 import ./reports
 import ./small_port { small_port }
@@ -95,5 +96,19 @@ test "a report that has been withdrawn can't be given a depth" {
     port.pilot.send(Server.reports.withdraw(id))
     expect port.office.send(Server.reports.assess(Seen.of(seen), 10.0)) fails e
       and e.message == "That report has already been closed."
+  })
+}
+
+test "reports that need a depth come first, each with a suggestion that could be saved"
+    with test_tabs {
+  play(() => {
+    port = small_port()
+    _ = port.doubt(port.south, 11.0, ago: 9h)
+    cases: [(Depth, Str)] = [(9.6, "9.0"), (0.2, "0.0")]
+    (reading, suggested) = each(cases)
+    _ = port.pilot.send(Server.reports.file(port.cut, Clock.now() - 1h, reading, "Mud"))
+    tab = port.office.open_tab("/reports")
+    expect tab.texts(css(".report h3")) == ["Dock Cut", "South Reach"]
+    expect tab.value("Temporary depth (m)") == suggested
   })
 }

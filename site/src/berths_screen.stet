@@ -59,6 +59,7 @@ view BerthTable(berths: [Berth]) {
     (false, none) => "Enter the depth needed as a number, such as 9.85."
     (false, some(_)) => "No berth has that much water."
   }
+
   live columns = [
     data_table.column("name", "Berth"),
     data_table.column("depth", "Usable depth", cell_class: "card-top"),
