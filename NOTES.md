@@ -48,4 +48,8 @@ Everyone is invited by an admin. A visitor sees only the sign-in form.
 - A stretch can only be removed once it has no open report, and nothing lies beyond it.
 - No two stretches have the same name, whatever its case, and nor do two berths.
 - A time that's over a year ago is refused as a likely slip. A report that's up to five minutes ahead is dated when it arrives, since a phone's clock may be fast.
+- A survey can't be undone. If it closed a report by mistake, someone has to report that again.
+- A survey replaces the listed depth even if the office has lowered that since the measurement. The form says when a measurement is deeper than listed.
+- The office is offered the pilot's reading less 0.3 m as a temporary depth, and may choose another, even one that's deeper than the reading.
+- The sample port can only be loaded while the channel is empty, and its reports stay on record.
 - Times are entered and shown in the time zone of the person's device.
