@@ -1,173 +1,308 @@
-// Plays generated days at the port against the mutations themselves, and checks after each step
-// what would hurt people if it went wrong. The plain versions here read the saved rows, and share
-// no code with what they check.
+// Plays days at the port against the mutations themselves and against plain_port.tests. The two
+// have to agree on whether each step is allowed, and on the chart and the ranking that it leaves.
 import calls { Edit, Seen }
 import server/saved_state
 import server/saved_state { Tx }
 import ../share/chart { PlaceName }
 import ../share/depths { Meters }
+import ../share/outlook { depth_if_cleared }
 import ../share/ranking
 import ./berths { BerthDetails }
 import ./channel { StretchDetails }
+import ./plain_port { Call, PlainPort, PlainRequest }
 import ./reports { Assessment }
 import ./roles { Role }
 import ./surveys
 
-// There are few depths and times, so that ties are common. A Pick chooses among the rows there are.
+// There are few depths, times and names, so that ties are common. A Pick chooses among the rows
+// there have been, so it may be one that has since been closed or removed.
 type Level = Int where 8 <= it <= 13
 type HoursAgo = Int where 0 <= it <= 5
 type Pick = Int where 0 <= it <= 7
+type Name = fresh | like(Pick)  // The second is another's name, or its own, in capitals.
 
+// The last five are on each side of the limits on how late or early a time may be.
+type When = ago(HoursAgo) | now | soon | just_in_time | too_soon | a_year_ago | too_long_ago
+
+// In an edit, none leaves that part as it is.
 type Deed =
-  | add_stretch(parent: Pick, listed: Level)
-  | edit_stretch(stretch: Pick, parent: Pick?, listed: Level)
+  | add_stretch(parent: Pick?, listed: Level, name: Name)
+  | edit_stretch(stretch: Pick, parent: Pick?, listed: Level?, name: Name?)
+  | move_to_sea(stretch: Pick)
   | remove_stretch(stretch: Pick)
-  | add_berth(stretch: Pick)
-  | move_berth(berth: Pick, stretch: Pick)
+  | add_berth(stretch: Pick, name: Name)
+  | edit_berth(berth: Pick, stretch: Pick?, name: Name?)
   | remove_berth(berth: Pick)
-  | report(stretch: Pick, noticed: HoursAgo)
+  | report(stretch: Pick, noticed: When)
   | assess(report: Pick, depth: Level)
   | withdraw(report: Pick)
-  | survey(stretch: Pick, depth: Level, measured: HoursAgo)
+  | survey(stretch: Pick, depth: Level, measured: When)
 
-const morning = Moment.epoch() + 1000h
+const morning = Moment.epoch() + 10_000h
 
-test "whatever people do, the depths shown are true and only surveyors raise them" (
-  steps: List<(Role, Deed)>,
-) {
+data Day {
+  db: State = State {},
+  plain: PlainPort = PlainPort {},
+  now: Moment = morning,
+  stretch_ids: List<Text> = [],
+  berth_ids: List<Text> = [],
+  report_ids: List<Text> = [],
+}
+
+test "whatever people do, the server agrees with a plain port" (steps: List<(Role, Deed)>) {
   set_time_limit(2m)
-  var db = State {}
-  for i, (role, deed) in opening + steps {
-    before = copy db
-    var tx = saved_state.fake_tx(role.name, morning + 1s * i, role.rank())
-    perform(edit db, edit tx, deed) catch _ {
-      db = before
-      continue
-    }
+  var day = day_after(opening)
+  for (role, deed) in steps { _ = day.step(role, deed) }
+  day.check_promises()
+}
 
-    saved_state.run_rules(before, db, edit tx)
-    expect tx.broken_rule is none
-    for shown in read_chart(db).berths { expect shown.depth == plain_depth(db, shown.id) }
-    for id in before.berths.all().keys() {
-      expect role is :surveyor or plain_depth(db, id) <= plain_depth(before, id)
-    }
+// Generated days seldom hit one exact case, such as a depth that's set to what it already is.
+test "each role's every next step is accepted or refused as the plain port says" {
+  set_time_limit(2m)
+  (start, role) = (day_after(opening + afternoon), each(Role.all))
+  for deed in deeds_to_try() {
+    var day = copy start
+    _ = day.step(role, deed)
   }
+}
 
-  check_promises(db)
+// If the opening were refused by both, the tests above would pass on an empty port.
+test "the opening of each day is accepted" {
+  chart = read_chart(day_after(opening).db)
+  expect chart.berths.map(it => it.depth) == [10.0, 10.0, 10.0]
+  expect ranking.rank(chart).map(it => (it.limited_berths(), it.total_gain()))
+    == [(3, 3.0), (1, 0.0), (0, 0.0)]
 }
 
 // Each day begins with a branching channel, three berths and three reports, of which two are level.
 const opening: List<(Role, Deed)> = [
-  (:office, :add_stretch(0, 13)), (:office, :add_stretch(0, 12)), (:office, :add_stretch(0, 11)),
-  (:office, :add_stretch(1, 12)), (:office, :add_berth(1)), (:office, :add_berth(2)),
-  (:office, :add_berth(3)), (:pilot, :report(0, 3)), (:pilot, :report(3, 1)),
-  (:pilot, :report(1, 4)), (:office, :assess(0, 10)), (:office, :assess(1, 10)),
+  (:office, :add_stretch(none, 13, :fresh)),
+  (:office, :add_stretch(0, 12, :fresh)),
+  (:office, :add_stretch(0, 11, :fresh)),
+  (:office, :add_stretch(1, 12, :fresh)),
+  (:office, :add_berth(1, :fresh)),
+  (:office, :add_berth(2, :fresh)),
+  (:office, :add_berth(3, :fresh)),
+  (:pilot, :report(0, :ago(3))),
+  (:pilot, :report(3, :ago(1))),
+  (:pilot, :report(1, :ago(4))),
+  (:office, :assess(0, 10)),
+  (:office, :assess(1, 10)),
 ]
 
+// This adds a surveyed stretch with nothing on it, a removed stretch and berth, a withdrawn report,
+// and a surveyor's own reports, with a temporary depth and without.
+const afternoon: List<(Role, Deed)> = [
+  (:admin, :add_stretch(2, 9, :fresh)), (:surveyor, :survey(4, 10, :ago(3))),
+  (:office, :add_stretch(none, 9, :fresh)), (:office, :add_berth(5, :fresh)),
+  (:surveyor, :remove_berth(3)), (:surveyor, :remove_stretch(5)), (:office, :report(2, :ago(2))),
+  (:office, :withdraw(3)), (:surveyor, :report(0, :ago(1))), (:surveyor, :report(2, :ago(5))),
+  (:surveyor, :assess(5, 9)),
+]
+
+fn deeds_to_try() -> List<Deed> {
+  var deeds = List<Deed>()
+  levels: [Level] = [8, 9, 10, 11, 12, 13]
+  times: [When] = [
+    :ago(1), :ago(3), :ago(4), :now, :soon, :just_in_time, :too_soon, :a_year_ago, :too_long_ago,
+  ]
+  picks: [Pick] = [0, 1, 2, 3, 4, 5]
+  for row in picks {
+    deeds.extend([:remove_stretch(row), :remove_berth(row), :withdraw(row), :move_to_sea(row)])
+    deeds.extend([:edit_stretch(row, none, none, none), :edit_berth(row, none, none)])
+    for name in [Name.fresh, :like(0)] {
+      deeds.extend([:add_stretch(row, 9, name), :edit_stretch(row, none, none, name)])
+      deeds.extend([:add_berth(row, name), :edit_berth(row, none, name)])
+    }
+
+    for onto in picks {
+      deeds.extend([:edit_stretch(row, onto, none, none), :edit_berth(row, onto, none)])
+    }
+
+    for level in levels {
+      deeds.extend([:assess(row, level), :survey(row, level, :ago(2))])
+      deeds.push(:edit_stretch(row, none, level, none))
+    }
+
+    for when in times { deeds.extend([:report(row, when), :survey(row, 11, when)]) }
+  }
+
+  deeds
+}
+
+fn day_after(steps: [(Role, Deed)]) -> Day {
+  var day = Day {}
+  for (role, deed) in steps { expect day.step(role, deed) }
+  day
+}
+
+// Takes one step in both ports, and returns whether it was accepted.
+fn Day.step(edit self, role: Role, deed: Deed) -> Bool {
+  @now += 1s
+  call = @call_for(deed)
+  is_allowed = @plain.accepts(role, @now, call)
+  var db = copy @db, tx = saved_state.fake_tx(role.name, @now, role.rank())
+  new_id = perform(edit db, edit tx, call) catch _ {
+    expect not is_allowed
+    return false
+  }
+
+  expect is_allowed
+  saved_state.run_rules(@db, db, edit tx)
+  expect tx.broken_rule is none
+  before = copy @plain
+  @plain.apply(role, @now, call, new_id)
+  @db = db
+  if call is :add_stretch(..) { @stretch_ids.push(new_id) }
+  if call is :add_berth(..) { @berth_ids.push(new_id) }
+  if call is :report(..) { @report_ids.push(new_id) }
+
+  @check_what_is_shown()
+  for id, _ in before.berths {
+    expect role is :surveyor or @plain.depth(id) <= before.depth(id)
+  }
+
+  true
+}
+
+fn Day.check_what_is_shown(self) {
+  chart = read_chart(@db)
+  expect chart == @plain.chart()
+  expect @db.reports.all().keys().filter(id => @db.reports.get(id)?.status == :open)
+    == @plain.open.keys()
+  expect @plain.requests() == ranking.rank(chart).map(shoal => PlainRequest {
+    stretch_id: shoal.stretch.id,
+    since: shoal.since,
+    stakes: shoal.stakes.map(stake => (copy stake.berth.id, stake.is_limited, stake.gain)),
+  })
+}
+
 // Carries out each request's survey, finding the listed depth, to see that the ranking told the
-// truth.
-fn check_promises(db: State) {
-  for shoal in ranking.rank(read_chart(db)) {
-    var surveyed = copy db, tx = saved_state.fake_tx("sam", morning + 24h, Role.surveyor.rank())
-    seen = Seen.of(surveys.current_request(db, shoal.stretch.id))
-    _ = surveys.enter(edit surveyed, edit tx, seen, shoal.stretch.listed, tx.now)
-    gains = db.berths.all().keys().map(id => plain_depth(surveyed, id) - plain_depth(db, id))
+// truth. Then it does them one after another, to see that the trip planner did.
+fn Day.check_promises(self) {
+  chart = read_chart(@db)
+  var trip = copy @db, visited = List<Text>()
+  for shoal in ranking.rank(chart) {
+    var surveyed = copy @db
+    survey_as_listed(edit surveyed, shoal.stretch, @now + 24h + 1s * visited.size)
+    after = read_chart(surveyed).berths
+    gains = List.filled_by(after.size, i => after[i].depth - chart.berths[i].depth)
     expect shoal.total_gain() == gains.sum()
     expect shoal.limited_berths() >= gains.count(gain => gain > 0.0)
-    for stake in shoal.stakes { expect stake.best() == plain_depth(surveyed, stake.berth.id) }
+    for stake in shoal.stakes { expect stake.best() == berth(surveyed, stake.berth.id).depth }
+
+    survey_as_listed(edit trip, shoal.stretch, @now + 24h + 1s * visited.size)
+    visited.push(shoal.stretch.id)
+    expect chart.berths.map(it => depth_if_cleared(it.route, visited))
+      == read_chart(trip).berths.map(it => it.depth)
   }
 }
 
-fn plain_depth(db: State, berth_id: Str) -> Meters {
-  var depth: Meters = 1000.0, next: Text? = db.berths.get(berth_id)?.stretch_id
-  while copy next is some(id) {
-    saved = db.stretches.get(id) else panic("the route is broken")
-    depth = min(depth, saved.listed)
-    for report in db.reports.all().values() {
-      if report.sighting.stretch_id == id and report.status is :open {
-        depth = min(depth, report.temporary else depth)
-      }
-    }
-
-    next = saved.parent_id
-  }
-
-  depth
+fn survey_as_listed(edit db: State, stretch: Stretch, now: Moment) {
+  var tx = saved_state.fake_tx("sam", now, Role.surveyor.rank())
+  _ = perform(edit db, edit tx, :survey(stretch.id, stretch.listed, now))
 }
 
-fn pick(ids: [Text], choice: Pick) -> Text {
-  if ids.is_empty() { "" } else { ids[choice % ids.size] }
-}
+// ## From a deed to a call
 
-fn perform(edit db: State, edit tx: Tx, deed: Deed) {
-  (stretch_ids, berth_ids) = (db.stretches.all().keys(), db.berths.all().keys())
-  report_ids = db.reports.all().keys()
-  name = PlaceName.of("Place {db.log.size()}") else panic("that's short enough")
+fn Day.call_for(self, deed: Deed) -> Call {
+  stretch_names = @plain.stretches.values().map(it => it.name)
+  berth_names = @plain.berths.values().map(it => it.name)
   match deed {
-    :add_stretch(parent, listed) => {
-      parent_id = if stretch_ids.is_empty() { none } else { some(pick(stretch_ids, parent)) }
-      _ = channel.add_stretch(edit db, edit tx, parent_id, name, Meters(listed))
+    :add_stretch(parent, listed, name) => {
+      parent_id = parent.map(it => pick(@stretch_ids, it))
+      :add_stretch(parent_id, @name(name, stretch_names), Meters(listed))
     }
-    :edit_stretch(choice, parent, listed) => {
-      id = pick(stretch_ids, choice)
-      seen = stretch_details(db, id)
-      parent_id = if parent is some(other) {
-        some(pick(stretch_ids, other))
-      } else {
-        copy seen.parent_id
-      }
+    :edit_stretch(choice, parent, listed, name) => {
+      id = pick(@stretch_ids, choice)
+      was = stretch_details(@db, id)
+      :edit_stretch(
+        id,
+        if parent is some(other) { some(pick(@stretch_ids, other)) } else { was.parent_id },
+        name.map(it => @name(it, stretch_names)) else was.name,
+        if listed is some(level) { Meters(level) } else { was.listed },
+      )
+    }
+    :move_to_sea(choice) => {
+      id = pick(@stretch_ids, choice)
+      was = stretch_details(@db, id)
+      :edit_stretch(id, none, was.name, was.listed)
+    }
+    :remove_stretch(choice) => :remove_stretch(pick(@stretch_ids, choice))
+    :add_berth(choice, name) => :add_berth(pick(@stretch_ids, choice), @name(name, berth_names))
+    :edit_berth(choice, onto, name) => {
+      id = pick(@berth_ids, choice)
+      was = berth_details(@db, id)
+      stretch_id = onto.map(it => pick(@stretch_ids, it)) else was.stretch_id
+      :edit_berth(id, stretch_id, name.map(it => @name(it, berth_names)) else was.name)
+    }
+    :remove_berth(choice) => :remove_berth(pick(@berth_ids, choice))
+    :report(choice, when) => :report(pick(@stretch_ids, choice), @time(when))
+    :assess(choice, depth) => :assess(pick(@report_ids, choice), Meters(depth))
+    :withdraw(choice) => :withdraw(pick(@report_ids, choice))
+    :survey(choice, depth, when) => :survey(pick(@stretch_ids, choice), Meters(depth), @time(when))
+  }
+}
 
-      change = Edit.of(seen, StretchDetails { name, parent_id, listed: Meters(listed) })
+fn pick(ids: [Text], choice: Pick) -> Text { ids[choice % ids.size] }
+
+fn Day.name(self, name: Name, taken: [PlaceName]) -> PlaceName {
+  text: Text = match name {
+    :like(choice) if not taken.is_empty() => taken[choice % taken.size].upper_ascii()
+    else => "Place {@db.log.size()}"
+  }
+
+  PlaceName.of(text) else panic("that's short enough")
+}
+
+fn Day.time(self, when: When) -> Moment {
+  match when {
+    :ago(hours) => morning - 1h * hours
+    :now => @now
+    :soon => @now + 1ms
+    :just_in_time => @now + 5m
+    :too_soon => @now + 5m + 1ms
+    :a_year_ago => @now - 24h * 365
+    :too_long_ago => @now - 24h * 365 - 1ms
+  }
+}
+
+// Returns the id of whatever the call added, or "".
+fn perform(edit db: State, edit tx: Tx, call: Call) -> Text {
+  match call {
+    :add_stretch(parent_id, name, listed) =>
+      return channel.add_stretch(edit db, edit tx, parent_id, name, listed)
+    :edit_stretch(id, parent_id, name, listed) => {
+      change = Edit.of(stretch_details(db, id), StretchDetails { name, parent_id, listed })
       _ = channel.update(edit db, edit tx, id, change)
     }
-    :remove_stretch(choice) => {
-      id = pick(stretch_ids, choice)
-      channel.remove(edit db, edit tx, id, Seen.of(stretch_details(db, id)))
+    :remove_stretch(id) => channel.remove(edit db, edit tx, id, Seen.of(stretch_details(db, id)))
+    :add_berth(stretch_id, name) => return berths.add(edit db, edit tx, stretch_id, name)
+    :edit_berth(id, stretch_id, name) => {
+      change = Edit.of(berth_details(db, id), BerthDetails { name, stretch_id })
+      _ = berths.update(edit db, edit tx, id, change)
     }
-    :add_berth(choice) => _ = berths.add(edit db, edit tx, pick(stretch_ids, choice), name)
-    :move_berth(choice, onto) => {
-      id = pick(berth_ids, choice)
-      moved = BerthDetails { name, stretch_id: pick(stretch_ids, onto) }
-      _ = berths.update(edit db, edit tx, id, Edit.of(berth_details(db, id), moved))
-    }
-    :remove_berth(choice) => {
-      id = pick(berth_ids, choice)
-      berths.remove(edit db, edit tx, id, Seen.of(berth_details(db, id)))
-    }
-    :report(choice, ago) =>
-      _ = reports.file(edit db, edit tx, pick(stretch_ids, choice), morning - 1h * ago, none, "Mud")
-    :assess(choice, depth) => {
-      report_id = pick(report_ids, choice)
+    :remove_berth(id) => berths.remove(edit db, edit tx, id, Seen.of(berth_details(db, id)))
+    :report(stretch_id, at) => return reports.file(edit db, edit tx, stretch_id, at, none, "Mud")
+    :assess(report_id, depth) => {
       seen = Seen.of(Assessment { report_id, temporary: db.reports.get(report_id)?.temporary })
-      reports.assess(edit db, edit tx, seen, Meters(depth))
+      reports.assess(edit db, edit tx, seen, depth)
     }
-    :withdraw(choice) => reports.withdraw(edit db, edit tx, pick(report_ids, choice))
-    :survey(choice, depth, ago) => {
-      seen = Seen.of(surveys.current_request(db, pick(stretch_ids, choice)))
-      _ = surveys.enter(edit db, edit tx, seen, Meters(depth), morning - 1h * ago)
-    }
+    :withdraw(id) => reports.withdraw(edit db, edit tx, id)
+    :survey(id, depth, at) =>
+      _ = surveys.enter(edit db, edit tx, Seen.of(surveys.current_request(db, id)), depth, at)
   }
+
+  ""
 }
 
+// For a row that has gone, these two make something up, so that it's the mutation that refuses.
 fn stretch_details(db: State, id: Str) -> StretchDetails {
-  saved = channel.stretch(db, id)
+  saved = db.stretches.get(id) else state.Stretch { name: "Gone", parent_id: none, listed: 9.0 }
   StretchDetails { name: saved.name, parent_id: saved.parent_id, listed: saved.listed }
 }
 
 fn berth_details(db: State, id: Str) -> BerthDetails {
-  saved = db.berths.get(id) else fail calls.not_found()
+  saved = db.berths.get(id) else state.Berth { name: "Gone", stretch_id: "" }
   BerthDetails { name: saved.name, stretch_id: saved.stretch_id }
-}
-
-// If the opening were refused, the test above would pass on an empty port.
-test "the opening of each day is accepted" {
-  var db = State {}
-  for i, (role, deed) in opening {
-    var tx = saved_state.fake_tx(role.name, morning + 1s * i, role.rank())
-    perform(edit db, edit tx, deed)
-  }
-
-  expect read_chart(db).berths.map(it => it.depth) == [10.0, 10.0, 10.0]
-  expect ranking.rank(read_chart(db)).map(it => (it.limited_berths(), it.total_gain()))
-    == [(3, 3.0), (1, 0.0), (0, 0.0)]
 }

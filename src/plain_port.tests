@@ -1,0 +1,194 @@
+// The port as NOTES.md describes it, in plain maps, for port.tests to compare the server with. It
+// keeps its own rows, and shares no logic with the code that it checks, so don't merge the two.
+import ../share/chart { Berth, Chart, PlaceName, Route, Stretch }
+import ../share/depths { Depth, Meters }
+import ./roles { Role }
+
+// What someone asks of the server, from a screen that's up to date.
+pub type Call =
+  | add_stretch(parent_id: Text?, name: PlaceName, listed: Depth)
+  | edit_stretch(id: Text, parent_id: Text?, name: PlaceName, listed: Depth)
+  | remove_stretch(id: Text)
+  | add_berth(stretch_id: Text, name: PlaceName)
+  | edit_berth(id: Text, stretch_id: Text, name: PlaceName)
+  | remove_berth(id: Text)
+  | report(stretch_id: Text, noticed_at: Moment)
+  | assess(report_id: Text, depth: Depth)
+  | withdraw(report_id: Text)
+  | survey(stretch_id: Text, depth: Depth, measured_at: Moment)
+
+pub data PlainStretch { name: PlaceName, parent_id: Text?, listed: Depth, measured_at: Moment? }
+pub data PlainBerth { name: PlaceName, stretch_id: Text }
+
+// One person has each role, so `filer` says who it was.
+pub data OpenReport { stretch_id: Text, filer: Role, noticed_at: Moment, temporary: Depth? }
+
+pub data PlainPort {
+  stretches: Map<Text, PlainStretch> = Map(),
+  berths: Map<Text, PlainBerth> = Map(),
+  open: Map<Text, OpenReport> = Map(),
+}
+
+// ## What people may do
+
+pub fn PlainPort.accepts(self, role: Role, now: Moment, call: Call) -> Bool {
+  (is_staff, is_surveyor, year_ago) = (role is not :pilot, role is :surveyor, now - 8760h)
+  match call {
+    :add_stretch(parent_id, name, _) =>
+      is_staff and @is_on_channel(parent_id) and @is_free_for_stretch(name, "")
+    :edit_stretch(id, parent_id, name, listed) => {
+      was = @stretches.get(id) else return false
+      may_move = is_surveyor and @is_on_channel(parent_id) and not @way_to(parent_id).has(id)
+      is_staff
+        and @is_free_for_stretch(name, id)
+        and listed <= was.listed
+        and (parent_id == was.parent_id or may_move)
+    }
+    :remove_stretch(id) =>
+      is_surveyor
+        and @stretches.has(id)
+        and not @stretches.any((_, it) => it.parent_id == id)
+        and not @berths.any((_, it) => it.stretch_id == id)
+        and @open_on(id).is_empty()
+    :add_berth(stretch_id, name) =>
+      is_staff and @stretches.has(stretch_id) and @is_free_for_berth(name, "")
+    :edit_berth(id, stretch_id, name) => {
+      was = @berths.get(id) else return false
+      may_move = is_surveyor and @stretches.has(stretch_id)
+      is_staff and @is_free_for_berth(name, id) and (stretch_id == was.stretch_id or may_move)
+    }
+    :remove_berth(id) => is_surveyor and @berths.has(id)
+    :report(stretch_id, at) => @stretches.has(stretch_id) and year_ago <= at and at <= now + 5m
+    :assess(id, depth) => {
+      report = @open.get(id) else return false
+      is_staff
+        and depth <= @stretch(report.stretch_id).listed
+        and (is_surveyor or depth <= (report.temporary else depth))
+    }
+    :withdraw(id) => @open.get(id) is some(it) and it.filer == role and it.temporary is none
+    :survey(id, _, at) => {
+      was = @stretches.get(id) else return false
+      is_surveyor and year_ago <= at and at <= now and (was.measured_at else at) <= at
+    }
+  }
+}
+
+// `new_id` is the id that the server gave to whatever the call added.
+pub fn PlainPort.apply(edit self, role: Role, now: Moment, call: Call, new_id: Str) {
+  match call {
+    :add_stretch(parent_id, name, listed) =>
+      @stretches[new_id] = PlainStretch { name, parent_id, listed, measured_at: none }
+    :edit_stretch(id, parent_id, name, listed) =>
+      @stretches[id] = PlainStretch { ..@stretch(id), name, parent_id, listed }
+    :remove_stretch(id) => @stretches.retain((other, _) => other != id)
+    :add_berth(stretch_id, name) => @berths[new_id] = PlainBerth { name, stretch_id }
+    :edit_berth(id, stretch_id, name) => @berths[id] = PlainBerth { name, stretch_id }
+    :remove_berth(id) => @berths.retain((other, _) => other != id)
+    :report(stretch_id, at) => {
+      noticed_at = min(at, now)
+      @open[new_id] = OpenReport { stretch_id, filer: role, noticed_at, temporary: none }
+    }
+    :assess(id, depth) => if edit @open.get(id) is some(report) { report.temporary = depth }
+    :withdraw(id) => @open.retain((other, _) => other != id)
+    :survey(id, depth, at) => {
+      @stretches[id] = PlainStretch { ..@stretch(id), listed: depth, measured_at: at }
+      @open.retain((_, it) => it.stretch_id != id or it.noticed_at >= at)
+    }
+  }
+}
+
+fn PlainPort.is_on_channel(self, id: Text?) -> Bool { id is none or @stretches.has(id else "") }
+
+fn PlainPort.is_free_for_stretch(self, name: Str, own_id: Str) -> Bool {
+  @stretches.all((id, it) => id == own_id or not it.name.equals_no_case_ascii(name))
+}
+
+fn PlainPort.is_free_for_berth(self, name: Str, own_id: Str) -> Bool {
+  @berths.all((id, it) => id == own_id or not it.name.equals_no_case_ascii(name))
+}
+
+// ## What they should see
+
+fn PlainPort.stretch(self, id: Str) -> PlainStretch {
+  @stretches.get(id) else panic("the route is broken")
+}
+
+fn PlainPort.open_on(self, id: Str) -> List<OpenReport> {
+  @open.values().filter(report => report.stretch_id == id)
+}
+
+// The ids of the stretches from the sea to this one.
+fn PlainPort.way_to(self, last: Text?) -> List<Text> {
+  id = last else return []
+  @way_to(@stretch(id).parent_id) + [id]
+}
+
+fn PlainPort.way_to_berth(self, id: Str) -> List<Text> { @way_to(@berths.get(id)?.stretch_id) }
+
+pub fn PlainPort.depth(self, berth_id: Str) -> Depth {
+  var depth: Depth = 99.9
+  for id in @way_to_berth(berth_id) {
+    depth = min(depth, @stretch(id).listed)
+    for report in @open_on(id) { depth = min(depth, report.temporary else depth) }
+  }
+
+  depth
+}
+
+pub fn PlainPort.chart(self) -> Chart {
+  berths = @berths.map((id, it) => {
+    route = Route.of(@way_to_berth(id).map(on => @charted(on))) else panic("it's on a stretch")
+    Berth { id, name: it.name, route, depth: @depth(id) }
+  })
+
+  Chart { stretches: @stretches.keys().map(id => @charted(id)), berths }
+}
+
+fn PlainPort.charted(self, id: Str) -> Stretch {
+  PlainStretch { name, parent_id, listed, measured_at } = @stretch(id)
+  reports = @open_on(id)
+  temporaries = reports.filter_map(report => report.temporary).sorted()
+  Stretch {
+    id,
+    name,
+    parent_id,
+    listed,
+    temporary: temporaries.first(),
+    open_reports: reports.size,
+    unassessed: reports.size - temporaries.size,
+    doubted_since: reports.map(report => report.noticed_at).sorted().first(),
+    measured_at,
+  }
+}
+
+// A survey request, with each berth beyond it, whether that's limited, and what it would gain.
+pub data PlainRequest { stretch_id: Text, since: Moment, stakes: List<(Text, Bool, Meters)> }
+
+// The most limited berths come first, then the most meters, and then the oldest report.
+pub fn PlainPort.requests(self) -> List<PlainRequest> {
+  @stretches.keys().filter_map(id => @request(id)).sorted_by(it => {
+    (-it.stakes.count(stake => stake.1), -it.stakes.sum(stake => stake.2), it.since)
+  })
+}
+
+// This doesn't reason about depths, but takes reports away and looks at what happens. A stretch
+// limits a berth if its reports alone would cost the berth all the depth that it has lost.
+fn PlainPort.request(self, id: Str) -> PlainRequest? {
+  since = try @open_on(id).map(report => report.noticed_at).min()
+  surveyed = @keeping_reports(report => report.stretch_id != id)
+  alone = @keeping_reports(report => report.stretch_id == id)
+  undoubted = @keeping_reports(_ => false)
+  stakes = @berths.keys().filter(berth => @way_to_berth(berth).has(id)).map(berth => {
+    depth = @depth(berth)
+    is_limited = depth < undoubted.depth(berth) and alone.depth(berth) == depth
+    (copy berth, is_limited, surveyed.depth(berth) - depth)
+  })
+
+  PlainRequest { stretch_id: id, since, stakes }
+}
+
+pub fn PlainPort.keeping_reports(self, is_kept: fn(OpenReport) -> Bool) -> PlainPort {
+  var port = copy self
+  port.open.retain((_, report) => is_kept(report))
+  port
+}
