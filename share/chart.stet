@@ -15,8 +15,8 @@ pub data Stretch {
   parent_id: Text?,
   listed: Depth,
   temporary: Depth? = none,
-  open_reports: Int = 0,
-  unassessed: Int = 0,
+  open_reports: Size = 0,
+  unassessed: Size = 0,
   doubted_since: Moment? = none,
   measured_at: Moment? = none,
 }
@@ -65,7 +65,11 @@ pub fn shallowest(route: Route) -> List<Stretch> {
 pub fn Berth.stretch_id(self) -> Text { @route[@route.size - 1].id }
 
 // The reports on the way to this berth that its depth doesn't count yet.
-pub fn Berth.unassessed(self) -> Int { @route.sum(stretch => stretch.unassessed) }
+pub fn Berth.unassessed(self) -> Int {
+  claim (result > 0) == any stretch in @route { stretch.unassessed > 0 }
+
+  @route.sum(stretch => stretch.unassessed)
+}
 
 pub fn Berth.is_beyond(self, stretch_id: Str) -> Bool { @route.any(it => it.id == stretch_id) }
 

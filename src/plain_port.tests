@@ -44,12 +44,11 @@ pub fn PlainPort.accepts(self, role: Role, now: Moment, call: Call) -> Bool {
         and listed <= was.listed
         and (parent_id == was.parent_id or may_move)
     }
-    :remove_stretch(id) =>
-      is_surveyor
-        and @stretches.has(id)
-        and not @stretches.any((_, it) => it.parent_id == id)
-        and not @berths.any((_, it) => it.stretch_id == id)
-        and @open_on(id).is_empty()
+    :remove_stretch(id) => is_surveyor
+      and @stretches.has(id)
+      and not @stretches.any((_, it) => it.parent_id == id)
+      and not @berths.any((_, it) => it.stretch_id == id)
+      and @open_on(id).is_empty()
     :add_berth(stretch_id, name) =>
       is_staff and @stretches.has(stretch_id) and @is_free_for_berth(name, "")
     :edit_berth(id, stretch_id, name) => {
@@ -76,10 +75,18 @@ pub fn PlainPort.accepts(self, role: Role, now: Moment, call: Call) -> Bool {
 // `new_id` is the id that the server gave to whatever the call added.
 pub fn PlainPort.apply(edit self, role: Role, now: Moment, call: Call, new_id: Str) {
   match call {
-    :add_stretch(parent_id, name, listed) =>
-      @stretches[new_id] = PlainStretch { name, parent_id, listed, measured_at: none }
-    :edit_stretch(id, parent_id, name, listed) =>
-      @stretches[id] = PlainStretch { ..@stretch(id), name, parent_id, listed }
+    :add_stretch(parent_id, name, listed) => @stretches[new_id] = PlainStretch {
+      name,
+      parent_id,
+      listed,
+      measured_at: none,
+    }
+    :edit_stretch(id, parent_id, name, listed) => @stretches[id] = PlainStretch {
+      ..@stretch(id),
+      name,
+      parent_id,
+      listed,
+    }
     :remove_stretch(id) => @stretches.retain((other, _) => other != id)
     :add_berth(stretch_id, name) => @berths[new_id] = PlainBerth { name, stretch_id }
     :edit_berth(id, stretch_id, name) => @berths[id] = PlainBerth { name, stretch_id }

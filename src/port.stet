@@ -1,18 +1,26 @@
 // Reads the chart from the saved rows. A berth's depth isn't saved anywhere, but is worked out here
-// for each reply, so it can't fall behind.
+// for each reply, so it can't fall behind. true_chart.stet says what the claims here mean.
 import server/backend { User }
 import ../share/chart { Berth, Chart, Route, Stretch, depth_along }
-import ../share/depths { Depth }
 import ./state { Report, State }
+import ./true_chart { has_depth, has_unassessed, is_clear_to, is_true_berth, is_true_stretch, leads_to, open_on, unassessed_count }
 
-export query chart(_user: User, db: State) -> Chart { read_chart(db) }
+export query chart(_user: User, db: State) -> Chart {
+  claim succeeds and result == read_chart(db)
+
+  read_chart(db)
+}
 
 fn read_chart(db: State) -> Chart {
+  claim result.stretches.map(it => it.id) == db.stretches.all().keys()
   claim result.berths.map(it => it.id) == db.berths.all().keys()
+  claim every shown in result.stretches { is_true_stretch(db, shown) }
+  claim every shown in result.berths { is_true_berth(db, shown) }
+  claim every shown in result.berths { every it in shown.route { is_true_stretch(db, it) } }
+
+  // A berth is never without its warning while a report on the way has no temporary depth.
   claim every shown in result.berths {
-    db.berths.row(shown.id) is some(saved)
-      and leads_to(db, shown.route, saved.stretch_id)
-      and is_smallest(db, shown.route, shown.depth)
+    (shown.unassessed() > 0) == any it in shown.route { has_unassessed(db, it.id) }
   }
 
   Chart {
@@ -22,10 +30,8 @@ fn read_chart(db: State) -> Chart {
 }
 
 fn berth(db: State, id: Str) -> Berth {
-  claim result.id == id
-    and db.berths.row(id) is some(saved)
-    and leads_to(db, result.route, saved.stretch_id)
-  claim is_smallest(db, result.route, result.depth)
+  claim result.id == id and is_true_berth(db, result)
+  claim every it in result.route { is_true_stretch(db, it) }
 
   row = db.berths.get(id) else panic("the walk has just given it")
   route = route_to(db, row.stretch_id)
@@ -35,6 +41,7 @@ fn berth(db: State, id: Str) -> Berth {
 // This ends, since `State.invariants` keeps circles out of the channel.
 pub fn route_to(db: State, stretch_id: Str) -> Route {
   claim leads_to(db, result, stretch_id)
+  claim every it in result { is_true_stretch(db, it) }
   claim every it in result {
     has_depth(db, it.id, it.usable()) and is_clear_to(db, it.id, it.usable())
   }
@@ -45,17 +52,17 @@ pub fn route_to(db: State, stretch_id: Str) -> Route {
 }
 
 fn stretch(db: State, id: Str) -> Stretch {
-  claim result.id == id and db.stretches.row(id) is some(row) and row.parent_id == result.parent_id
+  claim result.id == id and is_true_stretch(db, result)
   claim has_depth(db, id, result.usable()) and is_clear_to(db, id, result.usable())
 
   saved = db.stretches.get(id) else panic("a stretch that's in use is never removed")
-  reports = db.reports.all_with_key(it => it.open_on, id).values()
+  reports = open_reports(db, id)
   Stretch {
     id,
     name: saved.name,
     parent_id: saved.parent_id,
     listed: saved.listed,
-    temporary: smallest_temporary(db, id),
+    temporary: reports.filter_map(report => report.temporary).min(),
     open_reports: reports.size,
     unassessed: reports.count(report => report.temporary is none),
     doubted_since: reports.map(report => report.sighting.noticed_at).min(),
@@ -63,53 +70,12 @@ fn stretch(db: State, id: Str) -> Stretch {
   }
 }
 
-fn smallest_temporary(db: State, stretch_id: Str) -> Depth? {
-  claim result is none or any id: Text { limit_on(db.reports.row(id), stretch_id) == result }
-  claim every id: Text {
-    if limit_on(db.reports.row(id), stretch_id) is some(limit) {
-      result is some(depth) and depth <= limit
-    }
-  }
+fn open_reports(db: State, stretch_id: Str) -> List<Report> {
+  claim every report in result { any id: Text { open_on(db, id, stretch_id) == report } }
+  claim every id: Text { if open_on(db, id, stretch_id) is some(report) { result.has(report) } }
+  claim result.size == db.reports.rows_with(it => it.open_on, stretch_id).size()
+  claim result.count(report => report.temporary is none) == unassessed_count(db, stretch_id)
 
-  open_ids = db.reports.all_with_key(it => it.open_on, stretch_id).keys()
-  open_ids.filter_map(id => db.reports.get(id)?.temporary).min()
-}
-
-// ## What the claims mean
-// These speak only of the saved rows, and use none of the code above.
-
-// The route begins at the sea, ends with that stretch, and skips nothing on the way.
-spec fn leads_to(db: State, route: [Stretch], stretch_id: Str) -> Bool {
-  route.last()?.id == stretch_id and every i in 0..route.size {
-    db.stretches.row(route[i].id) is some(saved)
-      and if i == 0 { saved.parent_id is none } else { saved.parent_id == route[i - 1].id }
-  }
-}
-
-// No stretch of the route has less than this depth, and one has exactly that.
-spec fn is_smallest(db: State, route: [Stretch], depth: Depth) -> Bool {
-  (every it in route { is_clear_to(db, it.id, depth) })
-    and (any it in route { has_depth(db, it.id, depth) })
-}
-
-// Neither the stretch's listed depth nor that of any open report on it is less than this.
-spec fn is_clear_to(db: State, stretch_id: Str, depth: Depth) -> Bool {
-  db.stretches.row(stretch_id) is some(saved) and depth <= saved.listed and every id: Text {
-    if limit_on(db.reports.row(id), stretch_id) is some(limit) { depth <= limit }
-  }
-}
-
-// This is the stretch's listed depth, or that of an open report on it.
-spec fn has_depth(db: State, stretch_id: Str, depth: Depth) -> Bool {
-  db.stretches.row(stretch_id)?.listed == depth
-    or any id: Text { limit_on(db.reports.row(id), stretch_id) == depth }
-}
-
-spec fn limit_on(row: Report?, stretch_id: Str) -> Depth? {
-  report = try row
-  if report.status is :open and report.sighting.stretch_id == stretch_id {
-    report.temporary
-  } else {
-    none
-  }
+  ids = db.reports.all_with_key(it => it.open_on, stretch_id).keys()
+  ids.map(id => db.reports.get(id) else panic("the index has just given it"))
 }

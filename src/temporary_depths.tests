@@ -33,6 +33,33 @@ test "a report only warns until it has a temporary depth, which then limits the 
   })
 }
 
+test "a fresh report warns on every screen, though another on its stretch has a temporary depth"
+    with test_tabs {
+  play(() => {
+    port = small_port()
+    _ = (port.doubt(port.north, 10.0), port.report(port.north), port.report(port.north))
+    tab = port.pilot.open_tab("/")
+    expect tab.has_text(css(".alert"), "2 reports have no temporary depth yet")
+    expect tab.texts(css(".shoal .badge")) == ["Needs a temporary depth"]
+    expect tab.texts(css("g.unassessed .depth")) == ["10.0 m", "9.0 m", "10.0"]
+
+    tab.visit("/berths")
+    expect tab.texts(css("tbody tr")) == [
+      "Dry Dock 9.0 m 9.0 m Dock Cut Report not counted yet",
+      "Oil Jetty 13.0 m 13.0 m Bar As listed",
+      "Ore Quay 10.0 m 12.0 m North Reach Down 2.0 m Report not counted yet",
+    ]
+
+    tab.click("Ore Quay")
+    expect tab.texts(css("main > header .badge")) == ["Down 2.0 m", "Report not counted yet"]
+    expect tab.texts(css(".profile li"))
+      == ["13.0 m Bar", "10.0 m North Reach listed 12.0 m Shallowest New report"]
+
+    tab.visit("/channel/{port.bar}")
+    expect tab.texts(css(".berths-beyond li:has(.danger) a")) == ["Ore Quay", "Dry Dock"]
+  })
+}
+
 test "the smallest of a stretch's temporary depths counts, whichever came first" {
   play(() => {
     port = small_port()

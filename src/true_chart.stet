@@ -1,0 +1,95 @@
+// What it means for a chart to be true of the saved rows. This is only for proofs, and uses none of
+// the code that draws up the chart, so that one slip can't change both.
+import ../share/chart { Berth, Stretch }
+import ../share/depths { Depth }
+import ./state { Report, State }
+
+// ## Berths
+
+pub spec fn is_true_berth(db: State, shown: Berth) -> Bool {
+  db.berths.row(shown.id) is some(saved)
+    and saved.name == shown.name
+    and leads_to(db, shown.route, saved.stretch_id)
+    and is_smallest(db, shown.route, shown.depth)
+}
+
+// The route begins at the sea, ends with that stretch, and skips nothing on the way.
+pub spec fn leads_to(db: State, route: [Stretch], stretch_id: Str) -> Bool {
+  route.last()?.id == stretch_id and every i in 0..route.size {
+    db.stretches.row(route[i].id) is some(saved)
+      and if i == 0 { saved.parent_id is none } else { saved.parent_id == route[i - 1].id }
+  }
+}
+
+// No stretch of the route has less than this depth, and one has exactly that.
+spec fn is_smallest(db: State, route: [Stretch], depth: Depth) -> Bool {
+  (every it in route { is_clear_to(db, it.id, depth) })
+    and (any it in route { has_depth(db, it.id, depth) })
+}
+
+// Neither the stretch's listed depth nor that of any open report on it is less than this.
+pub spec fn is_clear_to(db: State, stretch_id: Str, depth: Depth) -> Bool {
+  db.stretches.row(stretch_id) is some(saved) and depth <= saved.listed and every id: Text {
+    if open_on(db, id, stretch_id)?.temporary is some(limit) { depth <= limit }
+  }
+}
+
+// This is the stretch's listed depth, or that of an open report on it.
+pub spec fn has_depth(db: State, stretch_id: Str, depth: Depth) -> Bool {
+  db.stretches.row(stretch_id)?.listed == depth
+    or any id: Text { open_on(db, id, stretch_id)?.temporary == depth }
+}
+
+// ## Stretches
+
+// Each figure that's shown for the stretch is what the saved rows say.
+pub spec fn is_true_stretch(db: State, shown: Stretch) -> Bool {
+  db.stretches.row(shown.id) is some(saved)
+    and (shown.name, shown.parent_id, shown.listed) == (saved.name, saved.parent_id, saved.listed)
+    and shown.measured_at == measured_at(db, saved.survey_id)
+    and shown.open_reports == db.reports.rows_with(it => it.open_on, shown.id).size()
+    and shown.unassessed == unassessed_count(db, shown.id)
+    and (shown.unassessed > 0) == has_unassessed(db, shown.id)
+    and is_smallest_temporary(db, shown.id, shown.temporary)
+    and is_first_doubt(db, shown.id, shown.doubted_since)
+}
+
+spec fn measured_at(db: State, survey_id: Text?) -> Moment? {
+  db.surveys.row(try survey_id)?.measured_at
+}
+
+pub spec fn unassessed_count(db: State, stretch_id: Str) -> Int {
+  ids = db.reports.all_with_key(it => it.open_on, stretch_id).keys()
+  ids.count(id => db.reports.row(id)?.temporary is none)
+}
+
+// This doesn't go by the index, as the counts do, so it would notice a report that's left out.
+pub spec fn has_unassessed(db: State, stretch_id: Str) -> Bool {
+  any id: Text { open_on(db, id, stretch_id) is some(report) and report.temporary is none }
+}
+
+// It's none just if no open report on the stretch has a temporary depth.
+spec fn is_smallest_temporary(db: State, stretch_id: Str, depth: Depth?) -> Bool {
+  (depth is none or any id: Text { open_on(db, id, stretch_id)?.temporary == depth })
+    and every id: Text {
+      if open_on(db, id, stretch_id)?.temporary is some(limit) {
+        depth is some(smallest) and smallest <= limit
+      }
+    }
+}
+
+// It's none just if the stretch has no open report.
+spec fn is_first_doubt(db: State, stretch_id: Str, since: Moment?) -> Bool {
+  (since is none or any id: Text { open_on(db, id, stretch_id)?.sighting.noticed_at == since })
+    and every id: Text {
+      if open_on(db, id, stretch_id) is some(report) {
+        since is some(first) and first <= report.sighting.noticed_at
+      }
+    }
+}
+
+// The report that has this id, if it's open and on that stretch.
+pub spec fn open_on(db: State, id: Str, stretch_id: Str) -> Report? {
+  report = try db.reports.row(id)
+  if report.status is :open and report.sighting.stretch_id == stretch_id { report } else { none }
+}
