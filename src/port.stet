@@ -3,7 +3,10 @@
 import server/backend { User }
 import ../share/chart { Berth, Chart, Route, Stretch, depth_along }
 import ./state { Report, State }
-import ./true_chart { has_depth, has_unassessed, is_clear_to, is_true_berth, is_true_stretch, leads_to, open_on, unassessed_count }
+import ./true_chart {
+  has_depth, has_unassessed, is_clear_to, is_true_berth, is_true_stretch, leads_to, open_on,
+  unassessed_count,
+}
 
 export query chart(_user: User, db: State) -> Chart {
   claim succeeds and result == read_chart(db)
@@ -16,7 +19,9 @@ fn read_chart(db: State) -> Chart {
   claim result.berths.map(it => it.id) == db.berths.all().keys()
   claim every shown in result.stretches { is_true_stretch(db, shown) }
   claim every shown in result.berths { is_true_berth(db, shown) }
-  claim every shown in result.berths { every it in shown.route { is_true_stretch(db, it) } }
+  claim every shown in result.berths {
+    every it in shown.route { is_true_stretch(db, it) }
+  }
 
   // A berth is never without its warning while a report on the way has no temporary depth.
   claim every shown in result.berths {
@@ -71,8 +76,14 @@ fn stretch(db: State, id: Str) -> Stretch {
 }
 
 fn open_reports(db: State, stretch_id: Str) -> List<Report> {
-  claim every report in result { any id: Text { open_on(db, id, stretch_id) == report } }
-  claim every id: Text { if open_on(db, id, stretch_id) is some(report) { result.has(report) } }
+  claim every report in result {
+    any id: Text { open_on(db, id, stretch_id) == report }
+  }
+
+  claim every id: Text {
+    if open_on(db, id, stretch_id) is some(report) { result.has(report) }
+  }
+
   claim result.size == db.reports.rows_with(it => it.open_on, stretch_id).size()
   claim result.count(report => report.temporary is none) == unassessed_count(db, stretch_id)
 

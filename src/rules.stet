@@ -58,16 +58,23 @@ pub State is saved_state.Stored {
     )
     proved require kept_later_reports
 
-    tx.guard_rule(
+    kept_earlier_reports = tx.keeps_rule(
       "a survey closes all that was noticed on its stretch before it",
       closes_all_earlier_reports(before, after),
     )
+    proved require kept_earlier_reports
 
     kept_measured = tx.keeps_rule(
       "a listed depth only goes up to the newest measurement",
       lists_what_was_measured(before, after),
     )
     proved require kept_measured
+
+    kept_listed = tx.keeps_rule(
+      "a survey's measurement becomes the listed depth",
+      lists_each_measurement(before, after),
+    )
+    proved require kept_listed
 
     kept_log = tx.keeps_rule("the log is never edited", log.all_old_rows(before.log, _ => false))
     proved require kept_log
@@ -193,6 +200,16 @@ fn lists_what_was_measured(before: State, after: State) -> Bool {
       and survey.stretch_id == id
       and survey.depth == later.listed
       and (before.last_measured_at(earlier) else survey.measured_at) <= survey.measured_at
+  })
+}
+
+// The rule above starts from a stretch that has changed, so it can't see a survey that finds less
+// water, closes the reports and leaves the stretch as it was. This one starts from the survey.
+fn lists_each_measurement(before: State, after: State) -> Bool {
+  after.surveys.all_changes(before.surveys, (id, was, now) => {
+    (none, some(survey)) = (was, now) else return true
+    stretch = after.stretches.get(survey.stretch_id) else return false
+    stretch.listed == survey.depth and stretch.survey_id == id
   })
 }
 

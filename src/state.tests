@@ -191,6 +191,30 @@ test "a listed depth only goes up to the newest measurement" {
   })) == rule
 }
 
+test "a survey's measurement becomes the listed depth" {
+  rule = "a survey's measurement becomes the listed depth"
+  shallower = Survey { ..survey_at(noon), depth: 8.0 }
+
+  // The reach was listed at 11.0 by the survey "last".
+  cases: [(Depth, Str, Str)] = [
+    (11.0, "last", rule),
+    (8.0, "last", rule),
+    (7.0, "last", rule),
+    (8.0, "next", ""),
+  ]
+  for (listed, survey_id, broken) in cases {
+    expect broken_by(:surveyor, db => {
+      force_survey(edit db, shallower)
+      db.stretches.put("reach", Stretch { name: "Reach", parent_id: "bar", listed, survey_id })
+    }) == broken
+  }
+
+  expect broken_by(:surveyor, db => db.surveys.put("next", Survey {
+    ..shallower,
+    stretch_id: "nowhere",
+  })) == rule
+}
+
 test "a stretch that's in use isn't removed" {
   rule = "a stretch that's in use isn't removed"
   expect broken_by(:surveyor, db => db.stretches.remove(each("bar", "reach"))) == rule

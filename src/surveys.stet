@@ -6,7 +6,7 @@ import ../share/depths { Depth }
 import ./access
 import ./channel
 import ./log
-import ./state { State, Stretch, Survey }
+import ./state { Report, State, Stretch, Survey }
 import ./times
 
 pub data OpenReport { key id: Text, noticed_at: Moment, temporary: Depth? }
@@ -75,8 +75,15 @@ fn in_words(was: Stretch, depth: Depth, tally: Tally) -> Text {
 }
 
 fn close_reports(edit db: State, survey_id: Str, survey: Survey) -> Tally {
+  claim every id: Text { not is_left_open(db.reports.row(id), survey) }
+
   var tally = Tally { closed: 0, still_open: 0 }
-  for id in db.reports.all_with_key(it => it.open_on, survey.stretch_id).keys() {
+  ids = db.reports.all_with_key(it => it.open_on, survey.stretch_id).keys()
+  for done, id in ids {
+    invariant every other: Text {
+      if is_left_open(db.reports.row(other), survey) { ids[done..].has(other) }
+    }
+
     var report = db.reports.get(id) else panic("the index has just given it")
     if is_answered(report.sighting.noticed_at, survey.measured_at) {
       report.status = :surveyed(survey_id)
@@ -88,4 +95,11 @@ fn close_reports(edit db: State, survey_id: Str, survey: Survey) -> Tally {
   }
 
   tally
+}
+
+spec fn is_left_open(row: Report?, survey: Survey) -> Bool {
+  row is some(report)
+    and report.status is :open
+    and report.sighting.stretch_id == survey.stretch_id
+    and report.sighting.noticed_at < survey.measured_at
 }

@@ -65,7 +65,9 @@ pub spec fn unassessed_count(db: State, stretch_id: Str) -> Int {
 
 // This doesn't go by the index, as the counts do, so it would notice a report that's left out.
 pub spec fn has_unassessed(db: State, stretch_id: Str) -> Bool {
-  any id: Text { open_on(db, id, stretch_id) is some(report) and report.temporary is none }
+  any id: Text {
+    open_on(db, id, stretch_id) is some(report) and report.temporary is none
+  }
 }
 
 // It's none just if no open report on the stretch has a temporary depth.
