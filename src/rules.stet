@@ -30,6 +30,12 @@ pub State is saved_state.Stored {
     )
     proved require kept_depths
 
+    // That rule goes row by row. This is what it's for.
+    if not tx.skips_proof and tx.role != Role.surveyor.rank() {
+      proof deepening.berths_follow_rows(before, after)
+      proved require deepening.is_no_berth_deeper(before, after)
+    }
+
     kept_own_reports = tx.keeps_rule(
       "a report is of what its own filer has already noticed",
       files_own_reports(before, after, tx.user_id, tx.now),

@@ -8,6 +8,7 @@ import server/saved_state
 import server/store
 import ../share/chart { PlaceName }
 import ../share/depths { Depth }
+import ./deepening
 import ./roles { Role }
 
 // A form shows the message that follows each `where`.
