@@ -20,7 +20,7 @@ pub State is saved_state.Stored {
 
     kept_pilots = tx.keeps_rule(
       "a pilot can't change the channel or set a temporary depth",
-      tx.role != Role.pilot.rank() or is_pilots_work(before, after),
+      roles.with_rank(tx.role) is not :pilot or is_pilots_work(before, after),
     )
     proved require kept_pilots
 
@@ -51,6 +51,18 @@ pub State is saved_state.Stored {
       withdraws_own_reports(before, after, tx.user_id),
     )
     proved require kept_withdrawals
+
+    kept_assessed = tx.keeps_rule(
+      "only a survey gets rid of a temporary depth",
+      keeps_temporary_depths(before, after),
+    )
+    proved require kept_assessed
+
+    kept_cautious = tx.keeps_rule(
+      "a temporary depth isn't set deeper than the listed one",
+      sets_cautious_depths(before, after),
+    )
+    proved require kept_cautious
 
     kept_own_surveys = tx.keeps_rule(
       "a survey is a surveyor's own past measurement, and is final",
@@ -85,10 +97,18 @@ pub State is saved_state.Stored {
     kept_log = tx.keeps_rule("the log is never edited", log.all_old_rows(before.log, _ => false))
     proved require kept_log
 
-    tx.guard_rule(
+    kept_own_lines = tx.keeps_rule(
+      "a line of the log has its author's name and the time",
+      log.all_new_values(before.log, line => line.user_id, id => id == tx.user_id)
+        and log.all_new_values(before.log, line => line.at, at => at == tx.now),
+    )
+    proved require kept_own_lines
+
+    kept_logged = tx.keeps_rule(
       "every change to the port is logged",
       log.size() > before.log.size() or is_same_port(before, after),
     )
+    proved require kept_logged
   }
 
   fn invariants(before: State, after: State, edit checks: saved_state.Checks) {
@@ -100,13 +120,26 @@ pub State is saved_state.Stored {
 
     are_on_the_channel =
       after.berths.all_new_values(before.berths, it => it.stretch_id, id => after.stretches.has(id))
-    checks.guard_rule("every berth lies on a stretch", are_on_the_channel)
+    kept_berths = checks.keeps_rule("every berth lies on a stretch", are_on_the_channel)
+    proved require kept_berths
+
+    // Otherwise it would be in no survey request, and limit no berth.
+    doubt_the_channel = after.reports.all_changes(before.reports, (_, was, now) => {
+      report = now else return true
+      was is not none
+        or report.status is not :open
+        or after.stretches.has(report.sighting.stretch_id)
+    })
+
+    kept_reports = checks.keeps_rule("every open report is on a stretch", doubt_the_channel)
+    proved require kept_reports
 
     leave_nothing_behind = after.stretches.all_changes(before.stretches, (id, _, now) => {
       now is not none or not (after.leads_anywhere(id) or after.is_in_doubt(id))
     })
 
-    checks.guard_rule("a stretch that's in use isn't removed", leave_nothing_behind)
+    kept_in_use = checks.keeps_rule("a stretch that's in use isn't removed", leave_nothing_behind)
+    proved require kept_in_use
   }
 }
 
@@ -163,6 +196,23 @@ fn withdraws_own_reports(before: State, after: State, user_id: Str) -> Bool {
   after.reports.all_changes(before.reports, (_, was, now) => {
     report = now else return true
     was == now or report.status is not :withdrawn or report.sighting.reporter_id == user_id
+  })
+}
+
+// This binds surveyors too, who may raise a temporary depth but not withdraw a report that has one.
+fn keeps_temporary_depths(before: State, after: State) -> Bool {
+  after.reports.all_changes(before.reports, (_, was, now) => {
+    was?.limit() is none or now?.limit() is not none or now?.status is some(:surveyed(_))
+  })
+}
+
+fn sets_cautious_depths(before: State, after: State) -> Bool {
+  after.reports.all_changes(before.reports, (_, was, now) => {
+    report = now else return true
+    depth = report.temporary else return true
+    was?.temporary == depth
+      or after.stretches.get(report.sighting.stretch_id) is some(stretch)
+        and depth <= stretch.listed
   })
 }
 

@@ -9,6 +9,7 @@ import server/store
 import ../share/chart { PlaceName }
 import ../share/depths { Depth }
 import ./deepening
+import ./roles
 import ./roles { Role }
 
 // A form shows the message that follows each `where`.

@@ -130,6 +130,37 @@ test "only its filer withdraws a report" {
     == "only its filer withdraws a report"
 }
 
+test "a rank that no role has is a pilot's" {
+  before = small_port()
+  var after = copy before, tx = saved_state.fake_tx("ann", noon, each(2, 4, 6))
+  set_temporary(edit after, "new", 8.0)
+  saved_state.run_rules(before, after, edit tx)
+  expect tx.broken_rule is some(rule)
+    and "{rule.text()}" == "a pilot can't change the channel or set a temporary depth"
+}
+
+test "every open report is on a stretch" {
+  stray = Report { sighting: Sighting { ..report_by("ann").sighting, stretch_id: "nowhere" } }
+  expect broken_by(:pilot, db => db.reports.put("next", stray))
+    == "every open report is on a stretch"
+}
+
+test "only a survey gets rid of a temporary depth" {
+  rule = "only a survey gets rid of a temporary depth"
+  expect broken_by(:surveyor, db => set_temporary(edit db, "assessed", none)) == rule
+  expect broken_by(:surveyor, db => set_status(edit db, "assessed", :withdrawn)) == rule
+}
+
+test "a temporary depth isn't set deeper than the listed one" {
+  rule = "a temporary depth isn't set deeper than the listed one"
+  id = each("new", "assessed")
+  expect broken_by(:surveyor, db => set_temporary(edit db, id, 11.0)) == ""
+  expect broken_by(:surveyor, db => set_temporary(edit db, id, 11.1)) == rule
+
+  // The listed depth may still be lowered past one.
+  expect broken_by(:office, db => _ = db.stretches.update("reach", it => { it.listed = 8.0 })) == ""
+}
+
 test "a pilot can't set a temporary depth" {
   expect broken_by(:office, db => set_temporary(edit db, each("new", "assessed"), 8.0)) == ""
   expect broken_by(:pilot, db => set_temporary(edit db, each("new", "assessed"), 8.0))
@@ -233,4 +264,10 @@ test "every change to the port is logged, and the log is never edited" {
   expect broken_by(:admin, db => db.log.remove("first")) == "the log is never edited"
   expect broken_by(:admin, db => db.log.put("first", LogEntry { ..entry, text: "didn't" }))
     == "the log is never edited"
+}
+
+test "a line of the log has its author's name and the time" {
+  rule = "a line of the log has its author's name and the time"
+  expect broken_by(:admin, db => db.log.put("next", LogEntry { ..entry, user_id: "bo" })) == rule
+  expect broken_by(:admin, db => db.log.put("next", LogEntry { ..entry, at: noon - 1s })) == rule
 }
