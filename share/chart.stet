@@ -58,6 +58,11 @@ pub fn listed_along(route: Route) -> Depth {
 
 // The shallowest point of a route, or all of them if several are equal.
 pub fn shallowest(route: Route) -> List<Stretch> {
+  claim not result.is_empty() and every it in result { route.has(it) }
+  claim every it in route {
+    result.has(it) == every other in route { it.usable() <= other.usable() }
+  }
+
   depth = depth_along(route)
   route.filter(stretch => stretch.usable() == depth)
 }

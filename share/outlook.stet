@@ -19,6 +19,13 @@ pub fn depth_if_found(route: Route, stretch_id: Str, usable: Depth) -> Depth {
 // The route's depth if surveys found each of these stretches to be as listed.
 pub fn depth_if_cleared(route: Route, stretch_ids: [Text]) -> Depth {
   claim depth_along(route) <= result <= listed_along(route)
+  claim every it in route {
+    result <= if stretch_ids.has(it.id) { it.listed } else { it.usable() }
+  }
+
+  claim any it in route {
+    result == if stretch_ids.has(it.id) { it.listed } else { it.usable() }
+  }
 
   route
       .map(stretch => if stretch_ids.has(stretch.id) { stretch.listed } else { stretch.usable() })

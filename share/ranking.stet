@@ -25,13 +25,31 @@ pub fn gain_from(route: Route, stretch: Stretch) -> Meters {
 // The berth's depth if the survey goes as well as can be hoped.
 pub fn Stake.best(self) -> Meters { @berth.depth + @gain }
 
-pub fn Shoal.limited_berths(self) -> Int { @stakes.count(stake => stake.is_limited) }
-pub fn Shoal.total_gain(self) -> Meters { @stakes.sum(stake => stake.gain) }
+pub fn Shoal.limited_berths(self) -> Int {
+  claim result == @stakes.filter(stake => stake.is_limited).size
+
+  @stakes.count(stake => stake.is_limited)
+}
+
+pub fn Shoal.total_gain(self) -> Meters {
+  claim result.units == @stakes.sum(stake => stake.gain.units)
+
+  @stakes.sum(stake => stake.gain)
+}
 
 // Returns every stretch that has an open report, with the one to survey first at the front.
 pub fn rank(chart: Chart) -> List<Shoal> {
   claim every stretch in chart.stretches {
     stretch.doubted_since is none or any shoal in result { shoal.stretch == stretch }
+  }
+
+  claim every id: Text {
+    result.count(shoal => shoal.stretch.id == id)
+      == chart.stretches.count(it => it.id == id and it.doubted_since is not none)
+  }
+
+  claim every shoal in result {
+    chart.stretches.has(shoal.stretch) and is_true_request(chart, shoal)
   }
 
   claim every i in 1..result.size { goes_before(result[i - 1], result[i]) }
@@ -42,6 +60,9 @@ pub fn rank(chart: Chart) -> List<Shoal> {
 }
 
 fn shoal_at(chart: Chart, stretch: Stretch) -> Shoal? {
+  claim (result is none) == (stretch.doubted_since is none)
+  claim if result is some(shoal) { shoal.stretch == stretch and is_true_request(chart, shoal) }
+
   since = try stretch.doubted_since
   stakes = chart.berths_beyond(stretch.id).map(berth => Stake {
     berth,
@@ -61,6 +82,36 @@ spec fn goes_before(first: Shoal, second: Shoal) -> Bool {
 
   if first.total_gain() != second.total_gain() { return first.total_gain() > second.total_gain() }
   first.since <= second.since
+}
+
+// It has a stake for each berth beyond its stretch, and for no other.
+spec fn is_true_request(chart: Chart, shoal: Shoal) -> Bool {
+  shoal.stretch.doubted_since == shoal.since
+    and shoal.stakes.map(stake => stake.berth)
+      == chart.berths.filter(berth => berth.route.any(it => it.id == shoal.stretch.id))
+    and every stake in shoal.stakes {
+      if is_on_route(stake.berth, shoal.stretch) { is_true_stake(shoal.stretch, stake) }
+    }
+}
+
+// The berth agrees with its route, and the route with this stretch, as they do in a true chart.
+pub spec fn is_on_route(berth: Berth, stretch: Stretch) -> Bool {
+  berth.depth == depth_along(berth.route)
+    and berth.route.has(stretch)
+    and every it in berth.route { it.id != stretch.id or it == stretch }
+}
+
+// The berth is limited if the stretch is its shallowest point, and no listed depth on the way is as
+// shallow. Its gain takes it to the smallest depth on the route once that stretch is as listed.
+pub spec fn is_true_stake(stretch: Stretch, stake: Stake) -> Bool {
+  (route, depth) = (stake.berth.route, stake.berth.depth)
+  stake.is_limited == (stretch.usable() == depth and every it in route { depth < it.listed })
+    and (every it in route { depth + stake.gain <= once_cleared(it, stretch.id) })
+    and (any it in route { depth + stake.gain == once_cleared(it, stretch.id) })
+}
+
+spec fn once_cleared(stretch: Stretch, surveyed_id: Str) -> Meters {
+  if stretch.id == surveyed_id { stretch.listed } else { stretch.usable() }
 }
 
 // A survey boat isn't sent out on a false promise.

@@ -4,8 +4,8 @@ import server/backend { User }
 import ../share/chart { Berth, Chart, Route, Stretch, depth_along }
 import ./state { Report, State }
 import ./true_chart {
-  has_depth, has_unassessed, is_clear_to, is_true_berth, is_true_stretch, leads_to, open_on,
-  unassessed_count,
+  has_depth, has_unassessed, is_clear_to, is_true_berth, is_true_chart, is_true_stretch, leads_to,
+  open_on, unassessed_count,
 }
 
 export query chart(_user: User, db: State) -> Chart {
@@ -15,13 +15,7 @@ export query chart(_user: User, db: State) -> Chart {
 }
 
 fn read_chart(db: State) -> Chart {
-  claim result.stretches.map(it => it.id) == db.stretches.all().keys()
-  claim result.berths.map(it => it.id) == db.berths.all().keys()
-  claim every shown in result.stretches { is_true_stretch(db, shown) }
-  claim every shown in result.berths { is_true_berth(db, shown) }
-  claim every shown in result.berths {
-    every it in shown.route { is_true_stretch(db, it) }
-  }
+  claim is_true_chart(db, result)
 
   // A berth is never without its warning while a report on the way has no temporary depth.
   claim every shown in result.berths {
@@ -35,7 +29,7 @@ fn read_chart(db: State) -> Chart {
 }
 
 fn berth(db: State, id: Str) -> Berth {
-  claim result.id == id and is_true_berth(db, result)
+  claim result.id == id and is_true_berth(db, result) and result.depth == depth_along(result.route)
   claim every it in result.route { is_true_stretch(db, it) }
 
   row = db.berths.get(id) else panic("the walk has just given it")

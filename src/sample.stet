@@ -101,9 +101,11 @@ export mutation load(edit db: State, edit tx: Tx) {
   var ids = Map<Text, Text>()
   for done, sample in sample_stretches {
     invariant db.log.size() >= old_lines + done
+
     id = channel.add_stretch(edit db, edit tx, ids.get(sample.parent), sample.name, sample.listed)
     for name in sample.berths {
       invariant db.log.size() > old_lines + done
+
       _ = berths.add(edit db, edit tx, id, name)
     }
 
@@ -112,6 +114,7 @@ export mutation load(edit db: State, edit tx: Tx) {
 
   for sample in sample_reports {
     invariant db.log.size() > old_lines
+
     stretch_id = ids.get(sample.stretch) else panic("each is on a sample stretch")
     noticed_at = tx.now - sample.age
     id = reports.file(edit db, edit tx, stretch_id, noticed_at, sample.reading, sample.remarks)

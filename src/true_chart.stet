@@ -1,8 +1,21 @@
 // What it means for a chart to be true of the saved rows. This is only for proofs, and uses none of
 // the code that draws up the chart, so that one slip can't change both.
-import ../share/chart { Berth, Stretch }
+import ../share/chart { Berth, Chart, Stretch, depth_along }
 import ../share/depths { Depth }
+import ../share/ranking { is_on_route, is_true_stake, rank }
 import ./state { Report, State }
+
+// It has every stretch and every berth once, and all that it says of them is true.
+pub spec fn is_true_chart(db: State, chart: Chart) -> Bool {
+  chart.stretches.map(it => it.id) == db.stretches.entries().map(row => row.0)
+    and chart.berths.map(it => it.id) == db.berths.entries().map(row => row.0)
+    and (every shown in chart.stretches { is_true_stretch(db, shown) })
+    and every shown in chart.berths {
+      is_true_berth(db, shown)
+        and shown.depth == depth_along(shown.route)
+        and every it in shown.route { is_true_stretch(db, it) }
+    }
+}
 
 // ## Berths
 
@@ -94,4 +107,56 @@ spec fn is_first_doubt(db: State, stretch_id: Str, since: Moment?) -> Bool {
 pub spec fn open_on(db: State, id: Str, stretch_id: Str) -> Report? {
   report = try db.reports.row(id)
   if report.status is :open and report.sighting.stretch_id == stretch_id { report } else { none }
+}
+
+// ## The ranking
+// The page ranks whatever chart it's sent. These join its claims to the server's.
+
+// A stretch is a survey request once if it has an open report, and otherwise isn't one.
+pub proof fn each_request_comes_once(db: State, chart: Chart, id: Text) {
+  require is_true_chart(db, chart)
+
+  spec is_doubted = db.stretches.row(id) is not none
+    and any report_id: Text { open_on(db, report_id, id) is not none }
+  claim rank(chart).count(shoal => shoal.stretch.id == id) == if is_doubted { 1 } else { 0 }
+
+  ids = db.stretches.entries().map(row => row.0)
+  prove ids.has(id) == (db.stretches.row(id) is not none)
+  counts_once(ids, id)
+  prove chart.stretches.count(it => it.id == id) == ids.count(it => it == id)
+  prove every it in chart.stretches { it.id != id or (it.doubted_since is not none) == is_doubted }
+}
+
+proof fn counts_once(ids: [Text], id: Text) {
+  require every i in 0..ids.size {
+    every j in 0..i { ids[j] != ids[i] }
+  }
+
+  claim ids.count(it => it == id) == if ids.has(id) { 1 } else { 0 }
+
+  if ids.size > 0 { counts_once(ids[..ids.size - 1], id) }
+}
+
+// What a request says of its stretch, and of each berth beyond that, comes from the saved rows.
+pub proof fn each_request_is_true(db: State, chart: Chart) {
+  require is_true_chart(db, chart)
+  claim every shoal in rank(chart) {
+    is_true_stretch(db, shoal.stretch) and every stake in shoal.stakes {
+      is_true_berth(db, stake.berth) and is_true_stake(shoal.stretch, stake)
+    }
+  }
+
+  prove every stretch in chart.stretches {
+    every berth in chart.berths {
+      if berth.route.any(it => it.id == stretch.id) { is_on_route(berth, stretch) }
+    }
+  } by {
+    route_agrees(db, berth, stretch)
+  }
+}
+
+// The chart's list and a berth's route each have their own copy of a stretch, and both are true.
+proof fn route_agrees(db: State, berth: Berth, stretch: Stretch) {
+  require is_true_stretch(db, stretch) and every it in berth.route { is_true_stretch(db, it) }
+  claim every it in berth.route { it.id != stretch.id or it == stretch }
 }
