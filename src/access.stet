@@ -30,6 +30,13 @@ pub fn allowed(rank: Int) -> List<Action> {
 }
 
 pub fn permit(rank: Int, action: Action) {
+  // This is the table in NOTES.md, read by its rows.
+  claim succeeds == match action {
+    :assess | :keep_channel => roles.with_rank(rank) is not :pilot
+    :raise_depth | :reroute | :survey => rank == Role.surveyor.rank()
+    :manage_people => rank == Role.admin.rank()
+  }
+
   if not may(roles.with_rank(rank), action) { fail calls.forbidden(action.refusal) }
 }
 

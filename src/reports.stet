@@ -6,6 +6,8 @@ import ./access
 import ./account
 import ./channel
 import ./log
+import ./roles
+import ./roles { Role }
 import ./state { Remarks, Report, Sighting, State }
 import ./times
 
@@ -92,6 +94,22 @@ export mutation file(
   reading: Depth?,
   remarks: Remarks,
 ) -> Text {
+  claim succeeds
+    == (old db.stretches.row(stretch_id) is not none
+      and old tx.now - 8760h <= noticed_at
+      and noticed_at <= old tx.now + 5m)
+  claim if succeeds {
+    db.reports.row(result) == Report {
+      sighting: Sighting {
+        stretch_id,
+        reporter_id: old tx.user_id,
+        noticed_at: min(noticed_at, old tx.now),
+        reading,
+        remarks,
+      },
+    }
+  }
+
   stretch = channel.stretch(db, stretch_id)
   is_clock_fast = tx.now < noticed_at and noticed_at <= tx.now + times.clock_tolerance
   at = if is_clock_fast { tx.now } else { noticed_at }
@@ -107,6 +125,9 @@ export mutation file(
 
 // Gives a report its temporary depth, or changes that.
 export mutation assess(edit db: State, edit tx: Tx, seen: Seen<Assessment>, depth: Depth) {
+  claim succeeds == may_assess(old db, roles.with_rank(old tx.role), seen.value, depth)
+  claim if succeeds { db.reports.row(seen.value.report_id)?.temporary == depth }
+
   access.permit(tx.role, :assess)
   id = seen.value.report_id
   var report = saved_report(db, id)
@@ -132,6 +153,9 @@ export mutation assess(edit db: State, edit tx: Tx, seen: Seen<Assessment>, dept
 
 // For a report that was filed by mistake, as on the wrong stretch.
 export mutation withdraw(edit db: State, edit tx: Tx, id: Text) {
+  claim succeeds == may_withdraw(old db, old tx.user_id, id)
+  claim if succeeds { db.reports.row(id)?.status == :withdrawn }
+
   var report = saved_report(db, id)
   if access.withdrawal_refusal(tx.user_id, report) is some(reason) { fail calls.forbidden(reason) }
   stretch_id = copy report.sighting.stretch_id
@@ -143,4 +167,24 @@ export mutation withdraw(edit db: State, edit tx: Tx, id: Text) {
 
 fn saved_report(db: State, id: Str) -> Report {
   db.reports.get(id) else fail calls.not_found("There's no such report.")
+}
+
+// ## What has to be accepted
+// A server that refused everything would keep every rule in rules.stet.
+
+spec fn may_assess(db: State, role: Role, seen: Assessment, depth: Depth) -> Bool {
+  db.reports.row(seen.report_id) is some(report)
+    and report.status is :open
+    and report.temporary == seen.temporary
+    and db.stretches.row(report.sighting.stretch_id) is some(stretch)
+    and depth <= stretch.listed
+    and (role is :surveyor or role is not :pilot and depth <= (report.temporary else depth))
+}
+
+spec fn may_withdraw(db: State, user_id: Str, id: Str) -> Bool {
+  db.reports.row(id) is some(report)
+    and report.status is :open
+    and report.temporary is none
+    and report.sighting.reporter_id == user_id
+    and db.stretches.row(report.sighting.stretch_id) is not none
 }

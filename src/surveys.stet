@@ -6,6 +6,7 @@ import ../share/depths { Depth }
 import ./access
 import ./channel
 import ./log
+import ./roles { Role }
 import ./state { Report, State, Stretch, Survey }
 import ./times
 
@@ -48,6 +49,11 @@ export mutation enter(
   depth: Depth,
   measured_at: Moment,
 ) -> Tally {
+  claim succeeds
+    == (old tx.role == Role.surveyor.rank()
+      and may_enter(old db, seen.value, measured_at, old tx.now))
+  claim if succeeds { is_listed(db, seen.value.stretch_id, depth, measured_at) }
+
   access.permit(tx.role, :survey)
   stretch_id = seen.value.stretch_id
   seen.check_unchanged(current_request(db, stretch_id))
@@ -95,6 +101,26 @@ fn close_reports(edit db: State, survey_id: Str, survey: Survey) -> Tally {
   }
 
   tally
+}
+
+// ## What the claims mean
+
+// The surveyor's screen is up to date, and the measurement is from the past year and is the newest.
+spec fn may_enter(db: State, seen: Request, measured_at: Moment, now: Moment) -> Bool {
+  db.stretches.row(seen.stretch_id) is not none
+    and current_request(db, seen.stretch_id) returns current
+    and current == seen
+    and now - 8760h <= measured_at
+    and measured_at <= now
+    and (seen.last_measured_at else measured_at) <= measured_at
+}
+
+// The rules only see the saved survey. This says that it's the one that was entered.
+spec fn is_listed(db: State, stretch_id: Str, depth: Depth, measured_at: Moment) -> Bool {
+  db.stretches.row(stretch_id) is some(stretch)
+    and stretch.listed == depth
+    and stretch.survey_id is some(id)
+    and db.surveys.row(id)?.measured_at == measured_at
 }
 
 spec fn is_left_open(row: Report?, survey: Survey) -> Bool {
