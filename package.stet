@@ -9,6 +9,11 @@ limits src/main.stet
   may edit ($DATA or data) including $MORE_DATA
   // A mutation that called this would be let off the proofs in src/rules.stet.
   nobody may use saved_state.Tx.skip_proof
+  // These give people's email addresses, which are only for admins.
+  only src/people may use members.Members.list
+  only src/account, src/reset, src/routes may use members.Members.get  // to sign people in and out
+  nobody may use members.Members.by_name
+  nobody may use members.Members.any_by_name
 
 // The sites that the page may load from or send to. It checks each address against this as it runs (stet doc NEEDS, Pages).
 limits site

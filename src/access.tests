@@ -21,7 +21,7 @@ test "only an admin can tell what someone's email address is" with scenarios {
     (admin, (bo, _), (sam, _)) = (signed_in("admin"), invited("bo"), invited("sam", :surveyor))
     _ = worlds.secretly_either(
       owner: admin,
-      outsiders: [bo, copy sam, anonymous()],
+      outsiders: [bo, invited("olga", :office).0, copy sam, anonymous()],
       () => admin.post_call(Server.people.invite("Ann", "ann@example.com", :pilot)),
       () => admin.post_call(Server.people.invite("Ann", "amy@example.com", :pilot)),
     )
