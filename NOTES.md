@@ -26,15 +26,17 @@ Everyone is invited by an admin. A visitor sees only the sign-in form.
 ### Depths
 - A berth's depth is always the smallest along its route from the sea, counting temporary depths on open reports.
 - Only surveyors can raise a depth. That covers the roundabout ways too: closing a report that has a temporary depth, changing a route, and removing a stretch or a berth to add it again deeper.
-- A listed depth only goes up by a survey, and is then the depth that was measured.
-- Every stretch and berth has exactly one route from the sea.
+- A survey's measurement becomes the listed depth, even if it's shallower. A listed depth goes up in no other way.
+- Only a survey gets rid of a temporary depth.
+- While an open report has no temporary depth, every berth beyond it carries a warning, whatever other reports its stretch has.
+- Every stretch and berth has exactly one route from the sea, and every open report is on a stretch.
 
 ### Reports and surveys
 - A survey never closes a report of something noticed after the measurement was taken.
 - A survey closes every open report on its stretch that was noticed before the measurement, and none on another stretch.
 - An older measurement never replaces a newer one.
 - Nothing is noticed or measured in the future.
-- Nobody reports or surveys in someone else's name.
+- Nobody reports, surveys or adds to the log in someone else's name.
 - Every change to a stretch, a berth or a report adds a line to the log.
 - What a pilot reported is never rewritten or deleted. Nor is a closed report, a survey or a line of the log.
 
@@ -42,6 +44,7 @@ Everyone is invited by an admin. A visitor sees only the sign-in form.
 - Depths are in meters below chart datum, to a tenth, from 0.0 to 99.9. Tides are left to the pilot.
 - A berth has no depth of its own. To count the water alongside, list it as a stretch.
 - Every stretch that has an open report is a survey request. Requests are ranked by how many berths they limit, then by the meters they could win back over all berths, and then by the oldest report.
+- A stretch limits a berth if it's the shallowest point on the way there, and no listed depth on that route is as shallow.
 - "Could win back" assumes that the survey finds the listed depth and closes all of the stretch's reports, and that nothing else changes.
 - A temporary depth can't be set deeper than the stretch's listed depth.
 - A report that comes in after a survey was entered stays open, even if it was noticed before the measurement. A surveyor can enter that measurement again to close it, which is also how a mistyped depth is corrected.

@@ -14,23 +14,40 @@ It's written in Stet, and needs Node 22.15 or later for these commands.
 Open http://127.0.0.1:8081 and sign in as that admin. List your channel, or load the sample port from the empty desk. Then invite people on the People screen, with at least one surveyor, since an admin isn't one. `stet run` prints each invitation in place of mailing it. With no settings the server starts, but nobody can sign in.
 
 ## What's proved
-These hold for any saved data, taking Stet's store on trust.
+The proofs take Stet's store on trust, and say nothing of a call that panics or never ends.
 
-- **The depth that the server gives for a berth is the smallest on its route from the sea,** among the listed depths and the temporary depths of open reports. No berth is left out.
-- **Nobody but a surveyor can raise a listed or a temporary depth,** close a report that has one, or move or remove a stretch or a berth. That nobody else can therefore make a berth deeper is only tested.
-- **A survey only closes reports on its own stretch that were noticed before it was measured.**
-- An existing stretch's listed depth only goes up to a new survey's measurement, and an older measurement never replaces a newer one.
-- A pilot can't change the channel or set a temporary depth.
-- Reports and surveys are in the name of whoever enters them, and aren't dated in the future. Only its filer withdraws a report. What was reported, closed reports, surveys and the log are never rewritten.
-- The ranking has every stretch that the chart marks as doubtful, in the order that NOTES.md gives. On one route, what a survey could win is never more than the reports have cost, and a berth that has lost depth is limited by at least one stretch. Gathering those figures for each request is only tested.
+**What the server shows,** for any saved data:
+- **A berth's depth is the smallest on its route from the sea,** among the listed depths and the temporary depths of open reports. No berth or stretch is left out.
+- **A berth is marked as having a report that isn't counted yet** just when an open report on its route has no temporary depth.
+- Each stretch's listed and temporary depths, its counts of reports, and when it was first doubted and last measured are what the saved rows say.
+
+**What the page works out from that:**
+- **Each stretch that has an open report is a survey request once,** and no other is one. It has just the berths beyond it. Whether each is limited, what it could win back, and the order of the requests are as NOTES.md defines them.
+- A survey is never said to win more than the reports have cost, and a berth that has lost depth is limited by at least one stretch.
+- A route's shallowest points, and its depth after the surveys in the trip planner, are exact.
+
+These stop at the figures. That the screens draw them, and draw the warning, is only tested.
+
+**Every change, by any mutation,** including one that's added later. Each of these, but for the first sentence, is checked again as the change is saved.
+- **Nobody but a surveyor can make a berth deeper.** Nor can anyone else raise a listed or a temporary depth, or move or remove a stretch or a berth. A berth here is its id, and not its name (see the open questions in NOTES.md).
+- **A survey closes just the open reports on its own stretch that were noticed before it was measured.**
+- **A survey's measurement becomes the listed depth,** whether it's deeper or shallower. An existing stretch's listed depth goes up in no other way, and an older measurement never replaces a newer one.
+- Only a survey gets rid of a temporary depth, and none is set deeper than the listed depth. A pilot can't set one, or change the channel.
+- Reports, surveys and lines of the log are in the name of whoever enters them, and aren't dated in the future. Only its filer withdraws a report. What was reported, closed reports, surveys and the log are never rewritten.
+- A change to a stretch, a berth or a report adds a line to the log. What the line says is only tested.
+- A berth is only put on a stretch that exists, and so is an open report. A stretch that's in use isn't removed.
+
+**What's accepted:** a report, a temporary depth, a withdrawal or a survey is accepted just when NOTES.md allows it and the person's screen is up to date. It's saved with the depth and the time that were entered, except that a report from a fast clock is dated when it arrives. That the survey form is sent all of a stretch's open reports is only tested.
 
 ## What's only checked or tested
-- **Checked on every change,** which is refused if it fails: a survey leaves no earlier report on its stretch open, every stretch and berth has a route from the sea, a stretch that's in use isn't removed, and each change to the port is logged.
-- **Tested:** that the allowed actions succeed and save what was entered, that visitors see nothing and only admins see email addresses, and what the pages show. Generated days at the port compare the depths and the promised gains with a plain model. Scenes cover stale screens, races, lost replies, crashes and time zones.
+- **Checked on every change,** which is refused if it fails: every stretch has a route from the sea, with no circle, no two stretches or berths share a name, and only an admin sets someone else's name. Working out a route only ends because of the first.
+- **Checked by the compiler:** only the modules for accounts and routing may look up an email address, and no mutation may skip the proofs (package.stet).
+- **Tested against a plain model,** on generated days and on each role's next steps from one day: that each change to the port is accepted or refused as it should be, and the whole chart and ranking after it. This is what covers accepting changes to stretches and berths.
+- **Tested by scenes:** that visitors see nothing, that nobody but an admin can tell an email address from any reply or refusal, and what the pages show, including the lists of reports and the survey form's preview. They also cover stale screens, races, lost replies, crashes and time zones.
 - **Neither:** that the times and depths that people enter are true.
 
 ## Finding your way
-- src/state.stet is the saved data, src/rules.stet its rules, and src/access.stet who may do what. src/port.stet works out the depths. Everyone who is invited may read every table, so none is `Private`.
+- src/state.stet is the saved data, src/rules.stet its rules, and src/access.stet who may do what. src/port.stet works out the depths. src/true_chart.stet and src/deepening.stet are only for proofs. Everyone who is invited may read every table, so none is `Private`.
 - share/ has the depth arithmetic and the ranking, as plain functions.
 - site/src/ is the page, which starts in app.stet.
 
