@@ -1,6 +1,6 @@
 import test_tabs { css, open_blank_tab }
 import server/scenarios
-import server/scenarios { wait }
+import server/scenarios { move_clock, wait }
 import ./account { sign_in_by_form }
 import ./main { play }
 import ./small_port { small_port }
@@ -54,6 +54,19 @@ test "a form that has been left open doesn't date its report back" with test_tab
     tab.type("What did you notice?", "Touched bottom")
     tab.click("Send report")
     expect tab.is_visible("Noticed by pia, Mar 1, 2027, 9:10 AM (now)")
+  })
+}
+
+// A scene's devices all share one clock, so the page is put behind as it is when a phone wakes up.
+test "a page whose time is behind doesn't let an earlier survey close its report" with test_tabs {
+  play(() => {
+    port = small_port()
+    tab = port.pilot.open_tab("/reports/new?stretch={port.cut}")
+    move_clock(20m)
+    tab.type("What did you notice?", "Touched bottom just now")
+    tab.click("Send report")
+    tally = port.survey(port.cut, 9.0, ago: 10m)
+    expect (tally.closed, tally.still_open) == (0, 1)
   })
 }
 
