@@ -18,6 +18,8 @@ limits src/main.stet
 // The sites that the page may load from or send to. It checks each address against this as it runs (stet doc NEEDS, Pages).
 limits site
   may connect to self
+  // A device's clock may be wrong, so no form may read it. These two only say how long ago a thing was.
+  only site/src/report_card, site/src/shoal_card may use Clock.now
 
 ui site/
 shared share/  // Both the server and the page may import these files, so anyone can read them.
