@@ -50,7 +50,8 @@ Everyone is invited by an admin. A visitor sees only the sign-in form.
 - A report that comes in after a survey was entered stays open, even if it was noticed before the measurement. A surveyor can enter that measurement again to close it, which is also how a mistyped depth is corrected.
 - A stretch can only be removed once it has no open report, and nothing lies beyond it.
 - No two stretches have the same name, whatever its case, and nor do two berths.
-- A time that's over a year ago is refused as a likely slip. A report that's up to five minutes ahead is dated when it arrives, since a phone's clock may be fast.
+- A report whose time is left blank is dated when it arrives, by the server's clock. So is one that's up to five minutes ahead, since a pilot's watch may be fast.
+- A time that's over a year ago is refused as a likely slip.
 - A survey can't be undone. If it closed a report by mistake, someone has to report that again.
 - A survey replaces the listed depth even if the office has lowered that since the measurement. The form says when a measurement is deeper than listed.
 - The office is offered the pilot's reading less 0.3 m as a temporary depth, and may choose another, even one that's deeper than the reading.

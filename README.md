@@ -37,11 +37,11 @@ These stop at the figures. That the screens draw them, and draw the warning, is 
 - A change to a stretch, a berth or a report adds a line to the log. What the line says is only tested.
 - A berth is only put on a stretch that exists, and so is an open report. A stretch that's in use isn't removed.
 
-**What's accepted:** a report, a temporary depth, a withdrawal or a survey is accepted just when NOTES.md allows it and the person's screen is up to date. It's saved with the depth and the time that were entered, except that a report from a fast clock is dated when it arrives. That the survey form is sent all of a stretch's open reports is only tested.
+**What's accepted:** a report, a temporary depth, a withdrawal or a survey is accepted just when NOTES.md allows it and the person's screen is up to date. It's saved with the depth and the time that were entered, except that a report with no time, or from a fast clock, is dated when it arrives. That the survey form is sent all of a stretch's open reports is only tested.
 
 ## What's only checked or tested
 - **Checked on every change,** which is refused if it fails: every stretch has a route from the sea, with no circle, no two stretches or berths share a name, and only an admin sets someone else's name. Working out a route only ends because of the first.
-- **Checked by the compiler:** only the modules for accounts and routing may look up an email address, and no mutation may skip the proofs (package.stet).
+- **Checked by the compiler:** only the modules for accounts and routing may look up an email address, no mutation may skip the proofs, and no form may read the device's clock (package.stet).
 - **Tested against a plain model,** on generated days and on each role's next steps from one day: that each change to the port is accepted or refused as it should be, and the whole chart and ranking after it. This is what covers accepting changes to stretches and berths.
 - **Tested by scenes:** that visitors see nothing, that nobody but an admin can tell an email address from any reply or refusal, and what the pages show, including the lists of reports and the survey form's preview. They also cover stale screens, races, lost replies, crashes and time zones.
 - **Neither:** that the times and depths that people enter are true.

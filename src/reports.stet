@@ -85,25 +85,24 @@ fn outcome(db: State, report: Report) -> Outcome {
   }
 }
 
-// Returns the new report's id.
+// Returns the new report's id. With no `noticed_at`, it was noticed just now.
 export mutation file(
   edit db: State,
   edit tx: Tx,
   stretch_id: Text,
-  noticed_at: Moment,
+  noticed_at: Moment?,
   reading: Depth?,
   remarks: Remarks,
 ) -> Text {
   claim succeeds
     == (old db.stretches.row(stretch_id) is not none
-      and old tx.now - 8760h <= noticed_at
-      and noticed_at <= old tx.now + 5m)
+      and if noticed_at is some(given) { old tx.now - 8760h <= given <= old tx.now + 5m })
   claim if succeeds {
     db.reports.row(result) == Report {
       sighting: Sighting {
         stretch_id,
         reporter_id: old tx.user_id,
-        noticed_at: min(noticed_at, old tx.now),
+        noticed_at: min(noticed_at else old tx.now, old tx.now),
         reading,
         remarks,
       },
@@ -111,8 +110,9 @@ export mutation file(
   }
 
   stretch = channel.stretch(db, stretch_id)
-  is_clock_fast = tx.now < noticed_at and noticed_at <= tx.now + times.clock_tolerance
-  at = if is_clock_fast { tx.now } else { noticed_at }
+  entered = noticed_at else tx.now
+  is_clock_fast = tx.now < entered and entered <= tx.now + times.clock_tolerance
+  at = if is_clock_fast { tx.now } else { entered }
   times.check_is_recent(at, tx.now, "noticed_at")
 
   id = tx.new_id()

@@ -32,7 +32,7 @@ test "a report that's dated ahead is explained, and what was typed stays" with t
   play(() => {
     port = small_port()
     tab = port.pilot.open_tab("/reports/new?stretch={port.cut}")
-    expect tab.value("When did you notice it?") == "2027-03-01T09:00"
+    expect tab.value("When did you notice it?") == ""
     tab.type("When did you notice it?", "2027-03-02T08:00")
     tab.type("What did you notice?", "Touched bottom")
     tab.click("Send report")
@@ -57,7 +57,7 @@ test "a form that has been left open doesn't date its report back" with test_tab
   })
 }
 
-// A scene's devices all share one clock, so the page is put behind as it is when a phone wakes up.
+// The date jumps with no time passing on the page, as it does when a phone wakes up.
 test "a page whose time is behind doesn't let an earlier survey close its report" with test_tabs {
   play(() => {
     port = small_port()

@@ -1,7 +1,7 @@
 // The times that people enter for what they saw or measured.
 import calls
 
-// A form offers the device's time, and a device's clock may be a little fast.
+// The clock that someone reads a time from may be a little fast.
 pub const clock_tolerance = 5m
 
 const year = 365 * 24h

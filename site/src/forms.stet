@@ -42,7 +42,7 @@ pub view FormButtons(label: Str, children: view(), on.cancel) {
   </footer>
 }
 
-// Whether a survey closes a report turns on two people's times, so each is told whose clock it is.
+// Whether a survey closes a report turns on two people's times, so each is told the zone.
 pub fn time_zone_hint() -> Text {
-  "By this device's clock, in {(locale.zone_name() else "UTC").replace("_", " ")} time."
+  "Times are in this device's zone, {(locale.zone_name() else "UTC").replace("_", " ")}."
 }

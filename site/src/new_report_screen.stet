@@ -9,16 +9,6 @@ import ./layout { Shell }
 // `stretch` is the id of the one to begin with.
 view NewReport(stretch: Text = "") at "/reports/new" in Shell {
   live chart = await Server.port.chart()
-  var now = Clock.now()
-
-  // The time keeps up until it's typed over. If it stayed at when the form was opened, a survey
-  // taken since then could close a report of something that was noticed afterward.
-  task keep_time {
-    loop {
-      await sleep(5s)
-      @now = Clock.now()
-    }
-  }
 
   <title>"Report shallow water"</title>
   <main class="flow narrow">
@@ -26,7 +16,7 @@ view NewReport(stretch: Text = "") at "/reports/new" in Shell {
       <h1>"Report shallow water"</h1>
       <p>"The survey office will give your report a cautious depth, until it can be measured."</p>
     </hgroup>
-    // allow(unchecked-edit): this only adds a report, and suggests its stretch and its time.
+    // allow(unchecked-edit): this only adds a report, and suggests its stretch.
     <form
       class="card"
       on.submit={
@@ -46,9 +36,9 @@ view NewReport(stretch: Text = "") at "/reports/new" in Shell {
       <div class="field">
         <label>
           "When did you notice it?"
-          <input name="noticed_at" type="datetime-local" value={@now} required/>
+          <input name="noticed_at" type="datetime-local"/>
         </label>
-        <small class="muted">{time_zone_hint()}</small>
+        <small class="muted">"Leave this blank if it was just now. {time_zone_hint()}"</small>
       </div>
       <DepthField
         label="Your reading (m)"
