@@ -1,4 +1,5 @@
 import test_tabs { css, open_blank_tab }
+import time
 import server/scenarios
 import server/scenarios { move_clock, wait }
 import ./account { sign_in_by_form }
@@ -66,6 +67,22 @@ test "a page whose time is behind doesn't let an earlier survey close its report
     tab.type("What did you notice?", "Touched bottom just now")
     tab.click("Send report")
     tally = port.survey(port.cut, 9.0, ago: 10m)
+    expect (tally.closed, tally.still_open) == (0, 1)
+  })
+}
+
+// Berlin's clocks went back from 03:00 to 02:00 that night, at 01:00 UTC.
+test "a survey from before the clocks went back doesn't close a report from after" with test_tabs {
+  play(() => {
+    (port, phone) = (small_port(), open_blank_tab())
+    phone.set_time_zone("Europe/Berlin")
+    phone.visit("/reports/new?stretch={port.cut}")
+    sign_in_by_form(phone, "pia", "a-password")
+    phone.type("When did you notice it?", "2026-10-25T02:15")
+    phone.type("What did you notice?", "Touched bottom, just after the clocks went back")
+    phone.click("Send report")
+    measured_at = time.parse("2026-10-25T02:40:00+02:00") else panic("that's a time")
+    tally = port.survey(port.cut, 9.0, ago: Clock.now() - measured_at)
     expect (tally.closed, tally.still_open) == (0, 1)
   })
 }
