@@ -1,0 +1,84 @@
+// How the forms read a time that's typed as a clock on the wall shows it. If that could be either
+// of two moments, a report has to get the later and a survey the earlier, or the survey might close
+// a report of something that was noticed after it.
+import test_tabs { BrowserTab, open_blank_tab }
+import tzdata
+import zone { Zone }
+import server/scenarios
+import ./account { sign_in_by_form }
+import ./channel
+import ./main { play }
+import ./small_port { small_port }
+
+with scenarios, test_tabs
+
+// Lord Howe's clocks move by half an hour, Troll's by two hours, and Santiago's at midnight.
+const zone_names: List<Text> = [
+  "Europe/Berlin", "America/Santiago", "Australia/Lord_Howe", "Antarctica/Troll",
+]
+
+test "around a change of the clocks, no report is dated early and no survey late" {
+  set_time_limit(5m)
+  name = each(zone_names)
+  play(() => {
+    (port, tab, clocks) = (small_port(), surveyors_tab(name), zone_called(name))
+    last_change = clocks.previous_change(Clock.now()) else panic("its clocks change")
+    change_before = clocks.previous_change(last_change - 24h) else panic("they change twice a year")
+    for change in [change_before, last_change] {
+      for offset in [-121m, -61m, -31m, -1m, 0m, 29m, 30m, 60m, 120m] {
+        at = change + offset
+        (earliest, latest) = match clocks.to_moment(clocks.to_local(at)) {
+          :ambiguous(first, second) => (first, second)
+          else => (at, at)
+        }
+
+        id = port.office.send(Server.channel.add_stretch(none, "Reach {at}", 9.0))
+        report_by_form(tab, id, as_typed(clocks, at))
+        survey_by_form(tab, id, as_typed(clocks, at))
+        stretch = port.chart().stretch(id) else panic("it has just been added")
+        expect (stretch.measured_at, stretch.doubted_since) == (some(earliest), some(latest))
+      }
+    }
+  })
+}
+
+test "while the clocks are going back, a report gets the latest moment that has come" {
+  // When it's sent and when it's dated, from the change. The second is from a watch that's fast.
+  cases: [(Duration, Duration)] = [(-40m, -45m), (14m, 14m), (20m, 15m)]
+  (sent, dated) = each(cases)
+  play(() => {
+    clocks = zone_called("Europe/Berlin")
+    going_forward = clocks.next_change(Clock.now()) else panic("they go forward in March")
+    change = clocks.next_change(going_forward + 24h) else panic("they go back in October")
+    scenarios.wait(change + sent - Clock.now())
+    port = small_port()
+    report_by_form(surveyors_tab("Europe/Berlin"), port.cut, as_typed(clocks, change + 15m))
+    expect change + dated <= port.open_reports()[0].noticed_at < change + dated + 1m
+  })
+}
+
+fn zone_called(name: Str) -> Zone { tzdata.load(name) else panic("there's no such zone") }
+
+fn as_typed(clocks: Zone, at: Moment) -> Text { clocks.format("%Y-%m-%dT%H:%M", at) }
+
+fn surveyors_tab(zone_name: Str) -> BrowserTab {
+  tab = open_blank_tab()
+  tab.set_time_zone(zone_name)
+  tab.visit("/reports")
+  sign_in_by_form(tab, "sam", "a-password")
+  tab
+}
+
+fn report_by_form(tab: BrowserTab, stretch_id: Str, noticed_at: Str) {
+  tab.visit("/reports/new?stretch={stretch_id}")
+  tab.type("When did you notice it?", noticed_at)
+  tab.type("What did you notice?", "Touched bottom")
+  tab.click("Send report")
+}
+
+fn survey_by_form(tab: BrowserTab, stretch_id: Str, measured_at: Str) {
+  tab.visit("/survey/{stretch_id}")
+  tab.type("Least depth measured (m)", "9")
+  tab.type("When was it measured?", measured_at)
+  tab.click("Save survey")
+}
