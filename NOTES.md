@@ -57,3 +57,4 @@ Everyone is invited by an admin. A visitor sees only the sign-in form.
 - The office is offered the pilot's reading less 0.3 m as a temporary depth, and may choose another, even one that's deeper than the reading.
 - The sample port can only be loaded while the channel is empty, and its reports stay on record.
 - Times are entered and shown in the time zone of the person's device.
+- In the hour that the clocks repeat as they go back, a report gets the later of the two moments, if that has come, and a survey the earlier.

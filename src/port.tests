@@ -283,7 +283,8 @@ fn perform(edit db: State, edit tx: Tx, call: Call) -> Text {
       _ = berths.update(edit db, edit tx, id, change)
     }
     :remove_berth(id) => berths.remove(edit db, edit tx, id, Seen.of(berth_details(db, id)))
-    :report(stretch_id, at) => return reports.file(edit db, edit tx, stretch_id, at, none, "Mud")
+    :report(stretch_id, at) =>
+      return reports.file(edit db, edit tx, stretch_id, :at(at), none, "Mud")
     :assess(report_id, depth) => {
       seen = Seen.of(Assessment { report_id, temporary: db.reports.get(report_id)?.temporary })
       reports.assess(edit db, edit tx, seen, depth)

@@ -10,6 +10,7 @@ import ./roles
 import ./roles { Role }
 import ./state { Remarks, Report, Sighting, State }
 import ./times
+import ./times { Noticed }
 
 pub type Outcome = open | withdrawn | surveyed(surveyor: Text, measured_at: Moment, depth: Depth)
 
@@ -85,24 +86,24 @@ fn outcome(db: State, report: Report) -> Outcome {
   }
 }
 
-// Returns the new report's id. With no `noticed_at`, it was noticed just now.
+// Returns the new report's id.
 export mutation file(
   edit db: State,
   edit tx: Tx,
   stretch_id: Text,
-  noticed_at: Moment?,
+  noticed: Noticed,
   reading: Depth?,
   remarks: Remarks,
 ) -> Text {
   claim succeeds
     == (old db.stretches.row(stretch_id) is not none
-      and if noticed_at is some(given) { old tx.now - 8760h <= given <= old tx.now + 5m })
+      and old tx.now - 8760h <= noticed.latest(old tx.now) <= old tx.now + 5m)
   claim if succeeds {
     db.reports.row(result) == Report {
       sighting: Sighting {
         stretch_id,
         reporter_id: old tx.user_id,
-        noticed_at: min(noticed_at else old tx.now, old tx.now),
+        noticed_at: min(noticed.latest(old tx.now), old tx.now),
         reading,
         remarks,
       },
@@ -110,7 +111,7 @@ export mutation file(
   }
 
   stretch = channel.stretch(db, stretch_id)
-  entered = noticed_at else tx.now
+  entered = noticed.latest(tx.now)
   is_clock_fast = tx.now < entered and entered <= tx.now + times.clock_tolerance
   at = if is_clock_fast { tx.now } else { entered }
   times.check_is_recent(at, tx.now, "noticed_at")

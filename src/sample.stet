@@ -9,6 +9,7 @@ import ./berths
 import ./channel
 import ./reports
 import ./state { Remarks, State }
+import ./times { Noticed }
 
 data SampleStretch { name: PlaceName, parent: Text, listed: Depth, berths: List<PlaceName> = [] }
 
@@ -116,8 +117,8 @@ export mutation load(edit db: State, edit tx: Tx) {
     invariant db.log.size() > old_lines
 
     stretch_id = ids.get(sample.stretch) else panic("each is on a sample stretch")
-    noticed_at = tx.now - sample.age
-    id = reports.file(edit db, edit tx, stretch_id, noticed_at, sample.reading, sample.remarks)
+    noticed = Noticed.at(tx.now - sample.age)
+    id = reports.file(edit db, edit tx, stretch_id, noticed, sample.reading, sample.remarks)
     unassessed = Seen.of(reports.Assessment { report_id: id, temporary: none })
     if sample.temporary is some(depth) { reports.assess(edit db, edit tx, unassessed, depth) }
   }

@@ -45,7 +45,7 @@ pub fn SmallPort.depths(self) -> List<Depth> { @chart().berths.map(berth => bert
 
 // Has the pilot report a stretch, and returns the report's id.
 pub fn SmallPort.report(self, stretch_id: Str, ago: Duration = 2h) -> Text {
-  @pilot.send(Server.reports.file(stretch_id, Clock.now() - ago, none, "It felt shallow."))
+  @pilot.send(Server.reports.file(stretch_id, :at(Clock.now() - ago), none, "It felt shallow."))
 }
 
 pub fn SmallPort.open_reports(self) -> List<ListedReport> { @pilot.send(Server.reports.open()) }

@@ -118,7 +118,7 @@ test "of two surveys and a new report at once, one survey at most is saved, and 
       replies = tasks.map_index(3, i => match i {
         0 => port.surveyor.post_call(Server.surveys.enter(seen, 11.1, at))
         1 => tom.post_call(Server.surveys.enter(seen, 11.2, at))
-        else => port.pilot.post_call(Server.reports.file(port.north, at + 5m, none, "Later"))
+        else => port.pilot.post_call(Server.reports.file(port.north, :at(at + 5m), none, "Later"))
       })
 
       expected: Depth = match replies.map(reply => reply.status() == 200) {

@@ -13,7 +13,7 @@ test "a report only warns until it has a temporary depth, which then limits the 
     with test_tabs {
   play(() => {
     port = small_port()
-    _ = port.pilot.send(Server.reports.file(port.north, Clock.now() - 1h, 10.4, "Mud"))
+    _ = port.pilot.send(Server.reports.file(port.north, :at(Clock.now() - 1h), 10.4, "Mud"))
     (berths, desk) = (port.pilot.open_tab("/berths"), port.office.open_tab("/reports"))
     expect berths.texts(css("tbody tr")) == [
       "Dry Dock 9.0 m 9.0 m Dock Cut Report not counted yet",
@@ -133,7 +133,7 @@ test "reports that need a depth come first, each with a suggestion that could be
     _ = port.doubt(port.south, 11.0, ago: 9h)
     cases: [(Depth, Str)] = [(9.6, "9.0"), (0.2, "0.0")]
     (reading, suggested) = each(cases)
-    _ = port.pilot.send(Server.reports.file(port.cut, Clock.now() - 1h, reading, "Mud"))
+    _ = port.pilot.send(Server.reports.file(port.cut, :at(Clock.now() - 1h), reading, "Mud"))
     tab = port.office.open_tab("/reports")
     expect tab.texts(css(".report h3")) == ["Dock Cut", "South Reach"]
     expect tab.value("Temporary depth (m)") == suggested

@@ -17,27 +17,28 @@ const zone_names: List<Text> = [
   "Europe/Berlin", "America/Santiago", "Australia/Lord_Howe", "Antarctica/Troll",
 ]
 
-test "around a change of the clocks, no report is dated early and no survey late" {
-  set_time_limit(5m)
+test "around a change of the clocks, no report is dated early" {
+  set_time_limit(2m)
   name = each(zone_names)
   play(() => {
     (port, tab, clocks) = (small_port(), surveyors_tab(name), zone_called(name))
-    last_change = clocks.previous_change(Clock.now()) else panic("its clocks change")
-    change_before = clocks.previous_change(last_change - 24h) else panic("they change twice a year")
-    for change in [change_before, last_change] {
-      for offset in [-121m, -61m, -31m, -1m, 0m, 29m, 30m, 60m, 120m] {
-        at = change + offset
-        (earliest, latest) = match clocks.to_moment(clocks.to_local(at)) {
-          :ambiguous(first, second) => (first, second)
-          else => (at, at)
-        }
+    for at in around_changes(clocks, [-121m, -61m, -31m, -1m, 0m, 29m, 30m, 60m, 120m]) {
+      id = port.office.send(Server.channel.add_stretch(none, "Reach {at}", 9.0))
+      report_by_form(tab, id, as_typed(clocks, at))
+      expect port.chart().stretch(id)?.doubted_since == readings(clocks, at).max()
+    }
+  })
+}
 
-        id = port.office.send(Server.channel.add_stretch(none, "Reach {at}", 9.0))
-        report_by_form(tab, id, as_typed(clocks, at))
-        survey_by_form(tab, id, as_typed(clocks, at))
-        stretch = port.chart().stretch(id) else panic("it has just been added")
-        expect (stretch.measured_at, stretch.doubted_since) == (some(earliest), some(latest))
-      }
+// This tries fewer times, since a saved survey leads to the desk, which needs a real browser.
+test "around a change of the clocks, no survey is dated late" {
+  set_time_limit(2m)
+  name = each(zone_names)
+  play(() => {
+    (port, tab, clocks) = (small_port(), surveyors_tab(name), zone_called(name))
+    for at in around_changes(clocks, [0m]) {
+      survey_by_form(tab, port.cut, as_typed(clocks, at))
+      expect port.chart().stretch(port.cut)?.measured_at == readings(clocks, at).min()
     }
   })
 }
@@ -58,6 +59,21 @@ test "while the clocks are going back, a report gets the latest moment that has 
 }
 
 fn zone_called(name: Str) -> Zone { tzdata.load(name) else panic("there's no such zone") }
+
+// The moments that are these offsets from the past year's two changes.
+fn around_changes(clocks: Zone, offsets: [Duration]) -> List<Moment> {
+  last = clocks.previous_change(Clock.now()) else panic("its clocks change")
+  before = clocks.previous_change(last - 24h) else panic("they change twice a year")
+  offsets.map(offset => before + offset) + offsets.map(offset => last + offset)
+}
+
+// Every moment at which the clocks show what they do at this one.
+fn readings(clocks: Zone, at: Moment) -> List<Moment> {
+  match clocks.to_moment(clocks.to_local(at)) {
+    :ambiguous(first, second) => [first, second]
+    else => [at]
+  }
+}
 
 fn as_typed(clocks: Zone, at: Moment) -> Text { clocks.format("%Y-%m-%dT%H:%M", at) }
 

@@ -1,14 +1,24 @@
 // The form in which a pilot reports shallow water. It's often filled in on a phone.
+import locale
 import router
 import widgets/toasts
+import ../../share/depths { Depth }
 import ../../src/port
 import ../../src/reports
+import ../../src/state { Remarks }
+import ../../src/times { Noticed }
 import ./forms { DepthField, FormButtons, StretchSelect, time_zone_hint }
 import ./layout { Shell }
 
 // `stretch` is the id of the one to begin with.
 view NewReport(stretch: Text = "") at "/reports/new" in Shell {
   live chart = await Server.port.chart()
+
+  fn send(stretch_id: Text, noticed_at: Moment?, reading: Depth?, remarks: Remarks) {
+    _ = await Server.reports.file(stretch_id, as_typed(noticed_at), reading, remarks)
+    toasts.show("Your report is with the survey office.", kind: :success)
+    router.push("/reports")
+  }
 
   <title>"Report shallow water"</title>
   <main class="flow narrow">
@@ -17,14 +27,7 @@ view NewReport(stretch: Text = "") at "/reports/new" in Shell {
       <p>"The survey office will give your report a cautious depth, until it can be measured."</p>
     </hgroup>
     // allow(unchecked-edit): this only adds a report, and suggests its stretch.
-    <form
-      class="card"
-      on.submit={
-        _ = await Server.reports.file(form)
-        toasts.show("Your report is with the survey office.", kind: :success)
-        router.push("/reports")
-      }
-    >
+    <form class="card" on.submit={await send(form)}>
       <StretchSelect
         label="Stretch"
         blank="Choose a stretch"
@@ -59,4 +62,16 @@ view NewReport(stretch: Text = "") at "/reports/new" in Shell {
       <FormButtons label="Send report" on.cancel={router.return_to("/reports")}/>
     </form>
   </main>
+}
+
+// A field reads a time that the clocks repeat as the first of the two, so this finds the second.
+fn as_typed(field: Moment?) -> Noticed {
+  first = field else return :just_now
+  second = first + (utc_offset(first) - utc_offset(first + 24h))
+  is_repeated = second > first and utc_offset(second) == utc_offset(first + 24h)
+  if is_repeated { :either(first, second) } else { :at(first) }
+}
+
+fn utc_offset(at: Moment) -> Duration {
+  locale.utc_offset(at) else panic("a device knows its own zone")
 }
