@@ -31,6 +31,18 @@ test "the office adds a berth, but not under a name that's taken" with test_tabs
   })
 }
 
+test "a doubled space doesn't get a second berth listed under the same name" with test_tabs {
+  play(() => {
+    tab = small_port().office.open_tab("/berths")
+    tab.click("New berth")
+    tab.type("Name", "Dry  Dock")
+    tab.type("Lies on", "Bar")
+    tab.click("Add berth")
+    expect tab.texts(css("tbody a")) == ["Dry Dock", "Oil Jetty", "Ore Quay"]
+    expect tab.is_visible("There's already a berth called Dry Dock.")
+  })
+}
+
 test "a pilot can't add a berth, and nobody can add one off the channel" with test_tabs {
   play(() => {
     port = small_port()
