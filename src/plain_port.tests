@@ -107,11 +107,16 @@ pub fn PlainPort.apply(edit self, role: Role, now: Moment, call: Call, new_id: S
 fn PlainPort.is_on_channel(self, id: Text?) -> Bool { id is none or @stretches.has(id else "") }
 
 fn PlainPort.is_free_for_stretch(self, name: Str, own_id: Str) -> Bool {
-  @stretches.all((id, it) => id == own_id or not it.name.equals_no_case_ascii(name))
+  @stretches.all((id, it) => id == own_id or as_read(it.name) != as_read(name))
 }
 
 fn PlainPort.is_free_for_berth(self, name: Str, own_id: Str) -> Bool {
-  @berths.all((id, it) => id == own_id or not it.name.equals_no_case_ascii(name))
+  @berths.all((id, it) => id == own_id or as_read(it.name) != as_read(name))
+}
+
+// What a person would read out, which is enough to tell the generated names apart.
+pub fn as_read(name: Str) -> Text {
+  name.lower_ascii().bytes.filter(byte => byte is 'a'..='z' | '0'..='9').utf8_lossy()
 }
 
 // ## What they should see

@@ -9,7 +9,7 @@ import ../share/outlook { depth_if_cleared }
 import ../share/ranking
 import ./berths { BerthDetails }
 import ./channel { StretchDetails }
-import ./plain_port { Call, PlainPort, PlainRequest }
+import ./plain_port { Call, PlainPort, PlainRequest, as_read }
 import ./reports { Assessment }
 import ./roles { Role }
 import ./surveys
@@ -19,7 +19,10 @@ import ./surveys
 type Level = Int where 8 <= it <= 13
 type HoursAgo = Int where 0 <= it <= 5
 type Pick = Int where 0 <= it <= 7
-type Name = fresh | like(Pick)  // The second is another's name, or its own, in capitals.
+type Name = fresh | like(Pick, Spelling)  // The second is another's name, or its own.
+
+// These all read the same on a screen.
+type Spelling = capitals | padded | doubled_space | no_break_space | invisible_marks
 
 // The last five are on each side of the limits on how late or early a time may be.
 type When = ago(HoursAgo) | now | soon | just_in_time | too_soon | a_year_ago | too_long_ago
@@ -110,9 +113,14 @@ fn deeds_to_try() -> List<Deed> {
   for row in picks {
     deeds.extend([:remove_stretch(row), :remove_berth(row), :withdraw(row), :move_to_sea(row)])
     deeds.extend([:edit_stretch(row, none, none, none), :edit_berth(row, none, none)])
-    for name in [Name.fresh, :like(0)] {
+    for name in [Name.fresh, :like(0, :capitals)] {
       deeds.extend([:add_stretch(row, 9, name), :edit_stretch(row, none, none, name)])
       deeds.extend([:add_berth(row, name), :edit_berth(row, none, name)])
+    }
+
+    for spelling in Spelling.all {
+      name = Name.like(row, spelling)
+      deeds.extend([:edit_stretch(0, none, none, name), :edit_berth(0, none, name)])
     }
 
     for onto in picks {
@@ -248,11 +256,23 @@ fn pick(ids: [Text], choice: Pick) -> Text { ids[choice % ids.size] }
 
 fn Day.name(self, name: Name, taken: [PlaceName]) -> PlaceName {
   text: Text = match name {
-    :like(choice) if not taken.is_empty() => taken[choice % taken.size].upper_ascii()
+    :like(choice, spelling) if not taken.is_empty() => respell(taken[choice % taken.size], spelling)
     else => "Place {@db.log.size()}"
   }
 
   PlaceName.of(text) else panic("that's short enough")
+}
+
+// Every name is "Place" and a number.
+fn respell(name: Str, spelling: Spelling) -> Text {
+  number = as_read(name).replace("place", "")
+  match spelling {
+    :capitals => "PLACE {number}"
+    :padded => " Place {number}\t"
+    :doubled_space => "Place  {number}"
+    :no_break_space => "Place\u{a0}{number}"
+    :invisible_marks => "Pla\u{ad}ce \u{200b} {number}\u{200e}"
+  }
 }
 
 fn Day.time(self, when: When) -> Moment {
