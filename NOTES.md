@@ -49,7 +49,7 @@ Everyone is invited by an admin. A visitor sees only the sign-in form.
 - A temporary depth can't be set deeper than the stretch's listed depth.
 - A report that comes in after a survey was entered stays open, even if it was noticed before the measurement. A surveyor can enter that measurement again to close it, which is also how a mistyped depth is corrected.
 - A stretch can only be removed once it has no open report, and nothing lies beyond it.
-- No two stretches have the same name, whatever its case, and nor do two berths.
+- No two stretches are given the same name, and nor are two berths. Case, extra spaces and invisible characters don't make a name different.
 - A report whose time is left blank is dated when it arrives, by the server's clock. So is one that's up to five minutes ahead, since a pilot's watch may be fast.
 - A time that's over a year ago is refused as a likely slip.
 - A survey can't be undone. If it closed a report by mistake, someone has to report that again.

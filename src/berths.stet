@@ -1,11 +1,11 @@
 // The survey office's upkeep of the berths.
 import calls { Edit, Seen }
-import unicode
 import server/backend { Tx }
 import ../share/chart { PlaceName }
 import ./access
 import ./channel
 import ./log
+import ./state
 import ./state { Berth, State }
 
 pub data BerthDetails { name: PlaceName, stretch_id: Text }
@@ -60,8 +60,8 @@ export mutation remove(edit db: State, edit tx: Tx, id: Text, seen: Seen<BerthDe
 }
 
 fn check_name_is_free(db: State, id: Str, name: Str) {
-  (holder_id, holder) = db.berths.find(it => it.name, unicode.name_key(name)) else return
-  if holder_id != id {
-    fail calls.invalid("There's already a berth called {holder.name}.", field: "name")
+  for holder in db.berths.all_with_key(it => it.name, state.place_key(name)) {
+    if holder.key() == id { continue }
+    fail calls.invalid("There's already a berth called {holder.value().name}.", field: "name")
   }
 }

@@ -1,12 +1,12 @@
 // The survey office's upkeep of the tree of stretches.
 import calls { Edit, Seen }
-import unicode
 import server/backend { Tx }
 import ../share/chart { PlaceName }
 import ../share/depths { Depth }
 import ./access
 import ./log
 import ./port
+import ./state
 import ./state { State, Stretch }
 
 pub data StretchDetails { name: PlaceName, parent_id: Text?, listed: Depth }
@@ -47,7 +47,7 @@ export mutation update(
   saved = stretch(db, id)
   details = change.over(StretchDetails(saved))
   StretchDetails { name, parent_id, listed } = details
-  check_name_is_free(db, id, name)
+  if name != saved.name { check_name_is_free(db, id, name) }
   if listed > saved.listed {
     fail calls.invalid("A listed depth can only be raised by entering a survey.", field: "listed")
   }
@@ -105,8 +105,8 @@ fn check_makes_no_circle(db: State, id: Str, parent_id: Str) {
 }
 
 fn check_name_is_free(db: State, id: Str, name: Str) {
-  (holder_id, holder) = db.stretches.find(it => it.name, unicode.name_key(name)) else return
-  if holder_id != id {
-    fail calls.invalid("There's already a stretch called {holder.name}.", field: "name")
+  for holder in db.stretches.all_with_key(it => it.name, state.place_key(name)) {
+    if holder.key() == id { continue }
+    fail calls.invalid("There's already a stretch called {holder.value().name}.", field: "name")
   }
 }

@@ -18,6 +18,9 @@ pub State is saved_state.Stored {
         or names.all_changes(before.names, (id, _, _) => id == tx.user_id),
     )
 
+    // These aren't unique indexes, or a server that had saved two such names wouldn't start.
+    tx.guard_rule("no two stretches or berths are given one name", gives_free_names(before, after))
+
     kept_pilots = tx.keeps_rule(
       "a pilot can't change the channel or set a temporary depth",
       roles.with_rank(tx.role) is not :pilot or is_pilots_work(before, after),
@@ -174,6 +177,21 @@ fn raises_nothing(before: State, after: State) -> Bool {
 // The depth to which this report holds its stretch, if it does.
 fn Report.limit(self) -> Depth? {
   if @status is :open { @temporary } else { none }
+}
+
+// ## Names
+
+fn gives_free_names(before: State, after: State) -> Bool {
+  after.stretches.all_new_values(
+    before.stretches,
+    stretch => place_key(stretch.name),
+    key => after.stretches.count_by(it => it.name, key) == 1,
+  )
+    and after.berths.all_new_values(
+      before.berths,
+      berth => place_key(berth.name),
+      key => after.berths.count_by(it => it.name, key) == 1,
+    )
 }
 
 // ## Reports

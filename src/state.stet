@@ -16,6 +16,16 @@ import ./roles { Role }
 pub type UserName = Text
   where not it.is_blank() and it.char_count() <= 100, "Enter a name of up to 100 characters."
 
+// Two names have the same key if they'd look the same on a screen, apart from their case.
+pub fn place_key(name: Str) -> Text {
+  var visible = ""
+  for char in name.chars {
+    if not unicode.is_default_ignorable(char) { visible.push_char(char) }
+  }
+
+  unicode.name_key(unicode.words(visible).join(" "))
+}
+
 // A length of channel. `parent_id` is the next one toward the sea, and is none if it starts there.
 // `survey_id` is its latest survey.
 pub data Stretch { name: PlaceName, parent_id: Text?, listed: Depth, survey_id: Text? = none }
@@ -24,7 +34,7 @@ pub data StretchIndexes { name: store.Index<Text>, parent: store.Index<Text> }
 
 pub StretchIndexes is store.Indexes<Text, Stretch> {
   fn add_keys(edit self, _id: Text, stretch: Stretch) {
-    @name.add_unique(unicode.name_key(stretch.name))
+    @name.add(place_key(stretch.name))
     if stretch.parent_id is some(parent_id) { @parent.add(parent_id) }
   }
 }
@@ -35,7 +45,7 @@ pub data BerthIndexes { name: store.Index<Text>, stretch: store.Index<Text> }
 
 pub BerthIndexes is store.Indexes<Text, Berth> {
   fn add_keys(edit self, _id: Text, berth: Berth) {
-    @name.add_unique(unicode.name_key(berth.name))
+    @name.add(place_key(berth.name))
     @stretch.add(berth.stretch_id)
   }
 }

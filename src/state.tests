@@ -96,6 +96,17 @@ test "a pilot can't change the channel" {
     == "a pilot can't change the channel or set a temporary depth"
 }
 
+test "no two stretches or berths are given one name" {
+  rule = "no two stretches or berths are given one name"
+  expect broken_by(:office, db => db.stretches.put("cut", Stretch {
+    ..cut_from("bar"),
+    name: "REACH",
+  })) == rule
+
+  expect broken_by(:office, db => db.berths.put("pier", Berth { ..pier_on("bar"), name: "Quay " }))
+    == rule
+}
+
 test "every stretch has a route from the sea" {
   rule = "every stretch has a route from the sea"
   expect broken_by(:surveyor, db => db.stretches.put("cut", cut_from("nowhere"))) == rule
