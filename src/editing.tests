@@ -75,6 +75,25 @@ test "only a surveyor can move or remove a stretch or a berth" {
   })
 }
 
+test "the office can't move a berth to deeper water by renaming it and listing it again"
+    with test_tabs {
+  play(() => {
+    port = small_port()
+    _ = port.doubt(port.cut, 6.0)
+    tab = port.office.open_tab("/berths/{port.chart().berths[1].id}")
+    tab.click("Edit")
+    tab.type("Name", "Spare")
+    tab.click("Save")
+    tab.visit("/berths")
+    tab.click("New berth")
+    tab.type("Name", "Dry Dock")
+    tab.type("Lies on", "Bar")
+    tab.click("Add berth")
+    expect port.chart().berths.map(it => "{it.name} {it.depth}")
+      == ["Ore Quay 12.0", "Spare 6.0", "Oil Jetty 13.0"]
+  })
+}
+
 test "a surveyor moves a stretch and a berth, and their depths follow the new routes"
     with test_tabs {
   play(() => {
