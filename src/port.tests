@@ -19,7 +19,7 @@ import ./surveys
 type Level = Int where 8 <= it <= 13
 type HoursAgo = Int where 0 <= it <= 5
 type Pick = Int where 0 <= it <= 7
-type Name = fresh | like(Pick, Spelling)  // The second is another's name, or its own.
+type Name = fresh | like(Pick, Spelling)  // The second is one that's been used.
 
 // These all read the same on a screen.
 type Spelling = capitals | padded | doubled_space | no_break_space | invisible_marks
@@ -50,6 +50,10 @@ data Day {
   stretch_ids: List<Text> = [],
   berth_ids: List<Text> = [],
   report_ids: List<Text> = [],
+
+  // Each name that has been shown, with the id of the last to have it.
+  stretches_called: Map<Text, Text> = Map(),
+  berths_called: Map<Text, Text> = Map(),
 }
 
 test "whatever people do, the server agrees with a plain port" (steps: List<(Role, Deed)>) {
@@ -94,13 +98,21 @@ const opening: List<(Role, Deed)> = [
 ]
 
 // This adds a surveyed stretch with nothing on it, a removed stretch and berth, a withdrawn report,
-// and a surveyor's own reports, with a temporary depth and without.
+// a surveyor's own reports, with a temporary depth and without, and a renamed stretch and berth.
 const afternoon: List<(Role, Deed)> = [
-  (:admin, :add_stretch(2, 9, :fresh)), (:surveyor, :survey(4, 10, :ago(3))),
-  (:office, :add_stretch(none, 9, :fresh)), (:office, :add_berth(5, :fresh)),
-  (:surveyor, :remove_berth(3)), (:surveyor, :remove_stretch(5)), (:office, :report(2, :ago(2))),
-  (:office, :withdraw(3)), (:surveyor, :report(0, :ago(1))), (:surveyor, :report(2, :ago(5))),
+  (:admin, :add_stretch(2, 9, :fresh)),
+  (:surveyor, :survey(4, 10, :ago(3))),
+  (:office, :add_stretch(none, 9, :fresh)),
+  (:office, :add_berth(5, :fresh)),
+  (:surveyor, :remove_berth(3)),
+  (:surveyor, :remove_stretch(5)),
+  (:office, :report(2, :ago(2))),
+  (:office, :withdraw(3)),
+  (:surveyor, :report(0, :ago(1))),
+  (:surveyor, :report(2, :ago(5))),
   (:surveyor, :assess(5, 9)),
+  (:office, :edit_stretch(3, none, none, :fresh)),
+  (:office, :edit_berth(1, none, :fresh)),
 ]
 
 fn deeds_to_try() -> List<Deed> {
@@ -113,14 +125,14 @@ fn deeds_to_try() -> List<Deed> {
   for row in picks {
     deeds.extend([:remove_stretch(row), :remove_berth(row), :withdraw(row), :move_to_sea(row)])
     deeds.extend([:edit_stretch(row, none, none, none), :edit_berth(row, none, none)])
-    for name in [Name.fresh, :like(0, :capitals)] {
-      deeds.extend([:add_stretch(row, 9, name), :edit_stretch(row, none, none, name)])
-      deeds.extend([:add_berth(row, name), :edit_berth(row, none, name)])
-    }
-
     for spelling in Spelling.all {
       name = Name.like(row, spelling)
       deeds.extend([:edit_stretch(0, none, none, name), :edit_berth(0, none, name)])
+    }
+
+    for name in picks.map(used => Name.like(used, :capitals)) + [:fresh] {
+      deeds.extend([:add_stretch(row, 13, name), :edit_stretch(row, none, none, name)])
+      deeds.extend([:add_berth(row, name), :edit_berth(row, none, name)])
     }
 
     for onto in picks {
@@ -170,7 +182,25 @@ fn Day.step(edit self, role: Role, deed: Deed) -> Bool {
     expect role is :surveyor or @plain.depth(id) <= before.depth(id)
   }
 
+  if role is not :surveyor { @check_no_name_is_deeper(before) }
+  for id, it in @plain.stretches { @stretches_called[as_read(it.name)] = id }
+  for id, it in @plain.berths { @berths_called[as_read(it.name)] = id }
   true
+}
+
+// People know a place by its name. So that mustn't promise more water than there is at the place
+// that they last knew by it, unless a surveyor has removed that one.
+fn Day.check_no_name_is_deeper(self, before: PlainPort) {
+  (was, now) = (before.chart(), @plain.chart())
+  for shown in now.stretches {
+    known = was.stretch(@stretches_called.get(as_read(shown.name)) else continue) else continue
+    expect shown.usable() <= known.usable()
+  }
+
+  for shown in now.berths {
+    known_id = @berths_called.get(as_read(shown.name)) else continue
+    if before.berths.has(known_id) { expect shown.depth <= before.depth(known_id) }
+  }
 }
 
 fn Day.check_what_is_shown(self) {
@@ -214,8 +244,7 @@ fn survey_as_listed(edit db: State, stretch: Stretch, now: Moment) {
 // ## From a deed to a call
 
 fn Day.call_for(self, deed: Deed) -> Call {
-  stretch_names = @plain.stretches.values().map(it => it.name)
-  berth_names = @plain.berths.values().map(it => it.name)
+  (stretch_names, berth_names) = (@stretches_called.keys(), @berths_called.keys())
   match deed {
     :add_stretch(parent, listed, name) => {
       parent_id = parent.map(it => pick(@stretch_ids, it))
@@ -254,18 +283,18 @@ fn Day.call_for(self, deed: Deed) -> Call {
 
 fn pick(ids: [Text], choice: Pick) -> Text { ids[choice % ids.size] }
 
-fn Day.name(self, name: Name, taken: [PlaceName]) -> PlaceName {
+fn Day.name(self, name: Name, used: [Text]) -> PlaceName {
   text: Text = match name {
-    :like(choice, spelling) if not taken.is_empty() => respell(taken[choice % taken.size], spelling)
+    :like(choice, spelling) if not used.is_empty() => respell(used[choice % used.size], spelling)
     else => "Place {@db.log.size()}"
   }
 
   PlaceName.of(text) else panic("that's short enough")
 }
 
-// Every name is "Place" and a number.
+// Every name is read as "place" and a number.
 fn respell(name: Str, spelling: Spelling) -> Text {
-  number = as_read(name).replace("place", "")
+  number = name.replace("place", "")
   match spelling {
     :capitals => "PLACE {number}"
     :padded => " Place {number}\t"
