@@ -7,7 +7,7 @@ The brief leaves these open. Each says what the app does today.
 - **Does a pilot's reading count before the office has looked at it?** No, only a temporary depth does. Until there is one, every berth beyond the report carries a warning.
 - **If two doubtful stretches on a route are equally shallow, which is limiting the berth?** Both. Each counts that berth in the ranking, or the pair would never come up. Neither is said to win anything back alone.
 - **Is the admin a surveyor?** No. The admin decides who is one, though, so could make a second account for that.
-- **Is listing something new "raising a depth"?** No, since it had no depth before. So the office could rename a berth, and give its old name to a new one in deeper water. The log would show both steps.
+- **Is listing something new "raising a depth"?** Not under a new name, since it had no depth before. So the office could still list a "Dry Dock 2" in deeper water than Dry Dock. The log would show it.
 
 ## Rules that must always hold
 
@@ -20,12 +20,12 @@ Everyone is invited by an admin. A visitor sees only the sign-in form.
 | Report shallow water, and withdraw their own report until it has a temporary depth | yes | yes | yes | yes |
 | Give a report a temporary depth, or lower one | | yes | yes | yes |
 | Add or rename a stretch or a berth, or lower a listed depth | | yes | yes | yes |
-| Enter a survey, raise a temporary depth, or move or remove a stretch or a berth | | | yes | |
+| Enter a survey, raise a temporary depth, move or remove a stretch or a berth, or pass one's old name on to another | | | yes | |
 | See email addresses, invite and disable people, give roles | | | | yes |
 
 ### Depths
 - A berth's depth is always the smallest along its route from the sea, counting temporary depths on open reports.
-- Only surveyors can raise a depth. That covers the roundabout ways too: closing a report that has a temporary depth, changing a route, and removing a stretch or a berth to add it again deeper.
+- Only surveyors can raise a depth. That covers the roundabout ways too: closing a report that has a temporary depth, changing a route, removing a stretch or a berth to add it again deeper, and giving its old name to another.
 - A survey's measurement becomes the listed depth, even if it's shallower. A listed depth goes up in no other way.
 - Only a survey gets rid of a temporary depth.
 - While an open report has no temporary depth, every berth beyond it carries a warning, whatever other reports its stretch has.
@@ -51,6 +51,7 @@ Everyone is invited by an admin. A visitor sees only the sign-in form.
 - A stretch can only be removed once it has no open report, and nothing lies beyond it.
 - No two stretches are given the same name, and nor are two berths. Case, extra spaces and invisible characters don't make a name different.
 - A report whose time is left blank is dated when it arrives, by the server's clock. So is one that's up to five minutes ahead, since a pilot's watch may be fast.
+- A stretch or a berth can take its own old name back, unless another has had it since. Once a surveyor has removed it, its names are free.
 - A time that's over a year ago is refused as a likely slip.
 - A survey can't be undone. If it closed a report by mistake, someone has to report that again.
 - A survey replaces the listed depth even if the office has lowered that since the measurement. The form says when a measurement is deeper than listed.

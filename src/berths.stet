@@ -5,7 +5,7 @@ import ../share/chart { PlaceName }
 import ./access
 import ./channel
 import ./log
-import ./state
+import ./place_names
 import ./state { Berth, State }
 
 pub data BerthDetails { name: PlaceName, stretch_id: Text }
@@ -20,7 +20,7 @@ export mutation add(edit db: State, edit tx: Tx, stretch_id: Text, name: PlaceNa
   access.permit(tx.role, :keep_channel)
   stretch = channel.stretch(db, stretch_id)
   id = tx.new_id()
-  check_name_is_free(db, id, name)
+  place_names.give(edit db, tx.role, :berth, id, name)
   db.berths.insert(id, Berth { name, stretch_id })
   log.record(edit db, edit tx, :channel, stretch_id, "added the berth {name} on {stretch.name}")
   id
@@ -37,7 +37,7 @@ export mutation update(
   details = change.over(saved)
   BerthDetails { name, stretch_id } = details
   if name != saved.name {
-    check_name_is_free(db, id, name)
+    place_names.give(edit db, tx.role, :berth, id, name)
     log.record(edit db, edit tx, :channel, stretch_id, "renamed the berth {saved.name} to {name}")
   }
 
@@ -57,11 +57,4 @@ export mutation remove(edit db: State, edit tx: Tx, id: Text, seen: Seen<BerthDe
   seen.check_unchanged(saved)
   db.berths.remove(id)
   log.record(edit db, edit tx, :channel, saved.stretch_id, "removed the berth {saved.name}")
-}
-
-fn check_name_is_free(db: State, id: Str, name: Str) {
-  for holder in db.berths.all_with_key(it => it.name, state.place_key(name)) {
-    if holder.key() == id { continue }
-    fail calls.invalid("There's already a berth called {holder.value().name}.", field: "name")
-  }
 }

@@ -5,8 +5,8 @@ import ../share/chart { PlaceName }
 import ../share/depths { Depth }
 import ./access
 import ./log
+import ./place_names
 import ./port
-import ./state
 import ./state { State, Stretch }
 
 pub data StretchDetails { name: PlaceName, parent_id: Text?, listed: Depth }
@@ -31,7 +31,7 @@ export mutation add_stretch(
   access.permit(tx.role, :keep_channel)
   if parent_id is some(parent) { _ = stretch(db, parent) }
   id = tx.new_id()
-  check_name_is_free(db, id, name)
+  place_names.give(edit db, tx.role, :stretch, id, name)
   db.stretches.insert(id, Stretch { name, parent_id, listed })
   log.record(edit db, edit tx, :channel, id, "added {name}, listed at {listed} m")
   id
@@ -47,7 +47,7 @@ export mutation update(
   saved = stretch(db, id)
   details = change.over(StretchDetails(saved))
   StretchDetails { name, parent_id, listed } = details
-  if name != saved.name { check_name_is_free(db, id, name) }
+  place_names.give(edit db, tx.role, :stretch, id, name)
   if listed > saved.listed {
     fail calls.invalid("A listed depth can only be raised by entering a survey.", field: "listed")
   }
@@ -101,12 +101,5 @@ fn check_makes_no_circle(db: State, id: Str, parent_id: Str) {
   if port.route_to(db, parent_id).any(it => it.id == id) {
     message = "A stretch can't lead on from itself, or from one that lies beyond it."
     fail calls.invalid(message, field: "parent_id")
-  }
-}
-
-fn check_name_is_free(db: State, id: Str, name: Str) {
-  for holder in db.stretches.all_with_key(it => it.name, state.place_key(name)) {
-    if holder.key() == id { continue }
-    fail calls.invalid("There's already a stretch called {holder.value().name}.", field: "name")
   }
 }

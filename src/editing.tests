@@ -91,6 +91,8 @@ test "the office can't move a berth to deeper water by renaming it and listing i
     tab.click("Add berth")
     expect port.chart().berths.map(it => "{it.name} {it.depth}")
       == ["Ore Quay 12.0", "Spare 6.0", "Oil Jetty 13.0"]
+    expect tab.has_text(css("dialog"), "That used to be another place's name. Only a surveyor can")
+    _ = port.surveyor.send(Server.berths.add(port.bar, "Dry Dock"))
   })
 }
 

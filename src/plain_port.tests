@@ -27,6 +27,10 @@ pub data PlainPort {
   stretches: Map<Text, PlainStretch> = Map(),
   berths: Map<Text, PlainBerth> = Map(),
   open: Map<Text, OpenReport> = Map(),
+
+  // Each name that has been shown, as it's read, with the id of the last to have it.
+  stretches_called: Map<Text, Text> = Map(),
+  berths_called: Map<Text, Text> = Map(),
 }
 
 // ## What people may do
@@ -35,12 +39,12 @@ pub fn PlainPort.accepts(self, role: Role, now: Moment, call: Call) -> Bool {
   (is_staff, is_surveyor, year_ago) = (role is not :pilot, role is :surveyor, now - 8760h)
   match call {
     :add_stretch(parent_id, name, _) =>
-      is_staff and @is_on_channel(parent_id) and @is_free_for_stretch(name, "")
+      is_staff and @is_on_channel(parent_id) and @is_free_for_stretch(role, name, "")
     :edit_stretch(id, parent_id, name, listed) => {
       was = @stretches.get(id) else return false
       may_move = is_surveyor and @is_on_channel(parent_id) and not @way_to(parent_id).has(id)
       is_staff
-        and @is_free_for_stretch(name, id)
+        and @is_free_for_stretch(role, name, id)
         and listed <= was.listed
         and (parent_id == was.parent_id or may_move)
     }
@@ -50,11 +54,11 @@ pub fn PlainPort.accepts(self, role: Role, now: Moment, call: Call) -> Bool {
       and not @berths.any((_, it) => it.stretch_id == id)
       and @open_on(id).is_empty()
     :add_berth(stretch_id, name) =>
-      is_staff and @stretches.has(stretch_id) and @is_free_for_berth(name, "")
+      is_staff and @stretches.has(stretch_id) and @is_free_for_berth(role, name, "")
     :edit_berth(id, stretch_id, name) => {
       was = @berths.get(id) else return false
       may_move = is_surveyor and @stretches.has(stretch_id)
-      is_staff and @is_free_for_berth(name, id) and (stretch_id == was.stretch_id or may_move)
+      is_staff and @is_free_for_berth(role, name, id) and (stretch_id == was.stretch_id or may_move)
     }
     :remove_berth(id) => is_surveyor and @berths.has(id)
     :report(stretch_id, at) => @stretches.has(stretch_id) and year_ago <= at and at <= now + 5m
@@ -102,16 +106,25 @@ pub fn PlainPort.apply(edit self, role: Role, now: Moment, call: Call, new_id: S
       @open.retain((_, it) => it.stretch_id != id or it.noticed_at >= at)
     }
   }
+
+  for id, it in @stretches { @stretches_called[as_read(it.name)] = id }
+  for id, it in @berths { @berths_called[as_read(it.name)] = id }
 }
 
 fn PlainPort.is_on_channel(self, id: Text?) -> Bool { id is none or @stretches.has(id else "") }
 
-fn PlainPort.is_free_for_stretch(self, name: Str, own_id: Str) -> Bool {
-  @stretches.all((id, it) => id == own_id or as_read(it.name) != as_read(name))
+fn PlainPort.is_free_for_stretch(self, role: Role, name: Str, own_id: Str) -> Bool {
+  last = @stretches_called.get(as_read(name))
+  @stretches.all((id, it) => {
+    id == own_id or as_read(it.name) != as_read(name) and (role is :surveyor or last != id)
+  })
 }
 
-fn PlainPort.is_free_for_berth(self, name: Str, own_id: Str) -> Bool {
-  @berths.all((id, it) => id == own_id or as_read(it.name) != as_read(name))
+fn PlainPort.is_free_for_berth(self, role: Role, name: Str, own_id: Str) -> Bool {
+  last = @berths_called.get(as_read(name))
+  @berths.all((id, it) => {
+    id == own_id or as_read(it.name) != as_read(name) and (role is :surveyor or last != id)
+  })
 }
 
 // What a person would read out, which is enough to tell the generated names apart.

@@ -50,10 +50,6 @@ data Day {
   stretch_ids: List<Text> = [],
   berth_ids: List<Text> = [],
   report_ids: List<Text> = [],
-
-  // Each name that has been shown, with the id of the last to have it.
-  stretches_called: Map<Text, Text> = Map(),
-  berths_called: Map<Text, Text> = Map(),
 }
 
 test "whatever people do, the server agrees with a plain port" (steps: List<(Role, Deed)>) {
@@ -183,8 +179,6 @@ fn Day.step(edit self, role: Role, deed: Deed) -> Bool {
   }
 
   if role is not :surveyor { @check_no_name_is_deeper(before) }
-  for id, it in @plain.stretches { @stretches_called[as_read(it.name)] = id }
-  for id, it in @plain.berths { @berths_called[as_read(it.name)] = id }
   true
 }
 
@@ -193,12 +187,13 @@ fn Day.step(edit self, role: Role, deed: Deed) -> Bool {
 fn Day.check_no_name_is_deeper(self, before: PlainPort) {
   (was, now) = (before.chart(), @plain.chart())
   for shown in now.stretches {
-    known = was.stretch(@stretches_called.get(as_read(shown.name)) else continue) else continue
+    known =
+      was.stretch(before.stretches_called.get(as_read(shown.name)) else continue) else continue
     expect shown.usable() <= known.usable()
   }
 
   for shown in now.berths {
-    known_id = @berths_called.get(as_read(shown.name)) else continue
+    known_id = before.berths_called.get(as_read(shown.name)) else continue
     if before.berths.has(known_id) { expect shown.depth <= before.depth(known_id) }
   }
 }
@@ -244,7 +239,7 @@ fn survey_as_listed(edit db: State, stretch: Stretch, now: Moment) {
 // ## From a deed to a call
 
 fn Day.call_for(self, deed: Deed) -> Call {
-  (stretch_names, berth_names) = (@stretches_called.keys(), @berths_called.keys())
+  (stretch_names, berth_names) = (@plain.stretches_called.keys(), @plain.berths_called.keys())
   match deed {
     :add_stretch(parent, listed, name) => {
       parent_id = parent.map(it => pick(@stretch_ids, it))

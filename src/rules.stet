@@ -10,7 +10,7 @@ pub State is saved_state.Stored {
 
   fn rules(before: State, after: State, edit tx: saved_state.Tx) {
     // A new table won't compile until it's listed here, as a reminder to give it rules.
-    State { names, log, stretches: _, berths: _, reports: _, surveys: _ } = after
+    State { names, log, name_holders, stretches: _, berths: _, reports: _, surveys: _ } = after
 
     tx.guard_rule(
       "only an admin can set someone else's name",
@@ -20,6 +20,16 @@ pub State is saved_state.Stored {
 
     // These aren't unique indexes, or a server that had saved two such names wouldn't start.
     tx.guard_rule("no two stretches or berths are given one name", gives_free_names(before, after))
+    tx.guard_rule(
+      "only a surveyor passes a name on to another place",
+      tx.role == Role.surveyor.rank() or passes_no_name_on(before, after),
+    )
+
+    tx.guard_rule(
+      "a name that's given up stays on record",
+      records_old_names(before, after)
+        and name_holders.all_changes(before.name_holders, (_, _, now) => now is not none),
+    )
 
     kept_pilots = tx.keeps_rule(
       "a pilot can't change the channel or set a temporary depth",
@@ -192,6 +202,32 @@ fn gives_free_names(before: State, after: State) -> Bool {
       berth => place_key(berth.name),
       key => after.berths.count_by(it => it.name, key) == 1,
     )
+}
+
+fn passes_no_name_on(before: State, after: State) -> Bool {
+  all_namings(before, after, (kind, id, _, name) => (before.last_called(kind, name) else id) == id)
+}
+
+fn records_old_names(before: State, after: State) -> Bool {
+  all_namings(before, after, (kind, id, old_name, _) => {
+    after.name_holders.get(kind.key(old_name else return true)) == id
+  })
+}
+
+// Tests each place that's been added or renamed, by its kind, its id, and its old and new names.
+fn all_namings(
+  before: State,
+  after: State,
+  f: fn(PlaceKind, Str, PlaceName?, Str) -> Bool,
+) -> Bool {
+  after.stretches.all_changes(before.stretches, (id, was, now) => {
+    name = now?.name else return true
+    was.map(it => place_key(it.name)) == place_key(name) or f(:stretch, id, was?.name, name)
+  })
+    and after.berths.all_changes(before.berths, (id, was, now) => {
+      name = now?.name else return true
+      was.map(it => place_key(it.name)) == place_key(name) or f(:berth, id, was?.name, name)
+    })
 }
 
 // ## Reports

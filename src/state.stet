@@ -26,6 +26,11 @@ pub fn place_key(name: Str) -> Text {
   unicode.name_key(unicode.words(visible).join(" "))
 }
 
+pub type PlaceKind = stretch | berth
+
+// A name's key in `State.name_holders`.
+pub fn PlaceKind.key(self, name: Str) -> (Text, Text) { (@name, place_key(name)) }
+
 // A length of channel. `parent_id` is the next one toward the sea, and is none if it starts there.
 // `survey_id` is its latest survey.
 pub data Stretch { name: PlaceName, parent_id: Text?, listed: Depth, survey_id: Text? = none }
@@ -99,7 +104,7 @@ pub LogIndexes is store.Indexes<Text, LogEntry> {
   fn add_keys(edit self, _id: Text, entry: LogEntry) { @stretch.add(entry.stretch_id) }
 }
 
-// Each table is by id. Everyone who is signed in may see all of these rows.
+// Each table but the last is by id. Everyone who is signed in may see all of these rows.
 pub type State {
   // Show these to others, and not email addresses.
   pub names: store.Table<Text, UserName> = store.Table(),
@@ -108,12 +113,35 @@ pub type State {
   pub reports: store.Table<Text, Report, store.InMemory, ReportIndexes> = store.Table(),
   pub surveys: store.Table<Text, Survey> = store.Table(),
   pub log: store.Table<Text, LogEntry, store.InMemory, LogIndexes> = store.Table(),
+
+  // The id of the last stretch or berth to have a name, which may since have been renamed or
+  // removed.
+  pub name_holders: store.Table<(Text, Text), Text> = store.Table(),
 }
 
 pub State is store.Tables
 
 pub fn State.last_measured_at(self, stretch: Stretch) -> Moment? {
   @surveys.get(try stretch.survey_id)?.measured_at
+}
+
+pub fn State.place_name(self, kind: PlaceKind, id: Str) -> PlaceName? {
+  match kind {
+    :stretch => @stretches.get(id)?.name
+    :berth => @berths.get(id)?.name
+  }
+}
+
+// The id of the place that has this name, or else of the last to have it, unless that's been
+// removed.
+pub fn State.last_called(self, kind: PlaceKind, name: Str) -> Text? {
+  holders = match kind {
+    :stretch => @stretches.all_with_key(it => it.name, place_key(name)).keys()
+    :berth => @berths.all_with_key(it => it.name, place_key(name)).keys()
+  }
+
+  id = holders.first() else try @name_holders.get(kind.key(name))
+  if @place_name(kind, id) is none { none } else { id }
 }
 
 // Whether any stretch or berth is reached through this one.

@@ -36,6 +36,7 @@ fn small_port() -> State {
 
   db.surveys.insert("last", Survey { ..survey_at(noon - 6h), depth: 11.0 })
   db.log.insert("first", entry)
+  db.name_holders.insert(PlaceKind.stretch.key("Old Reach"), "reach")
   db.berths.insert("quay", Berth { name: "Quay", stretch_id: "reach" })
   db.reports.insert("new", report_by("ann"))
   db.reports.insert("bo's", report_by("bo"))
@@ -107,10 +108,40 @@ test "no two stretches or berths are given one name" {
     == rule
 }
 
+fn rename_quay(edit db: State) {
+  db.berths.put("quay", Berth { name: "Old Quay", stretch_id: "reach" })
+  db.name_holders.put(PlaceKind.berth.key("Quay"), "quay")
+}
+
+test "only a surveyor passes a name on to another place" {
+  role = each(Role.office, Role.surveyor, Role.admin)
+  broken = if role is :surveyor { "" } else { "only a surveyor passes a name on to another place" }
+  expect broken_by(role, db => {
+    rename_quay(edit db)
+    db.berths.put("pier", Berth { name: "Quay", stretch_id: "bar" })
+  }) == broken
+
+  expect broken_by(role, db => db.stretches.put("cut", Stretch {
+    ..cut_from("bar"),
+    name: "Old Reach",
+  })) == broken
+}
+
+test "a name that's given up stays on record" {
+  rule = "a name that's given up stays on record"
+  expect broken_by(:office, db => rename_quay(edit db)) == ""
+  expect broken_by(:surveyor, db => db.berths.put("quay", pier_on("reach"))) == rule
+  expect broken_by(:surveyor, db => _ = db.stretches.update("bar", it => { it.name = "Sill" }))
+    == rule
+  expect broken_by(:surveyor, db => db.name_holders.remove(PlaceKind.stretch.key("Old Reach")))
+    == rule
+}
+
 test "every stretch has a route from the sea" {
   rule = "every stretch has a route from the sea"
   expect broken_by(:surveyor, db => db.stretches.put("cut", cut_from("nowhere"))) == rule
-  expect broken_by(:surveyor, db => db.stretches.put("bar", cut_from(each("bar", "reach")))) == rule
+  circling = Stretch { ..cut_from(each("bar", "reach")), name: "Bar" }
+  expect broken_by(:surveyor, db => db.stretches.put("bar", circling)) == rule
 }
 
 test "every berth lies on a stretch" {
@@ -188,8 +219,9 @@ test "only a surveyor can raise or lift a temporary depth" {
 
 test "only a surveyor can raise a depth by changing a route" {
   (rule, role) = ("only a surveyor can raise a depth", each(Role.office, Role.admin))
-  expect broken_by(:surveyor, db => db.berths.put("quay", pier_on("bar"))) == ""
-  expect broken_by(role, db => db.berths.put("quay", pier_on("bar"))) == rule
+  moved = Berth { name: "Quay", stretch_id: "bar" }
+  expect broken_by(:surveyor, db => db.berths.put("quay", moved)) == ""
+  expect broken_by(role, db => db.berths.put("quay", moved)) == rule
   expect broken_by(role, db => db.berths.remove("quay")) == rule
   expect broken_by(role, db => _ = db.stretches.update("reach", it => { it.parent_id = none }))
     == rule
