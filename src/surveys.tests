@@ -169,6 +169,16 @@ test "the form shows what a survey would do, and saving it does that" with test_
   })
 }
 
+test "the form's berths are warned of a report on the way that isn't counted yet" with test_tabs {
+  play(() => {
+    port = small_port()
+    _ = (port.doubt(port.north, 10.0), port.report(port.cut))
+    tab = port.surveyor.open_tab("/survey/{port.north}")
+    expect tab.texts(css(".berth-preview li"))
+      == ["Ore Quay 10.0 m", "Dry Dock Report not counted yet 9.0 m"]
+  })
+}
+
 test "a surveyor is stopped once if a report arrives while they fill in the form" with test_tabs {
   play(() => {
     port = small_port()
