@@ -1,14 +1,25 @@
 // Tests that go through every screen.
 import test_tabs { css }
 import server/scenarios
+import ../share/chart { Berth }
 import ./account { signed_in }
 import ./main { play }
 import ./people { invited }
 import ./port
 import ./roles { Role }
 import ./sample
+import ./small_port { small_port }
 
 with scenarios, test_tabs
+
+// Every screen that a surveyor can open, for this berth and the stretch that it lies on.
+fn screens_about(berth: Berth) -> List<Text> {
+  stretch_id = berth.stretch_id()
+  [
+    "/", "/berths", "/berths/{berth.id}", "/reports", "/reports/new", "/channel",
+    "/channel/{stretch_id}", "/survey/{stretch_id}", "/log", "/account",
+  ]
+}
 
 test "every screen fits a phone" {
   set_time_limit(2m)
@@ -16,15 +27,32 @@ test "every screen fits a phone" {
     admin = signed_in("admin")
     admin.send(Server.sample.load())
     berth = copy admin.send(Server.port.chart()).berths[4]
-    (tab, stretch_id) = (invited("sam", :surveyor).0.open_tab("/"), berth.stretch_id())
+    tab = invited("sam", :surveyor).0.open_tab("/")
     tab.resize(360, 740)
-    for path in [
-      "/", "/berths", "/berths/{berth.id}", "/reports", "/reports/new", "/channel",
-      "/channel/{stretch_id}", "/survey/{stretch_id}", "/log", "/account",
-    ] {
+    for path in screens_about(berth) {
       tab.visit(path)
       expect tab.is_visible(css(".shell > main")) and not tab.overflows_horizontally(css("html"))
     }
+  })
+}
+
+test "no screen gives a berth's depth without warning of a report that isn't counted yet" {
+  set_time_limit(2m)
+  play(() => {
+    small = small_port()
+    _ = small.report(each(copy small.bar, copy small.cut))
+    tab = small.surveyor.open_tab("/")
+    unwarned = screens_about(small.chart().berths[1]).filter(path => {
+      tab.visit(path)
+
+      // The log names berths too, but gives no depth for them.
+      tab.has_text(css("main"), "Dry Dock")
+        and path != "/log"
+        and not tab.is_visible(css(".badge", text: "Report not counted yet"))
+        and not tab.has_text(css("main"), "there may be less water than is shown here")
+    })
+
+    expect unwarned == []
   })
 }
 
