@@ -17,12 +17,14 @@ pub view BerthStatus(berth: Berth) {
   <span class="row badges">
     if @lost > 0.0 { <span class="badge warning">"Down {@lost} m"</span> }
     if berth.unassessed() > 0 {
-      <span class="badge danger">"Report not counted yet"</span>
+      <UncountedBadge/>
     } else if @lost == 0.0 {
       <span class="muted">"As listed"</span>
     }
   </span>
 }
+
+pub view UncountedBadge() { <span class="badge danger">"Report not counted yet"</span> }
 
 pub view DepthChange(from: Meters, to: Meters) {
   <span class="change">

@@ -11,7 +11,7 @@ import ../../share/outlook { depth_if_found }
 import ../../src/port
 import ../../src/reports { ListedReport }
 import ../../src/surveys { Request, Tally }
-import ./figures { DepthChange }
+import ./figures { DepthChange, UncountedBadge }
 import ./forms { DepthField, FormButtons, time_zone_hint }
 import ./layout { Shell }
 
@@ -124,7 +124,11 @@ view BerthPreview(berths: [Berth], stretch_id: Str, usable: Depth?) {
   <ul class="list berth-preview">
     for berth in berths {
       after = usable.map(depth => depth_if_found(berth.route, stretch_id, depth)) else berth.depth
-      <li><div>{berth.name}</div><DepthChange from={berth.depth} to={after}/></li>
+      <li>
+        <div>{berth.name}</div>
+        if berth.unassessed() > 0 { <UncountedBadge/> }
+        <DepthChange from={berth.depth} to={after}/>
+      </li>
     }
   </ul>
 }
