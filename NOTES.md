@@ -1,13 +1,18 @@
 # Notes
 
 ## Open questions
-The brief leaves these open. Each says what the app does today.
+The brief leaves these open. Each says what the app does today. The first four can show more water than there is, so they need an answer before a real port relies on it.
 
+- **Should a survey replace a listed depth that the office has lowered since the measurement?** It does. If the office lowers 12.0 m to 7.0 m today, a 12.0 m sounding from months ago puts it back, and the form only says that it's deeper than listed. It could keep the smaller depth instead.
+- **May the office set a temporary depth that's deeper than the pilot's reading?** Yes, up to the listed depth, since a reading may be a slip. A reading of 5.0 m that's given 14.0 m loses its warning, and the berths say "As listed". That could be left to surveyors.
+- **Whose time zone is a typed time in?** The device's, which each form names. A surveyor who types Berlin time on a laptop that's set to UTC closes reports from the hour after the measurement. The port could have one zone instead.
+- **Can a survey be undone?** No. One with the wrong stretch or too late a time closes reports for good, so someone has to report those again. A time that's too late also keeps the true one from being entered. A surveyor could be allowed to void a survey.
 - **Does a survey close a report that was noticed at the very time of the measurement?** No. Times are entered to the minute, so the report may be the later of the two, and it stays open.
 - **Does a pilot's reading count before the office has looked at it?** No, only a temporary depth does. Until there is one, every berth beyond the report carries a warning.
 - **If two doubtful stretches on a route are equally shallow, which is limiting the berth?** Both. Each counts that berth in the ranking, or the pair would never come up. Neither is said to win anything back alone.
 - **Is the admin a surveyor?** No. The admin decides who is one, though, so could make a second account for that.
 - **Is listing something new "raising a depth"?** Not under a new name, since it had no depth before. So the office could still list a "Dry Dock 2" in deeper water than Dry Dock. The log would show it.
+- **Is there a limit on one person's reports?** No. Thousands of open ones slow every screen, until the admin disables that person and a survey closes them.
 
 ## Rules that must always hold
 
@@ -53,9 +58,7 @@ Everyone is invited by an admin. A visitor sees only the sign-in form.
 - A report whose time is left blank is dated when it arrives, by the server's clock. So is one that's up to five minutes ahead, since a pilot's watch may be fast.
 - A stretch or a berth can take its own old name back, unless another has had it since. Once a surveyor has removed it, its names are free.
 - A time that's over a year ago is refused as a likely slip.
-- A survey can't be undone. If it closed a report by mistake, someone has to report that again.
-- A survey replaces the listed depth even if the office has lowered that since the measurement. The form says when a measurement is deeper than listed.
-- The office is offered the pilot's reading less 0.3 m as a temporary depth, and may choose another, even one that's deeper than the reading.
+- The office is offered the pilot's reading less 0.3 m as a temporary depth, and may choose another.
 - The sample port can only be loaded while the channel is empty, and its reports stay on record.
-- Times are entered and shown in the time zone of the person's device.
+- Times are shown in the time zone of the person's device.
 - In the hour that the clocks repeat as they go back, a report gets the later of the two moments, if that has come, and a survey the earlier.
