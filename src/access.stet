@@ -18,11 +18,11 @@ pub table Action | refusal: Str {
 
 // The first row that matches wins.
 table may(role: Role, action: Action) -> Bool {
-  :pilot    | _                                   => false
-  _         | :assess or :keep_channel            => true
+  :pilot    | _                        => false
+  _         | :assess or :keep_channel => true
   :surveyor | :raise_depth or :reroute or :pass_on_name or :survey => true
-  :admin    | :manage_people                      => true
-  _         | _                                   => false
+  :admin    | :manage_people           => true
+  _         | _                        => false
 }
 
 // The page asks this, so that it offers only what the server would allow.

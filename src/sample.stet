@@ -99,13 +99,16 @@ export mutation load(edit db: State, edit tx: Tx) {
   if db.stretches.size() > 0 { fail calls.invalid("The channel has been listed already.") }
 
   spec old_lines = db.log.size()
+  spec start = db
   var ids = Map<Text, Text>()
   for done, sample in sample_stretches {
     invariant db.log.size() >= old_lines + done
+    invariant adds_own_lines(start, db, old tx.user_id, old tx.now)
 
     id = channel.add_stretch(edit db, edit tx, ids.get(sample.parent), sample.name, sample.listed)
     for name in sample.berths {
       invariant db.log.size() > old_lines + done
+      invariant adds_own_lines(start, db, old tx.user_id, old tx.now)
 
       _ = berths.add(edit db, edit tx, id, name)
     }
@@ -115,11 +118,21 @@ export mutation load(edit db: State, edit tx: Tx) {
 
   for sample in sample_reports {
     invariant db.log.size() > old_lines
+    invariant adds_own_lines(start, db, old tx.user_id, old tx.now)
 
     stretch_id = ids.get(sample.stretch) else panic("each is on a sample stretch")
     noticed = Noticed.at(tx.now - sample.age)
     id = reports.file(edit db, edit tx, stretch_id, noticed, sample.reading, sample.remarks)
     unassessed = Seen.of(reports.Assessment { report_id: id, temporary: none })
     if sample.temporary is some(depth) { reports.assess(edit db, edit tx, unassessed, depth) }
+  }
+}
+
+// The loops keep this, which one of the rules needs of the log.
+spec fn adds_own_lines(before: State, after: State, user_id: Str, now: Moment) -> Bool {
+  every id: Text {
+    if after.log.row(id) is some(line) and before.log.row(id) != line {
+      line.user_id == user_id and line.at == now
+    }
   }
 }
