@@ -1,18 +1,12 @@
 # Notes
 
 ## Open questions
-The brief leaves these open. Each says what the app does today. The first four can show more water than there is, so they need an answer before a real port relies on it.
+The brief leaves these open. Each says what the app does today. They can show more water than there is, so they need an answer before a real port relies on it.
 
 - **Should a survey replace a listed depth that the office has lowered since the measurement?** It does. If the office lowers 12.0 m to 7.0 m today, a 12.0 m sounding from months ago puts it back, and the form only says that it's deeper than listed. It could keep the smaller depth instead.
 - **May the office set a temporary depth that's deeper than the pilot's reading?** Yes, up to the listed depth, since a reading may be a slip. A reading of 5.0 m that's given 14.0 m loses its warning, and the berths say "As listed". That could be left to surveyors.
 - **Whose time zone is a typed time in?** The device's, which each form names. A surveyor who types Berlin time on a laptop that's set to UTC closes reports from the hour after the measurement. The port could have one zone instead.
 - **Can a survey be undone?** No. One with the wrong stretch or too late a time closes reports for good, so someone has to report those again. A time that's too late also keeps the true one from being entered. A surveyor could be allowed to void a survey.
-- **Does a survey close a report that was noticed at the very time of the measurement?** No. Times are entered to the minute, so the report may be the later of the two, and it stays open.
-- **Does a pilot's reading count before the office has looked at it?** No, only a temporary depth does. Until there is one, every berth beyond the report carries a warning.
-- **If two doubtful stretches on a route are equally shallow, which is limiting the berth?** Both. Each counts that berth in the ranking, or the pair would never come up. Neither is said to win anything back alone.
-- **Is the admin a surveyor?** No. The admin decides who is one, though, so could make a second account for that.
-- **Is listing something new "raising a depth"?** Not under a new name, since it had no depth before. So the office could still list a "Dry Dock 2" in deeper water than Dry Dock. The log would show it.
-- **Is there a limit on one person's reports?** No. Thousands of open ones slow every screen, until the admin disables that person and a survey closes them.
 
 ## Rules that must always hold
 
@@ -47,11 +41,17 @@ Everyone is invited by an admin. A visitor sees only the sign-in form.
 
 ## Other rules that a user would notice
 - Depths are in meters below chart datum, to a tenth, from 0.0 to 99.9. Tides are left to the pilot.
+- The admin isn't a surveyor. The admin decides who is one, though, so could make a second account for that.
+- Listing a stretch or a berth under a new name isn't raising a depth, since it had none before. So the office may list a "Dry Dock 2" in deeper water than Dry Dock, and the log shows it.
+- A pilot's reading doesn't count toward a berth's depth. Only a temporary depth does.
 - A berth has no depth of its own. To count the water alongside, list it as a stretch.
 - Every stretch that has an open report is a survey request. Requests are ranked by how many berths they limit, then by the meters they could win back over all berths, and then by the oldest report.
 - A stretch limits a berth if it's the shallowest point on the way there, and no listed depth on that route is as shallow.
+- If two doubtful stretches on a route are equally shallow, both limit the berth, and each counts it in the ranking. Neither is said to win anything back alone.
 - "Could win back" assumes that the survey finds the listed depth and closes all of the stretch's reports, and that nothing else changes.
 - A temporary depth can't be set deeper than the stretch's listed depth.
+- A report that was noticed at the very time of a measurement stays open. Times are entered to the minute, so it may be the later of the two.
+- There's no limit on one person's reports. Thousands of open ones slow every screen, until the admin disables that person and a survey closes them.
 - A report that comes in after a survey was entered stays open, even if it was noticed before the measurement. A surveyor can enter that measurement again to close it, which is also how a mistyped depth is corrected.
 - A stretch can only be removed once it has no open report, and nothing lies beyond it.
 - No two stretches are given the same name, and nor are two berths. Case, extra spaces and invisible characters don't make a name different.
