@@ -3,12 +3,12 @@
 //     sea ── Bar 13.0 ─┬─ North Reach 12.0 ─┬─ Ore Quay
 //                      │                    └─ Dock Cut 9.0 ── Dry Dock
 //                      └─ South Reach 14.0 ── Oil Jetty
-import calls { Seen }
+import calls { Edit, Seen }
 import server/scenarios { TestClient }
 import ../share/chart { Chart }
 import ../share/depths { Depth }
 import ./berths
-import ./channel
+import ./channel { StretchDetails }
 import ./people { invited }
 import ./port
 import ./reports { Assessment, ListedReport }
@@ -19,9 +19,9 @@ pub data SmallPort {
   office: TestClient,
   surveyor: TestClient,
   bar: Text,
-  north: Text,
-  south: Text,
-  cut: Text,
+  north: Text = "",
+  south: Text = "",
+  cut: Text = "",
 }
 
 pub fn small_port() -> SmallPort {
@@ -36,6 +36,14 @@ pub fn small_port() -> SmallPort {
 
   (pilot, surveyor) = (invited("pia").0, invited("sam", :surveyor).0)
   SmallPort { pilot, office, surveyor, bar, north, south, cut }
+}
+
+// A smaller one still, which has just Bar, listed at 12.0, and the berth Quay on it.
+pub fn bar_and_quay() -> SmallPort {
+  office = invited("olga", :office).0
+  bar = office.send(Server.channel.add_stretch(none, "Bar", 12.0))
+  _ = office.send(Server.berths.add(bar, "Quay"))
+  SmallPort { pilot: invited("pia").0, office, surveyor: invited("sam", :surveyor).0, bar }
 }
 
 pub fn SmallPort.chart(self) -> Chart { @pilot.send(Server.port.chart()) }
@@ -59,6 +67,14 @@ pub fn SmallPort.doubt(self, stretch_id: Str, depth: Depth, ago: Duration = 2h) 
   id = @report(stretch_id, ago: ago)
   @office.send(Server.reports.assess(Seen.of(@assessment(id)), depth))
   id
+}
+
+// Has the office lower a stretch's listed depth by hand.
+pub fn SmallPort.lower(self, stretch_id: Str, listed: Depth) {
+  was = @chart().stretch(stretch_id) else panic("it isn't charted")
+  seen = StretchDetails { name: was.name, parent_id: was.parent_id, listed: was.listed }
+  change = Edit.of(seen, StretchDetails { ..seen, listed })
+  _ = @office.send(Server.channel.update(stretch_id, change))
 }
 
 // A stretch and its open reports, as the surveyor sees them now.
