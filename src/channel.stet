@@ -3,6 +3,7 @@ import calls { Edit, Seen }
 import server/backend { Tx }
 import ../share/chart { PlaceName }
 import ../share/depths { Depth }
+import ../share/lowerings { Lowering }
 import ./access
 import ./log
 import ./place_names
@@ -57,7 +58,9 @@ export mutation update(
     if parent_id is some(parent) { check_makes_no_circle(db, id, parent) }
   }
 
-  db.stretches.put(id, Stretch { ..saved, name, parent_id, listed })
+  var changed = Stretch { ..saved, name, parent_id, listed }
+  if listed < saved.listed { changed.lowerings.push(Lowering { at: tx.now, depth: listed }) }
+  db.stretches.put(id, changed)
   for text in changes_in_words(db, saved, details) {
     log.record(edit db, edit tx, :channel, id, text)
   }

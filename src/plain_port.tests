@@ -19,6 +19,7 @@ pub type Call =
 
 pub data PlainStretch { name: PlaceName, parent_id: Text?, listed: Depth, measured_at: Moment? }
 pub data PlainBerth { name: PlaceName, stretch_id: Text }
+pub data PlainLowering { stretch_id: Text, at: Moment, depth: Depth }
 
 // One person has each role, so `filer` says who it was.
 pub data OpenReport { stretch_id: Text, filer: Role, noticed_at: Moment, temporary: Depth? }
@@ -27,6 +28,7 @@ pub data PlainPort {
   stretches: Map<Text, PlainStretch> = Map(),
   berths: Map<Text, PlainBerth> = Map(),
   open: Map<Text, OpenReport> = Map(),
+  lowerings: List<PlainLowering> = [],
 
   // Each name that has been shown, as it's read, with the id of the last to have it.
   stretches_called: Map<Text, Text> = Map(),
@@ -85,11 +87,12 @@ pub fn PlainPort.apply(edit self, role: Role, now: Moment, call: Call, new_id: S
       listed,
       measured_at: none,
     }
-    :edit_stretch(id, parent_id, name, listed) => @stretches[id] = PlainStretch {
-      ..@stretch(id),
-      name,
-      parent_id,
-      listed,
+    :edit_stretch(id, parent_id, name, listed) => {
+      if listed < @stretch(id).listed {
+        @lowerings.push(PlainLowering { stretch_id: id, at: now, depth: listed })
+      }
+
+      @stretches[id] = PlainStretch { ..@stretch(id), name, parent_id, listed }
     }
     :remove_stretch(id) => @stretches.retain((other, _) => other != id)
     :add_berth(stretch_id, name) => @berths[new_id] = PlainBerth { name, stretch_id }
@@ -102,7 +105,12 @@ pub fn PlainPort.apply(edit self, role: Role, now: Moment, call: Call, new_id: S
     :assess(id, depth) => if edit @open.get(id) is some(report) { report.temporary = depth }
     :withdraw(id) => @open.retain((other, _) => other != id)
     :survey(id, depth, at) => {
-      @stretches[id] = PlainStretch { ..@stretch(id), listed: depth, measured_at: at }
+      var listed = depth
+      for lowering in @lowerings {
+        if lowering.stretch_id == id and lowering.at >= at { listed = min(listed, lowering.depth) }
+      }
+
+      @stretches[id] = PlainStretch { ..@stretch(id), listed, measured_at: at }
       @open.retain((_, it) => it.stretch_id != id or it.noticed_at >= at)
     }
   }

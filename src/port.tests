@@ -18,6 +18,7 @@ import ./surveys
 // there have been, so it may be one that has since been closed or removed.
 type Level = Int where 8 <= it <= 13
 type HoursAgo = Int where 0 <= it <= 5
+type StepsAgo = Int where 1 <= it <= 4
 type Pick = Int where 0 <= it <= 7
 type Name = fresh | like(Pick, Spelling)  // The second is one that's been used.
 
@@ -25,7 +26,15 @@ type Name = fresh | like(Pick, Spelling)  // The second is one that's been used.
 type Spelling = capitals | padded | doubled_space | no_break_space | invisible_marks
 
 // The last five are on each side of the limits on how late or early a time may be.
-type When = ago(HoursAgo) | now | soon | just_in_time | too_soon | a_year_ago | too_long_ago
+type When =
+  | ago(HoursAgo)
+  | at_step(StepsAgo)
+  | now
+  | soon
+  | just_in_time
+  | too_soon
+  | a_year_ago
+  | too_long_ago
 
 // In an edit, none leaves that part as it is.
 type Deed =
@@ -40,6 +49,8 @@ type Deed =
   | assess(report: Pick, depth: Level)
   | withdraw(report: Pick)
   | survey(stretch: Pick, depth: Level, measured: When)
+
+type Relisting = lower(Level) | survey(Level, StepsAgo) | old_survey(Level, HoursAgo)
 
 const morning = Moment.epoch() + 10_000h
 
@@ -66,6 +77,19 @@ test "each role's every next step is accepted or refused as the plain port says"
   for deed in deeds_to_try() {
     var day = copy start
     _ = day.step(role, deed)
+  }
+}
+
+// Nor do they often keep to one stretch, where the order of these decides what's listed.
+test "surveys and lowerings of one stretch agree with the plain port" (steps: List<Relisting>) {
+  set_time_limit(2m)
+  var day = day_after(opening)
+  for step in steps {
+    _ = match step {
+      :lower(level) => day.step(:office, :edit_stretch(0, none, level, none))
+      :survey(level, steps_ago) => day.step(:surveyor, :survey(0, level, :at_step(steps_ago)))
+      :old_survey(level, hours) => day.step(:surveyor, :survey(0, level, :ago(hours)))
+    }
   }
 }
 
@@ -302,6 +326,7 @@ fn respell(name: Str, spelling: Spelling) -> Text {
 fn Day.time(self, when: When) -> Moment {
   match when {
     :ago(hours) => morning - 1h * hours
+    :at_step(steps) => @now - 1s * steps
     :now => @now
     :soon => @now + 1ms
     :just_in_time => @now + 5m

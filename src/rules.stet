@@ -107,6 +107,18 @@ pub State is saved_state.Stored {
     )
     proved require kept_listed
 
+    kept_lowerings = tx.keeps_rule(
+      "each lowering by hand stays on record",
+      records_lowerings(before, after, tx.now),
+    )
+    proved require kept_lowerings
+
+    kept_lowered = tx.keeps_rule(
+      "a survey doesn't undo a lowering since its measurement",
+      undoes_no_lowering(before, after),
+    )
+    proved require kept_lowered
+
     kept_log = tx.keeps_rule("the log is never edited", log.all_old_rows(before.log, _ => false))
     proved require kept_log
 
@@ -272,6 +284,10 @@ fn sets_cautious_depths(before: State, after: State) -> Bool {
 
 // ## Surveys
 
+fn is_just_entered(before: State, after: State, survey_id: Text?) -> Bool {
+  survey_id is some(id) and after.surveys.has(id) and not before.surveys.has(id)
+}
+
 fn adds_own_surveys(before: State, after: State, user_id: Str, rank: Int, time: Moment) -> Bool {
   after.surveys.all_changes(before.surveys, (_, was, now) => {
     (none, some(added)) = (was, now) else return was == now
@@ -320,6 +336,29 @@ fn lists_each_measurement(before: State, after: State) -> Bool {
     (none, some(survey)) = (was, now) else return true
     stretch = after.stretches.get(survey.stretch_id) else return false
     stretch.listed == survey.depth and stretch.survey_id == id
+  })
+}
+
+// ## Lowerings
+
+// A listed depth that goes down with no survey has been lowered by hand.
+fn records_lowerings(before: State, after: State, time: Moment) -> Bool {
+  after.stretches.all_changes(before.stretches, (_, was, now) => {
+    later = now else return true
+    earlier = was else return later.lowerings.is_empty()
+    if later.listed < earlier.listed and not is_just_entered(before, after, later.survey_id) {
+      later.lowerings == earlier.lowerings + [Lowering { at: time, depth: later.listed }]
+    } else {
+      later.lowerings == earlier.lowerings
+    }
+  })
+}
+
+fn undoes_no_lowering(before: State, after: State) -> Bool {
+  after.surveys.all_changes(before.surveys, (_, was, now) => {
+    (none, some(survey)) = (was, now) else return true
+    stretch = after.stretches.get(survey.stretch_id) else return true
+    stretch.lowerings.all(it => it.at < survey.measured_at or stretch.listed <= it.depth)
   })
 }
 

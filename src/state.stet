@@ -8,6 +8,7 @@ import server/saved_state
 import server/store
 import ../share/chart { PlaceName }
 import ../share/depths { Depth }
+import ../share/lowerings { Lowering }
 import ./deepening
 import ./roles
 import ./roles { Role }
@@ -32,8 +33,14 @@ pub type PlaceKind = stretch | berth
 pub fn PlaceKind.key(self, name: Str) -> (Text, Text) { (@name, place_key(name)) }
 
 // A length of channel. `parent_id` is the next one toward the sea, and is none if it starts there.
-// `survey_id` is its latest survey.
-pub data Stretch { name: PlaceName, parent_id: Text?, listed: Depth, survey_id: Text? = none }
+// `survey_id` is its latest survey, and `lowerings` are in the order that they were made.
+pub data Stretch {
+  name: PlaceName,
+  parent_id: Text?,
+  listed: Depth,
+  survey_id: Text? = none,
+  lowerings: List<Lowering> = [],
+}
 
 pub data StretchIndexes { name: store.Index<Text>, parent: store.Index<Text> }
 

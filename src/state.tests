@@ -55,7 +55,15 @@ const entry = LogEntry {
 
 // Returns the rule that Ann would break by making this edit in that role, or "" if there's none.
 fn broken_by(role: Role, is_logged: Bool = true, make_edit: fn(edit State)) -> Text {
-  before = small_port()
+  broken_from(small_port(), role, is_logged: is_logged, make_edit)
+}
+
+fn broken_from(
+  before: State,
+  role: Role,
+  is_logged: Bool = true,
+  make_edit: fn(edit State),
+) -> Text {
   var after = copy before, tx = saved_state.fake_tx("ann", noon, role.rank())
   make_edit(edit after)
   if is_logged { after.log.insert("second", entry) }
@@ -77,6 +85,17 @@ fn force_survey(edit db: State, survey: Survey, closing: [Str] = ["new", "bo's",
   })
 
   for id in closing { set_status(edit db, id, :surveyed("next")) }
+}
+
+fn lower_reach(edit db: State, depth: Depth, at: Moment) {
+  _ = db.stretches.update("reach", reach => {
+    reach.listed = depth
+    reach.lowerings.push(Lowering { at, depth })
+  })
+}
+
+fn list_reach(edit db: State, depth: Depth) {
+  _ = db.stretches.update("reach", reach => { reach.listed = depth })
 }
 
 fn cut_from(parent_id: Text?) -> Stretch { Stretch { name: "Cut", parent_id, listed: 9.0 } }
@@ -140,7 +159,7 @@ test "a name that's given up stays on record" {
 test "every stretch has a route from the sea" {
   rule = "every stretch has a route from the sea"
   expect broken_by(:surveyor, db => db.stretches.put("cut", cut_from("nowhere"))) == rule
-  circling = Stretch { ..cut_from(each("bar", "reach")), name: "Bar" }
+  circling = Stretch { ..cut_from(each("bar", "reach")), name: "Bar", listed: 12.0 }
   expect broken_by(:surveyor, db => db.stretches.put("bar", circling)) == rule
 }
 
@@ -200,7 +219,7 @@ test "a temporary depth isn't set deeper than the listed one" {
   expect broken_by(:surveyor, db => set_temporary(edit db, id, 11.1)) == rule
 
   // The listed depth may still be lowered past one.
-  expect broken_by(:office, db => _ = db.stretches.update("reach", it => { it.listed = 8.0 })) == ""
+  expect broken_by(:office, db => lower_reach(edit db, 8.0, noon)) == ""
 }
 
 test "a pilot can't set a temporary depth" {
@@ -287,6 +306,28 @@ test "a survey's measurement becomes the listed depth" {
     ..shallower,
     stretch_id: "nowhere",
   })) == rule
+}
+
+test "each lowering by hand stays on record" {
+  rule = "each lowering by hand stays on record"
+  expect broken_by(each(:office, :surveyor), db => list_reach(edit db, 8.0)) == rule
+  expect broken_by(:office, db => lower_reach(edit db, 8.0, noon - 1s)) == rule
+  expect broken_by(:office, db => lower_reach(edit db, 11.0, noon)) == rule
+
+  var lowered = small_port()
+  lower_reach(edit lowered, 8.0, noon - 1h)
+  expect broken_from(lowered, :surveyor, db => {
+    _ = db.stretches.update("reach", it => it.lowerings.clear())
+  }) == rule
+}
+
+test "a survey doesn't undo a lowering since its measurement" {
+  var lowered = small_port()
+  lower_reach(edit lowered, 8.0, noon - 1h)
+  expect broken_from(lowered, :surveyor, db => force_survey(edit db, survey_at(noon - 59m))) == ""
+  old_sounding = survey_at(noon - each(60m, 61m))
+  expect broken_from(lowered, :surveyor, db => force_survey(edit db, old_sounding))
+    == "a survey doesn't undo a lowering since its measurement"
 }
 
 test "a stretch that's in use isn't removed" {
