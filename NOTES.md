@@ -3,7 +3,6 @@
 ## Open questions
 The brief leaves these open. Each says what the app does today. They can show more water than there is, so they need an answer before a real port relies on it.
 
-- **Should a survey replace a listed depth that the office has lowered since the measurement?** It does. If the office lowers 12.0 m to 7.0 m today, a 12.0 m sounding from months ago puts it back, and the form only says that it's deeper than listed. It could keep the smaller depth instead.
 - **May the office set a temporary depth that's deeper than the pilot's reading?** Yes, up to the listed depth, since a reading may be a slip. A reading of 5.0 m that's given 14.0 m loses its warning, and the berths say "As listed". That could be left to surveyors.
 - **Whose time zone is a typed time in?** The device's, which each form names. A surveyor who types Berlin time on a laptop that's set to UTC closes reports from the hour after the measurement. The port could have one zone instead.
 - **Can a survey be undone?** No. One with the wrong stretch or too late a time closes reports for good, so someone has to report those again. A time that's too late also keeps the true one from being entered. A surveyor could be allowed to void a survey.
@@ -25,7 +24,8 @@ Everyone is invited by an admin. A visitor sees only the sign-in form.
 ### Depths
 - A berth's depth is always the smallest along its route from the sea, counting temporary depths on open reports.
 - Only surveyors can raise a depth. That covers the roundabout ways too: closing a report that has a temporary depth, changing a route, removing a stretch or a berth to add it again deeper, and giving its old name to another.
-- A survey's measurement becomes the listed depth, even if it's shallower. A listed depth goes up in no other way.
+- A survey's measurement becomes the listed depth, even if it's shallower. If the stretch was lowered by hand at or after the time of measurement, the survey lists the smallest of those depths and its own. A listed depth goes up in no other way.
+- A survey never lists a stretch deeper than it was lowered to by hand since the measurement. First listing a stretch isn't a lowering.
 - Only a survey gets rid of a temporary depth.
 - While an open report has no temporary depth, every berth beyond it carries a warning, whatever other reports its stretch has.
 - Every stretch and berth has exactly one route from the sea, and every open report is on a stretch.
@@ -52,6 +52,7 @@ Everyone is invited by an admin. A visitor sees only the sign-in form.
 - A temporary depth can't be set deeper than the stretch's listed depth.
 - A report that was noticed at the very time of a measurement stays open. Times are entered to the minute, so it may be the later of the two.
 - There's no limit on one person's reports. Thousands of open ones slow every screen, until the admin disables that person and a survey closes them.
+- A survey that a later lowering overrules is still recorded as measured, and closes its reports. The form's preview and the log say which depth stands, and why.
 - A report that comes in after a survey was entered stays open, even if it was noticed before the measurement. A surveyor can enter that measurement again to close it, which is also how a mistyped depth is corrected.
 - A stretch can only be removed once it has no open report, and nothing lies beyond it.
 - No two stretches are given the same name, and nor are two berths. Case, extra spaces and invisible characters don't make a name different.

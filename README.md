@@ -31,7 +31,8 @@ These stop at the figures. That the screens draw them, and draw the warning, is 
 **Every change, by any mutation,** including one that's added later. Each of these, but for the first sentence, is checked again as the change is saved.
 - **Nobody but a surveyor can make a berth deeper.** Nor can anyone else raise a listed or a temporary depth, or move or remove a stretch or a berth. This follows a berth through any renaming. That its old name doesn't go to a deeper one is only checked, as below.
 - **A survey closes just the open reports on its own stretch that were noticed before it was measured,** going by the times that are saved.
-- **A survey's measurement becomes the listed depth,** whether it's deeper or shallower. An existing stretch's listed depth goes up in no other way, and an older measurement never replaces a newer one.
+- **A survey's measurement becomes the listed depth,** whether it's deeper or shallower, unless the stretch has been lowered further by hand since it was measured. An existing stretch's listed depth goes up in no other way, and an older measurement never replaces a newer one.
+- **A survey never lists a stretch deeper than it was lowered to by hand since the measurement.** Each lowering is kept, with its time.
 - Only a survey gets rid of a temporary depth, and none is set deeper than the listed depth. A pilot can't set one, or change the channel.
 - Reports, surveys and lines of the log are in the name of whoever enters them, and aren't dated in the future. Only its filer withdraws a report. What was reported, closed reports, surveys and the log are never rewritten.
 - A change to a stretch, a berth or a report adds a line to the log. What the line says is only tested.
@@ -45,6 +46,10 @@ These stop at the figures. That the screens draw them, and draw the warning, is 
 - **Tested against a plain model,** on generated days and on each role's next steps from one day: that each change to the port is accepted or refused as it should be, the whole chart and ranking after it, and that no name gets deeper water without a surveyor. This is what covers accepting changes to stretches and berths.
 - **Tested by scenes:** that visitors see nothing, that nobody but an admin can tell an email address from any reply or refusal, and what the pages show, including the lists of reports and the survey form's preview. They also cover stale screens, races, lost replies, crashes, time zones and changes of the clocks.
 - **Neither:** that the times and depths that people enter are true, or that their devices are set to the right time zone.
+
+## Data from earlier releases
+It still opens, but back it up first, since an earlier release can't open it afterwards.
+- **Lowerings from before stretches kept them aren't known,** so an old sounding can still undo one.
 
 ## Finding your way
 - src/state.stet is the saved data, src/rules.stet its rules, and src/access.stet who may do what. src/port.stet works out the depths. src/true_chart.stet and src/deepening.stet are only for proofs. Everyone who is invited may read every table, so none is `Private`.

@@ -102,7 +102,7 @@ pub State is saved_state.Stored {
     proved require kept_measured
 
     kept_listed = tx.keeps_rule(
-      "a survey's measurement becomes the listed depth",
+      "a survey lists its measurement, or a later lowering",
       lists_each_measurement(before, after),
     )
     proved require kept_listed
@@ -324,7 +324,7 @@ fn lists_what_was_measured(before: State, after: State) -> Bool {
     survey = after.surveys.get(survey_id) else return false
     not before.surveys.has(survey_id)
       and survey.stretch_id == id
-      and survey.depth == later.listed
+      and is_listed_by(later, survey)
       and (before.last_measured_at(earlier) else survey.measured_at) <= survey.measured_at
   })
 }
@@ -335,8 +335,15 @@ fn lists_each_measurement(before: State, after: State) -> Bool {
   after.surveys.all_changes(before.surveys, (id, was, now) => {
     (none, some(survey)) = (was, now) else return true
     stretch = after.stretches.get(survey.stretch_id) else return false
-    stretch.listed == survey.depth and stretch.survey_id == id
+    is_listed_by(stretch, survey) and stretch.survey_id == id
   })
+}
+
+// It's listed at the measured depth, or at a smaller one that it has been lowered to since.
+fn is_listed_by(stretch: Stretch, survey: Survey) -> Bool {
+  stretch.listed == survey.depth
+    or stretch.listed < survey.depth
+      and stretch.lowerings.any(it => it.at >= survey.measured_at and it.depth == stretch.listed)
 }
 
 // ## Lowerings

@@ -103,6 +103,7 @@ export mutation load(edit db: State, edit tx: Tx) {
   var ids = Map<Text, Text>()
   for done, sample in sample_stretches {
     invariant db.log.size() >= old_lines + done
+    invariant every id: Text { db.stretches.row(id)?.lowerings.is_empty() != false }
     invariant adds_own_lines(start, db, old tx.user_id, old tx.now)
 
     id = channel.add_stretch(edit db, edit tx, ids.get(sample.parent), sample.name, sample.listed)

@@ -284,8 +284,8 @@ test "a listed depth only goes up to the newest measurement" {
   })) == rule
 }
 
-test "a survey's measurement becomes the listed depth" {
-  rule = "a survey's measurement becomes the listed depth"
+test "a survey lists its measurement, or a later lowering" {
+  rule = "a survey lists its measurement, or a later lowering"
   shallower = Survey { ..survey_at(noon), depth: 8.0 }
 
   // The reach was listed at 11.0 by the survey "last".
@@ -328,6 +328,18 @@ test "a survey doesn't undo a lowering since its measurement" {
   old_sounding = survey_at(noon - each(60m, 61m))
   expect broken_from(lowered, :surveyor, db => force_survey(edit db, old_sounding))
     == "a survey doesn't undo a lowering since its measurement"
+}
+
+test "only a smaller lowering since the measurement takes its place" {
+  rule = "a listed depth only goes up to the newest measurement"
+  cases: [(Duration, Depth, Str)] = [(60m, 11.5, ""), (59m, 11.5, rule), (60m, 7.9, rule)]
+  (age, depth, broken) = each(cases)
+  var lowered = small_port()
+  lower_reach(edit lowered, 8.0, noon - 1h)
+  expect broken_from(lowered, :surveyor, db => {
+    force_survey(edit db, Survey { ..survey_at(noon - age), depth })
+    list_reach(edit db, 8.0)
+  }) == broken
 }
 
 test "a stretch that's in use isn't removed" {

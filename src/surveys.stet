@@ -3,6 +3,7 @@ import calls { Seen }
 import server/backend { Tx, User }
 import ../share/closing { is_answered }
 import ../share/depths { Depth }
+import ../share/lowerings { Lowering, depth_to_list, ruling }
 import ./access
 import ./channel
 import ./log
@@ -18,6 +19,7 @@ pub data Request {
   key stretch_id: Text,
   listed: Depth,
   last_measured_at: Moment?,
+  lowerings: List<Lowering>,
   reports: List<OpenReport>,
 }
 
@@ -34,6 +36,7 @@ pub fn current_request(db: State, stretch_id: Str) -> Request {
     stretch_id,
     listed: stretch.listed,
     last_measured_at: db.last_measured_at(stretch),
+    lowerings: stretch.lowerings,
     reports: db.reports.all_with_key(it => it.open_on, stretch_id).map(row => OpenReport {
       id: row.key(),
       noticed_at: row.value().sighting.noticed_at,
@@ -68,16 +71,19 @@ export mutation enter(
   id = tx.new_id()
   survey = Survey { stretch_id, surveyor_id: tx.user_id, measured_at, depth }
   db.surveys.insert(id, survey)
-  db.stretches.put(stretch_id, Stretch { ..stretch, listed: depth, survey_id: id })
+  listed = depth_to_list(depth, measured_at, stretch.lowerings)
+  db.stretches.put(stretch_id, Stretch { ..stretch, listed, survey_id: id })
   tally = close_reports(edit db, id, survey)
-  text = in_words(stretch, depth, tally)
+  text = in_words(stretch, survey, tally)
   log.record(edit db, edit tx, :survey, stretch_id, text, observed_at: measured_at)
   tally
 }
 
-fn in_words(was: Stretch, depth: Depth, tally: Tally) -> Text {
+fn in_words(was: Stretch, survey: Survey, tally: Tally) -> Text {
   closed = tally.closed.with_noun("report", "reports")
-  "measured {depth} m in {was.name}, which was listed at {was.listed} m, and closed {closed}"
+  text: Text = "measured {survey.depth} m in {was.name}, which was listed at {was.listed} m, and closed {closed}"
+  why = ruling(survey.depth, survey.measured_at, was.lowerings) else return text
+  "{text}. {why}"
 }
 
 fn close_reports(edit db: State, survey_id: Str, survey: Survey) -> Tally {
@@ -118,8 +124,9 @@ spec fn may_enter(db: State, seen: Request, measured_at: Moment, now: Moment) ->
 // The rules only see the saved survey. This says that it's the one that was entered.
 spec fn is_listed(db: State, stretch_id: Str, depth: Depth, measured_at: Moment) -> Bool {
   db.stretches.row(stretch_id) is some(stretch)
-    and stretch.listed == depth
+    and stretch.listed == depth_to_list(depth, measured_at, stretch.lowerings)
     and stretch.survey_id is some(id)
+    and db.surveys.row(id)?.depth == depth
     and db.surveys.row(id)?.measured_at == measured_at
 }
 

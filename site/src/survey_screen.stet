@@ -7,6 +7,7 @@ import widgets/toasts
 import ../../share/chart { Berth }
 import ../../share/closing { is_answered }
 import ../../share/depths { Depth }
+import ../../share/lowerings { depth_to_list, ruling }
 import ../../share/outlook { depth_if_found }
 import ../../src/port
 import ../../src/reports { ListedReport }
@@ -46,7 +47,7 @@ view SurveyScreen(id: Text) at "/survey/{id}" in Shell {
       <form class="card" on.submit={await enter(form)}>
         <DepthField
           label="Least depth measured (m)"
-          hint="Below chart datum, rounded down to a tenth. It becomes the listed depth."
+          hint="Below chart datum, rounded down to a tenth. It becomes the listed depth, unless that has been lowered further since."
           name="depth"
           value={edit @depth}
           required
@@ -60,6 +61,9 @@ view SurveyScreen(id: Text) at "/survey/{id}" in Shell {
         </div>
         if @depth is some(found) and found > @request.listed {
           <p class="alert warning">"That's {found - @request.listed} m deeper than listed."</p>
+        }
+        if (@depth, @measured_at) is (some(found), some(at)) and ruling(found, at, @request.lowerings) is some(why) {
+          <p class="alert ruling">{why}</p>
         }
         <FormButtons label="Save survey" on.cancel={router.return_to("/")}/>
       </form>
@@ -81,9 +85,10 @@ view SurveyScreen(id: Text) at "/survey/{id}" in Shell {
 // What the stretch could be counted on for, which a report that stays open may still hold down.
 // It's none until both fields are filled in.
 fn usable_after(request: Request, depth: Depth?, measured_at: Moment?) -> Depth? {
-  (found, at) = (try depth, try measured_at)
+  at = try measured_at
+  listed = depth_to_list(try depth, at, request.lowerings)
   staying = request.reports.filter(report => not is_answered(report.noticed_at, at))
-  min(found, staying.filter_map(report => report.temporary).min() else found)
+  min(listed, staying.filter_map(report => report.temporary).min() else listed)
 }
 
 fn summary(tally: Tally) -> Text {
