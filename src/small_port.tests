@@ -3,7 +3,7 @@
 //     sea ── Bar 13.0 ─┬─ North Reach 12.0 ─┬─ Ore Quay
 //                      │                    └─ Dock Cut 9.0 ── Dry Dock
 //                      └─ South Reach 14.0 ── Oil Jetty
-import calls { Edit, Seen }
+import calls { Edit, ExportCall, Seen }
 import server/scenarios { TestClient }
 import ../share/chart { Chart }
 import ../share/depths { Depth }
@@ -52,8 +52,8 @@ pub fn SmallPort.chart(self) -> Chart { @pilot.send(Server.port.chart()) }
 pub fn SmallPort.depths(self) -> List<Depth> { @chart().berths.map(berth => berth.depth) }
 
 // Has the pilot report a stretch, and returns the report's id.
-pub fn SmallPort.report(self, stretch_id: Str, ago: Duration = 2h) -> Text {
-  @pilot.send(Server.reports.file(stretch_id, :at(Clock.now() - ago), none, "It felt shallow."))
+pub fn SmallPort.report(self, stretch_id: Str, ago: Duration = 2h, reading: Depth? = none) -> Text {
+  @pilot.send(Server.reports.file(stretch_id, :at(Clock.now() - ago), reading, "It felt shallow."))
 }
 
 pub fn SmallPort.open_reports(self) -> List<ListedReport> { @pilot.send(Server.reports.open()) }
@@ -62,10 +62,14 @@ pub fn SmallPort.assessment(self, id: Str) -> Assessment {
   (@open_reports().first_where(report => report.id == id) else panic("it isn't open")).assessment
 }
 
+pub fn SmallPort.assessing(self, id: Str, depth: Depth) -> ExportCall<()> {
+  Server.reports.assess(Seen.of(@assessment(id)), depth)
+}
+
 // Has the pilot report a stretch, and the office give that a temporary depth.
 pub fn SmallPort.doubt(self, stretch_id: Str, depth: Depth, ago: Duration = 2h) -> Text {
   id = @report(stretch_id, ago: ago)
-  @office.send(Server.reports.assess(Seen.of(@assessment(id)), depth))
+  @office.send(@assessing(id, depth))
   id
 }
 

@@ -3,9 +3,10 @@ import test_tabs { css }
 import server/scenarios
 import server/scenarios { wait }
 import ../share/depths { Depth }
+import ./account { signed_in }
 import ./main { play }
 import ./reports
-import ./small_port { small_port }
+import ./small_port { bar_and_quay, small_port }
 
 with scenarios
 
@@ -87,6 +88,26 @@ test "the office can lower a temporary depth, and only a surveyor can raise one"
     expect port.depths()[2] == 12.0
     expect port.surveyor.send(Server.reports.assess(Seen.of(port.assessment(id)), 14.1)) fails e
       and e.message == "A temporary depth can't be deeper than the listed 14.0 m."
+  })
+}
+
+test "only a surveyor can give a report a depth that's deeper than its reading" {
+  play(() => {
+    port = bar_and_quay()
+    id = port.report(port.bar, reading: 5.0)
+    for person in [copy port.office, signed_in("admin")] {
+      expect person.send(port.assessing(id, 5.1)) fails e
+        and e.message == "Only a surveyor can set a depth deeper than the reading of 5.0 m."
+    }
+
+    expect port.chart().berths[0].unassessed() == 1
+    port.surveyor.send(port.assessing(id, 11.0))
+    port.office.send(port.assessing(id, 10.0))
+    expect port.depths() == [10.0]
+
+    port.office.send(port.assessing(port.report(port.bar, reading: 5.0), 5.0))
+    port.office.send(port.assessing(port.report(port.bar), 12.0))
+    expect port.depths() == [5.0]
   })
 }
 
