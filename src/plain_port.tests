@@ -12,7 +12,7 @@ pub type Call =
   | add_berth(stretch_id: Text, name: PlaceName)
   | edit_berth(id: Text, stretch_id: Text, name: PlaceName)
   | remove_berth(id: Text)
-  | report(stretch_id: Text, noticed_at: Moment)
+  | report(stretch_id: Text, noticed_at: Moment, reading: Depth?)
   | assess(report_id: Text, depth: Depth)
   | withdraw(report_id: Text)
   | survey(stretch_id: Text, depth: Depth, measured_at: Moment)
@@ -22,7 +22,7 @@ pub data PlainBerth { name: PlaceName, stretch_id: Text }
 pub data PlainLowering { stretch_id: Text, at: Moment, depth: Depth }
 
 // One person has each role, so `filer` says who it was.
-pub data OpenReport { stretch_id: Text, filer: Role, noticed_at: Moment, temporary: Depth? }
+pub data OpenReport { stretch_id: Text, filer: Role, noticed_at: Moment, reading: Depth?, temporary: Depth? }
 
 pub data PlainPort {
   stretches: Map<Text, PlainStretch> = Map(),
@@ -63,12 +63,18 @@ pub fn PlainPort.accepts(self, role: Role, now: Moment, call: Call) -> Bool {
       is_staff and @is_free_for_berth(role, name, id) and (stretch_id == was.stretch_id or may_move)
     }
     :remove_berth(id) => is_surveyor and @berths.has(id)
-    :report(stretch_id, at) => @stretches.has(stretch_id) and year_ago <= at and at <= now + 5m
+    :report(stretch_id, at, _) => @stretches.has(stretch_id) and year_ago <= at and at <= now + 5m
     :assess(id, depth) => {
       report = @open.get(id) else return false
+      is_cautious = match (report.temporary, report.reading) {
+        (some(temporary), _) => depth <= temporary
+        (none, some(reading)) => depth <= reading
+        (none, none) => true
+      }
+
       is_staff
         and depth <= @stretch(report.stretch_id).listed
-        and (is_surveyor or depth <= (report.temporary else depth))
+        and (is_surveyor or is_cautious)
     }
     :withdraw(id) => @open.get(id) is some(it) and it.filer == role and it.temporary is none
     :survey(id, _, at) => {
@@ -98,9 +104,9 @@ pub fn PlainPort.apply(edit self, role: Role, now: Moment, call: Call, new_id: S
     :add_berth(stretch_id, name) => @berths[new_id] = PlainBerth { name, stretch_id }
     :edit_berth(id, stretch_id, name) => @berths[id] = PlainBerth { name, stretch_id }
     :remove_berth(id) => @berths.retain((other, _) => other != id)
-    :report(stretch_id, at) => {
+    :report(stretch_id, at, reading) => {
       noticed_at = min(at, now)
-      @open[new_id] = OpenReport { stretch_id, filer: role, noticed_at, temporary: none }
+      @open[new_id] = OpenReport { stretch_id, filer: role, noticed_at, reading, temporary: none }
     }
     :assess(id, depth) => if edit @open.get(id) is some(report) { report.temporary = depth }
     :withdraw(id) => @open.retain((other, _) => other != id)

@@ -46,6 +46,7 @@ type Deed =
   | edit_berth(berth: Pick, stretch: Pick?, name: Name?)
   | remove_berth(berth: Pick)
   | report(stretch: Pick, noticed: When)
+  | report_reading(stretch: Pick, noticed: When, reading: Level)
   | assess(report: Pick, depth: Level)
   | withdraw(report: Pick)
   | survey(stretch: Pick, depth: Level, measured: When)
@@ -112,13 +113,14 @@ const opening: List<(Role, Deed)> = [
   (:office, :add_berth(3, :fresh)),
   (:pilot, :report(0, :ago(3))),
   (:pilot, :report(3, :ago(1))),
-  (:pilot, :report(1, :ago(4))),
+  (:pilot, :report_reading(1, :ago(4), 10)),
   (:office, :assess(0, 10)),
   (:office, :assess(1, 10)),
 ]
 
 // This adds a surveyed stretch with nothing on it, a removed stretch and berth, a withdrawn report,
-// a surveyor's own reports, with a temporary depth and without, and a renamed stretch and berth.
+// a surveyor's own reports, of which one has its reading overruled, and a renamed stretch and
+// berth.
 const afternoon: List<(Role, Deed)> = [
   (:admin, :add_stretch(2, 9, :fresh)),
   (:surveyor, :survey(4, 10, :ago(3))),
@@ -129,8 +131,8 @@ const afternoon: List<(Role, Deed)> = [
   (:office, :report(2, :ago(2))),
   (:office, :withdraw(3)),
   (:surveyor, :report(0, :ago(1))),
-  (:surveyor, :report(2, :ago(5))),
-  (:surveyor, :assess(5, 9)),
+  (:surveyor, :report_reading(2, :ago(5), 8)),
+  (:surveyor, :assess(5, 10)),
   (:office, :edit_stretch(3, none, none, :fresh)),
   (:office, :edit_berth(1, none, :fresh)),
 ]
@@ -293,7 +295,9 @@ fn Day.call_for(self, deed: Deed) -> Call {
       :edit_berth(id, stretch_id, name.map(it => @name(it, berth_names)) else was.name)
     }
     :remove_berth(choice) => :remove_berth(pick(@berth_ids, choice))
-    :report(choice, when) => :report(pick(@stretch_ids, choice), @time(when))
+    :report(choice, when) => :report(pick(@stretch_ids, choice), @time(when), none)
+    :report_reading(choice, when, reading) =>
+      :report(pick(@stretch_ids, choice), @time(when), some(Meters(reading)))
     :assess(choice, depth) => :assess(pick(@report_ids, choice), Meters(depth))
     :withdraw(choice) => :withdraw(pick(@report_ids, choice))
     :survey(choice, depth, when) => :survey(pick(@stretch_ids, choice), Meters(depth), @time(when))
@@ -352,8 +356,8 @@ fn perform(edit db: State, edit tx: Tx, call: Call) -> Text {
       _ = berths.update(edit db, edit tx, id, change)
     }
     :remove_berth(id) => berths.remove(edit db, edit tx, id, Seen.of(berth_details(db, id)))
-    :report(stretch_id, at) =>
-      return reports.file(edit db, edit tx, stretch_id, :at(at), none, "Mud")
+    :report(stretch_id, at, reading) =>
+      return reports.file(edit db, edit tx, stretch_id, :at(at), reading, "Mud")
     :assess(report_id, depth) => {
       seen = Seen.of(Assessment { report_id, temporary: db.reports.get(report_id)?.temporary })
       reports.assess(edit db, edit tx, seen, depth)

@@ -77,6 +77,12 @@ pub State is saved_state.Stored {
     )
     proved require kept_cautious
 
+    kept_readings = tx.keeps_rule(
+      "only a surveyor overrules a reading",
+      tx.role == Role.surveyor.rank() or overrules_no_reading(before, after),
+    )
+    proved require kept_readings
+
     kept_own_surveys = tx.keeps_rule(
       "a survey is a surveyor's own past measurement, and is final",
       adds_own_surveys(before, after, tx.user_id, tx.role, tx.now),
@@ -279,6 +285,14 @@ fn sets_cautious_depths(before: State, after: State) -> Bool {
     was?.temporary == depth
       or after.stretches.get(report.sighting.stretch_id) is some(stretch)
         and depth <= stretch.listed
+  })
+}
+
+// A temporary depth is only deeper than its report's reading if it was at least that deep before.
+fn overrules_no_reading(before: State, after: State) -> Bool {
+  after.reports.all_changes(before.reports, (_, was, now) => {
+    (some(depth), some(reading)) = (now?.temporary, now?.sighting.reading) else return true
+    depth <= reading or was?.temporary is some(earlier) and depth <= earlier
   })
 }
 

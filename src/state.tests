@@ -222,6 +222,20 @@ test "a temporary depth isn't set deeper than the listed one" {
   expect broken_by(:office, db => lower_reach(edit db, 8.0, noon)) == ""
 }
 
+test "only a surveyor overrules a reading" {
+  (rule, role) = ("only a surveyor overrules a reading", each(Role.office, Role.admin))
+  var port = small_port()
+  port.reports.put("read", Report {
+    sighting: Sighting { ..report_by("bo").sighting, reading: 5.0 },
+  })
+
+  expect broken_from(port, role, db => set_temporary(edit db, "read", 5.0)) == ""
+  expect broken_from(port, role, db => set_temporary(edit db, "read", 5.1)) == rule
+  expect broken_from(port, :surveyor, db => set_temporary(edit db, "read", 11.0)) == ""
+  set_temporary(edit port, "read", 11.0)
+  expect broken_from(port, role, db => set_temporary(edit db, "read", 10.0)) == ""
+}
+
 test "a pilot can't set a temporary depth" {
   expect broken_by(:office, db => set_temporary(edit db, each("new", "assessed"), 8.0)) == ""
   expect broken_by(:pilot, db => set_temporary(edit db, each("new", "assessed"), 8.0))
