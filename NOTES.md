@@ -3,7 +3,6 @@
 ## Open questions
 The brief leaves these open. Each says what the app does today. They can show more water than there is, so they need an answer before a real port relies on it.
 
-- **May the office set a temporary depth that's deeper than the pilot's reading?** Yes, up to the listed depth, since a reading may be a slip. A reading of 5.0 m that's given 14.0 m loses its warning, and the berths say "As listed". That could be left to surveyors.
 - **Whose time zone is a typed time in?** The device's, which each form names. A surveyor who types Berlin time on a laptop that's set to UTC closes reports from the hour after the measurement. The port could have one zone instead.
 - **Can a survey be undone?** No. One with the wrong stretch or too late a time closes reports for good, so someone has to report those again. A time that's too late also keeps the true one from being entered. A surveyor could be allowed to void a survey.
 
@@ -18,7 +17,7 @@ Everyone is invited by an admin. A visitor sees only the sign-in form.
 | Report shallow water, and withdraw their own report until it has a temporary depth | yes | yes | yes | yes |
 | Give a report a temporary depth, or lower one | | yes | yes | yes |
 | Add or rename a stretch or a berth, or lower a listed depth | | yes | yes | yes |
-| Enter a survey, raise a temporary depth, move or remove a stretch or a berth, or pass one's old name on to another | | | yes | |
+| Enter a survey, raise a temporary depth or set one deeper than the reading, move or remove a stretch or a berth, or pass one's old name on to another | | | yes | |
 | See email addresses, invite and disable people, give roles | | | | yes |
 
 ### Depths
@@ -26,6 +25,7 @@ Everyone is invited by an admin. A visitor sees only the sign-in form.
 - Only surveyors can raise a depth. That covers the roundabout ways too: closing a report that has a temporary depth, changing a route, removing a stretch or a berth to add it again deeper, and giving its old name to another.
 - A survey's measurement becomes the listed depth, even if it's shallower. If the stretch was lowered by hand at or after the time of measurement, the survey lists the smallest of those depths and its own. A listed depth goes up in no other way.
 - A survey never lists a stretch deeper than it was lowered to by hand since the measurement. First listing a stretch isn't a lowering.
+- Only a surveyor can overrule a pilot's reading with a deeper figure. The office and the admin may still lower a temporary depth to any figure, or save it as it is.
 - Only a survey gets rid of a temporary depth.
 - While an open report has no temporary depth, every berth beyond it carries a warning, whatever other reports its stretch has.
 - Every stretch and berth has exactly one route from the sea, and every open report is on a stretch.
@@ -59,7 +59,7 @@ Everyone is invited by an admin. A visitor sees only the sign-in form.
 - A report whose time is left blank is dated when it arrives, by the server's clock. So is one that's up to five minutes ahead, since a pilot's watch may be fast.
 - A stretch or a berth can take its own old name back, unless another has had it since. Once a surveyor has removed it, its names are free.
 - A time that's over a year ago is refused as a likely slip.
-- The office is offered the pilot's reading less 0.3 m as a temporary depth, and may choose another.
+- The office is offered the pilot's reading less 0.3 m as a temporary depth, and may choose another up to the reading.
 - The sample port can only be loaded while the channel is empty, and its reports stay on record.
 - Times are shown in the time zone of the person's device.
 - In the hour that the clocks repeat as they go back, a report gets the later of the two moments, if that has come, and a survey the earlier.

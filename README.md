@@ -33,6 +33,7 @@ These stop at the figures. That the screens draw them, and draw the warning, is 
 - **A survey closes just the open reports on its own stretch that were noticed before it was measured,** going by the times that are saved.
 - **A survey's measurement becomes the listed depth,** whether it's deeper or shallower, unless the stretch has been lowered further by hand since it was measured. An existing stretch's listed depth goes up in no other way, and an older measurement never replaces a newer one.
 - **A survey never lists a stretch deeper than it was lowered to by hand since the measurement.** Each lowering is kept, with its time.
+- **Only a surveyor gives a report a temporary depth that's deeper than its reading.** Others can only keep or lower such a depth.
 - Only a survey gets rid of a temporary depth, and none is set deeper than the listed depth. A pilot can't set one, or change the channel.
 - Reports, surveys and lines of the log are in the name of whoever enters them, and aren't dated in the future. Only its filer withdraws a report. What was reported, closed reports, surveys and the log are never rewritten.
 - A change to a stretch, a berth or a report adds a line to the log. What the line says is only tested.

@@ -1,6 +1,7 @@
 // Who may do what. Everyone who has been invited may see the whole port, so this is only about
 // changing it. `State.rules` holds the same limits again, for a mutation that forgets to ask.
 import calls
+import ../share/depths { Depth }
 import ./roles
 import ./roles { Role }
 import ./state { Report }
@@ -39,6 +40,15 @@ pub fn permit(rank: Int, action: Action) {
   }
 
   if not may(roles.with_rank(rank), action) { fail calls.forbidden(action.refusal) }
+}
+
+// This is for a temporary depth that's deeper than its report's reading.
+pub fn permit_overruling(rank: Int, reading: Depth) {
+  claim succeeds == (rank == Role.surveyor.rank())
+
+  if not may(roles.with_rank(rank), :raise_depth) {
+    fail calls.forbidden("Only a surveyor can set a depth deeper than the reading of {reading} m.")
+  }
 }
 
 // Returns why this person may not withdraw the report, or none if they may.

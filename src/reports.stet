@@ -134,7 +134,16 @@ export mutation assess(edit db: State, edit tx: Tx, seen: Seen<Assessment>, dept
   var report = saved_report(db, id)
   if report.status is not :open { fail calls.invalid("That report has already been closed.") }
   seen.check_unchanged(Assessment { report_id: id, temporary: report.temporary })
-  if report.temporary is some(current) and depth > current { access.permit(tx.role, :raise_depth) }
+
+  // A temporary depth can be lowered to any figure, even one that's still deeper than the reading.
+  is_no_deeper = report.temporary is some(current) and depth <= current
+  if not is_no_deeper {
+    if report.sighting.reading is some(reading) and depth > reading {
+      access.permit_overruling(tx.role, reading)
+    }
+
+    if report.temporary is not none { access.permit(tx.role, :raise_depth) }
+  }
 
   stretch = channel.stretch(db, report.sighting.stretch_id)
   if depth > stretch.listed {
@@ -179,7 +188,7 @@ spec fn may_assess(db: State, role: Role, seen: Assessment, depth: Depth) -> Boo
     and report.temporary == seen.temporary
     and db.stretches.row(report.sighting.stretch_id) is some(stretch)
     and depth <= stretch.listed
-    and (role is :surveyor or role is not :pilot and depth <= (report.temporary else depth))
+    and (role is :surveyor or role is not :pilot and depth <= (report.temporary else report.sighting.reading else depth))
 }
 
 spec fn may_withdraw(db: State, user_id: Str, id: Str) -> Bool {

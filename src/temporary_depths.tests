@@ -111,6 +111,20 @@ test "only a surveyor can give a report a depth that's deeper than its reading" 
   })
 }
 
+test "the form names the reading that the office can't overrule, and the warning stays"
+    with test_tabs {
+  play(() => {
+    port = bar_and_quay()
+    _ = port.report(port.bar, reading: 5.0)
+    tab = port.office.open_tab("/reports")
+    tab.type("Temporary depth (m)", "12.0")
+    tab.click("Set depth")
+    expect tab.is_visible("Only a surveyor can set a depth deeper than the reading of 5.0 m.")
+    tab.visit("/berths")
+    expect tab.texts(css("tbody tr")) == ["Quay 12.0 m 12.0 m Bar Report not counted yet"]
+  })
+}
+
 test "a pilot can't set a temporary depth, or get rid of one by withdrawing the report"
     with test_tabs {
   play(() => {
