@@ -2,14 +2,15 @@
 import server/scenarios
 import ./account { signed_in }  // These two are here so that `stet eval` has them.
 
-// Starts the server and runs a scene.
-pub fn play(scene: fn()) {
+// Starts the server and runs a scene. An empty setting counts as none.
+pub fn play(time_zone: Str = "", scene: fn()) {
   settings: [Str] = [
     "ADMIN_EMAIL=admin@example.com",
     "ADMIN_PASSWORD=a-password",
     "SMTP={scenarios.mail_relay_address("smtp")}",
     "MAIL_FROM=app@example.com",
     "SITE_URL=https://app.example",
+    "TIME_ZONE={time_zone}",
   ]
 
   scenarios.run(main, settings: settings, scene)

@@ -1,14 +1,14 @@
 // How the forms read a time that's typed as a clock on the wall shows it. If that could be either
 // of two moments, a report has to get the later and a survey the earlier, or the survey might close
 // a report of something that was noticed after it.
-import test_tabs { BrowserTab, open_blank_tab }
+import test_tabs { BrowserTab, css, open_blank_tab }
 import tzdata
 import zone { Zone }
 import server/scenarios
 import ./account { sign_in_by_form }
 import ./channel
 import ./main { play }
-import ./small_port { small_port }
+import ./small_port { bar_and_quay, small_port }
 
 with scenarios, test_tabs
 
@@ -17,11 +17,29 @@ const zone_names: List<Text> = [
   "Europe/Berlin", "America/Santiago", "Australia/Lord_Howe", "Antarctica/Troll",
 ]
 
+test "a survey that's typed on a laptop in another zone doesn't close a later report" {
+  play(time_zone: "Europe/Berlin", () => {
+    scenarios.wait(2h)  // It's then noon in Berlin.
+    port = bar_and_quay()
+    report_by_form(tab_in("Europe/Berlin", "pia"), port.bar, "2027-03-01T10:30")
+    laptop = tab_in("UTC", "sam")
+    seen = laptop.texts(css(".report small"))
+    survey_by_form(laptop, port.bar, "2027-03-01T10:00")
+    expect port.open_reports().size == 1
+    expect seen == ["Noticed by pia, Mar 1, 2027, 10:30 AM (1 hour ago)"]
+
+    abroad = tab_in("America/New_York", "olga")
+    abroad.visit("/log")
+    expect abroad.texts(css(".log p + small"))
+      == ["Measured Mar 1, 2027, 10:00 AM", "Noticed Mar 1, 2027, 10:30 AM"]
+  })
+}
+
 test "around a change of the clocks, no report is dated early" {
   set_time_limit(2m)
   name = each(zone_names)
   play(() => {
-    (port, tab, clocks) = (small_port(), surveyors_tab(name), zone_called(name))
+    (port, tab, clocks) = (small_port(), tab_in(name, "sam"), zone_called(name))
     for at in around_changes(clocks, [-121m, -61m, -31m, -1m, 0m, 29m, 30m, 60m, 120m]) {
       id = port.office.send(Server.channel.add_stretch(none, "Reach {at}", 9.0))
       report_by_form(tab, id, as_typed(clocks, at))
@@ -35,7 +53,7 @@ test "around a change of the clocks, no survey is dated late" {
   set_time_limit(2m)
   name = each(zone_names)
   play(() => {
-    (port, tab, clocks) = (small_port(), surveyors_tab(name), zone_called(name))
+    (port, tab, clocks) = (small_port(), tab_in(name, "sam"), zone_called(name))
     for at in around_changes(clocks, [0m]) {
       survey_by_form(tab, port.cut, as_typed(clocks, at))
       expect port.chart().stretch(port.cut)?.measured_at == readings(clocks, at).min()
@@ -53,7 +71,7 @@ test "while the clocks are going back, a report gets the latest moment that has 
     change = clocks.next_change(going_forward + 24h) else panic("they go back in October")
     scenarios.wait(change + sent - Clock.now())
     port = small_port()
-    report_by_form(surveyors_tab("Europe/Berlin"), port.cut, as_typed(clocks, change + 15m))
+    report_by_form(tab_in("Europe/Berlin", "sam"), port.cut, as_typed(clocks, change + 15m))
     expect change + dated <= port.open_reports()[0].noticed_at < change + dated + 1m
   })
 }
@@ -77,11 +95,12 @@ fn readings(clocks: Zone, at: Moment) -> List<Moment> {
 
 fn as_typed(clocks: Zone, at: Moment) -> Text { clocks.format("%Y-%m-%dT%H:%M", at) }
 
-fn surveyors_tab(zone_name: Str) -> BrowserTab {
-  tab = open_blank_tab()
+// Signs someone in on a device of their own, which is set to this zone.
+fn tab_in(zone_name: Str, person: Str) -> BrowserTab {
+  tab = open_blank_tab(browser: "{person}'s device")
   tab.set_time_zone(zone_name)
   tab.visit("/reports")
-  sign_in_by_form(tab, "sam", "a-password")
+  sign_in_by_form(tab, person, "a-password")
   tab
 }
 
