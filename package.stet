@@ -20,6 +20,10 @@ limits site
   may connect to self
   // A device's clock may be wrong, so no form may read it. These two only say how long ago a thing was.
   only site/src/report_card, site/src/shoal_card may use Clock.now
+  // Each of these goes by the device's time zone, which may not be the port's.
+  only site/src/port_time may use locale.date_time, relative_time.RelativeTime
+  nobody may use locale.moment_date, locale.moment_time, locale.local_date
+  nobody may use locale.moment_at, locale.utc_offset, locale.zone_name
 
 ui site/
 shared share/  // Both the server and the page may import these files, so anyone can read them.

@@ -25,7 +25,7 @@ test "a pilot reports from another time zone, and the office sees it at once" wi
     wait(5s)
     expect desk.texts(css(".report h3")) == ["North Reach"]
     expect desk.texts(css(".report dd")) == ["12.0 m", "10.4 m", "None"]
-    expect desk.is_visible("Noticed by pia, Mar 1, 2027, 6:30 AM (2 hours ago)")
+    expect desk.is_visible("Noticed by pia, Mar 1, 2027, 7:30 AM (1 hour ago)")
   })
 }
 
@@ -73,7 +73,7 @@ test "a page whose time is behind doesn't let an earlier survey close its report
 
 // Berlin's clocks went back from 03:00 to 02:00 that night, at 01:00 UTC.
 test "a survey from before the clocks went back doesn't close a report from after" with test_tabs {
-  play(() => {
+  play(time_zone: "Europe/Berlin", () => {
     (port, phone) = (small_port(), open_blank_tab())
     phone.set_time_zone("Europe/Berlin")
     phone.visit("/reports/new?stretch={port.cut}")

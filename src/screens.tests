@@ -9,6 +9,7 @@ import ./port
 import ./roles { Role }
 import ./sample
 import ./small_port { small_port }
+import ./times { tab_in }
 
 with scenarios, test_tabs
 
@@ -16,7 +17,7 @@ with scenarios, test_tabs
 fn screens_about(berth: Berth) -> List<Text> {
   stretch_id = berth.stretch_id()
   [
-    "/", "/berths", "/berths/{berth.id}", "/reports", "/reports/new", "/channel",
+    "/", "/berths", "/berths/{berth.id}", "/reports", "/reports/closed", "/reports/new", "/channel",
     "/channel/{stretch_id}", "/survey/{stretch_id}", "/log", "/account",
   ]
 }
@@ -53,6 +54,35 @@ test "no screen gives a berth's depth without warning of a report that isn't cou
     })
 
     expect unwarned == []
+  })
+}
+
+// The survey was on another day in the port than it was on either device, or in UTC.
+test "every screen gives its times in the port's zone, whatever the device's is" {
+  set_time_limit(2m)
+  device = each("Pacific/Pago_Pago", "Europe/Berlin")
+  play(time_zone: "Asia/Kathmandu", () => {
+    small = small_port()
+    _ = small.report(small.cut, ago: 30h)
+    _ = (small.survey(small.cut, 9.0, ago: 12h), small.report(small.cut, ago: 150m))
+    (local, abroad) = (tab_in("Asia/Kathmandu", "sam"), tab_in(device, "sam"))
+    for path in screens_about(small.chart().berths[1]) {
+      local.visit(path)
+      abroad.visit(path)
+      expect abroad.texts(css("main")) == local.texts(css("main"))
+
+      // This is what's shown on pointing at "2 hours ago".
+      if abroad.count(css("time")) > 0 {
+        expect abroad.attribute(css("time"), "title") == "Mar 1, 2027, 12:15 PM"
+      }
+
+      if abroad.count(css("[type=datetime-local]")) > 0 {
+        expect abroad.has_text(css(".field:has([type=datetime-local])"), "Asia/Kathmandu")
+      }
+    }
+
+    abroad.visit("/channel/{small.cut}")
+    expect abroad.texts(css(".stats dd"))[2] == "Mar 1, 2027"
   })
 }
 

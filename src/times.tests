@@ -1,4 +1,4 @@
-// How the forms read a time that's typed as a clock on the wall shows it. If that could be either
+// How the forms read a time that's typed as the port's own clocks show it. If that could be either
 // of two moments, a report has to get the later and a survey the earlier, or the survey might close
 // a report of something that was noticed after it.
 import test_tabs { BrowserTab, css, open_blank_tab }
@@ -13,8 +13,13 @@ import ./small_port { bar_and_quay, small_port }
 with scenarios, test_tabs
 
 // Lord Howe's clocks move by half an hour, Troll's by two hours, and Santiago's at midnight.
-const zone_names: List<Text> = [
-  "Europe/Berlin", "America/Santiago", "Australia/Lord_Howe", "Antarctica/Troll",
+// Each port's zone comes with a device's. London's clocks change at the same moments as Berlin's.
+const zone_names: List<(Text, Text)> = [
+  ("Europe/Berlin", "Europe/Berlin"),
+  ("Europe/Berlin", "Europe/London"),
+  ("America/Santiago", "UTC"),
+  ("Australia/Lord_Howe", "America/New_York"),
+  ("Antarctica/Troll", "Pacific/Kiritimati"),
 ]
 
 test "a survey that's typed on a laptop in another zone doesn't close a later report" {
@@ -37,9 +42,9 @@ test "a survey that's typed on a laptop in another zone doesn't close a later re
 
 test "around a change of the clocks, no report is dated early" {
   set_time_limit(2m)
-  name = each(zone_names)
-  play(() => {
-    (port, tab, clocks) = (small_port(), tab_in(name, "sam"), zone_called(name))
+  (name, device) = each(zone_names)
+  play(time_zone: name, () => {
+    (port, tab, clocks) = (small_port(), tab_in(device, "sam"), zone_called(name))
     for at in around_changes(clocks, [-121m, -61m, -31m, -1m, 0m, 29m, 30m, 60m, 120m]) {
       id = port.office.send(Server.channel.add_stretch(none, "Reach {at}", 9.0))
       report_by_form(tab, id, as_typed(clocks, at))
@@ -51,9 +56,9 @@ test "around a change of the clocks, no report is dated early" {
 // This tries fewer times, since a saved survey leads to the desk, which needs a real browser.
 test "around a change of the clocks, no survey is dated late" {
   set_time_limit(2m)
-  name = each(zone_names)
-  play(() => {
-    (port, tab, clocks) = (small_port(), tab_in(name, "sam"), zone_called(name))
+  (name, device) = each(zone_names)
+  play(time_zone: name, () => {
+    (port, tab, clocks) = (small_port(), tab_in(device, "sam"), zone_called(name))
     for at in around_changes(clocks, [0m]) {
       survey_by_form(tab, port.cut, as_typed(clocks, at))
       expect port.chart().stretch(port.cut)?.measured_at == readings(clocks, at).min()
@@ -65,13 +70,13 @@ test "while the clocks are going back, a report gets the latest moment that has 
   // When it's sent and when it's dated, from the change. The second is from a watch that's fast.
   cases: [(Duration, Duration)] = [(-40m, -45m), (14m, 14m), (20m, 15m)]
   (sent, dated) = each(cases)
-  play(() => {
+  play(time_zone: "Europe/Berlin", () => {
     clocks = zone_called("Europe/Berlin")
     going_forward = clocks.next_change(Clock.now()) else panic("they go forward in March")
     change = clocks.next_change(going_forward + 24h) else panic("they go back in October")
     scenarios.wait(change + sent - Clock.now())
     port = small_port()
-    report_by_form(tab_in("Europe/Berlin", "sam"), port.cut, as_typed(clocks, change + 15m))
+    report_by_form(tab_in("UTC", "sam"), port.cut, as_typed(clocks, change + 15m))
     expect change + dated <= port.open_reports()[0].noticed_at < change + dated + 1m
   })
 }
@@ -96,8 +101,8 @@ fn readings(clocks: Zone, at: Moment) -> List<Moment> {
 fn as_typed(clocks: Zone, at: Moment) -> Text { clocks.format("%Y-%m-%dT%H:%M", at) }
 
 // Signs someone in on a device of their own, which is set to this zone.
-fn tab_in(zone_name: Str, person: Str) -> BrowserTab {
-  tab = open_blank_tab(browser: "{person}'s device")
+pub fn tab_in(zone_name: Str, person: Str) -> BrowserTab {
+  tab = open_blank_tab(browser: "{person} in {zone_name}")
   tab.set_time_zone(zone_name)
   tab.visit("/reports")
   sign_in_by_form(tab, person, "a-password")
