@@ -3,7 +3,6 @@
 ## Open questions
 The brief leaves these open. Each says what the app does today. They can show more water than there is, so they need an answer before a real port relies on it.
 
-- **Whose time zone is a typed time in?** The device's, which each form names. A surveyor who types Berlin time on a laptop that's set to UTC closes reports from the hour after the measurement. The port could have one zone instead.
 - **Can a survey be undone?** No. One with the wrong stretch or too late a time closes reports for good, so someone has to report those again. A time that's too late also keeps the true one from being entered. A surveyor could be allowed to void a survey.
 
 ## Rules that must always hold
@@ -33,6 +32,7 @@ Everyone is invited by an admin. A visitor sees only the sign-in form.
 ### Reports and surveys
 - A survey never closes a report of something noticed after the measurement was taken.
 - A survey closes every open report on its stretch that was noticed before the measurement, and none on another stretch.
+- No device's time zone changes which reports a survey closes.
 - An older measurement never replaces a newer one.
 - Nothing is noticed or measured in the future.
 - Nobody reports, surveys or adds to the log in someone else's name.
@@ -61,5 +61,5 @@ Everyone is invited by an admin. A visitor sees only the sign-in form.
 - A time that's over a year ago is refused as a likely slip.
 - The office is offered the pilot's reading less 0.3 m as a temporary depth, and may choose another up to the reading.
 - The sample port can only be loaded while the channel is empty, and its reports stay on record.
-- Times are shown in the time zone of the person's device.
-- In the hour that the clocks repeat as they go back, a report gets the later of the two moments, if that has come, and a survey the earlier.
+- Every time is typed and shown in the port's zone, on every device, and each field for a time names that zone.
+- In the hour that the port's clocks repeat as they go back, a report gets the later of the two moments, if that has come, and a survey the earlier. A time that they skip is read as if they hadn't changed yet, so Berlin's 02:30 becomes 03:30.

@@ -7,7 +7,7 @@ A port's desk for reports of shallow water. Pilots report stretches of channel t
 ## Starting it
 It's written in Stet, and needs Node 22.15 or later for these commands.
 
-    ADMIN_EMAIL=you@example.com ADMIN_PASSWORD=a-long-password stet run --watch
+    ADMIN_EMAIL=you@example.com ADMIN_PASSWORD=a-long-password TIME_ZONE=Europe/Berlin stet run --watch
     stet prove
     stet test --scripts
 
@@ -43,10 +43,10 @@ These stop at the figures. That the screens draw them, and draw the warning, is 
 
 ## What's only checked or tested
 - **Checked on every change,** which is refused if it fails: every stretch has a route from the sea, with no circle, no two stretches or berths are given one name, only a surveyor passes an old name on, and only an admin sets someone else's name. Working out a route only ends because of the first. Names that were given up before the table `name_holders` was added aren't known.
-- **Checked by the compiler:** only the modules for accounts and routing may look up an email address, no mutation may skip the proofs, and no form may read the device's clock (package.stet).
+- **Checked by the compiler:** only the modules for accounts and routing may look up an email address, no mutation may skip the proofs, and no form may read the device's clock, or call the functions that go by its time zone (package.stet).
 - **Tested against a plain model,** on generated days and on each role's next steps from one day: that each change to the port is accepted or refused as it should be, the whole chart and ranking after it, and that no name gets deeper water without a surveyor. This is what covers accepting changes to stretches and berths.
-- **Tested by scenes:** that visitors see nothing, that nobody but an admin can tell an email address from any reply or refusal, and what the pages show, including the lists of reports and the survey form's preview. They also cover stale screens, races, lost replies, crashes, time zones and changes of the clocks.
-- **Neither:** that the times and depths that people enter are true, or that their devices are set to the right time zone.
+- **Tested by scenes:** that visitors see nothing, that nobody but an admin can tell an email address from any reply or refusal, and what the pages show, including the lists of reports and the survey form's preview. They also cover stale screens, races, lost replies, crashes, changes of the clocks, and that a device's time zone changes nothing that's saved or shown.
+- **Neither:** that the times and depths that people enter are true.
 
 ## Data from earlier releases
 It still opens, but back it up first, since an earlier release can't open it afterwards.
@@ -61,6 +61,7 @@ The page uses Stet's look, data table, tree view, zoomable picture, dialogs, men
 - Tabs, since open and closed reports each have an address, and so are links.
 - The combobox, since a plain select gives a pilot the phone's own picker, and a port has only dozens of stretches.
 - The tree's dragging, since moving a stretch changes depths, and should be a deliberate act in a form.
+- The relative time, since its tooltip is always in the device's time zone.
 - The data table for reports and the log, which are prose and not columns.
 
 ## Putting it online
@@ -69,6 +70,7 @@ Stet's pages are experimental.
 For a hosting service, run `stet release --verify --target x86_64-linux-gnu` and then `stet deploy docker`, which adds a Dockerfile and out/backup. Ship everything in out/, and give it these settings. `stet doc DEPLOY BACKUPS` has the rest.
 - HOST=0.0.0.0 serves other machines, and PORT is 8080 by default. HOSTS lists the names that people call it by, separated by commas, such as notes.example.com or a router's nas.lan or nas.fritz.box. The server refuses any other, apart from an address or a local name such as localhost.
 - STET_BEHIND_PROXY=https says that a proxy in front of it handles TLS. With no proxy, as on a local network, set it to `none`. Passwords and cookies then travel unencrypted.
+- TIME_ZONE is the port's zone, such as Europe/Berlin. It's UTC by default, and an unknown name stops the start. Changing it moves no saved moment. The zones' rules are built in, so build again with a newer Stet if your country changes them.
 - DATA is the folder that it saves in, which has to be on a disk that lasts. After the first start, set DATA_THERE=1, so that it won't start empty if that disk is missing. Back it up with `out/backup --from FOLDER --to NEW_FOLDER`, and never with cp.
 - ADMIN_EMAIL and ADMIN_PASSWORD add an admin. Admins give roles, and can demote or disable each other. Use an address that's yours, since its mail can reset the password. If no admin can sign in, a new address adds another.
 - SMTP is the mail relay's HOST:PORT, and SMTP_LOGIN is user:password@HOST if it needs a login. MAIL_FROM is the sender's address, and SITE_URL is where a mail's links lead.

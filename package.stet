@@ -18,10 +18,10 @@ limits src/main.stet
 // The sites that the page may load from or send to. It checks each address against this as it runs (stet doc NEEDS, Pages).
 limits site
   may connect to self
-  // A device's clock may be wrong, so no form may read it. These two only say how long ago a thing was.
-  only site/src/report_card, site/src/shoal_card may use Clock.now
-  // Each of these goes by the device's time zone, which may not be the port's.
-  only site/src/port_time may use locale.date_time, relative_time.RelativeTime
+  // A device's clock may be wrong, so no form may read it. This only says how long ago a thing was.
+  only site/src/port_time may use Clock.now
+  // Unless told otherwise, these go by the device's time zone, which may not be the port's.
+  only site/src/port_time may use locale.date_time
   nobody may use locale.moment_date, locale.moment_time, locale.local_date
   nobody may use locale.moment_at, locale.utc_offset, locale.zone_name
 

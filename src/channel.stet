@@ -59,7 +59,10 @@ export mutation update(
   }
 
   var changed = Stretch { ..saved, name, parent_id, listed }
-  if listed < saved.listed { changed.lowerings.push(Lowering { at: tx.now, depth: listed }) }
+  if listed < saved.listed {
+    changed.lowerings.push(Lowering { at: tx.now, depth: listed })
+  }
+
   db.stretches.put(id, changed)
   for text in changes_in_words(db, saved, details) {
     log.record(edit db, edit tx, :channel, id, text)

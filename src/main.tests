@@ -15,3 +15,14 @@ pub fn play(time_zone: Str = "", scene: fn()) {
 
   scenarios.run(main, settings: settings, scene)
 }
+
+test "the server doesn't start with a zone that it doesn't know" with scenarios {
+  settings: [Str] = ["TIME_ZONE=Europe/Berlinn"]
+  scenarios.run(main, autostart: false, settings: settings, () => {
+    ended = scenarios.run_command("")
+    expect ended.exit_code == 2
+    expect ended.stderr.contains(
+      "TIME_ZONE: isn't a known time zone. Give a name such as Europe/Berlin."
+    )
+  })
+}

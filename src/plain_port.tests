@@ -22,7 +22,13 @@ pub data PlainBerth { name: PlaceName, stretch_id: Text }
 pub data PlainLowering { stretch_id: Text, at: Moment, depth: Depth }
 
 // One person has each role, so `filer` says who it was.
-pub data OpenReport { stretch_id: Text, filer: Role, noticed_at: Moment, reading: Depth?, temporary: Depth? }
+pub data OpenReport {
+  stretch_id: Text,
+  filer: Role,
+  noticed_at: Moment,
+  reading: Depth?,
+  temporary: Depth?,
+}
 
 pub data PlainPort {
   stretches: Map<Text, PlainStretch> = Map(),
@@ -72,9 +78,7 @@ pub fn PlainPort.accepts(self, role: Role, now: Moment, call: Call) -> Bool {
         (none, none) => true
       }
 
-      is_staff
-        and depth <= @stretch(report.stretch_id).listed
-        and (is_surveyor or is_cautious)
+      is_staff and depth <= @stretch(report.stretch_id).listed and (is_surveyor or is_cautious)
     }
     :withdraw(id) => @open.get(id) is some(it) and it.filer == role and it.temporary is none
     :survey(id, _, at) => {

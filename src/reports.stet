@@ -188,7 +188,8 @@ spec fn may_assess(db: State, role: Role, seen: Assessment, depth: Depth) -> Boo
     and report.temporary == seen.temporary
     and db.stretches.row(report.sighting.stretch_id) is some(stretch)
     and depth <= stretch.listed
-    and (role is :surveyor or role is not :pilot and depth <= (report.temporary else report.sighting.reading else depth))
+    and (role is :surveyor
+      or role is not :pilot and depth <= (report.temporary else report.sighting.reading else depth))
 }
 
 spec fn may_withdraw(db: State, user_id: Str, id: Str) -> Bool {

@@ -8,6 +8,7 @@ import ./channel
 import ./log
 import ./people
 import ./port
+import ./port_zone
 import ./reports
 import ./reset
 import ./sample
@@ -29,6 +30,7 @@ pub fn add(edit router: backend.Router) {
   log.add_routes(edit router)
   people.add_routes(edit router)
   port.add_routes(edit router)
+  port_zone.add_routes(edit router)
   reports.add_routes(edit router)
   reset.add_routes(edit router)
   sample.add_routes(edit router)

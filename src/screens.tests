@@ -73,7 +73,13 @@ test "every screen gives its times in the port's zone, whatever the device's is"
 
       // This is what's shown on pointing at "2 hours ago".
       if abroad.count(css("time")) > 0 {
-        expect abroad.attribute(css("time"), "title") == "Mar 1, 2027, 12:15 PM"
+        noticed = if path == "/reports/closed" {
+          "Feb 28, 2027, 8:45 AM"
+        } else {
+          "Mar 1, 2027, 12:15 PM"
+        }
+
+        expect abroad.attribute(css("time"), "title") == noticed
       }
 
       if abroad.count(css("[type=datetime-local]")) > 0 {

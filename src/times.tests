@@ -81,6 +81,35 @@ test "while the clocks are going back, a report gets the latest moment that has 
   })
 }
 
+test "a time that the port's clocks skip is read as if they hadn't changed yet" {
+  play(time_zone: "Europe/Berlin", () => {
+    (port, tab) = (bar_and_quay(), tab_in("America/New_York", "sam"))
+    report_by_form(tab, port.bar, "2026-03-29T02:30")
+    survey_by_form(tab, port.bar, "2026-03-29T02:30")
+
+    // Only the device's clocks skip this one.
+    report_by_form(tab, port.bar, "2026-03-08T02:30")
+    tab.visit("/log")
+    expect tab.texts(css(".log p + small")) == [
+      "Noticed Mar 8, 2026, 2:30 AM",
+      "Measured Mar 29, 2026, 3:30 AM",
+      "Noticed Mar 29, 2026, 3:30 AM",
+    ]
+  })
+}
+
+test "the zone is UTC until it's set, and setting it moves no saved moment" {
+  play(() => {
+    (port, tab) = (bar_and_quay(), tab_in("Asia/Tokyo", "pia"))
+    report_by_form(tab, port.bar, "2027-03-01T08:30")
+    expect tab.has_text(css(".report"), "8:30 AM")
+    scenarios.start(["TIME_ZONE=Europe/Berlin"])
+    tab.reload()
+    expect tab.has_text(css(".report"), "9:30 AM")
+    expect "{port.open_reports()[0].noticed_at}" == "2027-03-01T08:30:00.000Z"
+  })
+}
+
 fn zone_called(name: Str) -> Zone { tzdata.load(name) else panic("there's no such zone") }
 
 // The moments that are these offsets from the past year's two changes.

@@ -3,17 +3,21 @@ import locale
 import ../../share/chart { Berth, Chart, listed_along, shallowest }
 import ../../src/account { Profile }
 import ../../src/port
+import ../../src/port_zone
 import ../../src/reports
 import ./depth_profile { DepthProfile }
 import ./edit_dialogs { BerthEditor }
 import ./figures { BerthStatus }
 import ./layout { Shell }
+import ./port_time { Clocks }
 import ./report_card { ReportCard }
 
 view BerthScreen(id: Text) at "/berths/{id}" in Shell {
   live me = await Server.account.me()
   live chart = await Server.port.chart()
   live open = await Server.reports.open()
+  live time_zone = await Server.port_zone.get()
+  live clocks = Clocks(@time_zone)
 
   <main class="flow">
     if @chart.berths.first_where(it => it.id == id) is some(berth) {
@@ -26,7 +30,7 @@ view BerthScreen(id: Text) at "/berths/{id}" in Shell {
       <h2>"Open reports on the way"</h2>
       if on_the_way.is_empty() { <p class="empty">"No stretch of this route is in doubt."</p> }
       <ul class="cards">
-        for report in on_the_way { <ReportCard report={report}/> }
+        for report in on_the_way { <ReportCard report={report} clocks={@clocks}/> }
       </ul>
     } else {
       <h1>"That berth isn't in the port any more."</h1>

@@ -1,5 +1,4 @@
 // The parts that forms are made of.
-import locale
 import widgets/dialog
 import ../../share/chart { Stretch }
 
@@ -40,9 +39,4 @@ pub view FormButtons(label: Str, children: view(), on.cancel) {
     <button type="button" on.click={on.cancel()}>"Cancel"</button>
     <button class="primary">{label}</button>
   </footer>
-}
-
-// Whether a survey closes a report turns on two people's times, so each is told the zone.
-pub fn time_zone_hint() -> Text {
-  "Times are in this device's zone, {(locale.zone_name() else "UTC").replace("_", " ")}."
 }

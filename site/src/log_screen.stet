@@ -1,12 +1,15 @@
 // Who changed what, newest first.
 import icons { Icon }
-import locale
 import ../../src/log { Line, Topic }
+import ../../src/port_zone
 import ./layout { Shell }
+import ./port_time { Clocks }
 
 // With `stretch`, it has only the lines about the one that has that id.
 view LogScreen(stretch: Text? = none, before: Text? = none) at "/log" in Shell {
   live page = await Server.log.lines(stretch, before)
+  live time_zone = await Server.port_zone.get()
+  live clocks = Clocks(@time_zone)
 
   <title>"Log"</title>
   <main class="flow">
@@ -15,7 +18,7 @@ view LogScreen(stretch: Text? = none, before: Text? = none) at "/log" in Shell {
       <p>"Every change to the channel and its depths. Nobody can edit it."</p>
     </hgroup>
     if @page.lines.is_empty() { <p class="empty">"Nothing has happened yet."</p> }
-    <LogLines lines={@page.lines}/>
+    <LogLines lines={@page.lines} clocks={@clocks}/>
     <nav class="row">
       if before is not none or stretch is not none {
         <a href="/log">"The whole port's newest lines"</a>
@@ -31,7 +34,7 @@ view LogScreen(stretch: Text? = none, before: Text? = none) at "/log" in Shell {
   </main>
 }
 
-pub view LogLines(lines: [Line]) {
+pub view LogLines(lines: [Line], clocks: Clocks) {
   <ul class="list log">
     for line in lines {
       <li>
@@ -40,11 +43,11 @@ pub view LogLines(lines: [Line]) {
           <p><strong>{line.person}</strong>" {line.text}"</p>
           if line.observed_at is some(at) {
             <small>
-              "{if line.topic is :survey { "Measured" } else { "Noticed" }} {locale.date_time(at)}"
+              "{if line.topic is :survey { "Measured" } else { "Noticed" }} {clocks.date_time(at)}"
             </small>
           }
         </div>
-        <small class="muted">{locale.date_time(line.at)}</small>
+        <small class="muted">{clocks.date_time(line.at)}</small>
       </li>
     }
   </ul>

@@ -1,21 +1,24 @@
 // The form in which a pilot reports shallow water. It's often filled in on a phone.
-import locale
 import router
+import zone { LocalTime }
 import widgets/toasts
 import ../../share/depths { Depth }
 import ../../src/port
+import ../../src/port_zone
 import ../../src/reports
 import ../../src/state { Remarks }
-import ../../src/times { Noticed }
-import ./forms { DepthField, FormButtons, StretchSelect, time_zone_hint }
+import ./forms { DepthField, FormButtons, StretchSelect }
 import ./layout { Shell }
+import ./port_time { Clocks }
 
 // `stretch` is the id of the one to begin with.
 view NewReport(stretch: Text = "") at "/reports/new" in Shell {
   live chart = await Server.port.chart()
+  live time_zone = await Server.port_zone.get()
+  live clocks = Clocks(@time_zone)
 
-  fn send(stretch_id: Text, noticed_at: Moment?, reading: Depth?, remarks: Remarks) {
-    _ = await Server.reports.file(stretch_id, as_typed(noticed_at), reading, remarks)
+  fn send(stretch_id: Text, noticed_at: LocalTime?, reading: Depth?, remarks: Remarks) {
+    _ = await Server.reports.file(stretch_id, @clocks.noticed(noticed_at), reading, remarks)
     toasts.show("Your report is with the survey office.", kind: :success)
     router.push("/reports")
   }
@@ -41,7 +44,7 @@ view NewReport(stretch: Text = "") at "/reports/new" in Shell {
           "When did you notice it?"
           <input name="noticed_at" type="datetime-local"/>
         </label>
-        <small class="muted">"Leave this blank if it was just now. {time_zone_hint()}"</small>
+        <small class="muted">"Leave this blank if it was just now. {@clocks.hint()}"</small>
       </div>
       <DepthField
         label="Your reading (m)"
@@ -62,16 +65,4 @@ view NewReport(stretch: Text = "") at "/reports/new" in Shell {
       <FormButtons label="Send report" on.cancel={router.return_to("/reports")}/>
     </form>
   </main>
-}
-
-// A field reads a time that the clocks repeat as the first of the two, so this finds the second.
-fn as_typed(field: Moment?) -> Noticed {
-  first = field else return :just_now
-  second = first + (utc_offset(first) - utc_offset(first + 24h))
-  is_repeated = second > first and utc_offset(second) == utc_offset(first + 24h)
-  if is_repeated { :either(first, second) } else { :at(first) }
-}
-
-fn utc_offset(at: Moment) -> Duration {
-  locale.utc_offset(at) else panic("a device knows its own zone")
 }

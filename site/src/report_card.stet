@@ -1,12 +1,11 @@
 // One report, with the buttons that this person may use on it.
-import locale
 import widgets/dialog
-import widgets/relative_time { RelativeTime }
 import ../../src/reports { ListedReport }
 import ./assess_form { AssessForm }
 import ./figures { Figure }
+import ./port_time { Clocks, TimeAgo }
 
-pub view ReportCard(report: ListedReport) {
+pub view ReportCard(report: ListedReport, clocks: Clocks) {
   <li class="card report" tabindex="-1">
     <div class="stack">
       <div class="row">
@@ -18,13 +17,13 @@ pub view ReportCard(report: ListedReport) {
       </div>
       <p class="remarks">{report.remarks}</p>
       <small class="muted">
-        "Noticed by {report.reporter}, {locale.date_time(report.noticed_at)} ("
-        <RelativeTime at={report.noticed_at} is_past={true}/>
+        "Noticed by {report.reporter}, {clocks.date_time(report.noticed_at)} ("
+        <TimeAgo at={report.noticed_at} clocks={clocks}/>
         ")"
       </small>
       if report.outcome is :surveyed(surveyor, measured_at, depth) {
         <p class="status success">
-          "Measured at {depth} m by {surveyor}, {locale.date_time(measured_at)}"
+          "Measured at {depth} m by {surveyor}, {clocks.date_time(measured_at)}"
         </p>
       }
     </div>

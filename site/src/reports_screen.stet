@@ -1,11 +1,15 @@
 // The open reports, and the closed ones.
 import icons { Icon }
+import ../../src/port_zone
 import ../../src/reports
 import ./layout { Shell }
+import ./port_time { Clocks }
 import ./report_card { ReportCard }
 
 view OpenReports() at "/reports" in Shell {
   live open = await Server.reports.open()
+  live time_zone = await Server.port_zone.get()
+  live clocks = Clocks(@time_zone)
 
   <main class="flow">
     <ReportsHeader shows_closed={false}/>
@@ -13,7 +17,7 @@ view OpenReports() at "/reports" in Shell {
     // Those that have no temporary depth come first, since no berth's depth counts them yet.
     <ul class="cards">
       for report in @open.sorted_by(it => it.assessment.temporary is not none) {
-        <ReportCard report={report}/>
+        <ReportCard report={report} clocks={@clocks}/>
       }
     </ul>
   </main>
@@ -21,12 +25,14 @@ view OpenReports() at "/reports" in Shell {
 
 view ClosedReports(before: Text? = none) at "/reports/closed" in Shell {
   live page = await Server.reports.closed(before)
+  live time_zone = await Server.port_zone.get()
+  live clocks = Clocks(@time_zone)
 
   <main class="flow">
     <ReportsHeader shows_closed={true}/>
     if @page.reports.is_empty() { <p class="empty">"There are no closed reports to show."</p> }
     <ul class="cards">
-      for report in @page.reports { <ReportCard report={report}/> }
+      for report in @page.reports { <ReportCard report={report} clocks={@clocks}/> }
     </ul>
     <nav class="row">
       if before is not none { <a href="/reports/closed">"Newest reports"</a> }

@@ -1,11 +1,11 @@
 // One survey request in the ranking, with what each berth beyond it has to gain.
 import locale
-import widgets/relative_time { RelativeTime }
 import ../../share/chart { Stretch }
 import ../../share/ranking { Shoal, Stake }
 import ./figures { DepthChange }
+import ./port_time { Clocks, TimeAgo }
 
-pub view ShoalCard(shoal: Shoal, place: Int, may_survey: Bool) {
+pub view ShoalCard(shoal: Shoal, place: Int, clocks: Clocks, may_survey: Bool) {
   live stretch = shoal.stretch
   live limited = shoal.stakes.filter(stake => stake.is_limited)
   live others = shoal.stakes.filter(stake => not stake.is_limited)
@@ -16,7 +16,7 @@ pub view ShoalCard(shoal: Shoal, place: Int, may_survey: Bool) {
       <header>
         <div>
           <h3><a href="/channel/{@stretch.id}">{@stretch.name}</a></h3>
-          <Doubt stretch={@stretch}/>
+          <Doubt stretch={@stretch} clocks={clocks}/>
         </div>
         <dl class="figures">
           <div><dt>"Limits"</dt><dd>{@limited.size.with_noun("berth", "berths")}</dd></div>
@@ -48,7 +48,7 @@ pub view ShoalCard(shoal: Shoal, place: Int, may_survey: Bool) {
   </li>
 }
 
-view Doubt(stretch: Stretch) {
+view Doubt(stretch: Stretch, clocks: Clocks) {
   <small class="muted">
     if stretch.is_reduced() {
       <strong class="reduced">"{stretch.usable()} m"</strong>
@@ -59,7 +59,7 @@ view Doubt(stretch: Stretch) {
     " · {stretch.open_reports.with_noun("report", "reports")}"
     if stretch.doubted_since is some(since) {
       ", first noticed "
-      <RelativeTime at={since} is_past={true}/>
+      <TimeAgo at={since} clocks={clocks}/>
     }
   </small>
   if stretch.unassessed > 0 { <span class="badge danger">"Needs a temporary depth"</span> }

@@ -1,21 +1,24 @@
 // One stretch, with its open reports and the berths that are reached through it.
 import icons { Icon }
-import locale
 import ../../share/chart { Berth, Chart, Stretch }
 import ../../src/account { Profile }
 import ../../src/log
 import ../../src/port
+import ../../src/port_zone
 import ../../src/reports
 import ./channel_screen { ChannelLayout }
 import ./edit_dialogs { StretchEditor }
 import ./figures { BerthStatus }
 import ./log_screen { LogLines }
+import ./port_time { Clocks }
 import ./report_card { ReportCard }
 
 view StretchScreen(id: Text) at "/channel/{id}" in ChannelLayout {
   live me = await Server.account.me()
   live chart = await Server.port.chart()
   live open = await Server.reports.open()
+  live time_zone = await Server.port_zone.get()
+  live clocks = Clocks(@time_zone)
   live history = await Server.log.lines(id, none)
   live here = @open.filter(report => report.stretch_id == id)
 
@@ -23,16 +26,16 @@ view StretchScreen(id: Text) at "/channel/{id}" in ChannelLayout {
   if @chart.stretch(id) is some(stretch) {
     <title>{stretch.name}</title>
     <StretchHeader stretch={stretch} chart={@chart} me={@me}/>
-    <StretchFigures stretch={stretch}/>
+    <StretchFigures stretch={stretch} clocks={@clocks}/>
     <h2>"Open reports"</h2>
     if @here.is_empty() { <p class="muted">"Nobody doubts this stretch."</p> }
     <ul class="cards">
-      for report in @here { <ReportCard report={report}/> }
+      for report in @here { <ReportCard report={report} clocks={@clocks}/> }
     </ul>
     <h2>"Berths beyond it"</h2>
     <BerthList berths={@chart.berths_beyond(id)}/>
     <h2>"History"</h2>
-    <LogLines lines={@history.lines}/>
+    <LogLines lines={@history.lines} clocks={@clocks}/>
     if @history.next is some(next) { <a href="/log?stretch={id}&before={next}">"Older lines"</a> }
   } else {
     <h1>"That stretch isn't in the channel any more."</h1>
@@ -68,7 +71,7 @@ view StretchHeader(stretch: Stretch, chart: Chart, me: Profile) {
   }
 }
 
-view StretchFigures(stretch: Stretch) {
+view StretchFigures(stretch: Stretch, clocks: Clocks) {
   <dl class="stats">
     <div>
       <dt>"Usable depth"</dt>
@@ -77,7 +80,7 @@ view StretchFigures(stretch: Stretch) {
     <div><dt>"Listed depth"</dt><dd>"{stretch.listed} m"</dd></div>
     <div>
       <dt>"Last measured"</dt>
-      <dd>{stretch.measured_at.map(at => locale.moment_date(at)) else "Not yet"}</dd>
+      <dd>{stretch.measured_at.map(at => clocks.date(at)) else "Not yet"}</dd>
     </div>
   </dl>
 }

@@ -1,8 +1,8 @@
 // The form in which a surveyor enters a measurement. Beside it is what saving that would do, since
 // a slip here could send a ship into water that's too shallow for it.
 import calls
-import locale
 import router
+import zone { LocalTime }
 import widgets/toasts
 import ../../share/chart { Berth }
 import ../../share/closing { is_answered }
@@ -10,26 +10,31 @@ import ../../share/depths { Depth }
 import ../../share/lowerings { depth_to_list, ruling }
 import ../../share/outlook { depth_if_found }
 import ../../src/port
+import ../../src/port_zone
 import ../../src/reports { ListedReport }
 import ../../src/surveys { Request, Tally }
 import ./figures { DepthChange, UncountedBadge }
-import ./forms { DepthField, FormButtons, time_zone_hint }
+import ./forms { DepthField, FormButtons }
 import ./layout { Shell }
+import ./port_time { Clocks }
 
 view SurveyScreen(id: Text) at "/survey/{id}" in Shell {
   live request = await Server.surveys.request(id)
   live chart = await Server.port.chart()
   live open = await Server.reports.open()
+  live time_zone = await Server.port_zone.get()
+  live clocks = Clocks(@time_zone)
   live name = @chart.stretch(id)?.name else ""
   live decision = calls.deciding_on(@request)
   var depth: Depth? = none
 
   // This has no default. If it began as the present, a survey that's entered a day late would close
   // that day's reports.
-  var measured_at: Moment? = none
+  var typed_time: LocalTime? = none
+  live measured_at = @typed_time.map(typed => @clocks.measured_at(typed))
 
-  fn enter(depth: Depth, measured_at: Moment) {
-    tally = await Server.surveys.enter(@decision.seen, depth, measured_at)
+  fn enter(depth: Depth, measured_at: LocalTime) {
+    tally = await Server.surveys.enter(@decision.seen, depth, @clocks.measured_at(measured_at))
     toasts.show(summary(tally), kind: :success)
     router.push("/")
   }
@@ -40,7 +45,7 @@ view SurveyScreen(id: Text) at "/survey/{id}" in Shell {
       <h1>"Survey of {@name}"</h1>
       <p>
         "Listed at {@request.listed} m"
-        if @request.last_measured_at is some(at) { ", last measured {locale.date_time(at)}" }
+        if @request.last_measured_at is some(at) { ", last measured {@clocks.date_time(at)}" }
       </p>
     </hgroup>
     <div class="columns survey">
@@ -55,14 +60,15 @@ view SurveyScreen(id: Text) at "/survey/{id}" in Shell {
         <div class="field">
           <label>
             "When was it measured?"
-            <input name="measured_at" type="datetime-local" value={edit @measured_at} required/>
+            <input name="measured_at" type="datetime-local" value={edit @typed_time} required/>
           </label>
-          <small class="muted">"Give the time that the sounding began. {time_zone_hint()}"</small>
+          <small class="muted">"Give the time that the sounding began. {@clocks.hint()}"</small>
         </div>
         if @depth is some(found) and found > @request.listed {
           <p class="alert warning">"That's {found - @request.listed} m deeper than listed."</p>
         }
-        if (@depth, @measured_at) is (some(found), some(at)) and ruling(found, at, @request.lowerings) is some(why) {
+        if (@depth, @measured_at) is (some(found), some(at))
+            and ruling(found, at, @request.lowerings) is some(why) {
           <p class="alert ruling">{why}</p>
         }
         <FormButtons label="Save survey" on.cancel={router.return_to("/")}/>
@@ -71,6 +77,7 @@ view SurveyScreen(id: Text) at "/survey/{id}" in Shell {
         <ReportPreview
           reports={@open.filter(it => it.stretch_id == id)}
           measured_at={@measured_at}
+          clocks={@clocks}
         />
         <BerthPreview
           berths={@chart.berths_beyond(id)}
@@ -96,7 +103,7 @@ fn summary(tally: Tally) -> Text {
   if tally.still_open == 0 { "{closed}." } else { "{closed}, and left {tally.still_open} open." }
 }
 
-view ReportPreview(reports: [ListedReport], measured_at: Moment?) {
+view ReportPreview(reports: [ListedReport], measured_at: Moment?, clocks: Clocks) {
   <h2>"Open reports"</h2>
   if reports.is_empty() { <p class="muted">"There are none on this stretch."</p> }
   <ul class="list report-preview">
@@ -104,7 +111,7 @@ view ReportPreview(reports: [ListedReport], measured_at: Moment?) {
       <li>
         <div>
           <span class="remarks">{report.remarks}</span>
-          <small>"Noticed by {report.reporter}, {locale.date_time(report.noticed_at)}"</small>
+          <small>"Noticed by {report.reporter}, {clocks.date_time(report.noticed_at)}"</small>
         </div>
         if measured_at is some(at) {
           if is_answered(report.noticed_at, at) {
