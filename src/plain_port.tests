@@ -16,6 +16,7 @@ pub type Call =
   | assess(report_id: Text, depth: Depth)
   | withdraw(report_id: Text)
   | survey(stretch_id: Text, depth: Depth, measured_at: Moment)
+  | void(survey_id: Text)
 
 pub data PlainStretch { name: PlaceName, parent_id: Text?, listed: Depth, measured_at: Moment? }
 pub data PlainBerth { name: PlaceName, stretch_id: Text }
@@ -30,11 +31,21 @@ pub data OpenReport {
   temporary: Depth?,
 }
 
+// A survey that isn't void. `lowered_to` has the depths that its stretch has been given by hand since.
+pub data PlainSurvey {
+  id: Text,
+  stretch_id: Text,
+  stretch_before: PlainStretch,
+  closed: Map<Text, OpenReport>,
+  lowered_to: List<Depth> = [],
+}
+
 pub data PlainPort {
   stretches: Map<Text, PlainStretch> = Map(),
   berths: Map<Text, PlainBerth> = Map(),
   open: Map<Text, OpenReport> = Map(),
   lowerings: List<PlainLowering> = [],
+  surveys: List<PlainSurvey> = [],
 
   // Each name that has been shown, as it's read, with the id of the last to have it.
   stretches_called: Map<Text, Text> = Map(),
@@ -85,6 +96,7 @@ pub fn PlainPort.accepts(self, role: Role, now: Moment, call: Call) -> Bool {
       was = @stretches.get(id) else return false
       is_surveyor and year_ago <= at and at <= now and (was.measured_at else at) <= at
     }
+    :void(id) => is_surveyor and @stretches.any((stretch_id, _) => @last_survey(stretch_id) == id)
   }
 }
 
@@ -100,6 +112,9 @@ pub fn PlainPort.apply(edit self, role: Role, now: Moment, call: Call, new_id: S
     :edit_stretch(id, parent_id, name, listed) => {
       if listed < @stretch(id).listed {
         @lowerings.push(PlainLowering { stretch_id: id, at: now, depth: listed })
+        for edit survey in @surveys {
+          if survey.stretch_id == id { survey.lowered_to.push(listed) }
+        }
       }
 
       @stretches[id] = PlainStretch { ..@stretch(id), name, parent_id, listed }
@@ -120,13 +135,28 @@ pub fn PlainPort.apply(edit self, role: Role, now: Moment, call: Call, new_id: S
         if lowering.stretch_id == id and lowering.at >= at { listed = min(listed, lowering.depth) }
       }
 
-      @stretches[id] = PlainStretch { ..@stretch(id), listed, measured_at: at }
+      var closed = copy @open
       @open.retain((_, it) => it.stretch_id != id or it.noticed_at >= at)
+      closed.retain((report_id, _) => not @open.has(report_id))
+      @surveys.push(PlainSurvey { id: new_id, stretch_id: id, stretch_before: @stretch(id), closed })
+      @stretches[id] = PlainStretch { ..@stretch(id), listed, measured_at: at }
+    }
+    :void(id) => {
+      survey = @surveys.remove(@surveys.find_where(it => it.id == id) else panic("it was accepted"))
+      var listed = survey.stretch_before.listed
+      for depth in survey.lowered_to { listed = min(listed, depth) }
+      measured_at = survey.stretch_before.measured_at
+      @stretches[survey.stretch_id] = PlainStretch { ..@stretch(survey.stretch_id), listed, measured_at }
+      for report_id, report in survey.closed { @open[report_id] = report }
     }
   }
 
   for id, it in @stretches { @stretches_called[as_read(it.name)] = id }
   for id, it in @berths { @berths_called[as_read(it.name)] = id }
+}
+
+pub fn PlainPort.last_survey(self, stretch_id: Str) -> Text? {
+  @surveys.last_where(it => it.stretch_id == stretch_id)?.id
 }
 
 fn PlainPort.is_on_channel(self, id: Text?) -> Bool { id is none or @stretches.has(id else "") }

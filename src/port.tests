@@ -50,8 +50,10 @@ type Deed =
   | assess(report: Pick, depth: Level)
   | withdraw(report: Pick)
   | survey(stretch: Pick, depth: Level, measured: When)
+  | void(survey: Pick)
+  | void_last(stretch: Pick)
 
-type Relisting = lower(Level) | survey(Level, StepsAgo) | old_survey(Level, HoursAgo)
+type Relisting = lower(Level) | survey(Level, StepsAgo) | old_survey(Level, HoursAgo) | void
 
 const morning = Moment.epoch() + 10_000h
 
@@ -62,6 +64,7 @@ data Day {
   stretch_ids: List<Text> = [],
   berth_ids: List<Text> = [],
   report_ids: List<Text> = [],
+  survey_ids: List<Text> = ["no such survey"],
 }
 
 test "whatever people do, the server agrees with a plain port" (steps: List<(Role, Deed)>) {
@@ -82,7 +85,9 @@ test "each role's every next step is accepted or refused as the plain port says"
 }
 
 // Nor do they often keep to one stretch, where the order of these decides what's listed.
-test "surveys and lowerings of one stretch agree with the plain port" (steps: List<Relisting>) {
+test "one stretch's surveys, lowerings and voidings agree with the plain port" (
+  steps: List<Relisting>,
+) {
   set_time_limit(2m)
   var day = day_after(opening)
   for step in steps {
@@ -90,8 +95,27 @@ test "surveys and lowerings of one stretch agree with the plain port" (steps: Li
       :lower(level) => day.step(:office, :edit_stretch(0, none, level, none))
       :survey(level, steps_ago) => day.step(:surveyor, :survey(0, level, :at_step(steps_ago)))
       :old_survey(level, hours) => day.step(:surveyor, :survey(0, level, :ago(hours)))
+      :void => day.step(:surveyor, :void_last(0))
     }
   }
+}
+
+test "entering a survey and at once voiding it leaves the port as it was" (
+  steps: List<(Role, Deed)>,
+  stretch: Pick,
+  depth: Level,
+  when: When,
+) {
+  set_time_limit(2m)
+  var day = day_after(opening)
+  for (role, deed) in steps { _ = day.step(role, deed) }
+  before = copy day.db
+  if not day.step(:surveyor, :survey(stretch, depth, when)) { return }
+  expect day.step(:surveyor, :void_last(stretch))
+
+  // The warnings and the ranking are worked out from the chart alone.
+  expect read_chart(day.db) == read_chart(before)
+  expect day.db.reports.all().values() == before.reports.all().values()
 }
 
 // If the opening were refused by both, the tests above would pass on an empty port.
@@ -118,14 +142,18 @@ const opening: List<(Role, Deed)> = [
   (:office, :assess(1, 10)),
 ]
 
-// This adds a surveyed stretch with nothing on it, a removed stretch and berth, a withdrawn report,
-// a surveyor's own reports, of which one has its reading overruled, and a renamed stretch and
-// berth.
+// This adds a surveyed stretch with nothing on it, a void survey, a removed stretch and berth, a
+// withdrawn report, a surveyor's own reports, of which one has its reading overruled, and a renamed
+// stretch and berth.
 const afternoon: List<(Role, Deed)> = [
   (:admin, :add_stretch(2, 9, :fresh)),
+  (:surveyor, :survey(4, 12, :ago(4))),
   (:surveyor, :survey(4, 10, :ago(3))),
+  (:surveyor, :survey(4, 13, :ago(1))),
+  (:surveyor, :void_last(4)),
   (:office, :add_stretch(none, 9, :fresh)),
   (:office, :add_berth(5, :fresh)),
+  (:surveyor, :survey(5, 10, :ago(3))),
   (:surveyor, :remove_berth(3)),
   (:surveyor, :remove_stretch(5)),
   (:office, :report(2, :ago(2))),
@@ -146,7 +174,7 @@ fn deeds_to_try() -> List<Deed> {
   picks: [Pick] = [0, 1, 2, 3, 4, 5]
   for row in picks {
     deeds.extend([:remove_stretch(row), :remove_berth(row), :withdraw(row), :move_to_sea(row)])
-    deeds.extend([:edit_stretch(row, none, none, none), :edit_berth(row, none, none)])
+    deeds.extend([:edit_stretch(row, none, none, none), :edit_berth(row, none, none), :void(row)])
     for spelling in Spelling.all {
       name = Name.like(row, spelling)
       deeds.extend([:edit_stretch(0, none, none, name), :edit_berth(0, none, name)])
@@ -198,6 +226,7 @@ fn Day.step(edit self, role: Role, deed: Deed) -> Bool {
   if call is :add_stretch(..) { @stretch_ids.push(new_id) }
   if call is :add_berth(..) { @berth_ids.push(new_id) }
   if call is :report(..) { @report_ids.push(new_id) }
+  if call is :survey(..) { @survey_ids.push(new_id) }
 
   @check_what_is_shown()
   for id, _ in before.berths {
@@ -228,7 +257,7 @@ fn Day.check_what_is_shown(self) {
   chart = read_chart(@db)
   expect chart == @plain.chart()
   expect @db.reports.all().keys().filter(id => @db.reports.get(id)?.status == :open)
-    == @plain.open.keys()
+    == @plain.open.keys().sorted()
   expect @plain.requests() == ranking.rank(chart).map(shoal => PlainRequest {
     stretch_id: shoal.stretch.id,
     since: shoal.since,
@@ -301,6 +330,8 @@ fn Day.call_for(self, deed: Deed) -> Call {
     :assess(choice, depth) => :assess(pick(@report_ids, choice), Meters(depth))
     :withdraw(choice) => :withdraw(pick(@report_ids, choice))
     :survey(choice, depth, when) => :survey(pick(@stretch_ids, choice), Meters(depth), @time(when))
+    :void(choice) => :void(pick(@survey_ids, choice))
+    :void_last(choice) => :void(@plain.last_survey(pick(@stretch_ids, choice)) else "")
   }
 }
 
@@ -363,8 +394,11 @@ fn perform(edit db: State, edit tx: Tx, call: Call) -> Text {
       reports.assess(edit db, edit tx, seen, depth)
     }
     :withdraw(id) => reports.withdraw(edit db, edit tx, id)
-    :survey(id, depth, at) =>
+    :survey(id, depth, at) => {
       _ = surveys.enter(edit db, edit tx, Seen.of(surveys.current_request(db, id)), depth, at)
+      return db.stretches.get(id)?.survey_id else panic("it has just been surveyed")
+    }
+    :void(_) => fail calls.not_found()  // There's no such mutation.
   }
 
   ""
