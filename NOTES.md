@@ -1,9 +1,7 @@
 # Notes
 
 ## Open questions
-The brief leaves these open. Each says what the app does today. They can show more water than there is, so they need an answer before a real port relies on it.
-
-- **Can a survey be undone?** No. One with the wrong stretch or too late a time closes reports for good, so someone has to report those again. A time that's too late also keeps the true one from being entered. A surveyor could be allowed to void a survey.
+None.
 
 ## Rules that must always hold
 
@@ -16,13 +14,13 @@ Everyone is invited by an admin. A visitor sees only the sign-in form.
 | Report shallow water, and withdraw their own report until it has a temporary depth | yes | yes | yes | yes |
 | Give a report a temporary depth, or lower one | | yes | yes | yes |
 | Add or rename a stretch or a berth, or lower a listed depth | | yes | yes | yes |
-| Enter a survey, raise a temporary depth or set one deeper than the reading, move or remove a stretch or a berth, or pass one's old name on to another | | | yes | |
+| Enter or void a survey, raise a temporary depth or set one deeper than the reading, move or remove a stretch or a berth, or pass one's old name on to another | | | yes | |
 | See email addresses, invite and disable people, give roles | | | | yes |
 
 ### Depths
 - A berth's depth is always the smallest along its route from the sea, counting temporary depths on open reports.
 - Only surveyors can raise a depth. That covers the roundabout ways too: closing a report that has a temporary depth, changing a route, removing a stretch or a berth to add it again deeper, and giving its old name to another.
-- A survey's measurement becomes the listed depth, even if it's shallower. If the stretch was lowered by hand at or after the time of measurement, the survey lists the smallest of those depths and its own. A listed depth goes up in no other way.
+- A survey's measurement becomes the listed depth, even if it's shallower. If the stretch was lowered by hand at or after the time of measurement, the survey lists the smallest of those depths and its own. A listed depth only goes up by a survey, or by voiding one.
 - A survey never lists a stretch deeper than it was lowered to by hand since the measurement. First listing a stretch isn't a lowering.
 - Only a surveyor can overrule a pilot's reading with a deeper figure. The office and the admin may still lower a temporary depth to any figure, or save it as it is.
 - Only a survey gets rid of a temporary depth.
@@ -33,11 +31,14 @@ Everyone is invited by an admin. A visitor sees only the sign-in form.
 - A survey never closes a report of something noticed after the measurement was taken.
 - A survey closes every open report on its stretch that was noticed before the measurement, and none on another stretch.
 - No device's time zone changes which reports a survey closes.
-- An older measurement never replaces a newer one.
+- An older measurement never replaces a newer one that isn't void.
+- Only an existing stretch's last-entered survey that isn't void can be voided, and that takes a reason. The survey before it is then the latest again.
+- Voiding reopens just the reports that the survey closed, with their temporary depths. The listed depth returns to what it was just before the survey, or to the smallest that it has been lowered to by hand since, if that's smaller.
+- Entering a survey and at once voiding it leaves every depth, open report, warning and rank as it was.
 - Nothing is noticed or measured in the future.
-- Nobody reports, surveys or adds to the log in someone else's name.
+- Nobody reports, surveys, voids or adds to the log in someone else's name.
 - Every change to a stretch, a berth or a report adds a line to the log.
-- What a pilot reported is never rewritten or deleted. Nor is a closed report, a survey or a line of the log.
+- What a pilot reported is never rewritten or deleted. Nor is a survey, a voiding or a line of the log. A closed report only changes by reopening, when its survey is voided.
 
 ## Other rules that a user would notice
 - Depths are in meters below chart datum, to a tenth, from 0.0 to 99.9. Tides are left to the pilot.
@@ -54,6 +55,8 @@ Everyone is invited by an admin. A visitor sees only the sign-in form.
 - There's no limit on one person's reports. Thousands of open ones slow every screen, until the admin disables that person and a survey closes them.
 - A survey that a later lowering overrules is still recorded as measured, and closes its reports. The form's preview and the log say which depth stands, and why.
 - A report that comes in after a survey was entered stays open, even if it was noticed before the measurement. A surveyor can enter that measurement again to close it, which is also how a mistyped depth is corrected.
+- Any surveyor may void a survey, whoever entered it, from the stretch's page. The reason has up to 1,000 characters and can't be blank, and the log gives it with their name.
+- Before voiding, a surveyor sees the reports that will reopen and each berth's depth before and after. If any of that has changed since, the voiding is refused.
 - A stretch can only be removed once it has no open report, and nothing lies beyond it.
 - No two stretches are given the same name, and nor are two berths. Case, extra spaces and invisible characters don't make a name different.
 - A report whose time is left blank is dated when it arrives, by the server's clock. So is one that's up to five minutes ahead, since a pilot's watch may be fast.

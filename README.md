@@ -31,26 +31,28 @@ These stop at the figures. That the screens draw them, and draw the warning, is 
 **Every change, by any mutation,** including one that's added later. Each of these, but for the first sentence, is checked again as the change is saved.
 - **Nobody but a surveyor can make a berth deeper.** Nor can anyone else raise a listed or a temporary depth, or move or remove a stretch or a berth. This follows a berth through any renaming. That its old name doesn't go to a deeper one is only checked, as below.
 - **A survey closes just the open reports on its own stretch that were noticed before it was measured,** going by the times that are saved.
-- **A survey's measurement becomes the listed depth,** whether it's deeper or shallower, unless the stretch has been lowered further by hand since it was measured. An existing stretch's listed depth goes up in no other way, and an older measurement never replaces a newer one.
+- **A survey's measurement becomes the listed depth,** whether it's deeper or shallower, unless the stretch has been lowered further by hand since it was measured. Apart from voiding, an existing stretch's listed depth goes up in no other way, and an older measurement never replaces a newer one.
 - **A survey never lists a stretch deeper than it was lowered to by hand since the measurement.** Each lowering is kept, with its time.
+- **Only a surveyor voids a survey, and only a stretch's latest.** Just the reports that it closed reopen, as they were. The survey before it is the latest again, and the listed depth is the smallest of the one that it replaced and any lowering since.
 - **Only a surveyor gives a report a temporary depth that's deeper than its reading.** Others can only keep or lower such a depth.
 - Only a survey gets rid of a temporary depth, and none is set deeper than the listed depth. A pilot can't set one, or change the channel.
-- Reports, surveys and lines of the log are in the name of whoever enters them, and aren't dated in the future. Only its filer withdraws a report. What was reported, closed reports, surveys and the log are never rewritten.
+- Reports, surveys, voidings and lines of the log are in the name of whoever enters them, and aren't dated in the future. Only its filer withdraws a report. What was reported, surveys, voidings and the log are never rewritten, and a closed report only changes when voiding reopens it.
 - A change to a stretch, a berth or a report adds a line to the log. What the line says is only tested.
 - A berth is only put on a stretch that exists, and so is an open report. A stretch that's in use isn't removed.
 
-**What's accepted:** a report, a temporary depth, a withdrawal or a survey is accepted just when NOTES.md allows it and the person's screen is up to date. It's saved with the depth and the time that the page sent, except that a report with no time, or from a fast clock, is dated when it arrives. If a report's time could be either of two moments, it gets the latest that has come. That the page reads a typed time rightly is only tested, and so is that the survey form is sent all of a stretch's open reports.
+**What's accepted:** a report, a temporary depth, a withdrawal, a survey or a voiding is accepted just when NOTES.md allows it and the person's screen is up to date. It's saved with the depth and the time that the page sent, except that a report with no time, or from a fast clock, is dated when it arrives. If a report's time could be either of two moments, it gets the latest that has come. That the page reads a typed time rightly is only tested, and so is that the survey form is sent all of a stretch's open reports.
 
 ## What's only checked or tested
 - **Checked on every change,** which is refused if it fails: every stretch has a route from the sea, with no circle, no two stretches or berths are given one name, only a surveyor passes an old name on, and only an admin sets someone else's name. Working out a route only ends because of the first. Names that were given up before the table `name_holders` was added aren't known.
 - **Checked by the compiler:** only the modules for accounts and routing may look up an email address, no mutation may skip the proofs, and no form may read the device's clock, or call the functions that go by its time zone (package.stet).
-- **Tested against a plain model,** on generated days and on each role's next steps from one day: that each change to the port is accepted or refused as it should be, the whole chart and ranking after it, and that no name gets deeper water without a surveyor. This is what covers accepting changes to stretches and berths.
+- **Tested against a plain model,** on generated days and on each role's next steps from one day: that each change to the port is accepted or refused as it should be, the whole chart and ranking after it, that no name gets deeper water without a surveyor, and that a survey that's voided at once leaves the chart and the reports as they were. This is what covers accepting changes to stretches and berths.
 - **Tested by scenes:** that visitors see nothing, that nobody but an admin can tell an email address from any reply or refusal, and what the pages show, including the lists of reports and the survey form's preview. They also cover stale screens, races, lost replies, crashes, changes of the clocks, and that a device's time zone changes nothing that's saved or shown.
 - **Neither:** that the times and depths that people enter are true.
 
 ## Data from earlier releases
 It still opens, but back it up first, since an earlier release can't open it afterwards.
 - **Lowerings from before stretches kept them aren't known,** so an old sounding can still undo one.
+- **A survey from before voiding was added can't be voided,** since the depth that it replaced wasn't kept. The refusal says so.
 
 ## Finding your way
 - src/state.stet is the saved data, src/rules.stet its rules, and src/access.stet who may do what. src/port.stet works out the depths. src/true_chart.stet and src/deepening.stet are only for proofs. Everyone who is invited may read every table, so none is `Private`.

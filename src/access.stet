@@ -14,6 +14,7 @@ pub table Action | refusal: Str {
   reroute        | "Only a surveyor can move or remove a stretch or a berth, since that could raise a depth."
   pass_on_name   | "That used to be another place's name. Only a surveyor can pass it on, since that could raise a depth."
   survey         | "Only a surveyor can enter a survey."
+  void_survey    | "Only a surveyor can void a survey."
   manage_people  | "Only an admin can manage people."
 }
 
@@ -21,7 +22,7 @@ pub table Action | refusal: Str {
 table may(role: Role, action: Action) -> Bool {
   :pilot    | _                        => false
   _         | :assess or :keep_channel => true
-  :surveyor | :raise_depth or :reroute or :pass_on_name or :survey => true
+  :surveyor | :raise_depth or :reroute or :pass_on_name or :survey or :void_survey => true
   :admin    | :manage_people           => true
   _         | _                        => false
 }
@@ -35,7 +36,7 @@ pub fn permit(rank: Int, action: Action) {
   // This is the table in NOTES.md, read by its rows.
   claim succeeds == match action {
     :assess | :keep_channel => roles.with_rank(rank) is not :pilot
-    :raise_depth | :reroute | :pass_on_name | :survey => rank == Role.surveyor.rank()
+    :raise_depth | :reroute | :pass_on_name | :survey | :void_survey => rank == Role.surveyor.rank()
     :manage_people => rank == Role.admin.rank()
   }
 

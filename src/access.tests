@@ -36,7 +36,8 @@ const not_for_pilots = """
   /_calls/reports/withdraw /_calls/log/* /_calls/port_zone/get
   """
 
-const only_for_surveyors = "/_calls/surveys/* /_calls/channel/remove /_calls/berths/remove"
+const only_for_surveyors =
+  "/_calls/surveys/* /_calls/voiding/* /_calls/channel/remove /_calls/berths/remove"
 
 // This is called for each of two users, on one server. If the test can't make an export work, it
 // prints a line to add here, and a release waits for that.

@@ -14,7 +14,7 @@ export query chart(_user: User, db: State) -> Chart {
   read_chart(db)
 }
 
-fn read_chart(db: State) -> Chart {
+pub fn read_chart(db: State) -> Chart {
   claim is_true_chart(db, result)
 
   // A berth is never without its warning while a report on the way has no temporary depth.

@@ -13,6 +13,7 @@ import ./plain_port { Call, PlainPort, PlainRequest, as_read }
 import ./reports { Assessment }
 import ./roles { Role }
 import ./surveys
+import ./voiding
 
 // There are few depths, times and names, so that ties are common. A Pick chooses among the rows
 // there have been, so it may be one that has since been closed or removed.
@@ -398,7 +399,7 @@ fn perform(edit db: State, edit tx: Tx, call: Call) -> Text {
       _ = surveys.enter(edit db, edit tx, Seen.of(surveys.current_request(db, id)), depth, at)
       return db.stretches.get(id)?.survey_id else panic("it has just been surveyed")
     }
-    :void(_) => fail calls.not_found()  // There's no such mutation.
+    :void(id) => voiding.void(edit db, edit tx, Seen.of(voiding.current_preview(db, id)), "A slip")
   }
 
   ""

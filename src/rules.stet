@@ -10,7 +10,16 @@ pub State is saved_state.Stored {
 
   fn rules(before: State, after: State, edit tx: saved_state.Tx) {
     // A new table won't compile until it's listed here, as a reminder to give it rules.
-    State { names, log, name_holders, stretches: _, berths: _, reports: _, surveys: _ } = after
+    State {
+      names,
+      log,
+      name_holders,
+      stretches: _,
+      berths: _,
+      reports: _,
+      surveys: _,
+      voidings: _,
+    } = after
 
     tx.guard_rule(
       "only an admin can set someone else's name",
@@ -55,8 +64,10 @@ pub State is saved_state.Stored {
     )
     proved require kept_own_reports
 
-    kept_on_record =
-      tx.keeps_rule("a report is never rewritten or reopened", keeps_reports(before, after))
+    kept_on_record = tx.keeps_rule(
+      "a report is never rewritten, and only voiding reopens one",
+      keeps_reports(before, after),
+    )
     proved require kept_on_record
 
     kept_withdrawals = tx.keeps_rule(
@@ -125,6 +136,28 @@ pub State is saved_state.Stored {
     )
     proved require kept_lowered
 
+    kept_replaced =
+      tx.keeps_rule("a survey records what it replaces", records_replaced(before, after))
+    proved require kept_replaced
+
+    kept_own_voidings = tx.keeps_rule(
+      "a voiding is a surveyor's own, and is final",
+      adds_own_voidings(before, after, tx.user_id, tx.role),
+    )
+    proved require kept_own_voidings
+
+    kept_restored = tx.keeps_rule(
+      "voiding takes back a stretch's latest survey, and no lowering",
+      restores_stretches(before, after),
+    )
+    proved require kept_restored
+
+    kept_reopened = tx.keeps_rule(
+      "voiding reopens all that the survey closed",
+      reopens_all_reports(before, after),
+    )
+    proved require kept_reopened
+
     kept_log = tx.keeps_rule("the log is never edited", log.all_old_rows(before.log, _ => false))
     proved require kept_log
 
@@ -157,7 +190,7 @@ pub State is saved_state.Stored {
     // Otherwise it would be in no survey request, and limit no berth.
     doubt_the_channel = after.reports.all_changes(before.reports, (_, was, now) => {
       report = now else return true
-      was is not none
+      was?.status == :open
         or report.status is not :open
         or after.stretches.has(report.sighting.stretch_id)
     })
@@ -260,6 +293,10 @@ fn files_own_reports(before: State, after: State, user_id: Str, time: Moment) ->
 fn keeps_reports(before: State, after: State) -> Bool {
   after.reports.all_changes(before.reports, (_, was, now) => {
     earlier = was else return true
+    if earlier.status is :surveyed(survey_id) and is_just_voided(before, after, survey_id) {
+      return now == Report { ..earlier, status: :open }
+    }
+
     now?.sighting == earlier.sighting and (earlier.status is :open or now == was)
   })
 }
@@ -334,6 +371,7 @@ fn lists_what_was_measured(before: State, after: State) -> Bool {
   after.stretches.all_changes(before.stretches, (id, was, now) => {
     (some(earlier), some(later)) = (was, now) else return true
     if later.survey_id == earlier.survey_id and later.listed <= earlier.listed { return true }
+    if loses_its_survey(before, after, id, earlier) { return true }  // See `restores_stretches`.
     survey_id = later.survey_id else return false
     survey = after.surveys.get(survey_id) else return false
     not before.surveys.has(survey_id)
@@ -362,12 +400,14 @@ fn is_listed_by(stretch: Stretch, survey: Survey) -> Bool {
 
 // ## Lowerings
 
-// A listed depth that goes down with no survey has been lowered by hand.
+// A listed depth that goes down with no survey or voiding has been lowered by hand.
 fn records_lowerings(before: State, after: State, time: Moment) -> Bool {
-  after.stretches.all_changes(before.stretches, (_, was, now) => {
+  after.stretches.all_changes(before.stretches, (id, was, now) => {
     later = now else return true
     earlier = was else return later.lowerings.is_empty()
-    if later.listed < earlier.listed and not is_just_entered(before, after, later.survey_id) {
+    if later.listed < earlier.listed
+        and not is_just_entered(before, after, later.survey_id)
+        and not loses_its_survey(before, after, id, earlier) {
       later.lowerings == earlier.lowerings + [Lowering { at: time, depth: later.listed }]
     } else {
       later.lowerings == earlier.lowerings
@@ -380,6 +420,61 @@ fn undoes_no_lowering(before: State, after: State) -> Bool {
     (none, some(survey)) = (was, now) else return true
     stretch = after.stretches.get(survey.stretch_id) else return true
     stretch.lowerings.all(it => it.at < survey.measured_at or stretch.listed <= it.depth)
+  })
+}
+
+// ## Voiding
+
+fn is_just_voided(before: State, after: State, survey_id: Str) -> Bool {
+  after.voidings.has(survey_id) and not before.voidings.has(survey_id)
+}
+
+// Whether this change voids what was the stretch's latest survey.
+fn loses_its_survey(before: State, after: State, stretch_id: Str, was: Stretch) -> Bool {
+  was.survey_id is some(id)
+    and is_just_voided(before, after, id)
+    and before.surveys.get(id)?.stretch_id == stretch_id
+}
+
+fn records_replaced(before: State, after: State) -> Bool {
+  after.surveys.all_changes(before.surveys, (_, was, now) => {
+    (none, some(survey)) = (was, now) else return true
+    stretch = before.stretches.get(survey.stretch_id) else return false
+    survey.replaced is some(replaced)
+      and replaced.listed == stretch.listed
+      and replaced.survey_id == stretch.survey_id
+      and replaced.lowering_count == stretch.lowerings.size
+  })
+}
+
+fn adds_own_voidings(before: State, after: State, user_id: Str, rank: Int) -> Bool {
+  after.voidings.all_changes(before.voidings, (_, was, now) => {
+    (none, some(added)) = (was, now) else return was == now
+    rank == Role.surveyor.rank() and added.surveyor_id == user_id
+  })
+}
+
+fn restores_stretches(before: State, after: State) -> Bool {
+  after.voidings.all_changes(before.voidings, (id, was, now) => {
+    (none, some(_)) = (was, now) else return true
+    survey = before.surveys.get(id) else return false
+    replaced = survey.replaced else return false
+    earlier = before.stretches.get(survey.stretch_id) else return false
+    later = after.stretches.get(survey.stretch_id) else return false
+    since = earlier.lowerings[replaced.lowering_count..]
+    earlier.survey_id == id
+      and later.survey_id == replaced.survey_id
+      and later.listed <= replaced.listed
+      and since.all(it => later.listed <= it.depth)
+      and (later.listed == replaced.listed or since.any(it => later.listed == it.depth))
+  })
+}
+
+// `keeps_reports` says that no others reopen, and that these keep their temporary depths.
+fn reopens_all_reports(before: State, after: State) -> Bool {
+  after.voidings.all_changes(before.voidings, (id, was, now) => {
+    left = after.reports.all_with_key(it => it.closed_by, id).values()
+    was == now or not left.any(report => report.status is :surveyed(_))
   })
 }
 

@@ -5,7 +5,7 @@
 //                      └─ South Reach 14.0 ── Oil Jetty
 import calls { Edit, ExportCall, Seen }
 import server/scenarios { TestClient }
-import ../share/chart { Chart }
+import ../share/chart { Chart, Stretch }
 import ../share/depths { Depth }
 import ./berths
 import ./channel { StretchDetails }
@@ -48,6 +48,10 @@ pub fn bar_and_quay() -> SmallPort {
 
 pub fn SmallPort.chart(self) -> Chart { @pilot.send(Server.port.chart()) }
 
+pub fn SmallPort.charted(self, stretch_id: Str) -> Stretch {
+  @chart().stretch(stretch_id) else panic("it isn't charted")
+}
+
 // Those of Ore Quay, Dry Dock and Oil Jetty, which begin as 12.0, 9.0 and 13.0.
 pub fn SmallPort.depths(self) -> List<Depth> { @chart().berths.map(berth => berth.depth) }
 
@@ -75,7 +79,7 @@ pub fn SmallPort.doubt(self, stretch_id: Str, depth: Depth, ago: Duration = 2h) 
 
 // Has the office lower a stretch's listed depth by hand.
 pub fn SmallPort.lower(self, stretch_id: Str, listed: Depth) {
-  was = @chart().stretch(stretch_id) else panic("it isn't charted")
+  was = @charted(stretch_id)
   seen = StretchDetails { name: was.name, parent_id: was.parent_id, listed: was.listed }
   change = Edit.of(seen, StretchDetails { ..seen, listed })
   _ = @office.send(Server.channel.update(stretch_id, change))

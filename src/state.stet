@@ -33,7 +33,8 @@ pub type PlaceKind = stretch | berth
 pub fn PlaceKind.key(self, name: Str) -> (Text, Text) { (@name, place_key(name)) }
 
 // A length of channel. `parent_id` is the next one toward the sea, and is none if it starts there.
-// `survey_id` is its latest survey, and `lowerings` are in the order that they were made.
+// `survey_id` is its latest survey that isn't void, and `lowerings` are in the order that they were
+// made.
 pub data Stretch {
   name: PlaceName,
   parent_id: Text?,
@@ -81,16 +82,33 @@ pub type ReportStatus = open | withdrawn | surveyed(survey_id: Text)
 // `temporary` is the cautious depth that the survey office has given it.
 pub data Report { sighting: Sighting, temporary: Depth? = none, status: ReportStatus = :open }
 
-// `open_on` finds a stretch's open reports by its id.
-pub data ReportIndexes { open_on: store.Index<Text> }
+// `open_on` finds a stretch's open reports by its id, and `closed_by` those that a survey closed.
+pub data ReportIndexes { open_on: store.Index<Text>, closed_by: store.Index<Text> }
 
 pub ReportIndexes is store.Indexes<Text, Report> {
   fn add_keys(edit self, _id: Text, report: Report) {
     if report.status is :open { @open_on.add(report.sighting.stretch_id) }
+    if report.status is :surveyed(survey_id) { @closed_by.add(survey_id) }
   }
 }
 
-pub data Survey { stretch_id: Text, surveyor_id: Text, measured_at: Moment, depth: Depth }
+// How a stretch stood just before a survey was entered.
+pub data Replaced { listed: Depth, survey_id: Text?, lowering_count: Size }
+
+// `replaced` is none for a survey from a release that didn't keep it.
+pub data Survey {
+  stretch_id: Text,
+  surveyor_id: Text,
+  measured_at: Moment,
+  depth: Depth,
+  replaced: Replaced? = none,
+}
+
+pub type Reason = Text
+  where not unicode.trim(it).is_empty() and it.char_count() <= 1_000,
+    "Give a reason, in up to 1,000 characters."
+
+pub data Voiding { surveyor_id: Text, reason: Reason }
 
 pub type Topic = channel | report | survey
 
@@ -119,6 +137,7 @@ pub type State {
   pub berths: store.Table<Text, Berth, store.InMemory, BerthIndexes> = store.Table(),
   pub reports: store.Table<Text, Report, store.InMemory, ReportIndexes> = store.Table(),
   pub surveys: store.Table<Text, Survey> = store.Table(),
+  pub voidings: store.Table<Text, Voiding> = store.Table(),  // by the survey's id
   pub log: store.Table<Text, LogEntry, store.InMemory, LogIndexes> = store.Table(),
 
   // The id of the last stretch or berth to have a name, which may since have been renamed or

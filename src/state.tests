@@ -78,7 +78,14 @@ fn survey_at(measured_at: Moment) -> Survey {
 // Saves a survey of the reach with none of the mutation's checks. By default it closes all three of
 // the open reports, which were noticed at ten.
 fn force_survey(edit db: State, survey: Survey, closing: [Str] = ["new", "bo's", "assessed"]) {
-  db.surveys.put("next", survey)
+  was = db.stretches.get("reach") else panic("it's in the small port")
+  replaced = Replaced {
+    listed: was.listed,
+    survey_id: was.survey_id,
+    lowering_count: was.lowerings.size,
+  }
+
+  db.surveys.put("next", Survey { ..survey, replaced })
   _ = db.stretches.update("reach", reach => {
     reach.listed = 11.5
     reach.survey_id = "next"
@@ -177,8 +184,8 @@ test "a report is of what its own filer has already noticed" {
     == rule
 }
 
-test "a report is never rewritten or reopened" {
-  rule = "a report is never rewritten or reopened"
+test "a report is never rewritten, and only voiding reopens one" {
+  rule = "a report is never rewritten, and only voiding reopens one"
   expect broken_by(:surveyor, db => db.reports.remove(each("new", "old"))) == rule
   expect broken_by(:surveyor, db => db.reports.put("new", report_by("ann", noticed_at: noon - 9h)))
     == rule
@@ -354,6 +361,78 @@ test "only a smaller lowering since the measurement takes its place" {
     force_survey(edit db, Survey { ..survey_at(noon - age), depth })
     list_reach(edit db, 8.0)
   }) == broken
+}
+
+test "a survey records what it replaces" {
+  truth = Replaced { listed: 11.0, survey_id: "last", lowering_count: 0 }
+  untruths: [Replaced?] = [
+    none,
+    Replaced { ..truth, listed: 12.0 },
+    Replaced { ..truth, survey_id: none },
+    Replaced { ..truth, lowering_count: 1 },
+  ]
+  for replaced in untruths {
+    expect broken_by(:surveyor, db => {
+      force_survey(edit db, survey_at(noon))
+      db.surveys.put("next", Survey { ..survey_at(noon), replaced })
+    }) == "a survey records what it replaces"
+  }
+}
+
+fn surveyed_port() -> State {
+  var db = small_port()
+  force_survey(edit db, survey_at(noon - 1h))
+  db
+}
+
+const anns_voiding = Voiding { surveyor_id: "ann", reason: "A slip" }
+
+// Voids the survey that `force_survey` saved, with none of the mutation's checks.
+fn force_voiding(edit db: State) {
+  db.voidings.put("next", anns_voiding)
+  _ = db.stretches.update("reach", reach => { reach.survey_id = "last" })
+  list_reach(edit db, 11.0)
+  for id in ["new", "bo's", "assessed"] { set_status(edit db, id, :open) }
+}
+
+// Returns the rule that Ann would break by voiding that survey with this slip.
+fn broken_by_voiding(before: State, slip: fn(edit State)) -> Text {
+  broken_from(before, :surveyor, db => {
+    force_voiding(edit db)
+    slip(edit db)
+  })
+}
+
+test "a voiding is a surveyor's own, and is final" {
+  rule = "a voiding is a surveyor's own, and is final"
+  var port = surveyed_port()
+  by_bo = Voiding { ..anns_voiding, surveyor_id: "bo" }
+  expect broken_by_voiding(port, _ => {}) == ""
+  expect broken_by_voiding(port, db => db.voidings.put("next", by_bo)) == rule
+  expect broken_from(port, each(:office, :admin), db => force_voiding(edit db)) == rule
+  force_voiding(edit port)
+  expect broken_from(port, :surveyor, db => db.voidings.remove("next")) == rule
+}
+
+test "voiding takes back a stretch's latest survey, and no lowering" {
+  rule = "voiding takes back a stretch's latest survey, and no lowering"
+  var port = surveyed_port()
+  expect broken_from(port, :surveyor, db => db.voidings.put("last", anns_voiding)) == rule
+  expect broken_by_voiding(port, db => list_reach(edit db, each(10.9, 11.1))) == rule
+  expect broken_by_voiding(port, db => _ =
+      db.stretches.update("reach", it => { it.survey_id = none }))
+    == rule
+  lower_reach(edit port, 8.0, noon)
+  expect broken_by_voiding(port, _ => {}) == rule
+  expect broken_by_voiding(port, db => list_reach(edit db, 8.0)) == ""
+}
+
+test "voiding reopens just what the survey closed, as it was" {
+  (port, rule) = (surveyed_port(), "a report is never rewritten, and only voiding reopens one")
+  expect broken_by_voiding(port, db => set_status(edit db, "old", :open)) == rule
+  expect broken_by_voiding(port, db => set_temporary(edit db, "assessed", none)) == rule
+  expect broken_by_voiding(port, db => set_status(edit db, "new", :surveyed("next")))
+    == "voiding reopens all that the survey closed"
 }
 
 test "a stretch that's in use isn't removed" {

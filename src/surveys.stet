@@ -8,7 +8,7 @@ import ./access
 import ./channel
 import ./log
 import ./roles { Role }
-import ./state { Report, State, Stretch, Survey }
+import ./state { Replaced, Report, State, Stretch, Survey }
 import ./times
 
 pub data OpenReport { key id: Text, noticed_at: Moment, temporary: Depth? }
@@ -69,7 +69,8 @@ export mutation enter(
   }
 
   id = tx.new_id()
-  survey = Survey { stretch_id, surveyor_id: tx.user_id, measured_at, depth }
+  replaced = Replaced { listed: stretch.listed, survey_id: stretch.survey_id, lowering_count: stretch.lowerings.size }
+  survey = Survey { stretch_id, surveyor_id: tx.user_id, measured_at, depth, replaced }
   db.surveys.insert(id, survey)
   listed = depth_to_list(depth, measured_at, stretch.lowerings)
   db.stretches.put(stretch_id, Stretch { ..stretch, listed, survey_id: id })

@@ -1,10 +1,127 @@
 // Taking back a mistaken survey.
+import tasks
 import test_tabs
+import server/saved_state
 import server/scenarios
+import server/scenarios { wait }
+import ./account { signed_in }
 import ./main { play }
-import ./small_port { bar_and_quay }
+import ./people { invited }
+import ./reports
+import ./small_port { SmallPort, bar_and_quay, small_port }
+import ./surveys
 
 with scenarios
+
+// The screen for voiding a stretch's last survey, as the surveyor sees it now.
+fn last_preview(port: SmallPort, stretch_id: Str) -> Seen<Preview> {
+  id = port.surveyor.send(Server.voiding.last_survey(stretch_id)) else panic("it has no survey")
+  Seen.of(port.surveyor.send(Server.voiding.preview(id)))
+}
+
+fn void_last(port: SmallPort) {
+  port.surveyor.send(Server.voiding.void(last_preview(port, port.bar), "A slip"))
+}
+
+test "any surveyor can void a survey, nobody else can, and the log says who did and why" {
+  play(() => {
+    port = bar_and_quay()
+    _ = (
+      port.doubt(port.bar, 9.0, ago: 4h),
+      port.doubt(port.bar, 10.0),
+      port.survey(port.bar, 12.5),
+    )
+    voiding = Server.voiding.void(last_preview(port, port.bar), "It was dated late.")
+    for person in [copy port.pilot, copy port.office, signed_in("admin")] {
+      expect person.send(voiding) fails e and e.message == "Only a surveyor can void a survey."
+    }
+
+    invited("tom", :surveyor).0.send(voiding)
+    expect port.depths() == [9.0] and port.open_reports().size == 2
+    lines = port.pilot.send(Server.log.lines(port.bar, none)).lines
+    expect lines[..2].map(it => "{it.person} {it.text}") == [
+      "tom voided sam's survey of 12.5 m in Bar, which is now listed at 12.0 m, and reopened 2 reports. Reason: It was dated late.",
+      "sam measured 12.5 m in Bar, which was listed at 12.0 m, and closed 2 reports",
+    ]
+  })
+}
+
+test "a reason has up to 1,000 characters, and isn't blank" {
+  expect Reason.of("é".repeat(1_000)) is not none and Reason.of("e".repeat(1_001)) is none
+  expect Reason.of(each("", " \n", "\u{a0}")) is none
+}
+
+test "surveys are voided from the last one back, and a lowering between them stays" {
+  play(() => {
+    port = bar_and_quay()
+    _ = port.survey(port.bar, 9.0)
+    first = last_preview(port, port.bar)
+    port.lower(port.bar, 8.0)
+    wait(2m)
+    _ = port.survey(port.bar, 11.0, ago: 1m)
+    expect port.surveyor.send(Server.voiding.void(first, "A slip")) fails e
+      and e.message.contains("has to be voided first")
+    expect port.depths() == [11.0]
+
+    void_last(port)
+    expect port.depths() == [8.0] and port.charted(port.bar).measured_at == first.value.measured_at
+    void_last(port)
+    expect port.depths() == [8.0] and port.charted(port.bar).measured_at is none
+    expect port.surveyor.send(Server.voiding.last_survey(port.bar)) is none
+  })
+}
+
+test "of two surveyors who void a survey at once, one is refused, and the survey before it stays" {
+  play(() => {
+    simulate(only: [], () => {
+      port = bar_and_quay()
+      _ = (port.survey(port.bar, 11.0, ago: 3h), port.survey(port.bar, 6.0))
+      voiding = Server.voiding.void(last_preview(port, port.bar), "Wrong stretch")
+      people = [copy port.surveyor, invited("tom", :surveyor).0]
+      replies = tasks.map_index(2, i => people[i].post_call(voiding))
+      expect replies.count(reply => reply.status() < 300) == 1
+      expect replies.all(reply => reply.status() < 500) and port.depths() == [11.0]
+    })
+  })
+}
+
+test "a screen is stale once a berth's depth has changed, even through another stretch" {
+  play(() => {
+    port = small_port()
+    _ = port.survey(port.north, 10.0)
+    voiding = Server.voiding.void(last_preview(port, port.north), "A slip")
+    port.lower(each(copy port.north, copy port.bar), 9.5)
+    expect port.surveyor.send(voiding) fails e and e.code == "changed_elsewhere"
+  })
+}
+
+test "a survey from an earlier release can't be voided, though one after it can" {
+  at = Moment.epoch() + 10_000h
+  var db = State {}, tx = saved_state.fake_tx("sam", at, Role.surveyor.rank())
+  db.stretches.insert("bar", Stretch {
+    name: "Bar",
+    parent_id: none,
+    listed: 9.0,
+    survey_id: "old",
+  })
+
+  db.surveys.insert("old", Survey {
+    stretch_id: "bar",
+    surveyor_id: "sam",
+    measured_at: at - 1h,
+    depth: 9.0,
+  })
+
+  before = read_chart(db)
+  _ = surveys.enter(edit db, edit tx, Seen.of(surveys.current_request(db, "bar")), 11.0, at)
+  id = channel.stretch(db, "bar").survey_id else panic("it has just been surveyed")
+  void(edit db, edit tx, Seen.of(current_preview(db, id)), "A slip")
+  expect read_chart(db) == before
+  expect current_preview(db, "old") fails e
+    and e.message.contains("it was entered before the desk kept the depth that a survey replaces")
+}
+
+// ## Through the page
 
 test "a survey that was dated late is voided, and entered again with its true time" with test_tabs {
   play(() => {
@@ -18,7 +135,7 @@ test "a survey that was dated late is voided, and entered again with its true ti
     tab.type("Why is it void?", "It was dated two hours late.")
     tab.click("Void survey")
     expect port.open_reports().size == 2
-    expect port.chart().stretches[0].listed == 12.0 and port.depths() == [9.0]
+    expect port.charted(port.bar).listed == 12.0 and port.depths() == [9.0]
 
     _ = port.survey(port.bar, 12.5, ago: 3h)
     expect port.open_reports().map(it => it.id) == [later] and port.depths() == [10.0]
