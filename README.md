@@ -40,13 +40,13 @@ These stop at the figures. That the screens draw them, and draw the warning, is 
 - A change to a stretch, a berth or a report adds a line to the log. What the line says is only tested.
 - A berth is only put on a stretch that exists, and so is an open report. A stretch that's in use isn't removed.
 
-**What's accepted:** a report, a temporary depth, a withdrawal, a survey or a voiding is accepted just when NOTES.md allows it and the person's screen is up to date. It's saved with the depth and the time that the page sent, except that a report with no time, or from a fast clock, is dated when it arrives. If a report's time could be either of two moments, it gets the latest that has come. That the page reads a typed time rightly is only tested, and so is that the survey form is sent all of a stretch's open reports.
+**What's accepted:** a report, a temporary depth, a withdrawal, a survey or a voiding is accepted just when NOTES.md allows it and the person's screen is up to date. It's saved with the depth and the time that the page sent, except that a report with no time, or from a fast clock, is dated when it arrives. If a report's time could be either of two moments, it gets the latest that has come. That the page reads a typed time rightly is only tested, and so is that the survey form is sent all of a stretch's open reports, and that a voiding's preview is true.
 
 ## What's only checked or tested
 - **Checked on every change,** which is refused if it fails: every stretch has a route from the sea, with no circle, no two stretches or berths are given one name, only a surveyor passes an old name on, and only an admin sets someone else's name. Working out a route only ends because of the first. Names that were given up before the table `name_holders` was added aren't known.
 - **Checked by the compiler:** only the modules for accounts and routing may look up an email address, no mutation may skip the proofs, and no form may read the device's clock, or call the functions that go by its time zone (package.stet).
 - **Tested against a plain model,** on generated days and on each role's next steps from one day: that each change to the port is accepted or refused as it should be, the whole chart and ranking after it, that no name gets deeper water without a surveyor, and that a survey that's voided at once leaves the chart and the reports as they were. This is what covers accepting changes to stretches and berths.
-- **Tested by scenes:** that visitors see nothing, that nobody but an admin can tell an email address from any reply or refusal, and what the pages show, including the lists of reports and the survey form's preview. They also cover stale screens, races, lost replies, crashes, changes of the clocks, and that a device's time zone changes nothing that's saved or shown.
+- **Tested by scenes:** that visitors see nothing, that nobody but an admin can tell an email address from any reply or refusal, and what the pages show, including the lists of reports and the previews of a survey and a voiding. They also cover stale screens, races, lost replies, crashes, changes of the clocks, and that a device's time zone changes nothing that's saved or shown.
 - **Neither:** that the times and depths that people enter are true.
 
 ## Data from earlier releases

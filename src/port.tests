@@ -399,10 +399,26 @@ fn perform(edit db: State, edit tx: Tx, call: Call) -> Text {
       _ = surveys.enter(edit db, edit tx, Seen.of(surveys.current_request(db, id)), depth, at)
       return db.stretches.get(id)?.survey_id else panic("it has just been surveyed")
     }
-    :void(id) => voiding.void(edit db, edit tx, Seen.of(voiding.current_preview(db, id)), "A slip")
+    :void(id) => void_as_previewed(edit db, edit tx, id)
   }
 
   ""
+}
+
+// Voids a survey, and sees that what the surveyor was shown is just what happens.
+fn void_as_previewed(edit db: State, edit tx: Tx, id: Str) {
+  (before, shown) = (copy db, voiding.current_preview(db, id))
+  voiding.void(edit db, edit tx, Seen.of(shown), "A slip")
+  expect shown.reports.map(it => it.id)
+    == db.reports.all().keys().filter(key => db.reports.get(key) != before.reports.get(key))
+  expect shown.berths
+    == read_chart(db).berths_beyond(shown.stretch_id).map(now => voiding.BerthChange {
+      id: now.id,
+      name: now.name,
+      from: berth(before, now.id).depth,
+      to: now.depth,
+      is_warned: now.unassessed() > 0,
+    })
 }
 
 // For a row that has gone, these two make something up, so that it's the mutation that refuses.

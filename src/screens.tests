@@ -1,6 +1,8 @@
 // Tests that go through every screen.
+import calls { Seen }
 import test_tabs { css }
 import server/scenarios
+import server/scenarios { TestClient }
 import ../share/chart { Berth }
 import ./account { signed_in }
 import ./main { play }
@@ -9,16 +11,20 @@ import ./port
 import ./roles { Role }
 import ./sample
 import ./small_port { small_port }
+import ./surveys
 import ./times { tab_in }
+import ./voiding
 
 with scenarios, test_tabs
 
-// Every screen that a surveyor can open, for this berth and the stretch that it lies on.
-fn screens_about(berth: Berth) -> List<Text> {
+// Every screen that a surveyor can open, for this berth and the stretch that it lies on, which has
+// to have been surveyed.
+fn screens_about(berth: Berth, surveyor: TestClient) -> List<Text> {
   stretch_id = berth.stretch_id()
+  survey_id = surveyor.send(Server.voiding.last_survey(stretch_id)) else panic("it has no survey")
   [
     "/", "/berths", "/berths/{berth.id}", "/reports", "/reports/closed", "/reports/new", "/channel",
-    "/channel/{stretch_id}", "/survey/{stretch_id}", "/log", "/account",
+    "/channel/{stretch_id}", "/survey/{stretch_id}", "/void/{survey_id}", "/log", "/account",
   ]
 }
 
@@ -28,9 +34,12 @@ test "every screen fits a phone" {
     admin = signed_in("admin")
     admin.send(Server.sample.load())
     berth = copy admin.send(Server.port.chart()).berths[4]
-    tab = invited("sam", :surveyor).0.open_tab("/")
+    sam = invited("sam", :surveyor).0
+    request = Seen.of(sam.send(Server.surveys.request(berth.stretch_id())))
+    _ = sam.send(Server.surveys.enter(request, 10.5, Clock.now() - 100h))
+    tab = sam.open_tab("/")
     tab.resize(360, 740)
-    for path in screens_about(berth) {
+    for path in screens_about(berth, sam) {
       tab.visit(path)
       expect tab.is_visible(css(".shell > main")) and not tab.overflows_horizontally(css("html"))
     }
@@ -41,9 +50,10 @@ test "no screen gives a berth's depth without warning of a report that isn't cou
   set_time_limit(2m)
   play(() => {
     small = small_port()
+    _ = small.survey(small.cut, 9.0)
     _ = small.report(each(copy small.bar, copy small.cut))
     tab = small.surveyor.open_tab("/")
-    unwarned = screens_about(small.chart().berths[1]).filter(path => {
+    unwarned = screens_about(small.chart().berths[1], small.surveyor).filter(path => {
       tab.visit(path)
 
       // The log names berths too, but gives no depth for them.
@@ -66,7 +76,7 @@ test "every screen gives its times in the port's zone, whatever the device's is"
     _ = small.report(small.cut, ago: 30h)
     _ = (small.survey(small.cut, 9.0, ago: 12h), small.report(small.cut, ago: 150m))
     (local, abroad) = (tab_in("Asia/Kathmandu", "sam"), tab_in(device, "sam"))
-    for path in screens_about(small.chart().berths[1]) {
+    for path in screens_about(small.chart().berths[1], small.surveyor) {
       local.visit(path)
       abroad.visit(path)
       expect abroad.texts(css("main")) == local.texts(css("main"))

@@ -1,6 +1,6 @@
 // Taking back a mistaken survey.
 import tasks
-import test_tabs
+import test_tabs { css }
 import server/saved_state
 import server/scenarios
 import server/scenarios { wait }
@@ -132,12 +132,42 @@ test "a survey that was dated late is voided, and entered again with its true ti
 
     tab = port.surveyor.open_tab("/channel/{port.bar}")
     tab.click("Void last survey")
+    expect tab.is_visible("Measured at 12.5 m by sam, Mar 1, 2027, 8:00 AM")
+    expect tab.texts(css(".report-preview .badge")) == ["Temporary 9.0 m", "Temporary 10.0 m"]
+    expect tab.texts(css(".change")) == ["12.5 → 12.0 m", "12.5 → 9.0 m"]
+    tab.type("Why is it void?", "  ")
+    tab.click("Void survey")
+    expect tab.is_visible("Give a reason, in up to 1,000 characters.") and port.depths() == [12.5]
     tab.type("Why is it void?", "It was dated two hours late.")
     tab.click("Void survey")
+    expect tab.address() == "/channel/{port.bar}" and not tab.is_visible("Void last survey")
     expect port.open_reports().size == 2
     expect port.charted(port.bar).listed == 12.0 and port.depths() == [9.0]
 
     _ = port.survey(port.bar, 12.5, ago: 3h)
     expect port.open_reports().map(it => it.id) == [later] and port.depths() == [10.0]
+  })
+}
+
+test "voiding brings a warning back, and a second surveyor's screen is refused" with test_tabs {
+  play(() => {
+    port = bar_and_quay()
+    id = port.report(port.bar)
+    port.pilot.send(Server.reports.withdraw(port.report(port.bar)))
+    _ = port.survey(port.bar, 6.0)
+    path: Text = "/void/{last_preview(port, port.bar).value.survey_id}"
+    (first, second) = (port.surveyor.open_tab(path), invited("tom", :surveyor).0.open_tab(path))
+    for tab in [first, second] { tab.type("Why is it void?", "Wrong stretch") }
+    expect first.texts(css(".berth-preview li")) == ["Quay Report not counted yet 6.0 → 12.0 m"]
+
+    second.set_network(:late_request(5s))
+    second.click("Void survey")
+    first.click("Void survey")
+    lines = port.pilot.send(Server.log.lines(none, none))
+    wait(30s)
+    expect second.has_text(css("main"), "That survey has already been voided.")
+    expect port.pilot.send(Server.log.lines(none, none)) == lines
+    expect port.depths() == [12.0] and port.charted(port.bar).unassessed == 1
+    expect port.open_reports().map(it => it.id) == [id]
   })
 }

@@ -16,6 +16,7 @@ import ./reset_screens
 import ./sign_in { SignInForm }
 import ./stretch_screen
 import ./survey_screen
+import ./void_screen
 
 const config = site.Config {}
 

@@ -12,6 +12,7 @@ import ./figures { BerthStatus }
 import ./log_screen { LogLines }
 import ./port_time { Clocks }
 import ./report_card { ReportCard }
+import ./void_screen { VoidLink }
 
 view StretchScreen(id: Text) at "/channel/{id}" in ChannelLayout {
   live me = await Server.account.me()
@@ -56,6 +57,7 @@ view StretchHeader(stretch: Stretch, chart: Chart, me: Profile) {
       <a class="button" href="/reports/new?stretch={stretch.id}">
         <Icon name={icons.flag}/>"Report"
       </a>
+      if me.allowed.has(:void_survey) { <VoidLink stretch_id={stretch.id}/> }
       if me.allowed.has(:survey) {
         <a class="button primary" href="/survey/{stretch.id}">"Enter survey"</a>
       }

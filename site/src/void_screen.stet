@@ -1,0 +1,90 @@
+// The form in which a surveyor voids a survey, beside what that would do. Its address names the
+// survey and not the stretch, so that a second press can never void the one before.
+import calls
+import router
+import widgets/toasts
+import ../../src/port_zone
+import ../../src/state { Reason }
+import ../../src/voiding { BerthChange, Reopening }
+import ./figures { DepthChange, UncountedBadge }
+import ./forms { FormButtons }
+import ./layout { Shell }
+import ./port_time { Clocks }
+
+// Only draw this for a surveyor. It's empty if the stretch has no survey left.
+pub view VoidLink(stretch_id: Str) {
+  live last = Server.voiding.last_survey(stretch_id)
+
+  if @last is some(some(id)) { <a class="button" href="/void/{id}">"Void last survey"</a> }
+}
+
+view VoidScreen(id: Text) at "/void/{id}" in Shell {
+  live preview = await Server.voiding.preview(id)
+  live time_zone = await Server.port_zone.get()
+  live clocks = Clocks(@time_zone)
+  live decision = calls.deciding_on(@preview)
+
+  fn confirm(reason: Reason) {
+    stretch_id = copy @preview.stretch_id
+    await Server.voiding.void(@decision.seen, reason)
+    toasts.show("The survey has been voided.", kind: :success)
+    router.replace("/channel/{stretch_id}")
+  }
+
+  <title>"Void a survey of {@preview.stretch_name}"</title>
+  <main class="flow">
+    <hgroup>
+      <h1>"Void a survey of {@preview.stretch_name}"</h1>
+      <p>"Measured at {@preview.measured} m by {@preview.surveyor}, {@clocks.date_time(@preview.measured_at)}"</p>
+    </hgroup>
+    <div class="columns survey">
+      <form class="card" on.submit={await confirm(form)}>
+        <div>
+          <label>"Why is it void?" <textarea name="reason" rows="3" required></textarea></label>
+        </div>
+        <p class="alert warning">"This can't be undone. The survey stays on record, and the log will give your name and your reason."</p>
+        <FormButtons label="Void survey" on.cancel={router.return_to("/channel/{@preview.stretch_id}")}/>
+      </form>
+      <div class="stack wide">
+        <h2>"Listed depth"</h2>
+        <DepthChange from={@preview.listed_from} to={@preview.listed_to}/>
+        <Reopenings reports={@preview.reports} clocks={@clocks}/>
+        <BerthChanges berths={@preview.berths}/>
+      </div>
+    </div>
+  </main>
+}
+
+view Reopenings(reports: [Reopening], clocks: Clocks) {
+  <h2>"Reports that will reopen"</h2>
+  if reports.is_empty() { <p class="muted">"This survey closed none."</p> }
+  <ul class="list report-preview">
+    for report in reports {
+      <li>
+        <div>
+          <span class="remarks">{report.remarks}</span>
+          <small>"Noticed by {report.reporter}, {clocks.date_time(report.noticed_at)}"</small>
+        </div>
+        if report.temporary is some(depth) {
+          <span class="badge warning">"Temporary {depth} m"</span>
+        } else {
+          <span class="badge danger">"Needs a temporary depth"</span>
+        }
+      </li>
+    }
+  </ul>
+}
+
+view BerthChanges(berths: [BerthChange]) {
+  <h2>"Berths beyond it"</h2>
+  if berths.is_empty() { <p class="muted">"No berth is reached through this stretch."</p> }
+  <ul class="list berth-preview">
+    for berth in berths {
+      <li>
+        <div>{berth.name}</div>
+        if berth.is_warned { <UncountedBadge/> }
+        <DepthChange from={berth.from} to={berth.to}/>
+      </li>
+    }
+  </ul>
+}
