@@ -474,7 +474,7 @@ fn restores_stretches(before: State, after: State) -> Bool {
 fn reopens_all_reports(before: State, after: State) -> Bool {
   after.voidings.all_changes(before.voidings, (id, was, now) => {
     left = after.reports.all_with_key(it => it.closed_by, id).values()
-    was == now or not left.any(report => report.status is :surveyed(_))
+    was == now or not left.any(report => report.status is :surveyed(closer) and closer == id)
   })
 }
 
