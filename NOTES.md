@@ -63,6 +63,7 @@ Everyone is invited by an admin. A visitor sees only the sign-in form.
 - A stretch or a berth can take its own old name back, unless another has had it since. Once a surveyor has removed it, its names are free.
 - A time that's over a year ago is refused as a likely slip.
 - The office is offered the pilot's reading less 0.3 m as a temporary depth, and may choose another up to the reading.
+- The map shows every stretch's and berth's whole name, with no overlaps. A long name goes on several lines.
 - The sample port can only be loaded while the channel is empty, and its reports stay on record.
 - Every time is typed and shown in the port's zone, on every device, and each field for a time names that zone.
 - In the hour that the port's clocks repeat as they go back, a report gets the later of the two moments, if that has come, and a survey the earlier. A time that they skip is read as if they hadn't changed yet, so Berlin's 02:30 becomes 03:30.

@@ -46,7 +46,7 @@ These stop at the figures. That the screens draw them, and draw the warning, is 
 - **Checked on every change,** which is refused if it fails: every stretch has a route from the sea, with no circle, no two stretches or berths are given one name, only a surveyor passes an old name on, and only an admin sets someone else's name. Working out a route only ends because of the first. Names that were given up before the table `name_holders` was added aren't known.
 - **Checked by the compiler:** only the modules for accounts and routing may look up an email address, no mutation may skip the proofs, and no form may read the device's clock, or call the functions that go by its time zone (package.stet).
 - **Tested against a plain model,** on generated days and on each role's next steps from one day: that each change to the port is accepted or refused as it should be, the whole chart and ranking after it, that no name gets deeper water without a surveyor, and that a survey that's voided at once leaves the chart and the reports as they were. This is what covers accepting changes to stretches and berths.
-- **Tested by scenes:** that visitors see nothing, that nobody but an admin can tell an email address from any reply or refusal, and what the pages show, including the lists of reports and the previews of a survey and a voiding. They also cover stale screens, races, lost replies, crashes, changes of the clocks, and that a device's time zone changes nothing that's saved or shown.
+- **Tested by scenes:** that visitors see nothing, that nobody but an admin can tell an email address from any reply or refusal, and what the pages show, including the whole names on the map, the lists of reports and the previews of a survey and a voiding. They also cover stale screens, races, lost replies, crashes, changes of the clocks, and that a device's time zone changes nothing that's saved or shown.
 - **Neither:** that the times and depths that people enter are true.
 
 ## Data from earlier releases

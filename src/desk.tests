@@ -103,7 +103,7 @@ test "a trip to two shoals can win back more than the sum of each" {
   })
 }
 
-test "a large port's map goes below the ranking, with its long names cut short" {
+test "a large port's map goes below the ranking, with its long names whole" {
   play(() => {
     port = small_port()
     tab = port.pilot.open_tab("/")
@@ -114,7 +114,7 @@ test "a large port's map goes below the ranking, with its long names cut short" 
 
     wait(5s)
     expect tab.count(css("figure")) == 1 and tab.count(css(".requests + figure")) == 1
-    expect tab.texts(css(".berth text"))[0] == "0 Woodchip Termin…"
+    expect tab.texts(css(".berth text"))[0] == "0 Woodchip Terminal East"
     expect tab.title() == "Which Shoal to Survey First"
   })
 }

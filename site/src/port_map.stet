@@ -3,46 +3,70 @@
 import extra/zoomable { Zoomable }
 import ../../share/chart { Chart, listed_along }
 import ../../share/ranking { Shoal }
+import ./map_labels { Label, line_height }
 import ./map_layout
 import ./map_layout { Grid, PlacedBerth, PlacedStretch }
 
 // These are in the drawing's own units, which are about pixels.
 const sea_width = 44.0
 const bend_width = 36.0
-const stretch_width = 168.0
-const berth_width = 210.0
-const row_height = 36.0
 const margin = 10.0
 
 // A small port is drawn in this much room too, so that it isn't blown up.
 const least_width = 1000.0
 
-fn left_of(column: Int) -> F64 {
-  sea_width + bend_width + F64(column) * (stretch_width + bend_width)
+// Each column is as wide as its widest name needs, and the rows are as tall as the tallest needs.
+data Sizes { column_widths: List<F64>, berth_width: F64 = 210.0, row_height: F64 = 36.0 }
+
+// What's added to a name's width is for its depth and the gaps around them.
+fn Sizes.new(grid: Grid) -> Sizes {
+  var sizes = Sizes { column_widths: List.filled(grid.columns, 168.0) }, extra_height = 0.0
+  for _, placed in grid.stretches {
+    label = Label(placed.stretch.name)
+    edit width = sizes.column_widths[placed.column]
+    width = max(width, label.width() + 62.0)
+    extra_height = max(extra_height, label.extra_height())
+  }
+
+  for placed in grid.berths {
+    label = Label(placed.berth.name)
+    sizes.berth_width = max(sizes.berth_width, label.width() + 88.0)
+    extra_height = max(extra_height, label.extra_height())
+  }
+
+  sizes.row_height += extra_height
+  sizes
 }
 
-fn middle_of(row: F64) -> F64 { margin + (row + 0.5) * row_height }
+fn Sizes.left_of(self, column: Int) -> F64 {
+  sea_width + F64(column + 1) * bend_width + @column_widths[..column].sum()
+}
+
+fn Sizes.middle_of(self, row: F64) -> F64 { margin + (row + 0.5) * @row_height }
 
 pub view PortMap(chart: Chart, shoals: [Shoal]) {
   live grid = map_layout.arrange(chart)
-  live width = max(least_width, left_of(@grid.columns) + berth_width)
-  live height = F64(max(@grid.rows, 6)) * row_height + 2.0 * margin
+  live sizes = Sizes(@grid)
+  live width = max(least_width, @sizes.left_of(@grid.columns) + @sizes.berth_width)
+  live height = F64(max(@grid.rows, 6)) * @sizes.row_height + 2.0 * margin
   var pointed_at: Text? = none
   live lit = @pointed_at.map(id => routes_through(chart, id))
 
   <figure>
-    <Zoomable label="Map of the port">
+    // However wide it is, a phone can zoom in far enough to read it.
+    <Zoomable label="Map of the port" most={max(8.0, @width / 250.0)}>
       <svg viewBox="0 0 {@width} {@height}">
         <rect class="sea" width={sea_width} height={@height}/>
         <text class="sea-name" transform="translate(22 16) rotate(-90)">"Open sea"</text>
         for id, placed in @grid.stretches {
-          <path class="bend" class.dim={@lit?.has(id) == false} d={way_in(@grid, placed)}/>
+          <path class="bend" class.dim={@lit?.has(id) == false} d={way_in(@grid, @sizes, placed)}/>
         }
         for placed in @grid.berths key placed.berth.id {
           <BerthMark
             grid={@grid}
             placed={placed}
-            x={@width - berth_width}
+            sizes={@sizes}
+            x={@width - @sizes.berth_width}
             class.dim={@lit?.has(placed.berth.id) == false}
             on.pointerenter={@pointed_at = placed.berth.id}
             on.pointerleave={@pointed_at = none}
@@ -51,6 +75,7 @@ pub view PortMap(chart: Chart, shoals: [Shoal]) {
         for id, placed in @grid.stretches {
           <StretchMark
             placed={placed}
+            sizes={@sizes}
             rank={shoals.find_where(shoal => shoal.stretch.id == id)}
             class.dim={@lit?.has(id) == false}
             on.pointerenter={@pointed_at = id}
@@ -76,14 +101,17 @@ fn bend(x: F64, from_y: F64, to_y: F64) -> Text {
   "M {x} {from_y} C {halfway} {from_y} {halfway} {to_y} {x + bend_width} {to_y}"
 }
 
-fn way_in(grid: Grid, placed: PlacedStretch) -> Text {
+fn way_in(grid: Grid, sizes: Sizes, placed: PlacedStretch) -> Text {
   from_row = grid.stretches.get(placed.stretch.parent_id else "")?.row else placed.row
-  bend(left_of(placed.column) - bend_width, middle_of(from_row), middle_of(placed.row))
+  bend(sizes.left_of(placed.column) - bend_width, sizes.middle_of(from_row), sizes.middle_of(placed.row))
 }
 
 // `rank` is its place among the survey requests, counting from 0.
-view StretchMark(placed: PlacedStretch, rank: Int?, ...g) {
+view StretchMark(placed: PlacedStretch, sizes: Sizes, rank: Int?, ...g) {
   live stretch = placed.stretch
+  live label = Label(placed.stretch.name)
+  live width = sizes.column_widths[placed.column]
+  live height = 26.0 + @label.extra_height()
 
   <g
     class="stretch"
@@ -93,10 +121,10 @@ view StretchMark(placed: PlacedStretch, rank: Int?, ...g) {
   >
     <a href="/channel/{@stretch.id}" aria-label="{@stretch.name}, {@stretch.usable()} m">
       <title>{@stretch.name}</title>
-      <g transform="translate({left_of(placed.column)} {middle_of(placed.row)})">
-        <rect y="-13" width={stretch_width} height="26" rx="6"/>
-        <text x="14">{shortened(@stretch.name, 15)}</text>
-        <text class="depth" x={stretch_width - 8.0}>"{@stretch.usable()}"</text>
+      <g transform="translate({sizes.left_of(placed.column)} {sizes.middle_of(placed.row)})">
+        <rect y={-@height / 2.0} width={@width} height={@height} rx="6"/>
+        <Name label={@label} x={14.0} y={0.0}/>
+        <text class="depth" x={@width - 8.0}>"{@stretch.usable()}"</text>
         if rank is some(place) {
           <circle cx="-1" r="10"/>
           <text class="rank" x="-1">"{place + 1}"</text>
@@ -106,9 +134,9 @@ view StretchMark(placed: PlacedStretch, rank: Int?, ...g) {
   </g>
 }
 
-view BerthMark(grid: Grid, placed: PlacedBerth, x: F64, ...g) {
+view BerthMark(grid: Grid, placed: PlacedBerth, sizes: Sizes, x: F64, ...g) {
   live berth = placed.berth
-  live y = middle_of(placed.row)
+  live y = sizes.middle_of(placed.row)
 
   <g
     class="berth"
@@ -117,15 +145,26 @@ view BerthMark(grid: Grid, placed: PlacedBerth, x: F64, ...g) {
     ...
   >
     if grid.stretches.get(@berth.stretch_id()) is some(last) {
-      <path d="{bend(left_of(last.column) + stretch_width, middle_of(last.row), @y)} H {x}"/>
+      right = sizes.left_of(last.column) + sizes.column_widths[last.column]
+      <path d="{bend(right, sizes.middle_of(last.row), @y)} H {x}"/>
     }
     <a href="/berths/{@berth.id}" aria-label="{@berth.name}, {@berth.depth} m">
       <title>{@berth.name}</title>
       <circle cx={x} cy={@y} r="5"/>
-      <text x={x + 14.0} y={@y}>{shortened(@berth.name, 18)}</text>
-      <text class="depth" x={x + berth_width - 14.0} y={@y}>"{@berth.depth} m"</text>
+      <Name label={Label(@berth.name)} x={x + 14.0} y={@y}/>
+      <text class="depth" x={x + sizes.berth_width - 14.0} y={@y}>"{@berth.depth} m"</text>
     </a>
   </g>
+}
+
+// `y` is the middle of its lines.
+view Name(label: Label, x: F64, y: F64) {
+  <text>
+    for i, line in label.lines key i {
+      if i > 0 { " " }
+      <tspan x={x} y={y - label.extra_height() / 2.0 + F64(i) * line_height} textLength={line.width} lengthAdjust="spacingAndGlyphs">{line.text}</tspan>
+    }
+  </text>
 }
 
 view Legend() {
@@ -137,8 +176,4 @@ view Legend() {
       "Meters below chart datum. Circled numbers are the order to survey in."
     </span>
   </figcaption>
-}
-
-fn shortened(name: Str, most_bytes: Int) -> Text {
-  if name.size <= most_bytes { name } else { "{name.first_bytes(most_bytes - 1).trim()}…" }
 }
