@@ -31,7 +31,8 @@ pub data OpenReport {
   temporary: Depth?,
 }
 
-// A survey that isn't void. `lowered_to` has the depths that its stretch has been given by hand since.
+// A survey that isn't void. `lowered_to` has the depths that its stretch has been given by hand
+// since.
 pub data PlainSurvey {
   id: Text,
   stretch_id: Text,
@@ -138,7 +139,13 @@ pub fn PlainPort.apply(edit self, role: Role, now: Moment, call: Call, new_id: S
       var closed = copy @open
       @open.retain((_, it) => it.stretch_id != id or it.noticed_at >= at)
       closed.retain((report_id, _) => not @open.has(report_id))
-      @surveys.push(PlainSurvey { id: new_id, stretch_id: id, stretch_before: @stretch(id), closed })
+      @surveys.push(PlainSurvey {
+        id: new_id,
+        stretch_id: id,
+        stretch_before: @stretch(id),
+        closed,
+      })
+
       @stretches[id] = PlainStretch { ..@stretch(id), listed, measured_at: at }
     }
     :void(id) => {
@@ -146,7 +153,12 @@ pub fn PlainPort.apply(edit self, role: Role, now: Moment, call: Call, new_id: S
       var listed = survey.stretch_before.listed
       for depth in survey.lowered_to { listed = min(listed, depth) }
       measured_at = survey.stretch_before.measured_at
-      @stretches[survey.stretch_id] = PlainStretch { ..@stretch(survey.stretch_id), listed, measured_at }
+      @stretches[survey.stretch_id] = PlainStretch {
+        ..@stretch(survey.stretch_id),
+        listed,
+        measured_at,
+      }
+
       for report_id, report in survey.closed { @open[report_id] = report }
     }
   }

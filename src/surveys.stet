@@ -69,7 +69,12 @@ export mutation enter(
   }
 
   id = tx.new_id()
-  replaced = Replaced { listed: stretch.listed, survey_id: stretch.survey_id, lowering_count: stretch.lowerings.size }
+  replaced = Replaced {
+    listed: stretch.listed,
+    survey_id: stretch.survey_id,
+    lowering_count: stretch.lowerings.size,
+  }
+
   survey = Survey { stretch_id, surveyor_id: tx.user_id, measured_at, depth, replaced }
   db.surveys.insert(id, survey)
   listed = depth_to_list(depth, measured_at, stretch.lowerings)

@@ -103,7 +103,11 @@ fn bend(x: F64, from_y: F64, to_y: F64) -> Text {
 
 fn way_in(grid: Grid, sizes: Sizes, placed: PlacedStretch) -> Text {
   from_row = grid.stretches.get(placed.stretch.parent_id else "")?.row else placed.row
-  bend(sizes.left_of(placed.column) - bend_width, sizes.middle_of(from_row), sizes.middle_of(placed.row))
+  bend(
+    sizes.left_of(placed.column) - bend_width,
+    sizes.middle_of(from_row),
+    sizes.middle_of(placed.row),
+  )
 }
 
 // `rank` is its place among the survey requests, counting from 0.
@@ -162,7 +166,14 @@ view Name(label: Label, x: F64, y: F64) {
   <text>
     for i, line in label.lines key i {
       if i > 0 { " " }
-      <tspan x={x} y={y - label.extra_height() / 2.0 + F64(i) * line_height} textLength={line.width} lengthAdjust="spacingAndGlyphs">{line.text}</tspan>
+      <tspan
+        x={x}
+        y={y - label.extra_height() / 2.0 + F64(i) * line_height}
+        textLength={line.width}
+        lengthAdjust="spacingAndGlyphs"
+      >
+        {line.text}
+      </tspan>
     }
   </text>
 }

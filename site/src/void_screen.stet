@@ -35,15 +35,22 @@ view VoidScreen(id: Text) at "/void/{id}" in Shell {
   <main class="flow">
     <hgroup>
       <h1>"Void a survey of {@preview.stretch_name}"</h1>
-      <p>"Measured at {@preview.measured} m by {@preview.surveyor}, {@clocks.date_time(@preview.measured_at)}"</p>
+      <p>
+        "Measured at {@preview.measured} m by {@preview.surveyor}, {@clocks.date_time(@preview.measured_at)}"
+      </p>
     </hgroup>
     <div class="columns survey">
       <form class="card" on.submit={await confirm(form)}>
         <div>
           <label>"Why is it void?" <textarea name="reason" rows="3" required></textarea></label>
         </div>
-        <p class="alert warning">"This can't be undone. The survey stays on record, and the log will give your name and your reason."</p>
-        <FormButtons label="Void survey" on.cancel={router.return_to("/channel/{@preview.stretch_id}")}/>
+        <p class="alert warning">
+          "This can't be undone. The survey stays on record, and the log will give your name and your reason."
+        </p>
+        <FormButtons
+          label="Void survey"
+          on.cancel={router.return_to("/channel/{@preview.stretch_id}")}
+        />
       </form>
       <div class="stack wide">
         <h2>"Listed depth"</h2>
@@ -77,7 +84,9 @@ view Reopenings(reports: [Reopening], clocks: Clocks) {
 
 view BerthChanges(berths: [BerthChange]) {
   <h2>"Berths beyond it"</h2>
-  if berths.is_empty() { <p class="muted">"No berth is reached through this stretch."</p> }
+  if berths.is_empty() {
+    <p class="muted">"No berth is reached through this stretch."</p>
+  }
   <ul class="list berth-preview">
     for berth in berths {
       <li>
