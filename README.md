@@ -40,7 +40,7 @@ These stop at the figures. That the screens draw them, and draw the warning, is 
 - A change to a stretch, a berth or a report adds a line to the log. What the line says is only tested.
 - A berth is only put on a stretch that exists, and so is an open report. A stretch that's in use isn't removed.
 
-**What's accepted:** a report, a temporary depth, a withdrawal, a survey or a voiding is accepted just when NOTES.md allows it and the person's screen is up to date. It's saved with the depth and the time that the page sent, except that a report with no time, or from a fast clock, is dated when it arrives. If a report's time could be either of two moments, it gets the latest that has come. That the page reads a typed time rightly is only tested, and so is that the survey form is sent all of a stretch's open reports, and that a voiding's preview is true.
+**What's accepted:** a report, a temporary depth, a withdrawal, a survey or a voiding is accepted just when NOTES.md allows it and the person's screen is up to date. It's saved with the depth and the time that the page sent, except that a report with no time, or from a fast clock, is dated when it arrives. If a report's time could be either of two moments, it gets the latest that has come. That the page reads a typed time rightly is only tested, and so is that the survey form is sent all of a stretch's open reports, that a voiding's preview is true, and that a blank reason is refused.
 
 ## What's only checked or tested
 - **Checked on every change,** which is refused if it fails: every stretch has a route from the sea, with no circle, no two stretches or berths are given one name, only a surveyor passes an old name on, and only an admin sets someone else's name. Working out a route only ends because of the first. Names that were given up before the table `name_holders` was added aren't known.
@@ -53,6 +53,8 @@ These stop at the figures. That the screens draw them, and draw the warning, is 
 It still opens, but back it up first, since an earlier release can't open it afterwards.
 - **Lowerings from before stretches kept them aren't known,** so an old sounding can still undo one.
 - **A survey from before voiding was added can't be voided,** since the depth that it replaced wasn't kept. The refusal says so.
+
+Have everyone reload the page after the upgrade, since an earlier release's page goes by its device's time zone.
 
 ## Finding your way
 - src/state.stet is the saved data, src/rules.stet its rules, and src/access.stet who may do what. src/port.stet works out the depths. src/true_chart.stet and src/deepening.stet are only for proofs. Everyone who is invited may read every table, so none is `Private`.

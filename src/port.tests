@@ -409,7 +409,7 @@ fn perform(edit db: State, edit tx: Tx, call: Call) -> Text {
 fn void_as_previewed(edit db: State, edit tx: Tx, id: Str) {
   (before, shown) = (copy db, voiding.current_preview(db, id))
   voiding.void(edit db, edit tx, Seen.of(shown), "A slip")
-  expect shown.reports.map(it => it.id)
+  expect shown.reopened.map(it => it.report_id)
     == db.reports.all().keys().filter(key => db.reports.get(key) != before.reports.get(key))
   expect shown.berths
     == read_chart(db).berths_beyond(shown.stretch_id).map(now => voiding.BerthChange {

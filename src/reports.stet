@@ -55,7 +55,7 @@ export query closed(user: User, db: State, before: Text?) -> ReportPage {
   ReportPage { reports: page.items, next: page.next }
 }
 
-fn listed(db: State, user: User, id: Str, report: Report) -> ListedReport {
+pub fn listed(db: State, user: User, id: Str, report: Report) -> ListedReport {
   sighting = report.sighting
   stretch = db.stretches.get(sighting.stretch_id)
   ListedReport {

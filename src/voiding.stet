@@ -8,16 +8,10 @@ import ./account
 import ./channel
 import ./log
 import ./port { read_chart }
+import ./reports
+import ./reports { Assessment, ListedReport }
 import ./roles { Role }
 import ./state { Reason, Report, State, Stretch, Survey, Voiding }
-
-pub data Reopening {
-  key id: Text,
-  reporter: Text,
-  noticed_at: Moment,
-  remarks: Text,
-  temporary: Depth?,
-}
 
 // `is_warned` says that a report on the way to it will have no temporary depth.
 pub data BerthChange { key id: Text, name: Text, from: Depth, to: Depth, is_warned: Bool }
@@ -33,7 +27,7 @@ pub data Preview {
   measured: Depth,
   listed_from: Depth,
   listed_to: Depth,
-  reports: List<Reopening>,
+  reopened: List<Assessment>,
   berths: List<BerthChange>,
 }
 
@@ -48,12 +42,20 @@ export query preview(user: User, db: State, survey_id: Text) -> Preview {
   current_preview(db, survey_id)
 }
 
+// These aren't in the preview, since their remarks could make that too large to send back.
+export query closed_reports(user: User, db: State, survey_id: Text) -> List<ListedReport> {
+  access.permit(user.role, :void_survey)
+  db.reports
+    .all_with_key(it => it.closed_by, survey_id)
+    .map(row => reports.listed(db, user, row.key(), row.value()))
+}
+
 pub fn current_preview(db: State, survey_id: Str) -> Preview {
   survey = saved_survey(db, survey_id)
   restored = stretch_without(db, survey_id, survey)
-  reports = db.reports
+  reopened = db.reports
     .all_with_key(it => it.closed_by, survey_id)
-    .map(row => reopening(db, row.key(), row.value()))
+    .map(row => Assessment { report_id: row.key(), temporary: row.value().temporary })
 
   Preview {
     survey_id,
@@ -64,18 +66,8 @@ pub fn current_preview(db: State, survey_id: Str) -> Preview {
     measured: survey.depth,
     listed_from: channel.stretch(db, survey.stretch_id).listed,
     listed_to: restored.listed,
-    berths: berth_changes(db, survey.stretch_id, restored.listed, reports),
-    reports,
-  }
-}
-
-fn reopening(db: State, id: Str, report: Report) -> Reopening {
-  Reopening {
-    id,
-    reporter: account.name_of(db, report.sighting.reporter_id),
-    noticed_at: report.sighting.noticed_at,
-    remarks: report.sighting.remarks,
-    temporary: report.temporary,
+    berths: berth_changes(db, survey.stretch_id, restored.listed, reopened),
+    reopened,
   }
 }
 
@@ -83,7 +75,7 @@ fn berth_changes(
   db: State,
   stretch_id: Str,
   listed: Depth,
-  reopened: [Reopening],
+  reopened: [Assessment],
 ) -> List<BerthChange> {
   chart = read_chart(db)
   restored = min(listed, reopened.filter_map(report => report.temporary).min() else listed)
@@ -117,7 +109,7 @@ export mutation void(edit db: State, edit tx: Tx, seen: Seen<Preview>, reason: R
 
 fn in_words(done: Preview, reason: Str) -> Text {
   survey: Text = "{done.surveyor}'s survey of {done.measured} m in {done.stretch_name}"
-  reopened = done.reports.size.with_noun("report", "reports")
+  reopened = done.reopened.size.with_noun("report", "reports")
   "voided {survey}, which is now listed at {done.listed_to} m, and reopened {reopened}. Reason: {reason}"
 }
 

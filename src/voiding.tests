@@ -7,7 +7,6 @@ import server/scenarios { wait }
 import ./account { signed_in }
 import ./main { play }
 import ./people { invited }
-import ./reports
 import ./small_port { SmallPort, bar_and_quay, small_port }
 import ./surveys
 
@@ -169,5 +168,17 @@ test "voiding brings a warning back, and a second surveyor's screen is refused" 
     expect port.pilot.send(Server.log.lines(none, none)) == lines
     expect port.depths() == [12.0] and port.charted(port.bar).unassessed == 1
     expect port.open_reports().map(it => it.id) == [id]
+  })
+}
+
+test "the log fits a phone with the longest reason" with test_tabs {
+  play(() => {
+    port = bar_and_quay()
+    _ = port.survey(port.bar, 6.0)
+    reason = Reason.of("W".repeat(1_000)) else panic("that's the limit")
+    port.surveyor.send(Server.voiding.void(last_preview(port, port.bar), reason))
+    tab = port.pilot.open_tab("/log")
+    tab.resize(360, 740)
+    expect tab.has_text(css(".log"), reason) and not tab.overflows_horizontally(css("html"))
   })
 }

@@ -4,8 +4,9 @@ import calls
 import router
 import widgets/toasts
 import ../../src/port_zone
+import ../../src/reports { ListedReport }
 import ../../src/state { Reason }
-import ../../src/voiding { BerthChange, Reopening }
+import ../../src/voiding { BerthChange }
 import ./figures { DepthChange, UncountedBadge }
 import ./forms { FormButtons }
 import ./layout { Shell }
@@ -20,6 +21,7 @@ pub view VoidLink(stretch_id: Str) {
 
 view VoidScreen(id: Text) at "/void/{id}" in Shell {
   live preview = await Server.voiding.preview(id)
+  live reports = await Server.voiding.closed_reports(id)
   live time_zone = await Server.port_zone.get()
   live clocks = Clocks(@time_zone)
   live decision = calls.deciding_on(@preview)
@@ -55,14 +57,14 @@ view VoidScreen(id: Text) at "/void/{id}" in Shell {
       <div class="stack wide">
         <h2>"Listed depth"</h2>
         <DepthChange from={@preview.listed_from} to={@preview.listed_to}/>
-        <Reopenings reports={@preview.reports} clocks={@clocks}/>
+        <Reopenings reports={@reports} clocks={@clocks}/>
         <BerthChanges berths={@preview.berths}/>
       </div>
     </div>
   </main>
 }
 
-view Reopenings(reports: [Reopening], clocks: Clocks) {
+view Reopenings(reports: [ListedReport], clocks: Clocks) {
   <h2>"Reports that will reopen"</h2>
   if reports.is_empty() { <p class="muted">"This survey closed none."</p> }
   <ul class="list report-preview">
@@ -72,7 +74,7 @@ view Reopenings(reports: [Reopening], clocks: Clocks) {
           <span class="remarks">{report.remarks}</span>
           <small>"Noticed by {report.reporter}, {clocks.date_time(report.noticed_at)}"</small>
         </div>
-        if report.temporary is some(depth) {
+        if report.assessment.temporary is some(depth) {
           <span class="badge warning">"Temporary {depth} m"</span>
         } else {
           <span class="badge danger">"Needs a temporary depth"</span>
