@@ -10,8 +10,10 @@ Everyone is invited by an admin. A visitor sees only the sign-in form.
 
 | | Pilot | Survey office | Surveyor | Admin |
 |-|-|-|-|-|
-| See the channel, berths, reports, surveys and log | yes | yes | yes | yes |
+| See the channel, berths, reports, surveys, calls and log | yes | yes | yes | yes |
 | Report shallow water, and withdraw their own report until it has a temporary depth | yes | yes | yes | yes |
+| Mark a call arrived, whatever its verdict | yes | yes | yes | yes |
+| Add, change or cancel a call | | yes | yes | yes |
 | Give a report a temporary depth, or lower one | | yes | yes | yes |
 | Add or rename a stretch or a berth, or lower a listed depth | | yes | yes | yes |
 | Enter or void a survey, raise a temporary depth or set one deeper than the reading, move or remove a stretch or a berth, or pass one's old name on to another | | | yes | |
@@ -37,16 +39,24 @@ Everyone is invited by an admin. A visitor sees only the sign-in form.
 - Entering a survey and at once voiding it leaves every depth, open report, warning and rank as it was.
 - Nothing is noticed or measured in the future.
 - Nobody reports, surveys, voids or adds to the log in someone else's name.
-- Every change to a stretch, a berth or a report adds a line to the log.
+- Every change to a stretch, a berth, a report or a call adds a line to the log.
 - What a pilot reported is never rewritten or deleted. Nor is a survey, a voiding or a line of the log. A closed report only changes by reopening, when its survey is voided.
 
+### Ships
+- No ship is shown as Clear unless every stretch on its route has the depth that it needs, and every open report there has a temporary depth.
+- Finding all the stretches that hold a ship to be as listed gives it enough water, and leaving any one out doesn't.
+- No call changes a depth, a report or a warning, and with no ship held the ranking goes by the berths alone.
+- An arrived or cancelled call never changes, counts for nothing, and stays readable. No call is deleted.
+- A berth with an expected call can't be removed.
+- A change to a call from a stale screen is refused. A change to a call never makes a survey's or a voiding's screen stale.
+
 ## Other rules that a user would notice
-- Depths are in meters below chart datum, to a tenth, from 0.0 to 99.9. Tides are left to the pilot.
+- Depths are in meters below chart datum, to a tenth, from 0.0 to 99.9. A tide only counts toward what one call needs, and whoever enters the call gives it.
 - The admin isn't a surveyor. The admin decides who is one, though, so could make a second account for that.
 - Listing a stretch or a berth under a new name isn't raising a depth, since it had none before. So the office may list a "Dry Dock 2" in deeper water than Dry Dock, and the log shows it.
 - A pilot's reading doesn't count toward a berth's depth. Only a temporary depth does.
 - A berth has no depth of its own. To count the water alongside, list it as a stretch.
-- Every stretch that has an open report is a survey request. Requests are ranked by how many berths they limit, then by the meters they could win back over all berths, and then by the oldest report.
+- Every stretch that has an open report is a survey request. Those that hold a ship that's overdue or due within 168 hours come first, by their earliest such ship. Ties, and all other requests, are ranked by how many berths they limit, then by the meters they could win back over all berths, and then by the oldest report.
 - A stretch limits a berth if it's the shallowest point on the way there, and no listed depth on that route is as shallow.
 - If two doubtful stretches on a route are equally shallow, both limit the berth, and each counts it in the ranking. Neither is said to win anything back alone.
 - "Could win back" assumes that the survey finds the listed depth and closes all of the stretch's reports, and that nothing else changes.
@@ -64,6 +74,24 @@ Everyone is invited by an admin. A visitor sees only the sign-in form.
 - A time that's over a year ago is refused as a likely slip.
 - The office is offered the pilot's reading less 0.3 m as a temporary depth, and may choose another up to the reading.
 - The map shows every stretch's and berth's whole name, with no overlaps. A long name goes on several lines.
-- The sample port can only be loaded while the channel is empty, and its reports stay on record.
+- The map opens with its names at least 11 pixels in size. Where it doesn't then fit, as on a phone, it opens zoomed in, and pans.
+- The sample port can only be loaded while the channel is empty, and its reports stay on record. It has no calls.
 - Every time is typed and shown in the port's zone, on every device, and each field for a time names that zone.
-- In the hour that the port's clocks repeat as they go back, a report gets the later of the two moments, if that has come, and a survey the earlier. A time that they skip is read as if they hadn't changed yet, so Berlin's 02:30 becomes 03:30.
+- In the hour that the port's clocks repeat as they go back, a report gets the later of the two moments, if that has come, and a survey or a call the earlier. A time that they skip is read as if they hadn't changed yet, so Berlin's 02:30 becomes 03:30.
+
+### Calls and verdicts
+- A call has a ship's name, a berth, a time due, and three figures in meters, to a tenth. The name has up to 40 characters, isn't blank, and may repeat. The draft is 0.1 to 30.0. The clearance is 0.0 to 9.9, and is offered as 0.5. The tide is −5.0 to 20.0, and blank means 0.0.
+- A time due is within 365 days of when it's set, either way. A change that leaves the time alone doesn't set it again.
+- Expected calls are listed soonest first, and then in the order entered. One that's past its time is marked Overdue, and still counts.
+- Overdue and the ranking go by the server's clock, and an open page catches up within two minutes.
+- Arrived and cancelled calls have their own list, with the last to end first. Each keeps the name that its berth had then.
+- A ship needs its draft plus its clearance less the tide. What it's short or has to spare is always measured from its berth's usable depth. Exactly enough water is enough.
+- A call's verdict is the first of these that fits its berth's route as it now stands. The berth's warning is shown beside it, on the Ships screen and on the berth's page.
+  1. **Too deep:** a listed depth is less than its need. Those stretches are named, and no request holds it.
+  2. **Held:** the berth's depth is less than its need. Every stretch with too little water holds it, and is named.
+  3. **Unconfirmed:** an open report on the route has no temporary depth. Each such stretch is named, with the lowest reading among those reports, if any.
+  4. **Clear.**
+- Each request's card lists every ship that it holds, however far off, with its time and the other stretches that hold it.
+- The trip planner lists the held ships that the ticked surveys would let in, and marks any that would still be Unconfirmed. It assumes what "Could win back" does.
+- The previews of a survey and of a voiding list each ship that would go from one of the four verdicts to another. One that would only be held by fewer stretches isn't listed.
+- A call's lines are in the port's log, and not in any stretch's history.
