@@ -10,6 +10,7 @@ import ./state { Report }
 pub table Action | refusal: Str {
   assess         | "Only the survey office can set a temporary depth."
   keep_channel   | "Only the survey office can change the channel."
+  keep_calls     | "Only the survey office can add, change or cancel a call."
   raise_depth    | "Only a surveyor can raise a depth."
   reroute        | "Only a surveyor can move or remove a stretch or a berth, since that could raise a depth."
   pass_on_name   | "That used to be another place's name. Only a surveyor can pass it on, since that could raise a depth."
@@ -20,11 +21,11 @@ pub table Action | refusal: Str {
 
 // The first row that matches wins.
 table may(role: Role, action: Action) -> Bool {
-  :pilot    | _                        => false
-  _         | :assess or :keep_channel => true
+  :pilot    | _                                       => false
+  _         | :assess or :keep_channel or :keep_calls => true
   :surveyor | :raise_depth or :reroute or :pass_on_name or :survey or :void_survey => true
-  :admin    | :manage_people           => true
-  _         | _                        => false
+  :admin    | :manage_people                          => true
+  _         | _                                       => false
 }
 
 // The page asks this, so that it offers only what the server would allow.
@@ -35,7 +36,7 @@ pub fn allowed(rank: Int) -> List<Action> {
 pub fn permit(rank: Int, action: Action) {
   // This is the table in NOTES.md, read by its rows.
   claim succeeds == match action {
-    :assess | :keep_channel => roles.with_rank(rank) is not :pilot
+    :assess | :keep_channel | :keep_calls => roles.with_rank(rank) is not :pilot
     :raise_depth | :reroute | :pass_on_name | :survey | :void_survey => rank == Role.surveyor.rank()
     :manage_people => rank == Role.admin.rank()
   }

@@ -33,7 +33,7 @@ test "only an admin can tell what someone's email address is" with scenarios {
 const not_for_pilots = """
   /_calls/* except /_calls/session /_calls/sign_out /_calls/live /_calls/account/* /_calls/reset/*
   /_calls/port/* /_calls/reports/open /_calls/reports/closed /_calls/reports/file
-  /_calls/reports/withdraw /_calls/log/* /_calls/port_zone/get
+  /_calls/reports/withdraw /_calls/log/* /_calls/port_zone/get /_calls/ships/expected
   """
 
 const only_for_surveyors =

@@ -55,6 +55,10 @@ export mutation remove(edit db: State, edit tx: Tx, id: Text, seen: Seen<BerthDe
   access.permit(tx.role, :reroute)
   saved = details_of(db, id)
   seen.check_unchanged(saved)
+  if db.expects_a_ship(id) {
+    fail calls.invalid("A ship is expected at this berth. Its call has to be moved, cancelled or marked arrived first.")
+  }
+
   db.berths.remove(id)
   log.record(edit db, edit tx, :channel, saved.stretch_id, "removed the berth {saved.name}")
 }

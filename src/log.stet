@@ -25,7 +25,7 @@ pub fn record(
   edit db: State,
   edit tx: Tx,
   topic: Topic,
-  stretch_id: Str,
+  stretch_id: Text?,
   text: Str,
   observed_at: Moment? = none,
 ) {

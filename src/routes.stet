@@ -12,6 +12,7 @@ import ./port_zone
 import ./reports
 import ./reset
 import ./sample
+import ./ships
 import ./state { database }
 import ./surveys
 import ./voiding
@@ -35,6 +36,7 @@ pub fn add(edit router: backend.Router) {
   reports.add_routes(edit router)
   reset.add_routes(edit router)
   sample.add_routes(edit router)
+  ships.add_routes(edit router)
   surveys.add_routes(edit router)
   voiding.add_routes(edit router)
   backend.add_sign_out(edit router, database)

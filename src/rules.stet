@@ -19,6 +19,7 @@ pub State is saved_state.Stored {
       reports: _,
       surveys: _,
       voidings: _,
+      ship_calls: _,
     } = after
 
     tx.guard_rule(
@@ -158,6 +159,24 @@ pub State is saved_state.Stored {
     )
     proved require kept_reopened
 
+    kept_pilots_calls = tx.keeps_rule(
+      "a pilot can only mark a call arrived",
+      roles.with_rank(tx.role) is not :pilot or has_same_calls(before, after),
+    )
+    proved require kept_pilots_calls
+
+    kept_due = tx.keeps_rule(
+      "a time due is within a year of when it's set",
+      sets_near_times(before, after, tx.now),
+    )
+    proved require kept_due
+
+    kept_water = tx.keeps_rule(
+      "no call changes a depth, a report or a warning",
+      has_same_calls(before, after) or is_same_port(before, after),
+    )
+    proved require kept_water
+
     kept_log = tx.keeps_rule("the log is never edited", log.all_old_rows(before.log, _ => false))
     proved require kept_log
 
@@ -170,7 +189,8 @@ pub State is saved_state.Stored {
 
     kept_logged = tx.keeps_rule(
       "every change to the port is logged",
-      log.size() > before.log.size() or is_same_port(before, after),
+      log.size() > before.log.size()
+        or is_same_port(before, after) and has_same_calls(before, after),
     )
     proved require kept_logged
   }
@@ -204,6 +224,22 @@ pub State is saved_state.Stored {
 
     kept_in_use = checks.keeps_rule("a stretch that's in use isn't removed", leave_nothing_behind)
     proved require kept_in_use
+
+    are_due_at_berths = after.ship_calls.all_changes(before.ship_calls, (_, _, now) => {
+      call = now else return true
+      after.berths.has(call.details.berth_id)
+    })
+
+    kept_calls = checks.keeps_rule("every expected call is at a berth", are_due_at_berths)
+    proved require kept_calls
+
+    strand_no_ship = after.berths.all_changes(before.berths, (id, _, now) => {
+      now is not none or not after.expects_a_ship(id)
+    })
+
+    kept_expecting =
+      checks.keeps_rule("a berth with an expected call isn't removed", strand_no_ship)
+    proved require kept_expecting
   }
 }
 
@@ -476,6 +512,20 @@ fn reopens_all_reports(before: State, after: State) -> Bool {
     left = after.reports.all_with_key(it => it.closed_by, id).values()
     was == now or not left.any(report => report.status is :surveyed(closer) and closer == id)
   })
+}
+
+// ## Calls
+
+fn has_same_calls(before: State, after: State) -> Bool {
+  after.ship_calls.all_changes(before.ship_calls, (_, was, now) => was == now)
+}
+
+fn sets_near_times(before: State, after: State, time: Moment) -> Bool {
+  after.ship_calls.all_new_values(
+    before.ship_calls,
+    call => call.details.due_at,
+    at => time - 8760h <= at and at <= time + 8760h,
+  )
 }
 
 // ## The log

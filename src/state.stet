@@ -9,6 +9,7 @@ import server/store
 import ../share/chart { PlaceName }
 import ../share/depths { Depth }
 import ../share/lowerings { Lowering }
+import ../share/ship_calls { CallDetails }
 import ./deepening
 import ./roles
 import ./roles { Role }
@@ -110,15 +111,27 @@ pub type Reason = Text
 
 pub data Voiding { surveyor_id: Text, reason: Reason }
 
-pub type Topic = channel | report | survey
+pub data ShipCall { details: CallDetails }
 
-// `observed_at` is when a report was noticed or a survey was measured, and `at` when it was
-// entered.
+// `due` has the expected calls by their times, and `expected_at` finds a berth's by its id.
+pub data CallIndexes { due: store.Index<Moment>, expected_at: store.Index<Text> }
+
+pub CallIndexes is store.Indexes<Text, ShipCall> {
+  fn add_keys(edit self, _id: Text, call: ShipCall) {
+    @due.add(call.details.due_at)
+    @expected_at.add(call.details.berth_id)
+  }
+}
+
+pub type Topic = channel | report | survey | call
+
+// `observed_at` is when a report was noticed, a survey was measured or a ship is due, and `at` when
+// it was entered. A line about a call has no `stretch_id`.
 pub data LogEntry {
   at: Moment,
   user_id: Text,
   topic: Topic,
-  stretch_id: Text,
+  stretch_id: Text?,
   text: Text,
   observed_at: Moment? = none,
 }
@@ -126,7 +139,9 @@ pub data LogEntry {
 pub data LogIndexes { stretch: store.Index<Text> }
 
 pub LogIndexes is store.Indexes<Text, LogEntry> {
-  fn add_keys(edit self, _id: Text, entry: LogEntry) { @stretch.add(entry.stretch_id) }
+  fn add_keys(edit self, _id: Text, entry: LogEntry) {
+    if entry.stretch_id is some(stretch_id) { @stretch.add(stretch_id) }
+  }
 }
 
 // Each table but the last is by id. Everyone who is signed in may see all of these rows.
@@ -138,6 +153,7 @@ pub type State {
   pub reports: store.Table<Text, Report, store.InMemory, ReportIndexes> = store.Table(),
   pub surveys: store.Table<Text, Survey> = store.Table(),
   pub voidings: store.Table<Text, Voiding> = store.Table(),  // by the survey's id
+  pub ship_calls: store.Table<Text, ShipCall, store.InMemory, CallIndexes> = store.Table(),
   pub log: store.Table<Text, LogEntry, store.InMemory, LogIndexes> = store.Table(),
 
   // The id of the last stretch or berth to have a name, which may since have been renamed or
@@ -178,6 +194,10 @@ pub fn State.leads_anywhere(self, stretch_id: Str) -> Bool {
 
 pub fn State.is_in_doubt(self, stretch_id: Str) -> Bool {
   @reports.count_by(it => it.open_on, stretch_id) > 0
+}
+
+pub fn State.expects_a_ship(self, berth_id: Str) -> Bool {
+  @ship_calls.count_by(it => it.expected_at, berth_id) > 0
 }
 
 pub const database = saved_state.Database<State>.new()

@@ -444,12 +444,70 @@ test "a stretch that's in use isn't removed" {
   }) == rule
 }
 
+fn call_at(berth_id: Str, due_at: Moment = noon + 24h) -> ShipCall {
+  ShipCall {
+    details: CallDetails { ship: "Maren", berth_id, due_at, draft: 8.0, clearance: 0.5, tide: 0.0 },
+  }
+}
+
+fn expecting_port() -> State {
+  var db = small_port()
+  db.ship_calls.insert("maren", call_at("quay"))
+  db
+}
+
+test "a pilot can only mark a call arrived" {
+  id = each("maren", "next")
+  expect broken_from(
+    expecting_port(),
+    :office,
+    db => db.ship_calls.put(id, call_at("quay", due_at: noon)),
+  ) == ""
+  expect broken_from(
+    expecting_port(),
+    :pilot,
+    db => db.ship_calls.put(id, call_at("quay", due_at: noon)),
+  ) == "a pilot can only mark a call arrived"
+}
+
+test "a time due is within a year of when it's set" {
+  (id, way) = (each("maren", "next"), each(1, -1))
+  cases: [(Duration, Str)] = [
+    (8760h, ""),
+    (8760h + 1ms, "a time due is within a year of when it's set"),
+  ]
+  for (apart, broken) in cases {
+    call = call_at("quay", due_at: noon + way * apart)
+    expect broken_from(expecting_port(), :office, db => db.ship_calls.put(id, call)) == broken
+  }
+}
+
+test "no call changes a depth, a report or a warning" {
+  expect broken_by(:office, db => {
+    db.ship_calls.put("next", call_at("quay"))
+    if each(true, false) {
+      set_temporary(edit db, "new", 8.0)
+    } else {
+      lower_reach(edit db, 8.0, noon)
+    }
+  }) == "no call changes a depth, a report or a warning"
+}
+
+test "every expected call is at a berth, which isn't removed" {
+  expect broken_by(:office, db => db.ship_calls.put("next", call_at("nowhere")))
+    == "every expected call is at a berth"
+  expect broken_from(expecting_port(), :surveyor, db => db.berths.remove("quay"))
+    == "a berth with an expected call isn't removed"
+}
+
 test "every change to the port is logged, and the log is never edited" {
   rule = "every change to the port is logged"
   expect broken_by(:office, is_logged: false, db => db.stretches.put("cut", cut_from("bar")))
     == rule
   expect broken_by(:office, is_logged: false, db => db.berths.put("pier", pier_on("bar"))) == rule
   expect broken_by(:office, is_logged: false, db => set_temporary(edit db, "new", 8.0)) == rule
+  expect broken_by(:office, is_logged: false, db => db.ship_calls.put("next", call_at("quay")))
+    == rule
   expect broken_by(:admin, db => db.log.remove("first")) == "the log is never edited"
   expect broken_by(:admin, db => db.log.put("first", LogEntry { ..entry, text: "didn't" }))
     == "the log is never edited"

@@ -42,3 +42,11 @@ pub fn check_is_recent(at: Moment, now: Moment, field: Str) {
     fail calls.invalid("That's over a year ago. Check the date.", field: field)
   }
 }
+
+pub fn check_is_within_a_year(at: Moment, now: Moment, field: Str) {
+  claim succeeds == (now - year <= at and at <= now + year)
+
+  if at < now - year or at > now + year {
+    fail calls.invalid("That's over a year from now. Check the date.", field: field)
+  }
+}

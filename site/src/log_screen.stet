@@ -15,7 +15,7 @@ view LogScreen(stretch: Text? = none, before: Text? = none) at "/log" in Shell {
   <main class="flow">
     <hgroup>
       <h1>"Log"</h1>
-      <p>"Every change to the channel and its depths. Nobody can edit it."</p>
+      <p>"Every change to the channel, its depths and the ships' calls. Nobody can edit it."</p>
     </hgroup>
     if @page.lines.is_empty() { <p class="empty">"Nothing has happened yet."</p> }
     <LogLines lines={@page.lines} clocks={@clocks}/>
@@ -43,7 +43,7 @@ pub view LogLines(lines: [Line], clocks: Clocks) {
           <p><strong>{line.person}</strong>" {line.text}"</p>
           if line.observed_at is some(at) {
             <small>
-              "{if line.topic is :survey { "Measured" } else { "Noticed" }} {clocks.date_time(at)}"
+              "{time_label(line.topic)} {clocks.date_time(at)}"
             </small>
           }
         </div>
@@ -53,10 +53,17 @@ pub view LogLines(lines: [Line], clocks: Clocks) {
   </ul>
 }
 
+table time_label(topic: Topic) -> Str {
+  :survey => "Measured"
+  :call => "Due"
+  else => "Noticed"
+}
+
 view TopicIcon(topic: Topic) {
   match topic {
     :channel => <Icon name={icons.git_fork} class="muted"/>
     :report => <Icon name={icons.flag} class="reduced"/>
     :survey => <Icon name={icons.ruler} class="success"/>
+    :call => <Icon name={icons.ship} class="primary"/>
   }
 }

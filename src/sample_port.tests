@@ -1,0 +1,49 @@
+// The sample port just loaded, and the ships that scenes expect there.
+import server/scenarios { TestClient }
+import ../share/chart { Berth, Chart }
+import ../share/ship_calls { CallDetails, ExpectedCall, ShipDraft, ShipName }
+import ./log
+import ./people { invited }
+import ./port
+import ./sample
+import ./ships
+
+pub data SamplePort { pilot: TestClient, office: TestClient, surveyor: TestClient }
+
+pub fn sample_port() -> SamplePort {
+  office = invited("olga", :office).0
+  office.send(Server.sample.load())
+  SamplePort { pilot: invited("pia").0, office, surveyor: invited("sam", :surveyor).0 }
+}
+
+pub fn SamplePort.chart(self) -> Chart { @pilot.send(Server.port.chart()) }
+
+pub fn SamplePort.berth(self, name: Str) -> Berth {
+  @chart().berths.first_where(it => it.name == name) else panic("there's no such berth")
+}
+
+pub fn SamplePort.call(
+  self,
+  ship: ShipName,
+  berth: Str,
+  due_in: Duration,
+  draft: ShipDraft,
+) -> CallDetails {
+  berth_id = @berth(berth).id
+  CallDetails { ship, berth_id, due_at: Clock.now() + due_in, draft, clearance: 0.5, tide: 0.0 }
+}
+
+pub fn SamplePort.maren(self) -> CallDetails { @call("Maren", "Container North", 48h, 12.0) }
+pub fn SamplePort.birk(self) -> CallDetails { @call("Birk", "Timber Wharf", 24h, 9.8) }
+
+// Has the office add a call, and returns its id.
+pub fn SamplePort.add(self, details: CallDetails) -> Text {
+  @office.send(Server.ships.add(details))
+}
+
+pub fn SamplePort.expected(self) -> List<ExpectedCall> { @pilot.send(Server.ships.expected()) }
+
+// The newest line comes first.
+pub fn SamplePort.log(self) -> List<Text> {
+  @pilot.send(Server.log.lines(none, none)).lines.map(line => "{line.person} {line.text}")
+}
