@@ -161,9 +161,15 @@ pub State is saved_state.Stored {
 
     kept_pilots_calls = tx.keeps_rule(
       "a pilot can only mark a call arrived",
-      roles.with_rank(tx.role) is not :pilot or has_same_calls(before, after),
+      roles.with_rank(tx.role) is not :pilot or only_marks_arrivals(before, after),
     )
     proved require kept_pilots_calls
+
+    kept_ended = tx.keeps_rule(
+      "a call ends as it stood, and then never changes",
+      keeps_ended_calls(before, after, tx.now),
+    )
+    proved require kept_ended
 
     kept_due = tx.keeps_rule(
       "a time due is within a year of when it's set",
@@ -227,7 +233,7 @@ pub State is saved_state.Stored {
 
     are_due_at_berths = after.ship_calls.all_changes(before.ship_calls, (_, _, now) => {
       call = now else return true
-      after.berths.has(call.details.berth_id)
+      call.ending is not none or after.berths.has(call.details.berth_id)
     })
 
     kept_calls = checks.keeps_rule("every expected call is at a berth", are_due_at_berths)
@@ -518,6 +524,23 @@ fn reopens_all_reports(before: State, after: State) -> Bool {
 
 fn has_same_calls(before: State, after: State) -> Bool {
   after.ship_calls.all_changes(before.ship_calls, (_, was, now) => was == now)
+}
+
+fn only_marks_arrivals(before: State, after: State) -> Bool {
+  after.ship_calls.all_changes(before.ship_calls, (_, was, now) => {
+    was == now or now?.ending?.outcome == :arrived
+  })
+}
+
+fn keeps_ended_calls(before: State, after: State, time: Moment) -> Bool {
+  after.ship_calls.all_changes(before.ship_calls, (_, was, now) => {
+    call = now else return was is none
+    if was?.ending is not none { return was == now }
+    ending = call.ending else return true
+    was?.details == call.details
+      and ending.at == time
+      and after.berths.get(call.details.berth_id)?.name == ending.berth_name
+  })
 }
 
 fn sets_near_times(before: State, after: State, time: Moment) -> Bool {

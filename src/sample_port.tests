@@ -1,4 +1,5 @@
 // The sample port just loaded, and the ships that scenes expect there.
+import calls { Edit }
 import server/scenarios { TestClient }
 import ../share/chart { Berth, Chart }
 import ../share/ship_calls { CallDetails, ExpectedCall, ShipDraft, ShipName }
@@ -6,7 +7,7 @@ import ./log
 import ./people { invited }
 import ./port
 import ./sample
-import ./ships
+import ./ships { EndedCall }
 
 pub data SamplePort { pilot: TestClient, office: TestClient, surveyor: TestClient }
 
@@ -40,6 +41,14 @@ pub fn SamplePort.birk(self) -> CallDetails { @call("Birk", "Timber Wharf", 24h,
 pub fn SamplePort.add(self, details: CallDetails) -> Text {
   @office.send(Server.ships.add(details))
 }
+
+// Has the office change a call, from a screen that shows `seen` or else is up to date.
+pub fn SamplePort.change(self, id: Str, details: CallDetails, seen: CallDetails? = none) {
+  was = seen else @expected().first_where(it => it.id == id)?.details else panic("it has ended")
+  _ = @office.send(Server.ships.update(id, Edit.of(was, details)))
+}
+
+pub fn SamplePort.ended(self) -> List<EndedCall> { @pilot.send(Server.ships.ended(none)).calls }
 
 pub fn SamplePort.expected(self) -> List<ExpectedCall> { @pilot.send(Server.ships.expected()) }
 

@@ -1,11 +1,25 @@
 // Ships' calls, from when one is expected to when it has arrived or been cancelled.
-import calls
+import calls { Edit, Seen }
 import server/backend { Now, Tx, User }
+import ../share/chart { PlaceName }
 import ../share/ship_calls { CallDetails, ExpectedCall, timing_of }
 import ./access
 import ./log
-import ./state { ShipCall, State }
+import ./state { CallOutcome, Ending, ShipCall, State }
 import ./times
+
+pub data EndedCall {
+  key id: Text,
+  details: CallDetails,
+  berth_name: Text,
+  outcome: CallOutcome,
+  ended_at: Moment,
+}
+
+// `next` is what to pass as `before` for the following page, if there is one.
+pub data EndedPage { calls: List<EndedCall>, next: Text? }
+
+const page_size = 30
 
 // Gives the soonest first, and then in the order entered. Since this takes `now`, a page that
 // follows it is sent each new timing, even if nothing is saved.
@@ -20,10 +34,23 @@ pub fn read_expected(db: State, now: Moment) -> List<ExpectedCall> {
   })
 }
 
+// Gives the last to end first.
+export query ended(_user: User, db: State, before: Text?) -> EndedPage {
+  page = db.ship_calls
+    .all_by(it => it.ended)
+    .reversed()
+    .page(before else "", page_size, (id, call) => {
+      Ending { outcome, at, berth_name } = try call.ending
+      some(EndedCall { id, details: call.details, berth_name, outcome, ended_at: at })
+    })
+
+  EndedPage { calls: page.items, next: page.next }
+}
+
 // Returns the new call's id.
 export mutation add(edit db: State, edit tx: Tx, details: CallDetails) -> Text {
   access.permit(tx.role, :keep_calls)
-  berth = berth_name(db, details.berth_id)
+  berth = name_of_berth(db, details.berth_id)
   times.check_is_within_a_year(details.due_at, tx.now, "due_at")
 
   id = tx.new_id()
@@ -34,7 +61,78 @@ export mutation add(edit db: State, edit tx: Tx, details: CallDetails) -> Text {
   id
 }
 
-fn berth_name(db: State, id: Str) -> Text {
+export mutation update(
+  edit db: State,
+  edit tx: Tx,
+  id: Text,
+  change: Edit<CallDetails>,
+) -> CallDetails {
+  access.permit(tx.role, :keep_calls)
+  saved = expected_details(db, id)
+  details = change.over(saved)
+  if details == saved { return details }
+  if details.due_at != saved.due_at {
+    times.check_is_within_a_year(details.due_at, tx.now, "due_at")
+  }
+
+  changes = changes_in_words(saved, details, name_of_berth(db, details.berth_id)).join(", ")
+  text: Text = "changed {saved.ship}'s call at {name_of_berth(db, saved.berth_id)}: {changes}"
+  db.ship_calls.put(id, ShipCall { details })
+  record(edit db, edit tx, details, text)
+  details
+}
+
+// The new time goes beside the line and not in its words, so that it's shown in the port's zone.
+fn changes_in_words(was: CallDetails, now: CallDetails, berth: Str) -> List<Text> {
+  var changes = List<Text>()
+  if now.ship != was.ship { changes.push("the name to {now.ship}") }
+  if now.berth_id != was.berth_id { changes.push("the berth to {berth}") }
+  if now.due_at != was.due_at { changes.push("the time due") }
+  if now.draft != was.draft {
+    changes.push("the draft from {was.draft} m to {now.draft} m")
+  }
+
+  if now.clearance != was.clearance {
+    changes.push("the clearance from {was.clearance} m to {now.clearance} m")
+  }
+
+  if now.tide != was.tide { changes.push("the tide from {was.tide} m to {now.tide} m") }
+  changes
+}
+
+// Anyone who is signed in may do this, whatever the call's verdict.
+export mutation mark_arrived(edit db: State, edit tx: Tx, id: Text, seen: Seen<CallDetails>) {
+  end(edit db, edit tx, id, seen, :arrived)
+}
+
+export mutation cancel(edit db: State, edit tx: Tx, id: Text, seen: Seen<CallDetails>) {
+  access.permit(tx.role, :keep_calls)
+  end(edit db, edit tx, id, seen, :cancelled)
+}
+
+fn end(edit db: State, edit tx: Tx, id: Str, seen: Seen<CallDetails>, outcome: CallOutcome) {
+  details = expected_details(db, id)
+  seen.check_unchanged(details)
+  berth_name = name_of_berth(db, details.berth_id)
+  db.ship_calls.put(id, ShipCall { details, ending: Ending { outcome, at: tx.now, berth_name } })
+  text: Text = match outcome {
+    :arrived => "marked {details.ship} arrived at {berth_name}"
+    :cancelled => "cancelled {details.ship}'s call at {berth_name}"
+  }
+
+  record(edit db, edit tx, details, text)
+}
+
+fn expected_details(db: State, id: Str) -> CallDetails {
+  call = db.ship_calls.get(id) else fail calls.not_found("There's no such call.")
+  match call.ending?.outcome {
+    none => call.details
+    some(:arrived) => fail calls.invalid("That ship has already arrived.")
+    some(:cancelled) => fail calls.invalid("That call has been cancelled.")
+  }
+}
+
+fn name_of_berth(db: State, id: Str) -> PlaceName {
   db.berths.get(id)?.name else fail calls.not_found("That berth isn't in the port any more.")
 }
 

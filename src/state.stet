@@ -111,15 +111,30 @@ pub type Reason = Text
 
 pub data Voiding { surveyor_id: Text, reason: Reason }
 
-pub data ShipCall { details: CallDetails }
+pub type CallOutcome = arrived | cancelled
 
-// `due` has the expected calls by their times, and `expected_at` finds a berth's by its id.
-pub data CallIndexes { due: store.Index<Moment>, expected_at: store.Index<Text> }
+// `berth_name` is what its berth was called then, since that may later be renamed or removed.
+pub data Ending { outcome: CallOutcome, at: Moment, berth_name: PlaceName }
+
+// A call is expected until it has an `ending`.
+pub data ShipCall { details: CallDetails, ending: Ending? = none }
+
+// `due` has the expected calls by their times, and `expected_at` finds a berth's by its id. `ended`
+// has the others, by when they ended.
+pub data CallIndexes {
+  due: store.Index<Moment>,
+  expected_at: store.Index<Text>,
+  ended: store.Index<Moment>,
+}
 
 pub CallIndexes is store.Indexes<Text, ShipCall> {
   fn add_keys(edit self, _id: Text, call: ShipCall) {
-    @due.add(call.details.due_at)
-    @expected_at.add(call.details.berth_id)
+    if call.ending is some(ending) {
+      @ended.add(ending.at)
+    } else {
+      @due.add(call.details.due_at)
+      @expected_at.add(call.details.berth_id)
+    }
   }
 }
 

@@ -456,7 +456,47 @@ fn expecting_port() -> State {
   db
 }
 
+const arrival = Ending { outcome: :arrived, at: noon, berth_name: "Quay" }
+
+fn end_call(edit db: State, ending: Ending?, call: ShipCall = call_at("quay")) {
+  db.ship_calls.put("maren", ShipCall { ..call, ending })
+}
+
+test "a call ends as it stood, and then never changes" {
+  rule = "a call ends as it stood, and then never changes"
+  var port = expecting_port()
+  expect broken_from(port, :admin, db => db.ship_calls.remove("maren")) == rule
+  expect broken_from(
+    port,
+    :pilot,
+    db => end_call(edit db, arrival, call: call_at("quay", due_at: noon)),
+  ) == rule
+  expect broken_from(port, :pilot, db => end_call(edit db, Ending { ..arrival, at: noon - 1s }))
+    == rule
+  expect broken_from(port, :pilot, db => end_call(edit db, Ending {
+    ..arrival,
+    berth_name: "Pier",
+  })) == rule
+
+  expect broken_by(:pilot, db => end_call(edit db, arrival)) == rule
+
+  end_call(edit port, arrival)
+  expect broken_from(port, :admin, db => end_call(edit db, none)) == rule
+  expect broken_from(port, :admin, db => end_call(edit db, Ending {
+    ..arrival,
+    outcome: :cancelled,
+  })) == rule
+
+  expect broken_from(port, :surveyor, db => db.berths.remove("quay")) == ""
+}
+
 test "a pilot can only mark a call arrived" {
+  expect broken_from(expecting_port(), :pilot, db => end_call(edit db, arrival)) == ""
+  expect broken_from(expecting_port(), :pilot, db => end_call(edit db, Ending {
+    ..arrival,
+    outcome: :cancelled,
+  })) == "a pilot can only mark a call arrived"
+
   id = each("maren", "next")
   expect broken_from(
     expecting_port(),
