@@ -7,6 +7,7 @@ pub type PlaceName = Text
 // - `parent_id` is the next stretch toward the sea, and is none for one that starts there.
 // - `temporary` is the smallest temporary depth of its open reports.
 // - `unassessed` counts the open reports that have no temporary depth yet.
+// - `unassessed_reading` is the lowest reading among those.
 // - `doubted_since` is when the first of them all was noticed.
 // - `measured_at` is the time of its latest survey.
 pub data Stretch {
@@ -17,6 +18,7 @@ pub data Stretch {
   temporary: Depth? = none,
   open_reports: Size = 0,
   unassessed: Size = 0,
+  unassessed_reading: Depth? = none,
   doubted_since: Moment? = none,
   measured_at: Moment? = none,
 }

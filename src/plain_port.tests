@@ -2,6 +2,7 @@
 // keeps its own rows, and shares no logic with the code that it checks, so don't merge the two.
 import ../share/chart { Berth, Chart, PlaceName, Route, Stretch }
 import ../share/depths { Depth, Meters }
+import ../share/ship_calls { CallDetails }
 import ./roles { Role }
 
 // What someone asks of the server, from a screen that's up to date.
@@ -17,6 +18,10 @@ pub type Call =
   | withdraw(report_id: Text)
   | survey(stretch_id: Text, depth: Depth, measured_at: Moment)
   | void(survey_id: Text)
+  | add_call(details: CallDetails)
+  | edit_call(id: Text, details: CallDetails)
+  | cancel_call(id: Text)
+  | mark_arrived(id: Text)
 
 pub data PlainStretch { name: PlaceName, parent_id: Text?, listed: Depth, measured_at: Moment? }
 pub data PlainBerth { name: PlaceName, stretch_id: Text }
@@ -47,6 +52,7 @@ pub data PlainPort {
   open: Map<Text, OpenReport> = Map(),
   lowerings: List<PlainLowering> = [],
   surveys: List<PlainSurvey> = [],
+  expected: Map<Text, CallDetails> = Map(),  // in the order entered
 
   // Each name that has been shown, as it's read, with the id of the last to have it.
   stretches_called: Map<Text, Text> = Map(),
@@ -80,7 +86,7 @@ pub fn PlainPort.accepts(self, role: Role, now: Moment, call: Call) -> Bool {
       may_move = is_surveyor and @stretches.has(stretch_id)
       is_staff and @is_free_for_berth(role, name, id) and (stretch_id == was.stretch_id or may_move)
     }
-    :remove_berth(id) => is_surveyor and @berths.has(id)
+    :remove_berth(id) => is_surveyor and @berths.has(id) and not @expected.any((_, it) => it.berth_id == id)
     :report(stretch_id, at, _) => @stretches.has(stretch_id) and year_ago <= at and at <= now + 5m
     :assess(id, depth) => {
       report = @open.get(id) else return false
@@ -98,8 +104,17 @@ pub fn PlainPort.accepts(self, role: Role, now: Moment, call: Call) -> Bool {
       is_surveyor and year_ago <= at and at <= now and (was.measured_at else at) <= at
     }
     :void(id) => is_surveyor and @stretches.any((stretch_id, _) => @last_survey(stretch_id) == id)
+    :add_call(details) => is_staff and @berths.has(details.berth_id) and is_near(details.due_at, now)
+    :edit_call(id, details) => {
+      was = @expected.get(id) else return false
+      is_staff and @berths.has(details.berth_id) and (details.due_at == was.due_at or is_near(details.due_at, now))
+    }
+    :cancel_call(id) => is_staff and @expected.has(id)
+    :mark_arrived(id) => @expected.has(id)
   }
 }
+
+fn is_near(at: Moment, now: Moment) -> Bool { max(at, now) - min(at, now) <= 8760h }
 
 // `new_id` is the id that the server gave to whatever the call added.
 pub fn PlainPort.apply(edit self, role: Role, now: Moment, call: Call, new_id: Str) {
@@ -161,6 +176,9 @@ pub fn PlainPort.apply(edit self, role: Role, now: Moment, call: Call, new_id: S
 
       for report_id, report in survey.closed { @open[report_id] = report }
     }
+    :add_call(details) => @expected[new_id] = details
+    :edit_call(id, details) => @expected[id] = details
+    :cancel_call(id) | :mark_arrived(id) => @expected.retain((other, _) => other != id)
   }
 
   for id, it in @stretches { @stretches_called[as_read(it.name)] = id }
@@ -241,8 +259,35 @@ fn PlainPort.charted(self, id: Str) -> Stretch {
     temporary: temporaries.first(),
     open_reports: reports.size,
     unassessed: reports.size - temporaries.size,
+    unassessed_reading: reports.filter(it => it.temporary is none).filter_map(it => it.reading).sorted().first(),
     doubted_since: reports.map(report => report.noticed_at).sorted().first(),
     measured_at,
+  }
+}
+
+// An expected call, with its verdict and the ids of the stretches which that names.
+pub data PlainShip { id: Text, due_at: Moment, is_overdue: Bool, spare: Meters, verdict: Text, named: List<Text> }
+
+pub fn PlainPort.ships(self, now: Moment) -> List<PlainShip> {
+  @expected.map((id, call) => @ship(id, call, now)).sorted_by(it => it.due_at)
+}
+
+// This goes report by report, and adds the tide to the water in place of working out a need.
+fn PlainPort.ship(self, id: Str, call: CallDetails, now: Moment) -> PlainShip {
+  (way, keel) = (@way_to_berth(call.berth_id), call.draft + call.clearance)
+  findings: [(Str, List<Text>)] = [
+    ("Too deep", way.filter(on => @stretch(on).listed + call.tide < keel)),
+    ("Held", way.filter(on => @open_on(on).filter_map(it => it.temporary).any(depth => depth + call.tide < keel))),
+    ("Unconfirmed", way.filter(on => @open_on(on).any(it => it.temporary is none))),
+  ]
+  first = findings.first_where(it => not it.1.is_empty())
+  PlainShip {
+    id,
+    due_at: call.due_at,
+    is_overdue: now > call.due_at,
+    spare: @depth(call.berth_id) + call.tide - keel,
+    verdict: first?.0 else "Clear",
+    named: first?.1 else [],
   }
 }
 

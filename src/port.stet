@@ -7,6 +7,7 @@ import ./true_chart {
   has_depth, has_unassessed, is_clear_to, is_true_berth, is_true_chart, is_true_stretch, leads_to,
   open_on, unassessed_count,
 }
+import ../share/depths { Depth }
 
 export query chart(_user: User, db: State) -> Chart {
   claim succeeds and result == read_chart(db)
@@ -64,9 +65,14 @@ fn stretch(db: State, id: Str) -> Stretch {
     temporary: reports.filter_map(report => report.temporary).min(),
     open_reports: reports.size,
     unassessed: reports.count(report => report.temporary is none),
+    unassessed_reading: reports.filter_map(report => unassessed_reading(report)).min(),
     doubted_since: reports.map(report => report.sighting.noticed_at).min(),
     measured_at: db.last_measured_at(saved),
   }
+}
+
+fn unassessed_reading(report: Report) -> Depth? {
+  if report.temporary is none { report.sighting.reading } else { none }
 }
 
 fn open_reports(db: State, stretch_id: Str) -> List<Report> {

@@ -7,11 +7,14 @@ import ../share/chart { PlaceName }
 import ../share/depths { Meters }
 import ../share/outlook { depth_if_cleared }
 import ../share/ranking
+import ../share/ship_calls { CallDetails }
+import ../share/verdicts { Ship, ships_on }
 import ./berths { BerthDetails }
 import ./channel { StretchDetails }
-import ./plain_port { Call, PlainPort, PlainRequest, as_read }
+import ./plain_port { Call, PlainPort, PlainRequest, PlainShip, as_read }
 import ./reports { Assessment }
 import ./roles { Role }
+import ./ships
 import ./surveys
 import ./voiding
 
@@ -37,6 +40,16 @@ type When =
   | a_year_ago
   | too_long_ago
 
+// The second and third are on each side of the 168 hours, and the rest of the year's limit.
+type Due =
+  | around_morning(HoursAgo)
+  | in_a_week
+  | after_a_week
+  | in_a_year
+  | after_a_year
+  | a_year_late
+  | over_a_year_late
+
 // In an edit, none leaves that part as it is.
 type Deed =
   | add_stretch(parent: Pick?, listed: Level, name: Name)
@@ -53,6 +66,10 @@ type Deed =
   | survey(stretch: Pick, depth: Level, measured: When)
   | void(survey: Pick)
   | void_last(stretch: Pick)
+  | add_call(berth: Pick, due: Due, need: Level)
+  | edit_call(call: Pick, berth: Pick?, due: Due?, need: Level?)
+  | cancel_call(call: Pick)
+  | mark_arrived(call: Pick)
 
 type Relisting = lower(Level) | survey(Level, StepsAgo) | old_survey(Level, HoursAgo) | void
 
@@ -66,6 +83,7 @@ data Day {
   berth_ids: List<Text> = [],
   report_ids: List<Text> = [],
   survey_ids: List<Text> = ["no such survey"],
+  call_ids: List<Text> = [],
 }
 
 test "whatever people do, the server agrees with a plain port" (steps: List<(Role, Deed)>) {
@@ -125,9 +143,11 @@ test "the opening of each day is accepted" {
   expect chart.berths.map(it => it.depth) == [10.0, 10.0, 10.0]
   expect ranking.rank(chart).map(it => (it.limited_berths(), it.total_gain()))
     == [(3, 3.0), (1, 0.0), (0, 0.0)]
+  expect day_after(opening).ships().map(it => it.verdict()) == [:held, :unconfirmed, :held]
 }
 
 // Each day begins with a branching channel, three berths and three reports, of which two are level.
+// Three ships are expected, of which two are held.
 const opening: List<(Role, Deed)> = [
   (:office, :add_stretch(none, 13, :fresh)),
   (:office, :add_stretch(0, 12, :fresh)),
@@ -141,11 +161,15 @@ const opening: List<(Role, Deed)> = [
   (:pilot, :report_reading(1, :ago(4), 10)),
   (:office, :assess(0, 10)),
   (:office, :assess(1, 10)),
+  (:office, :add_call(1, :around_morning(0), 11)),
+  (:office, :add_call(2, :in_a_year, 12)),
+  (:office, :add_call(0, :in_a_week, 10)),
 ]
 
 // This adds a surveyed stretch with nothing on it, a void survey, a removed stretch and berth, a
-// withdrawn report, a surveyor's own reports, of which one has its reading overruled, and a renamed
-// stretch and berth.
+// withdrawn report, a surveyor's own reports, of which one has its reading overruled, a renamed
+// stretch and berth, a cancelled and an arrived call at the removed berth, and a berth with no
+// call.
 const afternoon: List<(Role, Deed)> = [
   (:admin, :add_stretch(2, 9, :fresh)),
   (:surveyor, :survey(4, 12, :ago(4))),
@@ -155,6 +179,10 @@ const afternoon: List<(Role, Deed)> = [
   (:office, :add_stretch(none, 9, :fresh)),
   (:office, :add_berth(5, :fresh)),
   (:surveyor, :survey(5, 10, :ago(3))),
+  (:admin, :add_call(3, :a_year_late, 9)),
+  (:surveyor, :add_call(3, :after_a_week, 13)),
+  (:office, :cancel_call(3)),
+  (:pilot, :mark_arrived(4)),
   (:surveyor, :remove_berth(3)),
   (:surveyor, :remove_stretch(5)),
   (:office, :report(2, :ago(2))),
@@ -164,6 +192,7 @@ const afternoon: List<(Role, Deed)> = [
   (:surveyor, :assess(5, 10)),
   (:office, :edit_stretch(3, none, none, :fresh)),
   (:office, :edit_berth(1, none, :fresh)),
+  (:office, :add_berth(0, :fresh)),
 ]
 
 fn deeds_to_try() -> List<Deed> {
@@ -172,10 +201,18 @@ fn deeds_to_try() -> List<Deed> {
   times: [When] = [
     :ago(1), :ago(3), :ago(4), :now, :soon, :just_in_time, :too_soon, :a_year_ago, :too_long_ago,
   ]
+  dues: [Due] = [
+    :in_a_week, :after_a_week, :in_a_year, :after_a_year, :a_year_late, :over_a_year_late,
+  ]
   picks: [Pick] = [0, 1, 2, 3, 4, 5]
   for row in picks {
     deeds.extend([:remove_stretch(row), :remove_berth(row), :withdraw(row), :move_to_sea(row)])
     deeds.extend([:edit_stretch(row, none, none, none), :edit_berth(row, none, none), :void(row)])
+    deeds.extend([:cancel_call(row), :mark_arrived(row), :edit_call(row, none, none, none)])
+    for due in dues {
+      deeds.extend([:add_call(row, due, 11), :edit_call(row, none, due, none)])
+    }
+
     for spelling in Spelling.all {
       name = Name.like(row, spelling)
       deeds.extend([:edit_stretch(0, none, none, name), :edit_berth(0, none, name)])
@@ -188,11 +225,12 @@ fn deeds_to_try() -> List<Deed> {
 
     for onto in picks {
       deeds.extend([:edit_stretch(row, onto, none, none), :edit_berth(row, onto, none)])
+      deeds.push(:edit_call(row, onto, none, none))
     }
 
     for level in levels {
       deeds.extend([:assess(row, level), :survey(row, level, :ago(2))])
-      deeds.push(:edit_stretch(row, none, level, none))
+      deeds.extend([:edit_stretch(row, none, level, none), :edit_call(row, none, none, level)])
     }
 
     for when in times { deeds.extend([:report(row, when), :survey(row, 11, when)]) }
@@ -228,6 +266,7 @@ fn Day.step(edit self, role: Role, deed: Deed) -> Bool {
   if call is :add_berth(..) { @berth_ids.push(new_id) }
   if call is :report(..) { @report_ids.push(new_id) }
   if call is :survey(..) { @survey_ids.push(new_id) }
+  if call is :add_call(..) { @call_ids.push(new_id) }
 
   @check_what_is_shown()
   for id, _ in before.berths {
@@ -254,11 +293,22 @@ fn Day.check_no_name_is_deeper(self, before: PlainPort) {
   }
 }
 
+fn Day.ships(self) -> List<Ship> { ships_on(read_chart(@db), ships.read_expected(@db, @now)) }
+
 fn Day.check_what_is_shown(self) {
   chart = read_chart(@db)
   expect chart == @plain.chart()
   expect @db.reports.all().keys().filter(id => @db.reports.get(id)?.status == :open)
     == @plain.open.keys().sorted()
+  expect @plain.ships(@now) == @ships().map(ship => PlainShip {
+    id: ship.id,
+    due_at: ship.details.due_at,
+    is_overdue: ship.timing is :overdue,
+    spare: ship.spare(),
+    verdict: ship.verdict().title,
+    named: ship.causes().map(it => it.id),
+  })
+
   expect @plain.requests() == ranking.rank(chart).map(shoal => PlainRequest {
     stretch_id: shoal.stretch.id,
     since: shoal.since,
@@ -333,6 +383,41 @@ fn Day.call_for(self, deed: Deed) -> Call {
     :survey(choice, depth, when) => :survey(pick(@stretch_ids, choice), Meters(depth), @time(when))
     :void(choice) => :void(pick(@survey_ids, choice))
     :void_last(choice) => :void(@plain.last_survey(pick(@stretch_ids, choice)) else "")
+    :add_call(berth, due, need) =>
+      :add_call(call_needing(need, pick(@berth_ids, berth), @due_at(due)))
+    :edit_call(choice, berth, due, need) => {
+      id = pick(@call_ids, choice)
+      was = call_details(@db, id)
+      berth_id = berth.map(it => pick(@berth_ids, it)) else was.berth_id
+      due_at = due.map(it => @due_at(it)) else was.due_at
+      :edit_call(id, need.map(it => call_needing(it, berth_id, due_at))
+        else CallDetails { ..was, berth_id, due_at })
+    }
+    :cancel_call(choice) => :cancel_call(pick(@call_ids, choice))
+    :mark_arrived(choice) => :mark_arrived(pick(@call_ids, choice))
+  }
+}
+
+fn call_needing(need: Level, berth_id: Str, due_at: Moment) -> CallDetails {
+  CallDetails {
+    ship: "Maren",
+    berth_id,
+    due_at,
+    draft: Meters(need) + 0.7,
+    clearance: 0.5,
+    tide: 1.2,
+  }
+}
+
+fn Day.due_at(self, due: Due) -> Moment {
+  match due {
+    :around_morning(hours) => morning + 3h - 1h * hours
+    :in_a_week => @now + 168h
+    :after_a_week => @now + 168h + 1ms
+    :in_a_year => @now + 24h * 365
+    :after_a_year => @now + 24h * 365 + 1ms
+    :a_year_late => @now - 24h * 365
+    :over_a_year_late => @now - 24h * 365 - 1ms
   }
 }
 
@@ -400,6 +485,11 @@ fn perform(edit db: State, edit tx: Tx, call: Call) -> Text {
       return db.stretches.get(id)?.survey_id else panic("it has just been surveyed")
     }
     :void(id) => void_as_previewed(edit db, edit tx, id)
+    :add_call(details) => return ships.add(edit db, edit tx, details)
+    :edit_call(id, details) =>
+      _ = ships.update(edit db, edit tx, id, Edit.of(call_details(db, id), details))
+    :cancel_call(id) => ships.cancel(edit db, edit tx, id, Seen.of(call_details(db, id)))
+    :mark_arrived(id) => ships.mark_arrived(edit db, edit tx, id, Seen.of(call_details(db, id)))
   }
 
   ""
@@ -419,6 +509,10 @@ fn void_as_previewed(edit db: State, edit tx: Tx, id: Str) {
       to: now.depth,
       is_warned: now.unassessed() > 0,
     })
+}
+
+fn call_details(db: State, id: Str) -> CallDetails {
+  db.ship_calls.get(id)?.details else panic("calls are never removed")
 }
 
 // For a row that has gone, these two make something up, so that it's the mutation that refuses.

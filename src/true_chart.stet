@@ -64,6 +64,7 @@ pub spec fn is_true_stretch(db: State, shown: Stretch) -> Bool {
     and shown.unassessed == unassessed_count(db, shown.id)
     and (shown.unassessed > 0) == has_unassessed(db, shown.id)
     and is_smallest_temporary(db, shown.id, shown.temporary)
+    and is_lowest_reading(db, shown.id, shown.unassessed_reading)
     and is_first_doubt(db, shown.id, shown.doubted_since)
 }
 
@@ -91,6 +92,21 @@ spec fn is_smallest_temporary(db: State, stretch_id: Str, depth: Depth?) -> Bool
         depth is some(smallest) and smallest <= limit
       }
     }
+}
+
+// It's none just if no open report on the stretch has a reading and no temporary depth.
+spec fn is_lowest_reading(db: State, stretch_id: Str, depth: Depth?) -> Bool {
+  (depth is none or any id: Text { uncounted_reading(db, id, stretch_id) == depth })
+    and every id: Text {
+      if uncounted_reading(db, id, stretch_id) is some(reading) {
+        depth is some(lowest) and lowest <= reading
+      }
+    }
+}
+
+spec fn uncounted_reading(db: State, id: Str, stretch_id: Str) -> Depth? {
+  report = try open_on(db, id, stretch_id)
+  if report.temporary is some(_) { none } else { report.sighting.reading }
 }
 
 // It's none just if the stretch has no open report.

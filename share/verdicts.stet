@@ -1,0 +1,46 @@
+// Whether there's enough water for a ship on the way to its berth.
+import ./chart { Berth, Chart, Route, Stretch, depth_along, listed_along }
+import ./depths { Meters }
+import ./ship_calls { CallDetails, ExpectedCall, Timing }
+
+pub table Verdict | title: Str {
+  too_deep        | "Too deep"
+  held            | "Held"
+  unconfirmed     | "Unconfirmed"
+  clear           | "Clear"
+}
+
+pub fn verdict_on(route: Route, need: Meters) -> Verdict {
+  if listed_along(route) < need { return :too_deep }
+  if depth_along(route) < need { return :held }
+  if route.any(stretch => stretch.unassessed > 0) { :unconfirmed } else { :clear }
+}
+
+// An expected call, with its berth as that now stands.
+pub data Ship { key id: Text, details: CallDetails, timing: Timing, berth: Berth }
+
+// A page gets the chart and the calls separately, so for a moment it may have a call whose berth is
+// missing. That call has no verdict, and is left out until they agree.
+pub fn ships_on(chart: Chart, calls: [ExpectedCall]) -> List<Ship> {
+  calls.filter_map(call => {
+    berth = try chart.berths.first_where(it => it.id == call.details.berth_id)
+    some(Ship { id: call.id, details: call.details, timing: call.timing, berth })
+  })
+}
+
+pub fn Ship.need(self) -> Meters { @details.need() }
+
+// This is negative if the ship is short of water.
+pub fn Ship.spare(self) -> Meters { @berth.depth - @need() }
+
+pub fn Ship.verdict(self) -> Verdict { verdict_on(@berth.route, @need()) }
+
+// The stretches that its verdict names, beginning at the sea.
+pub fn Ship.causes(self) -> List<Stretch> {
+  match @verdict() {
+    :too_deep => @berth.route.filter(stretch => stretch.listed < @need())
+    :held => @berth.route.filter(stretch => stretch.usable() < @need())
+    :unconfirmed => @berth.route.filter(stretch => stretch.unassessed > 0)
+    :clear => []
+  }
+}
