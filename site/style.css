@@ -80,6 +80,10 @@ input.depth { max-width: 8rem }
 .survey > .stack { --gap: 0.5rem }
 .survey h2:not(:first-child) { margin-top: 1rem }
 
+/* Ships */
+.call { overflow-wrap: anywhere }
+.call .row { --gap: 0.35rem 0.5rem }
+
 /* The ranking */
 .requests { display: flex; flex-wrap: wrap; align-items: start; gap: 0.75rem 1.25rem }
 .requests > ol { flex: 999 1 36rem; min-width: 0 }

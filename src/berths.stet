@@ -56,7 +56,9 @@ export mutation remove(edit db: State, edit tx: Tx, id: Text, seen: Seen<BerthDe
   saved = details_of(db, id)
   seen.check_unchanged(saved)
   if db.expects_a_ship(id) {
-    fail calls.invalid("A ship is expected at this berth. Its call has to be moved, cancelled or marked arrived first.")
+    fail calls.invalid(
+      "A ship is expected at this berth. Its call has to be moved, cancelled or marked arrived first."
+    )
   }
 
   db.berths.remove(id)

@@ -1,11 +1,13 @@
 // The sample port just loaded, and the ships that scenes expect there.
-import calls { Edit }
+import calls { Edit, Seen }
 import server/scenarios { TestClient }
 import ../share/chart { Berth, Chart }
+import ../share/depths { Depth }
 import ../share/ship_calls { CallDetails, ExpectedCall, ShipDraft, ShipName }
 import ./log
 import ./people { invited }
 import ./port
+import ./reports
 import ./sample
 import ./ships { EndedCall }
 
@@ -23,6 +25,17 @@ pub fn SamplePort.berth(self, name: Str) -> Berth {
   @chart().berths.first_where(it => it.name == name) else panic("there's no such berth")
 }
 
+pub fn SamplePort.stretch_id(self, name: Str) -> Text {
+  @chart().stretches.first_where(it => it.name == name)?.id else panic("there's no such stretch")
+}
+
+// Has the office give a stretch's oldest open report this temporary depth.
+pub fn SamplePort.assess(self, stretch: Str, depth: Depth) {
+  open = @office.send(Server.reports.open())
+  report = open.first_where(it => it.stretch_name == stretch) else panic("nobody doubts it")
+  @office.send(Server.reports.assess(Seen.of(report.assessment), depth))
+}
+
 pub fn SamplePort.call(
   self,
   ship: ShipName,
@@ -36,6 +49,7 @@ pub fn SamplePort.call(
 
 pub fn SamplePort.maren(self) -> CallDetails { @call("Maren", "Container North", 48h, 12.0) }
 pub fn SamplePort.birk(self) -> CallDetails { @call("Birk", "Timber Wharf", 24h, 9.8) }
+pub fn SamplePort.tern(self) -> CallDetails { @call("Tern", "Ferry Slip", 24h, 6.5) }
 
 // Has the office add a call, and returns its id.
 pub fn SamplePort.add(self, details: CallDetails) -> Text {

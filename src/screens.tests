@@ -4,12 +4,14 @@ import test_tabs { css }
 import server/scenarios
 import server/scenarios { TestClient }
 import ../share/chart { Berth }
+import ../share/ship_calls { CallDetails }
 import ./account { signed_in }
 import ./main { play }
 import ./people { invited }
 import ./port
 import ./roles { Role }
 import ./sample
+import ./ships
 import ./small_port { small_port }
 import ./surveys
 import ./times { tab_in }
@@ -25,7 +27,29 @@ fn screens_about(berth: Berth, surveyor: TestClient) -> List<Text> {
   [
     "/", "/berths", "/berths/{berth.id}", "/reports", "/reports/closed", "/reports/new", "/channel",
     "/channel/{stretch_id}", "/survey/{stretch_id}", "/void/{survey_id}", "/log", "/account",
+    "/ships", "/ships/ended",
   ]
+}
+
+// Adds a call at this berth, for a ship with the widest name.
+fn expect_a_ship(berth: Berth, surveyor: TestClient) -> (Text, Seen<CallDetails>) {
+  details = CallDetails {
+    ship: "W".repeat(40),
+    berth_id: berth.id,
+    due_at: Clock.now() + 10h,
+    draft: 9.8,
+    clearance: 0.5,
+    tide: 0.0,
+  }
+
+  (surveyor.send(Server.ships.add(details)), Seen.of(details))
+}
+
+// Leaves one call expected at this berth, and one cancelled.
+fn add_calls(berth: Berth, surveyor: TestClient) {
+  _ = expect_a_ship(berth, surveyor)
+  (id, seen) = expect_a_ship(berth, surveyor)
+  surveyor.send(Server.ships.cancel(id, seen))
 }
 
 test "every screen fits a phone" {
@@ -37,6 +61,7 @@ test "every screen fits a phone" {
     sam = invited("sam", :surveyor).0
     request = Seen.of(sam.send(Server.surveys.request(berth.stretch_id())))
     _ = sam.send(Server.surveys.enter(request, 10.5, Clock.now() - 100h))
+    add_calls(berth, sam)
     tab = sam.open_tab("/")
     tab.resize(360, 740)
     for path in screens_about(berth, sam) {
@@ -52,6 +77,7 @@ test "no screen gives a berth's depth without warning of a report that isn't cou
     small = small_port()
     _ = small.survey(small.cut, 9.0)
     _ = small.report(each(copy small.bar, copy small.cut))
+    _ = expect_a_ship(small.chart().berths[1], small.surveyor)
     tab = small.surveyor.open_tab("/")
     unwarned = screens_about(small.chart().berths[1], small.surveyor).filter(path => {
       tab.visit(path)
@@ -75,6 +101,7 @@ test "every screen gives its times in the port's zone, whatever the device's is"
     small = small_port()
     _ = small.report(small.cut, ago: 30h)
     _ = (small.survey(small.cut, 9.0, ago: 12h), small.report(small.cut, ago: 150m))
+    add_calls(small.chart().berths[1], small.surveyor)
     (local, abroad) = (tab_in("Asia/Kathmandu", "sam"), tab_in(device, "sam"))
     for path in screens_about(small.chart().berths[1], small.surveyor) {
       local.visit(path)
@@ -105,7 +132,9 @@ test "every screen gives its times in the port's zone, whatever the device's is"
 test "no screen breaks when someone clicks and types at random" {
   set_time_limit(2m)
   play(() => {
-    signed_in("admin").send(Server.sample.load())
+    admin = signed_in("admin")
+    admin.send(Server.sample.load())
+    add_calls(admin.send(Server.port.chart()).berths[4], admin)
     invited("sam", each(Role.pilot, Role.surveyor)).0.open_tab("/").run_random_steps(40)
   })
 }

@@ -13,6 +13,7 @@ import ./new_report_screen
 import ./people_screen
 import ./reports_screen
 import ./reset_screens
+import ./ships_screen
 import ./sign_in { SignInForm }
 import ./stretch_screen
 import ./survey_screen

@@ -1,10 +1,13 @@
 // One berth, with the route to it and the reports along that.
 import locale
 import ../../share/chart { Berth, Chart, listed_along, shallowest }
+import ../../share/verdicts { ships_on }
 import ../../src/account { Profile }
 import ../../src/port
 import ../../src/port_zone
 import ../../src/reports
+import ../../src/ships
+import ./call_card { CallCard }
 import ./depth_profile { DepthProfile }
 import ./edit_dialogs { BerthEditor }
 import ./figures { BerthStatus }
@@ -16,15 +19,22 @@ view BerthScreen(id: Text) at "/berths/{id}" in Shell {
   live me = await Server.account.me()
   live chart = await Server.port.chart()
   live open = await Server.reports.open()
+  live expected = await Server.ships.expected()
   live time_zone = await Server.port_zone.get()
   live clocks = Clocks(@time_zone)
 
   <main class="flow">
     if @chart.berths.first_where(it => it.id == id) is some(berth) {
       on_the_way = @open.filter(report => berth.is_beyond(report.stretch_id))
+      due_here = ships_on(@chart, @expected.filter(call => call.details.berth_id == id))
       <title>{berth.name}</title>
       <BerthHeader berth={berth} chart={@chart} me={@me}/>
       <BerthFigures berth={berth}/>
+      <h2>"Expected calls"</h2>
+      if due_here.is_empty() { <p class="muted">"No ship is expected here."</p> }
+      <ul class="cards">
+        for ship in due_here { <CallCard ship={ship} clocks={@clocks}/> }
+      </ul>
       <h2>"From the sea to the berth"</h2>
       <DepthProfile berth={berth}/>
       <h2>"Open reports on the way"</h2>

@@ -34,6 +34,7 @@ pub view Shell(children: view()) in Layout {
       <a class="brand" href="/"><Icon name={icons.waves}/>"Which Shoal"</a>
       <nav>
         <NavLink href="/" section=""><Icon name={icons.list_ordered}/>"Desk"</NavLink>
+        <NavLink href="/ships" section="ships"><Icon name={icons.ship}/>"Ships"</NavLink>
         <NavLink href="/berths" section="berths"><Icon name={icons.anchor}/>"Berths"</NavLink>
         <NavLink href="/reports" section="reports"><Icon name={icons.flag}/>"Reports"</NavLink>
         <NavLink href="/channel" section="channel"><Icon name={icons.git_fork}/>"Channel"</NavLink>

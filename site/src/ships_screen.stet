@@ -1,0 +1,70 @@
+// The expected calls, and those that have arrived or been cancelled.
+import ../../share/verdicts { ships_on }
+import ../../src/port
+import ../../src/port_zone
+import ../../src/ships { EndedCall }
+import ./call_card { CallCard, CallFigures }
+import ./layout { Shell }
+import ./port_time { Clocks }
+
+view ExpectedCalls() at "/ships" in Shell {
+  live chart = await Server.port.chart()
+  live expected = await Server.ships.expected()
+  live time_zone = await Server.port_zone.get()
+  live clocks = Clocks(@time_zone)
+
+  <main class="flow">
+    <ShipsHeader shows_ended={false}/>
+    if @expected.is_empty() { <p class="empty">"No ship is expected."</p> }
+    <ul class="cards">
+      for ship in ships_on(@chart, @expected) { <CallCard ship={ship} clocks={@clocks}/> }
+    </ul>
+  </main>
+}
+
+view EndedCalls(before: Text? = none) at "/ships/ended" in Shell {
+  live page = await Server.ships.ended(before)
+  live time_zone = await Server.port_zone.get()
+  live clocks = Clocks(@time_zone)
+
+  <main class="flow">
+    <ShipsHeader shows_ended={true}/>
+    if @page.calls.is_empty() { <p class="empty">"There are no arrived or cancelled calls to show."</p> }
+    <ul class="cards">
+      for call in @page.calls { <EndedCard call={call} clocks={@clocks}/> }
+    </ul>
+    <nav class="row">
+      if before is not none { <a href="/ships/ended">"Newest calls"</a> }
+      if @page.next is some(next) { <a href="/ships/ended?before={next}" class="end">"Older calls"</a> }
+    </nav>
+  </main>
+}
+
+view ShipsHeader(shows_ended: Bool) {
+  <title>"Ships"</title>
+  <header>
+    <h1>"Ships"</h1>
+    <nav class="switch" aria-label="Which calls">
+      <a href="/ships" aria-current={if not shows_ended { "page" }}>"Expected"</a>
+      <a href="/ships/ended" aria-current={if shows_ended { "page" }}>"Arrived or cancelled"</a>
+    </nav>
+  </header>
+}
+
+view EndedCard(call: EndedCall, clocks: Clocks) {
+  live has_arrived = call.outcome is :arrived
+
+  <li class="card report call">
+    <div class="stack">
+      <div class="row">
+        <h3>{call.details.ship}</h3>
+        <span class="badge">if @has_arrived { "Arrived" } else { "Cancelled" }</span>
+      </div>
+      <p class="due">"{call.berth_name}, was due {clocks.date_time(call.details.due_at)}"</p>
+      <CallFigures details={call.details}/>
+    </div>
+    <small class="muted">
+      "{if @has_arrived { "Marked arrived" } else { "Cancelled" }} {clocks.date_time(call.ended_at)}"
+    </small>
+  </li>
+}
