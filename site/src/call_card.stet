@@ -1,13 +1,20 @@
-// One expected call, with its verdict.
+// One expected call, with its verdict and the buttons that this person may use on it.
+import calls
 import locale
-import ../../share/chart { Stretch }
+import widgets/dialog
+import ../../share/chart { Berth, Stretch }
 import ../../share/ship_calls { CallDetails }
 import ../../share/verdicts { Ship }
+import ../../src/ships
+import ./call_forms { CallEditor }
 import ./figures { UncountedBadge }
 import ./port_time { Clocks }
 import ./ship_marks { DueTime, VerdictBadge }
 
-pub view CallCard(ship: Ship, clocks: Clocks) {
+// `berths` are those that the call could be moved to.
+pub view CallCard(ship: Ship, berths: [Berth], clocks: Clocks, may_keep: Bool) {
+  var is_editing = false
+
   <li class="card report call">
     <div class="stack">
       <div class="row">
@@ -31,8 +38,39 @@ pub view CallCard(ship: Ship, clocks: Clocks) {
         <div><dt>"To spare"</dt><dd>"{ship.spare()} m"</dd></div>
       }
     </dl>
+    <CallButtons id={ship.id} details={ship.details} may_keep={may_keep} on.edit={@is_editing = true}/>
+    if @is_editing {
+      <CallEditor id={ship.id} saved={ship.details} berths={berths} clocks={clocks} on.close={@is_editing = false}/>
+    }
   </li>
 }
+
+view CallButtons(id: Str, details: CallDetails, may_keep: Bool, on.edit) {
+  live decision = calls.deciding_on(details)
+
+  fn mark_arrived() {
+    if await dialog.confirm("Has {details.ship} arrived?", detail: is_final, accept: "Mark it arrived") {
+      await Server.ships.mark_arrived(id, @decision.seen)
+    }
+  }
+
+  fn cancel() {
+    question: Text = "Cancel {details.ship}'s call?"
+    if await dialog.confirm(question, detail: is_final, accept: "Cancel the call", decline: "Keep it", is_destructive: true) {
+      await Server.ships.cancel(id, @decision.seen)
+    }
+  }
+
+  <footer class="row">
+    <button class="small" aria-label="Mark {details.ship} arrived" on.click={await mark_arrived()}>"Mark arrived"</button>
+    if may_keep {
+      <button class="ghost small" aria-label="Change {details.ship}'s call" on.click={on.edit()}>"Change"</button>
+      <button class="ghost small" aria-label="Cancel {details.ship}'s call" on.click={await cancel()}>"Cancel call"</button>
+    }
+  </footer>
+}
+
+const is_final = "The call stays on record, but can't be changed after this."
 
 pub view CallFigures(details: CallDetails) {
   <small class="muted">

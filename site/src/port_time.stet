@@ -26,11 +26,16 @@ pub fn Clocks.noticed(self, typed: LocalTime?) -> Noticed {
   }
 }
 
-// In that hour a survey gets the earlier moment, which closes fewer reports.
-pub fn Clocks.measured_at(self, typed: LocalTime) -> Moment {
+// In that hour a survey gets the earlier moment, which closes fewer reports, and so does a call.
+pub fn Clocks.earliest(self, typed: LocalTime) -> Moment {
   match @rules.to_moment(typed) {
     :unique(at) | :skipped(_, at) | :ambiguous(at, _) => at
   }
+}
+
+// What a field shows for this moment, to the minute.
+pub fn Clocks.as_typed(self, at: Moment) -> LocalTime {
+  @rules.to_local(at - 1ms * at.ms().floor_mod(60_000))
 }
 
 // ## Showing a time

@@ -1,25 +1,36 @@
 // The expected calls, and those that have arrived or been cancelled.
+import icons { Icon }
 import ../../share/verdicts { ships_on }
+import ../../src/account
 import ../../src/port
 import ../../src/port_zone
 import ../../src/ships { EndedCall }
 import ./call_card { CallCard, CallFigures }
+import ./call_forms { NewCallDialog }
 import ./layout { Shell }
 import ./port_time { Clocks }
 
 view ExpectedCalls() at "/ships" in Shell {
+  live me = await Server.account.me()
   live chart = await Server.port.chart()
   live expected = await Server.ships.expected()
   live time_zone = await Server.port_zone.get()
   live clocks = Clocks(@time_zone)
+  live may_keep = @me.allowed.has(:keep_calls)
+  var is_adding = false
 
   <main class="flow">
-    <ShipsHeader shows_ended={false}/>
+    <ShipsHeader shows_ended={false}>
+      if @may_keep and not @chart.berths.is_empty() {
+        <button class="primary" on.click={@is_adding = true}><Icon name={icons.plus}/>"New call"</button>
+      }
+    </ShipsHeader>
     if @expected.is_empty() { <p class="empty">"No ship is expected."</p> }
     <ul class="cards">
-      for ship in ships_on(@chart, @expected) { <CallCard ship={ship} clocks={@clocks}/> }
+      for ship in ships_on(@chart, @expected) { <CallCard ship={ship} berths={@chart.berths} clocks={@clocks} may_keep={@may_keep}/> }
     </ul>
   </main>
+  if @is_adding { <NewCallDialog berths={@chart.berths} clocks={@clocks} on.close={@is_adding = false}/> }
 }
 
 view EndedCalls(before: Text? = none) at "/ships/ended" in Shell {
@@ -40,7 +51,7 @@ view EndedCalls(before: Text? = none) at "/ships/ended" in Shell {
   </main>
 }
 
-view ShipsHeader(shows_ended: Bool) {
+view ShipsHeader(shows_ended: Bool, children: view()) {
   <title>"Ships"</title>
   <header>
     <h1>"Ships"</h1>
@@ -48,6 +59,7 @@ view ShipsHeader(shows_ended: Bool) {
       <a href="/ships" aria-current={if not shows_ended { "page" }}>"Expected"</a>
       <a href="/ships/ended" aria-current={if shows_ended { "page" }}>"Arrived or cancelled"</a>
     </nav>
+    children()
   </header>
 }
 

@@ -31,10 +31,10 @@ view SurveyScreen(id: Text) at "/survey/{id}" in Shell {
   // This has no default. If it began as the present, a survey that's entered a day late would close
   // that day's reports.
   var typed_time: LocalTime? = none
-  live measured_at = @typed_time.map(typed => @clocks.measured_at(typed))
+  live measured_at = @typed_time.map(typed => @clocks.earliest(typed))
 
   fn enter(depth: Depth, measured_at: LocalTime) {
-    tally = await Server.surveys.enter(@decision.seen, depth, @clocks.measured_at(measured_at))
+    tally = await Server.surveys.enter(@decision.seen, depth, @clocks.earliest(measured_at))
     toasts.show(summary(tally), kind: :success)
     router.push("/")
   }
