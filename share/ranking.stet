@@ -1,14 +1,17 @@
-// Which shoal to survey first. A doubtful stretch is judged by the berths that it's really
-// limiting, and not by how shallow it is or how many berths lie beyond it.
+// Which shoal to survey first. A doubtful stretch is judged by the ships that it holds, and then by
+// the berths that it's really limiting, and not by how shallow it is or how many berths lie beyond
+// it.
 import ./chart { Berth, Chart, Route, Stretch, depth_along, listed_along }
 import ./depths { Meters }
 import ./outlook { depth_if_found }
+import ./verdicts { Ship }
 
 // What one berth has to gain from a survey of a stretch on its route.
 pub data Stake { berth: Berth, is_limited: Bool, gain: Meters }
 
-// A stretch that has had an open report `since` then, with a stake for each berth beyond it.
-pub data Shoal { stretch: Stretch, since: Moment, stakes: List<Stake> }
+// A stretch that has had an open report `since` then, with a stake for each berth beyond it, and
+// the ships that it holds.
+pub data Shoal { stretch: Stretch, since: Moment, stakes: List<Stake>, held: List<Ship> }
 
 // Whether this stretch of the route is its shallowest point, and only because of a report. If a
 // listed depth on the route is just as shallow, no survey of this stretch could help.
@@ -37,8 +40,13 @@ pub fn Shoal.total_gain(self) -> Meters {
   @stakes.sum(stake => stake.gain)
 }
 
+// When the first ship that it holds is due, among those that are overdue or due soon.
+pub fn Shoal.needed_at(self) -> Moment? {
+  @held.filter(ship => ship.timing is not :later).map(ship => ship.details.due_at).min()
+}
+
 // Returns every stretch that has an open report, with the one to survey first at the front.
-pub fn rank(chart: Chart) -> List<Shoal> {
+pub fn rank(chart: Chart, ships: [Ship]) -> List<Shoal> {
   claim every stretch in chart.stretches {
     stretch.doubted_since is none or any shoal in result { shoal.stretch == stretch }
   }
@@ -54,12 +62,19 @@ pub fn rank(chart: Chart) -> List<Shoal> {
 
   claim every i in 1..result.size { goes_before(result[i - 1], result[i]) }
 
-  chart.stretches
-    .filter_map(stretch => shoal_at(chart, stretch))
-    .sorted_by(shoal => (-shoal.limited_berths(), -shoal.total_gain(), shoal.since))
+  chart.stretches.filter_map(stretch => shoal_at(chart, ships, stretch)).sorted_by(shoal => {
+    needed_at = shoal.needed_at()
+    (
+      needed_at is none,
+      needed_at else Moment.epoch(),
+      -shoal.limited_berths(),
+      -shoal.total_gain(),
+      shoal.since,
+    )
+  })
 }
 
-fn shoal_at(chart: Chart, stretch: Stretch) -> Shoal? {
+fn shoal_at(chart: Chart, ships: [Ship], stretch: Stretch) -> Shoal? {
   claim (result is none) == (stretch.doubted_since is none)
   claim if result is some(shoal) { shoal.stretch == stretch and is_true_request(chart, shoal) }
 
@@ -70,12 +85,21 @@ fn shoal_at(chart: Chart, stretch: Stretch) -> Shoal? {
     gain: gain_from(berth.route, stretch),
   })
 
-  Shoal { stretch, since, stakes }
+  Shoal { stretch, since, stakes, held: ships.filter(ship => ship.is_held_by(stretch.id)) }
 }
 
 // ## What's proved
 
 spec fn goes_before(first: Shoal, second: Shoal) -> Bool {
+  match (first.needed_at(), second.needed_at()) {
+    (some(one), some(other)) if one != other => one < other
+    (some(_), none) => true
+    (none, some(_)) => false
+    else => goes_before_by_berths(first, second)
+  }
+}
+
+spec fn goes_before_by_berths(first: Shoal, second: Shoal) -> Bool {
   if first.limited_berths() != second.limited_berths() {
     return first.limited_berths() > second.limited_berths()
   }

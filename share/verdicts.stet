@@ -44,3 +44,7 @@ pub fn Ship.causes(self) -> List<Stretch> {
     :clear => []
   }
 }
+
+pub fn Ship.is_held_by(self, stretch_id: Str) -> Bool {
+  @verdict() is :held and @causes().any(stretch => stretch.id == stretch_id)
+}

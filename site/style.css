@@ -106,6 +106,9 @@ input.depth { max-width: 8rem }
 .stakes { margin: 0; padding: 0; list-style: none }
 .stakes:empty { display: none }
 .stakes li { display: flex; align-items: baseline; gap: 0 0.6rem; padding: 0.35rem 0; border-top: 1px solid var(--border) }
+.held { padding: 0 0.75rem; border-radius: var(--radius); background: color-mix(in srgb, var(--doubt-fill) 40%, transparent); overflow-wrap: anywhere }
+.held li { flex-wrap: wrap }
+.held li:first-child { border-top: 0 }
 .stakes .change { margin-inline-start: auto }
 
 @media (width < 36rem) {

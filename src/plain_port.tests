@@ -292,18 +292,31 @@ fn PlainPort.ship(self, id: Str, call: CallDetails, now: Moment) -> PlainShip {
 }
 
 // A survey request, with each berth beyond it, whether that's limited, and what it would gain.
-pub data PlainRequest { stretch_id: Text, since: Moment, stakes: List<(Text, Bool, Meters)> }
+// `held` has the ids of the calls that it holds.
+pub data PlainRequest { stretch_id: Text, since: Moment, stakes: List<(Text, Bool, Meters)>, held: List<Text> }
 
-// The most limited berths come first, then the most meters, and then the oldest report.
-pub fn PlainPort.requests(self) -> List<PlainRequest> {
-  @stretches.keys().filter_map(id => @request(id)).sorted_by(it => {
+// The usual order has the most limited berths first, then the most meters, and then the oldest
+// report. Each time at which a ship is due, up to a week ahead, takes its requests out of that.
+pub fn PlainPort.requests(self, now: Moment) -> List<PlainRequest> {
+  ships = @ships(now)
+  var usual = @stretches.keys().filter_map(id => @request(id, ships)).sorted_by(it => {
     (-it.stakes.count(stake => stake.1), -it.stakes.sum(stake => stake.2), it.since)
   })
+
+  var first = List<PlainRequest>()
+  for ship in ships {
+    if ship.due_at - now > 7 * 24h { break }
+    due_then = ships.filter(it => it.due_at == ship.due_at).map(it => it.id)
+    first += usual.filter(request => request.held.any(id => due_then.has(id)))
+    usual.retain(request => not first.has(request))
+  }
+
+  first + usual
 }
 
 // This doesn't reason about depths, but takes reports away and looks at what happens. A stretch
 // limits a berth if its reports alone would cost the berth all the depth that it has lost.
-fn PlainPort.request(self, id: Str) -> PlainRequest? {
+fn PlainPort.request(self, id: Str, ships: [PlainShip]) -> PlainRequest? {
   since = try @open_on(id).map(report => report.noticed_at).min()
   surveyed = @keeping_reports(report => report.stretch_id != id)
   alone = @keeping_reports(report => report.stretch_id == id)
@@ -314,7 +327,8 @@ fn PlainPort.request(self, id: Str) -> PlainRequest? {
     (copy berth, is_limited, surveyed.depth(berth) - depth)
   })
 
-  PlainRequest { stretch_id: id, since, stakes }
+  held = ships.filter(it => it.verdict == "Held" and it.named.has(id)).map(it => it.id)
+  PlainRequest { stretch_id: id, since, stakes, held }
 }
 
 pub fn PlainPort.keeping_reports(self, is_kept: fn(OpenReport) -> Bool) -> PlainPort {

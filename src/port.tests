@@ -132,16 +132,17 @@ test "entering a survey and at once voiding it leaves the port as it was" (
   if not day.step(:surveyor, :survey(stretch, depth, when)) { return }
   expect day.step(:surveyor, :void_last(stretch))
 
-  // The warnings and the ranking are worked out from the chart alone.
+  // The warnings and the ranking are worked out from the chart and the calls alone.
   expect read_chart(day.db) == read_chart(before)
   expect day.db.reports.all().values() == before.reports.all().values()
+  expect day.db.ship_calls.all().values() == before.ship_calls.all().values()
 }
 
 // If the opening were refused by both, the tests above would pass on an empty port.
 test "the opening of each day is accepted" {
   chart = read_chart(day_after(opening).db)
   expect chart.berths.map(it => it.depth) == [10.0, 10.0, 10.0]
-  expect ranking.rank(chart).map(it => (it.limited_berths(), it.total_gain()))
+  expect ranking.rank(chart, []).map(it => (it.limited_berths(), it.total_gain()))
     == [(3, 3.0), (1, 0.0), (0, 0.0)]
   expect day_after(opening).ships().map(it => it.verdict()) == [:held, :unconfirmed, :held]
 }
@@ -309,10 +310,11 @@ fn Day.check_what_is_shown(self) {
     named: ship.causes().map(it => it.id),
   })
 
-  expect @plain.requests() == ranking.rank(chart).map(shoal => PlainRequest {
+  expect @plain.requests(@now) == ranking.rank(chart, @ships()).map(shoal => PlainRequest {
     stretch_id: shoal.stretch.id,
     since: shoal.since,
     stakes: shoal.stakes.map(stake => (copy stake.berth.id, stake.is_limited, stake.gain)),
+    held: shoal.held.map(ship => ship.id),
   })
 }
 
@@ -321,7 +323,7 @@ fn Day.check_what_is_shown(self) {
 fn Day.check_promises(self) {
   chart = read_chart(@db)
   var trip = copy @db, visited = List<Text>()
-  for shoal in ranking.rank(chart) {
+  for shoal in ranking.rank(chart, @ships()) {
     var surveyed = copy @db
     survey_as_listed(edit surveyed, shoal.stretch, @now + 24h + 1s * visited.size)
     after = read_chart(surveyed).berths

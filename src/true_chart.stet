@@ -3,6 +3,7 @@
 import ../share/chart { Berth, Chart, Stretch, depth_along }
 import ../share/depths { Depth }
 import ../share/ranking { is_on_route, is_true_stake, rank }
+import ../share/verdicts { Ship }
 import ./state { Report, State }
 
 // It has every stretch and every berth once, and all that it says of them is true.
@@ -129,12 +130,12 @@ pub spec fn open_on(db: State, id: Str, stretch_id: Str) -> Report? {
 // The page ranks whatever chart it's sent. These join its claims to the server's.
 
 // A stretch is a survey request once if it has an open report, and otherwise isn't one.
-pub proof fn each_request_comes_once(db: State, chart: Chart, id: Text) {
+pub proof fn each_request_comes_once(db: State, chart: Chart, ships: [Ship], id: Text) {
   require is_true_chart(db, chart)
 
   spec is_doubted = db.stretches.row(id) is not none
     and any report_id: Text { open_on(db, report_id, id) is not none }
-  claim rank(chart).count(shoal => shoal.stretch.id == id) == if is_doubted { 1 } else { 0 }
+  claim rank(chart, ships).count(shoal => shoal.stretch.id == id) == if is_doubted { 1 } else { 0 }
 
   ids = db.stretches.entries().map(row => row.0)
   prove ids.has(id) == (db.stretches.row(id) is not none)
@@ -154,9 +155,9 @@ proof fn counts_once(ids: [Text], id: Text) {
 }
 
 // What a request says of its stretch, and of each berth beyond that, comes from the saved rows.
-pub proof fn each_request_is_true(db: State, chart: Chart) {
+pub proof fn each_request_is_true(db: State, chart: Chart, ships: [Ship]) {
   require is_true_chart(db, chart)
-  claim every shoal in rank(chart) {
+  claim every shoal in rank(chart, ships) {
     is_true_stretch(db, shoal.stretch) and every stake in shoal.stakes {
       is_true_berth(db, stake.berth) and is_true_stake(shoal.stretch, stake)
     }

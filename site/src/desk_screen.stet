@@ -4,10 +4,12 @@ import widgets/dialog
 import ../../share/chart { Chart, Stretch, listed_along }
 import ../../share/ranking
 import ../../share/ranking { Shoal }
+import ../../share/verdicts { ships_on }
 import ../../src/account
 import ../../src/port
 import ../../src/port_zone
 import ../../src/sample
+import ../../src/ships
 import ./layout { Shell }
 import ./port_map { PortMap }
 import ./port_time { Clocks }
@@ -17,9 +19,11 @@ import ./trip_planner { TripPlanner }
 view Desk() at "/" in Shell {
   live me = await Server.account.me()
   live chart = await Server.port.chart()
+  live expected = await Server.ships.expected()
   live time_zone = await Server.port_zone.get()
   live clocks = Clocks(@time_zone)
-  live shoals = ranking.rank(@chart)
+  live due = ships_on(@chart, @expected)
+  live shoals = ranking.rank(@chart, @due)
 
   // The map has a row for each berth, so a large port's would push the ranking far down the page.
   live is_map_first = @chart.berths.size <= 14
@@ -28,7 +32,7 @@ view Desk() at "/" in Shell {
     <header>
       <hgroup>
         <h1>"Which shoal to survey first"</h1>
-        <p>"Doubtful stretches, ranked by the berths that they're really limiting."</p>
+        <p>"Doubtful stretches, ranked by the ships that they hold in the next week, and then by the berths that they're really limiting."</p>
       </hgroup>
       if not @chart.stretches.is_empty() {
         <a class="button" class.primary={@me.role is :pilot} href="/reports/new">

@@ -1,16 +1,18 @@
-// One survey request in the ranking, with what each berth beyond it has to gain.
+// One survey request in the ranking, with the ships that it holds and what each berth beyond it has to gain.
 import locale
 import ../../share/chart { Stretch }
 import ../../share/ranking { Shoal, Stake }
+import ../../share/verdicts { Ship }
 import ./figures { DepthChange }
 import ./port_time { Clocks, TimeAgo }
+import ./ship_marks { DueTime }
 
 pub view ShoalCard(shoal: Shoal, place: Int, clocks: Clocks, may_survey: Bool) {
   live stretch = shoal.stretch
   live limited = shoal.stakes.filter(stake => stake.is_limited)
   live others = shoal.stakes.filter(stake => not stake.is_limited)
 
-  <li class="card shoal" class.idle={@limited.is_empty()}>
+  <li class="card shoal" class.idle={@limited.is_empty() and shoal.held.is_empty()}>
     <span class="place">"{place}"</span>
     <div class="stack">
       <header>
@@ -33,6 +35,7 @@ pub view ShoalCard(shoal: Shoal, place: Int, clocks: Clocks, may_survey: Bool) {
           </a>
         }
       </header>
+      <HeldShips ships={shoal.held} stretch={@stretch} clocks={clocks}/>
       if not @limited.is_empty() {
         <Stakes stakes={@limited} stretch={@stretch} class="limited"/>
       }
@@ -63,6 +66,25 @@ view Doubt(stretch: Stretch, clocks: Clocks) {
     }
   </small>
   if stretch.unassessed > 0 { <span class="badge danger">"Needs a temporary depth"</span> }
+}
+
+view HeldShips(ships: [Ship], stretch: Stretch, clocks: Clocks) {
+  <ul class="stakes held">
+    for ship in ships {
+      others = ship.causes().filter(it => it.id != stretch.id).map(it => it.name)
+      <li>
+        <span>
+          "Holds "
+          <strong>{ship.details.ship}</strong>
+          " at "
+          <a href="/berths/{ship.berth.id}">{ship.berth.name}</a>
+          ", "
+          <DueTime ship={ship} clocks={clocks}/>
+        </span>
+        if not others.is_empty() { <small class="muted">"also held by {locale.list(others)}"</small> }
+      </li>
+    }
+  </ul>
 }
 
 view Stakes(stakes: [Stake], stretch: Stretch, ...ul) {
