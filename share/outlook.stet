@@ -1,6 +1,7 @@
-// What a berth's depth would be after surveys that haven't been entered.
-import ./chart { Route, depth_along, listed_along }
+// What a berth's depth or a ship's verdict would be after surveys that haven't been entered.
+import ./chart { Route, Stretch, depth_along, listed_along }
 import ./depths { Depth }
+import ./verdicts { Ship, Verdict, verdict_on }
 
 // The route's depth if one stretch could be counted on for `usable`, and the rest stayed the same.
 pub fn depth_if_found(route: Route, stretch_id: Str, usable: Depth) -> Depth {
@@ -31,4 +32,19 @@ pub fn depth_if_cleared(route: Route, stretch_ids: [Text]) -> Depth {
       .map(stretch => if stretch_ids.has(stretch.id) { stretch.listed } else { stretch.usable() })
       .min()
     else never
+}
+
+// The ship's verdict if surveys found each of these stretches to be as listed, and closed all of
+// their reports.
+pub fn verdict_if_cleared(ship: Ship, stretch_ids: [Text]) -> Verdict {
+  route = ship.berth.route.map(it => {
+    if stretch_ids.has(it.id) { Stretch { ..it, temporary: none, unassessed: 0 } } else { it }
+  })
+
+  verdict_on(route, ship.need())
+}
+
+// The held ships that those surveys would give enough water.
+pub fn ships_let_in(ships: [Ship], stretch_ids: [Text]) -> List<Ship> {
+  ships.filter(ship => ship.verdict() is :held and verdict_if_cleared(ship, stretch_ids) is not :held)
 }

@@ -81,7 +81,7 @@ input.depth { max-width: 8rem }
 .survey h2:not(:first-child) { margin-top: 1rem }
 
 /* Ships */
-.call { overflow-wrap: anywhere }
+.call, .ship { overflow-wrap: anywhere }
 .call .row { --gap: 0.35rem 0.5rem }
 
 /* The ranking */
@@ -106,8 +106,8 @@ input.depth { max-width: 8rem }
 .stakes { margin: 0; padding: 0; list-style: none }
 .stakes:empty { display: none }
 .stakes li { display: flex; align-items: baseline; gap: 0 0.6rem; padding: 0.35rem 0; border-top: 1px solid var(--border) }
-.held { padding: 0 0.75rem; border-radius: var(--radius); background: color-mix(in srgb, var(--doubt-fill) 40%, transparent); overflow-wrap: anywhere }
-.held li { flex-wrap: wrap }
+.held { padding: 0 0.75rem; border-radius: var(--radius); background: color-mix(in srgb, var(--doubt-fill) 40%, transparent) }
+:is(.held, .let-in) li { flex-wrap: wrap }
 .held li:first-child { border-top: 0 }
 .stakes .change { margin-inline-start: auto }
 

@@ -4,6 +4,7 @@ import server/scenarios
 import server/scenarios { move_clock, wait }
 import ../share/ship_calls { CallDetails }
 import ./main { play }
+import ./reports
 import ./sample_port { sample_port }
 
 with scenarios, test_tabs
@@ -92,5 +93,24 @@ test "a ship counts from 168 hours ahead until she has arrived, with no reload" 
     for step in ["Mark Vega arrived", "Mark it arrived"] { phone.click(step) }
     phone.close()
     expect order(tab) == usual and tab.count(css(".held li")) == 0
+  })
+}
+
+test "the planner lets a ship in once all that holds her is ticked, and says if she'd be Unconfirmed" {
+  play(() => {
+    port = sample_port()
+    _ = (port.add(port.maren()), port.add(port.birk()), port.add(port.tern()))
+    tab = port.pilot.open_tab("/")
+    tab.click("Survey Heron Bend")
+    expect tab.is_visible("No held ship would be let in.")
+    for step in ["Survey Mill Reach", "Survey Town Channel"] { tab.click(step) }
+    birk = "Birk at Timber Wharf, due Mar 2, 2027, 9:00 AM"
+    expect tab.texts(css(".let-in li")) == [birk]
+
+    _ = port.pilot.send(Server.reports.file(port.stretch_id("Long Reach"), :just_now, none, "Mud"))
+    wait(5s)
+    expect tab.texts(css(".let-in li")) == ["{birk} Still Unconfirmed"]
+    tab.click("Survey Long Reach")
+    expect tab.texts(css(".let-in li")) == [birk]
   })
 }

@@ -5,7 +5,7 @@ import server/saved_state
 import server/saved_state { Tx }
 import ../share/chart { PlaceName }
 import ../share/depths { Meters }
-import ../share/outlook { depth_if_cleared }
+import ../share/outlook { depth_if_cleared, ships_let_in, verdict_if_cleared }
 import ../share/ranking
 import ../share/ship_calls { CallDetails }
 import ../share/verdicts { Ship, ships_on }
@@ -294,7 +294,11 @@ fn Day.check_no_name_is_deeper(self, before: PlainPort) {
   }
 }
 
-fn Day.ships(self) -> List<Ship> { ships_on(read_chart(@db), ships.read_expected(@db, @now)) }
+fn ships_in(db: State, now: Moment) -> List<Ship> {
+  ships_on(read_chart(db), ships.read_expected(db, now))
+}
+
+fn Day.ships(self) -> List<Ship> { ships_in(@db, @now) }
 
 fn Day.check_what_is_shown(self) {
   chart = read_chart(@db)
@@ -336,6 +340,12 @@ fn Day.check_promises(self) {
     visited.push(shoal.stretch.id)
     expect chart.berths.map(it => depth_if_cleared(it.route, visited))
       == read_chart(trip).berths.map(it => it.depth)
+
+    (due, then) = (@ships(), ships_in(trip, @now))
+    expect due.map(ship => verdict_if_cleared(ship, visited)) == then.map(ship => ship.verdict())
+    expect ships_let_in(due, visited) == due.filter(
+      ship => ship.spare() < 0.0 and then.any(it => it.id == ship.id and it.spare() >= 0.0)
+    )
   }
 }
 

@@ -4,7 +4,7 @@ import widgets/dialog
 import ../../share/chart { Chart, Stretch, listed_along }
 import ../../share/ranking
 import ../../share/ranking { Shoal }
-import ../../share/verdicts { ships_on }
+import ../../share/verdicts { Ship, ships_on }
 import ../../src/account
 import ../../src/port
 import ../../src/port_zone
@@ -51,6 +51,7 @@ view Desk() at "/" in Shell {
       <Requests
         shoals={@shoals}
         chart={@chart}
+        due={@due}
         clocks={@clocks}
         may_survey={@me.allowed.has(:survey)}
       />
@@ -59,7 +60,7 @@ view Desk() at "/" in Shell {
   </main>
 }
 
-view Requests(shoals: [Shoal], chart: Chart, clocks: Clocks, may_survey: Bool) {
+view Requests(shoals: [Shoal], chart: Chart, due: [Ship], clocks: Clocks, may_survey: Bool) {
   if shoals.is_empty() {
     <p class="empty">"No stretch is in doubt, so every berth has its listed depth."</p>
   }
@@ -69,7 +70,7 @@ view Requests(shoals: [Shoal], chart: Chart, clocks: Clocks, may_survey: Bool) {
         <ShoalCard shoal={shoal} place={i + 1} clocks={clocks} may_survey={may_survey}/>
       }
     </ol>
-    if shoals.size > 1 { <TripPlanner shoals={shoals} berths={chart.berths}/> }
+    if shoals.size > 1 { <TripPlanner shoals={shoals} berths={chart.berths} ships={due} clocks={clocks}/> }
   </div>
 }
 

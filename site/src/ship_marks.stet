@@ -20,3 +20,14 @@ pub view DueTime(ship: Ship, clocks: Clocks) {
     <span class="badge warning">"Overdue"</span>
   }
 }
+
+// Names may repeat, so a ship in a list comes with its berth and its time.
+pub view ShipAndTime(ship: Ship, clocks: Clocks) {
+  <span class="ship">
+    <strong>{ship.details.ship}</strong>
+    " at "
+    <a href="/berths/{ship.berth.id}">{ship.berth.name}</a>
+    ", "
+    <DueTime ship={ship} clocks={clocks}/>
+  </span>
+}

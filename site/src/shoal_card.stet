@@ -5,7 +5,7 @@ import ../../share/ranking { Shoal, Stake }
 import ../../share/verdicts { Ship }
 import ./figures { DepthChange }
 import ./port_time { Clocks, TimeAgo }
-import ./ship_marks { DueTime }
+import ./ship_marks { ShipAndTime }
 
 pub view ShoalCard(shoal: Shoal, place: Int, clocks: Clocks, may_survey: Bool) {
   live stretch = shoal.stretch
@@ -73,14 +73,7 @@ view HeldShips(ships: [Ship], stretch: Stretch, clocks: Clocks) {
     for ship in ships {
       others = ship.causes().filter(it => it.id != stretch.id).map(it => it.name)
       <li>
-        <span>
-          "Holds "
-          <strong>{ship.details.ship}</strong>
-          " at "
-          <a href="/berths/{ship.berth.id}">{ship.berth.name}</a>
-          ", "
-          <DueTime ship={ship} clocks={clocks}/>
-        </span>
+        <span>"Holds " <ShipAndTime ship={ship} clocks={clocks}/></span>
         if not others.is_empty() { <small class="muted">"also held by {locale.list(others)}"</small> }
       </li>
     }

@@ -1,11 +1,14 @@
 // What several surveys could win back between them. That's often more than the sum of their cards,
 // since one shoal can hide behind another. Nothing here is saved.
 import ../../share/chart { Berth }
-import ../../share/outlook { depth_if_cleared }
+import ../../share/outlook { depth_if_cleared, ships_let_in, verdict_if_cleared }
 import ../../share/ranking { Shoal }
+import ../../share/verdicts { Ship }
 import ./figures { DepthChange }
+import ./port_time { Clocks }
+import ./ship_marks { ShipAndTime }
 
-pub view TripPlanner(shoals: [Shoal], berths: [Berth]) {
+pub view TripPlanner(shoals: [Shoal], berths: [Berth], ships: [Ship], clocks: Clocks) {
   var chosen = List<Text>()
   live gaining = berths.filter(berth => depth_if_cleared(berth.route, @chosen) > berth.depth)
   live total = @gaining.sum(berth => depth_if_cleared(berth.route, @chosen) - berth.depth)
@@ -45,6 +48,29 @@ pub view TripPlanner(shoals: [Shoal], berths: [Berth]) {
           </li>
         }
       </ul>
+      if ships.any(ship => ship.verdict() is :held) {
+        <ShipsLetIn ships={ships_let_in(ships, @chosen)} chosen={@chosen} clocks={clocks}/>
+      }
     }
   </aside>
+}
+
+view ShipsLetIn(ships: [Ship], chosen: [Text], clocks: Clocks) {
+  <p role="status">
+    if ships.is_empty() {
+      "No held ship would be let in."
+    } else {
+      <strong>"Would let in {ships.size.with_noun("ship", "ships")}"</strong>
+    }
+  </p>
+  <ul class="stakes let-in">
+    for ship in ships {
+      <li>
+        <ShipAndTime ship={ship} clocks={clocks}/>
+        if verdict_if_cleared(ship, chosen) is :unconfirmed {
+          <span class="badge warning">"Still Unconfirmed"</span>
+        }
+      </li>
+    }
+  </ul>
 }
