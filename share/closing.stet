@@ -1,4 +1,7 @@
 // Which reports a survey closes. The server decides by this, and the survey form previews by it.
+import ./depths { Depth }
+
+pub data OpenReport { key id: Text, noticed_at: Moment, temporary: Depth? }
 
 // Times are entered to the minute, so something noticed in the minute of the measurement may have
 // been noticed after it. That report stays open too.

@@ -1,5 +1,7 @@
-// What a berth's depth or a ship's verdict would be after surveys that haven't been entered.
+// What a berth's depth or a ship's verdict would be after surveys or voidings that haven't been
+// entered.
 import ./chart { Route, Stretch, depth_along, listed_along }
+import ./closing { OpenReport, is_answered }
 import ./depths { Depth }
 import ./verdicts { Ship, Verdict, verdict_on }
 
@@ -47,4 +49,39 @@ pub fn verdict_if_cleared(ship: Ship, stretch_ids: [Text]) -> Verdict {
 // The held ships that those surveys would give enough water.
 pub fn ships_let_in(ships: [Ship], stretch_ids: [Text]) -> List<Ship> {
   ships.filter(ship => ship.verdict() is :held and verdict_if_cleared(ship, stretch_ids) is not :held)
+}
+
+// How a stretch would stand after a survey or a voiding. The fields are as in a Stretch.
+pub data Prospect { stretch_id: Text, listed: Depth, temporary: Depth?, unassessed: Size }
+
+// `listed` is the depth that the survey would list, and `open` has the stretch's open reports.
+pub fn after_survey(stretch_id: Str, listed: Depth, measured_at: Moment, open: [OpenReport]) -> Prospect {
+  staying = open.filter(report => not is_answered(report.noticed_at, measured_at))
+  Prospect {
+    stretch_id,
+    listed,
+    temporary: staying.filter_map(report => report.temporary).min(),
+    unassessed: staying.count(report => report.temporary is none),
+  }
+}
+
+// `reopened` has the temporary depth of each report that the voiding would reopen.
+pub fn after_voiding(stretch: Stretch, listed: Depth, reopened: [Depth?]) -> Prospect {
+  Prospect {
+    stretch_id: stretch.id,
+    listed,
+    temporary: (reopened + [stretch.temporary]).filter_map(depth => depth).min(),
+    unassessed: stretch.unassessed + reopened.count(depth => depth is none),
+  }
+}
+
+pub fn Prospect.usable(self) -> Depth { min(@listed, @temporary else @listed) }
+
+pub fn Prospect.verdict(self, ship: Ship) -> Verdict {
+  Prospect { stretch_id, listed, temporary, unassessed } = self
+  route = ship.berth.route.map(it => {
+    if it.id == stretch_id { Stretch { ..it, listed, temporary, unassessed } } else { it }
+  })
+
+  verdict_on(route, ship.need())
 }

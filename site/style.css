@@ -82,6 +82,8 @@ input.depth { max-width: 8rem }
 
 /* Ships */
 .call, .ship { overflow-wrap: anywhere }
+.ship-preview li { flex-wrap: wrap }
+.ship-preview li > div { flex-basis: 12rem }
 .call .row { --gap: 0.35rem 0.5rem }
 
 /* The ranking */

@@ -5,7 +5,10 @@ import server/saved_state
 import server/saved_state { Tx }
 import ../share/chart { PlaceName }
 import ../share/depths { Meters }
-import ../share/outlook { depth_if_cleared, ships_let_in, verdict_if_cleared }
+import ../share/lowerings { depth_to_list }
+import ../share/outlook {
+  Prospect, after_survey, after_voiding, depth_if_cleared, ships_let_in, verdict_if_cleared,
+}
 import ../share/ranking
 import ../share/ship_calls { CallDetails }
 import ../share/verdicts { Ship, ships_on }
@@ -493,7 +496,10 @@ fn perform(edit db: State, edit tx: Tx, call: Call) -> Text {
     }
     :withdraw(id) => reports.withdraw(edit db, edit tx, id)
     :survey(id, depth, at) => {
-      _ = surveys.enter(edit db, edit tx, Seen.of(surveys.current_request(db, id)), depth, at)
+      (before, shown) = (copy db, surveys.current_request(db, id))
+      _ = surveys.enter(edit db, edit tx, Seen.of(shown), depth, at)
+      listed = depth_to_list(depth, at, shown.lowerings)
+      check_prospect(after_survey(id, listed, at, shown.reports), before, db)
       return db.stretches.get(id)?.survey_id else panic("it has just been surveyed")
     }
     :void(id) => void_as_previewed(edit db, edit tx, id)
@@ -521,6 +527,20 @@ fn void_as_previewed(edit db: State, edit tx: Tx, id: Str) {
       to: now.depth,
       is_warned: now.unassessed() > 0,
     })
+
+  reopened = shown.reopened.map(it => it.temporary)
+  check_prospect(
+    after_voiding(stretch(before, shown.stretch_id), shown.listed_to, reopened),
+    before,
+    db,
+  )
+}
+
+// Sees that the stretch's depth and each ship's verdict have become what a preview said.
+fn check_prospect(prospect: Prospect, before: State, after: State) {
+  expect prospect.usable() == stretch(after, prospect.stretch_id).usable()
+  expect ships_in(before, morning).map(ship => prospect.verdict(ship))
+    == ships_in(after, morning).map(ship => ship.verdict())
 }
 
 fn call_details(db: State, id: Str) -> CallDetails {

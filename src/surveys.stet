@@ -1,7 +1,7 @@
 // Entering a measured depth, which closes the reports that it answers.
 import calls { Seen }
 import server/backend { Tx, User }
-import ../share/closing { is_answered }
+import ../share/closing { OpenReport, is_answered }
 import ../share/depths { Depth }
 import ../share/lowerings { Lowering, depth_to_list, ruling }
 import ./access
@@ -10,8 +10,6 @@ import ./log
 import ./roles { Role }
 import ./state { Replaced, Report, State, Stretch, Survey }
 import ./times
-
-pub data OpenReport { key id: Text, noticed_at: Moment, temporary: Depth? }
 
 // All that a survey of one stretch would replace or close. The surveyor sends it back as they saw
 // it, so they can't close a report that they haven't been shown.

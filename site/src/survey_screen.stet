@@ -8,20 +8,24 @@ import ../../share/chart { Berth }
 import ../../share/closing { is_answered }
 import ../../share/depths { Depth }
 import ../../share/lowerings { depth_to_list, ruling }
-import ../../share/outlook { depth_if_found }
+import ../../share/outlook { Prospect, after_survey, depth_if_found }
+import ../../share/verdicts { ships_on }
 import ../../src/port
 import ../../src/port_zone
 import ../../src/reports { ListedReport }
+import ../../src/ships
 import ../../src/surveys { Request, Tally }
 import ./figures { DepthChange, UncountedBadge }
 import ./forms { DepthField, FormButtons }
 import ./layout { Shell }
 import ./port_time { Clocks }
+import ./verdict_changes { VerdictChanges }
 
 view SurveyScreen(id: Text) at "/survey/{id}" in Shell {
   live request = await Server.surveys.request(id)
   live chart = await Server.port.chart()
   live open = await Server.reports.open()
+  live expected = await Server.ships.expected()
   live time_zone = await Server.port_zone.get()
   live clocks = Clocks(@time_zone)
   live name = @chart.stretch(id)?.name else ""
@@ -32,6 +36,7 @@ view SurveyScreen(id: Text) at "/survey/{id}" in Shell {
   // that day's reports.
   var typed_time: LocalTime? = none
   live measured_at = @typed_time.map(typed => @clocks.earliest(typed))
+  live prospect = prospect_of(@request, @depth, @measured_at)
 
   fn enter(depth: Depth, measured_at: LocalTime) {
     tally = await Server.surveys.enter(@decision.seen, depth, @clocks.earliest(measured_at))
@@ -82,20 +87,21 @@ view SurveyScreen(id: Text) at "/survey/{id}" in Shell {
         <BerthPreview
           berths={@chart.berths_beyond(id)}
           stretch_id={id}
-          usable={usable_after(@request, @depth, @measured_at)}
+          usable={@prospect?.usable()}
         />
+        if @prospect is some(prospect) {
+          <VerdictChanges ships={ships_on(@chart, @expected)} prospect={prospect} clocks={@clocks}/>
+        }
       </div>
     </div>
   </main>
 }
 
-// What the stretch could be counted on for, which a report that stays open may still hold down.
-// It's none until both fields are filled in.
-fn usable_after(request: Request, depth: Depth?, measured_at: Moment?) -> Depth? {
+// This is none until both fields are filled in.
+fn prospect_of(request: Request, depth: Depth?, measured_at: Moment?) -> Prospect? {
   at = try measured_at
   listed = depth_to_list(try depth, at, request.lowerings)
-  staying = request.reports.filter(report => not is_answered(report.noticed_at, at))
-  min(listed, staying.filter_map(report => report.temporary).min() else listed)
+  after_survey(request.stretch_id, listed, at, request.reports)
 }
 
 fn summary(tally: Tally) -> Text {

@@ -3,14 +3,19 @@
 import calls
 import router
 import widgets/toasts
+import ../../share/outlook { after_voiding }
+import ../../share/verdicts { ships_on }
+import ../../src/port
 import ../../src/port_zone
 import ../../src/reports { ListedReport }
+import ../../src/ships
 import ../../src/state { Reason }
 import ../../src/voiding { BerthChange }
 import ./figures { DepthChange, UncountedBadge }
 import ./forms { FormButtons }
 import ./layout { Shell }
 import ./port_time { Clocks }
+import ./verdict_changes { VerdictChanges }
 
 // Only draw this for a surveyor. It's empty if the stretch has no survey left.
 pub view VoidLink(stretch_id: Str) {
@@ -22,6 +27,8 @@ pub view VoidLink(stretch_id: Str) {
 view VoidScreen(id: Text) at "/void/{id}" in Shell {
   live preview = await Server.voiding.preview(id)
   live reports = await Server.voiding.closed_reports(id)
+  live chart = await Server.port.chart()
+  live expected = await Server.ships.expected()
   live time_zone = await Server.port_zone.get()
   live clocks = Clocks(@time_zone)
   live decision = calls.deciding_on(@preview)
@@ -59,6 +66,10 @@ view VoidScreen(id: Text) at "/void/{id}" in Shell {
         <DepthChange from={@preview.listed_from} to={@preview.listed_to}/>
         <Reopenings reports={@reports} clocks={@clocks}/>
         <BerthChanges berths={@preview.berths}/>
+        if @chart.stretch(@preview.stretch_id) is some(stretch) {
+          prospect = after_voiding(stretch, @preview.listed_to, @preview.reopened.map(it => it.temporary))
+          <VerdictChanges ships={ships_on(@chart, @expected)} prospect={prospect} clocks={@clocks}/>
+        }
       </div>
     </div>
   </main>
