@@ -48,14 +48,21 @@ pub fn verdict_if_cleared(ship: Ship, stretch_ids: [Text]) -> Verdict {
 
 // The held ships that those surveys would give enough water.
 pub fn ships_let_in(ships: [Ship], stretch_ids: [Text]) -> List<Ship> {
-  ships.filter(ship => ship.verdict() is :held and verdict_if_cleared(ship, stretch_ids) is not :held)
+  ships.filter(
+    ship => ship.verdict() is :held and verdict_if_cleared(ship, stretch_ids) is not :held
+  )
 }
 
 // How a stretch would stand after a survey or a voiding. The fields are as in a Stretch.
 pub data Prospect { stretch_id: Text, listed: Depth, temporary: Depth?, unassessed: Size }
 
 // `listed` is the depth that the survey would list, and `open` has the stretch's open reports.
-pub fn after_survey(stretch_id: Str, listed: Depth, measured_at: Moment, open: [OpenReport]) -> Prospect {
+pub fn after_survey(
+  stretch_id: Str,
+  listed: Depth,
+  measured_at: Moment,
+  open: [OpenReport],
+) -> Prospect {
   staying = open.filter(report => not is_answered(report.noticed_at, measured_at))
   Prospect {
     stretch_id,

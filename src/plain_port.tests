@@ -86,7 +86,8 @@ pub fn PlainPort.accepts(self, role: Role, now: Moment, call: Call) -> Bool {
       may_move = is_surveyor and @stretches.has(stretch_id)
       is_staff and @is_free_for_berth(role, name, id) and (stretch_id == was.stretch_id or may_move)
     }
-    :remove_berth(id) => is_surveyor and @berths.has(id) and not @expected.any((_, it) => it.berth_id == id)
+    :remove_berth(id) =>
+      is_surveyor and @berths.has(id) and not @expected.any((_, it) => it.berth_id == id)
     :report(stretch_id, at, _) => @stretches.has(stretch_id) and year_ago <= at and at <= now + 5m
     :assess(id, depth) => {
       report = @open.get(id) else return false
@@ -104,10 +105,13 @@ pub fn PlainPort.accepts(self, role: Role, now: Moment, call: Call) -> Bool {
       is_surveyor and year_ago <= at and at <= now and (was.measured_at else at) <= at
     }
     :void(id) => is_surveyor and @stretches.any((stretch_id, _) => @last_survey(stretch_id) == id)
-    :add_call(details) => is_staff and @berths.has(details.berth_id) and is_near(details.due_at, now)
+    :add_call(details) =>
+      is_staff and @berths.has(details.berth_id) and is_near(details.due_at, now)
     :edit_call(id, details) => {
       was = @expected.get(id) else return false
-      is_staff and @berths.has(details.berth_id) and (details.due_at == was.due_at or is_near(details.due_at, now))
+      is_staff
+        and @berths.has(details.berth_id)
+        and (details.due_at == was.due_at or is_near(details.due_at, now))
     }
     :cancel_call(id) => is_staff and @expected.has(id)
     :mark_arrived(id) => @expected.has(id)
@@ -259,14 +263,25 @@ fn PlainPort.charted(self, id: Str) -> Stretch {
     temporary: temporaries.first(),
     open_reports: reports.size,
     unassessed: reports.size - temporaries.size,
-    unassessed_reading: reports.filter(it => it.temporary is none).filter_map(it => it.reading).sorted().first(),
+    unassessed_reading: reports
+      .filter(it => it.temporary is none)
+      .filter_map(it => it.reading)
+      .sorted()
+      .first(),
     doubted_since: reports.map(report => report.noticed_at).sorted().first(),
     measured_at,
   }
 }
 
 // An expected call, with its verdict and the ids of the stretches which that names.
-pub data PlainShip { id: Text, due_at: Moment, is_overdue: Bool, spare: Meters, verdict: Text, named: List<Text> }
+pub data PlainShip {
+  id: Text,
+  due_at: Moment,
+  is_overdue: Bool,
+  spare: Meters,
+  verdict: Text,
+  named: List<Text>,
+}
 
 pub fn PlainPort.ships(self, now: Moment) -> List<PlainShip> {
   @expected.map((id, call) => @ship(id, call, now)).sorted_by(it => it.due_at)
@@ -277,7 +292,12 @@ fn PlainPort.ship(self, id: Str, call: CallDetails, now: Moment) -> PlainShip {
   (way, keel) = (@way_to_berth(call.berth_id), call.draft + call.clearance)
   findings: [(Str, List<Text>)] = [
     ("Too deep", way.filter(on => @stretch(on).listed + call.tide < keel)),
-    ("Held", way.filter(on => @open_on(on).filter_map(it => it.temporary).any(depth => depth + call.tide < keel))),
+    (
+      "Held",
+      way.filter(
+        on => @open_on(on).filter_map(it => it.temporary).any(depth => depth + call.tide < keel)
+      ),
+    ),
     ("Unconfirmed", way.filter(on => @open_on(on).any(it => it.temporary is none))),
   ]
   first = findings.first_where(it => not it.1.is_empty())
@@ -293,7 +313,12 @@ fn PlainPort.ship(self, id: Str, call: CallDetails, now: Moment) -> PlainShip {
 
 // A survey request, with each berth beyond it, whether that's limited, and what it would gain.
 // `held` has the ids of the calls that it holds.
-pub data PlainRequest { stretch_id: Text, since: Moment, stakes: List<(Text, Bool, Meters)>, held: List<Text> }
+pub data PlainRequest {
+  stretch_id: Text,
+  since: Moment,
+  stakes: List<(Text, Bool, Meters)>,
+  held: List<Text>,
+}
 
 // The usual order has the most limited berths first, then the most meters, and then the oldest
 // report. Each time at which a ship is due, up to a week ahead, takes its requests out of that.

@@ -107,7 +107,7 @@ spec fn is_lowest_reading(db: State, stretch_id: Str, depth: Depth?) -> Bool {
 
 spec fn uncounted_reading(db: State, id: Str, stretch_id: Str) -> Depth? {
   report = try open_on(db, id, stretch_id)
-  if report.temporary is some(_) { none } else { report.sighting.reading }
+  if report.temporary is not none { none } else { report.sighting.reading }
 }
 
 // It's none just if the stretch has no open report.

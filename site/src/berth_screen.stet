@@ -33,7 +33,14 @@ view BerthScreen(id: Text) at "/berths/{id}" in Shell {
       <h2>"Expected calls"</h2>
       if due_here.is_empty() { <p class="muted">"No ship is expected here."</p> }
       <ul class="cards">
-        for ship in due_here { <CallCard ship={ship} berths={@chart.berths} clocks={@clocks} may_keep={@me.allowed.has(:keep_calls)}/> }
+        for ship in due_here {
+          <CallCard
+            ship={ship}
+            berths={@chart.berths}
+            clocks={@clocks}
+            may_keep={@me.allowed.has(:keep_calls)}
+          />
+        }
       </ul>
       <h2>"From the sea to the berth"</h2>
       <DepthProfile berth={berth}/>

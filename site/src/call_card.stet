@@ -38,9 +38,20 @@ pub view CallCard(ship: Ship, berths: [Berth], clocks: Clocks, may_keep: Bool) {
         <div><dt>"To spare"</dt><dd>"{ship.spare()} m"</dd></div>
       }
     </dl>
-    <CallButtons id={ship.id} details={ship.details} may_keep={may_keep} on.edit={@is_editing = true}/>
+    <CallButtons
+      id={ship.id}
+      details={ship.details}
+      may_keep={may_keep}
+      on.edit={@is_editing = true}
+    />
     if @is_editing {
-      <CallEditor id={ship.id} saved={ship.details} berths={berths} clocks={clocks} on.close={@is_editing = false}/>
+      <CallEditor
+        id={ship.id}
+        saved={ship.details}
+        berths={berths}
+        clocks={clocks}
+        on.close={@is_editing = false}
+      />
     }
   </li>
 }
@@ -49,23 +60,43 @@ view CallButtons(id: Str, details: CallDetails, may_keep: Bool, on.edit) {
   live decision = calls.deciding_on(details)
 
   fn mark_arrived() {
-    if await dialog.confirm("Has {details.ship} arrived?", detail: is_final, accept: "Mark it arrived") {
+    if await dialog.confirm(
+      "Has {details.ship} arrived?",
+      detail: is_final,
+      accept: "Mark it arrived",
+    ) {
       await Server.ships.mark_arrived(id, @decision.seen)
     }
   }
 
   fn cancel() {
     question: Text = "Cancel {details.ship}'s call?"
-    if await dialog.confirm(question, detail: is_final, accept: "Cancel the call", decline: "Keep it", is_destructive: true) {
+    if await dialog.confirm(
+      question,
+      detail: is_final,
+      accept: "Cancel the call",
+      decline: "Keep it",
+      is_destructive: true,
+    ) {
       await Server.ships.cancel(id, @decision.seen)
     }
   }
 
   <footer class="row">
-    <button class="small" aria-label="Mark {details.ship} arrived" on.click={await mark_arrived()}>"Mark arrived"</button>
+    <button class="small" aria-label="Mark {details.ship} arrived" on.click={await mark_arrived()}>
+      "Mark arrived"
+    </button>
     if may_keep {
-      <button class="ghost small" aria-label="Change {details.ship}'s call" on.click={on.edit()}>"Change"</button>
-      <button class="ghost small" aria-label="Cancel {details.ship}'s call" on.click={await cancel()}>"Cancel call"</button>
+      <button class="ghost small" aria-label="Change {details.ship}'s call" on.click={on.edit()}>
+        "Change"
+      </button>
+      <button
+        class="ghost small"
+        aria-label="Cancel {details.ship}'s call"
+        on.click={await cancel()}
+      >
+        "Cancel call"
+      </button>
     }
   </footer>
 }
@@ -83,7 +114,8 @@ fn explanation(ship: Ship) -> Text {
   match ship.verdict() {
     :too_deep => "Too deep for {locale.list(causes.map(it => "{it.name} (listed {it.listed} m)"))}."
     :held => "Held by {locale.list(causes.map(it => "{it.name} ({it.usable()} m for now)"))}."
-    :unconfirmed => "No temporary depth yet for a report on {locale.list(causes.map(with_reading))}."
+    :unconfirmed =>
+      "No temporary depth yet for a report on {locale.list(causes.map(with_reading))}."
     :clear => ""
   }
 }

@@ -27,7 +27,14 @@ fn TypedCall.new(saved: CallDetails, clocks: Clocks) -> TypedCall {
 
 fn TypedCall.details(self, clocks: Clocks) -> CallDetails {
   TypedCall { ship, berth_id, due_at, draft, clearance, tide } = self
-  CallDetails { ship, berth_id, due_at: clocks.earliest(due_at), draft, clearance, tide: tide else 0.0 }
+  CallDetails {
+    ship,
+    berth_id,
+    due_at: clocks.earliest(due_at),
+    draft,
+    clearance,
+    tide: tide else 0.0,
+  }
 }
 
 pub view NewCallDialog(berths: [Berth], clocks: Clocks, on.close) {
@@ -95,7 +102,9 @@ view CallFields(edit typed: Draft<TypedCall>, berths: [Berth], clocks: Clocks) {
     </label>
   </div>
   <div class="field">
-    <label>"When is it due?" <input type="datetime-local" value={edit @typed.due_at} required/></label>
+    <label>
+      "When is it due?" <input type="datetime-local" value={edit @typed.due_at} required/>
+    </label>
     <small class="muted">{clocks.hint()}</small>
   </div>
   <DepthField label="Draft (m)" value={edit @typed.draft} required/>
@@ -103,7 +112,9 @@ view CallFields(edit typed: Draft<TypedCall>, berths: [Berth], clocks: Clocks) {
 
   // This isn't a DepthField, since a phone's keypad for decimals may have no minus sign.
   <div class="field">
-    <label>"Tide to count on (m)" <input class="depth" autocomplete="off" value={edit @typed.tide}/></label>
+    <label>
+      "Tide to count on (m)" <input class="depth" autocomplete="off" value={edit @typed.tide}/>
+    </label>
     <small class="muted">"Above chart datum, or negative if it's below. Blank means 0.0."</small>
   </div>
 }

@@ -32,7 +32,9 @@ view Desk() at "/" in Shell {
     <header>
       <hgroup>
         <h1>"Which shoal to survey first"</h1>
-        <p>"Doubtful stretches, ranked by the ships that they hold in the next week, and then by the berths that they're really limiting."</p>
+        <p>
+          "Doubtful stretches, ranked by the ships that they hold in the next week, and then by the berths that they're really limiting."
+        </p>
       </hgroup>
       if not @chart.stretches.is_empty() {
         <a class="button" class.primary={@me.role is :pilot} href="/reports/new">
@@ -70,7 +72,9 @@ view Requests(shoals: [Shoal], chart: Chart, due: [Ship], clocks: Clocks, may_su
         <ShoalCard shoal={shoal} place={i + 1} clocks={clocks} may_survey={may_survey}/>
       }
     </ol>
-    if shoals.size > 1 { <TripPlanner shoals={shoals} berths={chart.berths} ships={due} clocks={clocks}/> }
+    if shoals.size > 1 {
+      <TripPlanner shoals={shoals} berths={chart.berths} ships={due} clocks={clocks}/>
+    }
   </div>
 }
 

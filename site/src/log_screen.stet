@@ -42,9 +42,7 @@ pub view LogLines(lines: [Line], clocks: Clocks) {
         <div>
           <p><strong>{line.person}</strong>" {line.text}"</p>
           if line.observed_at is some(at) {
-            <small>
-              "{time_label(line.topic)} {clocks.date_time(at)}"
-            </small>
+            <small>"{time_label(line.topic)} {clocks.date_time(at)}"</small>
           }
         </div>
         <small class="muted">{clocks.date_time(line.at)}</small>
@@ -55,8 +53,8 @@ pub view LogLines(lines: [Line], clocks: Clocks) {
 
 table time_label(topic: Topic) -> Str {
   :survey => "Measured"
-  :call => "Due"
-  else => "Noticed"
+  :call   => "Due"
+  else    => "Noticed"
 }
 
 view TopicIcon(topic: Topic) {

@@ -22,15 +22,21 @@ view ExpectedCalls() at "/ships" in Shell {
   <main class="flow">
     <ShipsHeader shows_ended={false}>
       if @may_keep and not @chart.berths.is_empty() {
-        <button class="primary" on.click={@is_adding = true}><Icon name={icons.plus}/>"New call"</button>
+        <button class="primary" on.click={@is_adding = true}>
+          <Icon name={icons.plus}/>"New call"
+        </button>
       }
     </ShipsHeader>
     if @expected.is_empty() { <p class="empty">"No ship is expected."</p> }
     <ul class="cards">
-      for ship in ships_on(@chart, @expected) { <CallCard ship={ship} berths={@chart.berths} clocks={@clocks} may_keep={@may_keep}/> }
+      for ship in ships_on(@chart, @expected) {
+        <CallCard ship={ship} berths={@chart.berths} clocks={@clocks} may_keep={@may_keep}/>
+      }
     </ul>
   </main>
-  if @is_adding { <NewCallDialog berths={@chart.berths} clocks={@clocks} on.close={@is_adding = false}/> }
+  if @is_adding {
+    <NewCallDialog berths={@chart.berths} clocks={@clocks} on.close={@is_adding = false}/>
+  }
 }
 
 view EndedCalls(before: Text? = none) at "/ships/ended" in Shell {
@@ -40,13 +46,17 @@ view EndedCalls(before: Text? = none) at "/ships/ended" in Shell {
 
   <main class="flow">
     <ShipsHeader shows_ended={true}/>
-    if @page.calls.is_empty() { <p class="empty">"There are no arrived or cancelled calls to show."</p> }
+    if @page.calls.is_empty() {
+      <p class="empty">"There are no arrived or cancelled calls to show."</p>
+    }
     <ul class="cards">
       for call in @page.calls { <EndedCard call={call} clocks={@clocks}/> }
     </ul>
     <nav class="row">
       if before is not none { <a href="/ships/ended">"Newest calls"</a> }
-      if @page.next is some(next) { <a href="/ships/ended?before={next}" class="end">"Older calls"</a> }
+      if @page.next is some(next) {
+        <a href="/ships/ended?before={next}" class="end">"Older calls"</a>
+      }
     </nav>
   </main>
 }
@@ -56,8 +66,12 @@ view ShipsHeader(shows_ended: Bool, children: view()) {
   <header>
     <h1>"Ships"</h1>
     <nav class="switch" aria-label="Which calls">
-      <a href="/ships" aria-current={if not shows_ended { "page" }}>"Expected"</a>
-      <a href="/ships/ended" aria-current={if shows_ended { "page" }}>"Arrived or cancelled"</a>
+      <a href="/ships" aria-current={if not shows_ended { "page" }}>
+        "Expected"
+      </a>
+      <a href="/ships/ended" aria-current={if shows_ended { "page" }}>
+        "Arrived or cancelled"
+      </a>
     </nav>
     children()
   </header>
@@ -70,7 +84,9 @@ view EndedCard(call: EndedCall, clocks: Clocks) {
     <div class="stack">
       <div class="row">
         <h3>{call.details.ship}</h3>
-        <span class="badge">if @has_arrived { "Arrived" } else { "Cancelled" }</span>
+        <span class="badge">
+          if @has_arrived { "Arrived" } else { "Cancelled" }
+        </span>
       </div>
       <p class="due">"{call.berth_name}, was due {clocks.date_time(call.details.due_at)}"</p>
       <CallFigures details={call.details}/>

@@ -1,4 +1,5 @@
-// One survey request in the ranking, with the ships that it holds and what each berth beyond it has to gain.
+// One survey request in the ranking, with the ships that it holds and what each berth beyond it has
+// to gain.
 import locale
 import ../../share/chart { Stretch }
 import ../../share/ranking { Shoal, Stake }
@@ -74,7 +75,9 @@ view HeldShips(ships: [Ship], stretch: Stretch, clocks: Clocks) {
       others = ship.causes().filter(it => it.id != stretch.id).map(it => it.name)
       <li>
         <span>"Holds " <ShipAndTime ship={ship} clocks={clocks}/></span>
-        if not others.is_empty() { <small class="muted">"also held by {locale.list(others)}"</small> }
+        if not others.is_empty() {
+          <small class="muted">"also held by {locale.list(others)}"</small>
+        }
       </li>
     }
   </ul>

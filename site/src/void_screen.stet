@@ -67,7 +67,8 @@ view VoidScreen(id: Text) at "/void/{id}" in Shell {
         <Reopenings reports={@reports} clocks={@clocks}/>
         <BerthChanges berths={@preview.berths}/>
         if @chart.stretch(@preview.stretch_id) is some(stretch) {
-          prospect = after_voiding(stretch, @preview.listed_to, @preview.reopened.map(it => it.temporary))
+          prospect =
+            after_voiding(stretch, @preview.listed_to, @preview.reopened.map(it => it.temporary))
           <VerdictChanges ships={ships_on(@chart, @expected)} prospect={prospect} clocks={@clocks}/>
         }
       </div>
