@@ -74,7 +74,7 @@ Everyone is invited by an admin. A visitor sees only the sign-in form.
 - A time that's over a year ago is refused as a likely slip.
 - The office is offered the pilot's reading less 0.3 m as a temporary depth, and may choose another up to the reading.
 - The map shows every stretch's and berth's whole name, with no overlaps. A long name goes on several lines.
-- The map opens with its names at least 11 pixels in size. Where it doesn't then fit, as on a phone, it opens zoomed in, and pans.
+- On a phone or a small tablet, the map opens with its names at least 11 pixels in size, zoomed in at the sea, and pans. On a wider screen it opens whole.
 - The sample port can only be loaded while the channel is empty, and its reports stay on record. It has no calls.
 - Every time is typed and shown in the port's zone, on every device, and each field for a time names that zone.
 - In the hour that the port's clocks repeat as they go back, a report gets the later of the two moments, if that has come, and a survey or a call the earlier. A time that they skip is read as if they hadn't changed yet, so Berlin's 02:30 becomes 03:30.

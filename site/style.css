@@ -31,6 +31,11 @@ fieldset[name=code] { display: contents }
 .me { display: flex; align-items: center; gap: 0.5rem; color: inherit; text-decoration: none; line-height: 1.2 }
 .me small { display: block; color: var(--muted-foreground) }
 
+/* On a phone that's on its side, the links only fit without their icons and the person's name. */
+@media (48rem <= width < 64rem) {
+  .shell > header > nav svg, .me .wide-only { display: none }
+}
+
 /* Forms */
 .field { display: grid; gap: 0.25rem }
 footer > .remove { margin-inline-end: auto }

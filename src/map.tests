@@ -1,10 +1,12 @@
 // The names on the desk's map, as a real browser lays them out.
-import test_tabs { BoundingBox, css }
+import test_tabs { BoundingBox, BrowserTab, css, open_blank_tab }
 import server/scenarios
 import ../share/chart { PlaceName }
+import ./account { sign_in_by_form }
 import ./berths
 import ./channel
 import ./main { play }
+import ./sample_port { sample_port }
 import ./small_port { bar_and_quay }
 
 with scenarios, test_tabs
@@ -73,6 +75,62 @@ test "whatever the names, each is whole and on the map, and touches nothing else
       expect is_inside(label, boxes[i])
     }
   })
+}
+
+test "on a phone, the map opens with names that can be read, and pans to every berth" {
+  set_time_limit(2m)
+  cases: [(Int, Int, Int)] = [(390, 844, 0), (844, 390, 0), (390, 844, 30)]
+  (width, height, more_berths) = each(cases)
+  play(() => {
+    port = sample_port()
+    _ = (port.add(port.maren()), port.add(port.birk()), port.add(port.tern()))
+    cut = port.stretch_id("Dock Cut")
+    for i in 0..more_berths { _ = port.office.send(Server.berths.add(cut, "Pontoon {i}")) }
+    tab = open_blank_tab(browser: "phone")
+    tab.add_touch_screen()
+    tab.resize(width, height)
+    tab.visit("/ships")
+    sign_in_by_form(tab, "pia", "a-password")
+    expect tab.texts(css(".verdict")) == ["Held", "Unconfirmed", "Held"]
+    expect not tab.overflows_horizontally(css("html"))
+
+    tab.click("Desk")
+    expect name_size(tab) >= 11.0 and not tab.overflows_horizontally(css("html"))
+    tab.scroll_by(css("html"), 0.0, tab.bounding_box(map_frame).y - 100.0)
+    for i in 0..9 + more_berths { expect pans_to(tab, i) }
+    expect name_size(tab) >= 11.0 and tab.address() == "/"
+  })
+}
+
+test "on a wide screen, the map opens whole" {
+  play(() => {
+    tab = sample_port().pilot.open_tab("/")
+    frame = tab.bounding_box(map_frame)
+    expect tab.bounding_boxes(css("figure a")).all(mark => is_inside(mark, frame))
+    expect name_size(tab) >= 13.0
+  })
+}
+
+const map_frame = css(".zoomable-frame")
+
+// In pixels. The names are 13 of the drawing's units in size, and the sea is 44 of them wide.
+fn name_size(tab: BrowserTab) -> F64 { 13.0 * tab.bounding_box(css(".sea")).width / 44.0 }
+
+// Drags the map with a finger until all of that berth's name and depth show, or gives up.
+fn pans_to(tab: BrowserTab, berth: Int) -> Bool {
+  for _ in 0..12 {
+    (frame, mark) = (tab.bounding_box(map_frame), tab.bounding_boxes(css(".berth a"))[berth])
+    if is_inside(mark, frame) { return true }
+    (x, y) = (frame.width / 2.0, frame.height / 2.0)
+    across = frame.x + x - mark.x - mark.width / 2.0
+    down = frame.y + y - mark.y - mark.height / 2.0
+    tab.finger_down(map_frame, x, y)
+    tab.finger_move(map_frame, x + across.clamp(-x, x), y + down.clamp(-y, y))
+    scenarios.wait(500ms)  // So that it isn't flung.
+    tab.finger_up()
+  }
+
+  false
 }
 
 fn name_of(pattern: Str, length: Int) -> PlaceName {

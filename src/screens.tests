@@ -71,6 +71,16 @@ test "every screen fits a phone" {
   })
 }
 
+test "the bar fits every width, even with an admin's links" {
+  play(() => {
+    tab = signed_in("admin").open_tab("/ships")
+    for width in [360, 767, 768, 844, 1023, 1024] {
+      tab.resize(width, 740)
+      expect tab.is_visible("People") and not tab.overflows_horizontally(css("html"))
+    }
+  })
+}
+
 test "no screen gives a berth's depth without warning of a report that isn't counted yet" {
   set_time_limit(2m)
   play(() => {

@@ -5,15 +5,6 @@ a { text-decoration: none }
 .depth { text-anchor: end; font-weight: 700; font-variant-numeric: tabular-nums }
 .reduced .depth { fill: var(--doubt) }
 
-/* The zoom buttons stand in the sea, where they hide no depth. */
-figure :global(.zoomable-buttons) { inset: auto auto 6px 6px; flex-direction: column }
-
-/* On a phone the sea is too narrow for them, so they go under the drawing. */
-@media (width < 48rem) {
-  svg { padding-bottom: 3rem }
-  figure :global(.zoomable-buttons) { flex-direction: row }
-}
-
 .sea { fill: var(--water) }
 .sea-name { fill: var(--primary-text); text-anchor: end; font: italic 15px var(--font-heading); letter-spacing: 0.15em }
 .bend { fill: none; stroke: var(--water); stroke-width: 12 }

@@ -1,8 +1,8 @@
 // A diagram of the whole port. Pointing at a berth picks out its route, and pointing at a stretch
 // picks out the berths beyond it.
-import extra/zoomable { Zoomable }
 import ../../share/chart { Chart, listed_along }
 import ../../share/ranking { Shoal }
+import ./map_frame { MapFrame }
 import ./map_labels { Label, line_height }
 import ./map_layout
 import ./map_layout { Grid, PlacedBerth, PlacedStretch }
@@ -53,8 +53,7 @@ pub view PortMap(chart: Chart, shoals: [Shoal]) {
   live lit = @pointed_at.map(id => routes_through(chart, id))
 
   <figure>
-    // However wide it is, a phone can zoom in far enough to read it.
-    <Zoomable label="Map of the port" most={max(8.0, @width / 250.0)}>
+    <MapFrame width={@width} height={@height}>
       <svg viewBox="0 0 {@width} {@height}">
         <rect class="sea" width={sea_width} height={@height}/>
         <text class="sea-name" transform="translate(22 16) rotate(-90)">"Open sea"</text>
@@ -83,7 +82,7 @@ pub view PortMap(chart: Chart, shoals: [Shoal]) {
           />
         }
       </svg>
-    </Zoomable>
+    </MapFrame>
     <Legend/>
   </figure>
 }
