@@ -39,6 +39,12 @@ pub fn depth_if_cleared(route: Route, stretch_ids: [Text]) -> Depth {
 // The ship's verdict if surveys found each of these stretches to be as listed, and closed all of
 // their reports.
 pub fn verdict_if_cleared(ship: Ship, stretch_ids: [Text]) -> Verdict {
+  spec has_water = ship.need() <= depth_if_cleared(ship.berth.route, stretch_ids)
+  spec is_warned = any it in ship.berth.route { it.unassessed > 0 and not stretch_ids.has(it.id) }
+  claim (result is :too_deep) == (ship.verdict() is :too_deep)
+  claim (result is :unconfirmed) == (has_water and is_warned)
+  claim (result is :clear) == (has_water and not is_warned)
+
   route = ship.berth.route.map(it => {
     if stretch_ids.has(it.id) { Stretch { ..it, temporary: none, unassessed: 0 } } else { it }
   })
@@ -48,9 +54,25 @@ pub fn verdict_if_cleared(ship: Ship, stretch_ids: [Text]) -> Verdict {
 
 // The held ships that those surveys would give enough water.
 pub fn ships_let_in(ships: [Ship], stretch_ids: [Text]) -> List<Ship> {
+  claim every ship in result { ships.has(ship) }
+  claim every ship in ships {
+    result.has(ship)
+      == (depth_along(ship.berth.route)
+        < ship.need()
+        <= depth_if_cleared(ship.berth.route, stretch_ids))
+  }
+
   ships.filter(
     ship => ship.verdict() is :held and verdict_if_cleared(ship, stretch_ids) is not :held
   )
+}
+
+// Finding all the stretches that hold a ship to be as listed gives it enough water, and leaving any
+// one out doesn't.
+pub proof fn holders_are_just_enough(ship: Ship, surveyed_ids: [Text]) {
+  require ship.verdict() is :held
+  claim (ship.need() <= depth_if_cleared(ship.berth.route, surveyed_ids))
+    == every holder in ship.causes() { surveyed_ids.has(holder.id) }
 }
 
 // How a stretch would stand after a survey or a voiding. The fields are as in a Stretch.

@@ -42,6 +42,12 @@ pub fn Shoal.total_gain(self) -> Meters {
 
 // When the first ship that it holds is due, among those that are overdue or due soon.
 pub fn Shoal.needed_at(self) -> Moment? {
+  claim result is none
+    or any ship in @held { ship.timing is not :later and result == ship.details.due_at }
+  claim every ship in @held {
+    ship.timing is :later or result is some(first) and first <= ship.details.due_at
+  }
+
   @held.filter(ship => ship.timing is not :later).map(ship => ship.details.due_at).min()
 }
 
@@ -61,6 +67,9 @@ pub fn rank(chart: Chart, ships: [Ship]) -> List<Shoal> {
   }
 
   claim every i in 1..result.size { goes_before(result[i - 1], result[i]) }
+  claim every shoal in result {
+    shoal.held == ships.filter(ship => ship.is_held_by(shoal.stretch.id))
+  }
 
   chart.stretches.filter_map(stretch => shoal_at(chart, ships, stretch)).sorted_by(shoal => {
     needed_at = shoal.needed_at()
@@ -136,6 +145,17 @@ pub spec fn is_true_stake(stretch: Stretch, stake: Stake) -> Bool {
 
 spec fn once_cleared(stretch: Stretch, surveyed_id: Str) -> Meters {
   if stretch.id == surveyed_id { stretch.listed } else { stretch.usable() }
+}
+
+// With no ship held, the ranking goes by the berths alone.
+pub proof fn only_held_ships_move_requests(chart: Chart, ships: [Ship]) {
+  require every ship in ships { ship.verdict() is not :held }
+
+  spec shoals = rank(chart, ships)
+  claim every i in 1..shoals.size { goes_before_by_berths(shoals[i - 1], shoals[i]) }
+
+  prove every shoal in shoals { shoal.held.is_empty() }
+  prove every shoal in shoals { shoal.needed_at() is none }
 }
 
 // A survey boat isn't sent out on a false promise.

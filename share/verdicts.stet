@@ -11,6 +11,11 @@ pub table Verdict | title: Str {
 }
 
 pub fn verdict_on(route: Route, need: Meters) -> Verdict {
+  claim (result is :too_deep) == any it in route { it.listed < need }
+  claim (result is :held)
+    == ((every it in route { it.listed >= need }) and any it in route { it.usable() < need })
+  claim (result is :clear) == every it in route { it.usable() >= need and it.unassessed == 0 }
+
   if listed_along(route) < need { return :too_deep }
   if depth_along(route) < need { return :held }
   if route.any(stretch => stretch.unassessed > 0) { :unconfirmed } else { :clear }
@@ -22,6 +27,18 @@ pub data Ship { key id: Text, details: CallDetails, timing: Timing, berth: Berth
 // A page gets the chart and the calls separately, so for a moment it may have a call whose berth is
 // missing. That call has no verdict, and is left out until they agree.
 pub fn ships_on(chart: Chart, calls: [ExpectedCall]) -> List<Ship> {
+  claim every ship in result {
+    chart.berths.has(ship.berth)
+      and ship.berth.id == ship.details.berth_id
+      and calls.has(ExpectedCall { id: ship.id, details: ship.details, timing: ship.timing })
+  }
+
+  claim every call in calls {
+    if any berth in chart.berths { berth.id == call.details.berth_id } {
+      any ship in result { ship.id == call.id }
+    }
+  }
+
   calls.filter_map(call => {
     berth = try chart.berths.first_where(it => it.id == call.details.berth_id)
     some(Ship { id: call.id, details: call.details, timing: call.timing, berth })
@@ -37,6 +54,8 @@ pub fn Ship.verdict(self) -> Verdict { verdict_on(@berth.route, @need()) }
 
 // The stretches that its verdict names, beginning at the sea.
 pub fn Ship.causes(self) -> List<Stretch> {
+  claim result.is_empty() == (@verdict() is :clear)
+
   match @verdict() {
     :too_deep => @berth.route.filter(stretch => stretch.listed < @need())
     :held => @berth.route.filter(stretch => stretch.usable() < @need())
@@ -46,5 +65,9 @@ pub fn Ship.causes(self) -> List<Stretch> {
 }
 
 pub fn Ship.is_held_by(self, stretch_id: Str) -> Bool {
+  claim result
+    == ((every it in @berth.route { it.listed >= @need() })
+      and any it in @berth.route { it.id == stretch_id and it.usable() < @need() })
+
   @verdict() is :held and @causes().any(stretch => stretch.id == stretch_id)
 }

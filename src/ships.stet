@@ -5,8 +5,10 @@ import ../share/chart { PlaceName }
 import ../share/ship_calls { CallDetails, ExpectedCall, timing_of }
 import ./access
 import ./log
+import ./roles
 import ./state { CallOutcome, Ending, ShipCall, State }
 import ./times
+import ./true_chart { expected_row, is_true_call }
 
 pub data EndedCall {
   key id: Text,
@@ -24,10 +26,18 @@ const page_size = 30
 // Gives the soonest first, and then in the order entered. Since this takes `now`, a page that
 // follows it is sent each new timing, even if nothing is saved.
 export query expected(_user: User, db: State, now: Now) -> List<ExpectedCall> {
+  claim succeeds and result == read_expected(db, now)
+
   read_expected(db, now)
 }
 
 pub fn read_expected(db: State, now: Moment) -> List<ExpectedCall> {
+  claim every shown in result { is_true_call(db, now, shown) }
+  claim every i in 1..result.size { result[i - 1].details.due_at <= result[i].details.due_at }
+  claim every id: Text {
+    expected_row(db, id) is none or any shown in result { shown.id == id }
+  }
+
   db.ship_calls.all_by(it => it.due).keys().map(id => {
     call = db.ship_calls.get(id) else panic("the index has just given it")
     ExpectedCall { id, details: call.details, timing: timing_of(call.details.due_at, now) }
@@ -49,6 +59,12 @@ export query ended(_user: User, db: State, before: Text?) -> EndedPage {
 
 // Returns the new call's id.
 export mutation add(edit db: State, edit tx: Tx, details: CallDetails) -> Text {
+  claim succeeds
+    == (roles.with_rank(old tx.role) is not :pilot
+      and old db.berths.row(details.berth_id) is not none
+      and old tx.now - 8760h <= details.due_at <= old tx.now + 8760h)
+  claim if succeeds { expected_row(db, result) == details }
+
   access.permit(tx.role, :keep_calls)
   berth = name_of_berth(db, details.berth_id)
   times.check_is_within_a_year(details.due_at, tx.now, "due_at")
@@ -67,6 +83,8 @@ export mutation update(
   id: Text,
   change: Edit<CallDetails>,
 ) -> CallDetails {
+  claim if succeeds { expected_row(db, id) == result }
+
   access.permit(tx.role, :keep_calls)
   saved = expected_details(db, id)
   details = change.over(saved)
@@ -102,10 +120,16 @@ fn changes_in_words(was: CallDetails, now: CallDetails, berth: Str) -> List<Text
 
 // Anyone who is signed in may do this, whatever the call's verdict.
 export mutation mark_arrived(edit db: State, edit tx: Tx, id: Text, seen: Seen<CallDetails>) {
+  claim succeeds == may_end(old db, id, seen.value)
+  claim if succeeds { db.ship_calls.row(id)?.ending?.outcome == :arrived }
+
   end(edit db, edit tx, id, seen, :arrived)
 }
 
 export mutation cancel(edit db: State, edit tx: Tx, id: Text, seen: Seen<CallDetails>) {
+  claim succeeds == (roles.with_rank(old tx.role) is not :pilot and may_end(old db, id, seen.value))
+  claim if succeeds { db.ship_calls.row(id)?.ending?.outcome == :cancelled }
+
   access.permit(tx.role, :keep_calls)
   end(edit db, edit tx, id, seen, :cancelled)
 }
@@ -139,4 +163,11 @@ fn name_of_berth(db: State, id: Str) -> PlaceName {
 // A busy berth's calls would bury its stretch's history, so they're only in the port's log.
 fn record(edit db: State, edit tx: Tx, details: CallDetails, text: Str) {
   log.record(edit db, edit tx, :call, none, text, observed_at: details.due_at)
+}
+
+// ## What has to be accepted
+
+// The call is still expected, and the person's screen is up to date.
+spec fn may_end(db: State, id: Str, seen: CallDetails) -> Bool {
+  expected_row(db, id) == seen and db.berths.row(seen.berth_id) is not none
 }

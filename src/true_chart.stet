@@ -3,7 +3,8 @@
 import ../share/chart { Berth, Chart, Stretch, depth_along }
 import ../share/depths { Depth }
 import ../share/ranking { is_on_route, is_true_stake, rank }
-import ../share/verdicts { Ship }
+import ../share/ship_calls { CallDetails, ExpectedCall }
+import ../share/verdicts { Ship, ships_on }
 import ./state { Report, State }
 
 // It has every stretch and every berth once, and all that it says of them is true.
@@ -124,6 +125,44 @@ spec fn is_first_doubt(db: State, stretch_id: Str, since: Moment?) -> Bool {
 pub spec fn open_on(db: State, id: Str, stretch_id: Str) -> Report? {
   report = try db.reports.row(id)
   if report.status is :open and report.sighting.stretch_id == stretch_id { report } else { none }
+}
+
+// ## Ships
+
+// The call that has this id, unless it has arrived or been cancelled.
+pub spec fn expected_row(db: State, id: Str) -> CallDetails? {
+  call = try db.ship_calls.row(id)
+  if call.ending is none { call.details } else { none }
+}
+
+pub spec fn is_true_call(db: State, now: Moment, shown: ExpectedCall) -> Bool {
+  expected_row(db, shown.id) == shown.details
+    and (shown.timing is :overdue) == (now > shown.details.due_at)
+    and (shown.timing is :later) == (shown.details.due_at > now + 168h)
+}
+
+// No ship is Clear unless every stretch on the way to its berth has the depth that it needs, and
+// every open report there has a temporary depth.
+pub proof fn clear_is_safe(db: State, chart: Chart, calls: [ExpectedCall]) {
+  require is_true_chart(db, chart)
+  claim every ship in ships_on(chart, calls) {
+    db.berths.row(ship.details.berth_id) is some(berth)
+      and leads_to(db, ship.berth.route, berth.stretch_id)
+      and if ship.verdict() is :clear {
+        every it in ship.berth.route { is_safe_for(db, it.id, ship.details) }
+      }
+  }
+}
+
+spec fn is_safe_for(db: State, stretch_id: Str, call: CallDetails) -> Bool {
+  keel = call.draft + call.clearance
+  db.stretches.row(stretch_id) is some(saved)
+    and saved.listed + call.tide >= keel
+    and every id: Text {
+      if open_on(db, id, stretch_id) is some(report) {
+        report.temporary is some(depth) and depth + call.tide >= keel
+      }
+    }
 }
 
 // ## The ranking
