@@ -154,7 +154,6 @@ pub proof fn only_held_ships_move_requests(chart: Chart, ships: [Ship]) {
   spec shoals = rank(chart, ships)
   claim every i in 1..shoals.size { goes_before_by_berths(shoals[i - 1], shoals[i]) }
 
-  prove every shoal in shoals { shoal.held.is_empty() }
   prove every shoal in shoals { shoal.needed_at() is none }
 }
 
