@@ -1,6 +1,6 @@
 # Which Shoal to Survey First
 
-A port's desk for reports of shallow water. Pilots report stretches of channel that seem shallower than listed, the survey office gives each report a cautious temporary depth, and surveyors close reports by measuring. The desk maps the port, shows the shallowest point on the way to every berth, and ranks the doubtful stretches by the berths that each is really limiting, with what a survey could win back.
+A port's desk for reports of shallow water. Pilots report stretches of channel that seem shallower than listed, the survey office gives each report a cautious temporary depth, and surveyors close reports by measuring. The desk maps the port, shows the shallowest point on the way to every berth, and says whether each ship that's due has enough water. It ranks the doubtful stretches by the ships that each holds, and then by the berths that it's really limiting, with what a survey could win back.
 
 [NOTES.md](NOTES.md) says who may do what, and has the rules and the open questions.
 
@@ -19,14 +19,18 @@ The proofs take Stet's store on trust, and say nothing of a call that panics or 
 **What the server shows,** for any saved data:
 - **A berth's depth is the smallest on its route from the sea,** among the listed depths and the temporary depths of open reports. No berth or stretch is left out.
 - **A berth is marked as having a report that isn't counted yet** just when an open report on its route has no temporary depth.
-- Each stretch's listed and temporary depths, its counts of reports, and when it was first doubted and last measured are what the saved rows say.
+- Each stretch's listed and temporary depths, its counts of reports, its lowest reading that isn't counted yet, and when it was first doubted and last measured are what the saved rows say.
+- **Every expected call is sent as it's saved, soonest first,** and no arrived or cancelled one is among them. Each is marked overdue, or due within 168 hours, by the server's clock. That calls due together keep the order entered is only tested.
 
 **What the page works out from that:**
 - **Each stretch that has an open report is a survey request once,** and no other is one. It has just the berths beyond it. Whether each is limited, what it could win back, and the order of the requests are as NOTES.md defines them.
 - A survey is never said to win more than the reports have cost, and a berth that has lost depth is limited by at least one stretch.
 - A route's shallowest points, and its depth after the surveys in the trip planner, are exact.
+- **No ship is Clear unless every stretch on its route has the depth that it needs, and every open report there has a temporary depth.** Each call gets the first of the four verdicts that fits.
+- **Finding all the stretches that hold a ship to be as listed gives it enough water, and leaving any one out doesn't.** Each request has just the ships that it holds. The planner has just the held ships that its surveys would let in, and knows which would still be Unconfirmed.
+- **With no ship held, the ranking goes by the berths alone.**
 
-These stop at the figures. That the screens draw them, and draw the warning, is only tested.
+These stop at the figures. That the screens draw them, and draw the warning, is only tested. So are what a ship is short or has to spare, and the stretches that Too deep and Unconfirmed name.
 
 **Every change, by any mutation,** including one that's added later. Each of these, but for the first sentence, is checked again as the change is saved.
 - **Nobody but a surveyor can make a berth deeper.** Nor can anyone else raise a listed or a temporary depth, or move or remove a stretch or a berth. This follows a berth through any renaming. That its old name doesn't go to a deeper one is only checked, as below.
@@ -37,36 +41,40 @@ These stop at the figures. That the screens draw them, and draw the warning, is 
 - **Only a surveyor gives a report a temporary depth that's deeper than its reading.** Others can only keep or lower such a depth.
 - Only a survey gets rid of a temporary depth, and none is set deeper than the listed depth. A pilot can't set one, or change the channel.
 - Reports, surveys, voidings and lines of the log are in the name of whoever enters them, and aren't dated in the future. Only its filer withdraws a report. What was reported, surveys, voidings and the log are never rewritten, and a closed report only changes when voiding reopens it.
-- A change to a stretch, a berth or a report adds a line to the log. What the line says is only tested.
-- A berth is only put on a stretch that exists, and so is an open report. A stretch that's in use isn't removed.
+- **No call changes a depth, a report or a warning.**
+- A pilot can only mark a call arrived. An arrived or cancelled call never changes, and keeps its berth's name, and no call is deleted. A time due is within a year of when it's set.
+- A change to a stretch, a berth, a report or a call adds a line to the log. What the line says is only tested.
+- A berth is only put on a stretch that exists, and so is an open report. A stretch that's in use isn't removed. An expected call is only put at a berth that exists, and a berth that has one isn't removed.
 
 **What's accepted:** a report, a temporary depth, a withdrawal, a survey or a voiding is accepted just when NOTES.md allows it and the person's screen is up to date. It's saved with the depth and the time that the page sent, except that a report with no time, or from a fast clock, is dated when it arrives. If a report's time could be either of two moments, it gets the latest that has come. That the page reads a typed time rightly is only tested, and so is that the survey form is sent all of a stretch's open reports, that a voiding's preview is true, and that a blank reason is refused.
 
+Adding a call, cancelling one and marking one arrived are accepted on the same terms. When a change to a call is accepted is only tested.
+
 ## What's only checked or tested
 - **Checked on every change,** which is refused if it fails: every stretch has a route from the sea, with no circle, no two stretches or berths are given one name, only a surveyor passes an old name on, and only an admin sets someone else's name. Working out a route only ends because of the first. Names that were given up before the table `name_holders` was added aren't known.
-- **Checked by the compiler:** only the modules for accounts and routing may look up an email address, no mutation may skip the proofs, and no form may read the device's clock, or call the functions that go by its time zone (package.stet).
-- **Tested against a plain model,** on generated days and on each role's next steps from one day: that each change to the port is accepted or refused as it should be, the whole chart and ranking after it, that no name gets deeper water without a surveyor, and that a survey that's voided at once leaves the chart and the reports as they were. This is what covers accepting changes to stretches and berths.
-- **Tested by scenes:** that visitors see nothing, that nobody but an admin can tell an email address from any reply or refusal, and what the pages show, including the whole names on the map, the lists of reports and the previews of a survey and a voiding. They also cover stale screens, races, lost replies, crashes, changes of the clocks, and that a device's time zone changes nothing that's saved or shown.
+- **Checked by the compiler:** only the modules for accounts and routing may look up an email address, no mutation may skip the proofs, and neither a form, the ranking nor Overdue may read the device's clock, or call the functions that go by its time zone (package.stet).
+- **Tested against a plain model,** on generated days and on each role's next steps from one day: that each change to the port is accepted or refused as it should be, the whole chart, the verdicts and the ranking after it, that the ships' verdicts become what a survey's or a voiding's preview said, that no name gets deeper water without a surveyor, and that a survey that's voided at once leaves the chart and the reports as they were. This is what covers accepting changes to stretches, berths and calls.
+- **Tested by scenes:** that visitors see nothing, that nobody but an admin can tell an email address from any reply or refusal, and what the pages show, including the whole names on the map, their size and panning on a phone, the lists of reports and calls, and the previews of a survey and a voiding. They also cover stale screens, that a call never makes a survey's or a voiding's stale, that an open desk follows the server's clock, races, lost replies, crashes, changes of the clocks, and that a device's time zone changes nothing that's saved or shown.
 - **Neither:** that the times and depths that people enter are true.
 
 ## Data from earlier releases
-It still opens, but back it up first, since an earlier release can't open it afterwards.
+It still opens, with no calls, but back it up first, since an earlier release can't open it afterwards.
 - **Lowerings from before stretches kept them aren't known,** so an old sounding can still undo one.
 - **A survey from before voiding was added can't be voided,** since the depth that it replaced wasn't kept. The refusal says so.
 
-Have everyone reload the page after the upgrade, since an earlier release's page goes by its device's time zone.
+Have everyone reload the page after the upgrade, since an earlier release's page knows nothing of ships, and may go by its device's time zone.
 
 ## Finding your way
 - src/state.stet is the saved data, src/rules.stet its rules, and src/access.stet who may do what. src/port.stet works out the depths. src/true_chart.stet and src/deepening.stet are only for proofs. Everyone who is invited may read every table, so none is `Private`.
-- share/ has the depth arithmetic and the ranking, as plain functions.
+- share/ has the depth arithmetic, the ships' verdicts and the ranking, as plain functions.
 - site/src/ is the page, which starts in app.stet.
 
 The page uses Stet's look, data table, tree view, zoomable picture, dialogs, menus and toasts. These parts were left:
-- Tabs, since open and closed reports each have an address, and so are links.
-- The combobox, since a plain select gives a pilot the phone's own picker, and a port has only dozens of stretches.
+- Tabs, since each list of reports or calls has an address, and so are links.
+- The combobox, since a plain select gives a pilot the phone's own picker, and a port has only dozens of stretches and berths.
 - The tree's dragging, since moving a stretch changes depths, and should be a deliberate act in a form.
 - The relative time, since its tooltip is always in the device's time zone.
-- The data table for reports and the log, which are prose and not columns.
+- The data table for reports, calls and the log, which are prose and not columns.
 
 ## Putting it online
 Stet's pages are experimental.
