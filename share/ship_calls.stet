@@ -21,7 +21,11 @@ pub data CallDetails {
 }
 
 // The depth below chart datum that the ship needs, which a high tide can make negative.
-pub fn CallDetails.need(self) -> Meters { @draft + @clearance - @tide }
+pub fn CallDetails.need(self) -> Meters {
+  claim result + @tide - @draft == @clearance  // That much water leaves just the clearance.
+
+  @draft + @clearance - @tide
+}
 
 pub type Timing = overdue | soon | later
 
