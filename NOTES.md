@@ -1,7 +1,7 @@
 # Notes
 
 ## Open questions
-None.
+- **Should the office be able to move a report whose temporary depth is all that keeps its stretch shallow?** The ticket for moving reports gives Move to the office and the admin, but such a move raises a depth, which only surveyors may do. That rule stands, so they're refused just those moves, and told to ask a surveyor. It's best to move a report before giving it a temporary depth.
 
 ## Rules that must always hold
 
@@ -15,13 +15,14 @@ Everyone is invited by an admin. A visitor sees only the sign-in form.
 | Mark a call arrived, whatever its verdict | yes | yes | yes | yes |
 | Add, change or cancel a call | | yes | yes | yes |
 | Give a report a temporary depth, or lower one | | yes | yes | yes |
+| Move an open report to another stretch, if that raises no depth | | yes | yes | yes |
 | Add or rename a stretch or a berth, or lower a listed depth | | yes | yes | yes |
-| Enter or void a survey, raise a temporary depth or set one deeper than the reading, move or remove a stretch or a berth, or pass one's old name on to another | | | yes | |
+| Enter or void a survey, raise a temporary depth or set one deeper than the reading, move a report so that its old stretch gets deeper, move or remove a stretch or a berth, or pass one's old name on to another | | | yes | |
 | See email addresses, invite and disable people, give roles | | | | yes |
 
 ### Depths
 - A berth's depth is always the smallest along its route from the sea, counting temporary depths on open reports.
-- Only surveyors can raise a depth. That covers the roundabout ways too: closing a report that has a temporary depth, changing a route, removing a stretch or a berth to add it again deeper, and giving its old name to another.
+- Only surveyors can raise a depth. That covers the roundabout ways too: closing a report that has a temporary depth, moving one so that its old stretch gets deeper, changing a route, removing a stretch or a berth to add it again deeper, and giving its old name to another.
 - A survey's measurement becomes the listed depth, even if it's shallower. If the stretch was lowered by hand at or after the time of measurement, the survey lists the smallest of those depths and its own. A listed depth only goes up by a survey, or by voiding one.
 - A survey never lists a stretch deeper than it was lowered to by hand since the measurement. First listing a stretch isn't a lowering.
 - Only a surveyor can overrule a pilot's reading with a deeper figure. The office and the admin may still lower a temporary depth to any figure, or save it as it is.
@@ -37,6 +38,9 @@ Everyone is invited by an admin. A visitor sees only the sign-in form.
 - Only an existing stretch's last-entered survey that isn't void can be voided, and that takes a reason. The survey before it is then the latest again.
 - Voiding reopens just the reports that the survey closed, with their temporary depths. The listed depth returns to what it was just before the survey, or to the smallest that it has been lowered to by hand since, if that's smaller.
 - Entering a survey and at once voiding it leaves every depth, open report, warning and rank as it was.
+- A move never loses or doubles a report, and each open report counts on exactly one stretch.
+- A moved report keeps its pilot, its time noticed, its reading, its remarks and any temporary depth. Where it was first filed stays on record.
+- Only an open report moves, and a move never closes it, even if its new stretch has been surveyed since it was noticed.
 - Nothing is noticed or measured in the future.
 - Nobody reports, surveys, voids or adds to the log in someone else's name.
 - Every change to a stretch, a berth, a report or a call adds a line to the log.
@@ -60,7 +64,7 @@ Everyone is invited by an admin. A visitor sees only the sign-in form.
 - A stretch limits a berth if it's the shallowest point on the way there, and no listed depth on that route is as shallow.
 - If two doubtful stretches on a route are equally shallow, both limit the berth, and each counts it in the ranking. Neither is said to win anything back alone.
 - "Could win back" assumes that the survey finds the listed depth and closes all of the stretch's reports, and that nothing else changes.
-- A temporary depth can't be set deeper than the stretch's listed depth.
+- A temporary depth can't be set deeper than the stretch's listed depth. A report can be moved to a stretch that's listed shallower than its temporary depth, and the listed depth then counts.
 - A report that was noticed at the very time of a measurement stays open. Times are entered to the minute, so it may be the later of the two.
 - There's no limit on one person's reports. Thousands of open ones slow every screen, until the admin disables that person and a survey closes them.
 - A survey that a later lowering overrules is still recorded as measured, and closes its reports. The form's preview and the log say which depth stands, and why.
@@ -74,10 +78,19 @@ Everyone is invited by an admin. A visitor sees only the sign-in form.
 - A time that's over a year ago is refused as a likely slip.
 - The office is offered the pilot's reading less 0.3 m as a temporary depth, and may choose another up to the reading.
 - The map shows every stretch's and berth's whole name, with no overlaps. A long name goes on several lines.
-- On a phone or a small tablet, the map opens with its names at least 11 pixels in size, zoomed in at the sea, and pans. On a wider screen it opens whole.
+- On a phone or a small tablet, the map opens with its names at least 11 pixels in size, zoomed in on the stretch to survey first, or at the sea if there's none. After that, only the person pans it. On a wider screen it opens whole.
+- A request's card keeps "held" and "holds" for ships. A berth is "shallowest at" a stretch.
 - The sample port can only be loaded while the channel is empty, and its reports stay on record. It has no calls.
 - Every time is typed and shown in the port's zone, on every device, and each field for a time names that zone.
 - In the hour that the port's clocks repeat as they go back, a report gets the later of the two moments, if that has come, and a survey or a call the earlier. A time that they skip is read as if they hadn't changed yet, so Berlin's 02:30 becomes 03:30.
+
+### Moving a report
+- The office and the admin may move a report that has a temporary depth if its old stretch stays as shallow without it, because of another report or its listed depth. It's that stretch's depth that counts, even if no berth would gain.
+- A moved report is like any other on its new stretch. Its pilot may withdraw it on the same terms, and voiding a survey that closed it reopens it there.
+- Its card says where it was first filed, unless it's back there, and still does once it's closed. If that stretch has been removed, the card says so, and the log has its name.
+- A move is one line of the log, which names both stretches and is in the history of each.
+- A move to the stretch that the report is on, or to one that has been removed, is refused.
+- A move or a temporary depth is refused if the report has been moved since the screen showed it, even there and back, or its temporary depth has changed.
 
 ### Calls and verdicts
 - A call has a ship's name, a berth, a time due, and three figures in meters, to a tenth. The name has up to 40 characters, isn't blank, and may repeat. The draft is 0.1 to 30.0. The clearance is 0.0 to 9.9, and is offered as 0.5. The tide is −5.0 to 20.0, and blank means 0.0.
