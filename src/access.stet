@@ -9,6 +9,7 @@ import ./state { Report }
 // Each action has the words that someone gets if it isn't theirs to do.
 pub table Action | refusal: Str {
   assess         | "Only the survey office can set a temporary depth."
+  move_report    | "Only the survey office can move a report."
   keep_channel   | "Only the survey office can change the channel."
   keep_calls     | "Only the survey office can add, change or cancel a call."
   raise_depth    | "Only a surveyor can raise a depth."
@@ -21,11 +22,11 @@ pub table Action | refusal: Str {
 
 // The first row that matches wins.
 table may(role: Role, action: Action) -> Bool {
-  :pilot    | _                                       => false
-  _         | :assess or :keep_channel or :keep_calls => true
+  :pilot    | _              => false
+  _         | :assess or :move_report or :keep_channel or :keep_calls => true
   :surveyor | :raise_depth or :reroute or :pass_on_name or :survey or :void_survey => true
-  :admin    | :manage_people                          => true
-  _         | _                                       => false
+  :admin    | :manage_people => true
+  _         | _              => false
 }
 
 // The page asks this, so that it offers only what the server would allow.
@@ -36,7 +37,7 @@ pub fn allowed(rank: Int) -> List<Action> {
 pub fn permit(rank: Int, action: Action) {
   // This is the table in NOTES.md, read by its rows.
   claim succeeds == match action {
-    :assess | :keep_channel | :keep_calls => roles.with_rank(rank) is not :pilot
+    :assess | :move_report | :keep_channel | :keep_calls => roles.with_rank(rank) is not :pilot
     :raise_depth | :reroute | :pass_on_name | :survey | :void_survey => rank == Role.surveyor.rank()
     :manage_people => rank == Role.admin.rank()
   }
@@ -50,6 +51,17 @@ pub fn permit_overruling(rank: Int, reading: Depth) {
 
   if not may(roles.with_rank(rank), :raise_depth) {
     fail calls.forbidden("Only a surveyor can set a depth deeper than the reading of {reading} m.")
+  }
+}
+
+// This is for moving a report whose temporary depth is all that keeps its stretch so shallow.
+pub fn permit_deepening_move(rank: Int, stretch_name: Str) {
+  claim succeeds == (rank == Role.surveyor.rank())
+
+  if not may(roles.with_rank(rank), :raise_depth) {
+    fail calls.forbidden(
+      "Moving this report would raise the depth of {stretch_name}, which only a surveyor can do. Ask one to move it."
+    )
   }
 }
 

@@ -28,8 +28,18 @@ pub fn record(
   stretch_id: Text?,
   text: Str,
   observed_at: Moment? = none,
+  left_stretch_id: Text? = none,
 ) {
-  entry = LogEntry { at: tx.now, user_id: tx.user_id, topic, stretch_id, text, observed_at }
+  entry = LogEntry {
+    at: tx.now,
+    user_id: tx.user_id,
+    topic,
+    stretch_id,
+    text,
+    observed_at,
+    left_stretch_id,
+  }
+
   db.log.insert(tx.new_id(), entry)
 }
 

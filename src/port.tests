@@ -490,10 +490,7 @@ fn perform(edit db: State, edit tx: Tx, call: Call) -> Text {
     :remove_berth(id) => berths.remove(edit db, edit tx, id, Seen.of(berth_details(db, id)))
     :report(stretch_id, at, reading) =>
       return reports.file(edit db, edit tx, stretch_id, :at(at), reading, "Mud")
-    :assess(report_id, depth) => {
-      seen = Seen.of(Assessment { report_id, temporary: db.reports.get(report_id)?.temporary })
-      reports.assess(edit db, edit tx, seen, depth)
-    }
+    :assess(id, depth) => reports.assess(edit db, edit tx, Seen.of(assessment(db, id)), depth)
     :withdraw(id) => reports.withdraw(edit db, edit tx, id)
     :survey(id, depth, at) => {
       (before, shown) = (copy db, surveys.current_request(db, id))
@@ -541,6 +538,10 @@ fn check_prospect(prospect: Prospect, before: State, after: State) {
   expect prospect.usable() == stretch(after, prospect.stretch_id).usable()
   expect ships_in(before, morning).map(ship => prospect.verdict(ship))
     == ships_in(after, morning).map(ship => ship.verdict())
+}
+
+fn assessment(db: State, id: Str) -> Assessment {
+  Assessment(id, db.reports.get(id) else panic("reports are never removed"))
 }
 
 fn call_details(db: State, id: Str) -> CallDetails {

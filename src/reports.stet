@@ -14,8 +14,13 @@ import ./times { Noticed }
 
 pub type Outcome = open | withdrawn | surveyed(surveyor: Text, measured_at: Moment, depth: Depth)
 
-// A report's temporary depth as someone saw it when they chose to change it.
-pub data Assessment { key report_id: Text, temporary: Depth? }
+// A report as someone saw it when they chose to move it, or to change its temporary depth. It
+// counts the moves, so that a screen is stale even if the report has gone away and come back.
+pub data Assessment { key report_id: Text, temporary: Depth?, move_count: Size = 0 }
+
+pub fn Assessment.new(id: Str, report: Report) -> Assessment {
+  Assessment { report_id: id, temporary: report.temporary, move_count: report.move_count }
+}
 
 pub data ListedReport {
   key id: Text,
@@ -57,17 +62,17 @@ export query closed(user: User, db: State, before: Text?) -> ReportPage {
 
 pub fn listed(db: State, user: User, id: Str, report: Report) -> ListedReport {
   sighting = report.sighting
-  stretch = db.stretches.get(sighting.stretch_id)
+  stretch = db.stretches.get(report.stretch_id())
   ListedReport {
     id,
-    stretch_id: sighting.stretch_id,
+    stretch_id: report.stretch_id(),
     stretch_name: stretch?.name else "A stretch that has been removed",
     listed: if report.status is :open { stretch?.listed } else { none },
     reporter: account.name_of(db, sighting.reporter_id),
     noticed_at: sighting.noticed_at,
     reading: sighting.reading,
     remarks: sighting.remarks,
-    assessment: Assessment { report_id: id, temporary: report.temporary },
+    assessment: Assessment(id, report),
     outcome: outcome(db, report),
     may_assess: report.status is :open and access.allowed(user.role).has(:assess),
     may_survey: report.status is :open and access.allowed(user.role).has(:survey),
@@ -131,9 +136,7 @@ export mutation assess(edit db: State, edit tx: Tx, seen: Seen<Assessment>, dept
 
   access.permit(tx.role, :assess)
   id = seen.value.report_id
-  var report = saved_report(db, id)
-  if report.status is not :open { fail calls.invalid("That report has already been closed.") }
-  seen.check_unchanged(Assessment { report_id: id, temporary: report.temporary })
+  var report = report_as_seen(db, seen)
 
   // A temporary depth can be lowered to any figure, even one that's still deeper than the reading.
   is_no_deeper = report.temporary is some(current) and depth <= current
@@ -145,7 +148,7 @@ export mutation assess(edit db: State, edit tx: Tx, seen: Seen<Assessment>, dept
     if report.temporary is not none { access.permit(tx.role, :raise_depth) }
   }
 
-  stretch = channel.stretch(db, report.sighting.stretch_id)
+  stretch = channel.stretch(db, report.stretch_id())
   if depth > stretch.listed {
     message = "A temporary depth can't be deeper than the listed {stretch.listed} m."
     fail calls.invalid(message, field: "depth")
@@ -156,19 +159,50 @@ export mutation assess(edit db: State, edit tx: Tx, seen: Seen<Assessment>, dept
     some(was) => "changed a temporary depth in {stretch.name} from {was} m to {depth} m"
   }
 
-  log.record(edit db, edit tx, :report, report.sighting.stretch_id, text)
+  log.record(edit db, edit tx, :report, report.stretch_id(), text)
   report.temporary = depth
   db.reports.put(id, report)
 }
 
-// For a report that was filed by mistake, as on the wrong stretch.
+// For a report that was filed on the wrong stretch.
+export mutation move(edit db: State, edit tx: Tx, seen: Seen<Assessment>, stretch_id: Text) {
+  access.permit(tx.role, :move_report)
+  report = report_as_seen(db, seen)
+  left_id = report.stretch_id()
+  (left, joined) = (channel.stretch(db, left_id), channel.stretch(db, stretch_id))
+  if stretch_id == left_id {
+    fail calls.invalid("That report is already on {left.name}.", field: "stretch_id")
+  }
+
+  moved = Report { ..report, moved_to: stretch_id, move_count: report.move_count + 1 }
+  db.reports.put(seen.value.report_id, moved)
+
+  // This looks at the stretch that it has left. A refusal takes the move back.
+  if report.temporary is some(depth) and not db.is_as_shallow_as(left_id, depth) {
+    access.permit_deepening_move(tx.role, left.name)
+  }
+
+  text: Text = "moved a report from {left.name} to {joined.name}"
+  noticed_at = report.sighting.noticed_at
+  log.record(
+    edit db,
+    edit tx,
+    :report,
+    stretch_id,
+    text,
+    observed_at: noticed_at,
+    left_stretch_id: left_id,
+  )
+}
+
+// For a report that was filed by mistake.
 export mutation withdraw(edit db: State, edit tx: Tx, id: Text) {
   claim succeeds == may_withdraw(old db, old tx.user_id, id)
   claim if succeeds { db.reports.row(id)?.status == :withdrawn }
 
   var report = saved_report(db, id)
   if access.withdrawal_refusal(tx.user_id, report) is some(reason) { fail calls.forbidden(reason) }
-  stretch_id = copy report.sighting.stretch_id
+  stretch_id = report.stretch_id()
   name = channel.stretch(db, stretch_id).name
   log.record(edit db, edit tx, :report, stretch_id, "withdrew a report on {name}")
   report.status = :withdrawn
@@ -179,6 +213,14 @@ fn saved_report(db: State, id: Str) -> Report {
   db.reports.get(id) else fail calls.not_found("There's no such report.")
 }
 
+// It fails unless the report is still open, and as the screen showed it.
+fn report_as_seen(db: State, seen: Seen<Assessment>) -> Report {
+  report = saved_report(db, seen.value.report_id)
+  if report.status is not :open { fail calls.invalid("That report has already been closed.") }
+  seen.check_unchanged(Assessment(seen.value.report_id, report))
+  report
+}
+
 // ## What has to be accepted
 // A server that refused everything would keep every rule in rules.stet.
 
@@ -186,7 +228,8 @@ spec fn may_assess(db: State, role: Role, seen: Assessment, depth: Depth) -> Boo
   db.reports.row(seen.report_id) is some(report)
     and report.status is :open
     and report.temporary == seen.temporary
-    and db.stretches.row(report.sighting.stretch_id) is some(stretch)
+    and report.move_count == seen.move_count
+    and db.stretches.row(report.stretch_id()) is some(stretch)
     and depth <= stretch.listed
     and (role is :surveyor
       or role is not :pilot and depth <= (report.temporary else report.sighting.reading else depth))
@@ -197,5 +240,5 @@ spec fn may_withdraw(db: State, user_id: Str, id: Str) -> Bool {
     and report.status is :open
     and report.temporary is none
     and report.sighting.reporter_id == user_id
-    and db.stretches.row(report.sighting.stretch_id) is not none
+    and db.stretches.row(report.stretch_id()) is not none
 }

@@ -71,6 +71,16 @@ pub State is saved_state.Stored {
     )
     proved require kept_on_record
 
+    kept_moves =
+      tx.keeps_rule("a move changes nothing else about a report", only_moves_reports(before, after))
+    proved require kept_moves
+
+    kept_pilots_stretches = tx.keeps_rule(
+      "a pilot can't move a report",
+      roles.with_rank(tx.role) is not :pilot or moves_no_report(before, after),
+    )
+    proved require kept_pilots_stretches
+
     kept_withdrawals = tx.keeps_rule(
       "only its filer withdraws a report",
       withdraws_own_reports(before, after, tx.user_id),
@@ -216,9 +226,9 @@ pub State is saved_state.Stored {
     // Otherwise it would be in no survey request, and limit no berth.
     doubt_the_channel = after.reports.all_changes(before.reports, (_, was, now) => {
       report = now else return true
-      was?.status == :open
+      was?.status == :open and was?.stretch_id() == report.stretch_id()
         or report.status is not :open
-        or after.stretches.has(report.sighting.stretch_id)
+        or after.stretches.has(report.stretch_id())
     })
 
     kept_reports = checks.keeps_rule("every open report is on a stretch", doubt_the_channel)
@@ -258,7 +268,8 @@ fn is_pilots_work(before: State, after: State) -> Bool {
     and after.reports.all_changes(before.reports, (_, was, now) => was?.temporary == now?.temporary)
 }
 
-// Every route stays as it was, and no listed or temporary depth on one goes up or goes away.
+// Every route stays as it was, and no listed or temporary depth on one goes up or goes away. A
+// temporary depth only leaves a stretch that's as shallow without it.
 fn raises_nothing(before: State, after: State) -> Bool {
   keeps_stretches = after.stretches.all_changes(before.stretches, (_, was, now) => {
     earlier = was else return true
@@ -270,8 +281,13 @@ fn raises_nothing(before: State, after: State) -> Bool {
   })
 
   keeps_limits = after.reports.all_changes(before.reports, (_, was, now) => {
-    limit = was?.limit() else return true
-    now?.limit() is some(new_limit) and new_limit <= limit
+    earlier = was else return true
+    limit = earlier.limit() else return true
+    later = now else return false
+    later.limit() is some(new_limit)
+      and new_limit <= limit
+      and (later.stretch_id() == earlier.stretch_id()
+        or after.is_as_shallow_as(earlier.stretch_id(), limit))
   })
 
   keeps_stretches and keeps_berths and keeps_limits
@@ -343,6 +359,19 @@ fn keeps_reports(before: State, after: State) -> Bool {
   })
 }
 
+// So a move doesn't close it. `keeps_reports` says that a closed one stays where it is.
+fn only_moves_reports(before: State, after: State) -> Bool {
+  after.reports.all_changes(before.reports, (_, was, now) => {
+    (some(earlier), some(later)) = (was, now) else return true
+    (later.moved_to, later.move_count) == (earlier.moved_to, earlier.move_count)
+      or later == Report { ..earlier, moved_to: later.moved_to, move_count: earlier.move_count + 1 }
+  })
+}
+
+fn moves_no_report(before: State, after: State) -> Bool {
+  after.reports.all_changes(before.reports, (_, was, now) => was?.moved_to == now?.moved_to)
+}
+
 fn withdraws_own_reports(before: State, after: State, user_id: Str) -> Bool {
   after.reports.all_changes(before.reports, (_, was, now) => {
     report = now else return true
@@ -362,8 +391,7 @@ fn sets_cautious_depths(before: State, after: State) -> Bool {
     report = now else return true
     depth = report.temporary else return true
     was?.temporary == depth
-      or after.stretches.get(report.sighting.stretch_id) is some(stretch)
-        and depth <= stretch.listed
+      or after.stretches.get(report.stretch_id()) is some(stretch) and depth <= stretch.listed
   })
 }
 
@@ -396,7 +424,7 @@ fn closes_only_earlier_reports(before: State, after: State) -> Bool {
     :surveyed(survey_id) = report.status else return true
     survey = after.surveys.get(survey_id) else return false
     not before.surveys.has(survey_id)
-      and survey.stretch_id == report.sighting.stretch_id
+      and survey.stretch_id == report.stretch_id()
       and report.sighting.noticed_at < survey.measured_at
   })
 }

@@ -1,5 +1,5 @@
 // The sample port just loaded, and the ships that scenes expect there.
-import calls { Edit, Seen }
+import calls { Edit, ExportCall, Seen }
 import server/scenarios { TestClient }
 import ../share/chart { Berth, Chart }
 import ../share/depths { Depth }
@@ -7,7 +7,7 @@ import ../share/ship_calls { CallDetails, ExpectedCall, ShipDraft, ShipName }
 import ./log
 import ./people { invited }
 import ./port
-import ./reports
+import ./reports { ListedReport }
 import ./sample
 import ./ships { EndedCall }
 
@@ -29,11 +29,19 @@ pub fn SamplePort.stretch_id(self, name: Str) -> Text {
   @chart().stretches.first_where(it => it.name == name)?.id else panic("there's no such stretch")
 }
 
+// The oldest comes first.
+pub fn SamplePort.reports_on(self, stretch: Str) -> List<ListedReport> {
+  @office.send(Server.reports.open()).filter(it => it.stretch_name == stretch)
+}
+
 // Has the office give a stretch's oldest open report this temporary depth.
 pub fn SamplePort.assess(self, stretch: Str, depth: Depth) {
-  open = @office.send(Server.reports.open())
-  report = open.first_where(it => it.stretch_name == stretch) else panic("nobody doubts it")
-  @office.send(Server.reports.assess(Seen.of(report.assessment), depth))
+  @office.send(Server.reports.assess(Seen.of(@reports_on(stretch)[0].assessment), depth))
+}
+
+// The call that moves a report, from a screen that shows it like this.
+pub fn SamplePort.moving(self, report: ListedReport, stretch: Str) -> ExportCall<()> {
+  Server.reports.move(Seen.of(report.assessment), @stretch_id(stretch))
 }
 
 pub fn SamplePort.call(

@@ -68,8 +68,8 @@ pub type Remarks = Text
   where not it.is_blank() and it.char_count() <= 1_000,
     "Say what you noticed, in up to 1,000 characters."
 
-// What someone reported, which never changes. `reading` is the depth that they saw, if they have
-// one.
+// What someone reported, which never changes. `stretch_id` is where they filed it, and `reading` is
+// the depth that they saw, if they have one.
 pub data Sighting {
   stretch_id: Text,
   reporter_id: Text,
@@ -80,15 +80,25 @@ pub data Sighting {
 
 pub type ReportStatus = open | withdrawn | surveyed(survey_id: Text)
 
-// `temporary` is the cautious depth that the survey office has given it.
-pub data Report { sighting: Sighting, temporary: Depth? = none, status: ReportStatus = :open }
+// `temporary` is the cautious depth that the survey office has given it, and `moved_to` is the
+// stretch that it was last moved to.
+pub data Report {
+  sighting: Sighting,
+  temporary: Depth? = none,
+  status: ReportStatus = :open,
+  moved_to: Text? = none,
+  move_count: Size = 0,
+}
+
+// The stretch that it's on now.
+pub fn Report.stretch_id(self) -> Text { @moved_to else @sighting.stretch_id }
 
 // `open_on` finds a stretch's open reports by its id, and `closed_by` those that a survey closed.
 pub data ReportIndexes { open_on: store.Index<Text>, closed_by: store.Index<Text> }
 
 pub ReportIndexes is store.Indexes<Text, Report> {
   fn add_keys(edit self, _id: Text, report: Report) {
-    if report.status is :open { @open_on.add(report.sighting.stretch_id) }
+    if report.status is :open { @open_on.add(report.stretch_id()) }
     if report.status is :surveyed(survey_id) { @closed_by.add(survey_id) }
   }
 }
@@ -141,7 +151,8 @@ pub CallIndexes is store.Indexes<Text, ShipCall> {
 pub type Topic = channel | report | survey | call
 
 // `observed_at` is when a report was noticed, a survey was measured or a ship is due, and `at` when
-// it was entered. A line about a call has no `stretch_id`.
+// it was entered. A line about a call has no `stretch_id`, and one about a report's move also has
+// the stretch that it left.
 pub data LogEntry {
   at: Moment,
   user_id: Text,
@@ -149,6 +160,7 @@ pub data LogEntry {
   stretch_id: Text?,
   text: Text,
   observed_at: Moment? = none,
+  left_stretch_id: Text? = none,
 }
 
 pub data LogIndexes { stretch: store.Index<Text> }
@@ -156,6 +168,7 @@ pub data LogIndexes { stretch: store.Index<Text> }
 pub LogIndexes is store.Indexes<Text, LogEntry> {
   fn add_keys(edit self, _id: Text, entry: LogEntry) {
     if entry.stretch_id is some(stretch_id) { @stretch.add(stretch_id) }
+    if entry.left_stretch_id is some(stretch_id) { @stretch.add(stretch_id) }
   }
 }
 
@@ -209,6 +222,13 @@ pub fn State.leads_anywhere(self, stretch_id: Str) -> Bool {
 
 pub fn State.is_in_doubt(self, stretch_id: Str) -> Bool {
   @reports.count_by(it => it.open_on, stretch_id) > 0
+}
+
+// Whether the stretch's listed depth, or that of an open report on it, is this or less.
+pub fn State.is_as_shallow_as(self, stretch_id: Str, depth: Depth) -> Bool {
+  open = @reports.all_with_key(it => it.open_on, stretch_id).values()
+  @stretches.get(stretch_id) is some(stretch) and stretch.listed <= depth
+    or open.any(report => report.temporary is some(limit) and limit <= depth)
 }
 
 pub fn State.expects_a_ship(self, berth_id: Str) -> Bool {

@@ -192,6 +192,55 @@ test "a report is never rewritten, and only voiding reopens one" {
   expect broken_by(:surveyor, db => set_status(edit db, "old", :open)) == rule
 }
 
+fn move_report(edit db: State, id: Str, stretch_id: Str) {
+  _ = db.reports.update(id, report => {
+    report.moved_to = Text(stretch_id)
+    report.move_count += 1
+  })
+}
+
+test "only an open report moves, and never by a pilot or to nowhere" {
+  expect broken_by(each(:office, :surveyor, :admin), db => move_report(edit db, "new", "bar")) == ""
+  expect broken_by(:pilot, db => move_report(edit db, "new", "bar"))
+    == "a pilot can't move a report"
+  expect broken_by(:surveyor, db => move_report(edit db, "new", "nowhere"))
+    == "every open report is on a stretch"
+  expect broken_from(
+    surveyed_port(),
+    :surveyor,
+    db => move_report(edit db, each("new", "old"), "bar"),
+  ) == "a report is never rewritten, and only voiding reopens one"
+}
+
+test "a move changes nothing else about a report" {
+  rule = "a move changes nothing else about a report"
+  expect broken_by(:office, db => _ = db.reports.update("new", it => { it.moved_to = "bar" }))
+    == rule
+  expect broken_by(:office, db => {
+    move_report(edit db, "new", "bar")
+    if each(true, false) {
+      set_status(edit db, "new", :withdrawn)
+    } else {
+      set_temporary(edit db, "new", 8.0)
+    }
+  }) == rule
+}
+
+test "only a surveyor moves a temporary depth off a stretch that would get deeper" {
+  cases: [(Depth, Str)] = [(9.0, ""), (9.1, "only a surveyor can raise a depth")]
+  (remaining, broken) = each(cases)
+  var port = small_port()
+  if each(true, false) {
+    set_temporary(edit port, "new", remaining)
+  } else {
+    list_reach(edit port, remaining)
+  }
+
+  expect broken_from(port, each(:office, :admin), db => move_report(edit db, "assessed", "bar"))
+    == broken
+  expect broken_from(port, :surveyor, db => move_report(edit db, "assessed", "bar")) == ""
+}
+
 test "only its filer withdraws a report" {
   expect broken_by(:pilot, db => set_status(edit db, "new", :withdrawn)) == ""
   expect broken_by(each(Role.all), db => set_status(edit db, "bo's", :withdrawn))

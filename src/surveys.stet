@@ -137,6 +137,6 @@ spec fn is_listed(db: State, stretch_id: Str, depth: Depth, measured_at: Moment)
 spec fn is_left_open(row: Report?, survey: Survey) -> Bool {
   row is some(report)
     and report.status is :open
-    and report.sighting.stretch_id == survey.stretch_id
+    and report.stretch_id() == survey.stretch_id
     and report.sighting.noticed_at < survey.measured_at
 }

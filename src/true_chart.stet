@@ -124,7 +124,8 @@ spec fn is_first_doubt(db: State, stretch_id: Str, since: Moment?) -> Bool {
 // The report that has this id, if it's open and on that stretch.
 pub spec fn open_on(db: State, id: Str, stretch_id: Str) -> Report? {
   report = try db.reports.row(id)
-  if report.status is :open and report.sighting.stretch_id == stretch_id { report } else { none }
+  is_there = (report.moved_to else report.sighting.stretch_id) == stretch_id
+  if report.status is :open and is_there { report } else { none }
 }
 
 // ## Ships

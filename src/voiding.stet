@@ -9,12 +9,14 @@ import ./channel
 import ./log
 import ./port { read_chart }
 import ./reports
-import ./reports { Assessment, ListedReport }
+import ./reports { ListedReport }
 import ./roles { Role }
 import ./state { Reason, Report, State, Stretch, Survey, Voiding }
 
 // `is_warned` says that a report on the way to it will have no temporary depth.
 pub data BerthChange { key id: Text, name: Text, from: Depth, to: Depth, is_warned: Bool }
+
+pub data Reopening { key report_id: Text, temporary: Depth? }
 
 // All that voiding a survey would do. The surveyor sends it back as they saw it, so they can't
 // confirm what they haven't been shown.
@@ -27,7 +29,7 @@ pub data Preview {
   measured: Depth,
   listed_from: Depth,
   listed_to: Depth,
-  reopened: List<Assessment>,
+  reopened: List<Reopening>,
   berths: List<BerthChange>,
 }
 
@@ -55,7 +57,7 @@ pub fn current_preview(db: State, survey_id: Str) -> Preview {
   restored = stretch_without(db, survey_id, survey)
   reopened = db.reports
     .all_with_key(it => it.closed_by, survey_id)
-    .map(row => Assessment { report_id: row.key(), temporary: row.value().temporary })
+    .map(row => Reopening { report_id: row.key(), temporary: row.value().temporary })
 
   Preview {
     survey_id,
@@ -75,7 +77,7 @@ fn berth_changes(
   db: State,
   stretch_id: Str,
   listed: Depth,
-  reopened: [Assessment],
+  reopened: [Reopening],
 ) -> List<BerthChange> {
   chart = read_chart(db)
   restored = min(listed, reopened.filter_map(report => report.temporary).min() else listed)
@@ -148,7 +150,7 @@ fn reopen_reports(edit db: State, survey_id: Str) {
     }
 
     var report = db.reports.get(id) else panic("the index has just given it")
-    if not db.stretches.has(report.sighting.stretch_id) { panic("it's on the survey's stretch") }
+    if not db.stretches.has(report.stretch_id()) { panic("it's on the survey's stretch") }
     report.status = :open
     db.reports.put(id, report)
   }
