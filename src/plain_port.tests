@@ -15,6 +15,7 @@ pub type Call =
   | remove_berth(id: Text)
   | report(stretch_id: Text, noticed_at: Moment, reading: Depth?)
   | assess(report_id: Text, depth: Depth)
+  | move_report(report_id: Text, stretch_id: Text)
   | withdraw(report_id: Text)
   | survey(stretch_id: Text, depth: Depth, measured_at: Moment)
   | void(survey_id: Text)
@@ -99,6 +100,15 @@ pub fn PlainPort.accepts(self, role: Role, now: Moment, call: Call) -> Bool {
 
       is_staff and depth <= @stretch(report.stretch_id).listed and (is_surveyor or is_cautious)
     }
+    :move_report(id, stretch_id) => {
+      from = @open.get(id)?.stretch_id else return false
+      var without = copy self
+      without.open.retain((other, _) => other != id)
+      is_staff
+        and @stretches.has(stretch_id)
+        and stretch_id != from
+        and (is_surveyor or without.water_in(from) == @water_in(from))
+    }
     :withdraw(id) => @open.get(id) is some(it) and it.filer == role and it.temporary is none
     :survey(id, _, at) => {
       was = @stretches.get(id) else return false
@@ -148,6 +158,7 @@ pub fn PlainPort.apply(edit self, role: Role, now: Moment, call: Call, new_id: S
       @open[new_id] = OpenReport { stretch_id, filer: role, noticed_at, reading, temporary: none }
     }
     :assess(id, depth) => if edit @open.get(id) is some(report) { report.temporary = depth }
+    :move_report(id, stretch_id) => if edit @open.get(id) is some(report) { report.stretch_id = stretch_id }
     :withdraw(id) => @open.retain((other, _) => other != id)
     :survey(id, depth, at) => {
       var listed = depth
@@ -234,11 +245,13 @@ fn PlainPort.way_to_berth(self, id: Str) -> List<Text> { @way_to(@berths.get(id)
 
 pub fn PlainPort.depth(self, berth_id: Str) -> Depth {
   var depth: Depth = 99.9
-  for id in @way_to_berth(berth_id) {
-    depth = min(depth, @stretch(id).listed)
-    for report in @open_on(id) { depth = min(depth, report.temporary else depth) }
-  }
+  for id in @way_to_berth(berth_id) { depth = min(depth, @water_in(id)) }
+  depth
+}
 
+fn PlainPort.water_in(self, stretch_id: Str) -> Depth {
+  var depth = @stretch(stretch_id).listed
+  for report in @open_on(stretch_id) { depth = min(depth, report.temporary else depth) }
   depth
 }
 

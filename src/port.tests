@@ -65,6 +65,7 @@ type Deed =
   | report(stretch: Pick, noticed: When)
   | report_reading(stretch: Pick, noticed: When, reading: Level)
   | assess(report: Pick, depth: Level)
+  | move_report(report: Pick, stretch: Pick)
   | withdraw(report: Pick)
   | survey(stretch: Pick, depth: Level, measured: When)
   | void(survey: Pick)
@@ -75,6 +76,8 @@ type Deed =
   | mark_arrived(call: Pick)
 
 type Relisting = lower(Level) | survey(Level, StepsAgo) | old_survey(Level, HoursAgo) | void
+
+type Handling = move(Pick, Pick) | assess(Pick, Level) | survey(Pick, Level, HoursAgo) | void(Pick)
 
 const morning = Moment.epoch() + 10_000h
 
@@ -120,6 +123,23 @@ test "one stretch's surveys, lowerings and voidings agree with the plain port" (
       :void => day.step(:surveyor, :void_last(0))
     }
   }
+}
+
+// Nor do they often move a report again and again, between its depths, surveys and voidings.
+test "reports that are moved about agree with the plain port" (steps: List<(Bool, Handling)>) {
+  set_time_limit(2m)
+  var day = day_after(opening)
+  for (is_surveyor, step) in steps {
+    role = if is_surveyor { Role.surveyor } else { Role.office }
+    _ = match step {
+      :move(report, onto) => day.step(role, :move_report(report, onto))
+      :assess(report, level) => day.step(role, :assess(report, level))
+      :survey(stretch, level, hours) => day.step(:surveyor, :survey(stretch, level, :ago(hours)))
+      :void(stretch) => day.step(:surveyor, :void_last(stretch))
+    }
+  }
+
+  day.check_promises()
 }
 
 test "entering a survey and at once voiding it leaves the port as it was" (
@@ -172,8 +192,8 @@ const opening: List<(Role, Deed)> = [
 
 // This adds a surveyed stretch with nothing on it, a void survey, a removed stretch and berth, a
 // withdrawn report, a surveyor's own reports, of which one has its reading overruled, a renamed
-// stretch and berth, a cancelled and an arrived call at the removed berth, and a berth with no
-// call.
+// stretch and berth, a cancelled and an arrived call at the removed berth, a berth with no
+// call, and a report that has been moved twice.
 const afternoon: List<(Role, Deed)> = [
   (:admin, :add_stretch(2, 9, :fresh)),
   (:surveyor, :survey(4, 12, :ago(4))),
@@ -197,6 +217,8 @@ const afternoon: List<(Role, Deed)> = [
   (:office, :edit_stretch(3, none, none, :fresh)),
   (:office, :edit_berth(1, none, :fresh)),
   (:office, :add_berth(0, :fresh)),
+  (:office, :move_report(4, 1)),
+  (:admin, :move_report(4, 3)),
 ]
 
 fn deeds_to_try() -> List<Deed> {
@@ -229,7 +251,7 @@ fn deeds_to_try() -> List<Deed> {
 
     for onto in picks {
       deeds.extend([:edit_stretch(row, onto, none, none), :edit_berth(row, onto, none)])
-      deeds.push(:edit_call(row, onto, none, none))
+      deeds.extend([:edit_call(row, onto, none, none), :move_report(row, onto)])
     }
 
     for level in levels {
@@ -394,6 +416,7 @@ fn Day.call_for(self, deed: Deed) -> Call {
     :report_reading(choice, when, reading) =>
       :report(pick(@stretch_ids, choice), @time(when), some(Meters(reading)))
     :assess(choice, depth) => :assess(pick(@report_ids, choice), Meters(depth))
+    :move_report(choice, onto) => :move_report(pick(@report_ids, choice), pick(@stretch_ids, onto))
     :withdraw(choice) => :withdraw(pick(@report_ids, choice))
     :survey(choice, depth, when) => :survey(pick(@stretch_ids, choice), Meters(depth), @time(when))
     :void(choice) => :void(pick(@survey_ids, choice))
@@ -491,6 +514,8 @@ fn perform(edit db: State, edit tx: Tx, call: Call) -> Text {
     :report(stretch_id, at, reading) =>
       return reports.file(edit db, edit tx, stretch_id, :at(at), reading, "Mud")
     :assess(id, depth) => reports.assess(edit db, edit tx, Seen.of(assessment(db, id)), depth)
+    :move_report(id, stretch_id) =>
+      reports.move(edit db, edit tx, Seen.of(assessment(db, id)), stretch_id)
     :withdraw(id) => reports.withdraw(edit db, edit tx, id)
     :survey(id, depth, at) => {
       (before, shown) = (copy db, surveys.current_request(db, id))
