@@ -73,6 +73,7 @@ input.depth { max-width: 8rem }
 .report > .stack { flex: 1 1 18rem; min-width: 0; --gap: 0.35rem }
 .report > footer { flex-basis: 100%; margin: 0 }
 .report .figures > div { min-width: 3.75rem }
+.report, dialog { overflow-wrap: anywhere }
 .remarks { white-space: pre-line; overflow-wrap: anywhere }
 .doubt dd:not(.muted) { color: var(--doubt) }
 .badges { --gap: 0.35rem; display: inline-flex }

@@ -108,13 +108,11 @@ test "a stale screen neither moves a report nor sets its depth, even once that's
       port.office.send(port.moving(port.reports_on("Long Reach")[0], "Town Channel"))
     }
 
-    for call in [
-      port.moving(seen, "Dock Cut"),
-      Server.reports.assess(Seen.of(seen.assessment), 7.0),
-    ] {
-      expect refusal(port, port.surveyor, call)
-        == "That didn't go through, because this has changed since you saw it. Please check it and try again."
-    }
+    stretch = if change == "moved" { "Long Reach" } else { "Town Channel" }
+    expect refusal(port, port.surveyor, port.moving(seen, "Dock Cut"))
+      == "That report has been moved or changed since you saw it, and is on {stretch}. Cancel, and check it again."
+    expect refusal(port, port.surveyor, Server.reports.assess(Seen.of(seen.assessment), 7.0))
+      == "That didn't go through, because this has changed since you saw it. Please check it and try again."
   })
 }
 

@@ -158,7 +158,9 @@ pub fn PlainPort.apply(edit self, role: Role, now: Moment, call: Call, new_id: S
       @open[new_id] = OpenReport { stretch_id, filer: role, noticed_at, reading, temporary: none }
     }
     :assess(id, depth) => if edit @open.get(id) is some(report) { report.temporary = depth }
-    :move_report(id, stretch_id) => if edit @open.get(id) is some(report) { report.stretch_id = stretch_id }
+    :move_report(id, stretch_id) => if edit @open.get(id) is some(report) {
+      report.stretch_id = stretch_id
+    }
     :withdraw(id) => @open.retain((other, _) => other != id)
     :survey(id, depth, at) => {
       var listed = depth

@@ -26,6 +26,7 @@ pub data ListedReport {
   key id: Text,
   stretch_id: Text,
   stretch_name: Text,
+  first_filed_on: Text?,  // This is a stretch's name, and is none while the report is on that one.
   listed: Depth?,  // This is none once the report is closed, since it may be another depth by then.
   reporter: Text,
   noticed_at: Moment,
@@ -34,6 +35,7 @@ pub data ListedReport {
   assessment: Assessment,
   outcome: Outcome,
   may_assess: Bool,
+  may_move: Bool,
   may_survey: Bool,
   may_withdraw: Bool,
 }
@@ -67,6 +69,7 @@ pub fn listed(db: State, user: User, id: Str, report: Report) -> ListedReport {
     id,
     stretch_id: report.stretch_id(),
     stretch_name: stretch?.name else "A stretch that has been removed",
+    first_filed_on: first_filed_on(db, report),
     listed: if report.status is :open { stretch?.listed } else { none },
     reporter: account.name_of(db, sighting.reporter_id),
     noticed_at: sighting.noticed_at,
@@ -75,9 +78,16 @@ pub fn listed(db: State, user: User, id: Str, report: Report) -> ListedReport {
     assessment: Assessment(id, report),
     outcome: outcome(db, report),
     may_assess: report.status is :open and access.allowed(user.role).has(:assess),
+    may_move: report.status is :open and access.allowed(user.role).has(:move_report),
     may_survey: report.status is :open and access.allowed(user.role).has(:survey),
     may_withdraw: access.withdrawal_refusal(user.id, report) is none,
   }
+}
+
+fn first_filed_on(db: State, report: Report) -> Text? {
+  id = report.sighting.stretch_id
+  if id == report.stretch_id() { return none }
+  db.stretches.get(id)?.name else "a stretch that has been removed"
 }
 
 fn outcome(db: State, report: Report) -> Outcome {
@@ -136,7 +146,8 @@ export mutation assess(edit db: State, edit tx: Tx, seen: Seen<Assessment>, dept
 
   access.permit(tx.role, :assess)
   id = seen.value.report_id
-  var report = report_as_seen(db, seen)
+  var report = open_report(db, id)
+  seen.check_unchanged(Assessment(id, report))
 
   // A temporary depth can be lowered to any figure, even one that's still deeper than the reading.
   is_no_deeper = report.temporary is some(current) and depth <= current
@@ -167,15 +178,19 @@ export mutation assess(edit db: State, edit tx: Tx, seen: Seen<Assessment>, dept
 // For a report that was filed on the wrong stretch.
 export mutation move(edit db: State, edit tx: Tx, seen: Seen<Assessment>, stretch_id: Text) {
   access.permit(tx.role, :move_report)
-  report = report_as_seen(db, seen)
+  id = seen.value.report_id
+  report = open_report(db, id)
   left_id = report.stretch_id()
-  (left, joined) = (channel.stretch(db, left_id), channel.stretch(db, stretch_id))
+  left = channel.stretch(db, left_id)
+  stale: Text = "That report has been moved or changed since you saw it, and is on {left.name}. Cancel, and check it again."
+  seen.check_unchanged(Assessment(id, report), message: stale)
+  joined = channel.stretch(db, stretch_id)
   if stretch_id == left_id {
     fail calls.invalid("That report is already on {left.name}.", field: "stretch_id")
   }
 
   moved = Report { ..report, moved_to: stretch_id, move_count: report.move_count + 1 }
-  db.reports.put(seen.value.report_id, moved)
+  db.reports.put(id, moved)
 
   // This looks at the stretch that it has left. A refusal takes the move back.
   if report.temporary is some(depth) and not db.is_as_shallow_as(left_id, depth) {
@@ -213,11 +228,9 @@ fn saved_report(db: State, id: Str) -> Report {
   db.reports.get(id) else fail calls.not_found("There's no such report.")
 }
 
-// It fails unless the report is still open, and as the screen showed it.
-fn report_as_seen(db: State, seen: Seen<Assessment>) -> Report {
-  report = saved_report(db, seen.value.report_id)
+fn open_report(db: State, id: Str) -> Report {
+  report = saved_report(db, id)
   if report.status is not :open { fail calls.invalid("That report has already been closed.") }
-  seen.check_unchanged(Assessment(seen.value.report_id, report))
   report
 }
 

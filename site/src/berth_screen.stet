@@ -13,7 +13,7 @@ import ./edit_dialogs { BerthEditor }
 import ./figures { BerthStatus }
 import ./layout { Shell }
 import ./port_time { Clocks }
-import ./report_card { ReportCard }
+import ./report_card { ReportCards }
 
 view BerthScreen(id: Text) at "/berths/{id}" in Shell {
   live me = await Server.account.me()
@@ -46,9 +46,7 @@ view BerthScreen(id: Text) at "/berths/{id}" in Shell {
       <DepthProfile berth={berth}/>
       <h2>"Open reports on the way"</h2>
       if on_the_way.is_empty() { <p class="empty">"No stretch of this route is in doubt."</p> }
-      <ul class="cards">
-        for report in on_the_way { <ReportCard report={report} clocks={@clocks}/> }
-      </ul>
+      <ReportCards reports={on_the_way} clocks={@clocks}/>
     } else {
       <h1>"That berth isn't in the port any more."</h1>
       <a href="/berths">"See all the berths"</a>

@@ -1,11 +1,34 @@
-// One report, with the buttons that this person may use on it.
+// Reports' cards, each with the buttons that this person may use on it.
 import widgets/dialog
+import ../../share/chart { Chart }
+import ../../src/port
 import ../../src/reports { ListedReport }
 import ./assess_form { AssessForm }
 import ./figures { Figure }
+import ./move_form { MoveDialog }
 import ./port_time { Clocks, TimeAgo }
 
-pub view ReportCard(report: ListedReport, clocks: Clocks) {
+pub view ReportCards(reports: [ListedReport], clocks: Clocks) {
+  // The dialog isn't in a card, which would take it away unexplained if someone else moved or
+  // closed that report first.
+  var moving: (ListedReport, Chart)? = none
+
+  fn open_dialog(take report: ListedReport) {
+    chart = await Server.port.chart()
+    @moving = (report, chart)
+  }
+
+  <ul class="cards">
+    for report in reports {
+      <ReportCard report={report} clocks={clocks} on.move={await open_dialog(report)}/>
+    }
+  </ul>
+  if @moving is some((report, chart)) {
+    <MoveDialog report={report} stretches={chart.stretches} on.close={@moving = none}/>
+  }
+}
+
+view ReportCard(report: ListedReport, clocks: Clocks, on.move) {
   <li class="card report" tabindex="-1">
     <div class="stack">
       <div class="row">
@@ -15,6 +38,9 @@ pub view ReportCard(report: ListedReport, clocks: Clocks) {
         }
         if report.outcome is :withdrawn { <span class="badge">"Withdrawn"</span> }
       </div>
+      if report.first_filed_on is some(name) {
+        <small class="muted moved">"First filed on {name}"</small>
+      }
       <p class="remarks">{report.remarks}</p>
       <small class="muted">
         "Noticed by {report.reporter}, {clocks.date_time(report.noticed_at)} ("
@@ -36,11 +62,14 @@ pub view ReportCard(report: ListedReport, clocks: Clocks) {
         class.doubt={report.outcome is :open}
       />
     </dl>
-    if report.may_assess or report.may_withdraw {
+    if report.may_assess or report.may_move or report.may_withdraw {
       <footer class="row">
         if report.may_assess { <AssessForm report={report}/> }
         if report.may_survey {
           <a class="button small" href="/survey/{report.stretch_id}">"Enter survey"</a>
+        }
+        if report.may_move {
+          <button class="small" on.click={await on.move()}>"Move"</button>
         }
         if report.may_withdraw { <WithdrawButton id={report.id}/> }
       </footer>

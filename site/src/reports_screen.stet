@@ -4,7 +4,7 @@ import ../../src/port_zone
 import ../../src/reports
 import ./layout { Shell }
 import ./port_time { Clocks }
-import ./report_card { ReportCard }
+import ./report_card { ReportCards }
 
 view OpenReports() at "/reports" in Shell {
   live open = await Server.reports.open()
@@ -15,11 +15,10 @@ view OpenReports() at "/reports" in Shell {
     <ReportsHeader shows_closed={false}/>
     if @open.is_empty() { <p class="empty">"There are no open reports."</p> }
     // Those that have no temporary depth come first, since no berth's depth counts them yet.
-    <ul class="cards">
-      for report in @open.sorted_by(it => it.assessment.temporary is not none) {
-        <ReportCard report={report} clocks={@clocks}/>
-      }
-    </ul>
+    <ReportCards
+      reports={@open.sorted_by(it => it.assessment.temporary is not none)}
+      clocks={@clocks}
+    />
   </main>
 }
 
@@ -31,9 +30,7 @@ view ClosedReports(before: Text? = none) at "/reports/closed" in Shell {
   <main class="flow">
     <ReportsHeader shows_closed={true}/>
     if @page.reports.is_empty() { <p class="empty">"There are no closed reports to show."</p> }
-    <ul class="cards">
-      for report in @page.reports { <ReportCard report={report} clocks={@clocks}/> }
-    </ul>
+    <ReportCards reports={@page.reports} clocks={@clocks}/>
     <nav class="row">
       if before is not none { <a href="/reports/closed">"Newest reports"</a> }
       if @page.next is some(next) {

@@ -11,7 +11,7 @@ import ./edit_dialogs { StretchEditor }
 import ./figures { BerthStatus }
 import ./log_screen { LogLines }
 import ./port_time { Clocks }
-import ./report_card { ReportCard }
+import ./report_card { ReportCards }
 import ./void_screen { VoidLink }
 
 view StretchScreen(id: Text) at "/channel/{id}" in ChannelLayout {
@@ -30,9 +30,7 @@ view StretchScreen(id: Text) at "/channel/{id}" in ChannelLayout {
     <StretchFigures stretch={stretch} clocks={@clocks}/>
     <h2>"Open reports"</h2>
     if @here.is_empty() { <p class="muted">"Nobody doubts this stretch."</p> }
-    <ul class="cards">
-      for report in @here { <ReportCard report={report} clocks={@clocks}/> }
-    </ul>
+    <ReportCards reports={@here} clocks={@clocks}/>
     <h2>"Berths beyond it"</h2>
     <BerthList berths={@chart.berths_beyond(id)}/>
     <h2>"History"</h2>
