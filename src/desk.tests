@@ -21,13 +21,14 @@ test "the desk ranks the requests, says what each berth would gain, and follows 
       == ["2 berths", "3.5 m", "1 berth", "0.2 m", "0 berths", "0.0 m"]
     expect tab.is_visible("10.0 m for now, listed 13.0 m · 2 reports, first noticed 3 days ago")
     expect tab.texts(css(".limited li")) == [
-      "Ore Quay then held by North Reach 10.0 → 12.0 m",
-      "Oil Jetty then held by South Reach 10.0 → 11.5 m",
+      "Ore Quay then shallowest at North Reach 10.0 → 12.0 m",
+      "Oil Jetty then shallowest at South Reach 10.0 → 11.5 m",
       "Dry Dock 8.8 → 9.0 m",
     ]
 
     tab.click(css(".shoal:first-child summary"))
-    expect tab.texts(css(".shoal:first-child .others li")) == ["Dry Dock held by Dock Cut 8.8 m"]
+    expect tab.texts(css(".shoal:first-child .others li"))
+      == ["Dry Dock shallowest at Dock Cut 8.8 m"]
 
     _ = port.survey(port.bar, 13.0)
     wait(5s)

@@ -114,3 +114,18 @@ test "the planner lets a ship in once all that holds her is ticked, and says if 
     expect tab.texts(css(".let-in li")) == [birk]
   })
 }
+
+test "with no ship expected, no request's card says held or holds, even unfolded" {
+  play(() => {
+    tab = sample_port().pilot.open_tab("/")
+    for place in 1..=usual.size {
+      fold = css(".shoal:nth-child({place}) summary")
+      if tab.count(fold) > 0 { tab.click(fold) }
+    }
+
+    cards = tab.texts(css(".shoal")).join(" ").lower_ascii()
+    expect cards.contains("oil jetty then shallowest at deepwater cut")
+    expect cards.contains("fish quay shallowest at fish harbor")
+    expect not cards.contains("held") and not cards.contains("holds")
+  })
+}

@@ -96,12 +96,12 @@ view Stakes(stakes: [Stake], stretch: Stretch, ...ul) {
   </ul>
 }
 
-// Says why a berth wouldn't get the stretch's whole listed depth.
+// Says why a berth wouldn't get the stretch's whole listed depth. Only a ship is said to be held.
 fn explanation(stake: Stake, surveyed: Stretch) -> Text {
-  holding = stake.berth.route.filter(it => it.id != surveyed.id and it.usable() == stake.best())
-  if holding.is_empty() or stake.best() == surveyed.listed { return "" }
+  shallowest = stake.berth.route.filter(it => it.id != surveyed.id and it.usable() == stake.best())
+  if shallowest.is_empty() or stake.best() == surveyed.listed { return "" }
 
-  names = locale.list(holding.map(it => it.name))
-  if stake.gain > 0.0 { return "then held by {names}" }
-  if stake.is_limited { "needs {names} surveyed too" } else { "held by {names}" }
+  names = locale.list(shallowest.map(it => it.name))
+  if stake.gain > 0.0 { return "then shallowest at {names}" }
+  if stake.is_limited { "needs {names} surveyed too" } else { "shallowest at {names}" }
 }
