@@ -78,7 +78,7 @@ Everyone is invited by an admin. A visitor sees only the sign-in form.
 - A time that's over a year ago is refused as a likely slip.
 - The office is offered the pilot's reading less 0.3 m as a temporary depth, and may choose another up to the reading.
 - The map shows every stretch's and berth's whole name, with no overlaps. A long name goes on several lines.
-- On a phone or a small tablet, the map opens with its names at least 11 pixels in size, zoomed in on the stretch to survey first, or at the sea if there's none. After that, only the person pans it. On a wider screen it opens whole.
+- On a phone or a small tablet, the map opens with its names at least 11 pixels in size, zoomed in on the stretch to survey first, or at the sea if there's none. After that, only the person pans it, and turning the phone keeps what's in the middle. It opens afresh if it changes its place on the desk, which it does when the port goes past 14 berths. On a wider screen it opens whole.
 - A request's card keeps "held" and "holds" for ships. A berth is "shallowest at" a stretch.
 - The sample port can only be loaded while the channel is empty, and its reports stay on record. It has no calls.
 - Every time is typed and shown in the port's zone, on every device, and each field for a time names that zone.

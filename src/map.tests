@@ -1,4 +1,5 @@
 // The names on the desk's map, as a real browser lays them out.
+import calls { Seen }
 import test_tabs { BoundingBox, BrowserTab, css, open_blank_tab }
 import server/scenarios
 import ../share/chart { PlaceName }
@@ -7,7 +8,8 @@ import ./berths
 import ./channel
 import ./main { play }
 import ./sample_port { sample_port }
-import ./small_port { bar_and_quay }
+import ./ships
+import ./small_port { bar_and_quay, small_port }
 
 with scenarios, test_tabs
 
@@ -86,11 +88,7 @@ test "on a phone, the map opens with names that can be read, and pans to every b
     _ = (port.add(port.maren()), port.add(port.birk()), port.add(port.tern()))
     cut = port.stretch_id("Dock Cut")
     for i in 0..more_berths { _ = port.office.send(Server.berths.add(cut, "Pontoon {i}")) }
-    tab = open_blank_tab(browser: "phone")
-    tab.add_touch_screen()
-    tab.resize(width, height)
-    tab.visit("/ships")
-    sign_in_by_form(tab, "pia", "a-password")
+    tab = phone_at("/ships", width, height)
     expect tab.texts(css(".verdict")) == ["Held", "Unconfirmed", "Held"]
     expect not tab.overflows_horizontally(css("html"))
 
@@ -99,6 +97,83 @@ test "on a phone, the map opens with names that can be read, and pans to every b
     tab.scroll_by(css("html"), 0.0, tab.bounding_box(map_frame).y - 100.0)
     for i in 0..9 + more_berths { expect pans_to(tab, i) }
     expect name_size(tab) >= 11.0 and tab.address() == "/"
+  })
+}
+
+test "on a phone, the map opens with all of the stretch to survey first in view" {
+  set_time_limit(2m)
+  cases: [(Int, Int, Int)] = [(390, 844, 0), (844, 390, 0), (390, 844, 30)]
+  (width, height, more_berths) = each(cases)
+  play(() => {
+    port = sample_port()
+    cut = port.stretch_id("Dock Cut")
+    for i in 0..more_berths { _ = port.office.send(Server.berths.add(cut, "Pontoon {i}")) }
+    tab = phone_at("/", width, height)
+    expect shows(tab, "Heron Bend") and name_size(tab) >= 11.0
+
+    // Each ship is due before the last. Their stretches are in the middle, at the top and at the
+    // bottom.
+    port.assess("Town Channel", 6.9)
+    vega = port.call("Vega", "Oil Jetty", 36h, 14.3)
+    for (call, first) in [
+      (port.maren(), "Container Basin"),
+      (vega, "Outer Bar"),
+      (port.tern(), "Town Channel"),
+    ] {
+      _ = port.add(call)
+      tab.reload()
+      expect shows(tab, first) and name_size(tab) >= 11.0
+    }
+  })
+}
+
+test "on a phone, the map opens at the sea if nothing is in doubt, and a report doesn't move it" {
+  play(() => {
+    port = small_port()
+    tab = phone_at("/", 390, 844)
+    sea = corner(tab)
+    expect sea.0 == 0.0 and name_size(tab) >= 11.0
+    _ = port.doubt(port.cut, 8.0)
+    scenarios.wait(5s)
+    expect tab.texts(css(".shoal h3")) == ["Dock Cut"] and corner(tab) == sea
+  })
+}
+
+test "once the map is open, only the person pans it" {
+  set_time_limit(2m)
+  play(() => {
+    port = sample_port()
+    maren = port.maren()
+    id = port.add(maren)
+    tab = phone_at("/", 390, 844)
+    tab.scroll_by(css("html"), 0.0, tab.bounding_box(map_frame).y - 100.0)
+    if each(false, true) { expect pans_to(tab, 0) }
+    place = corner(tab)
+    port.office.send(Server.ships.cancel(id, Seen.of(maren)))
+    scenarios.wait(5s)
+    expect tab.texts(css(".shoal h3"))[0] == "Heron Bend" and corner(tab) == place
+
+    // This makes the drawing larger.
+    _ = port.office.send(Server.berths.add(port.stretch_id("Dock Cut"), "W".repeat(40)))
+    scenarios.wait(5s)
+    expect corner(tab) == place
+  })
+}
+
+test "turning a phone keeps what the map shows, and a window that's widened shows it whole" {
+  play(() => {
+    port = sample_port()
+    tab = phone_at("/", 390, 844)
+    _ = port.add(port.call("Vega", "Oil Jetty", 36h, 14.3))
+    scenarios.wait(5s)
+    for (width, height) in [(844, 390), (390, 844)] {
+      tab.resize(width, height)
+      expect shows(tab, "Heron Bend") and name_size(tab) >= 11.0
+    }
+
+    tab.resize(1280, 800)
+    expect tab.bounding_boxes(css("figure a"))
+      .all(mark => is_inside(mark, tab.bounding_box(map_frame)))
   })
 }
 
@@ -112,6 +187,27 @@ test "on a wide screen, the map opens whole" {
 }
 
 const map_frame = css(".zoomable-frame")
+
+// Signs the pilot in, on a touch screen of this size.
+fn phone_at(path: Str, width: Int, height: Int) -> BrowserTab {
+  tab = open_blank_tab(browser: "phone")
+  tab.add_touch_screen()
+  tab.resize(width, height)
+  tab.visit(path)
+  sign_in_by_form(tab, "pia", "a-password")
+  tab
+}
+
+fn shows(tab: BrowserTab, stretch: Str) -> Bool {
+  mark = tab.bounding_box(css(".stretch a[aria-label^='{stretch},']"))
+  is_inside(mark, tab.bounding_box(map_frame))
+}
+
+// Where the drawing's corner is, in whole pixels from the frame's.
+fn corner(tab: BrowserTab) -> (F64, F64) {
+  (sea, frame) = (tab.bounding_box(css(".sea")), tab.bounding_box(map_frame))
+  ((sea.x - frame.x).round(), (sea.y - frame.y).round())
+}
 
 // In pixels. The names are 13 of the drawing's units in size, and the sea is 44 of them wide.
 fn name_size(tab: BrowserTab) -> F64 { 13.0 * tab.bounding_box(css(".sea")).width / 44.0 }

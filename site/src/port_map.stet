@@ -2,7 +2,7 @@
 // picks out the berths beyond it.
 import ../../share/chart { Chart, listed_along }
 import ../../share/ranking { Shoal }
-import ./map_frame { MapFrame }
+import ./map_frame { MapFrame, Point }
 import ./map_labels { Label, line_height }
 import ./map_layout
 import ./map_layout { Grid, PlacedBerth, PlacedStretch }
@@ -44,16 +44,24 @@ fn Sizes.left_of(self, column: Int) -> F64 {
 
 fn Sizes.middle_of(self, row: F64) -> F64 { margin + (row + 0.5) * @row_height }
 
+fn Sizes.center_of(self, placed: PlacedStretch) -> Point {
+  x = @left_of(placed.column) + @column_widths[placed.column] / 2.0
+  Point { x, y: @middle_of(placed.row) }
+}
+
 pub view PortMap(chart: Chart, shoals: [Shoal]) {
   live grid = map_layout.arrange(chart)
   live sizes = Sizes(@grid)
   live width = max(least_width, @sizes.left_of(@grid.columns) + @sizes.berth_width)
   live height = F64(max(@grid.rows, 6)) * @sizes.row_height + 2.0 * margin
+  live first = shoals.first().map(shoal => shoal.stretch.id)
+  live focus = @grid.stretches.get(@first else "").map(placed => @sizes.center_of(placed))
+    else Point { x: 0.0, y: @height / 2.0 }
   var pointed_at: Text? = none
   live lit = @pointed_at.map(id => routes_through(chart, id))
 
   <figure>
-    <MapFrame width={@width} height={@height}>
+    <MapFrame width={@width} height={@height} focus={@focus}>
       <svg viewBox="0 0 {@width} {@height}">
         <rect class="sea" width={sea_width} height={@height}/>
         <text class="sea-name" transform="translate(22 16) rotate(-90)">"Open sea"</text>
