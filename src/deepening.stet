@@ -1,8 +1,9 @@
 // Why nobody but a surveyor can make a berth deeper. `State.rules` has that proved of everyone
 // else's changes, and the lemmas here get from the rows to the depths that people are shown.
 import ../share/chart { Berth, Stretch }
+import ../share/depths { Depth }
 import ./state { State }
-import ./true_chart { is_true_berth, leads_to, open_on }
+import ./true_chart { is_clear_to, is_true_berth, leads_to, open_on }
 
 // Every berth is still there, and a true chart can't show it deeper than a true chart did before.
 pub spec fn is_no_berth_deeper(before: State, after: State) -> Bool {
@@ -20,7 +21,19 @@ spec fn is_no_deeper(before: State, was: Berth, after: State, now: Berth) -> Boo
   }
 }
 
-// Nothing has moved or gone, and no listed or temporary depth has gone up or been lifted.
+// No stretch can be counted on for a depth that it couldn't be before.
+pub spec fn is_no_stretch_deeper(before: State, after: State) -> Bool {
+  every id: Text {
+    every depth: Depth {
+      if before.stretches.row(id) is not none and is_clear_to(after, id, depth) {
+        is_clear_to(before, id, depth)
+      }
+    }
+  }
+}
+
+// No stretch or berth has moved or gone, no listed depth has gone up, and each stretch is still as
+// shallow as any temporary depth that it had.
 spec fn is_no_row_raised(before: State, after: State) -> Bool {
   keeps_stretches(before, after) and keeps_berths(before, after) and keeps_limits(before, after)
 }
@@ -46,13 +59,21 @@ spec fn keeps_limits(before: State, after: State) -> Bool {
     if before.reports.row(id) is some(was)
         and was.status is :open
         and was.temporary is some(limit) {
-      open_on(after, id, was.sighting.stretch_id)?.temporary is some(now) and now <= limit
+      is_as_shallow(after, was.stretch_id(), limit)
     }
   }
 }
 
+spec fn is_as_shallow(db: State, stretch_id: Str, depth: Depth) -> Bool {
+  db.stretches.row(stretch_id) is some(stretch) and stretch.listed <= depth or any id: Text {
+    open_on(db, id, stretch_id)?.temporary is some(limit) and limit <= depth
+  }
+}
+
 pub proof fn berths_follow_rows(before: State, after: State) {
-  claim if is_no_row_raised(before, after) { is_no_berth_deeper(before, after) }
+  claim if is_no_row_raised(before, after) {
+    is_no_berth_deeper(before, after) and is_no_stretch_deeper(before, after)
+  }
 
   if not is_no_row_raised(before, after) { return }
   prove every was: Berth {

@@ -11,6 +11,7 @@ import ./roles { Role }
 import ./state { Remarks, Report, Sighting, State }
 import ./times
 import ./times { Noticed }
+import ./true_chart { open_on }
 
 pub type Outcome = open | withdrawn | surveyed(surveyor: Text, measured_at: Moment, depth: Depth)
 
@@ -177,6 +178,10 @@ export mutation assess(edit db: State, edit tx: Tx, seen: Seen<Assessment>, dept
 
 // For a report that was filed on the wrong stretch.
 export mutation move(edit db: State, edit tx: Tx, seen: Seen<Assessment>, stretch_id: Text) {
+  claim succeeds == may_move(old db, roles.with_rank(old tx.role), seen.value, stretch_id)
+  claim if succeeds { is_moved(old db, db, seen.value.report_id, stretch_id) }
+  claim if succeeds { is_move_logged(old db, db, seen.value.report_id, stretch_id) }
+
   access.permit(tx.role, :move_report)
   id = seen.value.report_id
   report = open_report(db, id)
@@ -246,6 +251,51 @@ spec fn may_assess(db: State, role: Role, seen: Assessment, depth: Depth) -> Boo
     and depth <= stretch.listed
     and (role is :surveyor
       or role is not :pilot and depth <= (report.temporary else report.sighting.reading else depth))
+}
+
+spec fn may_move(db: State, role: Role, seen: Assessment, to: Str) -> Bool {
+  db.reports.row(seen.report_id) is some(report)
+    and report.status is :open
+    and report.temporary == seen.temporary
+    and report.move_count == seen.move_count
+    and db.stretches.row(report.stretch_id()) is not none
+    and db.stretches.row(to) is not none
+    and to != report.stretch_id()
+    and (role is :surveyor or role is not :pilot and not is_sole_limit(db, seen.report_id, report))
+}
+
+// Its temporary depth is less than its stretch's listed depth, and than any other there.
+spec fn is_sole_limit(db: State, id: Str, report: Report) -> Bool {
+  report.temporary is some(depth)
+    and db.stretches.row(report.stretch_id()) is some(stretch)
+    and depth < stretch.listed
+    and every other: Text {
+      if other != id and open_on(db, other, report.stretch_id())?.temporary is some(limit) {
+        depth < limit
+      }
+    }
+}
+
+// The report is open on that stretch alone, with all that it had, and no other has changed, come or
+// gone.
+spec fn is_moved(before: State, after: State, id: Str, to: Str) -> Bool {
+  before.reports.row(id) is some(was)
+    and open_on(after, id, to) is some(now)
+    and now.sighting == was.sighting
+    and now.temporary == was.temporary
+    and (every other: Text {
+      other == id or after.reports.row(other) == before.reports.row(other)
+    })
+}
+
+// The log has one more line, which is about both stretches.
+spec fn is_move_logged(before: State, after: State, id: Str, to: Str) -> Bool {
+  after.log.size() == before.log.size() + 1 and any line_id: Text {
+    before.log.row(line_id) is none
+      and after.log.row(line_id) is some(line)
+      and line.stretch_id == to
+      and line.left_stretch_id == before.reports.row(id)?.stretch_id()
+  }
 }
 
 spec fn may_withdraw(db: State, user_id: Str, id: Str) -> Bool {

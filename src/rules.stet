@@ -57,6 +57,7 @@ pub State is saved_state.Stored {
     if not tx.skips_proof and tx.role != Role.surveyor.rank() {
       proof deepening.berths_follow_rows(before, after)
       proved require deepening.is_no_berth_deeper(before, after)
+      proved require deepening.is_no_stretch_deeper(before, after)
     }
 
     kept_own_reports = tx.keeps_rule(

@@ -119,6 +119,10 @@ export mutation load(edit db: State, edit tx: Tx) {
 
   for sample in sample_reports {
     invariant db.log.size() > old_lines
+    invariant every id: Text {
+      start.reports.row(id) is none or db.reports.row(id) == start.reports.row(id)
+    }
+
     invariant adds_own_lines(start, db, old tx.user_id, old tx.now)
 
     stretch_id = ids.get(sample.stretch) else panic("each is on a sample stretch")
@@ -129,11 +133,14 @@ export mutation load(edit db: State, edit tx: Tx) {
   }
 }
 
-// The loops keep this, which one of the rules needs of the log.
+// The loops keep this, which the rules need of the log.
 spec fn adds_own_lines(before: State, after: State, user_id: Str, now: Moment) -> Bool {
-  every id: Text {
+  (every id: Text {
     if after.log.row(id) is some(line) and before.log.row(id) != line {
       line.user_id == user_id and line.at == now
     }
-  }
+  })
+    and every id: Text {
+      before.log.row(id) is none or after.log.row(id) == before.log.row(id)
+    }
 }

@@ -92,12 +92,19 @@ fn in_words(was: Stretch, survey: Survey, tally: Tally) -> Text {
 
 fn close_reports(edit db: State, survey_id: Str, survey: Survey) -> Tally {
   claim every id: Text { not is_left_open(db.reports.row(id), survey) }
+  claim every id: Text {
+    is_kept_or_closed(old db.reports.row(id), db.reports.row(id), survey_id, survey)
+  }
 
   var tally = Tally { closed: 0, still_open: 0 }
   ids = db.reports.all_with_key(it => it.open_on, survey.stretch_id).keys()
   for done, id in ids {
     invariant every other: Text {
       if is_left_open(db.reports.row(other), survey) { ids[done..].has(other) }
+    }
+
+    invariant every other: Text {
+      is_kept_or_closed(old db.reports.row(other), db.reports.row(other), survey_id, survey)
     }
 
     var report = db.reports.get(id) else panic("the index has just given it")
@@ -139,4 +146,11 @@ spec fn is_left_open(row: Report?, survey: Survey) -> Bool {
     and report.status is :open
     and report.stretch_id() == survey.stretch_id
     and report.sighting.noticed_at < survey.measured_at
+}
+
+spec fn is_kept_or_closed(was: Report?, now: Report?, survey_id: Str, survey: Survey) -> Bool {
+  now == was
+    or is_left_open(was, survey)
+      and was is some(report)
+      and now == Report { ..report, status: :surveyed(survey_id) }
 }

@@ -128,6 +128,15 @@ pub spec fn open_on(db: State, id: Str, stretch_id: Str) -> Report? {
   if report.status is :open and is_there { report } else { none }
 }
 
+// An open report is among those that one stretch's figures count, and not among any other's.
+pub proof fn each_report_counts_once(db: State, id: Text, stretch_id: Text) {
+  spec counted = db.reports.all_with_key(it => it.open_on, stretch_id).keys()
+  claim counted.count(it => it == id) == if open_on(db, id, stretch_id) is none { 0 } else { 1 }
+  claim every other: Text {
+    other == stretch_id or open_on(db, id, stretch_id) is none or open_on(db, id, other) is none
+  }
+}
+
 // ## Ships
 
 // The call that has this id, unless it has arrived or been cancelled.

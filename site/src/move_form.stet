@@ -10,6 +10,7 @@ import ./forms { FormButtons, FormDialog, StretchSelect }
 pub view MoveDialog(report: ListedReport, stretches: [Stretch], on.close) {
   // The card may leave this screen with its report, so a toast says what became of it.
   fn move(stretch_id: Text) {
+    // allow(unchecked-edit): `report` is a copy, which no refresh changes.
     await Server.reports.move(Seen.of(report.assessment), stretch_id)
     toasts.show("The report has been moved.", kind: :success)
     on.close()
