@@ -1,6 +1,6 @@
 # Which Shoal to Survey First
 
-A port's desk for reports of shallow water. Pilots report stretches of channel that seem shallower than listed, the survey office gives each report a cautious temporary depth, and surveyors close reports by measuring. The desk maps the port, shows the shallowest point on the way to every berth, and says whether each ship that's due has enough water. It ranks the doubtful stretches by the ships that each holds, and then by the berths that it's really limiting, with what a survey could win back.
+A port's desk for reports of shallow water. Pilots report stretches of channel that seem shallower than listed, the survey office moves any report that's on the wrong stretch and gives each a cautious temporary depth, and surveyors close reports by measuring. The desk maps the port, shows the shallowest point on the way to every berth, and says whether each ship that's due has enough water. It ranks the doubtful stretches by the ships that each holds, and then by the berths that it's really limiting, with what a survey could win back.
 
 [NOTES.md](NOTES.md) says who may do what, and has the rules and the open questions.
 
@@ -19,6 +19,7 @@ The proofs take Stet's store on trust, and say nothing of a call that panics or 
 **What the server shows,** for any saved data:
 - **A berth's depth is the smallest on its route from the sea,** among the listed depths and the temporary depths of open reports. No berth or stretch is left out.
 - **A berth is marked as having a report that isn't counted yet** just when an open report on its route has no temporary depth.
+- **Each open report counts once, on the stretch that it was last moved to or else filed on, and on no other.**
 - Each stretch's listed and temporary depths, its counts of reports, its lowest reading that isn't counted yet, and when it was first doubted and last measured are what the saved rows say.
 - **Every expected call is sent as it's saved, soonest first,** and no arrived or cancelled one is among them. Each is marked overdue, or due within 168 hours, by the server's clock. That calls due together keep the order entered is only tested.
 
@@ -33,13 +34,14 @@ The proofs take Stet's store on trust, and say nothing of a call that panics or 
 These stop at the figures. That the screens draw them, and draw the warning, is only tested. So are what a ship is short or has to spare, and the stretches that Too deep and Unconfirmed name.
 
 **Every change, by any mutation,** including one that's added later. Each of these, but for the first sentence, is checked again as the change is saved.
-- **Nobody but a surveyor can make a berth deeper.** Nor can anyone else raise a listed or a temporary depth, or move or remove a stretch or a berth. This follows a berth through any renaming. That its old name doesn't go to a deeper one is only checked, as below.
+- **Nobody but a surveyor can make a berth or a stretch deeper, even by moving a report.** Nor can anyone else raise a listed depth or a report's temporary depth, or move or remove a stretch or a berth. This follows a berth through any renaming. That its old name doesn't go to a deeper one is only checked, as below.
 - **A survey closes just the open reports on its own stretch that were noticed before it was measured,** going by the times that are saved.
 - **A survey's measurement becomes the listed depth,** whether it's deeper or shallower, unless the stretch has been lowered further by hand since it was measured. Apart from voiding, an existing stretch's listed depth goes up in no other way, and an older measurement never replaces a newer one.
 - **A survey never lists a stretch deeper than it was lowered to by hand since the measurement.** Each lowering is kept, with its time.
 - **Only a surveyor voids a survey, and only a stretch's latest.** Just the reports that it closed reopen, as they were. The survey before it is the latest again, and the listed depth is the smallest of the one that it replaced and any lowering since.
 - **Only a surveyor gives a report a temporary depth that's deeper than its reading.** Others can only keep or lower such a depth.
-- Only a survey gets rid of a temporary depth, and none is set deeper than the listed depth. A pilot can't set one, or change the channel.
+- **A moved report keeps its pilot, its time noticed, its reading, its remarks, any temporary depth and where it was first filed.** Only an open report moves, and it stays open.
+- Only a survey gets rid of a temporary depth, and none is set deeper than the listed depth of the stretch that its report is then on. A pilot can't set one, move a report, or change the channel.
 - Reports, surveys, voidings and lines of the log are in the name of whoever enters them, and aren't dated in the future. Only its filer withdraws a report. What was reported, surveys, voidings and the log are never rewritten, and a closed report only changes when voiding reopens it.
 - **No call changes a depth, a report or a warning.**
 - A pilot can only mark a call arrived. An arrived or cancelled call never changes, and keeps its berth's name, and no call is deleted. A time due is within a year of when it's set.
@@ -48,21 +50,23 @@ These stop at the figures. That the screens draw them, and draw the warning, is 
 
 **What's accepted:** a report, a temporary depth, a withdrawal, a survey or a voiding is accepted just when NOTES.md allows it and the person's screen is up to date. It's saved with the depth and the time that the page sent, except that a report with no time, or from a fast clock, is dated when it arrives. If a report's time could be either of two moments, it gets the latest that has come. That the page reads a typed time rightly is only tested, and so is that the survey form is sent all of a stretch's open reports, that a voiding's preview is true, and that a blank reason is refused.
 
+A move is accepted on the same terms. **It never loses or doubles a report:** that one goes to the stretch that was asked for, and no other changes, comes or goes. It adds one line to the log, which is filed under both stretches. That each history lists that line, and what the card says of where it was first filed, are only tested.
+
 Adding a call, cancelling one and marking one arrived are accepted on the same terms. When a change to a call is accepted is only tested.
 
 ## What's only checked or tested
 - **Checked on every change,** which is refused if it fails: every stretch has a route from the sea, with no circle, no two stretches or berths are given one name, only a surveyor passes an old name on, and only an admin sets someone else's name. Working out a route only ends because of the first. Names that were given up before the table `name_holders` was added aren't known.
 - **Checked by the compiler:** only the modules for accounts and routing may look up an email address, no mutation may skip the proofs, and neither a form, the ranking nor Overdue may read the device's clock, or call the functions that go by its time zone (package.stet).
 - **Tested against a plain model,** on generated days and on each role's next steps from one day: that each change to the port is accepted or refused as it should be, the whole chart, the verdicts and the ranking after it, that the ships' verdicts become what a survey's or a voiding's preview said, that no name gets deeper water without a surveyor, and that a survey that's voided at once leaves the chart and the reports as they were. This is what covers accepting changes to stretches, berths and calls.
-- **Tested by scenes:** that visitors see nothing, that nobody but an admin can tell an email address from any reply or refusal, and what the pages show, including the whole names on the map, their size and panning on a phone, the lists of reports and calls, and the previews of a survey and a voiding. They also cover stale screens, that a call never makes a survey's or a voiding's stale, that an open desk follows the server's clock, races, lost replies, crashes, changes of the clocks, and that a device's time zone changes nothing that's saved or shown.
+- **Tested by scenes:** that visitors see nothing, that nobody but an admin can tell an email address from any reply or refusal, and what the pages show, including the whole names on the map, their size on a phone, where the map opens there and that only the person pans it, the lists of reports and calls, and the previews of a survey and a voiding. They also cover stale screens, that a call never makes a survey's or a voiding's stale, that an open desk follows the server's clock, races, lost replies, crashes, changes of the clocks, and that a device's time zone changes nothing that's saved or shown.
 - **Neither:** that the times and depths that people enter are true.
 
 ## Data from earlier releases
-It still opens, with no calls, but back it up first, since an earlier release can't open it afterwards.
+It still opens, with each report where it was filed, but back it up first, since an earlier release can't open it afterwards.
 - **Lowerings from before stretches kept them aren't known,** so an old sounding can still undo one.
 - **A survey from before voiding was added can't be voided,** since the depth that it replaced wasn't kept. The refusal says so.
 
-Have everyone reload the page after the upgrade, since an earlier release's page knows nothing of ships, and may go by its device's time zone.
+Have everyone reload the page after the upgrade, since an earlier release's page may know nothing of ships, can't give a moved report its temporary depth, and may go by its device's time zone.
 
 ## Finding your way
 - src/state.stet is the saved data, src/rules.stet its rules, and src/access.stet who may do what. src/port.stet works out the depths. src/true_chart.stet and src/deepening.stet are only for proofs. Everyone who is invited may read every table, so none is `Private`.
