@@ -96,6 +96,11 @@ fn close_reports(edit db: State, survey_id: Str, survey: Survey) -> Tally {
     is_kept_or_closed(old db.reports.row(id), db.reports.row(id), survey_id, survey)
   }
 
+  // This is the first claim again, by the index, as the rule in rules.stet reads it.
+  claim every report in db.reports.all_with_key(it => it.open_on, survey.stretch_id).values() {
+    report.sighting.noticed_at >= survey.measured_at
+  }
+
   var tally = Tally { closed: 0, still_open: 0 }
   ids = db.reports.all_with_key(it => it.open_on, survey.stretch_id).keys()
   for done, id in ids {
