@@ -14,7 +14,7 @@ It's written in Stet, and needs Node 22.15 or later for these commands.
 Open http://127.0.0.1:8081 and sign in as that admin. List your channel, or load the sample port from the empty desk. Then invite people on the People screen, with at least one surveyor, since an admin isn't one. `stet run` prints each invitation in place of mailing it. With no settings the server starts, but nobody can sign in.
 
 ## What's proved
-The proofs take Stet's store on trust, and say nothing of a call that panics or never ends.
+The proofs go by the times and depths that are saved, and take Stet's store on trust. They say nothing of a request that panics, never ends or is too large for the server to read.
 
 **What the server shows,** for any saved data:
 - **A berth's depth is the smallest on its route from the sea,** among the listed depths and the temporary depths of open reports. No berth or stretch is left out.
@@ -31,31 +31,39 @@ The proofs take Stet's store on trust, and say nothing of a call that panics or 
 - **Finding all the stretches that hold a ship to be as listed gives it enough water, and leaving any one out doesn't.** Each request has just the ships that it holds. The planner has just the held ships that its surveys would let in, and knows which would still be Unconfirmed.
 - **With no ship held, the ranking goes by the berths alone.**
 
-These stop at the figures. That the screens draw them, and draw the warning, is only tested. So are what a ship is short or has to spare, and the stretches that Too deep and Unconfirmed name.
+These hold for the last data that the page was sent. A page that has lost the server keeps its old depths and verdicts, and shows a notice. That the screens draw the figures and the warnings is only tested. So are what a ship is short or has to spare, and the stretches that Too deep and Unconfirmed name.
 
-**Every change, by any mutation,** including one that's added later. Each of these, but for the first sentence, is checked again as the change is saved.
-- **Nobody but a surveyor can make a berth or a stretch deeper, even by moving a report.** Nor can anyone else raise a listed depth or a report's temporary depth, or move or remove a stretch or a berth. This follows a berth through any renaming. That its old name doesn't go to a deeper one is only checked, as below.
-- **A survey closes just the open reports on its own stretch that were noticed before it was measured,** going by the times that are saved.
+**What every change keeps true,** including any kind of change that's added later:
+- **Nobody but a surveyor can make a berth or a stretch deeper, even by moving a report.** Nor can anyone else raise a listed depth or a report's temporary depth, or move or remove a stretch or a berth.
+  - This is about the place, whatever it's called. That its name doesn't go to a deeper place is only checked, and a look-alike name gets past that check (see below).
+  - It doesn't cover warnings. The office can make an Unconfirmed ship Clear by moving a report off its route.
+- **A survey closes just the open reports on its own stretch that were noticed before it was measured.**
 - **A survey's measurement becomes the listed depth,** whether it's deeper or shallower, unless the stretch has been lowered further by hand since it was measured. Apart from voiding, an existing stretch's listed depth goes up in no other way, and an older measurement never replaces a newer one.
-- **A survey never lists a stretch deeper than it was lowered to by hand since the measurement.** Each lowering is kept, with its time.
+- **A survey never lists a stretch deeper than it was lowered to by hand since the measurement.** Each lowering is kept, with its time. This is about listed depths: a temporary depth goes when its report is closed, even if it was set or lowered after the measurement.
 - **Only a surveyor voids a survey, and only a stretch's latest.** Just the reports that it closed reopen, as they were. The survey before it is the latest again, and the listed depth is the smallest of the one that it replaced and any lowering since.
 - **Only a surveyor gives a report a temporary depth that's deeper than its reading.** Others can only keep or lower such a depth.
 - **A moved report keeps its pilot, its time noticed, its reading, its remarks, any temporary depth and where it was first filed.** Only an open report moves, and it stays open.
 - Only a survey gets rid of a temporary depth, and none is set deeper than the listed depth of the stretch that its report is then on. A pilot can't set one, move a report, or change the channel.
 - Reports, surveys, voidings and lines of the log are in the name of whoever enters them, and aren't dated in the future. Only its filer withdraws a report. What was reported, surveys, voidings and the log are never rewritten, and a closed report only changes when voiding reopens it.
 - **No call changes a depth, a report or a warning.**
-- A pilot can only mark a call arrived. An arrived or cancelled call never changes, and keeps its berth's name, and no call is deleted. A time due is within a year of when it's set.
+- The only change that a pilot can make to a call is to mark it arrived. An arrived or cancelled call never changes, and keeps its berth's name, and no call is deleted. A time due is within a year of when it's set.
 - A change to a stretch, a berth, a report or a call adds a line to the log. What the line says is only tested.
 - A berth is only put on a stretch that exists, and so is an open report. A stretch that's in use isn't removed. An expected call is only put at a berth that exists, and a berth that has one isn't removed.
 
-**What's accepted:** a report, a temporary depth, a withdrawal, a survey or a voiding is accepted just when NOTES.md allows it and the person's screen is up to date. It's saved with the depth and the time that the page sent, except that a report with no time, or from a fast clock, is dated when it arrives. If a report's time could be either of two moments, it gets the latest that has come. That the page reads a typed time rightly is only tested, and so is that the survey form is sent all of a stretch's open reports, that a voiding's preview is true, and that a blank reason is refused.
+**What the server accepts:**
+- **It accepts each of these just when NOTES.md allows it:** filing, withdrawing or moving a report, setting a temporary depth, entering or voiding a survey, and adding a call, cancelling one or marking one arrived. The exception is a survey of a stretch with about 25,000 open reports or more, which is refused as too large.
+- It refuses them if what the page says that it showed is out of date. Filing a report, withdrawing one and adding a call have no such check, so a pilot can withdraw a report without having seen that it was moved.
+- Depths and times are saved as the page sent them. But a report with no time, or from a fast clock, is dated when it arrives, and one whose time could be either of two moments gets the latest that has come.
+- **A move never loses or doubles a report.** The report goes to the stretch that was asked for, and no other changes. The log gets one line, filed under both stretches.
 
-A move is accepted on the same terms. **It never loses or doubles a report:** that one goes to the stretch that was asked for, and no other changes, comes or goes. It adds one line to the log, which is filed under both stretches. That each history lists that line, and what the card says of where it was first filed, are only tested.
-
-Adding a call, cancelling one and marking one arrived are accepted on the same terms. When a change to a call is accepted is only tested.
+Around those, these are only tested:
+- that the page reads a typed time rightly, and tells the server what it really showed
+- that the survey form is sent all of a stretch's open reports, that a voiding's preview is true, and that a blank reason is refused
+- that both stretches' histories list a move, and what a report's card says of where it was first filed
+- when a change to a call's details is accepted, and that it saves what was typed
 
 ## What's only checked or tested
-- **Checked on every change,** which is refused if it fails: every stretch has a route from the sea, with no circle, no two stretches or berths are given one name, only a surveyor passes an old name on, and only an admin sets someone else's name. Working out a route only ends because of the first. Names that were given up before the table `name_holders` was added aren't known.
+- **Checked on every change,** which is refused if it fails: every stretch has a route from the sea, with no circle, no two stretches or berths are given one name, only a surveyor passes an old name on, and only an admin sets someone else's name. Working out a route only ends because of the first. Names that only look alike, as with a Cyrillic о or some blank characters, count as different ([REVIEWS.md](REVIEWS.md)). Names that were given up before the table `name_holders` was added aren't known.
 - **Checked by the compiler:** only the modules for accounts and routing may look up an email address, no mutation may skip the proofs, and neither a form, the ranking nor Overdue may read the device's clock, or call the functions that go by its time zone (package.stet).
 - **Tested against a plain model,** on generated days and on each role's next steps from one day: that each change to the port is accepted or refused as it should be, the whole chart, the verdicts and the ranking after it, that the ships' verdicts become what a survey's or a voiding's preview said, that no name gets deeper water without a surveyor, and that a survey that's voided at once leaves the chart and the reports as they were. This is what covers accepting changes to stretches, berths and calls.
 - **Tested by scenes:** that visitors see nothing, that nobody but an admin can tell an email address from any reply or refusal, and what the pages show, including the whole names on the map, their size on a phone, where the map opens there and that only the person pans it, the lists of reports and calls, and the previews of a survey and a voiding. They also cover stale screens, that a call never makes a survey's or a voiding's stale, that an open desk follows the server's clock, races, lost replies, crashes, changes of the clocks, and that a device's time zone changes nothing that's saved or shown.
