@@ -33,3 +33,37 @@ Each of these was seen, and follows NOTES.md or README.md, but could hurt someon
 6. **Should a page that has lost the server go on saying Clear?** After two hours it still did. Its only warning was a notice that can be dismissed, and that doesn't say how old the figures are.
 7. **Should a survey from the hour that the clocks repeat say which 02:10 it means?** Berlin's second 02:10 is saved as the first. So 13.5 m from the first 02:40, entered afterwards, replaces a newer 9.0 m.
 8. **May a phone's map jump when the fifteenth berth is added?** It opens afresh on the stretch that's then first, though the ticket says that only the person pans it.
+
+## 2027-01-09, a second review, of commit bc61fe4
+
+### What was tried
+This looked where the first review didn't. The code is the same, so that one's bugs and questions still stand.
+- **Upgrades:** data from four earlier releases (4e9f006, 4417262, ed17fb4 and 57d1564), then moving, surveying and voiding on it, going back to the old release, and an old page that's left open.
+- **Accounts,** with a mail relay on this machine: invitations that are repeated, withdrawn or bounced, two admins demoting each other at once, ADMIN_EMAIL naming an existing member, disabling someone whose page is open, and README.md's first start on a clean clone.
+- **Saved data:** killing the server under six writers, a journal that's cut short, and a second server on one folder. No save that had been answered was lost, and the last two refused to start.
+- **In the page,** by scenes and in Chromium: a choice that's renamed or removed under an open form, a call that's edited on a bad network, times finer than a millisecond, control characters in a ship's name, long names on a phone, voiding a survey of 1,500 reports, and a river of 240 stretches in a row, whose desk opened in 3 seconds.
+- **Not tried:** a relay with TLS or a login, `stet release` and its backups, and a server's clock that steps back.
+
+Two small bugs turned up. Neither gives a wrong depth, verdict or ranking, or loses data.
+
+### Bugs
+
+**1. Started as README.md says, the app prints an invitation whose link opens a blank page.**
+- **Input:** On a clean clone, run README.md's command, which ends in `stet run --watch`. Sign in at http://127.0.0.1:8081, invite a surveyor on the People screen, and open the link that's printed.
+- **Right answer:** The "Choose a password" form. README.md gives these as the first steps, and an invitation is the only way to get a surveyor.
+- **What it did:** It printed `http://127.0.0.1:8080/reset#…`. In Chromium that page was still empty after 15 seconds, with no message. The link works if 8080 is changed to 8081 by hand, and so does the link from a plain `stet run`.
+
+**2. On a phone, a long word in a stretch's name is drawn over the desk's figures.**
+- **Input:** Load the sample port, rename Heron Bend to "Norderelbfahrwasser", and open the desk 390 pixels wide.
+- **Right answer:** "Survey first" and "Berths that lost depth" can both be read. A name may have 40 characters, and one-word names are usual in German and Dutch ports.
+- **What it did:** The end of the name and the count of berths were drawn on top of each other. "Noordzeekanaal", with 14 letters, already overlaps. On Grain Terminal's page, "Shallowest point" runs off the screen as "Norderelbfahr", and the page is 469 pixels wide, so it scrolls sideways. With a name of 40 wide letters, so do the desk and the stretch's, survey's and voiding's pages.
+
+### For the owner to decide
+Each of these was seen. The numbers go on from the first review's.
+
+9. **Should an upgrade recover old lowerings and names from the log?** README.md names both gaps. With data from 4417262, where Long Reach had just been lowered to 9.0 m, a sounding from three hours before put it back to 13.5 m. With data from 4e9f006, where Dry Dock had been renamed, the admin could add a new Dry Dock on Deepwater Cut.
+10. **Should disabling an admin end the invitations that they sent?** An admin invites a second address as an admin, and is then disabled. The link still works, and the new account signs in. Until then it's listed as Invited, with no sign of who sent it.
+11. **May two people have one name?** The admin invited a second surveyor called "sam", and the log shows both people's surveys as sam's. Each admin that ADMIN_EMAIL adds is called "Admin", and a name can't be changed once its invitation has been accepted.
+12. **Should a closed report show a corrected depth?** A surveyor mistypes 15.0 m for Mill Reach, and enters that measurement again as 10.5 m, as NOTES.md says to. The closed card still says "Measured at 15.0 m", with no sign of the correction.
+13. **Should the survey form preview a survey that it will refuse?** Container Basin was measured at 12.0 m an hour ago. With 13.0 m and a time before that, or in the future, the form says that Maren goes "Too deep → Clear". Only Save says that the time won't do.
+14. **May the Berths screen hide its warnings?** Turning off Status under Columns hides "Report not counted yet" until the page is reloaded. With 8.4 m needed, Ferry Slip is then listed at 8.5 m with no warning, though a pilot has read 7.7 m on the way.
