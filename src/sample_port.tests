@@ -56,6 +56,7 @@ pub fn SamplePort.call(
 }
 
 pub fn SamplePort.maren(self) -> CallDetails { @call("Maren", "Container North", 48h, 12.0) }
+pub fn SamplePort.vega(self) -> CallDetails { @call("Vega", "Oil Jetty", 24h, 13.0) }
 pub fn SamplePort.birk(self) -> CallDetails { @call("Birk", "Timber Wharf", 24h, 9.8) }
 pub fn SamplePort.tern(self) -> CallDetails { @call("Tern", "Ferry Slip", 24h, 6.5) }
 

@@ -1,0 +1,122 @@
+// A page that has lost the server, or has been out of view.
+import test_tabs { BrowserTab, css }
+import server/scenarios
+import server/scenarios { move_clock, wait }
+import ./main { play }
+import ./sample_port { sample_port }
+
+with scenarios, test_tabs
+
+fn warnings(tab: BrowserTab) -> List<Text> { tab.texts(css(".shell > .out-of-date")) }
+
+fn since(time: Str) -> List<Text> {
+  ["These figures may be out of date. This page last heard from the server on Mar 1, 2027, {time}."]
+}
+
+fn verdicts(tab: BrowserTab) -> List<Text> {
+  tab.texts(css(".call :is(h3, .verdict, .why, .figures > div)"))
+}
+
+const held_maren: List<Text> = [
+  "Maren",
+  "Held",
+  "Held by Container Basin (12.1 m for now).",
+  "Needs 12.5 m",
+  "Short by 0.4 m",
+]
+
+test "a page that has lost the server stops saying Clear, until it has caught up" {
+  set_time_limit(2m)
+  play(time_zone: "Europe/Berlin", () => {
+    port = sample_port()
+    _ = (port.add(port.vega()), port.add(port.maren()))
+    path: Text = each("/ships", "/berths/{port.vega().berth_id}")
+    maren = if path == "/ships" { held_maren } else { List<Text>() }
+    tab = port.pilot.open_tab(path)
+    wait(330s)
+    expect verdicts(tab) == ["Vega", "Clear", "Needs 13.5 m", "To spare 1.1 m"] + maren
+
+    tab.set_network(:offline)
+    port.assess("Outer Bar", 12.0)
+    wait(100s)
+    expect warnings(tab) == []
+    tab.click("Dismiss")
+    for time in [80s, 2h] {
+      wait(time)
+      expect verdicts(tab) == ["Vega", "Not known", "Needs 13.5 m"] + maren
+      expect warnings(tab) == since("10:05 AM") and tab.count(css(".out-of-date button")) == 0
+    }
+
+    always(
+      () => not tab.has_text(css("main"), "Clear"),
+      () => {
+        tab.set_network(:ok)
+        wait(5s)
+      },
+    )
+
+    expect warnings(tab) == []
+      and verdicts(tab)[..5]
+        == ["Vega", "Held", "Held by Outer Bar (12.0 m for now).", "Needs 13.5 m", "Short by 1.5 m"]
+  })
+}
+
+test "a page that's in view and in touch never warns, though its clock is an hour wrong" {
+  set_time_limit(2m)
+  play(() => {
+    port = sample_port()
+    _ = port.add(port.vega())
+    (error, heard) = each((1h, "12:00 PM"), (-1h, "10:00 AM"))
+    move_clock(error)
+    tab = port.pilot.open_tab("/ships")
+
+    // One long wait would jump the clock, which a page takes for sleep.
+    for _ in 0..1_033 {
+      wait(7s)
+      expect warnings(tab) == [] and tab.texts(css(".verdict")) == ["Clear"]
+    }
+
+    tab.set_network(:offline)
+    wait(2m)
+    expect warnings(tab) == since(heard)
+  })
+}
+
+test "a page that comes back into view with no network warns at once" {
+  play(() => {
+    port = sample_port()
+    _ = (port.add(port.vega()), port.add(port.tern()))
+    tab = port.pilot.open_tab("/ships")
+    tab.hide()
+    wait(1h)
+    tab.set_network(:offline)
+    tab.show()
+    expect warnings(tab) == since("9:00 AM")
+    expect tab.texts(css(".call :is(.verdict, .figures > div)"))
+      == ["Not known", "Needs 13.5 m", "Unconfirmed", "Needs 7.0 m", "To spare 1.5 m"]
+  })
+}
+
+test "on a phone the warning stays in view, and a half-typed report keeps its words" {
+  set_time_limit(2m)
+  play(() => {
+    port = sample_port()
+    (desk, form) = (port.pilot.open_tab("/"), port.pilot.open_tab("/reports/new"))
+    form.type("What did you notice?", "Mud off the")
+    for tab in [desk, form] {
+      tab.resize(390, 700)
+      tab.set_network(:offline)
+    }
+
+    wait(3m)
+    desk.scroll_by(css("h1"), 0.0, 9_000.0)
+    box = desk.bounding_box(css(".out-of-date"))
+    expect desk.bounding_box(css("h1")).y < -700.0 and 0.0 <= box.y < 100.0
+    expect not box.overlaps(desk.bounding_box(css(".shell > header > nav")))
+    expect warnings(form) == since("9:00 AM")
+      and form.value("What did you notice?") == "Mud off the"
+    for tab in [desk, form] { tab.set_network(:ok) }
+    wait(5s)
+    expect warnings(form) == [] and form.value("What did you notice?") == "Mud off the"
+  })
+}
