@@ -1,8 +1,12 @@
 // A page that has lost the server, or has been out of view.
+import calls { Seen }
+import test_server { every_time }
 import test_tabs { BrowserTab, css }
 import server/scenarios
 import server/scenarios { move_clock, wait }
+import ../share/ship_calls { CallDetails }
 import ./main { play }
+import ./reports
 import ./sample_port { sample_port }
 
 with scenarios, test_tabs
@@ -119,4 +123,117 @@ test "on a phone the warning stays in view, and a half-typed report keeps its wo
     wait(5s)
     expect warnings(form) == [] and form.value("What did you notice?") == "Mud off the"
   })
+}
+
+// ## Whatever happens to a page
+
+type Mishap =
+  | go_offline
+  | lose_only(Lost)
+  | reconnect
+  | hide
+  | show
+  | pass(Wait)
+  | follow_link(Link)
+  | back
+  | change_draft
+  | change_depth
+
+table Lost | path: Str {
+  changes  | "/_calls/live"
+  chart    | "/_calls/port/chart"
+  calls    | "/_calls/ships/expected"
+}
+
+// These are on each side of the two minutes, and of the five for which Back keeps a screen.
+table Wait | time: Duration {
+  moment   | 3s
+  minute   | 61s
+  too_long | 121s
+  hour     | 1h
+}
+
+type Link = ships | berths | log | account
+
+test "no page shows a ship as Clear that hasn't been for over two minutes" (
+  steps: List<(Mishap, Bool, Wait)>,
+) {
+  set_time_limit(3m)
+  var mishaps = List<Mishap>()
+  for (mishap, is_changed, how_long) in steps {
+    mishaps.push(mishap)
+    if is_changed { mishaps.push(:change_depth) }
+    mishaps.push(:pass(how_long))
+  }
+
+  play(() => check_mishaps(mishaps))
+}
+
+// Generated mishaps seldom come in just these orders.
+test "neither Back nor a link brings back a Clear that's over two minutes old" {
+  set_time_limit(2m)
+  (away, change) = (each(Link.berths, Link.account), each(Mishap.change_draft, Mishap.change_depth))
+  way = each(Mishap.back, Mishap.follow_link(:ships))
+  play(() => check_mishaps([:follow_link(away), change, :pass(:too_long), :go_offline, way]))
+}
+
+test "a page that gets only some of its answers doesn't say Clear on the rest" {
+  set_time_limit(2m)
+  (lost, change) = (each(Lost.all), each(Mishap.change_draft, Mishap.change_depth))
+  play(() => check_mishaps([
+    :go_offline,
+    change,
+    :pass(:too_long),
+    :lose_only(lost),
+    :pass(:moment),
+    :pass(:minute),
+  ]))
+}
+
+// Vega is Clear while her draft is 13.0 m and Outer Bar has 14.6 m. Each change takes one of those
+// away, or gives it back.
+fn check_mishaps(mishaps: [Mishap]) {
+  port = sample_port()
+  vega = port.vega()
+  (id, tab) = (port.add(vega), port.pilot.open_tab("/ships"))
+  var is_laden = false, is_silted = false, is_hidden = false, last_clear = Clock.now()
+  for mishap in mishaps {
+    was_clear = not is_laden and not is_silted
+    match mishap {
+      :go_offline => tab.set_network(:offline)
+      :lose_only(lost) => tab.set_network(:lost_reply(every_time), only: lost.path, optional: true)
+      :reconnect => tab.set_network(:ok)
+      :hide => {
+        tab.hide()
+        is_hidden = true
+      }
+      :show => {
+        tab.show()
+        is_hidden = false
+      }
+      :pass(how_long) => wait(how_long.time)
+      :follow_link(link) => if not is_hidden {
+        tab.click(css(".shell > header [href='/{link.name}']"))
+      }
+      :back => if not is_hidden and tab.address() != "/ships" { tab.back() }
+      :change_draft => {
+        is_laden = not is_laden
+        port.change(id, CallDetails { ..vega, draft: if is_laden { 14.4 } else { 13.0 } })
+      }
+      :change_depth => {
+        is_silted = not is_silted
+        seen = Seen.of(port.reports_on("Outer Bar")[0].assessment)
+        port.surveyor.send(Server.reports.assess(seen, if is_silted { 12.0 } else { 14.6 }))
+      }
+    }
+
+    if was_clear or not is_laden and not is_silted { last_clear = Clock.now() }
+    expect Clock.now() - last_clear <= 2m or not tab.texts(css(".verdict")).has("Clear")
+  }
+
+  // It all ends by itself.
+  tab.set_network(:ok)
+  tab.show()
+  wait(1m)
+  expect warnings(tab) == [] and not tab.texts(css(".verdict")).has("Not known")
 }

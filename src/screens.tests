@@ -103,6 +103,37 @@ test "no screen gives a berth's depth without warning of a report that isn't cou
   })
 }
 
+// The ship is Clear, and each preview would make it Too deep.
+test "every screen warns once it has lost the server, and none says Clear" {
+  set_time_limit(3m)
+  play(() => {
+    small = small_port()
+    _ = (small.survey(small.north, 9.0, ago: 2h), small.survey(small.north, 12.0))
+    berth = copy small.chart().berths[0]
+    _ = expect_a_ship(berth, small.surveyor)
+    (tab, paths) = (small.surveyor.open_tab("/log"), screens_about(berth, small.surveyor))
+    var saying_clear = 0
+    for path in paths {
+      tab.visit(path)
+      if path.starts_with("/survey") {
+        tab.type("Least depth measured (m)", "9")
+        tab.type("When was it measured?", "2027-03-01T08:30")
+      }
+
+      was_clear = tab.has_text(css("main"), "Clear")
+      if was_clear { saying_clear += 1 }
+      tab.set_network(:offline)
+      scenarios.wait(2m)
+      expect not tab.has_text(css("main"), "Clear") and not tab.has_text(css("main"), "To spare")
+      expect tab.has_text(css("main"), "Not known") == was_clear
+      expect tab.is_visible(css(".out-of-date"))
+      tab.set_network(:ok)
+    }
+
+    expect saying_clear == 4
+  })
+}
+
 // The survey was on another day in the port than it was on either device, or in UTC.
 test "every screen gives its times in the port's zone, whatever the device's is" {
   set_time_limit(2m)
