@@ -47,6 +47,7 @@ Everyone is invited by an admin. A visitor sees only the sign-in form.
 - What a pilot reported is never rewritten or deleted. Nor is a survey, a voiding or a line of the log. A closed report only changes by reopening, when its survey is voided.
 
 ### Ships
+- No ship is shown as Clear on figures that the server hasn't confirmed for over two minutes.
 - No ship is shown as Clear unless every stretch on its route has the depth that it needs, and every open report there has a temporary depth.
 - Finding all the stretches that hold a ship to be as listed gives it enough water, and leaving any one out doesn't.
 - No call changes a depth, a report or a warning, and with no ship held the ranking goes by the berths alone.
@@ -83,6 +84,12 @@ Everyone is invited by an admin. A visitor sees only the sign-in form.
 - The sample port can only be loaded while the channel is empty, and its reports stay on record. It has no calls.
 - Every time is typed and shown in the port's zone, on every device, and each field for a time names that zone.
 - In the hour that the port's clocks repeat as they go back, a report gets the later of the two moments, if that has come, and a survey or a call the earlier. A time that they skip is read as if they hadn't changed yet, so Berlin's 02:30 becomes 03:30.
+
+### A page that has lost the server
+- Once the server hasn't confirmed a page's figures for two minutes, counting time asleep or hidden, every signed-in screen warns that they may be out of date. The warning gives the minute in which the page last heard, by the server's clock and in the port's zone. It can't be dismissed, and stays in view.
+- A ship that was Clear then reads "Not known", with nothing to spare, and so does each Clear in a survey's or a voiding's preview. Other verdicts, depths and anything typed stay.
+- That ends once the page has the port's present depths and calls, and not just when the server first answers.
+- A page that stays in view and in touch never warns, whatever its device's clock says. A clock that's put forward looks like sleep, though, so the page asks at once, and Clear reads "Not known" until the answer comes. It warns if that takes over a second.
 
 ### Moving a report
 - The office and the admin may move a report that has a temporary depth if its old stretch stays as shallow without it, because of another report or its listed depth. It's that stretch's depth that counts, even if no berth would gain.

@@ -31,7 +31,9 @@ The proofs go by the times and depths that are saved, and take Stet's store on t
 - **Finding all the stretches that hold a ship to be as listed gives it enough water, and leaving any one out doesn't.** Each request has just the ships that it holds. The planner has just the held ships that its surveys would let in, and knows which would still be Unconfirmed.
 - **With no ship held, the ranking goes by the berths alone.**
 
-These hold for the last data that the page was sent. A page that has lost the server keeps its old depths and verdicts, and shows a notice. That the screens draw the figures and the warnings is only tested. So are what a ship is short or has to spare, and the stretches that Too deep and Unconfirmed name.
+These hold for the last data that the page was sent. Of how old that may be, it's proved that a page only relies on an answer that it asked for in the last two minutes, and that it counts time by whichever of the device's two clocks has moved further. That it keeps reading those clocks, warns, and shows "Not known" in place of Clear is only tested. It reads them once a second, so a device that wakes with the page already in view may take that long to withhold a Clear, and a second more to warn.
+
+That the screens draw the figures and the warnings is only tested. So are what a ship is short or has to spare, and the stretches that Too deep and Unconfirmed name.
 
 **What every change keeps true,** including any kind of change that's added later:
 - **Nobody but a surveyor can make a berth or a stretch deeper, even by moving a report.** Nor can anyone else raise a listed depth or a report's temporary depth, or move or remove a stretch or a berth.
@@ -66,7 +68,8 @@ Around those, these are only tested:
 - **Checked on every change,** which is refused if it fails: every stretch has a route from the sea, with no circle, no two stretches or berths are given one name, only a surveyor passes an old name on, and only an admin sets someone else's name. Working out a route only ends because of the first. Names that only look alike, as with a Cyrillic о or some blank characters, count as different ([REVIEWS.md](REVIEWS.md)). Names that were given up before the table `name_holders` was added aren't known.
 - **Checked by the compiler:** only the modules for accounts and routing may look up an email address, no mutation may skip the proofs, and neither a form, the ranking nor Overdue may read the device's clock, or call the functions that go by its time zone (package.stet).
 - **Tested against a plain model,** on generated days and on each role's next steps from one day: that each change to the port is accepted or refused as it should be, the whole chart, the verdicts and the ranking after it, that the ships' verdicts become what a survey's or a voiding's preview said, that no name gets deeper water without a surveyor, and that a survey that's voided at once leaves the chart and the reports as they were. This is what covers accepting changes to stretches, berths and calls.
-- **Tested by scenes:** that visitors see nothing, that nobody but an admin can tell an email address from any reply or refusal, and what the pages show, including the whole names on the map, their size on a phone, where the map opens there and that only the person pans it, the lists of reports and calls, and the previews of a survey and a voiding. They also cover stale screens, that a call never makes a survey's or a voiding's stale, that an open desk follows the server's clock, races, lost replies, crashes, changes of the clocks, and that a device's time zone changes nothing that's saved or shown.
+- **Tested on generated mishaps,** such as outages, lost answers, hiding, links and Back: that no page shows a ship as Clear over two minutes after it stopped being so.
+- **Tested by scenes:** that visitors see nothing, that nobody but an admin can tell an email address from any reply or refusal, and what the pages show, including the whole names on the map, their size on a phone, where the map opens there and that only the person pans it, the lists of reports and calls, and the previews of a survey and a voiding. They also cover the warning on every screen that has lost the server, stale screens, that a call never makes a survey's or a voiding's stale, that an open desk follows the server's clock, races, lost replies, crashes, changes of the clocks, and that a device's time zone changes nothing that's saved or shown.
 - **Neither:** that the times and depths that people enter are true.
 
 ## Data from earlier releases
@@ -74,12 +77,12 @@ It still opens, with each report where it was filed, but back it up first, since
 - **Lowerings from before stretches kept them aren't known,** so an old sounding can still undo one.
 - **A survey from before voiding was added can't be voided,** since the depth that it replaced wasn't kept. The refusal says so.
 
-Have everyone reload the page after the upgrade, since an earlier release's page may know nothing of ships, can't give a moved report its temporary depth, and may go by its device's time zone.
+Have everyone reload the page after the upgrade, since an earlier release's page may know nothing of ships, goes on saying Clear without the server, can't give a moved report its temporary depth, and may go by its device's time zone.
 
 ## Finding your way
 - src/state.stet is the saved data, src/rules.stet its rules, and src/access.stet who may do what. src/port.stet works out the depths. src/true_chart.stet and src/deepening.stet are only for proofs. Everyone who is invited may read every table, so none is `Private`.
 - share/ has the depth arithmetic, the ships' verdicts and the ranking, as plain functions.
-- site/src/ is the page, which starts in app.stet.
+- site/src/ is the page, which starts in app.stet. The server doesn't draw its first screen, since one whose script never came couldn't warn that it's out of date.
 
 The page uses Stet's look, data table, tree view, zoomable picture, dialogs, menus and toasts. These parts were left:
 - Tabs, since each list of reports or calls has an address, and so are links.

@@ -18,8 +18,8 @@ limits src/main.stet
 // The sites that the page may load from or send to. It checks each address against this as it runs (stet doc NEEDS, Pages).
 limits site
   may connect to self
-  // A device's clock may be wrong, so no form may read it. This only says how long ago a thing was.
-  only site/src/port_time may use Clock.now
+  // A device's clock may be wrong, so no form may read it. These only say how long ago a thing was.
+  only site/src/port_time, site/src/in_touch may use Clock.now
   // Unless told otherwise, these go by the device's time zone, which may not be the port's.
   only site/src/port_time may use locale.date_time
   nobody may use locale.moment_date, locale.moment_time, locale.local_date

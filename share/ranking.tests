@@ -1,5 +1,5 @@
 import ./depths { Depth }
-import ./ship_calls { CallDetails, ExpectedCall, ShipDraft, timing_of }
+import ./ship_calls { CallDetails, Expected, ExpectedCall, ShipDraft, timing_of }
 import ./verdicts { ships_on }
 
 // Builds a stretch that has one open report if it's given a temporary depth.
@@ -85,7 +85,7 @@ fn order_with(ships: [(Int, Duration, ShipDraft)]) -> Text {
     timing: timing_of(now + due_in, now),
   })
 
-  rank(chart, ships_on(chart, calls)).map(it => it.stretch.name).join("")
+  rank(chart, ships_on(chart, Expected { calls, revision: 0 })).map(it => it.stretch.name).join("")
 }
 
 test "only a held ship that's overdue or due within 168 hours moves a request" {

@@ -35,3 +35,6 @@ pub fn timing_of(due_at: Moment, now: Moment) -> Timing {
 
 // The server works out `timing`, since a device's clock may be wrong.
 pub data ExpectedCall { key id: Text, details: CallDetails, timing: Timing }
+
+// `revision` is the port's when the calls were sent.
+pub data Expected { calls: List<ExpectedCall>, revision: Size }

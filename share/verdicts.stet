@@ -1,7 +1,7 @@
 // Whether there's enough water for a ship on the way to its berth.
 import ./chart { Berth, Chart, Route, Stretch, depth_along, listed_along }
 import ./depths { Meters }
-import ./ship_calls { CallDetails, ExpectedCall, Timing }
+import ./ship_calls { CallDetails, Expected, ExpectedCall, Timing }
 
 pub table Verdict | title: Str {
   too_deep        | "Too deep"
@@ -21,27 +21,41 @@ pub fn verdict_on(route: Route, need: Meters) -> Verdict {
   if route.any(stretch => stretch.unassessed > 0) { :unconfirmed } else { :clear }
 }
 
-// An expected call, with its berth as that now stands.
-pub data Ship { key id: Text, details: CallDetails, timing: Timing, berth: Berth }
+// An expected call, with its berth as that now stands. `revision` is the older of those that the
+// call and the berth came with.
+pub data Ship {
+  key id: Text,
+  details: CallDetails,
+  timing: Timing,
+  berth: Berth,
+  revision: Size = 0,
+}
 
 // A page gets the chart and the calls separately, so for a moment it may have a call whose berth is
 // missing. That call has no verdict, and is left out until they agree.
-pub fn ships_on(chart: Chart, calls: [ExpectedCall]) -> List<Ship> {
+pub fn ships_on(chart: Chart, expected: Expected) -> List<Ship> {
   claim every ship in result {
     chart.berths.has(ship.berth)
       and ship.berth.id == ship.details.berth_id
-      and calls.has(ExpectedCall { id: ship.id, details: ship.details, timing: ship.timing })
+      and expected.calls.has(ExpectedCall {
+        id: ship.id,
+        details: ship.details,
+        timing: ship.timing,
+      })
+      and ship.revision <= chart.revision
+      and ship.revision <= expected.revision
   }
 
-  claim every call in calls {
+  claim every call in expected.calls {
     if any berth in chart.berths { berth.id == call.details.berth_id } {
       any ship in result { ship.id == call.id }
     }
   }
 
-  calls.filter_map(call => {
+  revision = min(chart.revision, expected.revision)
+  expected.calls.filter_map(call => {
     berth = try chart.berths.first_where(it => it.id == call.details.berth_id)
-    some(Ship { id: call.id, details: call.details, timing: call.timing, berth })
+    some(Ship { id: call.id, details: call.details, timing: call.timing, berth, revision })
   })
 }
 

@@ -125,6 +125,21 @@ test "on a phone the warning stays in view, and a half-typed report keeps its wo
   })
 }
 
+test "on a phone, a tall dialog doesn't cover the warning" {
+  play(() => {
+    tab = sample_port().office.open_tab("/ships")
+    tab.resize(360, 640)
+    tab.click("New call")
+    tab.type("Ship", "Veg")
+    tab.set_network(:offline)
+    wait(2m)
+    dialog = tab.bounding_box(css("dialog"))
+    expect not dialog.overlaps(tab.bounding_box(css(".out-of-date")))
+      and dialog.y + dialog.height <= 640.0
+    expect tab.value("Ship") == "Veg"
+  })
+}
+
 // ## Whatever happens to a page
 
 type Mishap =

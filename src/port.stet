@@ -1,6 +1,6 @@
 // Reads the chart from the saved rows. A berth's depth isn't saved anywhere, but is worked out here
 // for each reply, so it can't fall behind. true_chart.stet says what the claims here mean.
-import server/backend { User }
+import server/backend { Now, User }
 import ../share/chart { Berth, Chart, Route, Stretch, depth_along }
 import ./state { Report, State }
 import ./true_chart {
@@ -10,10 +10,16 @@ import ./true_chart {
 import ../share/depths { Depth }
 
 export query chart(_user: User, db: State) -> Chart {
-  claim succeeds and result == read_chart(db)
+  claim succeeds and result == Chart { ..read_chart(db), revision: db.revision() }
 
-  read_chart(db)
+  Chart { ..read_chart(db), revision: db.revision() }
 }
+
+// A page asks for this to confirm the figures that it has.
+export query revision(_user: User, db: State) -> Size { db.revision() }
+
+// A page that follows this is sent it once a minute, and so knows when it last heard.
+export query minute(_user: User, now: Now) -> Moment { now - (now - Moment.epoch()) % 1m }
 
 pub fn read_chart(db: State) -> Chart {
   claim is_true_chart(db, result)

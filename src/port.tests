@@ -10,7 +10,7 @@ import ../share/outlook {
   Prospect, after_survey, after_voiding, depth_if_cleared, ships_let_in, verdict_if_cleared,
 }
 import ../share/ranking
-import ../share/ship_calls { CallDetails }
+import ../share/ship_calls { CallDetails, Expected }
 import ../share/verdicts { Ship, ships_on }
 import ./berths { BerthDetails }
 import ./channel { StretchDetails }
@@ -320,7 +320,7 @@ fn Day.check_no_name_is_deeper(self, before: PlainPort) {
 }
 
 fn ships_in(db: State, now: Moment) -> List<Ship> {
-  ships_on(read_chart(db), ships.read_expected(db, now))
+  ships_on(read_chart(db), Expected { calls: ships.read_expected(db, now), revision: 0 })
 }
 
 fn Day.ships(self) -> List<Ship> { ships_in(@db, @now) }

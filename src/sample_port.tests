@@ -73,7 +73,9 @@ pub fn SamplePort.change(self, id: Str, details: CallDetails, seen: CallDetails?
 
 pub fn SamplePort.ended(self) -> List<EndedCall> { @pilot.send(Server.ships.ended(none)).calls }
 
-pub fn SamplePort.expected(self) -> List<ExpectedCall> { @pilot.send(Server.ships.expected()) }
+pub fn SamplePort.expected(self) -> List<ExpectedCall> {
+  @pilot.send(Server.ships.expected()).calls
+}
 
 // The newest line comes first.
 pub fn SamplePort.log(self) -> List<Text> {

@@ -2,7 +2,7 @@
 import calls { Edit, Seen }
 import server/backend { Now, Tx, User }
 import ../share/chart { PlaceName }
-import ../share/ship_calls { CallDetails, ExpectedCall, timing_of }
+import ../share/ship_calls { CallDetails, Expected, ExpectedCall, timing_of }
 import ./access
 import ./log
 import ./roles
@@ -25,10 +25,10 @@ const page_size = 30
 
 // Gives the soonest first, and then in the order entered. Since this takes `now`, a page that
 // follows it is sent each new timing, even if nothing is saved.
-export query expected(_user: User, db: State, now: Now) -> List<ExpectedCall> {
-  claim succeeds and result == read_expected(db, now)
+export query expected(_user: User, db: State, now: Now) -> Expected {
+  claim succeeds and result.calls == read_expected(db, now) and result.revision == db.revision()
 
-  read_expected(db, now)
+  Expected { calls: read_expected(db, now), revision: db.revision() }
 }
 
 pub fn read_expected(db: State, now: Moment) -> List<ExpectedCall> {

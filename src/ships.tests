@@ -69,7 +69,7 @@ test "a pilot can mark a call arrived, but can't change or cancel it" {
     port.pilot.send(Server.ships.mark_arrived(id, Seen.of(maren)))
     expect port.expected() == [] and port.ended().map(it => it.outcome) == [:arrived]
     expect port.log()[0] == "pia marked Maren arrived at Container North"
-    expect port.chart() == chart
+    expect port.chart().stretches == chart.stretches and port.chart().berths == chart.berths
   })
 }
 

@@ -191,6 +191,9 @@ pub type State {
 
 pub State is store.Tables
 
+// This goes up at every change to the port, since each adds a line to the log.
+pub fn State.revision(self) -> Size { @log.size() }
+
 pub fn State.last_measured_at(self, stretch: Stretch) -> Moment? {
   @surveys.get(try stretch.survey_id)?.measured_at
 }

@@ -3,7 +3,7 @@
 import ../share/chart { Berth, Chart, Stretch, depth_along }
 import ../share/depths { Depth }
 import ../share/ranking { is_on_route, is_true_stake, rank }
-import ../share/ship_calls { CallDetails, ExpectedCall }
+import ../share/ship_calls { CallDetails, Expected, ExpectedCall }
 import ../share/verdicts { Ship, ships_on }
 import ./state { Report, State }
 
@@ -153,7 +153,7 @@ pub spec fn is_true_call(db: State, now: Moment, shown: ExpectedCall) -> Bool {
 
 // No ship is Clear unless every stretch on the way to its berth has the depth that it needs, and
 // every open report there has a temporary depth.
-pub proof fn clear_is_safe(db: State, chart: Chart, calls: [ExpectedCall]) {
+pub proof fn clear_is_safe(db: State, chart: Chart, calls: Expected) {
   require is_true_chart(db, chart)
   claim every ship in ships_on(chart, calls) {
     db.berths.row(ship.details.berth_id) is some(berth)

@@ -19,7 +19,8 @@ import ./stretch_screen
 import ./survey_screen
 import ./void_screen
 
-const config = site.Config {}
+// A screen that the server drew would go on saying Clear if the signal went before the script came.
+const config = site.Config { render: :in_browser }
 
 // This takes a screen's place if there's no such address, or if a query that the screen awaits is
 // refused.

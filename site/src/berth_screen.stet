@@ -26,7 +26,7 @@ view BerthScreen(id: Text) at "/berths/{id}" in Shell {
   <main class="flow">
     if @chart.berths.first_where(it => it.id == id) is some(berth) {
       on_the_way = @open.filter(report => berth.is_beyond(report.stretch_id))
-      due_here = ships_on(@chart, @expected.filter(call => call.details.berth_id == id))
+      due_here = ships_on(@chart, @expected).filter(ship => ship.berth.id == id)
       <title>{berth.name}</title>
       <BerthHeader berth={berth} chart={@chart} me={@me}/>
       <BerthFigures berth={berth}/>

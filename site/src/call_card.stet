@@ -9,7 +9,7 @@ import ../../src/ships
 import ./call_forms { CallEditor }
 import ./figures { UncountedBadge }
 import ./port_time { Clocks }
-import ./ship_marks { DueTime, VerdictBadge }
+import ./ship_marks { DueTime, VerdictBadge, is_withheld }
 
 // `berths` are those that the call could be moved to.
 pub view CallCard(ship: Ship, berths: [Berth], clocks: Clocks, may_keep: Bool) {
@@ -19,7 +19,7 @@ pub view CallCard(ship: Ship, berths: [Berth], clocks: Clocks, may_keep: Bool) {
     <div class="stack">
       <div class="row">
         <h3>{ship.details.ship}</h3>
-        <VerdictBadge verdict={ship.verdict()}/>
+        <VerdictBadge verdict={ship.verdict()} ship={ship}/>
         if ship.berth.unassessed() > 0 { <UncountedBadge/> }
       </div>
       <p class="due">
@@ -34,7 +34,7 @@ pub view CallCard(ship: Ship, berths: [Berth], clocks: Clocks, may_keep: Bool) {
       <div><dt>"Needs"</dt><dd>"{ship.need()} m"</dd></div>
       if ship.spare() < 0.0 {
         <div><dt>"Short by"</dt><dd class="danger">"{-ship.spare()} m"</dd></div>
-      } else {
+      } else if not is_withheld(ship.verdict(), ship) {
         <div><dt>"To spare"</dt><dd>"{ship.spare()} m"</dd></div>
       }
     </dl>

@@ -5,6 +5,10 @@ import router
 import widgets/dialog
 import widgets/toasts
 import ../../src/account
+import ../../src/port
+import ../../src/port_zone
+import ./in_touch { OutOfDateWarning }
+import ./port_time { Clocks }
 import ./sign_in { SignInAgain }
 
 // Goes around every screen, including the sign-in form.
@@ -25,6 +29,9 @@ pub view Doorway(children: view()) in Layout { <main class="flow narrow">childre
 // Goes around the screens that need an account.
 pub view Shell(children: view()) in Layout {
   live me = await Server.account.me()
+  live last_heard = await Server.port.minute()
+  live time_zone = await Server.port_zone.get()
+  live clocks = Clocks(@time_zone)
 
   // A depth that's out of date could put a ship aground, so every screen follows others' changes.
   task live { await Server.follow_changes() }
@@ -54,6 +61,7 @@ pub view Shell(children: view()) in Layout {
         </button>
       </div>
     </header>
+    <OutOfDateWarning last_heard={@last_heard} clocks={@clocks}/>
     children()
   </div>
   <dialog.ConfirmDialog/>

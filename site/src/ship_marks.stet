@@ -1,15 +1,24 @@
 // Small parts that show a ship's verdict or its time.
 import ../../share/verdicts { Ship, Verdict }
+import ./in_touch { is_confirmed }
 import ./port_time { Clocks }
 
-pub view VerdictBadge(verdict: Verdict) {
+// Whether this verdict, worked out from the ship's figures, is too old to show. Only Clear ever is,
+// since no other would send a ship in.
+pub fn is_withheld(verdict: Verdict, ship: Ship) -> Bool {
+  verdict is :clear and not is_confirmed(ship.revision)
+}
+
+pub view VerdictBadge(verdict: Verdict, ship: Ship) {
+  live is_known = not is_withheld(verdict, ship)
+
   <span
     class="badge verdict"
     class.danger={verdict is :too_deep | :held}
     class.warning={verdict is :unconfirmed}
-    class.success={verdict is :clear}
+    class.success={verdict is :clear and @is_known}
   >
-    {verdict.title}
+    {if @is_known { verdict.title } else { "Not known" }}
   </span>
 }
 

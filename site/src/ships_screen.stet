@@ -27,7 +27,7 @@ view ExpectedCalls() at "/ships" in Shell {
         </button>
       }
     </ShipsHeader>
-    if @expected.is_empty() { <p class="empty">"No ship is expected."</p> }
+    if @expected.calls.is_empty() { <p class="empty">"No ship is expected."</p> }
     <ul class="cards">
       for ship in ships_on(@chart, @expected) {
         <CallCard ship={ship} berths={@chart.berths} clocks={@clocks} may_keep={@may_keep}/>

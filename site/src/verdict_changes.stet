@@ -15,9 +15,9 @@ pub view VerdictChanges(ships: [Ship], prospect: Prospect, clocks: Clocks) {
       <li>
         <div><ShipAndTime ship={ship} clocks={clocks}/></div>
         <span class="change">
-          <VerdictBadge verdict={ship.verdict()}/>
+          <VerdictBadge verdict={ship.verdict()} ship={ship}/>
           " → "
-          <VerdictBadge verdict={prospect.verdict(ship)}/>
+          <VerdictBadge verdict={prospect.verdict(ship)} ship={ship}/>
         </span>
       </li>
     }
