@@ -54,6 +54,7 @@ test "a call with a figure, a name or a time that doesn't fit is refused at its 
       ("Tide to count on (m)", "-5.1", "from -5.0 to 20.0"),
       ("Tide to count on (m)", "20.1", "from -5.0 to 20.0"),
       ("Ship", " \u{a0}", "up to 40 characters"),
+      ("Ship", "\u{200b}", "up to 40 characters"),
       ("Ship", "A name that has forty-one characters in it", "up to 40 characters"),
       ("When is it due?", "2029-03-01T09:00", "over a year from now"),
     ]
