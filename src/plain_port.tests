@@ -210,16 +210,21 @@ fn PlainPort.is_on_channel(self, id: Text?) -> Bool { id is none or @stretches.h
 
 fn PlainPort.is_free_for_stretch(self, role: Role, name: Str, own_id: Str) -> Bool {
   last = @stretches_called.get(as_read(name))
-  @stretches.all((id, it) => {
+  is_plain(name) and @stretches.all((id, it) => {
     id == own_id or as_read(it.name) != as_read(name) and (role is :surveyor or last != id)
   })
 }
 
 fn PlainPort.is_free_for_berth(self, role: Role, name: Str, own_id: Str) -> Bool {
   last = @berths_called.get(as_read(name))
-  @berths.all((id, it) => {
+  is_plain(name) and @berths.all((id, it) => {
     id == own_id or as_read(it.name) != as_read(name) and (role is :surveyor or last != id)
   })
+}
+
+// Every generated name has Latin letters, so it may have no others.
+fn is_plain(name: Str) -> Bool {
+  name.replace("\u{a0}", " ").bytes.all(byte => byte is 'A'..='Z' | 'a'..='z' | '0'..='9' | ' ')
 }
 
 // What a person would read out, which is enough to tell the generated names apart.

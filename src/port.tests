@@ -30,7 +30,15 @@ type Pick = Int where 0 <= it <= 7
 type Name = fresh | like(Pick, Spelling)  // The second is one that's been used.
 
 // These all read the same on a screen.
-type Spelling = capitals | padded | doubled_space | no_break_space | invisible_marks
+type Spelling =
+  | capitals
+  | padded
+  | doubled_space
+  | no_break_space
+  | tabbed
+  | invisible_marks
+  | blank_cell
+  | cyrillic_a
 
 // The last five are on each side of the limits on how late or early a time may be.
 type When =
@@ -475,9 +483,12 @@ fn respell(name: Str, spelling: Spelling) -> Text {
   number = name.replace("place", "")
   match spelling {
     :capitals => "PLACE {number}"
-    :padded => " Place {number}\t"
+    :padded => " Place {number} "
     :doubled_space => "Place  {number}"
     :no_break_space => "Place\u{a0}{number}"
+    :tabbed => " Place {number}\t"
+    :blank_cell => "Place {number}\u{2800}"
+    :cyrillic_a => "Pl\u{430}ce {number}"
     :invisible_marks => "Pla\u{ad}ce \u{200b} {number}\u{200e}"
   }
 }

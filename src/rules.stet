@@ -35,6 +35,7 @@ pub State is saved_state.Stored {
       tx.role == Role.surveyor.rank() or passes_no_name_on(before, after),
     )
 
+    tx.guard_rule("a new or changed name is plainly spelled", gives_plain_names(before, after))
     tx.guard_rule(
       "a name that's given up stays on record",
       records_old_names(before, after)
@@ -311,6 +312,24 @@ fn gives_free_names(before: State, after: State) -> Bool {
       before.berths,
       berth => place_key(berth.name),
       key => after.berths.count_by(it => it.name, key) == 1,
+    )
+}
+
+fn gives_plain_names(before: State, after: State) -> Bool {
+  after.stretches.all_new_values(
+    before.stretches,
+    it => it.name,
+    name => spelling.place_refusal(name) is none,
+  )
+    and after.berths.all_new_values(
+      before.berths,
+      it => it.name,
+      name => spelling.place_refusal(name) is none,
+    )
+    and after.ship_calls.all_new_values(
+      before.ship_calls,
+      it => it.details.ship,
+      name => not spelling.looks_blank(name),
     )
 }
 

@@ -13,6 +13,7 @@ import ../share/ship_calls { CallDetails }
 import ./deepening
 import ./roles
 import ./roles { Role }
+import ./spelling
 
 // A form shows the message that follows each `where`.
 pub type UserName = Text

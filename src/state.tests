@@ -134,6 +134,20 @@ test "no two stretches or berths are given one name" {
     == rule
 }
 
+test "a new or changed name is plainly spelled" {
+  (rule, role) = ("a new or changed name is plainly spelled", each(Role.office, Role.surveyor))
+  expect broken_by(role, db => db.stretches.put("cut", Stretch {
+    ..cut_from("bar"),
+    name: "Bar\u{2800}",
+  })) == rule
+
+  expect broken_by(role, db => _ = db.berths.update("quay", it => { it.name = "Quay\u{200b}" }))
+    == rule
+  var call = call_at("quay")
+  call.details.ship = "\u{200b}"
+  expect broken_by(role, db => db.ship_calls.put("blank", call)) == rule
+}
+
 fn rename_quay(edit db: State) {
   db.berths.put("quay", Berth { name: "Old Quay", stretch_id: "reach" })
   db.name_holders.put(PlaceKind.berth.key("Quay"), "quay")
