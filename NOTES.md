@@ -73,7 +73,8 @@ Everyone is invited by an admin. A visitor sees only the sign-in form.
 - Any surveyor may void a survey, whoever entered it, from the stretch's page. The reason has up to 1,000 characters and can't be blank, and the log gives it with their name.
 - Before voiding, a surveyor sees the reports that will reopen and each berth's depth before and after. If any of that has changed since, the voiding is refused.
 - A stretch can only be removed once it has no open report, and nothing lies beyond it.
-- No two stretches are given the same name, and nor are two berths. Case, extra spaces and invisible characters don't make a name different.
+- No two stretches are given the same name, and nor are two berths. Case and extra spaces don't make a name different. README.md says which characters a name may have.
+- A saved name that would now be refused hinders no other change. Once it has been changed, it can't be taken back.
 - A report whose time is left blank is dated when it arrives, by the server's clock. So is one that's up to five minutes ahead, since a pilot's watch may be fast.
 - A stretch or a berth can take its own old name back, unless another has had it since. Once a surveyor has removed it, its names are free.
 - A time that's over a year ago is refused as a likely slip.
@@ -100,7 +101,7 @@ Everyone is invited by an admin. A visitor sees only the sign-in form.
 - A move or a temporary depth is refused if the report has been moved since the screen showed it, even there and back, or its temporary depth has changed.
 
 ### Calls and verdicts
-- A call has a ship's name, a berth, a time due, and three figures in meters, to a tenth. The name has up to 40 characters, isn't blank, and may repeat. The draft is 0.1 to 30.0. The clearance is 0.0 to 9.9, and is offered as 0.5. The tide is −5.0 to 20.0, and blank means 0.0.
+- A call has a ship's name, a berth, a time due, and three figures in meters, to a tenth. The name has up to 40 characters, isn't blank or all invisible, and may repeat. The draft is 0.1 to 30.0. The clearance is 0.0 to 9.9, and is offered as 0.5. The tide is −5.0 to 20.0, and blank means 0.0.
 - A time due is within 365 days of when it's set, either way. A change that leaves the time alone doesn't set it again.
 - Expected calls are listed soonest first, and then in the order entered. One that's past its time is marked Overdue, and still counts.
 - Overdue and the ranking go by the server's clock, and an open page catches up within two minutes.

@@ -13,6 +13,20 @@ It's written in Stet, and needs Node 22.15 or later for these commands.
 
 Open http://127.0.0.1:8081 and sign in as that admin. List your channel, or load the sample port from the empty desk. Then invite people on the People screen, with at least one surveyor, since an admin isn't one. `stet run` prints each invitation in place of mailing it. With no settings the server starts, but nobody can sign in.
 
+## Names
+A new or changed name of a stretch or a berth has up to 40 characters, and only these, whoever gives it:
+- letters of any script, with their accents, but from at most one of the Latin, Greek and Cyrillic alphabets
+- digits, and what Unicode counts as punctuation, such as `. , ' ( ) - / & #`
+- ordinary, no-break and ideographic spaces
+
+So symbols such as `+` and emoji, line breaks, thin spaces and invisible characters, including joiners, are refused with the reason. A name that's already saved may stay. A ship's name may have any characters, but one that's all invisible is blank.
+
+**No rule catches every look-alike.** These still count as different names, so the office could list one in deeper water, and only the log would show it:
+- characters that look alike within one alphabet, as in "0il Jetty" or "OiI Jetty", or a faint accent or dot
+- a name that's wholly in another alphabet, such as Cyrillic "Сосо" for Latin "Coco"
+- a letter from outside those three alphabets, such as an Armenian օ or a mathematical 𝗈
+- a plain name that looks like one that was saved before this rule, such as "Dock Cut" beside "Dock Cut" with U+2800
+
 ## What's proved
 The proofs go by the times and depths that are saved, and take Stet's store on trust. They say nothing of a request that panics, never ends or is too large for the server to read.
 
@@ -37,7 +51,7 @@ That the screens draw the figures and the warnings is only tested. So are what a
 
 **What every change keeps true,** including any kind of change that's added later:
 - **Nobody but a surveyor can make a berth or a stretch deeper, even by moving a report.** Nor can anyone else raise a listed depth or a report's temporary depth, or move or remove a stretch or a berth.
-  - This is about the place, whatever it's called. That its name doesn't go to a deeper place is only checked, and a look-alike name gets past that check (see below).
+  - This is about the place, whatever it's called. That its name doesn't go to a deeper place is only checked, and some look-alike names get past that check (see Names).
   - It doesn't cover warnings. The office can make an Unconfirmed ship Clear by moving a report off its route.
 - **A survey closes just the open reports on its own stretch that were noticed before it was measured.**
 - **A survey's measurement becomes the listed depth,** whether it's deeper or shallower, unless the stretch has been lowered further by hand since it was measured. Apart from voiding, an existing stretch's listed depth goes up in no other way, and an older measurement never replaces a newer one.
@@ -62,10 +76,11 @@ Around those, these are only tested:
 - that the page reads a typed time rightly, and tells the server what it really showed
 - that the survey form is sent all of a stretch's open reports, that a voiding's preview is true, and that a blank reason is refused
 - that both stretches' histories list a move, and what a report's card says of where it was first filed
+- which ships' names count as blank
 - when a change to a call's details is accepted, and that it saves what was typed
 
 ## What's only checked or tested
-- **Checked on every change,** which is refused if it fails: every stretch has a route from the sea, with no circle, no two stretches or berths are given one name, only a surveyor passes an old name on, and only an admin sets someone else's name. Working out a route only ends because of the first. Names that only look alike, as with a Cyrillic о or some blank characters, count as different ([REVIEWS.md](REVIEWS.md)). Names that were given up before the table `name_holders` was added aren't known.
+- **Checked on every change,** which is refused if it fails: every stretch has a route from the sea, with no circle, no two stretches or berths are given one name, each new or changed name follows the rule under Names, only a surveyor passes an old name on, and only an admin sets someone else's name. Working out a route only ends because of the first. Names that were given up before the table `name_holders` was added aren't known.
 - **Checked by the compiler:** only the modules for accounts and routing may look up an email address, no mutation may skip the proofs, and neither a form, the ranking nor Overdue may read the device's clock, or call the functions that go by its time zone (package.stet).
 - **Tested against a plain model,** on generated days and on each role's next steps from one day: that each change to the port is accepted or refused as it should be, the whole chart, the verdicts and the ranking after it, that the ships' verdicts become what a survey's or a voiding's preview said, that no name gets deeper water without a surveyor, and that a survey that's voided at once leaves the chart and the reports as they were. This is what covers accepting changes to stretches, berths and calls.
 - **Tested on generated mishaps,** such as outages, lost answers, hiding, links and Back: that no page shows a ship as Clear over two minutes after it stopped being so.

@@ -47,8 +47,8 @@ const patterns: List<Text> = [
   "DOCK NO 8 ",
   "Щ",
   "港",
-  "🚢",
-  "﷽",
+  "⸻",
+  "ﷺ",
 ]
 
 test "whatever the names, each is whole and on the map, and touches nothing else" {

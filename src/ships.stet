@@ -6,6 +6,7 @@ import ../share/ship_calls { CallDetails, Expected, ExpectedCall, timing_of }
 import ./access
 import ./log
 import ./roles
+import ./spelling
 import ./state { CallOutcome, Ending, ShipCall, State }
 import ./times
 import ./true_chart { expected_row, is_true_call }
@@ -61,11 +62,13 @@ export query ended(_user: User, db: State, before: Text?) -> EndedPage {
 export mutation add(edit db: State, edit tx: Tx, details: CallDetails) -> Text {
   claim succeeds
     == (roles.with_rank(old tx.role) is not :pilot
+      and not spelling.looks_blank(details.ship)
       and old db.berths.row(details.berth_id) is not none
       and old tx.now - 8760h <= details.due_at <= old tx.now + 8760h)
   claim if succeeds { expected_row(db, result) == details }
 
   access.permit(tx.role, :keep_calls)
+  check_is_named(details)
   berth = name_of_berth(db, details.berth_id)
   times.check_is_within_a_year(details.due_at, tx.now, "due_at")
 
@@ -89,6 +92,7 @@ export mutation update(
   saved = expected_details(db, id)
   details = change.over(saved)
   if details == saved { return details }
+  if details.ship != saved.ship { check_is_named(details) }
   if details.due_at != saved.due_at {
     times.check_is_within_a_year(details.due_at, tx.now, "due_at")
   }
@@ -98,6 +102,12 @@ export mutation update(
   db.ship_calls.put(id, ShipCall { details })
   record(edit db, edit tx, details, text)
   details
+}
+
+fn check_is_named(details: CallDetails) {
+  if spelling.looks_blank(details.ship) {
+    fail calls.invalid("Enter a name of up to 40 characters.", field: "ship")
+  }
 }
 
 // The new time goes beside the line and not in its words, so that it's shown in the port's zone.

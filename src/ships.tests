@@ -1,10 +1,12 @@
 // Entering, changing and ending ships' calls.
 import tasks
+import server/saved_state
 import server/scenarios
 import server/scenarios { anonymous, move_clock }
 import ./account { signed_in }
 import ./berths { BerthDetails }
 import ./main { play }
+import ./roles { Role }
 import ./sample_port { sample_port }
 
 with scenarios
@@ -56,6 +58,30 @@ test "a call is overdue once its time has passed, and soon for the 168 hours bef
   now = Moment.epoch() + 10_000h
   expect [-1ms, 0s, 168h, 168h + 1ms].map(ahead => timing_of(now + ahead, now))
     == [:overdue, :soon, :soon, :later]
+}
+
+test "a call that an earlier release saved with an invisible name can be changed, but not to another" {
+  now = Moment.epoch() + 10_000h
+  was = CallDetails {
+    ship: "\u{200b}",
+    berth_id: "quay",
+    due_at: now,
+    draft: 9.0,
+    clearance: 0.5,
+    tide: 0.0,
+  }
+
+  var db = State {}, tx = saved_state.fake_tx("olga", now, Role.office.rank())
+  db.berths.insert("quay", state.Berth { name: "Quay", stretch_id: "bar" })
+  db.ship_calls.insert("old", ShipCall { details: was })
+  renaming = Edit.of(was, CallDetails { ..was, ship: "\u{2800}" })
+  expect update(edit db, edit tx, "old", renaming) fails calls.CallError(e) and e.field == "ship"
+
+  before = copy db
+  expect update(edit db, edit tx, "old", Edit.of(was, CallDetails { ..was, draft: 9.5 })).draft
+    == 9.5
+  saved_state.run_rules(before, db, edit tx)
+  expect tx.broken_rule is none
 }
 
 test "a pilot can mark a call arrived, but can't change or cancel it" {
