@@ -1,6 +1,7 @@
-import test_tabs { css }
+import test_tabs { css, role }
 import server/scenarios
 import ./main { play }
+import ./sample_port { sample_port }
 import ./small_port { small_port }
 
 with scenarios
@@ -96,5 +97,22 @@ test "sorting by status goes by how much depth each berth has lost" with test_ta
     tab = port.pilot.open_tab("/berths")
     tab.click(css("th button", text: "Status"))
     expect tab.texts(css("tbody a")) == ["Ore Quay", "Dry Dock", "Oil Jetty"]
+  })
+}
+
+test "with every column turned off, a berth still has its usable depth and its warning"
+    with test_tabs {
+  play(() => {
+    tab = sample_port().pilot.open_tab("/berths")
+    tab.type("Depth needed (m)", "8.4")
+    tab.click("Columns")
+    for column in ["Usable depth", "As listed", "Shallowest point", "Status"] {
+      tab.click(role(:checkbox, column))
+    }
+
+    rows = tab.texts(css("tbody tr"))
+    expect rows.size == 7
+    expect rows[3] == "Ferry Slip Usable 8.5 m Report not counted yet"
+    expect rows[4] == "Grain Terminal Usable 9.8 m Down 1.7 m"
   })
 }
