@@ -116,3 +116,27 @@ test "with every column turned off, a berth still has its usable depth and its w
     expect rows[4] == "Grain Terminal Usable 9.8 m Down 1.7 m"
   })
 }
+
+// This finds the choices on the screen, so it also tries any column that's added later.
+test "no choice of columns hides a shown berth's usable depth or its warning" with test_tabs {
+  set_time_limit(2m)
+  play(() => {
+    port = sample_port()
+    (tab, berths) = (port.pilot.open_tab("/berths"), port.chart().berths.sorted_by(it => it.name))
+    tab.click("Columns")
+    choices = tab.texts(css("main label:has([type=checkbox])"))
+    expect choices.size >= 4
+
+    // Each step turns one on or off, in an order that comes to every set of them.
+    for step in 1..1 << choices.size {
+      tab.click(role(:checkbox, choices[step.trailing_zeros()]))
+      rows = tab.texts(css("tbody tr"))
+      expect rows.size == berths.size
+      for i, berth in berths {
+        expect rows[i].starts_with(berth.name) and rows[i].contains(" {berth.depth} m")
+        expect rows[i].contains("Report not counted yet") == (berth.unassessed() > 0)
+        expect rows[i].contains("Down") == berth.route.all(it => it.listed > berth.depth)
+      }
+    }
+  })
+}
