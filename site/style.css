@@ -68,6 +68,9 @@ input.depth { max-width: 8rem }
 .switch a { padding: 0.3rem 0.9rem; border-radius: calc(var(--radius) - 2px); color: var(--muted-foreground); text-decoration: none }
 .switch a[aria-current] { background: var(--card); color: var(--foreground); font-weight: 600 }
 
+/* What a berth's name takes over from a column that's turned off */
+.stand-in { margin-top: 0.2rem; font-weight: 400 }
+
 /* Reports */
 .cards { display: grid; gap: 0.75rem; margin: 0; padding: 0; list-style: none }
 .cards:empty { display: none }

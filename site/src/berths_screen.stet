@@ -73,6 +73,7 @@ view BerthTable(berths: [Berth]) {
     @columns,
     default_sort: "name",
   )
+  live shown = @table.visible_columns.map(column => column.field)
 
   <data_table.DataTable table={@table} label="Berths" empty={@why_empty}>
     view filters() {
@@ -87,14 +88,24 @@ view BerthTable(berths: [Berth]) {
     }
     view cell(row, field) {
       match field {
-        "name" => <a class="row-link" href="/berths/{row.id}">{row.name}</a>
+        "name" => {
+          <a class="row-link" href="/berths/{row.id}">{row.name}</a>
+
+          // Only this column can't be turned off, so it stands in for the two that matter.
+          if not @shown.has("depth") { <div class="stand-in">"Usable " <strong>"{row.depth} m"</strong></div> }
+          if not @shown.has("lost") { <div class="stand-in"><Status id={row.id} berths={berths}/></div> }
+        }
         "depth" => <strong>"{row.depth} m"</strong>
         "listed" => <span class="muted">"{row.listed} m"</span>
-        "lost" => for berth in berths if berth.id == row.id { <BerthStatus berth={berth}/> }
+        "lost" => <Status id={row.id} berths={berths}/>
         else => "{@table.cell_text(row, field)}"
       }
     }
   </data_table.DataTable>
+}
+
+view Status(id: Str, berths: [Berth]) {
+  for berth in berths if berth.id == id { <BerthStatus berth={berth}/> }
 }
 
 // A ship's needs may be finer than a tenth. What can't be read gives none, and then no berth is
