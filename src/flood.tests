@@ -1,0 +1,95 @@
+// Surveys and voidings of very many reports. test/flood.mjs has 25,000, on the built server.
+import calls { Seen }
+import server/scenarios
+import ../share/depths { Depth }
+import ./main { play }
+import ./reports
+import ./small_port { SmallPort, small_port }
+import ./surveys
+import ./voiding
+
+with scenarios
+
+type FloodSize = Int where 2 <= it <= 99
+
+// The sizes of the calls that survey North Reach and then void that.
+fn sizes_sent(port: SmallPort) -> List<Int> {
+  entering = Server.surveys.enter(port.request(port.north), 11.0, Clock.now() - 1h)
+  _ = port.surveyor.send(entering)
+  id = port.surveyor.send(Server.voiding.last_survey(port.north)) else panic("it has one now")
+  voiding = Server.voiding.void(Seen.of(port.surveyor.send(Server.voiding.preview(id))), "A slip")
+  port.surveyor.send(voiding)
+  [entering.body.size, voiding.body.size]
+}
+
+// Any limit on a request would otherwise be a limit on the reports that can be closed.
+test "what a survey and a voiding send only grows by the digits of their counts" (
+  count: FloodSize,
+) {
+  play(() => {
+    port = small_port()
+    _ = (port.report(port.north), port.doubt(port.north, 10.0))
+    few = sizes_sent(port)
+    for i in 0..count {
+      _ = if i % 2 == 0 { port.report(port.north) } else { port.doubt(port.north, 10.0) }
+    }
+
+    for i, size in sizes_sent(port) { expect size <= few[i] + 16 }
+  })
+}
+
+type Pick = Int where 0 <= it <= 3
+type Meanwhile = file(is_here: Bool) | withdraw(Pick) | assess(Pick) | move(Pick)
+
+// All of these reports are alike but for their ids, so one can take another's place.
+test "a survey is refused just when its stretch's open reports aren't those that were shown" (
+  changes: List<Meanwhile>,
+) {
+  play(() => check_after(changes))
+}
+
+test "a survey is refused if one report has taken another's place" {
+  play(() => check_after(each([Meanwhile.withdraw(0), :file(true)], [Meanwhile.move(0), :move(2)])))
+}
+
+fn check_after(changes: [Meanwhile]) {
+  (port, at) = (small_port(), Clock.now() - 2h)
+  for stretch_id in [copy port.north, copy port.north, copy port.south, copy port.south] {
+    _ = port.pilot.send(Server.reports.file(stretch_id, :at(at), none, "Mud"))
+  }
+
+  (seen, shown) = (port.request(port.north), open_in_north(port))
+  for change in changes {
+    open = port.open_reports().sorted_by(it => it.id)
+    match change {
+      :file(is_here) => {
+        stretch_id = if is_here { port.north } else { port.south }
+        _ = port.pilot.send(Server.reports.file(stretch_id, :at(at), none, "Mud"))
+      }
+      :withdraw(pick) => if open.get(pick) is some(it) and it.may_withdraw {
+        port.pilot.send(Server.reports.withdraw(it.id))
+      }
+      :assess(pick) => if open.get(pick) is some(it) {
+        port.office.send(port.assessing(it.id, 9.0))
+      }
+      :move(pick) => if open.get(pick) is some(it) {
+        to = if it.stretch_id == port.north { port.south } else { port.north }
+        port.surveyor.send(Server.reports.move(Seen.of(it.assessment), to))
+      }
+    }
+  }
+
+  (present, entering) = (open_in_north(port), Server.surveys.enter(seen, 11.0, at + 1h))
+  if present == shown {
+    expect port.surveyor.send(entering).closed == 2
+  } else {
+    expect port.surveyor.send(entering) fails e and e.code == "changed_elsewhere"
+    expect open_in_north(port) == present
+  }
+}
+
+fn open_in_north(port: SmallPort) -> List<(Text, Depth?)> {
+  port.open_reports()
+    .filter(it => it.stretch_id == port.north)
+    .map(it => (copy it.id, it.assessment.temporary))
+}
