@@ -33,6 +33,7 @@ Everyone is invited by an admin. A visitor sees only the sign-in form.
 
 ### Reports and surveys
 - A survey never closes a report of something noticed after the measurement was taken.
+- However many reports a survey closes, it never closes one that came in since the surveyor's screen was up to date.
 - A survey closes every open report on its stretch that was noticed before the measurement, and none on another stretch.
 - No device's time zone changes which reports a survey closes.
 - An older measurement never replaces a newer one that isn't void.
@@ -68,7 +69,8 @@ Everyone is invited by an admin. A visitor sees only the sign-in form.
 - "Could win back" assumes that the survey finds the listed depth and closes all of the stretch's reports, and that nothing else changes.
 - A temporary depth can't be set deeper than the stretch's listed depth. A report can be moved to a stretch that's listed shallower than its temporary depth, and the listed depth then counts.
 - A report that was noticed at the very time of a measurement stays open. Times are entered to the minute, so it may be the later of the two.
-- There's no limit on one person's reports. Thousands of open ones slow every screen, until the admin disables that person and a survey closes them.
+- There's no limit on one person's reports. Thousands of open ones slow the Reports screen and the berths' pages, until the admin disables that person and a survey closes them.
+- With over 500 reports, the preview of a survey or a voiding gives counts in place of the list, and a stretch's page lists the oldest 500.
 - A survey that a later lowering overrules is still recorded as measured, and closes its reports. The form's preview and the log say which depth stands, and why.
 - A report that comes in after a survey was entered stays open, even if it was noticed before the measurement. A surveyor can enter that measurement again to close it, which is also how a mistyped depth is corrected.
 - Any surveyor may void a survey, whoever entered it, from the stretch's page. The reason has up to 1,000 characters and can't be blank, and the log gives it with their name.

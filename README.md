@@ -67,13 +67,14 @@ That the screens draw the figures and the warnings is only tested. So are what a
 - A berth is only put on a stretch that exists, and so is an open report. A stretch that's in use isn't removed. An expected call is only put at a berth that exists, and a berth that has one isn't removed.
 
 **What the server accepts:**
-- **It accepts each of these just when NOTES.md allows it:** filing, withdrawing or moving a report, setting a temporary depth, entering or voiding a survey, and adding a call, cancelling one or marking one arrived. The exception is a survey of a stretch with about 25,000 open reports or more, which is refused as too large.
-- It refuses them if what the page says that it showed is out of date. Filing a report, withdrawing one and adding a call have no such check, so a pilot can withdraw a report without having seen that it was moved.
+- **It accepts each of these just when NOTES.md allows it:** filing, withdrawing or moving a report, setting a temporary depth, entering or voiding a survey, and adding a call, cancelling one or marking one arrived.
+- It refuses them if what the page says that it showed is out of date. Filing a report, withdrawing one and adding a call have no such check, so a pilot can withdraw a report without having seen that it was moved. A survey's screen gives its reports by their count and a SHA-256 hash.
 - Depths and times are saved as the page sent them. But a report with no time, or from a fast clock, is dated when it arrives, and one whose time could be either of two moments gets the latest that has come.
 - **A move never loses or doubles a report.** The report goes to the stretch that was asked for, and no other changes. The log gets one line, filed under both stretches.
 
 Around those, these are only tested:
 - that the page reads a typed time rightly, and tells the server what it really showed
+- that a survey's hash changes just when its reports do, and that what a survey or a voiding sends doesn't grow with them
 - that the survey form is sent all of a stretch's open reports, that a voiding's preview is true, and that a blank reason is refused
 - that both stretches' histories list a move, and what a report's card says of where it was first filed
 - which ships' names count as blank
@@ -85,6 +86,7 @@ Around those, these are only tested:
 - **Tested against a plain model,** on generated days and on each role's next steps from one day: that each change to the port is accepted or refused as it should be, the whole chart, the verdicts and the ranking after it, that the ships' verdicts become what a survey's or a voiding's preview said, that no name gets deeper water without a surveyor, and that a survey that's voided at once leaves the chart and the reports as they were. This is what covers accepting changes to stretches, berths and calls.
 - **Tested on generated mishaps,** such as outages, lost answers, hiding, links and Back: that no page shows a ship as Clear over two minutes after it stopped being so.
 - **Tested by scenes:** that visitors see nothing, that nobody but an admin can tell an email address from any reply or refusal, and what the pages show, including the whole names on the map, their size on a phone, where the map opens there and that only the person pans it, the Berths screen with every set of its columns, the lists of reports and calls, and the previews of a survey and a voiding. They also cover the warning on every screen that has lost the server, stale screens, that a call never makes a survey's or a voiding's stale, that an open desk follows the server's clock, races, lost replies, crashes, changes of the clocks, and that a device's time zone changes nothing that's saved or shown.
+- **Tested on the built server:** that a survey closes 25,000 reports with the longest remarks, and that voiding it reopens them. By hand, both worked from the page with 500,000 reports. With a million, Stet's store gave up on a survey after about ten seconds, and saved nothing.
 - **Neither:** that the times and depths that people enter are true.
 
 ## Data from earlier releases

@@ -1,7 +1,11 @@
 // Which reports a survey closes. The server decides by this, and the survey form previews by it.
 import ./depths { Depth }
 
-pub data OpenReport { key id: Text, noticed_at: Moment, temporary: Depth? }
+pub data OpenReport { noticed_at: Moment, temporary: Depth? }
+
+// The reports that a survey closed. `temporary` is the smallest of their temporary depths, and
+// `unassessed` counts those that have none.
+pub data Closed { count: Size, temporary: Depth?, unassessed: Size }
 
 // Times are entered to the minute, so something noticed in the minute of the measurement may have
 // been noticed after it. That report stays open too.

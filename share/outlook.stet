@@ -1,7 +1,7 @@
 // What a berth's depth or a ship's verdict would be after surveys or voidings that haven't been
 // entered.
 import ./chart { Route, Stretch, depth_along, listed_along }
-import ./closing { OpenReport, is_answered }
+import ./closing { Closed, OpenReport, is_answered }
 import ./depths { Depth }
 import ./verdicts { Ship, Verdict, verdict_on }
 
@@ -94,13 +94,12 @@ pub fn after_survey(
   }
 }
 
-// `reopened` has the temporary depth of each report that the voiding would reopen.
-pub fn after_voiding(stretch: Stretch, listed: Depth, reopened: [Depth?]) -> Prospect {
+pub fn after_voiding(stretch: Stretch, listed: Depth, reopened: Closed) -> Prospect {
   Prospect {
     stretch_id: stretch.id,
     listed,
-    temporary: (reopened + [stretch.temporary]).filter_map(depth => depth).min(),
-    unassessed: stretch.unassessed + reopened.count(depth => depth is none),
+    temporary: [reopened.temporary, stretch.temporary].filter_map(depth => depth).min(),
+    unassessed: stretch.unassessed + reopened.unassessed,
   }
 }
 

@@ -34,7 +34,7 @@ const not_for_pilots = """
   /_calls/* except /_calls/session /_calls/sign_out /_calls/live /_calls/account/* /_calls/reset/*
   /_calls/port/* /_calls/reports/open /_calls/reports/closed /_calls/reports/file
   /_calls/reports/withdraw /_calls/log/* /_calls/port_zone/get /_calls/ships/expected
-  /_calls/ships/ended /_calls/ships/mark_arrived
+  /_calls/ships/ended /_calls/ships/mark_arrived /_calls/reports/oldest_on
   """
 
 const only_for_surveyors =

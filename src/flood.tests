@@ -1,5 +1,6 @@
 // Surveys and voidings of very many reports. test/flood.mjs has 25,000, on the built server.
 import calls { Seen }
+import test_tabs { css }
 import server/scenarios
 import ../share/depths { Depth }
 import ./main { play }
@@ -35,6 +36,39 @@ test "what a survey and a voiding send only grows by the digits of their counts"
     }
 
     for i, size in sizes_sent(port) { expect size <= few[i] + 16 }
+  })
+}
+
+test "the previews count a very long list, and a stretch's page has its oldest" with test_tabs {
+  set_time_limit(3m)
+  play(() => {
+    port = small_port()
+    for _ in 0..500 { _ = port.report(port.north) }
+    _ = (port.doubt(port.north, 8.0, ago: 5h), port.doubt(port.north, 10.0, ago: 30m))
+    tab = port.surveyor.open_tab("/survey/{port.north}")
+    tab.type("Least depth measured (m)", "11.5")
+    tab.type("When was it measured?", "2027-03-01T08:00")
+    expect tab.is_visible("There are 502, which is too many to list.")
+    expect tab.texts(css(".report-counts .badge")) == ["501 will close", "1 will stay open"]
+    expect tab.texts(css(".change")) == ["8.0 → 10.0 m", "8.0 → 9.0 m"]
+
+    _ = port.report(port.north)
+    scenarios.wait(5s)
+    tab.click("Save survey")
+    expect tab.has_text(css("body"), "has changed since") and port.open_reports().size == 503
+    tab.click("Save survey")
+    expect port.open_reports().size == 1
+
+    tab.visit("/channel/{port.north}")
+    tab.click("Void last survey")
+    expect tab.is_visible("There are 502, which is too many to list.")
+    expect tab.texts(css(".report-counts .badge"))
+      == ["Lowest temporary depth 8.0 m", "501 with no temporary depth"]
+    tab.type("Why is it void?", "A slip")
+    tab.click("Void survey")
+    expect tab.is_visible("These are the oldest 500 of 503. See them all")
+    expect tab.count(css(".report")) == 500
+      and tab.texts(css(".report:first-child .doubt dd")) == ["8.0 m"]
   })
 }
 

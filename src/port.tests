@@ -4,6 +4,7 @@ import calls { Edit, Seen }
 import server/saved_state
 import server/saved_state { Tx }
 import ../share/chart { PlaceName }
+import ../share/closing { Closed }
 import ../share/depths { Meters }
 import ../share/lowerings { depth_to_list }
 import ../share/outlook {
@@ -532,7 +533,11 @@ fn perform(edit db: State, edit tx: Tx, call: Call) -> Text {
       (before, shown) = (copy db, surveys.current_request(db, id))
       _ = surveys.enter(edit db, edit tx, Seen.of(shown), depth, at)
       listed = depth_to_list(depth, at, shown.lowerings)
-      check_prospect(after_survey(id, listed, at, shown.reports), before, db)
+      check_prospect(
+        after_survey(id, listed, at, surveys.read_open_reports(before, id)),
+        before,
+        db,
+      )
       return db.stretches.get(id)?.survey_id else panic("it has just been surveyed")
     }
     :void(id) => void_as_previewed(edit db, edit tx, id)
@@ -550,8 +555,15 @@ fn perform(edit db: State, edit tx: Tx, call: Call) -> Text {
 fn void_as_previewed(edit db: State, edit tx: Tx, id: Str) {
   (before, shown) = (copy db, voiding.current_preview(db, id))
   voiding.void(edit db, edit tx, Seen.of(shown), "A slip")
-  expect shown.reopened.map(it => it.report_id)
-    == db.reports.all().keys().filter(key => db.reports.get(key) != before.reports.get(key))
+  changed = db.reports.all().keys().filter(key => db.reports.get(key) != before.reports.get(key))
+  expect changed == before.reports.all_with_key(it => it.closed_by, id).keys()
+  depths = changed.filter_map(key => db.reports.get(key)?.temporary).sorted()
+  expect shown.reopened == Closed {
+    count: changed.size,
+    temporary: depths.first(),
+    unassessed: changed.size - depths.size,
+  }
+
   expect shown.berths
     == read_chart(db).berths_beyond(shown.stretch_id).map(now => voiding.BerthChange {
       id: now.id,
@@ -561,9 +573,8 @@ fn void_as_previewed(edit db: State, edit tx: Tx, id: Str) {
       is_warned: now.unassessed() > 0,
     })
 
-  reopened = shown.reopened.map(it => it.temporary)
   check_prospect(
-    after_voiding(stretch(before, shown.stretch_id), shown.listed_to, reopened),
+    after_voiding(stretch(before, shown.stretch_id), shown.listed_to, shown.reopened),
     before,
     db,
   )

@@ -46,12 +46,25 @@ pub data ReportPage { reports: List<ListedReport>, next: Text? }
 
 const page_size = 30
 
+// The screens that a surveyor needs to clear a flood of reports list no more than this.
+pub const longest_list = 500
+
 // Gives the longest-standing first.
 export query open(user: User, db: State) -> List<ListedReport> {
   db.reports
     .all_by(it => it.open_on)
     .map(row => listed(db, user, row.key(), row.value()))
     .sorted_by(report => report.noticed_at)
+}
+
+// Gives one stretch's open reports in the same order, up to `longest_list`.
+export query oldest_on(user: User, db: State, stretch_id: Text) -> List<ListedReport> {
+  var found = db.reports
+    .all_with_key(it => it.open_on, stretch_id)
+    .map(row => (row.value().sighting.noticed_at, row.key()))
+    .sorted()
+  found.truncate(longest_list)
+  found.map(((_, id)) => listed(db, user, id, saved_report(db, id)))
 }
 
 // Gives the last to be filed first.

@@ -1,4 +1,5 @@
 // The server's routes.
+import system
 import server/backend
 import server/http
 import ./account
@@ -31,14 +32,19 @@ pub fn add(edit router: backend.Router) {
   channel.add_routes(edit router)
   log.add_routes(edit router)
   people.add_routes(edit router)
-  port.add_routes(edit router)
   port_zone.add_routes(edit router)
   reports.add_routes(edit router)
   reset.add_routes(edit router)
   sample.add_routes(edit router)
   ships.add_routes(edit router)
-  surveys.add_routes(edit router)
-  voiding.add_routes(edit router)
+
+  // These go through all of a stretch's reports, and are how a flood of those is cleared.
+  router.with(http.Options { memory: system.no_limit, cpu: 60s }, group => {
+    port.add_routes(edit group)
+    surveys.add_routes(edit group)
+    voiding.add_routes(edit group)
+  })
+
   backend.add_sign_out(edit router, database)
   router.background(() => account_mail.send_codes(database))
   router.background(() => account_mail.send_links(database))

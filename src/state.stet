@@ -2,6 +2,7 @@
 // the reply is sent. rules.stet has the rules that every change has to follow.
 part rules
 
+import system
 import unicode
 import server/members
 import server/saved_state
@@ -249,4 +250,6 @@ pub const store_options: saved_state.Options = saved_state.Options {
     // So that an admin who leaves can be removed by another.
     top_role: Role.admin.rank(),
   },
+  // A survey closes all its reports in one change, however many there are.
+  max_change_bytes: system.no_limit,
 }

@@ -1,5 +1,7 @@
 // Entering a measured depth, which closes the reports that it answers.
 import calls { Seen }
+import codec
+import sha256 { Sha256 }
 import server/backend { Tx, User }
 import ../share/closing { OpenReport, is_answered }
 import ../share/depths { Depth }
@@ -12,13 +14,15 @@ import ./state { Replaced, Report, State, Stretch, Survey }
 import ./times
 
 // All that a survey of one stretch would replace or close. The surveyor sends it back as they saw
-// it, so they can't close a report that they haven't been shown.
+// it, so they can't close a report that they haven't been shown. There may be too many reports to
+// send, so `fingerprint` is a hash of their ids and temporary depths.
 pub data Request {
   key stretch_id: Text,
   listed: Depth,
   last_measured_at: Moment?,
   lowerings: List<Lowering>,
-  reports: List<OpenReport>,
+  report_count: Size,
+  fingerprint: Text,
 }
 
 pub data Tally { closed: Int, still_open: Int }
@@ -35,12 +39,32 @@ pub fn current_request(db: State, stretch_id: Str) -> Request {
     listed: stretch.listed,
     last_measured_at: db.last_measured_at(stretch),
     lowerings: stretch.lowerings,
-    reports: db.reports.all_with_key(it => it.open_on, stretch_id).map(row => OpenReport {
-      id: row.key(),
-      noticed_at: row.value().sighting.noticed_at,
-      temporary: row.value().temporary,
-    }),
+    report_count: db.reports.count_by(it => it.open_on, stretch_id),
+    fingerprint: fingerprint(db, stretch_id),
   }
+}
+
+fn fingerprint(db: State, stretch_id: Str) -> Text {
+  var hash = Sha256()
+  for row in db.reports.all_with_key(it => it.open_on, stretch_id) {
+    hash.add(row.key())
+    hash.add(if row.value().temporary is some(depth) { " {depth}\n" } else { "\n" })
+  }
+
+  codec.hex(hash.digest())
+}
+
+// The form works out its preview from these.
+export query open_reports(user: User, db: State, stretch_id: Text) -> List<OpenReport> {
+  access.permit(user.role, :survey)
+  read_open_reports(db, stretch_id)
+}
+
+pub fn read_open_reports(db: State, stretch_id: Str) -> List<OpenReport> {
+  db.reports.all_with_key(it => it.open_on, stretch_id).map(row => {
+    report = row.value()
+    OpenReport { noticed_at: report.sighting.noticed_at, temporary: report.temporary }
+  })
 }
 
 export mutation enter(

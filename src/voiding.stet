@@ -1,6 +1,7 @@
 // Taking back a mistaken survey, which reopens the reports that it closed.
 import calls { Seen }
 import server/backend { Tx, User }
+import ../share/closing { Closed }
 import ../share/depths { Depth }
 import ../share/outlook { depth_if_found }
 import ./access
@@ -16,10 +17,9 @@ import ./state { Reason, Report, State, Stretch, Survey, Voiding }
 // `is_warned` says that a report on the way to it will have no temporary depth.
 pub data BerthChange { key id: Text, name: Text, from: Depth, to: Depth, is_warned: Bool }
 
-pub data Reopening { key report_id: Text, temporary: Depth? }
-
 // All that voiding a survey would do. The surveyor sends it back as they saw it, so they can't
-// confirm what they haven't been shown.
+// confirm what they haven't been shown. A closed report never changes, so the survey's id says
+// which will reopen.
 pub data Preview {
   key survey_id: Text,
   stretch_id: Text,
@@ -29,7 +29,7 @@ pub data Preview {
   measured: Depth,
   listed_from: Depth,
   listed_to: Depth,
-  reopened: List<Reopening>,
+  reopened: Closed,
   berths: List<BerthChange>,
 }
 
@@ -44,20 +44,24 @@ export query preview(user: User, db: State, survey_id: Text) -> Preview {
   current_preview(db, survey_id)
 }
 
-// These aren't in the preview, since their remarks could make that too large to send back.
+// Gives up to `longest_list` of them. They aren't in the preview, which has to be sent back.
 export query closed_reports(user: User, db: State, survey_id: Text) -> List<ListedReport> {
   access.permit(user.role, :void_survey)
   db.reports
     .all_with_key(it => it.closed_by, survey_id)
+    .limit(reports.longest_list)
     .map(row => reports.listed(db, user, row.key(), row.value()))
 }
 
 pub fn current_preview(db: State, survey_id: Str) -> Preview {
   survey = saved_survey(db, survey_id)
   restored = stretch_without(db, survey_id, survey)
-  reopened = db.reports
-    .all_with_key(it => it.closed_by, survey_id)
-    .map(row => Reopening { report_id: row.key(), temporary: row.value().temporary })
+  depths = db.reports.all_with_key(it => it.closed_by, survey_id).map(row => row.value().temporary)
+  reopened = Closed {
+    count: depths.size,
+    temporary: depths.filter_map(depth => depth).min(),
+    unassessed: depths.count(depth => depth is none),
+  }
 
   Preview {
     survey_id,
@@ -73,22 +77,16 @@ pub fn current_preview(db: State, survey_id: Str) -> Preview {
   }
 }
 
-fn berth_changes(
-  db: State,
-  stretch_id: Str,
-  listed: Depth,
-  reopened: [Reopening],
-) -> List<BerthChange> {
+fn berth_changes(db: State, stretch_id: Str, listed: Depth, reopened: Closed) -> List<BerthChange> {
   chart = read_chart(db)
-  restored = min(listed, reopened.filter_map(report => report.temporary).min() else listed)
+  restored = min(listed, reopened.temporary else listed)
   usable = min(restored, chart.stretch(stretch_id)?.temporary else restored)
-  reopens_unassessed = reopened.any(report => report.temporary is none)
   chart.berths_beyond(stretch_id).map(berth => BerthChange {
     id: berth.id,
     name: berth.name,
     from: berth.depth,
     to: depth_if_found(berth.route, stretch_id, usable),
-    is_warned: reopens_unassessed or berth.unassessed() > 0,
+    is_warned: reopened.unassessed > 0 or berth.unassessed() > 0,
   })
 }
 
@@ -111,7 +109,7 @@ export mutation void(edit db: State, edit tx: Tx, seen: Seen<Preview>, reason: R
 
 fn in_words(done: Preview, reason: Str) -> Text {
   survey: Text = "{done.surveyor}'s survey of {done.measured} m in {done.stretch_name}"
-  reopened = done.reopened.size.with_noun("report", "reports")
+  reopened = done.reopened.count.with_noun("report", "reports")
   "voided {survey}, which is now listed at {done.listed_to} m, and reopened {reopened}. Reason: {reason}"
 }
 

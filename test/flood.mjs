@@ -76,6 +76,8 @@ await Promise.all(Array.from({ length: 32 }, async () => {
   while (left-- > 0) await pilot("reports/file", report);
 }));
 
+await surveyor("reports/oldest_on", { stretch_id });
+await surveyor("surveys/open_reports", { stretch_id });
 const stale = await request();
 await pilot("reports/file", report);
 await assert.rejects(enter(stale), /changed_elsewhere/);

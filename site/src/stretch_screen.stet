@@ -17,11 +17,10 @@ import ./void_screen { VoidLink }
 view StretchScreen(id: Text) at "/channel/{id}" in ChannelLayout {
   live me = await Server.account.me()
   live chart = await Server.port.chart()
-  live open = await Server.reports.open()
+  live here = await Server.reports.oldest_on(id)
   live time_zone = await Server.port_zone.get()
   live clocks = Clocks(@time_zone)
   live history = await Server.log.lines(id, none)
-  live here = @open.filter(report => report.stretch_id == id)
 
   <a class="narrow-only" href="/channel">"← The whole channel"</a>
   if @chart.stretch(id) is some(stretch) {
@@ -30,6 +29,12 @@ view StretchScreen(id: Text) at "/channel/{id}" in ChannelLayout {
     <StretchFigures stretch={stretch} clocks={@clocks}/>
     <h2>"Open reports"</h2>
     if @here.is_empty() { <p class="muted">"Nobody doubts this stretch."</p> }
+    if @here.size < stretch.open_reports {
+      <p class="muted">
+        "These are the oldest {@here.size} of {stretch.open_reports.with_commas()}. "
+        <a href="/reports">"See them all"</a>
+      </p>
+    }
     <ReportCards reports={@here} clocks={@clocks}/>
     <h2>"Berths beyond it"</h2>
     <BerthList berths={@chart.berths_beyond(id)}/>

@@ -5,7 +5,7 @@ import router
 import zone { LocalTime }
 import widgets/toasts
 import ../../share/chart { Berth }
-import ../../share/closing { is_answered }
+import ../../share/closing { OpenReport, is_answered }
 import ../../share/depths { Depth }
 import ../../share/lowerings { depth_to_list, ruling }
 import ../../share/outlook { Prospect, after_survey, depth_if_found }
@@ -24,7 +24,8 @@ import ./verdict_changes { VerdictChanges }
 view SurveyScreen(id: Text) at "/survey/{id}" in Shell {
   live request = await Server.surveys.request(id)
   live chart = await Server.port.chart()
-  live open = await Server.reports.open()
+  live open = await Server.surveys.open_reports(id)
+  live listed_reports = await Server.reports.oldest_on(id)
   live expected = await Server.ships.expected()
   live time_zone = await Server.port_zone.get()
   live clocks = Clocks(@time_zone)
@@ -36,7 +37,7 @@ view SurveyScreen(id: Text) at "/survey/{id}" in Shell {
   // that day's reports.
   var typed_time: LocalTime? = none
   live measured_at = @typed_time.map(typed => @clocks.earliest(typed))
-  live prospect = prospect_of(@request, @depth, @measured_at)
+  live prospect = prospect_of(@request, @open, @depth, @measured_at)
 
   fn enter(depth: Depth, measured_at: LocalTime) {
     tally = await Server.surveys.enter(@decision.seen, depth, @clocks.earliest(measured_at))
@@ -79,11 +80,17 @@ view SurveyScreen(id: Text) at "/survey/{id}" in Shell {
         <FormButtons label="Save survey" on.cancel={router.return_to("/")}/>
       </form>
       <div class="stack wide">
-        <ReportPreview
-          reports={@open.filter(it => it.stretch_id == id)}
-          measured_at={@measured_at}
-          clocks={@clocks}
-        />
+        <h2>"Open reports"</h2>
+        if @listed_reports.size < @request.report_count {
+          <ReportCounts total={@request.report_count} reports={@open} measured_at={@measured_at}/>
+        } else {
+          <ReportPreview reports={@listed_reports} measured_at={@measured_at} clocks={@clocks}/>
+        }
+        if @measured_at is some(at) and @open.any(it => not is_answered(it.noticed_at, at)) {
+          <small class="muted">
+            "A survey only closes what was noticed before it was measured."
+          </small>
+        }
         <BerthPreview
           berths={@chart.berths_beyond(id)}
           stretch_id={id}
@@ -98,10 +105,15 @@ view SurveyScreen(id: Text) at "/survey/{id}" in Shell {
 }
 
 // This is none until both fields are filled in.
-fn prospect_of(request: Request, depth: Depth?, measured_at: Moment?) -> Prospect? {
+fn prospect_of(
+  request: Request,
+  open: [OpenReport],
+  depth: Depth?,
+  measured_at: Moment?,
+) -> Prospect? {
   at = try measured_at
   listed = depth_to_list(try depth, at, request.lowerings)
-  after_survey(request.stretch_id, listed, at, request.reports)
+  after_survey(request.stretch_id, listed, at, open)
 }
 
 fn summary(tally: Tally) -> Text {
@@ -109,8 +121,20 @@ fn summary(tally: Tally) -> Text {
   if tally.still_open == 0 { "{closed}." } else { "{closed}, and left {tally.still_open} open." }
 }
 
+view ReportCounts(total: Size, reports: [OpenReport], measured_at: Moment?) {
+  <p>"There are {total.with_commas()}, which is too many to list."</p>
+  if measured_at is some(at) {
+    closing = reports.count(report => is_answered(report.noticed_at, at))
+    <p class="row report-counts">
+      <span class="badge success">"{closing.with_commas()} will close"</span>
+      if closing < reports.size {
+        <span class="badge warning">"{(reports.size - closing).with_commas()} will stay open"</span>
+      }
+    </p>
+  }
+}
+
 view ReportPreview(reports: [ListedReport], measured_at: Moment?, clocks: Clocks) {
-  <h2>"Open reports"</h2>
   if reports.is_empty() { <p class="muted">"There are none on this stretch."</p> }
   <ul class="list report-preview">
     for report in reports {
@@ -129,9 +153,6 @@ view ReportPreview(reports: [ListedReport], measured_at: Moment?, clocks: Clocks
       </li>
     }
   </ul>
-  if measured_at is some(at) and reports.any(report => not is_answered(report.noticed_at, at)) {
-    <small class="muted">"A survey only closes what was noticed before it was measured."</small>
-  }
 }
 
 view BerthPreview(berths: [Berth], stretch_id: Str, usable: Depth?) {

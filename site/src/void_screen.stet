@@ -3,6 +3,7 @@
 import calls
 import router
 import widgets/toasts
+import ../../share/closing { Closed }
 import ../../share/outlook { after_voiding }
 import ../../share/verdicts { ships_on }
 import ../../src/port
@@ -64,11 +65,15 @@ view VoidScreen(id: Text) at "/void/{id}" in Shell {
       <div class="stack wide">
         <h2>"Listed depth"</h2>
         <DepthChange from={@preview.listed_from} to={@preview.listed_to}/>
-        <Reopenings reports={@reports} clocks={@clocks}/>
+        <h2>"Reports that will reopen"</h2>
+        if @reports.size < @preview.reopened.count {
+          <ReopeningCounts reopened={@preview.reopened}/>
+        } else {
+          <Reopenings reports={@reports} clocks={@clocks}/>
+        }
         <BerthChanges berths={@preview.berths}/>
         if @chart.stretch(@preview.stretch_id) is some(stretch) {
-          prospect =
-            after_voiding(stretch, @preview.listed_to, @preview.reopened.map(it => it.temporary))
+          prospect = after_voiding(stretch, @preview.listed_to, @preview.reopened)
           <VerdictChanges ships={ships_on(@chart, @expected)} prospect={prospect} clocks={@clocks}/>
         }
       </div>
@@ -76,8 +81,21 @@ view VoidScreen(id: Text) at "/void/{id}" in Shell {
   </main>
 }
 
+view ReopeningCounts(reopened: Closed) {
+  <p>"There are {reopened.count.with_commas()}, which is too many to list."</p>
+  <p class="row report-counts">
+    if reopened.temporary is some(depth) {
+      <span class="badge warning">"Lowest temporary depth {depth} m"</span>
+    }
+    if reopened.unassessed > 0 {
+      <span class="badge danger">
+        "{reopened.unassessed.with_commas()} with no temporary depth"
+      </span>
+    }
+  </p>
+}
+
 view Reopenings(reports: [ListedReport], clocks: Clocks) {
-  <h2>"Reports that will reopen"</h2>
   if reports.is_empty() { <p class="muted">"This survey closed none."</p> }
   <ul class="list report-preview">
     for report in reports {
