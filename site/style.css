@@ -39,7 +39,7 @@ fieldset[name=code] { display: contents }
 /* The warning that the page has lost the server stays just under the bar, and all else keeps clear of it. */
 .out-of-date { position: sticky; top: 3.25rem; z-index: 5; justify-content: center; margin: 0; border-radius: 0 }
 .out-of-date ~ main :is(.planner, .channel > aside) { top: 7rem }
-:root:has(.out-of-date) dialog { top: 8rem; max-height: calc(100dvh - 9rem) }
+.out-of-date ~ dialog, .out-of-date ~ * dialog { top: 8rem; max-height: calc(100dvh - 9rem) }
 
 /* Forms */
 .field { display: grid; gap: 0.25rem }

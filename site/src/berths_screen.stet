@@ -92,8 +92,12 @@ view BerthTable(berths: [Berth]) {
           <a class="row-link" href="/berths/{row.id}">{row.name}</a>
 
           // Only this column can't be turned off, so it stands in for the two that matter.
-          if not @shown.has("depth") { <div class="stand-in">"Usable " <strong>"{row.depth} m"</strong></div> }
-          if not @shown.has("lost") { <div class="stand-in"><Status id={row.id} berths={berths}/></div> }
+          if not @shown.has("depth") {
+            <div class="stand-in">"Usable " <strong>"{row.depth} m"</strong></div>
+          }
+          if not @shown.has("lost") {
+            <div class="stand-in"><Status id={row.id} berths={berths}/></div>
+          }
         }
         "depth" => <strong>"{row.depth} m"</strong>
         "listed" => <span class="muted">"{row.listed} m"</span>
