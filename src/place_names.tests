@@ -25,10 +25,7 @@ const look_alikes: List<PlaceName> = [
 test "nobody can give a berth a name that only looks like Dry Dock's old one" with scenarios {
   play(() => {
     harbor = sample_port()
-    dock = harbor.berth("Dry Dock")
-    was = BerthDetails { name: dock.name, stretch_id: dock.stretch_id() }
-    renaming = Edit.of(was, BerthDetails { ..was, name: "Old Dock" })
-    _ = harbor.office.send(Server.berths.update(dock.id, renaming))
+    harbor.rename_berth("Dry Dock", "Old Dock")
     (cut, lines) = (harbor.stretch_id("Deepwater Cut"), harbor.log())
     for person in [copy harbor.office, copy harbor.surveyor] {
       for name in look_alikes {

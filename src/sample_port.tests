@@ -1,9 +1,11 @@
 // The sample port just loaded, and the ships that scenes expect there.
 import calls { Edit, ExportCall, Seen }
 import server/scenarios { TestClient }
-import ../share/chart { Berth, Chart }
+import ../share/chart { Berth, Chart, PlaceName }
 import ../share/depths { Depth }
 import ../share/ship_calls { CallDetails, ExpectedCall, ShipDraft, ShipName }
+import ./berths { BerthDetails }
+import ./channel { StretchDetails }
 import ./log
 import ./people { invited }
 import ./port
@@ -27,6 +29,19 @@ pub fn SamplePort.berth(self, name: Str) -> Berth {
 
 pub fn SamplePort.stretch_id(self, name: Str) -> Text {
   @chart().stretches.first_where(it => it.name == name)?.id else panic("there's no such stretch")
+}
+
+pub fn SamplePort.rename_stretch(self, old_name: Str, name: PlaceName) {
+  id = @stretch_id(old_name)
+  shown = @chart().stretch(id) else panic("it has just been found")
+  was = StretchDetails { name: shown.name, parent_id: shown.parent_id, listed: shown.listed }
+  _ = @office.send(Server.channel.update(id, Edit.of(was, StretchDetails { ..was, name })))
+}
+
+pub fn SamplePort.rename_berth(self, old_name: Str, name: PlaceName) {
+  shown = @berth(old_name)
+  was = BerthDetails { name: shown.name, stretch_id: shown.stretch_id() }
+  _ = @office.send(Server.berths.update(shown.id, Edit.of(was, BerthDetails { ..was, name })))
 }
 
 // The oldest comes first.

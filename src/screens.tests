@@ -11,6 +11,7 @@ import ./people { invited }
 import ./port
 import ./roles { Role }
 import ./sample
+import ./sample_port { sample_port }
 import ./ships
 import ./small_port { small_port }
 import ./surveys
@@ -68,6 +69,24 @@ test "every screen fits a phone" {
       tab.visit(path)
       expect tab.is_visible(css(".shell > main")) and not tab.overflows_horizontally(css("html"))
     }
+  })
+}
+
+test "on a phone, a long word in a name is whole and covers no figure" {
+  set_time_limit(2m)
+  play(() => {
+    harbor = sample_port()
+    harbor.rename_stretch("Heron Bend", "Norderelbfahrwasser")
+    tab = harbor.pilot.open_tab("/")
+    tab.resize(390, 800)
+    expect tab.texts(css(".stats dd"))[..2] == ["Norderelbfahrwasser", "6 of 9"]
+    boxes = tab.bounding_boxes(css(".stats dd"))
+    expect not tab.overflows_horizontally(css(".stats dd")) and not boxes[0].overlaps(boxes[1])
+    expect boxes[0].height == boxes[1].height  // It's on one line.
+
+    tab.visit("/berths/{harbor.berth("Grain Terminal").id}")
+    expect tab.texts(css(".stats dd")).has("Norderelbfahrwasser")
+    expect not tab.overflows_horizontally(css("html, .stats dd"))
   })
 }
 
