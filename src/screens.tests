@@ -1,14 +1,16 @@
 // Tests that go through every screen.
 import calls { Seen }
 import test_tabs { css }
+import unicode
 import server/scenarios
 import server/scenarios { TestClient }
-import ../share/chart { Berth }
+import ../share/chart { Berth, PlaceName }
 import ../share/ship_calls { CallDetails }
 import ./account { signed_in }
 import ./main { play }
 import ./people { invited }
 import ./port
+import ./reports
 import ./roles { Role }
 import ./sample
 import ./sample_port { sample_port }
@@ -87,6 +89,57 @@ test "on a phone, a long word in a name is whole and covers no figure" {
     tab.visit("/berths/{harbor.berth("Grain Terminal").id}")
     expect tab.texts(css(".stats dd")).has("Norderelbfahrwasser")
     expect not tab.overflows_horizontally(css("html, .stats dd"))
+  })
+}
+
+// Text that's wider than its box is either cut off or drawn over its neighbor. These are the boxes
+// that hold text, and those that could scroll it out of sight. The map has its own tests.
+const boxed_text =
+  "html, h1, h2, h3, p, dd, li, td, label, dialog, [popover], .data-table, .tree, .tree-text"
+
+test "no screen cuts off a name, or draws it over anything else" {
+  set_time_limit(4m)
+  (pattern, width) = each(("W", 390), ("W", 800), ("W", 1280), ("港", 360), ("Wide name ", 360))
+  name =
+    PlaceName.of(unicode.first_graphemes(pattern.repeat(40), 40)) else panic("that's the limit")
+  play(() => {
+    harbor = sample_port()
+    (sam, bend) = (copy harbor.surveyor, harbor.stretch_id("Heron Bend"))
+    request = Seen.of(sam.send(Server.surveys.request(bend)))
+    _ = sam.send(Server.surveys.enter(request, 10.2, Clock.now() - 100h))
+    _ = harbor.pilot.send(Server.reports.file(bend, :just_now, 9.0, "Mud"))
+    sam.send(harbor.moving(harbor.reports_on("Heron Bend")[1], "Mill Reach"))
+    harbor.rename_stretch("Heron Bend", name)
+    harbor.rename_berth("Grain Terminal", name)
+    berth = harbor.berth(name)
+    add_calls(berth, sam)
+    _ = harbor.add(harbor.call(name, name, 5h, 9.5))
+
+    tab = sam.open_tab("/log")
+    tab.resize(width, 800)
+    var cramped = List<Text>()
+    for path in screens_about(berth, sam) {
+      tab.visit(path)
+      if path == "/" { tab.click("Survey {name}") }
+      if path.starts_with("/survey") {
+        tab.type("Least depth measured (m)", "12")
+        tab.type("When was it measured?", "2027-03-01T08:30")
+      }
+
+      if tab.overflows_horizontally(css(boxed_text)) { cramped.push(path) }
+    }
+
+    for (path, button) in [
+      ("/berths", "Filter by Shallowest point"),
+      ("/ships", css(".call:first-child button", text: "Mark arrived")),
+      ("/channel/{bend}", css(".report:first-child button", text: "Move")),
+    ] {
+      tab.visit(path)
+      tab.click(button)
+      if tab.overflows_horizontally(css(boxed_text)) { cramped.push(button) }
+    }
+
+    expect cramped == []
   })
 }
 
