@@ -82,6 +82,7 @@ Everyone is invited by an admin. A visitor sees only the sign-in form.
 - A stretch or a berth can take its own old name back, unless another has had it since. Once a surveyor has removed it, its names are free.
 - A time that's over a year ago is refused as a likely slip.
 - The office is offered the pilot's reading less 0.3 m as a temporary depth, and may choose another up to the reading.
+- Any name is whole on every screen, and covers no figure. One that's too long for its place goes on several lines, even in the middle of a word. A closed select may show only its start.
 - If Usable depth or Status is turned off under Columns, it's shown under each berth's name instead.
 - The map shows every stretch's and berth's whole name, with no overlaps. A long name goes on several lines.
 - On a phone or a small tablet, the map opens with its names at least 11 pixels in size, zoomed in on the stretch to survey first, or at the sea if there's none. After that, only the person pans it, and turning the phone keeps what's in the middle. It opens afresh if it changes its place on the desk, which it does when the port goes past 14 berths. On a wider screen it opens whole.

@@ -85,7 +85,7 @@ Around those, these are only tested:
 - **Checked by the compiler:** only the modules for accounts and routing may look up an email address, no mutation may skip the proofs, and neither a form, the ranking nor Overdue may read the device's clock, or call the functions that go by its time zone (package.stet).
 - **Tested against a plain model,** on generated days and on each role's next steps from one day: that each change to the port is accepted or refused as it should be, the whole chart, the verdicts and the ranking after it, that the ships' verdicts become what a survey's or a voiding's preview said, that no name gets deeper water without a surveyor, and that a survey that's voided at once leaves the chart and the reports as they were. This is what covers accepting changes to stretches, berths and calls.
 - **Tested on generated mishaps,** such as outages, lost answers, hiding, links and Back: that no page shows a ship as Clear over two minutes after it stopped being so.
-- **Tested by scenes:** that visitors see nothing, that nobody but an admin can tell an email address from any reply or refusal, and what the pages show, including the whole names on the map, their size on a phone, where the map opens there and that only the person pans it, the Berths screen with every set of its columns, the lists of reports and calls, and the previews of a survey and a voiding. They also cover the warning on every screen that has lost the server, stale screens, that a call never makes a survey's or a voiding's stale, that an open desk follows the server's clock, races, lost replies, crashes, changes of the clocks, and that a device's time zone changes nothing that's saved or shown.
+- **Tested by scenes:** that visitors see nothing, that nobody but an admin can tell an email address from any reply or refusal, and what the pages show, including that no screen cuts off the widest names, the whole names on the map, their size on a phone, where the map opens there and that only the person pans it, the Berths screen with every set of its columns, the lists of reports and calls, and the previews of a survey and a voiding. They also cover the warning on every screen that has lost the server, stale screens, that a call never makes a survey's or a voiding's stale, that an open desk follows the server's clock, races, lost replies, crashes, changes of the clocks, and that a device's time zone changes nothing that's saved or shown.
 - **Tested on the built server:** that a survey closes 25,000 reports with the longest remarks, and that voiding it reopens them. By hand, both worked from the page with 500,000 reports. With a million, Stet's store gave up on a survey after about ten seconds, and saved nothing.
 - **Neither:** that the times and depths that people enter are true.
 

@@ -27,6 +27,22 @@ fieldset[name=code] { display: contents }
 .alert, .narrow > form.card { max-width: none }
 .card h3 { font-size: 1.1rem }
 
+/* A name may be one word of 40 wide letters. It goes on several lines, and is never cut off. */
+main, dialog, [popover] { overflow-wrap: anywhere }
+.channel-tree .tree-row { height: auto; min-height: 1.75rem }
+.channel-tree .tree-text { min-width: 10rem; white-space: normal }
+.channel-tree .tree-text > :is(svg, small) { flex: none }
+.table-choices label { white-space: normal }
+.data-table td.wrap { min-width: 0 }
+.data-table .badges { flex-wrap: wrap }
+:is(.berths-beyond, .berth-preview) li { flex-wrap: wrap; justify-content: end; row-gap: 0.25rem }
+:is(.berths-beyond, .berth-preview) li > div { flex-basis: 7rem }
+
+/* A name among the figures takes the room that it needs, up to a whole row. */
+.stats:has(> .named) { display: flex; flex-wrap: wrap }
+.stats:has(> .named) > div { flex: 1 1 0; min-width: 9rem }
+.stats:has(> .named) > .named { flex-basis: auto }
+
 /* The bar */
 .me { display: flex; align-items: center; gap: 0.5rem; color: inherit; text-decoration: none; line-height: 1.2 }
 .me small { display: block; color: var(--muted-foreground) }
@@ -81,8 +97,7 @@ input.depth { max-width: 8rem }
 .report > .stack { flex: 1 1 18rem; min-width: 0; --gap: 0.35rem }
 .report > footer { flex-basis: 100%; margin: 0 }
 .report .figures > div { min-width: 3.75rem }
-.report, dialog { overflow-wrap: anywhere }
-.remarks { white-space: pre-line; overflow-wrap: anywhere }
+.remarks { white-space: pre-line }
 .doubt dd:not(.muted) { color: var(--doubt) }
 .badges { --gap: 0.35rem; display: inline-flex }
 .assess { display: flex; flex-wrap: wrap; align-items: center; gap: 0.5rem; flex: 1 1 auto; max-width: none }
@@ -95,7 +110,6 @@ input.depth { max-width: 8rem }
 .survey h2:not(:first-child) { margin-top: 1rem }
 
 /* Ships */
-.call, .ship { overflow-wrap: anywhere }
 .ship-preview li { flex-wrap: wrap }
 .ship-preview li > div { flex-basis: 12rem }
 .call .row { --gap: 0.35rem 0.5rem }

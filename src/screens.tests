@@ -99,7 +99,8 @@ const boxed_text =
 
 test "no screen cuts off a name, or draws it over anything else" {
   set_time_limit(4m)
-  (pattern, width) = each(("W", 390), ("W", 800), ("W", 1280), ("港", 360), ("Wide name ", 360))
+  (pattern, width) =
+    each(("W", 390), ("W", 769), ("W", 800), ("W", 1280), ("港", 360), ("Wide name ", 360))
   name =
     PlaceName.of(unicode.first_graphemes(pattern.repeat(40), 40)) else panic("that's the limit")
   play(() => {
@@ -120,7 +121,7 @@ test "no screen cuts off a name, or draws it over anything else" {
     var cramped = List<Text>()
     for path in screens_about(berth, sam) {
       tab.visit(path)
-      if path == "/" { tab.click("Survey {name}") }
+      if path == "/" { tab.click("Survey {name.trim()}") }
       if path.starts_with("/survey") {
         tab.type("Least depth measured (m)", "12")
         tab.type("When was it measured?", "2027-03-01T08:30")

@@ -74,7 +74,7 @@ view BerthHeader(berth: Berth, chart: Chart, me: Profile) {
 view BerthFigures(berth: Berth) {
   <dl class="stats">
     <div><dt>"Usable depth"</dt><dd>"{berth.depth} m"</dd></div>
-    <div>
+    <div class="named">
       <dt>"Shallowest point"</dt>
       <dd>{locale.list(shallowest(berth.route).map(stretch => stretch.name))}</dd>
     </div>

@@ -61,11 +61,11 @@ view BerthTable(berths: [Berth]) {
   }
 
   live columns = [
-    data_table.column("name", "Berth"),
+    data_table.column("name", "Berth", cell_class: "wrap"),
     data_table.column("depth", "Usable depth", cell_class: "card-top"),
     data_table.column("listed", "As listed", cell_class: "wide-only"),
-    data_table.column("shallowest", "Shallowest point", filter: true),
-    data_table.column("lost", "Status", searchable: false),
+    data_table.column("shallowest", "Shallowest point", filter: true, cell_class: "wrap"),
+    data_table.column("lost", "Status", cell_class: "wrap", searchable: false),
   ]
   live table = data_table.table(
     @deep_enough.map(berth => Row(berth)),

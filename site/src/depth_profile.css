@@ -1,6 +1,6 @@
 .profile { overflow-x: auto }
 ol { display: flex; margin: 0; padding: 0; list-style: none }
-li { flex: 1 0 5.2rem; display: flex; flex-direction: column; align-items: center; gap: 0.2rem; min-width: 0; text-align: center; overflow-wrap: anywhere }
+li { flex: 1 0 5.2rem; display: flex; flex-direction: column; align-items: center; gap: 0.2rem; min-width: 0; text-align: center }
 .shallowest { font-weight: 600 }
 
 .sounding { position: relative; width: 100%; height: 16rem; margin-bottom: 0.3rem; background: var(--seabed); overflow: hidden }

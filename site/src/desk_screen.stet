@@ -115,7 +115,7 @@ view Totals(chart: Chart, first: Stretch?) {
   live losses = chart.berths.map(berth => listed_along(berth.route) - berth.depth)
 
   <dl class="stats">
-    <div>
+    <div class="named">
       <dt>"Survey first"</dt><dd class.reduced={first is not none}>{first?.name else "Nothing"}</dd>
     </div>
     <div>
