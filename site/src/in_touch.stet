@@ -43,7 +43,7 @@ pub view OutOfDateWarning(last_heard: Moment, clocks: Clocks) {
     restart on tab.online, @has_date_jumped
 
     loop {
-      _ = read_clocks()
+      if read_clocks() { @has_date_jumped = true }
       asked = @known.elapsed
       answer = some(Answer { revision: await Server.port.revision(), asked }) catch _ { none }
       if answer is some(heard) { @known.hear(heard) }
