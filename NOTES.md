@@ -1,7 +1,7 @@
 # Notes
 
 ## Open questions
-- **Should the office be able to move a report whose temporary depth is all that keeps its stretch shallow?** The ticket for moving reports gives Move to the office and the admin, but such a move raises a depth, which only surveyors may do. That rule stands, so they're refused just those moves, and told to ask a surveyor. It's best to move a report before giving it a temporary depth.
+There are none.
 
 ## Rules that must always hold
 
@@ -98,7 +98,7 @@ Everyone is invited by an admin. A visitor sees only the sign-in form.
 - A page that stays in view and in touch never warns, whatever its device's clock says. A clock that's put forward looks like sleep, though, so the page asks at once, and Clear reads "Not known" until the answer comes. It warns if that takes over a second.
 
 ### Moving a report
-- The office and the admin may move a report that has a temporary depth if its old stretch stays as shallow without it, because of another report or its listed depth. It's that stretch's depth that counts, even if no berth would gain.
+- The office and the admin may move a report that has a temporary depth if its old stretch stays as shallow without it, because of another report or its listed depth. It's that stretch's depth that counts, even if no berth would gain. Any other such move is a surveyor's, so it's best to move a report before giving it a temporary depth.
 - A moved report is like any other on its new stretch. Its pilot may withdraw it on the same terms, and voiding a survey that closed it reopens it there.
 - Its card says where it was first filed, unless it's back there, and still does once it's closed. If that stretch has been removed, the card says so, and the log has its name.
 - A move is one line of the log, which names both stretches and is in the history of each.
