@@ -7,11 +7,12 @@ A port's desk for reports of shallow water. Pilots report stretches of channel t
 ## Starting it
 It's written in Stet, and needs Node 22.15 or later for these commands.
 
-    ADMIN_EMAIL=you@example.com ADMIN_PASSWORD=a-long-password TIME_ZONE=Europe/Berlin stet run --watch
+    ADMIN_EMAIL=you@example.com ADMIN_PASSWORD=a-long-password TIME_ZONE=Europe/Berlin \
+      SMTP=log SITE_URL=http://127.0.0.1:8081 stet run --watch
     stet prove
     stet test --scripts
 
-Open http://127.0.0.1:8081 and sign in as that admin. List your channel, or load the sample port from the empty desk. Then invite people on the People screen, with at least one surveyor, since an admin isn't one. `stet run` prints each invitation in place of mailing it. With no settings the server starts, but nobody can sign in.
+Open http://127.0.0.1:8081 and sign in as that admin. List your channel, or load the sample port from the empty desk. Then invite people on the People screen, with at least one surveyor, since an admin isn't one. SMTP=log prints each invitation in place of mailing it. With no settings the server starts, but nobody can sign in.
 
 ## Names
 A new or changed name of a stretch or a berth has up to 40 characters, and only these, whoever gives it:
