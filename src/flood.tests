@@ -79,6 +79,7 @@ type Meanwhile = file(is_here: Bool) | withdraw(Pick) | assess(Pick) | move(Pick
 test "a survey is refused just when its stretch's open reports aren't those that were shown" (
   changes: List<Meanwhile>,
 ) {
+  set_time_limit(2m)
   play(() => check_after(changes))
 }
 

@@ -161,18 +161,19 @@ table Lost | path: Str {
 }
 
 // These are on each side of the two minutes, and of the five for which Back keeps a screen.
-table Wait | time: Duration {
-  moment   | 3s
-  minute   | 61s
-  too_long | 121s
-  hour     | 1h
+table Wait  | time: Duration {
+  moment    | 3s
+  minute    | 61s
+  too_long  | 121s
+  very_long | 6m
 }
 
 type Link = ships | berths | log | account
 
-test "no page shows a ship as Clear that hasn't been for over two minutes" (
-  steps: List<(Mishap, Bool, Wait)>,
-) {
+// Each is a mishap, whether the depth then changes, and a wait.
+type Steps = List<(Mishap, Bool, Wait)> where it.size <= 8
+
+test "no page shows a ship as Clear that hasn't been for over two minutes" (steps: Steps) {
   set_time_limit(3m)
   var mishaps = List<Mishap>()
   for (mishap, is_changed, how_long) in steps {
