@@ -46,7 +46,7 @@ The proofs go by the times and depths that are saved, and take Stet's store on t
 - **Finding all the stretches that hold a ship to be as listed gives it enough water, and leaving any one out doesn't.** Each request has just the ships that it holds. The planner has just the held ships that its surveys would let in, and knows which would still be Unconfirmed.
 - **With no ship held, the ranking goes by the berths alone.**
 
-These hold for the last data that the page was sent. Of how old that may be, it's proved that a page only relies on an answer that it asked for in the last two minutes, and that it counts time by whichever of the device's two clocks has moved further. That it keeps reading those clocks, warns, and shows "Not known" in place of Clear is only tested. It reads them once a second, so a device that wakes with the page already in view may take that long to withhold a Clear, and a second more to warn.
+These hold for the last data that the page was sent. Of how old that may be, it's proved that the page's record of the server's answers only counts those from the last two minutes, and that it counts at least as much time as either of the device's two clocks. That the page keeps that record, compares its figures with it, warns, and shows "Not known" in place of Clear is only tested. It reads them once a second, so a device that wakes with the page already in view may take that long to withhold a Clear, and a second more to warn.
 
 That the screens draw the figures and the warnings is only tested. So are what a ship is short or has to spare, and the stretches that Too deep and Unconfirmed name.
 
