@@ -3,7 +3,7 @@ import test_tabs { BrowserTab, css }
 import server/scenarios
 import server/scenarios { anonymous, wait }
 import ../share/ship_calls { CallDetails }
-import ./main { play }
+import ./main { play, play_in_zone }
 import ./sample_port { sample_port }
 import ./times { tab_in }
 
@@ -147,7 +147,7 @@ test "a call whose reply is lost is added once" {
 }
 
 test "in the hour that the port's clocks repeat, a call is due at the earlier moment" {
-  play(time_zone: "Europe/Berlin", () => {
+  play_in_zone("Europe/Berlin", () => {
     (port, tab) = (sample_port(), tab_in("America/New_York", "olga"))
     tab.visit("/ships")
     fill_in_maren(tab, due_at: "2027-10-31T02:30")

@@ -5,7 +5,7 @@ import test_tabs { BrowserTab, css }
 import server/scenarios
 import server/scenarios { move_clock, wait }
 import ../share/ship_calls { CallDetails }
-import ./main { play }
+import ./main { play, play_in_zone }
 import ./reports
 import ./sample_port { sample_port }
 
@@ -31,7 +31,7 @@ const held_maren: List<Text> = [
 
 test "a page that has lost the server stops saying Clear, until it has caught up" {
   set_time_limit(2m)
-  play(time_zone: "Europe/Berlin", () => {
+  play_in_zone("Europe/Berlin", () => {
     port = sample_port()
     _ = (port.add(port.vega()), port.add(port.maren()))
     path: Text = each("/ships", "/berths/{port.vega().berth_id}")

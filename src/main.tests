@@ -1,9 +1,13 @@
 // Scenes run the real main on a simulated network, disk and clock.
 import server/scenarios
-import ./account { signed_in }  // These two are here so that `stet eval` has them.
+import ./account { signed_in }  // This is here so that `stet eval` has it.
 
-// Starts the server and runs a scene. An empty setting counts as none.
-pub fn play(time_zone: Str = "", scene: fn()) {
+// Starts the server and runs a scene. `stet eval` runs each line in this, but only finds it while
+// the scene is its one parameter.
+pub fn play(scene: fn()) { play_in_zone("", scene) }
+
+// An empty setting counts as none.
+pub fn play_in_zone(time_zone: Str, scene: fn()) {
   settings: [Str] = [
     "ADMIN_EMAIL=admin@example.com",
     "ADMIN_PASSWORD=a-password",

@@ -3,7 +3,7 @@ import time
 import server/scenarios
 import server/scenarios { move_clock, wait }
 import ./account { sign_in_by_form }
-import ./main { play }
+import ./main { play, play_in_zone }
 import ./small_port { small_port }
 
 with scenarios
@@ -73,7 +73,7 @@ test "a page whose time is behind doesn't let an earlier survey close its report
 
 // Berlin's clocks went back from 03:00 to 02:00 that night, at 01:00 UTC.
 test "a survey from before the clocks went back doesn't close a report from after" with test_tabs {
-  play(time_zone: "Europe/Berlin", () => {
+  play_in_zone("Europe/Berlin", () => {
     (port, phone) = (small_port(), open_blank_tab())
     phone.set_time_zone("Europe/Berlin")
     phone.visit("/reports/new?stretch={port.cut}")

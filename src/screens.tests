@@ -7,7 +7,7 @@ import server/scenarios { TestClient }
 import ../share/chart { Berth, PlaceName }
 import ../share/ship_calls { CallDetails }
 import ./account { signed_in }
-import ./main { play }
+import ./main { play, play_in_zone }
 import ./people { invited }
 import ./port
 import ./reports
@@ -211,7 +211,7 @@ test "every screen warns once it has lost the server, and none says Clear" {
 test "every screen gives its times in the port's zone, whatever the device's is" {
   set_time_limit(2m)
   device = each("Pacific/Pago_Pago", "Europe/Berlin")
-  play(time_zone: "Asia/Kathmandu", () => {
+  play_in_zone("Asia/Kathmandu", () => {
     small = small_port()
     _ = small.report(small.cut, ago: 30h)
     _ = (small.survey(small.cut, 9.0, ago: 12h), small.report(small.cut, ago: 150m))

@@ -7,7 +7,7 @@ import zone { Zone }
 import server/scenarios
 import ./account { sign_in_by_form }
 import ./channel
-import ./main { play }
+import ./main { play, play_in_zone }
 import ./small_port { bar_and_quay, small_port }
 
 with scenarios, test_tabs
@@ -23,7 +23,7 @@ const zone_names: List<(Text, Text)> = [
 ]
 
 test "a survey that's typed on a laptop in another zone doesn't close a later report" {
-  play(time_zone: "Europe/Berlin", () => {
+  play_in_zone("Europe/Berlin", () => {
     scenarios.wait(2h)  // It's then noon in Berlin.
     port = bar_and_quay()
     report_by_form(tab_in("Europe/Berlin", "pia"), port.bar, "2027-03-01T10:30")
@@ -43,7 +43,7 @@ test "a survey that's typed on a laptop in another zone doesn't close a later re
 test "around a change of the clocks, no report is dated early" {
   set_time_limit(2m)
   (name, device) = each(zone_names)
-  play(time_zone: name, () => {
+  play_in_zone(name, () => {
     (port, tab, clocks) = (small_port(), tab_in(device, "sam"), zone_called(name))
     for at in around_changes(clocks, [-121m, -61m, -31m, -1m, 0m, 29m, 30m, 60m, 120m]) {
       id = port.office.send(Server.channel.add_stretch(none, "Reach {at}", 9.0))
@@ -57,7 +57,7 @@ test "around a change of the clocks, no report is dated early" {
 test "around a change of the clocks, no survey is dated late" {
   set_time_limit(2m)
   (name, device) = each(zone_names)
-  play(time_zone: name, () => {
+  play_in_zone(name, () => {
     (port, tab, clocks) = (small_port(), tab_in(device, "sam"), zone_called(name))
     for at in around_changes(clocks, [0m]) {
       survey_by_form(tab, port.cut, as_typed(clocks, at))
@@ -70,7 +70,7 @@ test "while the clocks are going back, a report gets the latest moment that has 
   // When it's sent and when it's dated, from the change. The second is from a watch that's fast.
   cases: [(Duration, Duration)] = [(-40m, -45m), (14m, 14m), (20m, 15m)]
   (sent, dated) = each(cases)
-  play(time_zone: "Europe/Berlin", () => {
+  play_in_zone("Europe/Berlin", () => {
     clocks = zone_called("Europe/Berlin")
     going_forward = clocks.next_change(Clock.now()) else panic("they go forward in March")
     change = clocks.next_change(going_forward + 24h) else panic("they go back in October")
@@ -82,7 +82,7 @@ test "while the clocks are going back, a report gets the latest moment that has 
 }
 
 test "a time that the port's clocks skip is read as if they hadn't changed yet" {
-  play(time_zone: "Europe/Berlin", () => {
+  play_in_zone("Europe/Berlin", () => {
     (port, tab) = (bar_and_quay(), tab_in("America/New_York", "sam"))
     report_by_form(tab, port.bar, "2026-03-29T02:30")
     survey_by_form(tab, port.bar, "2026-03-29T02:30")
