@@ -1,8 +1,7 @@
 import test_tabs { css, role }
 import server/scenarios
 import ./main { play }
-import ./sample_port { sample_port }
-import ./small_port { small_port }
+import ./test_port { sample_port, small_port }
 
 with scenarios
 
@@ -48,7 +47,8 @@ test "a pilot can't add a berth, and nobody can add one off the channel" with te
   play(() => {
     port = small_port()
     expect not port.pilot.open_tab("/berths").is_visible("New berth")
-    expect port.pilot.send(Server.berths.add(port.bar, "Pier")) fails e and e.kind is :forbidden
+    expect port.pilot.send(Server.berths.add(port.stretch_id("Bar"), "Pier")) fails e
+      and e.kind is :forbidden
     expect port.office.send(Server.berths.add("gone", "Pier")) fails e and e.kind is :not_found
   })
 }
@@ -56,7 +56,7 @@ test "a pilot can't add a berth, and nobody can add one off the channel" with te
 test "a pilot narrows the list to the berths that have the water a ship needs" with test_tabs {
   play(() => {
     port = small_port()
-    _ = port.doubt(port.south, 11.9)
+    _ = port.doubt("South Reach", 11.9)
     tab = port.pilot.open_tab("/berths")
     tab.type("Depth needed (m)", "12")
     expect tab.texts(css("tbody a")) == ["Ore Quay"]
@@ -73,7 +73,7 @@ test "a berth's page draws its route to scale, with the reports on that route al
     with test_tabs {
   play(() => {
     port = small_port()
-    _ = (port.doubt(port.north, 7.0), port.doubt(port.south, 5.0))
+    _ = (port.doubt("North Reach", 7.0), port.doubt("South Reach", 5.0))
     tab = port.pilot.open_tab("/berths")
     tab.click("Dry Dock")
     expect tab.texts(css(".stats dd")) == ["7.0 m", "North Reach", "9.0 m"]
@@ -93,7 +93,7 @@ test "a berth's page draws its route to scale, with the reports on that route al
 test "sorting by status goes by how much depth each berth has lost" with test_tabs {
   play(() => {
     port = small_port()
-    _ = (port.doubt(port.south, 10.0), port.doubt(port.cut, 8.5))
+    _ = (port.doubt("South Reach", 10.0), port.doubt("Dock Cut", 8.5))
     tab = port.pilot.open_tab("/berths")
     tab.click(css("th button", text: "Status"))
     expect tab.texts(css("tbody a")) == ["Ore Quay", "Dry Dock", "Oil Jetty"]

@@ -4,7 +4,7 @@ import server/scenarios
 import server/scenarios { anonymous, wait }
 import ../share/ship_calls { CallDetails }
 import ./main { play, play_in_zone }
-import ./sample_port { sample_port }
+import ./test_port { sample_port }
 import ./times { tab_in }
 
 with scenarios, test_tabs

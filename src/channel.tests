@@ -3,7 +3,7 @@ import server/scenarios { anonymous }
 import ./main { play }
 import ./people { invited }
 import ./port
-import ./small_port { small_port }
+import ./test_port { small_port }
 
 with scenarios
 
@@ -49,8 +49,8 @@ test "a pilot can't add a stretch, and a visitor can't see one" with test_tabs {
 test "a stretch's page has its own figures and reports, and the berths beyond it" with test_tabs {
   play(() => {
     port = small_port()
-    _ = port.survey(port.north, 12.2, ago: 48h)
-    _ = (port.doubt(port.north, 10.0), port.doubt(port.cut, 8.0))
+    _ = port.survey("North Reach", 12.2, ago: 48h)
+    _ = (port.doubt("North Reach", 10.0), port.doubt("Dock Cut", 8.0))
     tab = port.pilot.open_tab("/channel")
     expect tab.texts(css("[role=treeitem]:has(.reduced)"))
       == ["North Reach 10.0 m", "Dock Cut 8.0 m"]

@@ -3,16 +3,15 @@ import test_tabs { css }
 import server/scenarios
 import server/scenarios { wait }
 import ./main { play }
-import ./small_port { small_port }
-import ./berths
+import ./test_port { small_port }
 
 with scenarios, test_tabs
 
 test "the desk ranks the requests, says what each berth would gain, and follows a survey" {
   play(() => {
     port = small_port()
-    _ = (port.doubt(port.south, 11.5), port.doubt(port.cut, 8.8), port.doubt(port.bar, 10.0))
-    _ = port.doubt(port.bar, 12.0, ago: 72h)
+    _ = (port.doubt("South Reach", 11.5), port.doubt("Dock Cut", 8.8), port.doubt("Bar", 10.0))
+    _ = port.doubt("Bar", 12.0, ago: 72h)
     tab = port.pilot.open_tab("/")
     expect tab.texts(css(".stats dd")) == ["Bar", "3 of 3", "5.2 m", "4"]
     expect tab.texts(css(".shoal h3")) == ["Bar", "Dock Cut", "South Reach"]
@@ -30,7 +29,7 @@ test "the desk ranks the requests, says what each berth would gain, and follows 
     expect tab.texts(css(".shoal:first-child .others li"))
       == ["Dry Dock shallowest at Dock Cut 8.8 m"]
 
-    _ = port.survey(port.bar, 13.0)
+    _ = port.survey("Bar", 13.0)
     wait(5s)
     expect port.depths() == [12.0, 8.8, 11.5]
     expect tab.texts(css(".shoal h3")) == ["South Reach", "Dock Cut"]
@@ -41,7 +40,7 @@ test "the desk ranks the requests, says what each berth would gain, and follows 
 test "two shoals that are level each name the other" {
   play(() => {
     port = small_port()
-    _ = (port.doubt(port.north, 8.0), port.doubt(port.cut, 8.0))
+    _ = (port.doubt("North Reach", 8.0), port.doubt("Dock Cut", 8.0))
     expect port.pilot.open_tab("/").texts(css(".limited li")) == [
       "Ore Quay 8.0 → 12.0 m",
       "Dry Dock needs Dock Cut surveyed too 8.0 m",
@@ -56,7 +55,7 @@ test "a report with no temporary depth is called out, and is a request all the s
     tab = port.surveyor.open_tab("/")
     expect tab.is_visible("No stretch is in doubt, so every berth has its listed depth.")
     expect tab.count(css(".alert")) == 0
-    _ = port.report(port.south)
+    _ = port.report("South Reach")
     wait(5s)
     expect tab.has_text(css(".alert"), "1 report has no temporary depth yet")
     expect not port.office.open_tab("/").is_visible("Enter a survey of South Reach")
@@ -68,7 +67,7 @@ test "a report with no temporary depth is called out, and is a request all the s
 test "the map shows each depth and rank, and picks out the route to a berth" {
   play(() => {
     port = small_port()
-    _ = (port.report(port.south), port.doubt(port.north, 10.0))
+    _ = (port.report("South Reach"), port.doubt("North Reach", 10.0))
     tab = port.pilot.open_tab("/")
     expect tab.texts(css(".stretch text"))
       == ["Dock Cut", "9.0", "North Reach", "10.0", "1", "South Reach", "14.0", "2", "Bar", "13.0"]
@@ -91,7 +90,7 @@ test "the map shows each depth and rank, and picks out the route to a berth" {
 test "a trip to two shoals can win back more than the sum of each" {
   play(() => {
     port = small_port()
-    _ = (port.doubt(port.bar, 10.0), port.doubt(port.south, 11.5))
+    _ = (port.doubt("Bar", 10.0), port.doubt("South Reach", 11.5))
     tab = port.pilot.open_tab("/")
     expect tab.texts(css(".shoal dd")) == ["2 berths", "3.5 m", "0 berths", "0.0 m"]
     tab.click("Survey South Reach")
@@ -109,9 +108,7 @@ test "a large port's map goes below the ranking, with its long names whole" {
     port = small_port()
     tab = port.pilot.open_tab("/")
     expect tab.count(css("figure + h2")) == 1
-    for i in 0..12 {
-      _ = port.office.send(Server.berths.add(port.bar, "{i} Woodchip Terminal East"))
-    }
+    for i in 0..12 { port.add_berth("Bar", "{i} Woodchip Terminal East") }
 
     wait(5s)
     expect tab.count(css("figure")) == 1 and tab.count(css(".requests + figure")) == 1
@@ -125,7 +122,7 @@ test "a desk that has lost the server says so, and then catches up" {
     port = small_port()
     tab = port.pilot.open_tab("/")
     tab.set_network(:offline)
-    _ = port.doubt(port.bar, 8.0)
+    _ = port.doubt("Bar", 8.0)
     wait(2m)
     expect tab.has_text(css("body"), "brought up to date")
     tab.set_network(:ok)

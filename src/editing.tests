@@ -8,33 +8,34 @@ import ./account { signed_in }
 import ./berths { BerthDetails }
 import ./channel { StretchDetails }
 import ./main { play }
-import ./small_port { SmallPort, small_port }
+import ./test_port { TestPort, small_port }
 
 with scenarios
 
-fn details_of(port: SmallPort, id: Str) -> StretchDetails {
-  stretch = port.chart().stretch(id) else panic("it isn't charted")
+fn details_of(port: TestPort, name: Str) -> StretchDetails {
+  stretch = port.stretch(name)
   StretchDetails { name: stretch.name, parent_id: stretch.parent_id, listed: stretch.listed }
 }
 
-fn moving(port: SmallPort, id: Str, parent_id: Text?) -> ExportCall<StretchDetails> {
-  seen = details_of(port, id)
+fn moving(port: TestPort, name: Str, parent: Str?) -> ExportCall<StretchDetails> {
+  (id, seen) = (port.stretch_id(name), details_of(port, name))
+  parent_id = parent.map(it => port.stretch_id(it))
   Server.channel.update(id, Edit.of(seen, StretchDetails { ..seen, parent_id }))
 }
 
-fn relisting(port: SmallPort, id: Str, listed: Depth) -> ExportCall<StretchDetails> {
-  seen = details_of(port, id)
+fn relisting(port: TestPort, name: Str, listed: Depth) -> ExportCall<StretchDetails> {
+  (id, seen) = (port.stretch_id(name), details_of(port, name))
   Server.channel.update(id, Edit.of(seen, StretchDetails { ..seen, listed }))
 }
 
-fn removing(port: SmallPort, id: Str) -> ExportCall<()> {
-  Server.channel.remove(id, Seen.of(details_of(port, id)))
+fn removing(port: TestPort, name: Str) -> ExportCall<()> {
+  Server.channel.remove(port.stretch_id(name), Seen.of(details_of(port, name)))
 }
 
 test "the office renames a stretch and lowers it, but can't raise it" with test_tabs {
   play(() => {
     port = small_port()
-    tab = port.office.open_tab("/channel/{port.north}")
+    tab = port.office.open_tab("/channel/{port.stretch_id("North Reach")}")
     tab.click("Edit")
     expect tab.is_disabled("Leads on from") and not tab.is_visible("Remove")
     tab.type("Name", "Ore Reach")
@@ -50,10 +51,10 @@ test "the office renames a stretch and lowers it, but can't raise it" with test_
 test "a form from before a survey can't put the old depth back" {
   play(() => {
     port = small_port()
-    stale = relisting(port, port.north, 11.5)
-    _ = port.survey(port.north, 10.0)
+    stale = relisting(port, "North Reach", 11.5)
+    _ = port.survey("North Reach", 10.0)
     expect port.office.send(stale) fails e and e.code == "changed_elsewhere"
-    expect port.surveyor.send(relisting(port, port.north, 11.5)) fails e and e.kind is :invalid
+    expect port.surveyor.send(relisting(port, "North Reach", 11.5)) fails e and e.kind is :invalid
     expect port.depths()[0] == 10.0
   })
 }
@@ -61,12 +62,12 @@ test "a form from before a survey can't put the old depth back" {
 test "only a surveyor can move or remove a stretch or a berth" {
   play(() => {
     port = small_port()
-    dock = BerthDetails { name: "Dry Dock", stretch_id: port.cut }
+    dock = BerthDetails { name: "Dry Dock", stretch_id: port.stretch_id("Dock Cut") }
     (dock_id, moved) =
-      (copy port.chart().berths[1].id, BerthDetails { ..dock, stretch_id: port.bar })
+      (copy port.chart().berths[1].id, BerthDetails { ..dock, stretch_id: port.stretch_id("Bar") })
     for person in [copy port.pilot, copy port.office, signed_in("admin")] {
-      expect person.send(moving(port, port.cut, none)) fails e and e.kind is :forbidden
-      expect person.send(removing(port, port.cut)) fails e and e.kind is :forbidden
+      expect person.send(moving(port, "Dock Cut", none)) fails e and e.kind is :forbidden
+      expect person.send(removing(port, "Dock Cut")) fails e and e.kind is :forbidden
       expect person.send(Server.berths.update(dock_id, Edit.of(dock, moved))) fails e
         and e.kind is :forbidden
       expect person.send(Server.berths.remove(dock_id, Seen.of(dock))) fails e
@@ -79,7 +80,7 @@ test "the office can't move a berth to deeper water by renaming it and listing i
     with test_tabs {
   play(() => {
     port = small_port()
-    _ = port.doubt(port.cut, 6.0)
+    _ = port.doubt("Dock Cut", 6.0)
     tab = port.office.open_tab("/berths/{port.chart().berths[1].id}")
     tab.click("Edit")
     tab.type("Name", "Spare")
@@ -92,7 +93,7 @@ test "the office can't move a berth to deeper water by renaming it and listing i
     expect port.chart().berths.map(it => "{it.name} {it.depth}")
       == ["Ore Quay 12.0", "Spare 6.0", "Oil Jetty 13.0"]
     expect tab.has_text(css("dialog"), "That used to be another place's name. Only a surveyor can")
-    _ = port.surveyor.send(Server.berths.add(port.bar, "Dry Dock"))
+    _ = port.surveyor.send(Server.berths.add(port.stretch_id("Bar"), "Dry Dock"))
   })
 }
 
@@ -100,7 +101,7 @@ test "a surveyor moves a stretch and a berth, and their depths follow the new ro
     with test_tabs {
   play(() => {
     port = small_port()
-    tab = port.surveyor.open_tab("/channel/{port.south}")
+    tab = port.surveyor.open_tab("/channel/{port.stretch_id("South Reach")}")
     tab.click("Edit")
     tab.type("Leads on from", "The open sea")
     tab.click("Save")
@@ -117,8 +118,8 @@ test "a surveyor moves a stretch and a berth, and their depths follow the new ro
 test "a stretch can't lead on from itself or from one beyond it" {
   play(() => {
     port = small_port()
-    for parent_id in [copy port.bar, copy port.cut] {
-      expect port.surveyor.send(moving(port, port.bar, parent_id)) fails e
+    for parent in ["Bar", "Dock Cut"] {
+      expect port.surveyor.send(moving(port, "Bar", parent)) fails e
         and e.message == "A stretch can't lead on from itself, or from one that lies beyond it."
     }
   })
@@ -128,7 +129,10 @@ test "of two moves at once that would make a circle, just one is saved" {
   play(() => {
     simulate(only: [], () => {
       port = small_port()
-      moves = [moving(port, port.north, port.south), moving(port, port.south, port.north)]
+      moves = [
+        moving(port, "North Reach", "South Reach"),
+        moving(port, "South Reach", "North Reach"),
+      ]
       replies = tasks.map_index(2, i => port.surveyor.post_call(moves[i]))
       expect replies.count(reply => reply.status() == 200) == 1
       expect replies.all(reply => reply.status() < 500)
@@ -140,18 +144,18 @@ test "a stretch is only removed once nothing depends on it, and its reports stay
     with test_tabs {
   play(() => {
     port = small_port()
-    _ = port.doubt(port.cut, 8.0)
-    expect port.surveyor.send(removing(port, each(copy port.bar, copy port.cut))) fails e
+    _ = port.doubt("Dock Cut", 8.0)
+    expect port.surveyor.send(removing(port, each("Bar", "Dock Cut"))) fails e
       and e.message == "Move or remove the stretches and berths beyond it first."
 
     tab = port.surveyor.open_tab("/berths/{port.chart().berths[1].id}")
     for step in ["Edit", "Remove", "Remove it"] { tab.click(step) }
     expect tab.texts(css("tbody a")) == ["Oil Jetty", "Ore Quay"]
-    expect port.surveyor.send(removing(port, port.cut)) fails e
+    expect port.surveyor.send(removing(port, "Dock Cut")) fails e
       and e.message == "It has open reports, which a survey has to close first."
 
-    _ = port.survey(port.cut, 8.5)
-    tab.visit("/channel/{port.cut}")
+    _ = port.survey("Dock Cut", 8.5)
+    tab.visit("/channel/{port.stretch_id("Dock Cut")}")
     for step in ["Edit", "Remove", "Remove it"] { tab.click(step) }
     expect tab.address() == "/channel" and port.chart().stretches.size == 3
     tab.visit("/reports/closed")

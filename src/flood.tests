@@ -5,8 +5,8 @@ import server/scenarios
 import ../share/depths { Depth }
 import ./main { play }
 import ./reports
-import ./small_port { SmallPort, small_port }
 import ./surveys
+import ./test_port { TestPort, small_port }
 import ./voiding
 
 with scenarios
@@ -14,10 +14,11 @@ with scenarios
 type FloodSize = Int where 2 <= it <= 99
 
 // The sizes of the calls that survey North Reach and then void that.
-fn sizes_sent(port: SmallPort) -> List<Int> {
-  entering = Server.surveys.enter(port.request(port.north), 11.0, Clock.now() - 1h)
+fn sizes_sent(port: TestPort) -> List<Int> {
+  entering = Server.surveys.enter(port.request("North Reach"), 11.0, Clock.now() - 1h)
   _ = port.surveyor.send(entering)
-  id = port.surveyor.send(Server.voiding.last_survey(port.north)) else panic("it has one now")
+  id = port.surveyor.send(Server.voiding.last_survey(port.stretch_id("North Reach")))
+    else panic("it has one now")
   voiding = Server.voiding.void(Seen.of(port.surveyor.send(Server.voiding.preview(id))), "A slip")
   port.surveyor.send(voiding)
   [entering.body.size, voiding.body.size]
@@ -29,10 +30,10 @@ test "what a survey and a voiding send only grows by the digits of their counts"
 ) {
   play(() => {
     port = small_port()
-    _ = (port.report(port.north), port.doubt(port.north, 10.0))
+    _ = (port.report("North Reach"), port.doubt("North Reach", 10.0))
     few = sizes_sent(port)
     for i in 0..count {
-      _ = if i % 2 == 0 { port.report(port.north) } else { port.doubt(port.north, 10.0) }
+      _ = if i % 2 == 0 { port.report("North Reach") } else { port.doubt("North Reach", 10.0) }
     }
 
     for i, size in sizes_sent(port) { expect size <= few[i] + 16 }
@@ -43,23 +44,23 @@ test "the previews count a very long list, and a stretch's page has its oldest" 
   set_time_limit(3m)
   play(() => {
     port = small_port()
-    for _ in 0..500 { _ = port.report(port.north) }
-    _ = (port.doubt(port.north, 8.0, ago: 5h), port.doubt(port.north, 10.0, ago: 30m))
-    tab = port.surveyor.open_tab("/survey/{port.north}")
+    for _ in 0..500 { _ = port.report("North Reach") }
+    _ = (port.doubt("North Reach", 8.0, ago: 5h), port.doubt("North Reach", 10.0, ago: 30m))
+    tab = port.surveyor.open_tab("/survey/{port.stretch_id("North Reach")}")
     tab.type("Least depth measured (m)", "11.5")
     tab.type("When was it measured?", "2027-03-01T08:00")
     expect tab.is_visible("There are 502, which is too many to list.")
     expect tab.texts(css(".report-counts .badge")) == ["501 will close", "1 will stay open"]
     expect tab.texts(css(".change")) == ["8.0 → 10.0 m", "8.0 → 9.0 m"]
 
-    _ = port.report(port.north)
+    _ = port.report("North Reach")
     scenarios.wait(5s)
     tab.click("Save survey")
     expect tab.has_text(css("body"), "has changed since") and port.open_reports().size == 503
     tab.click("Save survey")
     expect port.open_reports().size == 1
 
-    tab.visit("/channel/{port.north}")
+    tab.visit("/channel/{port.stretch_id("North Reach")}")
     tab.click("Void last survey")
     expect tab.is_visible("There are 502, which is too many to list.")
     expect tab.texts(css(".report-counts .badge"))
@@ -89,16 +90,17 @@ test "a survey is refused if one report has taken another's place" {
 
 fn check_after(changes: [Meanwhile]) {
   (port, at) = (small_port(), Clock.now() - 2h)
-  for stretch_id in [copy port.north, copy port.north, copy port.south, copy port.south] {
+  (north, south) = (port.stretch_id("North Reach"), port.stretch_id("South Reach"))
+  for stretch_id in [copy north, copy north, copy south, copy south] {
     _ = port.pilot.send(Server.reports.file(stretch_id, :at(at), none, "Mud"))
   }
 
-  (seen, shown) = (port.request(port.north), open_in_north(port))
+  (seen, shown) = (port.request("North Reach"), open_in_north(port))
   for change in changes {
     open = port.open_reports().sorted_by(it => it.id)
     match change {
       :file(is_here) => {
-        stretch_id = if is_here { port.north } else { port.south }
+        stretch_id = if is_here { north } else { south }
         _ = port.pilot.send(Server.reports.file(stretch_id, :at(at), none, "Mud"))
       }
       :withdraw(pick) => if open.get(pick) is some(it) and it.may_withdraw {
@@ -108,7 +110,7 @@ fn check_after(changes: [Meanwhile]) {
         port.office.send(port.assessing(it.id, 9.0))
       }
       :move(pick) => if open.get(pick) is some(it) {
-        to = if it.stretch_id == port.north { port.south } else { port.north }
+        to = if it.stretch_id == north { south } else { north }
         port.surveyor.send(Server.reports.move(Seen.of(it.assessment), to))
       }
     }
@@ -123,8 +125,6 @@ fn check_after(changes: [Meanwhile]) {
   }
 }
 
-fn open_in_north(port: SmallPort) -> List<(Text, Depth?)> {
-  port.open_reports()
-    .filter(it => it.stretch_id == port.north)
-    .map(it => (copy it.id, it.assessment.temporary))
+fn open_in_north(port: TestPort) -> List<(Text, Depth?)> {
+  port.reports_on("North Reach").map(it => (copy it.id, it.assessment.temporary))
 }

@@ -5,7 +5,7 @@ import server/scenarios { move_clock, wait }
 import ../share/ship_calls { CallDetails }
 import ./main { play }
 import ./reports
-import ./sample_port { sample_port }
+import ./test_port { sample_port }
 
 with scenarios, test_tabs
 

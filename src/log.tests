@@ -4,19 +4,19 @@ import server/scenarios
 import ./berths { BerthDetails }
 import ./channel { StretchDetails }
 import ./main { play }
-import ./small_port { small_port }
 import ./reports
+import ./test_port { small_port }
 
 with scenarios
 
 test "a stretch's page tells its own story, newest first" with test_tabs {
   play(() => {
     port = small_port()
-    id = port.doubt(port.cut, 8.0)
+    id = port.doubt("Dock Cut", 8.0)
     port.office.send(Server.reports.assess(Seen.of(port.assessment(id)), 7.5))
-    port.pilot.send(Server.reports.withdraw(port.report(port.cut)))
-    _ = (port.report(port.bar), port.survey(port.cut, 8.8))
-    tab = port.pilot.open_tab("/channel/{port.cut}")
+    port.pilot.send(Server.reports.withdraw(port.report("Dock Cut")))
+    _ = (port.report("Bar"), port.survey("Dock Cut", 8.8))
+    tab = port.pilot.open_tab("/channel/{port.stretch_id("Dock Cut")}")
     expect tab.texts(css(".log p")) == [
       "sam measured 8.8 m in Dock Cut, which was listed at 9.0 m, and closed 1 report",
       "pia withdrew a report on Dock Cut",
@@ -35,16 +35,22 @@ test "a stretch's page tells its own story, newest first" with test_tabs {
 test "each part of an edit gets a line, and a save that changes nothing gets none" {
   play(() => {
     port = small_port()
-    cut = StretchDetails { name: "Dock Cut", parent_id: port.north, listed: 9.0 }
-    moved = StretchDetails { name: "New Cut", parent_id: port.bar, listed: 8.5 }
+    cut_id = port.stretch_id("Dock Cut")
+    cut = StretchDetails {
+      name: "Dock Cut",
+      parent_id: port.stretch_id("North Reach"),
+      listed: 9.0,
+    }
+
+    moved = StretchDetails { name: "New Cut", parent_id: port.stretch_id("Bar"), listed: 8.5 }
     (dock_id, dock) =
-      (copy port.chart().berths[1].id, BerthDetails { name: "Dry Dock", stretch_id: port.cut })
-    slip = BerthDetails { name: "Slip", stretch_id: port.bar }
-    _ = port.surveyor.send(Server.channel.update(port.cut, Edit.of(cut, moved)))
-    _ = port.surveyor.send(Server.channel.update(port.cut, Edit.of(moved, moved)))
+      (copy port.chart().berths[1].id, BerthDetails { name: "Dry Dock", stretch_id: cut_id })
+    slip = BerthDetails { name: "Slip", stretch_id: port.stretch_id("Bar") }
+    _ = port.surveyor.send(Server.channel.update(cut_id, Edit.of(cut, moved)))
+    _ = port.surveyor.send(Server.channel.update(cut_id, Edit.of(moved, moved)))
     _ = port.surveyor.send(Server.berths.update(dock_id, Edit.of(dock, slip)))
     port.surveyor.send(Server.berths.remove(dock_id, Seen.of(slip)))
-    port.surveyor.send(Server.channel.remove(port.cut, Seen.of(moved)))
+    port.surveyor.send(Server.channel.remove(cut_id, Seen.of(moved)))
     expect port.pilot.send(Server.log.lines(none, none)).lines[..8].map(it => it.text) == [
       "removed New Cut",
       "removed the berth Slip",
@@ -61,12 +67,12 @@ test "each part of an edit gets a line, and a save that changes nothing gets non
 test "the log goes back page by page, for the port or for one stretch" with test_tabs {
   play(() => {
     port = small_port()
-    for _ in 0..50 { _ = port.report(port.bar) }
+    for _ in 0..50 { _ = port.report("Bar") }
     tab = port.pilot.open_tab("/log")
     expect tab.count(css(".log li")) == 50
     tab.click("Older lines")
     expect tab.count(css(".log li")) == 7
-    tab.visit("/channel/{port.bar}")
+    tab.visit("/channel/{port.stretch_id("Bar")}")
     tab.click("Older lines")
     expect tab.texts(css(".log p")) == ["olga added Bar, listed at 13.0 m"]
   })

@@ -3,21 +3,21 @@ import test_tabs { css }
 import server/scenarios
 import server/scenarios { wait }
 import ./main { play }
-import ./small_port { bar_and_quay }
+import ./test_port { bar_and_quay }
 
 with scenarios
 
 test "a sounding from before a lowering can't undo it, and one from after it can" {
   play(() => {
     port = bar_and_quay()
-    _ = port.report(port.bar, ago: 9 * 24h)
-    port.lower(port.bar, 7.0)
-    expect port.survey(port.bar, 12.0, ago: 8 * 24h).closed == 1
+    _ = port.report("Bar", ago: 9 * 24h)
+    port.lower("Bar", 7.0)
+    expect port.survey("Bar", 12.0, ago: 8 * 24h).closed == 1
     expect port.depths() == [7.0]
-    _ = port.survey(port.bar, 6.5, ago: 7 * 24h)
+    _ = port.survey("Bar", 6.5, ago: 7 * 24h)
     expect port.depths() == [6.5]
     wait(2m)
-    _ = port.survey(port.bar, 12.0, ago: 1m)
+    _ = port.survey("Bar", 12.0, ago: 1m)
     expect port.depths() == [12.0]
   })
 }
@@ -38,9 +38,9 @@ test "the form's preview and the log say which depth stands, and why" with test_
   (measured, change, why) = each(cases)
   play(() => {
     port = bar_and_quay()
-    _ = port.report(port.bar, ago: 9 * 24h)
-    port.lower(port.bar, 7.0)
-    tab = port.surveyor.open_tab("/survey/{port.bar}")
+    _ = port.report("Bar", ago: 9 * 24h)
+    port.lower("Bar", 7.0)
+    tab = port.surveyor.open_tab("/survey/{port.stretch_id("Bar")}")
     tab.type("Least depth measured (m)", measured)
     tab.type("When was it measured?", "2027-02-21T09:00")
     expect tab.texts(css(".ruling, .berth-preview li"))
@@ -59,9 +59,9 @@ test "the form's preview and the log say which depth stands, and why" with test_
 test "correcting a mistyped survey doesn't undo a lowering that it went below" {
   play(() => {
     port = bar_and_quay()
-    port.lower(port.bar, 7.0)
-    _ = port.survey(port.bar, 1.2)
-    _ = port.survey(port.bar, 12.0)
+    port.lower("Bar", 7.0)
+    _ = port.survey("Bar", 1.2)
+    _ = port.survey("Bar", 12.0)
     expect port.depths() == [7.0]
   })
 }

@@ -4,24 +4,19 @@ import test_tabs { BoundingBox, BrowserTab, css, open_blank_tab }
 import server/scenarios
 import ../share/chart { PlaceName }
 import ./account { sign_in_by_form }
-import ./berths
-import ./channel
 import ./main { play }
-import ./sample_port { sample_port }
 import ./ships
-import ./small_port { bar_and_quay, small_port }
+import ./test_port { bar_and_quay, sample_port, small_port }
 
 with scenarios, test_tabs
 
 test "places whose names begin alike each have their whole name, beside their depth" {
   play(() => {
     port = bar_and_quay()
-    east =
-      port.office.send(Server.channel.add_stretch(port.bar, "Northern Approach Channel East", 9.0))
-    west =
-      port.office.send(Server.channel.add_stretch(port.bar, "Northern Approach Channel West", 11.0))
-    _ = port.office.send(Server.berths.add(east, "Container Terminal 1"))
-    _ = port.office.send(Server.berths.add(west, "Container Terminal 2"))
+    port.add_stretch("Bar", "Northern Approach Channel East", 9.0)
+    port.add_stretch("Bar", "Northern Approach Channel West", 11.0)
+    port.add_berth("Northern Approach Channel East", "Container Terminal 1")
+    port.add_berth("Northern Approach Channel West", "Container Terminal 2")
     tab = port.pilot.open_tab("/")
     expect tab.texts(css(".berth text"))
       == ["Quay", "12.0 m", "Container Terminal 1", "9.0 m", "Container Terminal 2", "11.0 m"]
@@ -57,11 +52,12 @@ test "whatever the names, each is whole and on the map, and touches nothing else
   names = patterns.map(pattern => name_of(pattern, length))
   play(() => {
     port = bar_and_quay()
-    var ids: List<Text> = [copy port.bar]
+    var parents: List<Text> = ["Bar"]
     for i, name in names {
-      id = port.office.send(Server.channel.add_stretch(ids[i / 2], name, 10.8))
-      _ = (port.office.send(Server.berths.add(id, name)), port.report(id))
-      ids.push(id)
+      port.add_stretch(parents[i / 2], name, 10.8)
+      port.add_berth(name, name)
+      _ = port.report(name)
+      parents.push(name)
     }
 
     tab = port.pilot.open_tab("/")
@@ -86,8 +82,7 @@ test "on a phone, the map opens with names that can be read, and pans to every b
   play(() => {
     port = sample_port()
     _ = (port.add(port.maren()), port.add(port.birk()), port.add(port.tern()))
-    cut = port.stretch_id("Dock Cut")
-    for i in 0..more_berths { _ = port.office.send(Server.berths.add(cut, "Pontoon {i}")) }
+    for i in 0..more_berths { port.add_berth("Dock Cut", "Pontoon {i}") }
     tab = phone_at("/ships", width, height)
     expect tab.texts(css(".verdict")) == ["Held", "Unconfirmed", "Held"]
     expect not tab.overflows_horizontally(css("html"))
@@ -106,8 +101,7 @@ test "on a phone, the map opens with all of the stretch to survey first in view"
   (width, height, more_berths) = each(cases)
   play(() => {
     port = sample_port()
-    cut = port.stretch_id("Dock Cut")
-    for i in 0..more_berths { _ = port.office.send(Server.berths.add(cut, "Pontoon {i}")) }
+    for i in 0..more_berths { port.add_berth("Dock Cut", "Pontoon {i}") }
     tab = phone_at("/", width, height)
     expect shows(tab, "Heron Bend") and name_size(tab) >= 11.0
 
@@ -133,7 +127,7 @@ test "on a phone, the map opens at the sea if nothing is in doubt, and a report 
     tab = phone_at("/", 390, 844)
     sea = corner(tab)
     expect sea.0 == 0.0 and name_size(tab) >= 11.0
-    _ = port.doubt(port.cut, 8.0)
+    _ = port.doubt("Dock Cut", 8.0)
     scenarios.wait(5s)
     expect tab.texts(css(".shoal h3")) == ["Dock Cut"] and corner(tab) == sea
   })
@@ -154,7 +148,7 @@ test "once the map is open, only the person pans it" {
     expect tab.texts(css(".shoal h3"))[0] == "Heron Bend" and corner(tab) == place
 
     // This makes the drawing larger.
-    _ = port.office.send(Server.berths.add(port.stretch_id("Dock Cut"), "W".repeat(40)))
+    port.add_berth("Dock Cut", "W".repeat(40))
     scenarios.wait(5s)
     expect corner(tab) == place
   })

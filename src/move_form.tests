@@ -7,8 +7,8 @@ import ./account { signed_in }
 import ./channel { StretchDetails }
 import ./main { play }
 import ./reports
-import ./sample_port { SamplePort, sample_port }
 import ./surveys
+import ./test_port { TestPort, sample_port }
 import ./voiding
 
 with scenarios, test_tabs
@@ -30,7 +30,7 @@ fn first_card(tab: BrowserTab) -> List<Text> {
   tab.texts(css(".report:first-child :is(h3, .moved)"))
 }
 
-fn moves(port: SamplePort) -> List<Text> {
+fn moves(port: TestPort) -> List<Text> {
   port.log().filter(line => line.contains("moved a report"))
 }
 

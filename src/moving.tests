@@ -8,12 +8,12 @@ import ./channel { StretchDetails }
 import ./log
 import ./main { play }
 import ./reports
-import ./sample_port { SamplePort, sample_port }
+import ./test_port { TestPort, sample_port }
 
 with scenarios
 
 // Gives the reason that the call is refused, once it's been seen to change nothing.
-fn refusal(port: SamplePort, person: TestClient, call: ExportCall<()>) -> Text {
+fn refusal(port: TestPort, person: TestClient, call: ExportCall<()>) -> Text {
   before = (port.chart(), port.office.send(Server.reports.open()), port.log())
   person.send(call) catch e {
     expect (port.chart(), port.office.send(Server.reports.open()), port.log()) == before
@@ -23,7 +23,7 @@ fn refusal(port: SamplePort, person: TestClient, call: ExportCall<()>) -> Text {
   "It was accepted."
 }
 
-fn history(port: SamplePort, stretch: Str) -> List<Text> {
+fn history(port: TestPort, stretch: Str) -> List<Text> {
   port.pilot.send(Server.log.lines(port.stretch_id(stretch), none)).lines.map(it => it.text)
 }
 

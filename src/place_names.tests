@@ -11,8 +11,8 @@ import ./channel { StretchDetails }
 import ./main { play }
 import ./port { read_chart }
 import ./roles { Role }
-import ./sample_port { sample_port }
 import ./state { Berth, Stretch }
+import ./test_port { sample_port }
 
 const look_alikes: List<PlaceName> = [
   "Dry Dock\u{2800}",

@@ -5,7 +5,7 @@ import server/scenarios
 import server/scenarios { wait }
 import ../share/ship_calls { CallDetails }
 import ./main { play }
-import ./sample_port { sample_port }
+import ./test_port { sample_port }
 
 with scenarios, test_tabs
 

@@ -4,7 +4,7 @@ import server/scenarios
 import server/scenarios { move_clock, wait }
 import ./account { sign_in_by_form }
 import ./main { play, play_in_zone }
-import ./small_port { small_port }
+import ./test_port { small_port }
 
 with scenarios
 
@@ -32,7 +32,7 @@ test "a pilot reports from another time zone, and the office sees it at once" wi
 test "a report that's dated ahead is explained, and what was typed stays" with test_tabs {
   play(() => {
     port = small_port()
-    tab = port.pilot.open_tab("/reports/new?stretch={port.cut}")
+    tab = port.pilot.open_tab("/reports/new?stretch={port.stretch_id("Dock Cut")}")
     expect tab.value("When did you notice it?") == ""
     tab.type("When did you notice it?", "2027-03-02T08:00")
     tab.type("What did you notice?", "Touched bottom")
@@ -50,7 +50,7 @@ test "a report that's dated ahead is explained, and what was typed stays" with t
 test "a form that has been left open doesn't date its report back" with test_tabs {
   play(() => {
     port = small_port()
-    tab = port.pilot.open_tab("/reports/new?stretch={port.cut}")
+    tab = port.pilot.open_tab("/reports/new?stretch={port.stretch_id("Dock Cut")}")
     wait(10m + 10s)
     tab.type("What did you notice?", "Touched bottom")
     tab.click("Send report")
@@ -62,11 +62,11 @@ test "a form that has been left open doesn't date its report back" with test_tab
 test "a page whose time is behind doesn't let an earlier survey close its report" with test_tabs {
   play(() => {
     port = small_port()
-    tab = port.pilot.open_tab("/reports/new?stretch={port.cut}")
+    tab = port.pilot.open_tab("/reports/new?stretch={port.stretch_id("Dock Cut")}")
     move_clock(20m)
     tab.type("What did you notice?", "Touched bottom just now")
     tab.click("Send report")
-    tally = port.survey(port.cut, 9.0, ago: 10m)
+    tally = port.survey("Dock Cut", 9.0, ago: 10m)
     expect (tally.closed, tally.still_open) == (0, 1)
   })
 }
@@ -76,13 +76,13 @@ test "a survey from before the clocks went back doesn't close a report from afte
   play_in_zone("Europe/Berlin", () => {
     (port, phone) = (small_port(), open_blank_tab())
     phone.set_time_zone("Europe/Berlin")
-    phone.visit("/reports/new?stretch={port.cut}")
+    phone.visit("/reports/new?stretch={port.stretch_id("Dock Cut")}")
     sign_in_by_form(phone, "pia", "a-password")
     phone.type("When did you notice it?", "2026-10-25T02:15")
     phone.type("What did you notice?", "Touched bottom, just after the clocks went back")
     phone.click("Send report")
     measured_at = time.parse("2026-10-25T02:40:00+02:00") else panic("that's a time")
-    tally = port.survey(port.cut, 9.0, ago: Clock.now() - measured_at)
+    tally = port.survey("Dock Cut", 9.0, ago: Clock.now() - measured_at)
     expect (tally.closed, tally.still_open) == (0, 1)
   })
 }
@@ -90,7 +90,7 @@ test "a survey from before the clocks went back doesn't close a report from afte
 test "a report from a device whose clock is a little fast is dated when it arrived" {
   play(() => {
     port = small_port()
-    _ = port.report(port.bar, ago: -3m)
+    _ = port.report("Bar", ago: -3m)
     expect port.open_reports()[0].noticed_at <= Clock.now()
   })
 }
@@ -98,7 +98,7 @@ test "a report from a device whose clock is a little fast is dated when it arriv
 test "a report is filed once, whatever the network does" with test_tabs {
   play(() => {
     port = small_port()
-    tab = port.pilot.open_tab("/reports/new?stretch={port.bar}")
+    tab = port.pilot.open_tab("/reports/new?stretch={port.stretch_id("Bar")}")
     tab.type("What did you notice?", "Touched bottom")
     tab.set_network(each(:lost_request(1), :lost_reply(1), :repeat(5s)))
     tab.click("Send report")
@@ -110,7 +110,7 @@ test "a report is filed once, whatever the network does" with test_tabs {
 test "only whoever filed a report can withdraw it, and it stays on record" with test_tabs {
   play(() => {
     port = small_port()
-    id = port.report(port.bar)
+    id = port.report("Bar")
     expect not port.surveyor.open_tab("/reports").is_visible("Withdraw")
     expect port.surveyor.send(Server.reports.withdraw(id)) fails e
       and e.message == "Only the person who filed a report can withdraw it."
@@ -127,7 +127,7 @@ test "only whoever filed a report can withdraw it, and it stays on record" with 
 test "the second page of closed reports starts where the first ends, and has no open one" {
   play(() => {
     port = small_port()
-    ids = List.filled_by(33, _ => port.report(port.bar))
+    ids = List.filled_by(33, _ => port.report("Bar"))
     for id in ids[1..] { port.pilot.send(Server.reports.withdraw(id)) }
     first = port.pilot.send(Server.reports.closed(none))
     second = port.pilot.send(Server.reports.closed(first.next))

@@ -13,10 +13,9 @@ import ./port
 import ./reports
 import ./roles { Role }
 import ./sample
-import ./sample_port { sample_port }
 import ./ships
-import ./small_port { small_port }
 import ./surveys
+import ./test_port { sample_port, small_port }
 import ./times { tab_in }
 import ./voiding
 
@@ -158,8 +157,8 @@ test "no screen gives a berth's depth without warning of a report that isn't cou
   set_time_limit(2m)
   play(() => {
     small = small_port()
-    _ = small.survey(small.cut, 9.0)
-    _ = small.report(each(copy small.bar, copy small.cut))
+    _ = small.survey("Dock Cut", 9.0)
+    _ = small.report(each("Bar", "Dock Cut"))
     _ = expect_a_ship(small.chart().berths[1], small.surveyor)
     tab = small.surveyor.open_tab("/")
     unwarned = screens_about(small.chart().berths[1], small.surveyor).filter(path => {
@@ -181,7 +180,7 @@ test "every screen warns once it has lost the server, and none says Clear" {
   set_time_limit(3m)
   play(() => {
     small = small_port()
-    _ = (small.survey(small.north, 9.0, ago: 2h), small.survey(small.north, 12.0))
+    _ = (small.survey("North Reach", 9.0, ago: 2h), small.survey("North Reach", 12.0))
     berth = copy small.chart().berths[0]
     _ = expect_a_ship(berth, small.surveyor)
     (tab, paths) = (small.surveyor.open_tab("/log"), screens_about(berth, small.surveyor))
@@ -213,8 +212,8 @@ test "every screen gives its times in the port's zone, whatever the device's is"
   device = each("Pacific/Pago_Pago", "Europe/Berlin")
   play_in_zone("Asia/Kathmandu", () => {
     small = small_port()
-    _ = small.report(small.cut, ago: 30h)
-    _ = (small.survey(small.cut, 9.0, ago: 12h), small.report(small.cut, ago: 150m))
+    _ = small.report("Dock Cut", ago: 30h)
+    _ = (small.survey("Dock Cut", 9.0, ago: 12h), small.report("Dock Cut", ago: 150m))
     add_calls(small.chart().berths[1], small.surveyor)
     (local, abroad) = (tab_in("Asia/Kathmandu", "sam"), tab_in(device, "sam"))
     for path in screens_about(small.chart().berths[1], small.surveyor) {
@@ -238,7 +237,7 @@ test "every screen gives its times in the port's zone, whatever the device's is"
       }
     }
 
-    abroad.visit("/channel/{small.cut}")
+    abroad.visit("/channel/{small.stretch_id("Dock Cut")}")
     expect abroad.texts(css(".stats dd"))[2] == "Mar 1, 2027"
   })
 }

@@ -7,7 +7,7 @@ import ./account { signed_in }
 import ./berths { BerthDetails }
 import ./main { play }
 import ./roles { Role }
-import ./sample_port { sample_port }
+import ./test_port { sample_port }
 
 with scenarios
 

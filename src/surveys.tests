@@ -5,16 +5,20 @@ import server/scenarios { kill, start, wait }
 import ./account { signed_in }
 import ./main { play }
 import ./people { invited }
-import ./small_port { small_port }
 import ./reports
+import ./test_port { small_port }
 
 with scenarios
 
 test "a survey lists its depth, and closes every earlier report on its own stretch" {
   play(() => {
     port = small_port()
-    _ = (port.doubt(port.north, 10.0), port.report(port.north), port.doubt(port.south, 11.0))
-    expect port.survey(port.north, 12.6) == Tally { closed: 2, still_open: 0 }
+    _ = (
+      port.doubt("North Reach", 10.0),
+      port.report("North Reach"),
+      port.doubt("South Reach", 11.0),
+    )
+    expect port.survey("North Reach", 12.6) == Tally { closed: 2, still_open: 0 }
     expect port.depths() == [12.6, 9.0, 11.0]
     expect port.open_reports().map(it => it.stretch_name) == ["South Reach"]
   })
@@ -23,8 +27,8 @@ test "a survey lists its depth, and closes every earlier report on its own stret
 test "a survey can find less water than anyone feared" {
   play(() => {
     port = small_port()
-    _ = port.doubt(port.north, 10.0)
-    _ = port.survey(port.north, 8.2)
+    _ = port.doubt("North Reach", 10.0)
+    _ = port.survey("North Reach", 8.2)
     expect port.depths() == [8.2, 8.2, 13.0]
   })
 }
@@ -32,9 +36,9 @@ test "a survey can find less water than anyone feared" {
 test "what counts is when something was noticed, and not when it was reported" {
   play(() => {
     port = small_port()
-    later = port.doubt(port.north, 11.0, ago: 30m)
-    _ = port.doubt(port.north, 10.0, ago: 5h)
-    expect port.survey(port.north, 12.5, ago: 1h) == Tally { closed: 1, still_open: 1 }
+    later = port.doubt("North Reach", 11.0, ago: 30m)
+    _ = port.doubt("North Reach", 10.0, ago: 5h)
+    expect port.survey("North Reach", 12.5, ago: 1h) == Tally { closed: 1, still_open: 1 }
     expect port.open_reports().map(it => it.id) == [later]
     expect port.depths()[0] == 11.0
   })
@@ -43,10 +47,10 @@ test "what counts is when something was noticed, and not when it was reported" {
 test "a report from the very time of the measurement stays open" {
   play(() => {
     port = small_port()
-    _ = port.report(port.north)
+    _ = port.report("North Reach")
     noticed_at = port.open_reports()[0].noticed_at
     for (measured_at, closed) in [(noticed_at, 0), (noticed_at + 1ms, 1)] {
-      entering = Server.surveys.enter(port.request(port.north), 12.0, measured_at)
+      entering = Server.surveys.enter(port.request("North Reach"), 12.0, measured_at)
       expect port.surveyor.send(entering).closed == closed
     }
   })
@@ -55,11 +59,11 @@ test "a report from the very time of the measurement stays open" {
 test "an older measurement is refused, and the same one can be corrected" {
   play(() => {
     (port, at) = (small_port(), Clock.now() - 1h)
-    _ = port.surveyor.send(Server.surveys.enter(port.request(port.north), 10.1, at))
-    expect port.survey(port.north, 12.5, ago: 2h) fails e
+    _ = port.surveyor.send(Server.surveys.enter(port.request("North Reach"), 10.1, at))
+    expect port.survey("North Reach", 12.5, ago: 2h) fails e
       and e.message
         == "This stretch has been measured since then, and the later measurement stands."
-    _ = port.surveyor.send(Server.surveys.enter(port.request(port.north), 11.1, at))
+    _ = port.surveyor.send(Server.surveys.enter(port.request("North Reach"), 11.1, at))
     expect port.depths()[0] == 11.1
   })
 }
@@ -67,8 +71,8 @@ test "an older measurement is refused, and the same one can be corrected" {
 test "a measurement can't be dated ahead, to close a report that it came before" {
   play(() => {
     port = small_port()
-    _ = port.report(port.north, ago: 0s)
-    expect port.survey(port.north, 12.0, ago: each(-1m, -24h * 365_000)) fails e
+    _ = port.report("North Reach", ago: 0s)
+    expect port.survey("North Reach", 12.0, ago: each(-1m, -24h * 365_000)) fails e
       and e.message == "That time hasn't come yet."
     expect port.open_reports().size == 1
   })
@@ -77,7 +81,7 @@ test "a measurement can't be dated ahead, to close a report that it came before"
 test "nobody but a surveyor can enter a survey" {
   play(() => {
     port = small_port()
-    entering = Server.surveys.enter(port.request(port.north), 12.9, Clock.now() - 1h)
+    entering = Server.surveys.enter(port.request("North Reach"), 12.9, Clock.now() - 1h)
     for person in [copy port.pilot, copy port.office, signed_in("admin")] {
       expect person.send(entering) fails e and e.message == "Only a surveyor can enter a survey."
     }
@@ -87,9 +91,9 @@ test "nobody but a surveyor can enter a survey" {
 test "a survey is entered once, even if it's sent again after the server is killed" {
   play(() => {
     port = small_port()
-    _ = port.doubt(port.north, 10.0)
+    _ = port.doubt("North Reach", 10.0)
     same_call = port.surveyor.with_header("idempotency-key", "first-survey")
-    entering = Server.surveys.enter(port.request(port.north), 11.8, Clock.now() - 1h)
+    entering = Server.surveys.enter(port.request("North Reach"), 11.8, Clock.now() - 1h)
     _ = same_call.send(entering)
     kill()
     start([])
@@ -101,8 +105,8 @@ test "a survey is entered once, even if it's sent again after the server is kill
 test "a survey is saved whole or not at all, even if the server crashes or its disk fails" {
   play(() => {
     port = small_port()
-    _ = (port.doubt(port.north, 10.0), port.doubt(port.north, 8.0))
-    entering = Server.surveys.enter(port.request(port.north), 11.8, Clock.now() - 1h)
+    _ = (port.doubt("North Reach", 10.0), port.doubt("North Reach", 8.0))
+    entering = Server.surveys.enter(port.request("North Reach"), 11.8, Clock.now() - 1h)
     _ = simulate(() => port.surveyor.post_call(entering))
     outcome = (port.depths()[0], port.open_reports().size)
     expect outcome == (8.0, 2) or outcome == (11.8, 0)
@@ -113,12 +117,13 @@ test "of two surveys and a new report at once, one survey at most is saved, and 
   play(() => {
     simulate(only: [], () => {
       port = small_port()
-      _ = port.doubt(port.north, 10.0)
-      (seen, at, tom) = (port.request(port.north), Clock.now() - 1h, invited("tom", :surveyor).0)
+      _ = port.doubt("North Reach", 10.0)
+      (seen, at, tom) = (port.request("North Reach"), Clock.now() - 1h, invited("tom", :surveyor).0)
+      reporting = Server.reports.file(seen.value.stretch_id, :at(at + 5m), none, "Later")
       replies = tasks.map_index(3, i => match i {
         0 => port.surveyor.post_call(Server.surveys.enter(seen, 11.1, at))
         1 => tom.post_call(Server.surveys.enter(seen, 11.2, at))
-        else => port.pilot.post_call(Server.reports.file(port.north, :at(at + 5m), none, "Later"))
+        else => port.pilot.post_call(reporting)
       })
 
       expected: Depth = match replies.map(reply => reply.status() == 200) {
@@ -136,7 +141,7 @@ test "of two surveys and a new report at once, one survey at most is saved, and 
 test "a surveyor who is demoted with the form open can't save it" {
   play(() => {
     (port, (tom, tom_id)) = (small_port(), invited("tom", :surveyor))
-    entering = Server.surveys.enter(port.request(port.north), 12.9, Clock.now() - 1h)
+    entering = Server.surveys.enter(port.request("North Reach"), 12.9, Clock.now() - 1h)
     signed_in("admin").send(Server.people.set_role(tom_id, :office))
     expect tom.send(entering) fails e and e.message == "Only a surveyor can enter a survey."
   })
@@ -147,9 +152,9 @@ test "a surveyor who is demoted with the form open can't save it" {
 test "the form shows what a survey would do, and saving it does that" with test_tabs {
   play(() => {
     port = small_port()
-    _ = (port.doubt(port.north, 8.0, ago: 5h), port.doubt(port.north, 11.0, ago: 30m))
-    _ = (port.doubt(port.north, 11.5, ago: 20m), port.report(port.south))
-    tab = port.surveyor.open_tab("/survey/{port.north}")
+    _ = (port.doubt("North Reach", 8.0, ago: 5h), port.doubt("North Reach", 11.0, ago: 30m))
+    _ = (port.doubt("North Reach", 11.5, ago: 20m), port.report("South Reach"))
+    tab = port.surveyor.open_tab("/survey/{port.stretch_id("North Reach")}")
     expect tab.value("When was it measured?") == ""
     expect tab.texts(css(".berth-preview li")) == ["Ore Quay 8.0 m", "Dry Dock 8.0 m"]
 
@@ -172,8 +177,8 @@ test "the form shows what a survey would do, and saving it does that" with test_
 test "the form's berths are warned of a report on the way that isn't counted yet" with test_tabs {
   play(() => {
     port = small_port()
-    _ = (port.doubt(port.north, 10.0), port.report(port.cut))
-    tab = port.surveyor.open_tab("/survey/{port.north}")
+    _ = (port.doubt("North Reach", 10.0), port.report("Dock Cut"))
+    tab = port.surveyor.open_tab("/survey/{port.stretch_id("North Reach")}")
     expect tab.texts(css(".berth-preview li"))
       == ["Ore Quay 10.0 m", "Dry Dock Report not counted yet 9.0 m"]
   })
@@ -182,12 +187,12 @@ test "the form's berths are warned of a report on the way that isn't counted yet
 test "a surveyor is stopped once if a report arrives while they fill in the form" with test_tabs {
   play(() => {
     port = small_port()
-    _ = port.doubt(port.north, 10.0)
+    _ = port.doubt("North Reach", 10.0)
     tab = port.surveyor.open_tab("/reports")
     tab.click("Enter survey")
     tab.type("Least depth measured (m)", "11.9")
     tab.type("When was it measured?", "2027-03-01T08:00")
-    _ = port.report(port.north, ago: 3h)
+    _ = port.report("North Reach", ago: 3h)
     wait(5s)
     tab.click("Save survey")
     expect tab.has_text(css("body"), "has changed since") and port.open_reports().size == 2
@@ -199,12 +204,12 @@ test "a surveyor is stopped once if a report arrives while they fill in the form
 test "a report that overtakes a slow survey isn't closed unseen" with test_tabs {
   play(() => {
     port = small_port()
-    tab = port.surveyor.open_tab("/survey/{port.north}")
+    tab = port.surveyor.open_tab("/survey/{port.stretch_id("North Reach")}")
     tab.type("Least depth measured (m)", "11.9")
     tab.type("When was it measured?", "2027-03-01T08:00")
     tab.set_network(:late_request(2s))
     tab.click("Save survey")
-    _ = port.report(port.north, ago: 3h)
+    _ = port.report("North Reach", ago: 3h)
     wait(10s)
     expect tab.has_text(css("body"), "changed since") and port.open_reports().size == 1
   })
@@ -213,7 +218,7 @@ test "a report that overtakes a slow survey isn't closed unseen" with test_tabs 
 test "a depth that's out of range or too fine is explained" with test_tabs {
   play(() => {
     port = small_port()
-    tab = port.surveyor.open_tab("/survey/{port.north}")
+    tab = port.surveyor.open_tab("/survey/{port.stretch_id("North Reach")}")
     tab.type("When was it measured?", "2027-03-01T08:00")
     for (typed, reason) in [
       ("119", "Enter a depth from 0.0 to 99.9 meters."),
@@ -231,10 +236,10 @@ test "a depth that's out of range or too fine is explained" with test_tabs {
 test "the office isn't offered the survey form, and is told why if it opens that" with test_tabs {
   play(() => {
     port = small_port()
-    _ = port.report(port.north)
+    _ = port.report("North Reach")
     tab = port.office.open_tab("/reports")
     expect not tab.is_visible("Enter survey")
-    tab.visit("/survey/{port.north}")
+    tab.visit("/survey/{port.stretch_id("North Reach")}")
     expect tab.is_visible("Only a surveyor can enter a survey.")
   })
 }

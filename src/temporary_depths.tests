@@ -6,7 +6,7 @@ import ../share/depths { Depth }
 import ./account { signed_in }
 import ./main { play }
 import ./reports
-import ./small_port { bar_and_quay, small_port }
+import ./test_port { bar_and_quay, small_port }
 
 with scenarios
 
@@ -14,7 +14,9 @@ test "a report only warns until it has a temporary depth, which then limits the 
     with test_tabs {
   play(() => {
     port = small_port()
-    _ = port.pilot.send(Server.reports.file(port.north, :at(Clock.now() - 1h), 10.4, "Mud"))
+    _ = port.pilot.send(
+      Server.reports.file(port.stretch_id("North Reach"), :at(Clock.now() - 1h), 10.4, "Mud")
+    )
     (berths, desk) = (port.pilot.open_tab("/berths"), port.office.open_tab("/reports"))
     expect berths.texts(css("tbody tr")) == [
       "Dry Dock 9.0 m 9.0 m Dock Cut Report not counted yet",
@@ -38,7 +40,7 @@ test "a fresh report warns on every screen, though another on its stretch has a 
     with test_tabs {
   play(() => {
     port = small_port()
-    _ = (port.doubt(port.north, 10.0), port.report(port.north), port.report(port.north))
+    _ = (port.doubt("North Reach", 10.0), port.report("North Reach"), port.report("North Reach"))
     tab = port.pilot.open_tab("/")
     expect tab.has_text(css(".alert"), "2 reports have no temporary depth yet")
     expect tab.texts(css(".shoal .badge")) == ["Needs a temporary depth"]
@@ -56,7 +58,7 @@ test "a fresh report warns on every screen, though another on its stretch has a 
     expect tab.texts(css(".profile li"))
       == ["13.0 m Bar", "10.0 m North Reach listed 12.0 m Shallowest New report"]
 
-    tab.visit("/channel/{port.bar}")
+    tab.visit("/channel/{port.stretch_id("Bar")}")
     expect tab.texts(css(".berths-beyond li:has(.danger) a")) == ["Ore Quay", "Dry Dock"]
   })
 }
@@ -64,9 +66,9 @@ test "a fresh report warns on every screen, though another on its stretch has a 
 test "the smallest of a stretch's temporary depths counts, whichever came first" {
   play(() => {
     port = small_port()
-    _ = port.doubt(port.bar, 11.5)
-    _ = port.doubt(port.bar, 8.5)
-    _ = port.doubt(port.bar, 12.5)
+    _ = port.doubt("Bar", 11.5)
+    _ = port.doubt("Bar", 8.5)
+    _ = port.doubt("Bar", 12.5)
     expect port.depths() == [8.5, 8.5, 8.5]
   })
 }
@@ -74,7 +76,7 @@ test "the smallest of a stretch's temporary depths counts, whichever came first"
 test "the office can lower a temporary depth, and only a surveyor can raise one" with test_tabs {
   play(() => {
     port = small_port()
-    id = port.doubt(port.south, 11.0)
+    id = port.doubt("South Reach", 11.0)
     tab = port.office.open_tab("/reports")
     tab.click("Change temporary depth")
     tab.type("New temporary depth (m)", "11.1")
@@ -94,7 +96,7 @@ test "the office can lower a temporary depth, and only a surveyor can raise one"
 test "only a surveyor can give a report a depth that's deeper than its reading" {
   play(() => {
     port = bar_and_quay()
-    id = port.report(port.bar, reading: 5.0)
+    id = port.report("Bar", reading: 5.0)
     for person in [copy port.office, signed_in("admin")] {
       expect person.send(port.assessing(id, 5.1)) fails e
         and e.message == "Only a surveyor can set a depth deeper than the reading of 5.0 m."
@@ -105,8 +107,8 @@ test "only a surveyor can give a report a depth that's deeper than its reading" 
     port.office.send(port.assessing(id, 10.0))
     expect port.depths() == [10.0]
 
-    port.office.send(port.assessing(port.report(port.bar, reading: 5.0), 5.0))
-    port.office.send(port.assessing(port.report(port.bar), 12.0))
+    port.office.send(port.assessing(port.report("Bar", reading: 5.0), 5.0))
+    port.office.send(port.assessing(port.report("Bar"), 12.0))
     expect port.depths() == [5.0]
   })
 }
@@ -115,7 +117,7 @@ test "the form names the reading that the office can't overrule, and the warning
     with test_tabs {
   play(() => {
     port = bar_and_quay()
-    _ = port.report(port.bar, reading: 5.0)
+    _ = port.report("Bar", reading: 5.0)
     tab = port.office.open_tab("/reports")
     tab.type("Temporary depth (m)", "12.0")
     tab.click("Set depth")
@@ -129,7 +131,7 @@ test "a pilot can't set a temporary depth, or get rid of one by withdrawing the 
     with test_tabs {
   play(() => {
     port = small_port()
-    id = port.doubt(port.south, 11.0)
+    id = port.doubt("South Reach", 11.0)
     expect port.pilot.open_tab("/reports").count(css(".report button")) == 0
     expect port.pilot.send(Server.reports.assess(Seen.of(port.assessment(id)), 9.0)) fails e
       and e.message == "Only the survey office can set a temporary depth."
@@ -141,7 +143,7 @@ test "a pilot can't set a temporary depth, or get rid of one by withdrawing the 
 test "a surveyor whose screen is behind doesn't raise a depth without knowing" {
   play(() => {
     port = small_port()
-    id = port.report(port.south)
+    id = port.report("South Reach")
     seen = port.assessment(id)
     port.office.send(Server.reports.assess(Seen.of(seen), 10.0))
     expect port.surveyor.send(Server.reports.assess(Seen.of(seen), 11.0)) fails e
@@ -153,7 +155,7 @@ test "a surveyor whose screen is behind doesn't raise a depth without knowing" {
 test "a report that has been withdrawn can't be given a depth" {
   play(() => {
     port = small_port()
-    id = port.report(port.south)
+    id = port.report("South Reach")
     seen = port.assessment(id)
     port.pilot.send(Server.reports.withdraw(id))
     expect port.office.send(Server.reports.assess(Seen.of(seen), 10.0)) fails e
@@ -165,10 +167,12 @@ test "reports that need a depth come first, each with a suggestion that could be
     with test_tabs {
   play(() => {
     port = small_port()
-    _ = port.doubt(port.south, 11.0, ago: 9h)
+    _ = port.doubt("South Reach", 11.0, ago: 9h)
     cases: [(Depth, Str)] = [(9.6, "9.0"), (0.2, "0.0")]
     (reading, suggested) = each(cases)
-    _ = port.pilot.send(Server.reports.file(port.cut, :at(Clock.now() - 1h), reading, "Mud"))
+    _ = port.pilot.send(
+      Server.reports.file(port.stretch_id("Dock Cut"), :at(Clock.now() - 1h), reading, "Mud")
+    )
     tab = port.office.open_tab("/reports")
     expect tab.texts(css(".report h3")) == ["Dock Cut", "South Reach"]
     expect tab.value("Temporary depth (m)") == suggested

@@ -8,7 +8,7 @@ import server/scenarios
 import ./account { sign_in_by_form }
 import ./channel
 import ./main { play, play_in_zone }
-import ./small_port { bar_and_quay, small_port }
+import ./test_port { bar_and_quay, small_port }
 
 with scenarios, test_tabs
 
@@ -26,10 +26,10 @@ test "a survey that's typed on a laptop in another zone doesn't close a later re
   play_in_zone("Europe/Berlin", () => {
     scenarios.wait(2h)  // It's then noon in Berlin.
     port = bar_and_quay()
-    report_by_form(tab_in("Europe/Berlin", "pia"), port.bar, "2027-03-01T10:30")
+    report_by_form(tab_in("Europe/Berlin", "pia"), port.stretch_id("Bar"), "2027-03-01T10:30")
     laptop = tab_in("UTC", "sam")
     seen = laptop.texts(css(".report small"))
-    survey_by_form(laptop, port.bar, "2027-03-01T10:00")
+    survey_by_form(laptop, port.stretch_id("Bar"), "2027-03-01T10:00")
     expect port.open_reports().size == 1
     expect seen == ["Noticed by pia, Mar 1, 2027, 10:30 AM (1 hour ago)"]
 
@@ -60,8 +60,8 @@ test "around a change of the clocks, no survey is dated late" {
   play_in_zone(name, () => {
     (port, tab, clocks) = (small_port(), tab_in(device, "sam"), zone_called(name))
     for at in around_changes(clocks, [0m]) {
-      survey_by_form(tab, port.cut, as_typed(clocks, at))
-      expect port.chart().stretch(port.cut)?.measured_at == readings(clocks, at).min()
+      survey_by_form(tab, port.stretch_id("Dock Cut"), as_typed(clocks, at))
+      expect port.stretch("Dock Cut").measured_at == readings(clocks, at).min()
     }
   })
 }
@@ -76,7 +76,11 @@ test "while the clocks are going back, a report gets the latest moment that has 
     change = clocks.next_change(going_forward + 24h) else panic("they go back in October")
     scenarios.wait(change + sent - Clock.now())
     port = small_port()
-    report_by_form(tab_in("UTC", "sam"), port.cut, as_typed(clocks, change + 15m))
+    report_by_form(
+      tab_in("UTC", "sam"),
+      port.stretch_id("Dock Cut"),
+      as_typed(clocks, change + 15m),
+    )
     expect change + dated <= port.open_reports()[0].noticed_at < change + dated + 1m
   })
 }
@@ -84,11 +88,11 @@ test "while the clocks are going back, a report gets the latest moment that has 
 test "a time that the port's clocks skip is read as if they hadn't changed yet" {
   play_in_zone("Europe/Berlin", () => {
     (port, tab) = (bar_and_quay(), tab_in("America/New_York", "sam"))
-    report_by_form(tab, port.bar, "2026-03-29T02:30")
-    survey_by_form(tab, port.bar, "2026-03-29T02:30")
+    report_by_form(tab, port.stretch_id("Bar"), "2026-03-29T02:30")
+    survey_by_form(tab, port.stretch_id("Bar"), "2026-03-29T02:30")
 
     // Only the device's clocks skip this one.
-    report_by_form(tab, port.bar, "2026-03-08T02:30")
+    report_by_form(tab, port.stretch_id("Bar"), "2026-03-08T02:30")
     tab.visit("/log")
     expect tab.texts(css(".log p + small")) == [
       "Noticed Mar 8, 2026, 2:30 AM",
@@ -101,7 +105,7 @@ test "a time that the port's clocks skip is read as if they hadn't changed yet" 
 test "the zone is UTC until it's set, and setting it moves no saved moment" {
   play(() => {
     (port, tab) = (bar_and_quay(), tab_in("Asia/Tokyo", "pia"))
-    report_by_form(tab, port.bar, "2027-03-01T08:30")
+    report_by_form(tab, port.stretch_id("Bar"), "2027-03-01T08:30")
     expect tab.has_text(css(".report"), "8:30 AM")
     scenarios.start(["TIME_ZONE=Europe/Berlin"])
     tab.reload()

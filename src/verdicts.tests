@@ -7,8 +7,8 @@ import ../share/depths { Depth }
 import ../share/ship_calls { CallDetails }
 import ./main { play }
 import ./reports
-import ./sample_port { sample_port }
 import ./ships
+import ./test_port { sample_port }
 
 with scenarios, test_tabs
 

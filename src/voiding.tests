@@ -7,37 +7,34 @@ import server/scenarios { wait }
 import ./account { signed_in }
 import ./main { play }
 import ./people { invited }
-import ./small_port { SmallPort, bar_and_quay, small_port }
 import ./surveys
+import ./test_port { TestPort, bar_and_quay, small_port }
 
 with scenarios
 
 // The screen for voiding a stretch's last survey, as the surveyor sees it now.
-fn last_preview(port: SmallPort, stretch_id: Str) -> Seen<Preview> {
+fn last_preview(port: TestPort, stretch: Str) -> Seen<Preview> {
+  stretch_id = port.stretch_id(stretch)
   id = port.surveyor.send(Server.voiding.last_survey(stretch_id)) else panic("it has no survey")
   Seen.of(port.surveyor.send(Server.voiding.preview(id)))
 }
 
-fn void_last(port: SmallPort) {
-  port.surveyor.send(Server.voiding.void(last_preview(port, port.bar), "A slip"))
+fn void_last(port: TestPort) {
+  port.surveyor.send(Server.voiding.void(last_preview(port, "Bar"), "A slip"))
 }
 
 test "any surveyor can void a survey, nobody else can, and the log says who did and why" {
   play(() => {
     port = bar_and_quay()
-    _ = (
-      port.doubt(port.bar, 9.0, ago: 4h),
-      port.doubt(port.bar, 10.0),
-      port.survey(port.bar, 12.5),
-    )
-    voiding = Server.voiding.void(last_preview(port, port.bar), "It was dated late.")
+    _ = (port.doubt("Bar", 9.0, ago: 4h), port.doubt("Bar", 10.0), port.survey("Bar", 12.5))
+    voiding = Server.voiding.void(last_preview(port, "Bar"), "It was dated late.")
     for person in [copy port.pilot, copy port.office, signed_in("admin")] {
       expect person.send(voiding) fails e and e.message == "Only a surveyor can void a survey."
     }
 
     invited("tom", :surveyor).0.send(voiding)
     expect port.depths() == [9.0] and port.open_reports().size == 2
-    lines = port.pilot.send(Server.log.lines(port.bar, none)).lines
+    lines = port.pilot.send(Server.log.lines(port.stretch_id("Bar"), none)).lines
     expect lines[..2].map(it => "{it.person} {it.text}") == [
       "tom voided sam's survey of 12.5 m in Bar, which is now listed at 12.0 m, and reopened 2 reports. Reason: It was dated late.",
       "sam measured 12.5 m in Bar, which was listed at 12.0 m, and closed 2 reports",
@@ -53,20 +50,20 @@ test "a reason has up to 1,000 characters, and isn't blank" {
 test "surveys are voided from the last one back, and a lowering between them stays" {
   play(() => {
     port = bar_and_quay()
-    _ = port.survey(port.bar, 9.0)
-    first = last_preview(port, port.bar)
-    port.lower(port.bar, 8.0)
+    _ = port.survey("Bar", 9.0)
+    first = last_preview(port, "Bar")
+    port.lower("Bar", 8.0)
     wait(2m)
-    _ = port.survey(port.bar, 11.0, ago: 1m)
+    _ = port.survey("Bar", 11.0, ago: 1m)
     expect port.surveyor.send(Server.voiding.void(first, "A slip")) fails e
       and e.message.contains("has to be voided first")
     expect port.depths() == [11.0]
 
     void_last(port)
-    expect port.depths() == [8.0] and port.charted(port.bar).measured_at == first.value.measured_at
+    expect port.depths() == [8.0] and port.stretch("Bar").measured_at == first.value.measured_at
     void_last(port)
-    expect port.depths() == [8.0] and port.charted(port.bar).measured_at is none
-    expect port.surveyor.send(Server.voiding.last_survey(port.bar)) is none
+    expect port.depths() == [8.0] and port.stretch("Bar").measured_at is none
+    expect port.surveyor.send(Server.voiding.last_survey(port.stretch_id("Bar"))) is none
   })
 }
 
@@ -74,8 +71,8 @@ test "of two surveyors who void a survey at once, one is refused, and the survey
   play(() => {
     simulate(only: [], () => {
       port = bar_and_quay()
-      _ = (port.survey(port.bar, 11.0, ago: 3h), port.survey(port.bar, 6.0))
-      voiding = Server.voiding.void(last_preview(port, port.bar), "Wrong stretch")
+      _ = (port.survey("Bar", 11.0, ago: 3h), port.survey("Bar", 6.0))
+      voiding = Server.voiding.void(last_preview(port, "Bar"), "Wrong stretch")
       people = [copy port.surveyor, invited("tom", :surveyor).0]
       replies = tasks.map_index(2, i => people[i].post_call(voiding))
       expect replies.count(reply => reply.status() < 300) == 1
@@ -87,9 +84,9 @@ test "of two surveyors who void a survey at once, one is refused, and the survey
 test "a screen is stale once a berth's depth has changed, even through another stretch" {
   play(() => {
     port = small_port()
-    _ = port.survey(port.north, 10.0)
-    voiding = Server.voiding.void(last_preview(port, port.north), "A slip")
-    port.lower(each(copy port.north, copy port.bar), 9.5)
+    _ = port.survey("North Reach", 10.0)
+    voiding = Server.voiding.void(last_preview(port, "North Reach"), "A slip")
+    port.lower(each("North Reach", "Bar"), 9.5)
     expect port.surveyor.send(voiding) fails e and e.code == "changed_elsewhere"
   })
 }
@@ -125,11 +122,11 @@ test "a survey from an earlier release can't be voided, though one after it can"
 test "a survey that was dated late is voided, and entered again with its true time" with test_tabs {
   play(() => {
     port = bar_and_quay()
-    _ = port.doubt(port.bar, 9.0, ago: 4h)
-    later = port.doubt(port.bar, 10.0, ago: 2h)
-    expect port.survey(port.bar, 12.5, ago: 1h).closed == 2 and port.depths() == [12.5]
+    _ = port.doubt("Bar", 9.0, ago: 4h)
+    later = port.doubt("Bar", 10.0, ago: 2h)
+    expect port.survey("Bar", 12.5, ago: 1h).closed == 2 and port.depths() == [12.5]
 
-    tab = port.surveyor.open_tab("/channel/{port.bar}")
+    tab = port.surveyor.open_tab("/channel/{port.stretch_id("Bar")}")
     tab.click("Void last survey")
     expect tab.is_visible("Measured at 12.5 m by sam, Mar 1, 2027, 8:00 AM")
     expect tab.texts(css(".report-preview .badge")) == ["Temporary 9.0 m", "Temporary 10.0 m"]
@@ -139,11 +136,12 @@ test "a survey that was dated late is voided, and entered again with its true ti
     expect tab.is_visible("Give a reason, in up to 1,000 characters.") and port.depths() == [12.5]
     tab.type("Why is it void?", "It was dated two hours late.")
     tab.click("Void survey")
-    expect tab.address() == "/channel/{port.bar}" and not tab.is_visible("Void last survey")
+    expect tab.address() == "/channel/{port.stretch_id("Bar")}"
+      and not tab.is_visible("Void last survey")
     expect port.open_reports().size == 2
-    expect port.charted(port.bar).listed == 12.0 and port.depths() == [9.0]
+    expect port.stretch("Bar").listed == 12.0 and port.depths() == [9.0]
 
-    _ = port.survey(port.bar, 12.5, ago: 3h)
+    _ = port.survey("Bar", 12.5, ago: 3h)
     expect port.open_reports().map(it => it.id) == [later] and port.depths() == [10.0]
   })
 }
@@ -151,10 +149,10 @@ test "a survey that was dated late is voided, and entered again with its true ti
 test "voiding brings a warning back, and a second surveyor's screen is refused" with test_tabs {
   play(() => {
     port = bar_and_quay()
-    id = port.report(port.bar)
-    port.pilot.send(Server.reports.withdraw(port.report(port.bar)))
-    _ = port.survey(port.bar, 6.0)
-    path: Text = "/void/{last_preview(port, port.bar).value.survey_id}"
+    id = port.report("Bar")
+    port.pilot.send(Server.reports.withdraw(port.report("Bar")))
+    _ = port.survey("Bar", 6.0)
+    path: Text = "/void/{last_preview(port, "Bar").value.survey_id}"
     (first, second) = (port.surveyor.open_tab(path), invited("tom", :surveyor).0.open_tab(path))
     for tab in [first, second] { tab.type("Why is it void?", "Wrong stretch") }
     expect first.texts(css(".berth-preview li")) == ["Quay Report not counted yet 6.0 → 12.0 m"]
@@ -166,7 +164,7 @@ test "voiding brings a warning back, and a second surveyor's screen is refused" 
     wait(30s)
     expect second.has_text(css("main"), "That survey has already been voided.")
     expect port.pilot.send(Server.log.lines(none, none)) == lines
-    expect port.depths() == [12.0] and port.charted(port.bar).unassessed == 1
+    expect port.depths() == [12.0] and port.stretch("Bar").unassessed == 1
     expect port.open_reports().map(it => it.id) == [id]
   })
 }
@@ -174,9 +172,9 @@ test "voiding brings a warning back, and a second surveyor's screen is refused" 
 test "the log fits a phone with the longest reason" with test_tabs {
   play(() => {
     port = bar_and_quay()
-    _ = port.survey(port.bar, 6.0)
+    _ = port.survey("Bar", 6.0)
     reason = Reason.of("W".repeat(1_000)) else panic("that's the limit")
-    port.surveyor.send(Server.voiding.void(last_preview(port, port.bar), reason))
+    port.surveyor.send(Server.voiding.void(last_preview(port, "Bar"), reason))
     tab = port.pilot.open_tab("/log")
     tab.resize(360, 740)
     expect tab.has_text(css(".log"), reason) and not tab.overflows_horizontally(css("html"))

@@ -1,0 +1,194 @@
+// The ports that scenes start from, and what their people can do there. Each helper takes a
+// stretch or a berth by its present name. One whose name ends in "ing" only makes up the call, from
+// a screen that's up to date, so that a scene can choose who sends it, and when.
+import calls { Edit, ExportCall, Seen }
+import server/scenarios { TestClient }
+import ../share/chart { Berth, Chart, PlaceName, Stretch }
+import ../share/depths { Depth }
+import ../share/ship_calls { CallDetails, ExpectedCall, ShipDraft, ShipName }
+import ./berths { BerthDetails }
+import ./channel { StretchDetails }
+import ./log
+import ./people { invited }
+import ./port
+import ./reports { Assessment, ListedReport }
+import ./sample
+import ./ships { EndedCall }
+import ./surveys { Request, Tally }
+
+pub data TestPort { pilot: TestClient, office: TestClient, surveyor: TestClient }
+
+// ## The ports
+
+fn empty_port() -> TestPort {
+  office = invited("olga", :office).0
+  TestPort { pilot: invited("pia").0, office, surveyor: invited("sam", :surveyor).0 }
+}
+
+// This has just Bar, listed at 12.0, and the berth Quay on it.
+pub fn bar_and_quay() -> TestPort {
+  made = empty_port()
+  made.add_stretch(none, "Bar", 12.0)
+  made.add_berth("Bar", "Quay")
+  made
+}
+
+// Its depths are all different, so that a mistake shows.
+//
+//     sea ── Bar 13.0 ─┬─ North Reach 12.0 ─┬─ Ore Quay
+//                      │                    └─ Dock Cut 9.0 ── Dry Dock
+//                      └─ South Reach 14.0 ── Oil Jetty
+pub fn small_port() -> TestPort {
+  made = empty_port()
+  made.add_stretch(none, "Bar", 13.0)
+  made.add_stretch("Bar", "North Reach", 12.0)
+  made.add_stretch("Bar", "South Reach", 14.0)
+  made.add_stretch("North Reach", "Dock Cut", 9.0)
+  made.add_berth("North Reach", "Ore Quay")
+  made.add_berth("Dock Cut", "Dry Dock")
+  made.add_berth("South Reach", "Oil Jetty")
+  made
+}
+
+// The port of sample.stet, just loaded.
+pub fn sample_port() -> TestPort {
+  made = empty_port()
+  made.office.send(Server.sample.load())
+  made
+}
+
+// ## The channel
+
+pub fn TestPort.chart(self) -> Chart { @pilot.send(Server.port.chart()) }
+
+pub fn TestPort.stretch(self, name: Str) -> Stretch {
+  @chart().stretches.first_where(it => it.name == name) else panic("there's no such stretch")
+}
+
+pub fn TestPort.stretch_id(self, name: Str) -> Text { @stretch(name).id }
+
+pub fn TestPort.berth(self, name: Str) -> Berth {
+  @chart().berths.first_where(it => it.name == name) else panic("there's no such berth")
+}
+
+// The berths' depths, in the order that they were added.
+pub fn TestPort.depths(self) -> List<Depth> { @chart().berths.map(berth => berth.depth) }
+
+// With no `parent`, it starts at the sea.
+pub fn TestPort.add_stretch(self, parent: Str?, name: PlaceName, listed: Depth) {
+  _ = @office.send(Server.channel.add_stretch(parent.map(it => @stretch_id(it)), name, listed))
+}
+
+pub fn TestPort.add_berth(self, stretch: Str, name: PlaceName) {
+  _ = @office.send(Server.berths.add(@stretch_id(stretch), name))
+}
+
+// Has the office lower a stretch's listed depth by hand.
+pub fn TestPort.lower(self, stretch: Str, listed: Depth) {
+  shown = @stretch(stretch)
+  was = StretchDetails { name: shown.name, parent_id: shown.parent_id, listed: shown.listed }
+  _ = @office.send(Server.channel.update(shown.id, Edit.of(was, StretchDetails { ..was, listed })))
+}
+
+pub fn TestPort.rename_stretch(self, old_name: Str, name: PlaceName) {
+  shown = @stretch(old_name)
+  was = StretchDetails { name: shown.name, parent_id: shown.parent_id, listed: shown.listed }
+  _ = @office.send(Server.channel.update(shown.id, Edit.of(was, StretchDetails { ..was, name })))
+}
+
+pub fn TestPort.rename_berth(self, old_name: Str, name: PlaceName) {
+  shown = @berth(old_name)
+  was = BerthDetails { name: shown.name, stretch_id: shown.stretch_id() }
+  _ = @office.send(Server.berths.update(shown.id, Edit.of(was, BerthDetails { ..was, name })))
+}
+
+// ## Reports
+
+// Has the pilot report a stretch, and returns the report's id.
+pub fn TestPort.report(self, stretch: Str, ago: Duration = 2h, reading: Depth? = none) -> Text {
+  id = @stretch_id(stretch)
+  @pilot.send(Server.reports.file(id, :at(Clock.now() - ago), reading, "It felt shallow."))
+}
+
+// Has the pilot report a stretch, and the office give that a temporary depth.
+pub fn TestPort.doubt(self, stretch: Str, depth: Depth, ago: Duration = 2h) -> Text {
+  id = @report(stretch, ago: ago)
+  @office.send(@assessing(id, depth))
+  id
+}
+
+// These are as the pilot sees them, with the oldest first.
+pub fn TestPort.open_reports(self) -> List<ListedReport> { @pilot.send(Server.reports.open()) }
+
+// These are as the office sees them, with the oldest first.
+pub fn TestPort.reports_on(self, stretch: Str) -> List<ListedReport> {
+  @office.send(Server.reports.open()).filter(it => it.stretch_name == stretch)
+}
+
+pub fn TestPort.assessment(self, id: Str) -> Assessment {
+  (@open_reports().first_where(report => report.id == id) else panic("it isn't open")).assessment
+}
+
+pub fn TestPort.assessing(self, report_id: Str, depth: Depth) -> ExportCall<()> {
+  Server.reports.assess(Seen.of(@assessment(report_id)), depth)
+}
+
+// Has the office give a stretch's oldest open report this temporary depth.
+pub fn TestPort.assess(self, stretch: Str, depth: Depth) {
+  @office.send(Server.reports.assess(Seen.of(@reports_on(stretch)[0].assessment), depth))
+}
+
+// This one is from a screen that shows the report as it's given.
+pub fn TestPort.moving(self, report: ListedReport, stretch: Str) -> ExportCall<()> {
+  Server.reports.move(Seen.of(report.assessment), @stretch_id(stretch))
+}
+
+// ## Surveys
+
+// A stretch and its open reports, as the surveyor sees them now.
+pub fn TestPort.request(self, stretch: Str) -> Seen<Request> {
+  Seen.of(@surveyor.send(Server.surveys.request(@stretch_id(stretch))))
+}
+
+pub fn TestPort.survey(self, stretch: Str, depth: Depth, ago: Duration = 1h) -> Tally {
+  @surveyor.send(Server.surveys.enter(@request(stretch), depth, Clock.now() - ago))
+}
+
+// ## Calls
+
+pub fn TestPort.call(
+  self,
+  ship: ShipName,
+  berth: Str,
+  due_in: Duration,
+  draft: ShipDraft,
+) -> CallDetails {
+  berth_id = @berth(berth).id
+  CallDetails { ship, berth_id, due_at: Clock.now() + due_in, draft, clearance: 0.5, tide: 0.0 }
+}
+
+// These are for the sample port.
+pub fn TestPort.maren(self) -> CallDetails { @call("Maren", "Container North", 48h, 12.0) }
+pub fn TestPort.vega(self) -> CallDetails { @call("Vega", "Oil Jetty", 24h, 13.0) }
+pub fn TestPort.birk(self) -> CallDetails { @call("Birk", "Timber Wharf", 24h, 9.8) }
+pub fn TestPort.tern(self) -> CallDetails { @call("Tern", "Ferry Slip", 24h, 6.5) }
+
+// Has the office add a call, and returns its id.
+pub fn TestPort.add(self, details: CallDetails) -> Text { @office.send(Server.ships.add(details)) }
+
+// Has the office change a call, from a screen that shows `seen` or else is up to date.
+pub fn TestPort.change(self, id: Str, details: CallDetails, seen: CallDetails? = none) {
+  was = seen else @expected().first_where(it => it.id == id)?.details else panic("it has ended")
+  _ = @office.send(Server.ships.update(id, Edit.of(was, details)))
+}
+
+pub fn TestPort.expected(self) -> List<ExpectedCall> { @pilot.send(Server.ships.expected()).calls }
+
+pub fn TestPort.ended(self) -> List<EndedCall> { @pilot.send(Server.ships.ended(none)).calls }
+
+// ## The log
+
+// The newest line comes first.
+pub fn TestPort.log(self) -> List<Text> {
+  @pilot.send(Server.log.lines(none, none)).lines.map(line => "{line.person} {line.text}")
+}
