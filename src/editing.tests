@@ -12,24 +12,13 @@ import ./test_port { TestPort, small_port }
 
 with scenarios
 
-fn details_of(port: TestPort, name: Str) -> StretchDetails {
-  stretch = port.stretch(name)
-  StretchDetails { name: stretch.name, parent_id: stretch.parent_id, listed: stretch.listed }
-}
-
-fn moving(port: TestPort, name: Str, parent: Str?) -> ExportCall<StretchDetails> {
-  (id, seen) = (port.stretch_id(name), details_of(port, name))
+fn rerouting(port: TestPort, stretch: Str, parent: Str?) -> ExportCall<StretchDetails> {
   parent_id = parent.map(it => port.stretch_id(it))
-  Server.channel.update(id, Edit.of(seen, StretchDetails { ..seen, parent_id }))
+  port.editing_stretch(stretch, it => { it.parent_id = parent_id })
 }
 
-fn relisting(port: TestPort, name: Str, listed: Depth) -> ExportCall<StretchDetails> {
-  (id, seen) = (port.stretch_id(name), details_of(port, name))
-  Server.channel.update(id, Edit.of(seen, StretchDetails { ..seen, listed }))
-}
-
-fn removing(port: TestPort, name: Str) -> ExportCall<()> {
-  Server.channel.remove(port.stretch_id(name), Seen.of(details_of(port, name)))
+fn relisting(port: TestPort, stretch: Str, listed: Depth) -> ExportCall<StretchDetails> {
+  port.editing_stretch(stretch, it => { it.listed = listed })
 }
 
 test "the office renames a stretch and lowers it, but can't raise it" with test_tabs {
@@ -62,16 +51,13 @@ test "a form from before a survey can't put the old depth back" {
 test "only a surveyor can move or remove a stretch or a berth" {
   play(() => {
     port = small_port()
-    dock = BerthDetails { name: "Dry Dock", stretch_id: port.stretch_id("Dock Cut") }
-    (dock_id, moved) =
-      (copy port.chart().berths[1].id, BerthDetails { ..dock, stretch_id: port.stretch_id("Bar") })
+    bar_id = port.stretch_id("Bar")
+    moving_dock = port.editing_berth("Dry Dock", it => { it.stretch_id = bar_id })
     for person in [copy port.pilot, copy port.office, signed_in("admin")] {
-      expect person.send(moving(port, "Dock Cut", none)) fails e and e.kind is :forbidden
-      expect person.send(removing(port, "Dock Cut")) fails e and e.kind is :forbidden
-      expect person.send(Server.berths.update(dock_id, Edit.of(dock, moved))) fails e
-        and e.kind is :forbidden
-      expect person.send(Server.berths.remove(dock_id, Seen.of(dock))) fails e
-        and e.kind is :forbidden
+      expect person.send(rerouting(port, "Dock Cut", none)) fails e and e.kind is :forbidden
+      expect person.send(port.removing_stretch("Dock Cut")) fails e and e.kind is :forbidden
+      expect person.send(moving_dock) fails e and e.kind is :forbidden
+      expect person.send(port.removing_berth("Dry Dock")) fails e and e.kind is :forbidden
     }
   })
 }
@@ -81,7 +67,7 @@ test "the office can't move a berth to deeper water by renaming it and listing i
   play(() => {
     port = small_port()
     _ = port.doubt("Dock Cut", 6.0)
-    tab = port.office.open_tab("/berths/{port.chart().berths[1].id}")
+    tab = port.office.open_tab("/berths/{port.berth("Dry Dock").id}")
     tab.click("Edit")
     tab.type("Name", "Spare")
     tab.click("Save")
@@ -107,7 +93,7 @@ test "a surveyor moves a stretch and a berth, and their depths follow the new ro
     tab.click("Save")
     expect port.depths() == [12.0, 9.0, 14.0]
 
-    tab.visit("/berths/{port.chart().berths[0].id}")
+    tab.visit("/berths/{port.berth("Ore Quay").id}")
     tab.click("Edit")
     tab.type("Lies on", "Dock Cut")
     tab.click("Save")
@@ -119,7 +105,7 @@ test "a stretch can't lead on from itself or from one beyond it" {
   play(() => {
     port = small_port()
     for parent in ["Bar", "Dock Cut"] {
-      expect port.surveyor.send(moving(port, "Bar", parent)) fails e
+      expect port.surveyor.send(rerouting(port, "Bar", parent)) fails e
         and e.message == "A stretch can't lead on from itself, or from one that lies beyond it."
     }
   })
@@ -130,8 +116,8 @@ test "of two moves at once that would make a circle, just one is saved" {
     simulate(only: [], () => {
       port = small_port()
       moves = [
-        moving(port, "North Reach", "South Reach"),
-        moving(port, "South Reach", "North Reach"),
+        rerouting(port, "North Reach", "South Reach"),
+        rerouting(port, "South Reach", "North Reach"),
       ]
       replies = tasks.map_index(2, i => port.surveyor.post_call(moves[i]))
       expect replies.count(reply => reply.status() == 200) == 1
@@ -145,13 +131,13 @@ test "a stretch is only removed once nothing depends on it, and its reports stay
   play(() => {
     port = small_port()
     _ = port.doubt("Dock Cut", 8.0)
-    expect port.surveyor.send(removing(port, each("Bar", "Dock Cut"))) fails e
+    expect port.surveyor.send(port.removing_stretch(each("Bar", "Dock Cut"))) fails e
       and e.message == "Move or remove the stretches and berths beyond it first."
 
-    tab = port.surveyor.open_tab("/berths/{port.chart().berths[1].id}")
+    tab = port.surveyor.open_tab("/berths/{port.berth("Dry Dock").id}")
     for step in ["Edit", "Remove", "Remove it"] { tab.click(step) }
     expect tab.texts(css("tbody a")) == ["Oil Jetty", "Ore Quay"]
-    expect port.surveyor.send(removing(port, "Dock Cut")) fails e
+    expect port.surveyor.send(port.removing_stretch("Dock Cut")) fails e
       and e.message == "It has open reports, which a survey has to close first."
 
     _ = port.survey("Dock Cut", 8.5)

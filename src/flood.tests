@@ -5,9 +5,7 @@ import server/scenarios
 import ../share/depths { Depth }
 import ./main { play }
 import ./reports
-import ./surveys
 import ./test_port { TestPort, small_port }
-import ./voiding
 
 with scenarios
 
@@ -15,11 +13,9 @@ type FloodSize = Int where 2 <= it <= 99
 
 // The sizes of the calls that survey North Reach and then void that.
 fn sizes_sent(port: TestPort) -> List<Int> {
-  entering = Server.surveys.enter(port.request("North Reach"), 11.0, Clock.now() - 1h)
+  entering = port.surveying("North Reach", 11.0, Clock.now() - 1h)
   _ = port.surveyor.send(entering)
-  id = port.surveyor.send(Server.voiding.last_survey(port.stretch_id("North Reach")))
-    else panic("it has one now")
-  voiding = Server.voiding.void(Seen.of(port.surveyor.send(Server.voiding.preview(id))), "A slip")
+  voiding = port.voiding("North Reach")
   port.surveyor.send(voiding)
   [entering.body.size, voiding.body.size]
 }
@@ -95,7 +91,7 @@ fn check_after(changes: [Meanwhile]) {
     _ = port.pilot.send(Server.reports.file(stretch_id, :at(at), none, "Mud"))
   }
 
-  (seen, shown) = (port.request("North Reach"), open_in_north(port))
+  (entering, shown) = (port.surveying("North Reach", 11.0, at + 1h), open_in_north(port))
   for change in changes {
     open = port.open_reports().sorted_by(it => it.id)
     match change {
@@ -116,7 +112,7 @@ fn check_after(changes: [Meanwhile]) {
     }
   }
 
-  (present, entering) = (open_in_north(port), Server.surveys.enter(seen, 11.0, at + 1h))
+  present = open_in_north(port)
   if present == shown {
     expect port.surveyor.send(entering).closed == 2
   } else {

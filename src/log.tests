@@ -1,8 +1,6 @@
 import calls { Edit, Seen }
 import test_tabs { css }
 import server/scenarios
-import ./berths { BerthDetails }
-import ./channel { StretchDetails }
 import ./main { play }
 import ./reports
 import ./test_port { small_port }
@@ -13,7 +11,7 @@ test "a stretch's page tells its own story, newest first" with test_tabs {
   play(() => {
     port = small_port()
     id = port.doubt("Dock Cut", 8.0)
-    port.office.send(Server.reports.assess(Seen.of(port.assessment(id)), 7.5))
+    port.office.send(port.assessing(id, 7.5))
     port.pilot.send(Server.reports.withdraw(port.report("Dock Cut")))
     _ = (port.report("Bar"), port.survey("Dock Cut", 8.8))
     tab = port.pilot.open_tab("/channel/{port.stretch_id("Dock Cut")}")
@@ -35,22 +33,21 @@ test "a stretch's page tells its own story, newest first" with test_tabs {
 test "each part of an edit gets a line, and a save that changes nothing gets none" {
   play(() => {
     port = small_port()
-    cut_id = port.stretch_id("Dock Cut")
-    cut = StretchDetails {
-      name: "Dock Cut",
-      parent_id: port.stretch_id("North Reach"),
-      listed: 9.0,
-    }
+    (sam, bar_id) = (copy port.surveyor, port.stretch_id("Bar"))
+    _ = sam.send(port.editing_stretch("Dock Cut", it => {
+      it.name = "New Cut"
+      it.parent_id = bar_id
+      it.listed = 8.5
+    }))
 
-    moved = StretchDetails { name: "New Cut", parent_id: port.stretch_id("Bar"), listed: 8.5 }
-    (dock_id, dock) =
-      (copy port.chart().berths[1].id, BerthDetails { name: "Dry Dock", stretch_id: cut_id })
-    slip = BerthDetails { name: "Slip", stretch_id: port.stretch_id("Bar") }
-    _ = port.surveyor.send(Server.channel.update(cut_id, Edit.of(cut, moved)))
-    _ = port.surveyor.send(Server.channel.update(cut_id, Edit.of(moved, moved)))
-    _ = port.surveyor.send(Server.berths.update(dock_id, Edit.of(dock, slip)))
-    port.surveyor.send(Server.berths.remove(dock_id, Seen.of(slip)))
-    port.surveyor.send(Server.channel.remove(cut_id, Seen.of(moved)))
+    _ = sam.send(port.editing_stretch("New Cut", _ => {}))
+    _ = sam.send(port.editing_berth("Dry Dock", it => {
+      it.name = "Slip"
+      it.stretch_id = bar_id
+    }))
+
+    sam.send(port.removing_berth("Slip"))
+    sam.send(port.removing_stretch("New Cut"))
     expect port.pilot.send(Server.log.lines(none, none)).lines[..8].map(it => it.text) == [
       "removed New Cut",
       "removed the berth Slip",

@@ -1,15 +1,10 @@
 // Moving a report from its card, and what people see afterwards. moving.tests has the refusals.
-import calls { Seen }
 import test_tabs { BrowserTab, css }
 import server/scenarios
 import server/scenarios { wait }
 import ./account { signed_in }
-import ./channel { StretchDetails }
 import ./main { play }
-import ./reports
-import ./surveys
 import ./test_port { TestPort, sample_port }
-import ./voiding
 
 with scenarios, test_tabs
 
@@ -106,24 +101,20 @@ test "a temporary depth goes with its report, and holds a ship there" {
 test "a move doesn't close a report, and a survey and its voiding then find it on its new stretch" {
   play(() => {
     port = sample_port()
-    (reach, measured_at) = (port.stretch_id("Long Reach"), Clock.now() - 1h)
-    request = Seen.of(port.surveyor.send(Server.surveys.request(reach)))
-    _ = port.surveyor.send(Server.surveys.enter(request, 13.5, measured_at))
+    measured_at = Clock.now() - 1h
+    _ = port.surveyor.send(port.surveying("Long Reach", 13.5, measured_at))
     tab = port.office.open_tab("/reports")
     move_first(tab, "Long Reach")
     report = copy port.reports_on("Long Reach")[0]
 
-    again = Seen.of(port.surveyor.send(Server.surveys.request(reach)))
-    expect port.surveyor.send(Server.surveys.enter(again, 13.5, measured_at)).closed == 1
+    expect port.surveyor.send(port.surveying("Long Reach", 13.5, measured_at)).closed == 1
     expect port.office.send(port.moving(report, "Dock Cut")) fails e
       and e.message == "That report has already been closed."
     tab.click("Closed")
     expect first_card(tab) == ["Long Reach", "First filed on Town Channel"]
       and not tab.is_visible("Move")
 
-    id = port.surveyor.send(Server.voiding.last_survey(reach)) else panic("it has two")
-    preview = Seen.of(port.surveyor.send(Server.voiding.preview(id)))
-    port.surveyor.send(Server.voiding.void(preview, "A slip"))
+    port.void("Long Reach")
     expect port.reports_on("Long Reach") == [report]
   })
 }
@@ -131,9 +122,7 @@ test "a move doesn't close a report, and a survey and its voiding then find it o
 test "a report can be moved again and back, and its pilot can withdraw it but not move it" {
   play(() => {
     port = sample_port()
-    _ = port.pilot.send(
-      Server.reports.file(port.stretch_id("Dock Cut"), :at(Clock.now() - 3h), none, "Mud")
-    )
+    _ = port.report("Dock Cut", ago: 3h)
     (tab, phone) = (signed_in("admin").open_tab("/reports"), port.pilot.open_tab("/reports"))
     for stretch in ["Fish Harbor", "Deepwater Cut"] { move_first(tab, stretch) }
     expect first_card(tab) == ["Deepwater Cut", "First filed on Dock Cut"]
@@ -214,13 +203,12 @@ test "a report is moved once, whatever the network does" {
 test "a move to a stretch that has just been removed is refused, and a card says that it's gone" {
   play(() => {
     port = sample_port()
-    spur = port.office.send(Server.channel.add_stretch(none, "Spur", 9.0))
-    _ = port.pilot.send(Server.reports.file(spur, :at(Clock.now() - 3h), none, "Mud"))
+    port.add_stretch(none, "Spur", 9.0)
+    _ = port.report("Spur", ago: 3h)
     tab = port.office.open_tab("/reports")
     move_first(tab, "Dock Cut")
     choose(tab, "Spur")
-    seen = Seen.of(StretchDetails { name: "Spur", parent_id: none, listed: 9.0 })
-    port.surveyor.send(Server.channel.remove(spur, seen))
+    port.surveyor.send(port.removing_stretch("Spur"))
     wait(5s)
     tab.click("Move report")
     expect tab.has_text(css("dialog"), "That stretch isn't in the channel any more.")
@@ -233,7 +221,7 @@ test "moving a report on a phone needs no sideways scrolling, even with the wide
   play(() => {
     port = sample_port()
     name = "W".repeat(40)
-    _ = port.office.send(Server.channel.add_stretch(none, name, 9.0))
+    port.add_stretch(none, name, 9.0)
     tab = port.surveyor.open_tab("/reports")
     tab.resize(390, 844)
     for stretch in [name, "Long Reach"] {

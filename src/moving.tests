@@ -4,8 +4,6 @@ import tasks
 import server/scenarios
 import server/scenarios { TestClient }
 import ./account { signed_in }
-import ./channel { StretchDetails }
-import ./log
 import ./main { play }
 import ./reports
 import ./test_port { TestPort, sample_port }
@@ -23,19 +21,15 @@ fn refusal(port: TestPort, person: TestClient, call: ExportCall<()>) -> Text {
   "It was accepted."
 }
 
-fn history(port: TestPort, stretch: Str) -> List<Text> {
-  port.pilot.send(Server.log.lines(port.stretch_id(stretch), none)).lines.map(it => it.text)
-}
-
 test "a move shows once in the port's log, and once in the history of each of its stretches" {
   play(() => {
     port = sample_port()
     before = port.log()
     port.office.send(port.moving(port.reports_on("Town Channel")[0], "Long Reach"))
-    line = "moved a report from Town Channel to Long Reach"
-    expect port.log() == ["olga {line}"] + before
+    line = "olga moved a report from Town Channel to Long Reach"
+    expect port.log() == [Text(line)] + before
     expect ["Town Channel", "Long Reach", "Outer Bar"].map(
-      on => history(port, on).count(it => it == line)
+      on => port.log(stretch: on).count(it => it == line)
     ) == [1, 1, 0]
   })
 }
@@ -56,10 +50,9 @@ test "a report can't be moved to the stretch that it's on, or to one that's been
     expect refusal(port, port.office, port.moving(report, "Town Channel"))
       == "That report is already on Town Channel."
 
-    id = port.office.send(Server.channel.add_stretch(none, "Spur", 9.0))
+    port.add_stretch(none, "Spur", 9.0)
     to_spur = port.moving(report, "Spur")
-    seen = Seen.of(StretchDetails { name: "Spur", parent_id: none, listed: 9.0 })
-    port.surveyor.send(Server.channel.remove(id, seen))
+    port.surveyor.send(port.removing_stretch("Spur"))
     expect refusal(port, port.office, to_spur) == "That stretch isn't in the channel any more."
   })
 }

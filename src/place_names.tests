@@ -9,7 +9,7 @@ import ./berths { BerthDetails }
 import ./channel
 import ./channel { StretchDetails }
 import ./main { play }
-import ./port { read_chart }
+import ./port { berth_details, read_chart, stretch_details }
 import ./roles { Role }
 import ./state { Berth, Stretch }
 import ./test_port { sample_port }
@@ -79,9 +79,7 @@ test "ordinary names are accepted, in any script" with scenarios {
       "コンテナー・バースA",
       "Que\u{301}bec",
     ]
-    for name in names {
-      _ = harbor.office.send(Server.berths.add(harbor.stretch_id("Deepwater Cut"), name))
-    }
+    for name in names { harbor.add_berth("Deepwater Cut", name) }
 
     expect harbor.chart().berths[9..].map(it => it.name) == names
   })
@@ -99,8 +97,7 @@ fn earlier_port() -> State {
 }
 
 fn edit_as_office(edit db: State, id: Str, change: fn(edit StretchDetails)) {
-  (before, Stretch { name, parent_id, listed, .. }) = (copy db, channel.stretch(db, id))
-  was = StretchDetails { name, parent_id, listed }
+  (before, was) = (copy db, stretch_details(db, id))
   now = Moment.epoch() + 1s * db.log.size()  // A fake Tx makes its ids from the time.
   var typed = copy was, tx = saved_state.fake_tx("olga", now, Role.office.rank())
   change(edit typed)
@@ -134,7 +131,7 @@ test "a saved name that would be refused may stay, but can't be changed to anoth
   expect read_chart(db).berths[0].depth == 7.0
 
   var tx = saved_state.fake_tx("sam", Moment.epoch() + 1h, Role.surveyor.rank())
-  (before, was) = (copy db, BerthDetails { name: "Dry Dock\u{200b}", stretch_id: "cut" })
+  (before, was) = (copy db, berth_details(db, "dock"))
   _ = berths.update(edit db, edit tx, "dock", Edit.of(was, BerthDetails {
     ..was,
     stretch_id: "bar",

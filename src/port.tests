@@ -596,12 +596,12 @@ fn call_details(db: State, id: Str) -> CallDetails {
 }
 
 // For a row that has gone, these two make something up, so that it's the mutation that refuses.
-fn stretch_details(db: State, id: Str) -> StretchDetails {
+pub fn stretch_details(db: State, id: Str) -> StretchDetails {
   saved = db.stretches.get(id) else state.Stretch { name: "Gone", parent_id: none, listed: 9.0 }
   StretchDetails { name: saved.name, parent_id: saved.parent_id, listed: saved.listed }
 }
 
-fn berth_details(db: State, id: Str) -> BerthDetails {
+pub fn berth_details(db: State, id: Str) -> BerthDetails {
   saved = db.berths.get(id) else state.Berth { name: "Gone", stretch_id: "" }
   BerthDetails { name: saved.name, stretch_id: saved.stretch_id }
 }

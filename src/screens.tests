@@ -8,24 +8,19 @@ import ../share/chart { Berth, PlaceName }
 import ../share/ship_calls { CallDetails }
 import ./account { signed_in }
 import ./main { play, play_in_zone }
-import ./people { invited }
-import ./port
 import ./reports
-import ./roles { Role }
-import ./sample
 import ./ships
-import ./surveys
-import ./test_port { sample_port, small_port }
+import ./test_port { TestPort, sample_port, small_port }
 import ./times { tab_in }
-import ./voiding
 
 with scenarios, test_tabs
 
 // Every screen that a surveyor can open, for this berth and the stretch that it lies on, which has
 // to have been surveyed.
-fn screens_about(berth: Berth, surveyor: TestClient) -> List<Text> {
-  stretch_id = berth.stretch_id()
-  survey_id = surveyor.send(Server.voiding.last_survey(stretch_id)) else panic("it has no survey")
+fn screens_about(port: TestPort, berth_name: Str) -> List<Text> {
+  berth = port.berth(berth_name)
+  stretch = berth.route[berth.route.size - 1]
+  (stretch_id, survey_id) = (stretch.id, port.last_survey(stretch.name))
   [
     "/", "/berths", "/berths/{berth.id}", "/reports", "/reports/closed", "/reports/new", "/channel",
     "/channel/{stretch_id}", "/survey/{stretch_id}", "/void/{survey_id}", "/log", "/account",
@@ -33,40 +28,27 @@ fn screens_about(berth: Berth, surveyor: TestClient) -> List<Text> {
   ]
 }
 
-// Adds a call at this berth, for a ship with the widest name.
-fn expect_a_ship(berth: Berth, surveyor: TestClient) -> (Text, Seen<CallDetails>) {
-  details = CallDetails {
-    ship: "W".repeat(40),
-    berth_id: berth.id,
-    due_at: Clock.now() + 10h,
-    draft: 9.8,
-    clearance: 0.5,
-    tide: 0.0,
-  }
-
-  (surveyor.send(Server.ships.add(details)), Seen.of(details))
+// A call at this berth, by a ship with the widest name.
+fn widest_call(port: TestPort, berth: Str) -> CallDetails {
+  port.call("W".repeat(40), berth, 10h, 9.8)
 }
 
 // Leaves one call expected at this berth, and one cancelled.
-fn add_calls(berth: Berth, surveyor: TestClient) {
-  _ = expect_a_ship(berth, surveyor)
-  (id, seen) = expect_a_ship(berth, surveyor)
-  surveyor.send(Server.ships.cancel(id, seen))
+fn add_calls(port: TestPort, berth: Str) {
+  call = widest_call(port, berth)
+  (_, id) = (port.add(call), port.add(call))
+  port.office.send(Server.ships.cancel(id, Seen.of(call)))
 }
 
 test "every screen fits a phone" {
   set_time_limit(2m)
   play(() => {
-    admin = signed_in("admin")
-    admin.send(Server.sample.load())
-    berth = copy admin.send(Server.port.chart()).berths[4]
-    sam = invited("sam", :surveyor).0
-    request = Seen.of(sam.send(Server.surveys.request(berth.stretch_id())))
-    _ = sam.send(Server.surveys.enter(request, 10.5, Clock.now() - 100h))
-    add_calls(berth, sam)
-    tab = sam.open_tab("/")
+    port = sample_port()
+    _ = port.survey("Mill Reach", 10.5, ago: 100h)
+    add_calls(port, "Timber Wharf")
+    tab = port.surveyor.open_tab("/")
     tab.resize(360, 740)
-    for path in screens_about(berth, sam) {
+    for path in screens_about(port, "Timber Wharf") {
       tab.visit(path)
       expect tab.is_visible(css(".shell > main")) and not tab.overflows_horizontally(css("html"))
     }
@@ -76,16 +58,16 @@ test "every screen fits a phone" {
 test "on a phone, a long word in a name is whole and covers no figure" {
   set_time_limit(2m)
   play(() => {
-    harbor = sample_port()
-    harbor.rename_stretch("Heron Bend", "Norderelbfahrwasser")
-    tab = harbor.pilot.open_tab("/")
+    port = sample_port()
+    port.rename_stretch("Heron Bend", "Norderelbfahrwasser")
+    tab = port.pilot.open_tab("/")
     tab.resize(390, 800)
     expect tab.texts(css(".stats dd"))[..2] == ["Norderelbfahrwasser", "6 of 9"]
     boxes = tab.bounding_boxes(css(".stats dd"))
     expect not tab.overflows_horizontally(css(".stats dd")) and not boxes[0].overlaps(boxes[1])
     expect boxes[0].height == boxes[1].height  // It's on one line.
 
-    tab.visit("/berths/{harbor.berth("Grain Terminal").id}")
+    tab.visit("/berths/{port.berth("Grain Terminal").id}")
     expect tab.texts(css(".stats dd")).has("Norderelbfahrwasser")
     expect not tab.overflows_horizontally(css("html, .stats dd"))
   })
@@ -103,22 +85,20 @@ test "no screen cuts off a name, or draws it over anything else" {
   name =
     PlaceName.of(unicode.first_graphemes(pattern.repeat(40), 40)) else panic("that's the limit")
   play(() => {
-    harbor = sample_port()
-    (sam, bend) = (copy harbor.surveyor, harbor.stretch_id("Heron Bend"))
-    request = Seen.of(sam.send(Server.surveys.request(bend)))
-    _ = sam.send(Server.surveys.enter(request, 10.2, Clock.now() - 100h))
-    _ = harbor.pilot.send(Server.reports.file(bend, :just_now, 9.0, "Mud"))
-    sam.send(harbor.moving(harbor.reports_on("Heron Bend")[1], "Mill Reach"))
-    harbor.rename_stretch("Heron Bend", name)
-    harbor.rename_berth("Grain Terminal", name)
-    berth = harbor.berth(name)
-    add_calls(berth, sam)
-    _ = harbor.add(harbor.call(name, name, 5h, 9.5))
+    port = sample_port()
+    (sam, bend) = (copy port.surveyor, port.stretch_id("Heron Bend"))
+    _ = port.survey("Heron Bend", 10.2, ago: 100h)
+    _ = port.pilot.send(Server.reports.file(bend, :just_now, 9.0, "Mud"))
+    sam.send(port.moving(port.reports_on("Heron Bend")[1], "Mill Reach"))
+    port.rename_stretch("Heron Bend", name)
+    port.rename_berth("Grain Terminal", name)
+    add_calls(port, name)
+    _ = port.add(port.call(name, name, 5h, 9.5))
 
     tab = sam.open_tab("/log")
     tab.resize(width, 800)
     var cramped = List<Text>()
-    for path in screens_about(berth, sam) {
+    for path in screens_about(port, name) {
       tab.visit(path)
       if path == "/" { tab.click("Survey {name.trim()}") }
       if path.starts_with("/survey") {
@@ -156,12 +136,12 @@ test "the bar fits every width, even with an admin's links" {
 test "no screen gives a berth's depth without warning of a report that isn't counted yet" {
   set_time_limit(2m)
   play(() => {
-    small = small_port()
-    _ = small.survey("Dock Cut", 9.0)
-    _ = small.report(each("Bar", "Dock Cut"))
-    _ = expect_a_ship(small.chart().berths[1], small.surveyor)
-    tab = small.surveyor.open_tab("/")
-    unwarned = screens_about(small.chart().berths[1], small.surveyor).filter(path => {
+    port = small_port()
+    _ = port.survey("Dock Cut", 9.0)
+    _ = port.report(each("Bar", "Dock Cut"))
+    _ = port.add(widest_call(port, "Dry Dock"))
+    tab = port.surveyor.open_tab("/")
+    unwarned = screens_about(port, "Dry Dock").filter(path => {
       tab.visit(path)
 
       // The log names berths too, but gives no depth for them.
@@ -179,11 +159,10 @@ test "no screen gives a berth's depth without warning of a report that isn't cou
 test "every screen warns once it has lost the server, and none says Clear" {
   set_time_limit(3m)
   play(() => {
-    small = small_port()
-    _ = (small.survey("North Reach", 9.0, ago: 2h), small.survey("North Reach", 12.0))
-    berth = copy small.chart().berths[0]
-    _ = expect_a_ship(berth, small.surveyor)
-    (tab, paths) = (small.surveyor.open_tab("/log"), screens_about(berth, small.surveyor))
+    port = small_port()
+    _ = (port.survey("North Reach", 9.0, ago: 2h), port.survey("North Reach", 12.0))
+    _ = port.add(widest_call(port, "Ore Quay"))
+    (tab, paths) = (port.surveyor.open_tab("/log"), screens_about(port, "Ore Quay"))
     var saying_clear = 0
     for path in paths {
       tab.visit(path)
@@ -211,12 +190,12 @@ test "every screen gives its times in the port's zone, whatever the device's is"
   set_time_limit(2m)
   device = each("Pacific/Pago_Pago", "Europe/Berlin")
   play_in_zone("Asia/Kathmandu", () => {
-    small = small_port()
-    _ = small.report("Dock Cut", ago: 30h)
-    _ = (small.survey("Dock Cut", 9.0, ago: 12h), small.report("Dock Cut", ago: 150m))
-    add_calls(small.chart().berths[1], small.surveyor)
+    port = small_port()
+    _ = port.report("Dock Cut", ago: 30h)
+    _ = (port.survey("Dock Cut", 9.0, ago: 12h), port.report("Dock Cut", ago: 150m))
+    add_calls(port, "Dry Dock")
     (local, abroad) = (tab_in("Asia/Kathmandu", "sam"), tab_in(device, "sam"))
-    for path in screens_about(small.chart().berths[1], small.surveyor) {
+    for path in screens_about(port, "Dry Dock") {
       local.visit(path)
       abroad.visit(path)
       expect abroad.texts(css("main")) == local.texts(css("main"))
@@ -237,7 +216,7 @@ test "every screen gives its times in the port's zone, whatever the device's is"
       }
     }
 
-    abroad.visit("/channel/{small.stretch_id("Dock Cut")}")
+    abroad.visit("/channel/{port.stretch_id("Dock Cut")}")
     expect abroad.texts(css(".stats dd"))[2] == "Mar 1, 2027"
   })
 }
@@ -245,9 +224,8 @@ test "every screen gives its times in the port's zone, whatever the device's is"
 test "no screen breaks when someone clicks and types at random" {
   set_time_limit(2m)
   play(() => {
-    admin = signed_in("admin")
-    admin.send(Server.sample.load())
-    add_calls(admin.send(Server.port.chart()).berths[4], admin)
-    invited("sam", each(Role.pilot, Role.surveyor)).0.open_tab("/").run_random_steps(40)
+    port = sample_port()
+    add_calls(port, "Timber Wharf")
+    each(copy port.pilot, copy port.surveyor).open_tab("/").run_random_steps(40)
   })
 }

@@ -4,7 +4,6 @@ import server/saved_state
 import server/scenarios
 import server/scenarios { anonymous, move_clock }
 import ./account { signed_in }
-import ./berths { BerthDetails }
 import ./main { play }
 import ./roles { Role }
 import ./test_port { sample_port }
@@ -185,11 +184,10 @@ test "of adding a call and removing its berth at once, just one is saved" {
   play(() => {
     simulate(only: [], () => {
       port = sample_port()
-      (maren, berth) = (port.maren(), port.berth("Container North"))
-      seen = Seen.of(BerthDetails { name: berth.name, stretch_id: berth.stretch_id() })
+      (maren, removing) = (port.maren(), port.removing_berth("Container North"))
       replies = tasks.map_index(2, i => match i {
         0 => port.office.post_call(Server.ships.add(maren))
-        else => port.surveyor.post_call(Server.berths.remove(berth.id, seen))
+        else => port.surveyor.post_call(removing)
       })
 
       expect replies.count(reply => reply.status() < 300) == 1

@@ -50,7 +50,7 @@ test "a report from the very time of the measurement stays open" {
     _ = port.report("North Reach")
     noticed_at = port.open_reports()[0].noticed_at
     for (measured_at, closed) in [(noticed_at, 0), (noticed_at + 1ms, 1)] {
-      entering = Server.surveys.enter(port.request("North Reach"), 12.0, measured_at)
+      entering = port.surveying("North Reach", 12.0, measured_at)
       expect port.surveyor.send(entering).closed == closed
     }
   })
@@ -59,11 +59,11 @@ test "a report from the very time of the measurement stays open" {
 test "an older measurement is refused, and the same one can be corrected" {
   play(() => {
     (port, at) = (small_port(), Clock.now() - 1h)
-    _ = port.surveyor.send(Server.surveys.enter(port.request("North Reach"), 10.1, at))
+    _ = port.surveyor.send(port.surveying("North Reach", 10.1, at))
     expect port.survey("North Reach", 12.5, ago: 2h) fails e
       and e.message
         == "This stretch has been measured since then, and the later measurement stands."
-    _ = port.surveyor.send(Server.surveys.enter(port.request("North Reach"), 11.1, at))
+    _ = port.surveyor.send(port.surveying("North Reach", 11.1, at))
     expect port.depths()[0] == 11.1
   })
 }
@@ -81,7 +81,7 @@ test "a measurement can't be dated ahead, to close a report that it came before"
 test "nobody but a surveyor can enter a survey" {
   play(() => {
     port = small_port()
-    entering = Server.surveys.enter(port.request("North Reach"), 12.9, Clock.now() - 1h)
+    entering = port.surveying("North Reach", 12.9, Clock.now() - 1h)
     for person in [copy port.pilot, copy port.office, signed_in("admin")] {
       expect person.send(entering) fails e and e.message == "Only a surveyor can enter a survey."
     }
@@ -93,7 +93,7 @@ test "a survey is entered once, even if it's sent again after the server is kill
     port = small_port()
     _ = port.doubt("North Reach", 10.0)
     same_call = port.surveyor.with_header("idempotency-key", "first-survey")
-    entering = Server.surveys.enter(port.request("North Reach"), 11.8, Clock.now() - 1h)
+    entering = port.surveying("North Reach", 11.8, Clock.now() - 1h)
     _ = same_call.send(entering)
     kill()
     start([])
@@ -106,7 +106,7 @@ test "a survey is saved whole or not at all, even if the server crashes or its d
   play(() => {
     port = small_port()
     _ = (port.doubt("North Reach", 10.0), port.doubt("North Reach", 8.0))
-    entering = Server.surveys.enter(port.request("North Reach"), 11.8, Clock.now() - 1h)
+    entering = port.surveying("North Reach", 11.8, Clock.now() - 1h)
     _ = simulate(() => port.surveyor.post_call(entering))
     outcome = (port.depths()[0], port.open_reports().size)
     expect outcome == (8.0, 2) or outcome == (11.8, 0)
@@ -118,11 +118,13 @@ test "of two surveys and a new report at once, one survey at most is saved, and 
     simulate(only: [], () => {
       port = small_port()
       _ = port.doubt("North Reach", 10.0)
-      (seen, at, tom) = (port.request("North Reach"), Clock.now() - 1h, invited("tom", :surveyor).0)
-      reporting = Server.reports.file(seen.value.stretch_id, :at(at + 5m), none, "Later")
+      (at, tom) = (Clock.now() - 1h, invited("tom", :surveyor).0)
+      (sams, toms) =
+        (port.surveying("North Reach", 11.1, at), port.surveying("North Reach", 11.2, at))
+      reporting = Server.reports.file(port.stretch_id("North Reach"), :at(at + 5m), none, "Later")
       replies = tasks.map_index(3, i => match i {
-        0 => port.surveyor.post_call(Server.surveys.enter(seen, 11.1, at))
-        1 => tom.post_call(Server.surveys.enter(seen, 11.2, at))
+        0 => port.surveyor.post_call(sams)
+        1 => tom.post_call(toms)
         else => port.pilot.post_call(reporting)
       })
 
@@ -141,7 +143,7 @@ test "of two surveys and a new report at once, one survey at most is saved, and 
 test "a surveyor who is demoted with the form open can't save it" {
   play(() => {
     (port, (tom, tom_id)) = (small_port(), invited("tom", :surveyor))
-    entering = Server.surveys.enter(port.request("North Reach"), 12.9, Clock.now() - 1h)
+    entering = port.surveying("North Reach", 12.9, Clock.now() - 1h)
     signed_in("admin").send(Server.people.set_role(tom_id, :office))
     expect tom.send(entering) fails e and e.message == "Only a surveyor can enter a survey."
   })

@@ -86,9 +86,9 @@ test "the office can lower a temporary depth, and only a surveyor can raise one"
     tab.click("Set depth")
     expect port.depths()[2] == 10.9
 
-    port.surveyor.send(Server.reports.assess(Seen.of(port.assessment(id)), 12.0))
+    port.surveyor.send(port.assessing(id, 12.0))
     expect port.depths()[2] == 12.0
-    expect port.surveyor.send(Server.reports.assess(Seen.of(port.assessment(id)), 14.1)) fails e
+    expect port.surveyor.send(port.assessing(id, 14.1)) fails e
       and e.message == "A temporary depth can't be deeper than the listed 14.0 m."
   })
 }
@@ -133,7 +133,7 @@ test "a pilot can't set a temporary depth, or get rid of one by withdrawing the 
     port = small_port()
     id = port.doubt("South Reach", 11.0)
     expect port.pilot.open_tab("/reports").count(css(".report button")) == 0
-    expect port.pilot.send(Server.reports.assess(Seen.of(port.assessment(id)), 9.0)) fails e
+    expect port.pilot.send(port.assessing(id, 9.0)) fails e
       and e.message == "Only the survey office can set a temporary depth."
     expect port.pilot.send(Server.reports.withdraw(id)) fails e
       and e.message == "That report has a temporary depth now, so only a survey can close it."

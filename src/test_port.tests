@@ -14,7 +14,9 @@ import ./port
 import ./reports { Assessment, ListedReport }
 import ./sample
 import ./ships { EndedCall }
-import ./surveys { Request, Tally }
+import ./state { Reason }
+import ./surveys { Tally }
+import ./voiding
 
 pub data TestPort { pilot: TestClient, office: TestClient, surveyor: TestClient }
 
@@ -83,23 +85,59 @@ pub fn TestPort.add_berth(self, stretch: Str, name: PlaceName) {
   _ = @office.send(Server.berths.add(@stretch_id(stretch), name))
 }
 
+fn TestPort.stretch_details(self, name: Str) -> (Text, StretchDetails) {
+  shown = @stretch(name)
+  (shown.id, StretchDetails { name: shown.name, parent_id: shown.parent_id, listed: shown.listed })
+}
+
+pub fn TestPort.editing_stretch(
+  self,
+  name: Str,
+  change: fn(edit StretchDetails),
+) -> ExportCall<StretchDetails> {
+  (id, was) = @stretch_details(name)
+  var typed = copy was
+  change(edit typed)
+  Server.channel.update(id, Edit.of(was, typed))
+}
+
+pub fn TestPort.removing_stretch(self, name: Str) -> ExportCall<()> {
+  (id, shown) = @stretch_details(name)
+  Server.channel.remove(id, Seen.of(shown))
+}
+
+fn TestPort.berth_details(self, name: Str) -> (Text, BerthDetails) {
+  shown = @berth(name)
+  (shown.id, BerthDetails { name: shown.name, stretch_id: shown.stretch_id() })
+}
+
+pub fn TestPort.editing_berth(
+  self,
+  name: Str,
+  change: fn(edit BerthDetails),
+) -> ExportCall<BerthDetails> {
+  (id, was) = @berth_details(name)
+  var typed = copy was
+  change(edit typed)
+  Server.berths.update(id, Edit.of(was, typed))
+}
+
+pub fn TestPort.removing_berth(self, name: Str) -> ExportCall<()> {
+  (id, shown) = @berth_details(name)
+  Server.berths.remove(id, Seen.of(shown))
+}
+
 // Has the office lower a stretch's listed depth by hand.
 pub fn TestPort.lower(self, stretch: Str, listed: Depth) {
-  shown = @stretch(stretch)
-  was = StretchDetails { name: shown.name, parent_id: shown.parent_id, listed: shown.listed }
-  _ = @office.send(Server.channel.update(shown.id, Edit.of(was, StretchDetails { ..was, listed })))
+  _ = @office.send(@editing_stretch(stretch, it => { it.listed = listed }))
 }
 
 pub fn TestPort.rename_stretch(self, old_name: Str, name: PlaceName) {
-  shown = @stretch(old_name)
-  was = StretchDetails { name: shown.name, parent_id: shown.parent_id, listed: shown.listed }
-  _ = @office.send(Server.channel.update(shown.id, Edit.of(was, StretchDetails { ..was, name })))
+  _ = @office.send(@editing_stretch(old_name, it => { it.name = name }))
 }
 
 pub fn TestPort.rename_berth(self, old_name: Str, name: PlaceName) {
-  shown = @berth(old_name)
-  was = BerthDetails { name: shown.name, stretch_id: shown.stretch_id() }
-  _ = @office.send(Server.berths.update(shown.id, Edit.of(was, BerthDetails { ..was, name })))
+  _ = @office.send(@editing_berth(old_name, it => { it.name = name }))
 }
 
 // ## Reports
@@ -143,16 +181,28 @@ pub fn TestPort.moving(self, report: ListedReport, stretch: Str) -> ExportCall<(
   Server.reports.move(Seen.of(report.assessment), @stretch_id(stretch))
 }
 
-// ## Surveys
+// ## Surveys and voidings
 
-// A stretch and its open reports, as the surveyor sees them now.
-pub fn TestPort.request(self, stretch: Str) -> Seen<Request> {
-  Seen.of(@surveyor.send(Server.surveys.request(@stretch_id(stretch))))
+pub fn TestPort.surveying(self, stretch: Str, depth: Depth, at: Moment) -> ExportCall<Tally> {
+  shown = @surveyor.send(Server.surveys.request(@stretch_id(stretch)))
+  Server.surveys.enter(Seen.of(shown), depth, at)
 }
 
 pub fn TestPort.survey(self, stretch: Str, depth: Depth, ago: Duration = 1h) -> Tally {
-  @surveyor.send(Server.surveys.enter(@request(stretch), depth, Clock.now() - ago))
+  @surveyor.send(@surveying(stretch, depth, Clock.now() - ago))
 }
+
+// The id of the stretch's last survey that isn't void.
+pub fn TestPort.last_survey(self, stretch: Str) -> Text {
+  @surveyor.send(Server.voiding.last_survey(@stretch_id(stretch))) else panic("it has no survey")
+}
+
+pub fn TestPort.voiding(self, stretch: Str, reason: Reason = "A slip") -> ExportCall<()> {
+  shown = @surveyor.send(Server.voiding.preview(@last_survey(stretch)))
+  Server.voiding.void(Seen.of(shown), reason)
+}
+
+pub fn TestPort.void(self, stretch: Str) { @surveyor.send(@voiding(stretch)) }
 
 // ## Calls
 
@@ -188,7 +238,8 @@ pub fn TestPort.ended(self) -> List<EndedCall> { @pilot.send(Server.ships.ended(
 
 // ## The log
 
-// The newest line comes first.
-pub fn TestPort.log(self) -> List<Text> {
-  @pilot.send(Server.log.lines(none, none)).lines.map(line => "{line.person} {line.text}")
+// The newest lines, for one stretch or for the whole port. The newest comes first.
+pub fn TestPort.log(self, stretch: Str? = none) -> List<Text> {
+  page = @pilot.send(Server.log.lines(stretch.map(it => @stretch_id(it)), none))
+  page.lines.map(line => "{line.person} {line.text}")
 }

@@ -12,30 +12,18 @@ import ./test_port { TestPort, bar_and_quay, small_port }
 
 with scenarios
 
-// The screen for voiding a stretch's last survey, as the surveyor sees it now.
-fn last_preview(port: TestPort, stretch: Str) -> Seen<Preview> {
-  stretch_id = port.stretch_id(stretch)
-  id = port.surveyor.send(Server.voiding.last_survey(stretch_id)) else panic("it has no survey")
-  Seen.of(port.surveyor.send(Server.voiding.preview(id)))
-}
-
-fn void_last(port: TestPort) {
-  port.surveyor.send(Server.voiding.void(last_preview(port, "Bar"), "A slip"))
-}
-
 test "any surveyor can void a survey, nobody else can, and the log says who did and why" {
   play(() => {
     port = bar_and_quay()
     _ = (port.doubt("Bar", 9.0, ago: 4h), port.doubt("Bar", 10.0), port.survey("Bar", 12.5))
-    voiding = Server.voiding.void(last_preview(port, "Bar"), "It was dated late.")
+    voiding = port.voiding("Bar", reason: "It was dated late.")
     for person in [copy port.pilot, copy port.office, signed_in("admin")] {
       expect person.send(voiding) fails e and e.message == "Only a surveyor can void a survey."
     }
 
     invited("tom", :surveyor).0.send(voiding)
     expect port.depths() == [9.0] and port.open_reports().size == 2
-    lines = port.pilot.send(Server.log.lines(port.stretch_id("Bar"), none)).lines
-    expect lines[..2].map(it => "{it.person} {it.text}") == [
+    expect port.log(stretch: "Bar")[..2] == [
       "tom voided sam's survey of 12.5 m in Bar, which is now listed at 12.0 m, and reopened 2 reports. Reason: It was dated late.",
       "sam measured 12.5 m in Bar, which was listed at 12.0 m, and closed 2 reports",
     ]
@@ -51,17 +39,16 @@ test "surveys are voided from the last one back, and a lowering between them sta
   play(() => {
     port = bar_and_quay()
     _ = port.survey("Bar", 9.0)
-    first = last_preview(port, "Bar")
+    (first, measured_at) = (port.voiding("Bar"), port.stretch("Bar").measured_at)
     port.lower("Bar", 8.0)
     wait(2m)
     _ = port.survey("Bar", 11.0, ago: 1m)
-    expect port.surveyor.send(Server.voiding.void(first, "A slip")) fails e
-      and e.message.contains("has to be voided first")
-    expect port.depths() == [11.0]
+    expect port.surveyor.send(first) fails e and e.message.contains("has to be voided first")
+    expect port.depths() == [11.0] and measured_at is not none
 
-    void_last(port)
-    expect port.depths() == [8.0] and port.stretch("Bar").measured_at == first.value.measured_at
-    void_last(port)
+    port.void("Bar")
+    expect port.depths() == [8.0] and port.stretch("Bar").measured_at == measured_at
+    port.void("Bar")
     expect port.depths() == [8.0] and port.stretch("Bar").measured_at is none
     expect port.surveyor.send(Server.voiding.last_survey(port.stretch_id("Bar"))) is none
   })
@@ -72,7 +59,7 @@ test "of two surveyors who void a survey at once, one is refused, and the survey
     simulate(only: [], () => {
       port = bar_and_quay()
       _ = (port.survey("Bar", 11.0, ago: 3h), port.survey("Bar", 6.0))
-      voiding = Server.voiding.void(last_preview(port, "Bar"), "Wrong stretch")
+      voiding = port.voiding("Bar", reason: "Wrong stretch")
       people = [copy port.surveyor, invited("tom", :surveyor).0]
       replies = tasks.map_index(2, i => people[i].post_call(voiding))
       expect replies.count(reply => reply.status() < 300) == 1
@@ -85,7 +72,7 @@ test "a screen is stale once a berth's depth has changed, even through another s
   play(() => {
     port = small_port()
     _ = port.survey("North Reach", 10.0)
-    voiding = Server.voiding.void(last_preview(port, "North Reach"), "A slip")
+    voiding = port.voiding("North Reach")
     port.lower(each("North Reach", "Bar"), 9.5)
     expect port.surveyor.send(voiding) fails e and e.code == "changed_elsewhere"
   })
@@ -152,7 +139,7 @@ test "voiding brings a warning back, and a second surveyor's screen is refused" 
     id = port.report("Bar")
     port.pilot.send(Server.reports.withdraw(port.report("Bar")))
     _ = port.survey("Bar", 6.0)
-    path: Text = "/void/{last_preview(port, "Bar").value.survey_id}"
+    path: Text = "/void/{port.last_survey("Bar")}"
     (first, second) = (port.surveyor.open_tab(path), invited("tom", :surveyor).0.open_tab(path))
     for tab in [first, second] { tab.type("Why is it void?", "Wrong stretch") }
     expect first.texts(css(".berth-preview li")) == ["Quay Report not counted yet 6.0 → 12.0 m"]
@@ -174,7 +161,7 @@ test "the log fits a phone with the longest reason" with test_tabs {
     port = bar_and_quay()
     _ = port.survey("Bar", 6.0)
     reason = Reason.of("W".repeat(1_000)) else panic("that's the limit")
-    port.surveyor.send(Server.voiding.void(last_preview(port, "Bar"), reason))
+    port.surveyor.send(port.voiding("Bar", reason: reason))
     tab = port.pilot.open_tab("/log")
     tab.resize(360, 740)
     expect tab.has_text(css(".log"), reason) and not tab.overflows_horizontally(css("html"))
