@@ -113,12 +113,12 @@ test "a stretch can't lead on from itself or from one beyond it" {
 
 test "of two moves at once that would make a circle, just one is saved" {
   play(() => {
+    port = small_port()
+    moves = [
+      rerouting(port, "North Reach", "South Reach"),
+      rerouting(port, "South Reach", "North Reach"),
+    ]
     simulate(only: [], () => {
-      port = small_port()
-      moves = [
-        rerouting(port, "North Reach", "South Reach"),
-        rerouting(port, "South Reach", "North Reach"),
-      ]
       replies = tasks.map_index(2, i => port.surveyor.post_call(moves[i]))
       expect replies.count(reply => reply.status() == 200) == 1
       expect replies.all(reply => reply.status() < 500)

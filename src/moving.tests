@@ -111,14 +111,14 @@ test "a stale screen neither moves a report nor sets its depth, even once that's
 
 test "of two moves and a temporary depth at once, just one is saved" {
   play(() => {
+    port = sample_port()
+    (report, lines) = (copy port.reports_on("Town Channel")[0], port.log().size)
+    sent = [
+      port.moving(report, "Long Reach"),
+      port.moving(report, "Dock Cut"),
+      Server.reports.assess(Seen.of(report.assessment), 7.4),
+    ]
     simulate(only: [], () => {
-      port = sample_port()
-      (report, lines) = (copy port.reports_on("Town Channel")[0], port.log().size)
-      sent = [
-        port.moving(report, "Long Reach"),
-        port.moving(report, "Dock Cut"),
-        Server.reports.assess(Seen.of(report.assessment), 7.4),
-      ]
       replies = tasks.map_index(3, i => port.office.post_call(sent[i]))
       expect replies.count(reply => reply.status() < 300) == 1
       expect replies.all(reply => reply.status() < 500) and port.log().size == lines + 1

@@ -164,10 +164,10 @@ test "a call that's over a year overdue can be changed, so long as its time isn'
 
 test "of a cancelling, an arrival and a change at once, just one is saved" {
   play(() => {
+    port = sample_port()
+    maren = port.maren()
+    (id, lines) = (port.add(maren), port.log().size)
     simulate(only: [], () => {
-      port = sample_port()
-      maren = port.maren()
-      (id, lines) = (port.add(maren), port.log().size)
       replies = tasks.map_index(3, i => match i {
         0 => port.office.post_call(Server.ships.cancel(id, Seen.of(maren)))
         1 => port.pilot.post_call(Server.ships.mark_arrived(id, Seen.of(maren)))
@@ -182,9 +182,9 @@ test "of a cancelling, an arrival and a change at once, just one is saved" {
 
 test "of adding a call and removing its berth at once, just one is saved" {
   play(() => {
+    port = sample_port()
+    (maren, removing) = (port.maren(), port.removing_berth("Container North"))
     simulate(only: [], () => {
-      port = sample_port()
-      (maren, removing) = (port.maren(), port.removing_berth("Container North"))
       replies = tasks.map_index(2, i => match i {
         0 => port.office.post_call(Server.ships.add(maren))
         else => port.surveyor.post_call(removing)

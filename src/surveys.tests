@@ -115,13 +115,13 @@ test "a survey is saved whole or not at all, even if the server crashes or its d
 
 test "of two surveys and a new report at once, one survey at most is saved, and the report stays" {
   play(() => {
+    port = small_port()
+    _ = port.doubt("North Reach", 10.0)
+    (at, tom) = (Clock.now() - 1h, invited("tom", :surveyor).0)
+    (sams, toms) =
+      (port.surveying("North Reach", 11.1, at), port.surveying("North Reach", 11.2, at))
+    reporting = Server.reports.file(port.stretch_id("North Reach"), :at(at + 5m), none, "Later")
     simulate(only: [], () => {
-      port = small_port()
-      _ = port.doubt("North Reach", 10.0)
-      (at, tom) = (Clock.now() - 1h, invited("tom", :surveyor).0)
-      (sams, toms) =
-        (port.surveying("North Reach", 11.1, at), port.surveying("North Reach", 11.2, at))
-      reporting = Server.reports.file(port.stretch_id("North Reach"), :at(at + 5m), none, "Later")
       replies = tasks.map_index(3, i => match i {
         0 => port.surveyor.post_call(sams)
         1 => tom.post_call(toms)

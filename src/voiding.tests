@@ -56,11 +56,11 @@ test "surveys are voided from the last one back, and a lowering between them sta
 
 test "of two surveyors who void a survey at once, one is refused, and the survey before it stays" {
   play(() => {
+    port = bar_and_quay()
+    _ = (port.survey("Bar", 11.0, ago: 3h), port.survey("Bar", 6.0))
+    voiding = port.voiding("Bar", reason: "Wrong stretch")
+    people = [copy port.surveyor, invited("tom", :surveyor).0]
     simulate(only: [], () => {
-      port = bar_and_quay()
-      _ = (port.survey("Bar", 11.0, ago: 3h), port.survey("Bar", 6.0))
-      voiding = port.voiding("Bar", reason: "Wrong stretch")
-      people = [copy port.surveyor, invited("tom", :surveyor).0]
       replies = tasks.map_index(2, i => people[i].post_call(voiding))
       expect replies.count(reply => reply.status() < 300) == 1
       expect replies.all(reply => reply.status() < 500) and port.depths() == [11.0]
