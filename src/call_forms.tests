@@ -4,8 +4,8 @@ import server/scenarios
 import server/scenarios { anonymous, wait }
 import ../share/ship_calls { CallDetails }
 import ./main { play, play_in_zone }
+import ./tab_steps { tab_in }
 import ./test_port { sample_port }
-import ./times { tab_in }
 
 with scenarios, test_tabs
 

@@ -5,6 +5,7 @@ import server/scenarios
 import ../share/depths { Depth }
 import ./main { play }
 import ./reports
+import ./tab_steps { fill_in_survey }
 import ./test_port { TestPort, small_port }
 
 with scenarios
@@ -43,8 +44,7 @@ test "the previews count a very long list, and a stretch's page has its oldest" 
     for _ in 0..500 { _ = port.report("North Reach") }
     _ = (port.doubt("North Reach", 8.0, ago: 5h), port.doubt("North Reach", 10.0, ago: 30m))
     tab = port.surveyor.open_tab("/survey/{port.stretch_id("North Reach")}")
-    tab.type("Least depth measured (m)", "11.5")
-    tab.type("When was it measured?", "2027-03-01T08:00")
+    fill_in_survey(tab, "11.5")
     expect tab.is_visible("There are 502, which is too many to list.")
     expect tab.texts(css(".report-counts .badge")) == ["501 will close", "1 will stay open"]
     expect tab.texts(css(".change")) == ["8.0 → 10.0 m", "8.0 → 9.0 m"]

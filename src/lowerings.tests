@@ -3,6 +3,7 @@ import test_tabs { css }
 import server/scenarios
 import server/scenarios { wait }
 import ./main { play }
+import ./tab_steps { fill_in_survey }
 import ./test_port { bar_and_quay }
 
 with scenarios
@@ -41,8 +42,7 @@ test "the form's preview and the log say which depth stands, and why" with test_
     _ = port.report("Bar", ago: 9 * 24h)
     port.lower("Bar", 7.0)
     tab = port.surveyor.open_tab("/survey/{port.stretch_id("Bar")}")
-    tab.type("Least depth measured (m)", measured)
-    tab.type("When was it measured?", "2027-02-21T09:00")
+    fill_in_survey(tab, measured, at: "2027-02-21T09:00")
     expect tab.texts(css(".ruling, .berth-preview li"))
       == [why, "Quay Report not counted yet {change}"]
 

@@ -3,9 +3,9 @@ import calls { Seen }
 import test_tabs { BoundingBox, BrowserTab, css, open_blank_tab }
 import server/scenarios
 import ../share/chart { PlaceName }
-import ./account { sign_in_by_form }
 import ./main { play }
 import ./ships
+import ./tab_steps { sign_in_by_form }
 import ./test_port { bar_and_quay, sample_port, small_port }
 
 with scenarios, test_tabs

@@ -5,14 +5,10 @@ import server/scenarios
 import server/scenarios { wait }
 import ../share/ship_calls { CallDetails }
 import ./main { play }
+import ./tab_steps { fill_in_survey }
 import ./test_port { sample_port }
 
 with scenarios, test_tabs
-
-fn measure(tab: BrowserTab, depth: Str, at: Str = "2027-03-01T08:00") {
-  tab.type("Least depth measured (m)", depth)
-  tab.type("When was it measured?", at)
-}
 
 fn changes(tab: BrowserTab) -> List<Text> { tab.texts(css(".ship-preview :is(strong, .change)")) }
 
@@ -22,11 +18,11 @@ test "both previews show Maren's verdict before and after, and no change to a ca
     (basin, birk) = (port.stretch_id("Container Basin"), port.birk())
     _ = port.add(port.maren())
     tab = port.surveyor.open_tab("/survey/{basin}")
-    measure(tab, "12.4")
+    fill_in_survey(tab, "12.4")
     expect changes(tab) == ["Maren", "Held → Too deep"]
-    measure(tab, "12.6", at: "2027-02-28T12:00")
+    fill_in_survey(tab, "12.6", at: "2027-02-28T12:00")
     expect changes(tab) == [] and tab.is_visible("No verdict would change.")
-    measure(tab, "12.6")
+    fill_in_survey(tab, "12.6")
     expect changes(tab) == ["Maren", "Held → Clear"]
 
     other = port.add(CallDetails { ..birk, berth_id: port.maren().berth_id, draft: 12.3 })
@@ -57,9 +53,9 @@ test "a survey would confirm Tern if it closes her report, and voiding it would 
     town = port.stretch_id("Town Channel")
     _ = port.add(port.tern())
     tab = port.surveyor.open_tab("/survey/{town}")
-    measure(tab, "8", at: "2027-03-01T06:00")
+    fill_in_survey(tab, "8", at: "2027-03-01T06:00")
     expect changes(tab) == []
-    measure(tab, "8")
+    fill_in_survey(tab, "8")
     expect changes(tab) == ["Tern", "Unconfirmed → Clear"]
     tab.click("Save survey")
     tab.visit("/channel/{town}")

@@ -2,8 +2,8 @@ import test_tabs { css, open_blank_tab }
 import time
 import server/scenarios
 import server/scenarios { move_clock, wait }
-import ./account { sign_in_by_form }
 import ./main { play, play_in_zone }
+import ./tab_steps { sign_in_by_form }
 import ./test_port { small_port }
 
 with scenarios

@@ -10,8 +10,8 @@ import ./account { signed_in }
 import ./main { play, play_in_zone }
 import ./reports
 import ./ships
+import ./tab_steps { fill_in_survey, tab_in }
 import ./test_port { TestPort, sample_port, small_port }
-import ./times { tab_in }
 
 with scenarios, test_tabs
 
@@ -101,10 +101,7 @@ test "no screen cuts off a name, or draws it over anything else" {
     for path in screens_about(port, name) {
       tab.visit(path)
       if path == "/" { tab.click("Survey {name.trim()}") }
-      if path.starts_with("/survey") {
-        tab.type("Least depth measured (m)", "12")
-        tab.type("When was it measured?", "2027-03-01T08:30")
-      }
+      if path.starts_with("/survey") { fill_in_survey(tab, "12", at: "2027-03-01T08:30") }
 
       if tab.overflows_horizontally(css(boxed_text)) { cramped.push(path) }
     }
@@ -166,10 +163,7 @@ test "every screen warns once it has lost the server, and none says Clear" {
     var saying_clear = 0
     for path in paths {
       tab.visit(path)
-      if path.starts_with("/survey") {
-        tab.type("Least depth measured (m)", "9")
-        tab.type("When was it measured?", "2027-03-01T08:30")
-      }
+      if path.starts_with("/survey") { fill_in_survey(tab, "9", at: "2027-03-01T08:30") }
 
       was_clear = tab.has_text(css("main"), "Clear")
       if was_clear { saying_clear += 1 }

@@ -24,7 +24,7 @@ fn set_temporary(edit db: State, id: Str, depth: Depth?) {
 }
 
 // The bar starts at the sea, and the reach leads on from it to the quay.
-fn small_port() -> State {
+fn starting_rows() -> State {
   var db = State {}
   db.stretches.insert("bar", Stretch { name: "Bar", parent_id: none, listed: 12.0 })
   db.stretches.insert("reach", Stretch {
@@ -55,7 +55,7 @@ const entry = LogEntry {
 
 // Returns the rule that Ann would break by making this edit in that role, or "" if there's none.
 fn broken_by(role: Role, is_logged: Bool = true, make_edit: fn(edit State)) -> Text {
-  broken_from(small_port(), role, is_logged: is_logged, make_edit)
+  broken_from(starting_rows(), role, is_logged: is_logged, make_edit)
 }
 
 fn broken_from(
@@ -78,7 +78,7 @@ fn survey_at(measured_at: Moment) -> Survey {
 // Saves a survey of the reach with none of the mutation's checks. By default it closes all three of
 // the open reports, which were noticed at ten.
 fn force_survey(edit db: State, survey: Survey, closing: [Str] = ["new", "bo's", "assessed"]) {
-  was = db.stretches.get("reach") else panic("it's in the small port")
+  was = db.stretches.get("reach") else panic("it's among the starting rows")
   replaced = Replaced {
     listed: was.listed,
     survey_id: was.survey_id,
@@ -220,7 +220,7 @@ test "only an open report moves, and never by a pilot or to nowhere" {
   expect broken_by(:surveyor, db => move_report(edit db, "new", "nowhere"))
     == "every open report is on a stretch"
   expect broken_from(
-    surveyed_port(),
+    surveyed_rows(),
     :surveyor,
     db => move_report(edit db, each("new", "old"), "bar"),
   ) == "a report is never rewritten, and only voiding reopens one"
@@ -243,7 +243,7 @@ test "a move changes nothing else about a report" {
 test "only a surveyor moves a temporary depth off a stretch that would get deeper" {
   cases: [(Depth, Str)] = [(9.0, ""), (9.1, "only a surveyor can raise a depth")]
   (remaining, broken) = each(cases)
-  var port = small_port()
+  var port = starting_rows()
   if each(true, false) {
     set_temporary(edit port, "new", remaining)
   } else {
@@ -262,7 +262,7 @@ test "only its filer withdraws a report" {
 }
 
 test "a rank that no role has is a pilot's" {
-  before = small_port()
+  before = starting_rows()
   var after = copy before, tx = saved_state.fake_tx("ann", noon, each(2, 4, 6))
   set_temporary(edit after, "new", 8.0)
   saved_state.run_rules(before, after, edit tx)
@@ -294,7 +294,7 @@ test "a temporary depth isn't set deeper than the listed one" {
 
 test "only a surveyor overrules a reading" {
   (rule, role) = ("only a surveyor overrules a reading", each(Role.office, Role.admin))
-  var port = small_port()
+  var port = starting_rows()
   port.reports.put("read", Report {
     sighting: Sighting { ..report_by("bo").sighting, reading: 5.0 },
   })
@@ -398,7 +398,7 @@ test "each lowering by hand stays on record" {
   expect broken_by(:office, db => lower_reach(edit db, 8.0, noon - 1s)) == rule
   expect broken_by(:office, db => lower_reach(edit db, 11.0, noon)) == rule
 
-  var lowered = small_port()
+  var lowered = starting_rows()
   lower_reach(edit lowered, 8.0, noon - 1h)
   expect broken_from(lowered, :surveyor, db => {
     _ = db.stretches.update("reach", it => it.lowerings.clear())
@@ -406,7 +406,7 @@ test "each lowering by hand stays on record" {
 }
 
 test "a survey doesn't undo a lowering since its measurement" {
-  var lowered = small_port()
+  var lowered = starting_rows()
   lower_reach(edit lowered, 8.0, noon - 1h)
   expect broken_from(lowered, :surveyor, db => force_survey(edit db, survey_at(noon - 59m))) == ""
   old_sounding = survey_at(noon - each(60m, 61m))
@@ -418,7 +418,7 @@ test "only a smaller lowering since the measurement takes its place" {
   rule = "a listed depth only goes up to the newest measurement"
   cases: [(Duration, Depth, Str)] = [(60m, 11.5, ""), (59m, 11.5, rule), (60m, 7.9, rule)]
   (age, depth, broken) = each(cases)
-  var lowered = small_port()
+  var lowered = starting_rows()
   lower_reach(edit lowered, 8.0, noon - 1h)
   expect broken_from(lowered, :surveyor, db => {
     force_survey(edit db, Survey { ..survey_at(noon - age), depth })
@@ -442,8 +442,8 @@ test "a survey records what it replaces" {
   }
 }
 
-fn surveyed_port() -> State {
-  var db = small_port()
+fn surveyed_rows() -> State {
+  var db = starting_rows()
   force_survey(edit db, survey_at(noon - 1h))
   db
 }
@@ -468,7 +468,7 @@ fn broken_by_voiding(before: State, slip: fn(edit State)) -> Text {
 
 test "a voiding is a surveyor's own, and is final" {
   rule = "a voiding is a surveyor's own, and is final"
-  var port = surveyed_port()
+  var port = surveyed_rows()
   by_bo = Voiding { ..anns_voiding, surveyor_id: "bo" }
   expect broken_by_voiding(port, _ => {}) == ""
   expect broken_by_voiding(port, db => db.voidings.put("next", by_bo)) == rule
@@ -479,7 +479,7 @@ test "a voiding is a surveyor's own, and is final" {
 
 test "voiding takes back a stretch's latest survey, and no lowering" {
   rule = "voiding takes back a stretch's latest survey, and no lowering"
-  var port = surveyed_port()
+  var port = surveyed_rows()
   expect broken_from(port, :surveyor, db => db.voidings.put("last", anns_voiding)) == rule
   expect broken_by_voiding(port, db => list_reach(edit db, each(10.9, 11.1))) == rule
   expect broken_by_voiding(port, db => _ =
@@ -491,7 +491,7 @@ test "voiding takes back a stretch's latest survey, and no lowering" {
 }
 
 test "voiding reopens just what the survey closed, as it was" {
-  (port, rule) = (surveyed_port(), "a report is never rewritten, and only voiding reopens one")
+  (port, rule) = (surveyed_rows(), "a report is never rewritten, and only voiding reopens one")
   expect broken_by_voiding(port, db => set_status(edit db, "old", :open)) == rule
   expect broken_by_voiding(port, db => set_temporary(edit db, "assessed", none)) == rule
   expect broken_by_voiding(port, db => set_status(edit db, "new", :surveyed("next")))
@@ -513,8 +513,8 @@ fn call_at(berth_id: Str, due_at: Moment = noon + 24h) -> ShipCall {
   }
 }
 
-fn expecting_port() -> State {
-  var db = small_port()
+fn expecting_rows() -> State {
+  var db = starting_rows()
   db.ship_calls.insert("maren", call_at("quay"))
   db
 }
@@ -527,7 +527,7 @@ fn end_call(edit db: State, ending: Ending?, call: ShipCall = call_at("quay")) {
 
 test "a call ends as it stood, and then never changes" {
   rule = "a call ends as it stood, and then never changes"
-  var port = expecting_port()
+  var port = expecting_rows()
   expect broken_from(port, :admin, db => db.ship_calls.remove("maren")) == rule
   expect broken_from(
     port,
@@ -554,20 +554,20 @@ test "a call ends as it stood, and then never changes" {
 }
 
 test "a pilot can only mark a call arrived" {
-  expect broken_from(expecting_port(), :pilot, db => end_call(edit db, arrival)) == ""
-  expect broken_from(expecting_port(), :pilot, db => end_call(edit db, Ending {
+  expect broken_from(expecting_rows(), :pilot, db => end_call(edit db, arrival)) == ""
+  expect broken_from(expecting_rows(), :pilot, db => end_call(edit db, Ending {
     ..arrival,
     outcome: :cancelled,
   })) == "a pilot can only mark a call arrived"
 
   id = each("maren", "next")
   expect broken_from(
-    expecting_port(),
+    expecting_rows(),
     :office,
     db => db.ship_calls.put(id, call_at("quay", due_at: noon)),
   ) == ""
   expect broken_from(
-    expecting_port(),
+    expecting_rows(),
     :pilot,
     db => db.ship_calls.put(id, call_at("quay", due_at: noon)),
   ) == "a pilot can only mark a call arrived"
@@ -581,7 +581,7 @@ test "a time due is within a year of when it's set" {
   ]
   for (apart, broken) in cases {
     call = call_at("quay", due_at: noon + way * apart)
-    expect broken_from(expecting_port(), :office, db => db.ship_calls.put(id, call)) == broken
+    expect broken_from(expecting_rows(), :office, db => db.ship_calls.put(id, call)) == broken
   }
 }
 
@@ -599,7 +599,7 @@ test "no call changes a depth, a report or a warning" {
 test "every expected call is at a berth, which isn't removed" {
   expect broken_by(:office, db => db.ship_calls.put("next", call_at("nowhere")))
     == "every expected call is at a berth"
-  expect broken_from(expecting_port(), :surveyor, db => db.berths.remove("quay"))
+  expect broken_from(expecting_rows(), :surveyor, db => db.berths.remove("quay"))
     == "a berth with an expected call isn't removed"
 }
 

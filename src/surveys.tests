@@ -6,6 +6,7 @@ import ./account { signed_in }
 import ./main { play }
 import ./people { invited }
 import ./reports
+import ./tab_steps { fill_in_survey }
 import ./test_port { small_port }
 
 with scenarios
@@ -160,11 +161,10 @@ test "the form shows what a survey would do, and saving it does that" with test_
     expect tab.value("When was it measured?") == ""
     expect tab.texts(css(".berth-preview li")) == ["Ore Quay 8.0 m", "Dry Dock 8.0 m"]
 
-    tab.type("Least depth measured (m)", "13.5")
-    tab.type("When was it measured?", "2027-03-01T08:45")
+    fill_in_survey(tab, "13.5", at: "2027-03-01T08:45")
     expect tab.is_visible("That's 1.5 m deeper than listed.")
     expect tab.texts(css(".change")) == ["8.0 → 13.0 m", "8.0 → 9.0 m"]
-    tab.type("When was it measured?", "2027-03-01T08:00")
+    fill_in_survey(tab, "13.5", at: "2027-03-01T08:00")
     expect tab.texts(css(".report-preview .badge")) == ["Will close", "Stays open", "Stays open"]
     expect tab.texts(css(".change")) == ["8.0 → 11.0 m", "8.0 → 9.0 m"]
 
@@ -192,8 +192,7 @@ test "a surveyor is stopped once if a report arrives while they fill in the form
     _ = port.doubt("North Reach", 10.0)
     tab = port.surveyor.open_tab("/reports")
     tab.click("Enter survey")
-    tab.type("Least depth measured (m)", "11.9")
-    tab.type("When was it measured?", "2027-03-01T08:00")
+    fill_in_survey(tab, "11.9")
     _ = port.report("North Reach", ago: 3h)
     wait(5s)
     tab.click("Save survey")
@@ -207,8 +206,7 @@ test "a report that overtakes a slow survey isn't closed unseen" with test_tabs 
   play(() => {
     port = small_port()
     tab = port.surveyor.open_tab("/survey/{port.stretch_id("North Reach")}")
-    tab.type("Least depth measured (m)", "11.9")
-    tab.type("When was it measured?", "2027-03-01T08:00")
+    fill_in_survey(tab, "11.9")
     tab.set_network(:late_request(2s))
     tab.click("Save survey")
     _ = port.report("North Reach", ago: 3h)
@@ -221,12 +219,11 @@ test "a depth that's out of range or too fine is explained" with test_tabs {
   play(() => {
     port = small_port()
     tab = port.surveyor.open_tab("/survey/{port.stretch_id("North Reach")}")
-    tab.type("When was it measured?", "2027-03-01T08:00")
     for (typed, reason) in [
       ("119", "Enter a depth from 0.0 to 99.9 meters."),
       ("11.95", "Enter a plain number such as 1.5, with at most 1 decimal place."),
     ] {
-      tab.type("Least depth measured (m)", typed)
+      fill_in_survey(tab, typed)
       tab.click("Save survey")
       expect tab.texts(css(".field-error")) == [reason]
     }

@@ -5,9 +5,9 @@ import test_tabs { BrowserTab, css, open_blank_tab }
 import tzdata
 import zone { Zone }
 import server/scenarios
-import ./account { sign_in_by_form }
 import ./channel
 import ./main { play, play_in_zone }
+import ./tab_steps { fill_in_survey, tab_in }
 import ./test_port { bar_and_quay, small_port }
 
 with scenarios, test_tabs
@@ -133,15 +133,6 @@ fn readings(clocks: Zone, at: Moment) -> List<Moment> {
 
 fn as_typed(clocks: Zone, at: Moment) -> Text { clocks.format("%Y-%m-%dT%H:%M", at) }
 
-// Signs someone in on a device of their own, which is set to this zone.
-pub fn tab_in(zone_name: Str, person: Str) -> BrowserTab {
-  tab = open_blank_tab(browser: "{person} in {zone_name}")
-  tab.set_time_zone(zone_name)
-  tab.visit("/reports")
-  sign_in_by_form(tab, person, "a-password")
-  tab
-}
-
 fn report_by_form(tab: BrowserTab, stretch_id: Str, noticed_at: Str) {
   tab.visit("/reports/new?stretch={stretch_id}")
   tab.type("When did you notice it?", noticed_at)
@@ -151,7 +142,6 @@ fn report_by_form(tab: BrowserTab, stretch_id: Str, noticed_at: Str) {
 
 fn survey_by_form(tab: BrowserTab, stretch_id: Str, measured_at: Str) {
   tab.visit("/survey/{stretch_id}")
-  tab.type("Least depth measured (m)", "9")
-  tab.type("When was it measured?", measured_at)
+  fill_in_survey(tab, "9", at: measured_at)
   tab.click("Save survey")
 }
