@@ -75,3 +75,14 @@ test "nobody joins without the code that was mailed to their address" with scena
     expect anonymous().send(Server.account.sign_in("bo@example.com", "a-password")) fails _
   })
 }
+
+test "a visitor's request to join is refused, with or without a code" with scenarios {
+  play(() => {
+    joining =
+      Server.account.join("bo", "bo@example.com", "a-password", each(none, some(Text("1234"))))
+    expect anonymous().send(joining) fails e
+      and e.kind is :forbidden
+      and e.message == "You need an invitation to join."
+    expect anonymous().send(Server.account.sign_in("bo@example.com", "a-password")) fails _
+  })
+}

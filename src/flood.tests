@@ -6,7 +6,7 @@ import ../share/depths { Depth }
 import ./main { play }
 import ./reports
 import ./tab_steps { fill_in_survey }
-import ./test_port { TestPort, small_port }
+import ./test_port { TestPort, sample_port, small_port }
 
 with scenarios
 
@@ -66,6 +66,29 @@ test "the previews count a very long list, and a stretch's page has its oldest" 
     expect tab.is_visible("These are the oldest 500 of 503. See them all")
     expect tab.count(css(".report")) == 500
       and tab.texts(css(".report:first-child .doubt dd")) == ["8.0 m"]
+  })
+}
+
+test "exactly 500 reports are all listed, and one more is too many" with test_tabs {
+  set_time_limit(3m)
+  play(() => {
+    port = sample_port()
+    for _ in 0..500 { _ = port.report("Fish Harbor", ago: 3h) }
+    id = port.stretch_id("Fish Harbor")
+    tab = port.surveyor.open_tab("/survey/{id}")
+    expect tab.count(css(".report-preview li")) == 500
+    _ = port.survey("Fish Harbor", 5.5)
+    tab.visit("/void/{port.last_survey("Fish Harbor")}")
+    expect tab.count(css(".report-preview li")) == 500
+    tab.type("Why is it void?", "A slip")
+    tab.click("Void survey")
+    expect tab.count(css(".report")) == 500 and not tab.has_text(css("main"), "the oldest")
+
+    _ = port.report("Fish Harbor", ago: 3h)
+    scenarios.wait(5s)
+    expect tab.is_visible("These are the oldest 500 of 501. See them all")
+    tab.visit("/survey/{id}")
+    expect tab.is_visible("There are 501, which is too many to list.")
   })
 }
 

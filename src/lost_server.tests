@@ -3,7 +3,7 @@ import calls { Seen }
 import test_server { every_time }
 import test_tabs { BrowserTab, css }
 import server/scenarios
-import server/scenarios { move_clock, wait }
+import server/scenarios { kill, move_clock, start, wait }
 import ../share/ship_calls { CallDetails }
 import ./main { play, play_in_zone }
 import ./reports
@@ -62,6 +62,22 @@ test "a page that has lost the server stops saying Clear, until it has caught up
     expect warnings(tab) == []
       and verdicts(tab)[..5]
         == ["Vega", "Held", "Held by Outer Bar (12.0 m for now).", "Needs 13.5 m", "Short by 1.5 m"]
+  })
+}
+
+test "a page warns while the server is down, and says Clear again once that has restarted" {
+  play(() => {
+    port = sample_port()
+    _ = port.add(port.vega())
+    tab = port.pilot.open_tab("/ships")
+    kill()
+    wait(3m)
+    expect warnings(tab) == since("9:00 AM")
+      and verdicts(tab) == ["Vega", "Not known", "Needs 13.5 m"]
+    start([])
+    wait(30s)
+    expect warnings(tab) == []
+      and verdicts(tab) == ["Vega", "Clear", "Needs 13.5 m", "To spare 1.1 m"]
   })
 }
 

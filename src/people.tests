@@ -1,10 +1,11 @@
-import test_tabs { open_tab }
-import server/scenarios { TestClient, anonymous, checkpoint }
+import test_tabs { css }
+import server/scenarios { TestClient, anonymous, checkpoint, wait }
 import ./account { mailed_code, signed_in }
 import ./main { play }
 import ./people
 import ./reset
 import ./roles { Role }
+import ./test_port { sample_port }
 
 // Returns someone whom the admin has invited, and their account's id.
 pub fn invited(name: Str, role: Role = :pilot) -> (TestClient, Text) {
@@ -38,6 +39,21 @@ test "an admin invites a surveyor, makes them a pilot, and disables them"
     tab.click("Change ann@example.com")
     tab.click("Disable")
     expect ann.send(Server.account.me()) fails e and e.kind is :signed_out
+  })
+}
+
+test "a disabled pilot's open page hides the ships, and only offers to sign in"
+    with scenarios, test_tabs {
+  play(() => {
+    (port, admin) = (sample_port(), signed_in("admin"))
+    _ = port.add(port.vega())
+    tab = port.pilot.open_tab("/ships")
+    expect tab.is_visible("Vega")
+    admin.send(Server.people.set_disabled(id_of(admin, "pia"), true))
+    wait(30s)
+    expect not tab.is_visible("Vega") and tab.is_visible("Your session has ended.")
+    expect tab.is_visible("No account? Ask the port's admin to invite you.")
+    expect tab.texts(css(".sign-in :is(a, button)")) == ["Sign in", "Forgot your password?"]
   })
 }
 
