@@ -3,10 +3,6 @@ import ./depths { Depth }
 
 pub data OpenReport { noticed_at: Moment, temporary: Depth? }
 
-// The reports that a survey closed. `temporary` is the smallest of their temporary depths, and
-// `unassessed` counts those that have none.
-pub data Closed { count: Size, temporary: Depth?, unassessed: Size }
-
 // Times are entered to the minute, so something noticed in the minute of the measurement may have
 // been noticed after it. That report stays open too.
 pub fn is_answered(noticed_at: Moment, measured_at: Moment) -> Bool { noticed_at < measured_at }

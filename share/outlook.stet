@@ -1,7 +1,6 @@
-// What a berth's depth or a ship's verdict would be after surveys or voidings that haven't been
-// entered.
+// What a berth's depth or a ship's verdict would be after surveys that haven't been made, for the
+// ranking and the trip planner.
 import ./chart { Route, Stretch, depth_along, listed_along }
-import ./closing { Closed, OpenReport, is_answered }
 import ./depths { Depth }
 import ./verdicts { Ship, Verdict, verdict_on }
 
@@ -73,43 +72,4 @@ pub proof fn holders_are_just_enough(ship: Ship, surveyed_ids: [Text]) {
   require ship.verdict() is :held
   claim (ship.need() <= depth_if_cleared(ship.berth.route, surveyed_ids))
     == every holder in ship.causes() { surveyed_ids.has(holder.id) }
-}
-
-// How a stretch would stand after a survey or a voiding. The fields are as in a Stretch.
-pub data Prospect { stretch_id: Text, listed: Depth, temporary: Depth?, unassessed: Size }
-
-// `listed` is the depth that the survey would list, and `open` has the stretch's open reports.
-pub fn after_survey(
-  stretch_id: Str,
-  listed: Depth,
-  measured_at: Moment,
-  open: [OpenReport],
-) -> Prospect {
-  staying = open.filter(report => not is_answered(report.noticed_at, measured_at))
-  Prospect {
-    stretch_id,
-    listed,
-    temporary: staying.filter_map(report => report.temporary).min(),
-    unassessed: staying.count(report => report.temporary is none),
-  }
-}
-
-pub fn after_voiding(stretch: Stretch, listed: Depth, reopened: Closed) -> Prospect {
-  Prospect {
-    stretch_id: stretch.id,
-    listed,
-    temporary: [reopened.temporary, stretch.temporary].filter_map(depth => depth).min(),
-    unassessed: stretch.unassessed + reopened.unassessed,
-  }
-}
-
-pub fn Prospect.usable(self) -> Depth { min(@listed, @temporary else @listed) }
-
-pub fn Prospect.verdict(self, ship: Ship) -> Verdict {
-  Prospect { stretch_id, listed, temporary, unassessed } = self
-  route = ship.berth.route.map(it => {
-    if it.id == stretch_id { Stretch { ..it, listed, temporary, unassessed } } else { it }
-  })
-
-  verdict_on(route, ship.need())
 }

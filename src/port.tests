@@ -4,12 +4,10 @@ import calls { Edit, Seen }
 import server/saved_state
 import server/saved_state { Tx }
 import ../share/chart { PlaceName }
-import ../share/closing { Closed }
 import ../share/depths { Meters }
 import ../share/lowerings { depth_to_list }
-import ../share/outlook {
-  Prospect, after_survey, after_voiding, depth_if_cleared, ships_let_in, verdict_if_cleared,
-}
+import ../share/outlook { depth_if_cleared, ships_let_in, verdict_if_cleared }
+import ../share/preview { BerthChange, Prospect, ReportTotals, after_survey, after_voiding }
 import ../share/ranking
 import ../share/ship_calls { CallDetails, Expected }
 import ../share/verdicts { Ship, ships_on }
@@ -558,20 +556,19 @@ fn void_as_previewed(edit db: State, edit tx: Tx, id: Str) {
   changed = db.reports.all().keys().filter(key => db.reports.get(key) != before.reports.get(key))
   expect changed == before.reports.all_with_key(it => it.closed_by, id).keys()
   depths = changed.filter_map(key => db.reports.get(key)?.temporary).sorted()
-  expect shown.reopened == Closed {
+  expect shown.reopened == ReportTotals {
     count: changed.size,
     temporary: depths.first(),
     unassessed: changed.size - depths.size,
   }
 
-  expect shown.berths
-    == read_chart(db).berths_beyond(shown.stretch_id).map(now => voiding.BerthChange {
-      id: now.id,
-      name: now.name,
-      from: berth(before, now.id).depth,
-      to: now.depth,
-      is_warned: now.unassessed() > 0,
-    })
+  expect shown.berths == read_chart(db).berths_beyond(shown.stretch_id).map(now => BerthChange {
+    id: now.id,
+    name: now.name,
+    from: berth(before, now.id).depth,
+    to: now.depth,
+    is_warned: now.unassessed() > 0,
+  })
 
   check_prospect(
     after_voiding(stretch(before, shown.stretch_id), shown.listed_to, shown.reopened),
@@ -580,9 +577,19 @@ fn void_as_previewed(edit db: State, edit tx: Tx, id: Str) {
   )
 }
 
-// Sees that the stretch's depth and each ship's verdict have become what a preview said.
+// Sees that the stretch, each berth's depth and each ship's verdict have become what a preview
+// said.
 fn check_prospect(prospect: Prospect, before: State, after: State) {
-  expect prospect.usable() == stretch(after, prospect.stretch_id).usable()
+  now = stretch(after, prospect.stretch_id)
+  expect prospect.usable() == now.usable()
+    and prospect.open == ReportTotals {
+      count: now.open_reports,
+      temporary: now.temporary,
+      unassessed: now.unassessed,
+    }
+
+  expect read_chart(before).berths.map(it => prospect.depth(it))
+    == read_chart(after).berths.map(it => it.depth)
   expect ships_in(before, morning).map(ship => prospect.verdict(ship))
     == ships_in(after, morning).map(ship => ship.verdict())
 }

@@ -1,9 +1,8 @@
 // Taking back a mistaken survey, which reopens the reports that it closed.
 import calls { Seen }
 import server/backend { Tx, User }
-import ../share/closing { Closed }
 import ../share/depths { Depth }
-import ../share/outlook { depth_if_found }
+import ../share/preview { BerthChange, ReportTotals, after_voiding, voided_berth }
 import ./access
 import ./account
 import ./channel
@@ -14,12 +13,10 @@ import ./reports { ListedReport }
 import ./roles { Role }
 import ./state { Reason, Report, State, Stretch, Survey, Voiding }
 
-// `is_warned` says that a report on the way to it will have no temporary depth.
-pub data BerthChange { key id: Text, name: Text, from: Depth, to: Depth, is_warned: Bool }
-
 // All that voiding a survey would do. The surveyor sends it back as they saw it, so they can't
 // confirm what they haven't been shown. A closed report never changes, so the survey's id says
-// which will reopen.
+// which will reopen. The Prospect isn't here, or a report that changed no berth would make it
+// stale.
 pub data Preview {
   key survey_id: Text,
   stretch_id: Text,
@@ -29,7 +26,7 @@ pub data Preview {
   measured: Depth,
   listed_from: Depth,
   listed_to: Depth,
-  reopened: Closed,
+  reopened: ReportTotals,
   berths: List<BerthChange>,
 }
 
@@ -57,12 +54,9 @@ pub fn current_preview(db: State, survey_id: Str) -> Preview {
   survey = saved_survey(db, survey_id)
   restored = stretch_without(db, survey_id, survey)
   depths = db.reports.all_with_key(it => it.closed_by, survey_id).map(row => row.value().temporary)
-  reopened = Closed {
-    count: depths.size,
-    temporary: depths.filter_map(depth => depth).min(),
-    unassessed: depths.count(depth => depth is none),
-  }
-
+  (reopened, chart) = (ReportTotals(depths), read_chart(db))
+  stretch = chart.stretch(survey.stretch_id) else panic("the chart has every stretch")
+  prospect = after_voiding(stretch, restored.listed, reopened)
   Preview {
     survey_id,
     stretch_id: survey.stretch_id,
@@ -70,24 +64,11 @@ pub fn current_preview(db: State, survey_id: Str) -> Preview {
     surveyor: account.name_of(db, survey.surveyor_id),
     measured_at: survey.measured_at,
     measured: survey.depth,
-    listed_from: channel.stretch(db, survey.stretch_id).listed,
+    listed_from: stretch.listed,
     listed_to: restored.listed,
-    berths: berth_changes(db, survey.stretch_id, restored.listed, reopened),
     reopened,
+    berths: chart.berths_beyond(stretch.id).map(berth => voided_berth(berth, prospect)),
   }
-}
-
-fn berth_changes(db: State, stretch_id: Str, listed: Depth, reopened: Closed) -> List<BerthChange> {
-  chart = read_chart(db)
-  restored = min(listed, reopened.temporary else listed)
-  usable = min(restored, chart.stretch(stretch_id)?.temporary else restored)
-  chart.berths_beyond(stretch_id).map(berth => BerthChange {
-    id: berth.id,
-    name: berth.name,
-    from: berth.depth,
-    to: depth_if_found(berth.route, stretch_id, usable),
-    is_warned: reopened.unassessed > 0 or berth.unassessed() > 0,
-  })
 }
 
 export mutation void(edit db: State, edit tx: Tx, seen: Seen<Preview>, reason: Reason) {

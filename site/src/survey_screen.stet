@@ -4,28 +4,26 @@ import calls
 import router
 import zone { LocalTime }
 import widgets/toasts
-import ../../share/chart { Berth }
 import ../../share/closing { OpenReport, is_answered }
 import ../../share/depths { Depth }
 import ../../share/lowerings { depth_to_list, ruling }
-import ../../share/outlook { Prospect, after_survey, depth_if_found }
+import ../../share/preview { Prospect, after_survey, surveyed_berth }
 import ../../share/verdicts { ships_on }
 import ../../src/port
 import ../../src/port_zone
-import ../../src/reports { ListedReport }
+import ../../src/reports
 import ../../src/ships
 import ../../src/surveys { Request, Tally }
-import ./figures { DepthChange, UncountedBadge }
 import ./forms { DepthField, FormButtons }
 import ./layout { Shell }
 import ./port_time { Clocks }
-import ./verdict_changes { VerdictChanges }
+import ./preview_parts { BerthChanges, ReportChanges, VerdictChanges }
 
 view SurveyScreen(id: Text) at "/survey/{id}" in Shell {
   live request = await Server.surveys.request(id)
   live chart = await Server.port.chart()
   live open = await Server.surveys.open_reports(id)
-  live listed_reports = await Server.reports.oldest_on(id)
+  live oldest = await Server.reports.oldest_on(id)
   live expected = await Server.ships.expected()
   live time_zone = await Server.port_zone.get()
   live clocks = Clocks(@time_zone)
@@ -81,21 +79,27 @@ view SurveyScreen(id: Text) at "/survey/{id}" in Shell {
       </form>
       <div class="stack wide">
         <h2>"Open reports"</h2>
-        if @listed_reports.size < @request.report_count {
-          <ReportCounts total={@request.report_count} reports={@open} measured_at={@measured_at}/>
-        } else {
-          <ReportPreview reports={@listed_reports} measured_at={@measured_at} clocks={@clocks}/>
-        }
+        <ReportChanges
+          reports={@oldest}
+          total={@request.report_count}
+          if_none="There are none on this stretch."
+          clocks={@clocks}
+        >
+          view badge(report) {
+            if @measured_at is some(at) {
+              <ClosingBadge closes={is_answered(report.noticed_at, at)}/>
+            }
+          }
+          view counts() {
+            if @measured_at is some(at) { <ClosingCounts reports={@open} measured_at={at}/> }
+          }
+        </ReportChanges>
         if @measured_at is some(at) and @open.any(it => not is_answered(it.noticed_at, at)) {
           <small class="muted">
             "A survey only closes what was noticed before it was measured."
           </small>
         }
-        <BerthPreview
-          berths={@chart.berths_beyond(id)}
-          stretch_id={id}
-          usable={@prospect?.usable()}
-        />
+        <BerthChanges berths={@chart.berths_beyond(id).map(it => surveyed_berth(it, @prospect))}/>
         if @prospect is some(prospect) {
           <VerdictChanges ships={ships_on(@chart, @expected)} prospect={prospect} clocks={@clocks}/>
         }
@@ -121,53 +125,21 @@ fn summary(tally: Tally) -> Text {
   if tally.still_open == 0 { "{closed}." } else { "{closed}, and left {tally.still_open} open." }
 }
 
-view ReportCounts(total: Size, reports: [OpenReport], measured_at: Moment?) {
-  <p>"There are {total.with_commas()}, which is too many to list."</p>
-  if measured_at is some(at) {
-    closing = reports.count(report => is_answered(report.noticed_at, at))
-    <p class="row report-counts">
-      <span class="badge success">"{closing.with_commas()} will close"</span>
-      if closing < reports.size {
-        <span class="badge warning">"{(reports.size - closing).with_commas()} will stay open"</span>
-      }
-    </p>
+view ClosingBadge(closes: Bool) {
+  if closes {
+    <span class="badge success">"Will close"</span>
+  } else {
+    <span class="badge warning">"Stays open"</span>
   }
 }
 
-view ReportPreview(reports: [ListedReport], measured_at: Moment?, clocks: Clocks) {
-  if reports.is_empty() { <p class="muted">"There are none on this stretch."</p> }
-  <ul class="list report-preview">
-    for report in reports {
-      <li>
-        <div>
-          <span class="remarks">{report.remarks}</span>
-          <small>"Noticed by {report.reporter}, {clocks.date_time(report.noticed_at)}"</small>
-        </div>
-        if measured_at is some(at) {
-          if is_answered(report.noticed_at, at) {
-            <span class="badge success">"Will close"</span>
-          } else {
-            <span class="badge warning">"Stays open"</span>
-          }
-        }
-      </li>
-    }
-  </ul>
-}
+view ClosingCounts(reports: [OpenReport], measured_at: Moment) {
+  live closing = reports.count(report => is_answered(report.noticed_at, measured_at))
 
-view BerthPreview(berths: [Berth], stretch_id: Str, usable: Depth?) {
-  <h2>"Berths beyond it"</h2>
-  if berths.is_empty() {
-    <p class="muted">"No berth is reached through this stretch."</p>
-  }
-  <ul class="list berth-preview">
-    for berth in berths {
-      after = usable.map(depth => depth_if_found(berth.route, stretch_id, depth)) else berth.depth
-      <li>
-        <div>{berth.name}</div>
-        if berth.unassessed() > 0 { <UncountedBadge/> }
-        <DepthChange from={berth.depth} to={after}/>
-      </li>
+  <p class="row report-counts">
+    <span class="badge success">"{@closing.with_commas()} will close"</span>
+    if @closing < reports.size {
+      <span class="badge warning">"{(reports.size - @closing).with_commas()} will stay open"</span>
     }
-  </ul>
+  </p>
 }

@@ -3,20 +3,19 @@
 import calls
 import router
 import widgets/toasts
-import ../../share/closing { Closed }
-import ../../share/outlook { after_voiding }
+import ../../share/depths { Depth }
+import ../../share/preview { ReportTotals, after_voiding }
 import ../../share/verdicts { ships_on }
 import ../../src/port
 import ../../src/port_zone
-import ../../src/reports { ListedReport }
 import ../../src/ships
 import ../../src/state { Reason }
-import ../../src/voiding { BerthChange }
-import ./figures { DepthChange, UncountedBadge }
+import ../../src/voiding
+import ./figures { DepthChange }
 import ./forms { FormButtons }
 import ./layout { Shell }
 import ./port_time { Clocks }
-import ./verdict_changes { VerdictChanges }
+import ./preview_parts { BerthChanges, ReportChanges, VerdictChanges }
 
 // Only draw this for a surveyor. It's empty if the stretch has no survey left.
 pub view VoidLink(stretch_id: Str) {
@@ -66,11 +65,15 @@ view VoidScreen(id: Text) at "/void/{id}" in Shell {
         <h2>"Listed depth"</h2>
         <DepthChange from={@preview.listed_from} to={@preview.listed_to}/>
         <h2>"Reports that will reopen"</h2>
-        if @reports.size < @preview.reopened.count {
-          <ReopeningCounts reopened={@preview.reopened}/>
-        } else {
-          <Reopenings reports={@reports} clocks={@clocks}/>
-        }
+        <ReportChanges
+          reports={@reports}
+          total={@preview.reopened.count}
+          if_none="This survey closed none."
+          clocks={@clocks}
+        >
+          view badge(report) { <ReopeningBadge temporary={report.assessment.temporary}/> }
+          view counts() { <ReopeningCounts reopened={@preview.reopened}/> }
+        </ReportChanges>
         <BerthChanges berths={@preview.berths}/>
         if @chart.stretch(@preview.stretch_id) is some(stretch) {
           prospect = after_voiding(stretch, @preview.listed_to, @preview.reopened)
@@ -81,8 +84,15 @@ view VoidScreen(id: Text) at "/void/{id}" in Shell {
   </main>
 }
 
-view ReopeningCounts(reopened: Closed) {
-  <p>"There are {reopened.count.with_commas()}, which is too many to list."</p>
+view ReopeningBadge(temporary: Depth?) {
+  if temporary is some(depth) {
+    <span class="badge warning">"Temporary {depth} m"</span>
+  } else {
+    <span class="badge danger">"Needs a temporary depth"</span>
+  }
+}
+
+view ReopeningCounts(reopened: ReportTotals) {
   <p class="row report-counts">
     if reopened.temporary is some(depth) {
       <span class="badge warning">"Lowest temporary depth {depth} m"</span>
@@ -93,39 +103,4 @@ view ReopeningCounts(reopened: Closed) {
       </span>
     }
   </p>
-}
-
-view Reopenings(reports: [ListedReport], clocks: Clocks) {
-  if reports.is_empty() { <p class="muted">"This survey closed none."</p> }
-  <ul class="list report-preview">
-    for report in reports {
-      <li>
-        <div>
-          <span class="remarks">{report.remarks}</span>
-          <small>"Noticed by {report.reporter}, {clocks.date_time(report.noticed_at)}"</small>
-        </div>
-        if report.assessment.temporary is some(depth) {
-          <span class="badge warning">"Temporary {depth} m"</span>
-        } else {
-          <span class="badge danger">"Needs a temporary depth"</span>
-        }
-      </li>
-    }
-  </ul>
-}
-
-view BerthChanges(berths: [BerthChange]) {
-  <h2>"Berths beyond it"</h2>
-  if berths.is_empty() {
-    <p class="muted">"No berth is reached through this stretch."</p>
-  }
-  <ul class="list berth-preview">
-    for berth in berths {
-      <li>
-        <div>{berth.name}</div>
-        if berth.is_warned { <UncountedBadge/> }
-        <DepthChange from={berth.from} to={berth.to}/>
-      </li>
-    }
-  </ul>
 }
