@@ -1,6 +1,10 @@
 // The rules of NOTES.md that are about saved data. They run after every change, whichever mutation
 // made it, and if one is broken, nothing is saved. Where a rule ends in `proved require`, it's also
-// proved that no mutation breaks it. state.tests breaks each of them on purpose.
+// proved that no mutation breaks it. The prover only follows that line in `rules` itself, and not
+// in a function that it calls, so they're in one list.
+//
+// The rules are under a heading for each subject. Their checks, further down, have the same
+// headings in the same order, and so has state.tests, which breaks each rule on purpose.
 part of state
 
 pub State is saved_state.Stored {
@@ -8,6 +12,7 @@ pub State is saved_state.Stored {
   keeps_jobs = true
   staff_role = Role.admin.rank()  // Only an admin may call an export that takes `Staff`.
 
+  // If a change breaks several rules, the first is the one that's named.
   fn rules(before: State, after: State, edit tx: saved_state.Tx) {
     // A new table won't compile until it's listed here, as a reminder to give it rules.
     State {
@@ -21,6 +26,8 @@ pub State is saved_state.Stored {
       voidings: _,
       ship_calls: _,
     } = after
+
+    // ## Names
 
     tx.guard_rule(
       "only an admin can set someone else's name",
@@ -42,11 +49,27 @@ pub State is saved_state.Stored {
         and name_holders.all_changes(before.name_holders, (_, _, now) => now is not none),
     )
 
-    kept_pilots = tx.keeps_rule(
+    // ## Pilots
+
+    kept_pilots_channel = tx.keeps_rule(
       "a pilot can't change the channel or set a temporary depth",
-      roles.with_rank(tx.role) is not :pilot or is_pilots_work(before, after),
+      roles.with_rank(tx.role) is not :pilot or changes_no_place_or_depth(before, after),
     )
-    proved require kept_pilots
+    proved require kept_pilots_channel
+
+    kept_pilots_moves = tx.keeps_rule(
+      "a pilot can't move a report",
+      roles.with_rank(tx.role) is not :pilot or moves_no_report(before, after),
+    )
+    proved require kept_pilots_moves
+
+    kept_pilots_calls = tx.keeps_rule(
+      "a pilot can only mark a call arrived",
+      roles.with_rank(tx.role) is not :pilot or only_marks_arrivals(before, after),
+    )
+    proved require kept_pilots_calls
+
+    // ## Raising a depth
 
     kept_depths = tx.keeps_rule(
       "only a surveyor can raise a depth",
@@ -60,6 +83,8 @@ pub State is saved_state.Stored {
       proved require deepening.is_no_berth_deeper(before, after)
       proved require deepening.is_no_stretch_deeper(before, after)
     }
+
+    // ## Reports
 
     kept_own_reports = tx.keeps_rule(
       "a report is of what its own filer has already noticed",
@@ -77,17 +102,13 @@ pub State is saved_state.Stored {
       tx.keeps_rule("a move changes nothing else about a report", only_moves_reports(before, after))
     proved require kept_moves
 
-    kept_pilots_stretches = tx.keeps_rule(
-      "a pilot can't move a report",
-      roles.with_rank(tx.role) is not :pilot or moves_no_report(before, after),
-    )
-    proved require kept_pilots_stretches
-
     kept_withdrawals = tx.keeps_rule(
       "only its filer withdraws a report",
       withdraws_own_reports(before, after, tx.user_id),
     )
     proved require kept_withdrawals
+
+    // ## Temporary depths
 
     kept_assessed = tx.keeps_rule(
       "only a survey gets rid of a temporary depth",
@@ -106,6 +127,8 @@ pub State is saved_state.Stored {
       tx.role == Role.surveyor.rank() or overrules_no_reading(before, after),
     )
     proved require kept_readings
+
+    // ## Surveys
 
     kept_own_surveys = tx.keeps_rule(
       "a survey is a surveyor's own past measurement, and is final",
@@ -137,6 +160,8 @@ pub State is saved_state.Stored {
     )
     proved require kept_listed
 
+    // ## Lowerings
+
     kept_lowerings = tx.keeps_rule(
       "each lowering by hand stays on record",
       records_lowerings(before, after, tx.now),
@@ -148,6 +173,8 @@ pub State is saved_state.Stored {
       undoes_no_lowering(before, after),
     )
     proved require kept_lowered
+
+    // ## Voidings
 
     kept_replaced =
       tx.keeps_rule("a survey records what it replaces", records_replaced(before, after))
@@ -171,11 +198,7 @@ pub State is saved_state.Stored {
     )
     proved require kept_reopened
 
-    kept_pilots_calls = tx.keeps_rule(
-      "a pilot can only mark a call arrived",
-      roles.with_rank(tx.role) is not :pilot or only_marks_arrivals(before, after),
-    )
-    proved require kept_pilots_calls
+    // ## Calls
 
     kept_ended = tx.keeps_rule(
       "a call ends as it stood, and then never changes",
@@ -195,6 +218,8 @@ pub State is saved_state.Stored {
     )
     proved require kept_water
 
+    // ## The log
+
     kept_log = tx.keeps_rule("the log is never edited", log.all_old_rows(before.log, _ => false))
     proved require kept_log
 
@@ -213,6 +238,9 @@ pub State is saved_state.Stored {
     proved require kept_logged
   }
 
+  // ## How the rows fit together
+
+  // Unlike the rules above, these are also checked of the rows that another release has saved.
   fn invariants(before: State, after: State, edit checks: saved_state.Checks) {
     reach_the_sea = after.stretches.all_changes(before.stretches, (id, _, now) => {
       now is none or after.reaches_the_sea(id)
@@ -261,14 +289,87 @@ pub State is saved_state.Stored {
   }
 }
 
-// ## Roles
-// In each closure, `was` is none for a row that's being added, and `now` for one that's removed.
+// In each closure below, `was` is none for a row that's being added, and `now` for one that's
+// removed.
 
-fn is_pilots_work(before: State, after: State) -> Bool {
+// ## Names
+
+fn gives_free_names(before: State, after: State) -> Bool {
+  after.stretches.all_new_values(
+    before.stretches,
+    stretch => place_key(stretch.name),
+    key => after.stretches.count_by(it => it.name, key) == 1,
+  )
+    and after.berths.all_new_values(
+      before.berths,
+      berth => place_key(berth.name),
+      key => after.berths.count_by(it => it.name, key) == 1,
+    )
+}
+
+fn passes_no_name_on(before: State, after: State) -> Bool {
+  all_namings(before, after, (kind, id, _, name) => (before.last_called(kind, name) else id) == id)
+}
+
+fn gives_plain_names(before: State, after: State) -> Bool {
+  after.stretches.all_new_values(
+    before.stretches,
+    it => it.name,
+    name => spelling.place_refusal(name) is none,
+  )
+    and after.berths.all_new_values(
+      before.berths,
+      it => it.name,
+      name => spelling.place_refusal(name) is none,
+    )
+    and after.ship_calls.all_new_values(
+      before.ship_calls,
+      it => it.details.ship,
+      name => not spelling.looks_blank(name),
+    )
+}
+
+fn records_old_names(before: State, after: State) -> Bool {
+  all_namings(before, after, (kind, id, old_name, _) => {
+    after.name_holders.get(kind.key(old_name else return true)) == id
+  })
+}
+
+// Tests each place that's been added or renamed, by its kind, its id, and its old and new names.
+fn all_namings(
+  before: State,
+  after: State,
+  f: fn(PlaceKind, Str, PlaceName?, Str) -> Bool,
+) -> Bool {
+  after.stretches.all_changes(before.stretches, (id, was, now) => {
+    name = now?.name else return true
+    was.map(it => place_key(it.name)) == place_key(name) or f(:stretch, id, was?.name, name)
+  })
+    and after.berths.all_changes(before.berths, (id, was, now) => {
+      name = now?.name else return true
+      was.map(it => place_key(it.name)) == place_key(name) or f(:berth, id, was?.name, name)
+    })
+}
+
+// ## Pilots
+
+fn changes_no_place_or_depth(before: State, after: State) -> Bool {
   after.stretches.all_changes(before.stretches, (_, was, now) => was == now)
     and after.berths.all_changes(before.berths, (_, was, now) => was == now)
     and after.reports.all_changes(before.reports, (_, was, now) => was?.temporary == now?.temporary)
 }
+
+fn moves_no_report(before: State, after: State) -> Bool {
+  after.reports.all_changes(before.reports, (_, was, now) => was?.moved_to == now?.moved_to)
+}
+
+fn only_marks_arrivals(before: State, after: State) -> Bool {
+  after.ship_calls.all_changes(before.ship_calls, (_, was, now) => {
+    was == now or now?.ending?.outcome == :arrived
+  })
+}
+
+// ## Raising a depth
 
 // Every route stays as it was, and no listed or temporary depth on one goes up or goes away. A
 // temporary depth only leaves a stretch that's as shallow without it.
@@ -293,70 +394,6 @@ fn raises_nothing(before: State, after: State) -> Bool {
   })
 
   keeps_stretches and keeps_berths and keeps_limits
-}
-
-// The depth to which this report holds its stretch, if it does.
-fn Report.limit(self) -> Depth? {
-  if @status is :open { @temporary } else { none }
-}
-
-// ## Names
-
-fn gives_free_names(before: State, after: State) -> Bool {
-  after.stretches.all_new_values(
-    before.stretches,
-    stretch => place_key(stretch.name),
-    key => after.stretches.count_by(it => it.name, key) == 1,
-  )
-    and after.berths.all_new_values(
-      before.berths,
-      berth => place_key(berth.name),
-      key => after.berths.count_by(it => it.name, key) == 1,
-    )
-}
-
-fn gives_plain_names(before: State, after: State) -> Bool {
-  after.stretches.all_new_values(
-    before.stretches,
-    it => it.name,
-    name => spelling.place_refusal(name) is none,
-  )
-    and after.berths.all_new_values(
-      before.berths,
-      it => it.name,
-      name => spelling.place_refusal(name) is none,
-    )
-    and after.ship_calls.all_new_values(
-      before.ship_calls,
-      it => it.details.ship,
-      name => not spelling.looks_blank(name),
-    )
-}
-
-fn passes_no_name_on(before: State, after: State) -> Bool {
-  all_namings(before, after, (kind, id, _, name) => (before.last_called(kind, name) else id) == id)
-}
-
-fn records_old_names(before: State, after: State) -> Bool {
-  all_namings(before, after, (kind, id, old_name, _) => {
-    after.name_holders.get(kind.key(old_name else return true)) == id
-  })
-}
-
-// Tests each place that's been added or renamed, by its kind, its id, and its old and new names.
-fn all_namings(
-  before: State,
-  after: State,
-  f: fn(PlaceKind, Str, PlaceName?, Str) -> Bool,
-) -> Bool {
-  after.stretches.all_changes(before.stretches, (id, was, now) => {
-    name = now?.name else return true
-    was.map(it => place_key(it.name)) == place_key(name) or f(:stretch, id, was?.name, name)
-  })
-    and after.berths.all_changes(before.berths, (id, was, now) => {
-      name = now?.name else return true
-      was.map(it => place_key(it.name)) == place_key(name) or f(:berth, id, was?.name, name)
-    })
 }
 
 // ## Reports
@@ -388,16 +425,14 @@ fn only_moves_reports(before: State, after: State) -> Bool {
   })
 }
 
-fn moves_no_report(before: State, after: State) -> Bool {
-  after.reports.all_changes(before.reports, (_, was, now) => was?.moved_to == now?.moved_to)
-}
-
 fn withdraws_own_reports(before: State, after: State, user_id: Str) -> Bool {
   after.reports.all_changes(before.reports, (_, was, now) => {
     report = now else return true
     was == now or report.status is not :withdrawn or report.sighting.reporter_id == user_id
   })
 }
+
+// ## Temporary depths
 
 // This binds surveyors too, who may raise a temporary depth but not withdraw a report that has one.
 fn keeps_temporary_depths(before: State, after: State) -> Bool {
@@ -424,10 +459,6 @@ fn overrules_no_reading(before: State, after: State) -> Bool {
 }
 
 // ## Surveys
-
-fn is_just_entered(before: State, after: State, survey_id: Text?) -> Bool {
-  survey_id is some(id) and after.surveys.has(id) and not before.surveys.has(id)
-}
 
 fn adds_own_surveys(before: State, after: State, user_id: Str, rank: Int, time: Moment) -> Bool {
   after.surveys.all_changes(before.surveys, (_, was, now) => {
@@ -505,6 +536,10 @@ fn records_lowerings(before: State, after: State, time: Moment) -> Bool {
   })
 }
 
+fn is_just_entered(before: State, after: State, survey_id: Text?) -> Bool {
+  survey_id is some(id) and after.surveys.has(id) and not before.surveys.has(id)
+}
+
 fn undoes_no_lowering(before: State, after: State) -> Bool {
   after.surveys.all_changes(before.surveys, (_, was, now) => {
     (none, some(survey)) = (was, now) else return true
@@ -513,18 +548,7 @@ fn undoes_no_lowering(before: State, after: State) -> Bool {
   })
 }
 
-// ## Voiding
-
-fn is_just_voided(before: State, after: State, survey_id: Str) -> Bool {
-  after.voidings.has(survey_id) and not before.voidings.has(survey_id)
-}
-
-// Whether this change voids what was the stretch's latest survey.
-fn loses_its_survey(before: State, after: State, stretch_id: Str, was: Stretch) -> Bool {
-  was.survey_id is some(id)
-    and is_just_voided(before, after, id)
-    and before.surveys.get(id)?.stretch_id == stretch_id
-}
+// ## Voidings
 
 fn records_replaced(before: State, after: State) -> Bool {
   after.surveys.all_changes(before.surveys, (_, was, now) => {
@@ -570,16 +594,6 @@ fn reopens_all_reports(before: State, after: State) -> Bool {
 
 // ## Calls
 
-fn has_same_calls(before: State, after: State) -> Bool {
-  after.ship_calls.all_changes(before.ship_calls, (_, was, now) => was == now)
-}
-
-fn only_marks_arrivals(before: State, after: State) -> Bool {
-  after.ship_calls.all_changes(before.ship_calls, (_, was, now) => {
-    was == now or now?.ending?.outcome == :arrived
-  })
-}
-
 fn keeps_ended_calls(before: State, after: State, time: Moment) -> Bool {
   after.ship_calls.all_changes(before.ship_calls, (_, was, now) => {
     call = now else return was is none
@@ -599,15 +613,7 @@ fn sets_near_times(before: State, after: State, time: Moment) -> Bool {
   )
 }
 
-// ## The log
-
-fn is_same_port(before: State, after: State) -> Bool {
-  after.stretches.all_changes(before.stretches, (_, was, now) => was == now)
-    and after.berths.all_changes(before.berths, (_, was, now) => was == now)
-    and after.reports.all_changes(before.reports, (_, was, now) => was == now)
-}
-
-// ## The tree
+// ## How the rows fit together
 
 // A route that's longer than the number of stretches has gone round in a circle.
 fn State.reaches_the_sea(self, stretch_id: Str) -> Bool {
@@ -618,4 +624,33 @@ fn State.reaches_the_sea(self, stretch_id: Str) -> Bool {
   }
 
   false
+}
+
+// ## What several subjects use
+
+// The depth to which this report holds its stretch, if it does.
+fn Report.limit(self) -> Depth? {
+  if @status is :open { @temporary } else { none }
+}
+
+fn is_just_voided(before: State, after: State, survey_id: Str) -> Bool {
+  after.voidings.has(survey_id) and not before.voidings.has(survey_id)
+}
+
+// Whether this change voids what was the stretch's latest survey.
+fn loses_its_survey(before: State, after: State, stretch_id: Str, was: Stretch) -> Bool {
+  was.survey_id is some(id)
+    and is_just_voided(before, after, id)
+    and before.surveys.get(id)?.stretch_id == stretch_id
+}
+
+// No stretch, berth or report has changed.
+fn is_same_port(before: State, after: State) -> Bool {
+  after.stretches.all_changes(before.stretches, (_, was, now) => was == now)
+    and after.berths.all_changes(before.berths, (_, was, now) => was == now)
+    and after.reports.all_changes(before.reports, (_, was, now) => was == now)
+}
+
+fn has_same_calls(before: State, after: State) -> Bool {
+  after.ship_calls.all_changes(before.ship_calls, (_, was, now) => was == now)
 }

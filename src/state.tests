@@ -1,27 +1,7 @@
-// These tests break each rule in rules.stet on purpose. The mutations never do, so nothing else
-// would notice if a rule were weakened or removed.
+// These tests break each rule in rules.stet on purpose, under the same headings. The mutations
+// never do, so nothing else would notice if a rule were weakened or removed.
 
 const noon = Moment.epoch() + 12h
-
-fn report_by(reporter_id: Str, noticed_at: Moment = noon - 2h) -> Report {
-  Report {
-    sighting: Sighting {
-      stretch_id: "reach",
-      reporter_id,
-      noticed_at,
-      reading: none,
-      remarks: "Mud",
-    },
-  }
-}
-
-fn set_status(edit db: State, id: Str, status: ReportStatus) {
-  _ = db.reports.update(id, report => { report.status = copy status })
-}
-
-fn set_temporary(edit db: State, id: Str, depth: Depth?) {
-  _ = db.reports.update(id, report => { report.temporary = depth })
-}
 
 // The bar starts at the sea, and the reach leads on from it to the quay.
 fn starting_rows() -> State {
@@ -45,12 +25,16 @@ fn starting_rows() -> State {
   db
 }
 
-const entry = LogEntry {
-  at: noon,
-  user_id: "ann",
-  topic: :channel,
-  stretch_id: "bar",
-  text: "did it",
+fn surveyed_rows() -> State {
+  var db = starting_rows()
+  force_survey(edit db, survey_at(noon - 1h))
+  db
+}
+
+fn expecting_rows() -> State {
+  var db = starting_rows()
+  db.ship_calls.insert("maren", call_at("quay"))
+  db
 }
 
 // Returns the rule that Ann would break by making this edit in that role, or "" if there's none.
@@ -71,56 +55,13 @@ fn broken_from(
   if tx.broken_rule is some(rule) { "{rule.text()}" } else { "" }
 }
 
-fn survey_at(measured_at: Moment) -> Survey {
-  Survey { stretch_id: "reach", surveyor_id: "ann", measured_at, depth: 11.5 }
-}
-
-// Saves a survey of the reach with none of the mutation's checks. By default it closes all three of
-// the open reports, which were noticed at ten.
-fn force_survey(edit db: State, survey: Survey, closing: [Str] = ["new", "bo's", "assessed"]) {
-  was = db.stretches.get("reach") else panic("it's among the starting rows")
-  replaced = Replaced {
-    listed: was.listed,
-    survey_id: was.survey_id,
-    lowering_count: was.lowerings.size,
-  }
-
-  db.surveys.put("next", Survey { ..survey, replaced })
-  _ = db.stretches.update("reach", reach => {
-    reach.listed = 11.5
-    reach.survey_id = "next"
-  })
-
-  for id in closing { set_status(edit db, id, :surveyed("next")) }
-}
-
-fn lower_reach(edit db: State, depth: Depth, at: Moment) {
-  _ = db.stretches.update("reach", reach => {
-    reach.listed = depth
-    reach.lowerings.push(Lowering { at, depth })
-  })
-}
-
-fn list_reach(edit db: State, depth: Depth) {
-  _ = db.stretches.update("reach", reach => { reach.listed = depth })
-}
-
-fn cut_from(parent_id: Text?) -> Stretch { Stretch { name: "Cut", parent_id, listed: 9.0 } }
-fn pier_on(stretch_id: Str) -> Berth { Berth { name: "Pier", stretch_id } }
+// ## Names
 
 test "only an admin can set someone else's name" {
   expect broken_by(:pilot, db => db.names.put("ann", "Ann")) == ""
   expect broken_by(:admin, db => db.names.put("bo", "Bo")) == ""
   expect broken_by(each(:pilot, :office, :surveyor), db => db.names.put("bo", "Bo"))
     == "only an admin can set someone else's name"
-}
-
-test "a pilot can't change the channel" {
-  expect broken_by(:office, db => db.stretches.put("cut", cut_from("bar"))) == ""
-  expect broken_by(:pilot, db => db.stretches.put("cut", cut_from("bar")))
-    == "a pilot can't change the channel or set a temporary depth"
-  expect broken_by(:pilot, db => db.berths.put("pier", pier_on("bar")))
-    == "a pilot can't change the channel or set a temporary depth"
 }
 
 test "no two stretches or berths are given one name" {
@@ -132,20 +73,6 @@ test "no two stretches or berths are given one name" {
 
   expect broken_by(:office, db => db.berths.put("pier", Berth { ..pier_on("bar"), name: "Quay " }))
     == rule
-}
-
-test "a new or changed name is plainly spelled" {
-  (rule, role) = ("a new or changed name is plainly spelled", each(Role.office, Role.surveyor))
-  expect broken_by(role, db => db.stretches.put("cut", Stretch {
-    ..cut_from("bar"),
-    name: "Bar\u{2800}",
-  })) == rule
-
-  expect broken_by(role, db => _ = db.berths.update("quay", it => { it.name = "Quay\u{200b}" }))
-    == rule
-  var call = call_at("quay")
-  call.details.ship = "\u{200b}"
-  expect broken_by(role, db => db.ship_calls.put("blank", call)) == rule
 }
 
 fn rename_quay(edit db: State) {
@@ -167,6 +94,20 @@ test "only a surveyor passes a name on to another place" {
   })) == broken
 }
 
+test "a new or changed name is plainly spelled" {
+  (rule, role) = ("a new or changed name is plainly spelled", each(Role.office, Role.surveyor))
+  expect broken_by(role, db => db.stretches.put("cut", Stretch {
+    ..cut_from("bar"),
+    name: "Bar\u{2800}",
+  })) == rule
+
+  expect broken_by(role, db => _ = db.berths.update("quay", it => { it.name = "Quay\u{200b}" }))
+    == rule
+  var call = call_at("quay")
+  call.details.ship = "\u{200b}"
+  expect broken_by(role, db => db.ship_calls.put("blank", call)) == rule
+}
+
 test "a name that's given up stays on record" {
   rule = "a name that's given up stays on record"
   expect broken_by(:office, db => rename_quay(edit db)) == ""
@@ -177,18 +118,93 @@ test "a name that's given up stays on record" {
     == rule
 }
 
-test "every stretch has a route from the sea" {
-  rule = "every stretch has a route from the sea"
-  expect broken_by(:surveyor, db => db.stretches.put("cut", cut_from("nowhere"))) == rule
-  circling = Stretch { ..cut_from(each("bar", "reach")), name: "Bar", listed: 12.0 }
-  expect broken_by(:surveyor, db => db.stretches.put("bar", circling)) == rule
+// ## Pilots
+
+test "a pilot can't change the channel" {
+  expect broken_by(:office, db => db.stretches.put("cut", cut_from("bar"))) == ""
+  expect broken_by(:pilot, db => db.stretches.put("cut", cut_from("bar")))
+    == "a pilot can't change the channel or set a temporary depth"
+  expect broken_by(:pilot, db => db.berths.put("pier", pier_on("bar")))
+    == "a pilot can't change the channel or set a temporary depth"
 }
 
-test "every berth lies on a stretch" {
-  expect broken_by(:office, db => db.berths.put("pier", pier_on("bar"))) == ""
-  expect broken_by(:office, db => db.berths.put("pier", pier_on("nowhere")))
-    == "every berth lies on a stretch"
+test "a pilot can't set a temporary depth" {
+  expect broken_by(:office, db => set_temporary(edit db, each("new", "assessed"), 8.0)) == ""
+  expect broken_by(:pilot, db => set_temporary(edit db, each("new", "assessed"), 8.0))
+    == "a pilot can't change the channel or set a temporary depth"
 }
+
+test "a rank that no role has is a pilot's" {
+  before = starting_rows()
+  var after = copy before, tx = saved_state.fake_tx("ann", noon, each(2, 4, 6))
+  set_temporary(edit after, "new", 8.0)
+  saved_state.run_rules(before, after, edit tx)
+  expect tx.broken_rule is some(rule)
+    and "{rule.text()}" == "a pilot can't change the channel or set a temporary depth"
+}
+
+test "a pilot can't move a report" {
+  expect broken_by(each(:office, :surveyor, :admin), db => move_report(edit db, "new", "bar")) == ""
+  expect broken_by(:pilot, db => move_report(edit db, "new", "bar"))
+    == "a pilot can't move a report"
+}
+
+test "a pilot can only mark a call arrived" {
+  expect broken_from(expecting_rows(), :pilot, db => end_call(edit db, arrival)) == ""
+  expect broken_from(expecting_rows(), :pilot, db => end_call(edit db, Ending {
+    ..arrival,
+    outcome: :cancelled,
+  })) == "a pilot can only mark a call arrived"
+
+  id = each("maren", "next")
+  expect broken_from(
+    expecting_rows(),
+    :office,
+    db => db.ship_calls.put(id, call_at("quay", due_at: noon)),
+  ) == ""
+  expect broken_from(
+    expecting_rows(),
+    :pilot,
+    db => db.ship_calls.put(id, call_at("quay", due_at: noon)),
+  ) == "a pilot can only mark a call arrived"
+}
+
+// ## Raising a depth
+
+test "only a surveyor can raise or lift a temporary depth" {
+  (rule, role) = ("only a surveyor can raise a depth", each(Role.office, Role.admin))
+  expect broken_by(:surveyor, db => set_temporary(edit db, "assessed", 9.1)) == ""
+  expect broken_by(role, db => set_temporary(edit db, "assessed", 9.1)) == rule
+  expect broken_by(role, db => set_temporary(edit db, "assessed", none)) == rule
+  expect broken_by(role, db => set_status(edit db, "assessed", :withdrawn)) == rule
+}
+
+test "only a surveyor can raise a depth by changing a route" {
+  (rule, role) = ("only a surveyor can raise a depth", each(Role.office, Role.admin))
+  moved = Berth { name: "Quay", stretch_id: "bar" }
+  expect broken_by(:surveyor, db => db.berths.put("quay", moved)) == ""
+  expect broken_by(role, db => db.berths.put("quay", moved)) == rule
+  expect broken_by(role, db => db.berths.remove("quay")) == rule
+  expect broken_by(role, db => _ = db.stretches.update("reach", it => { it.parent_id = none }))
+    == rule
+}
+
+test "only a surveyor moves a temporary depth off a stretch that would get deeper" {
+  cases: [(Depth, Str)] = [(9.0, ""), (9.1, "only a surveyor can raise a depth")]
+  (remaining, broken) = each(cases)
+  var port = starting_rows()
+  if each(true, false) {
+    set_temporary(edit port, "new", remaining)
+  } else {
+    list_reach(edit port, remaining)
+  }
+
+  expect broken_from(port, each(:office, :admin), db => move_report(edit db, "assessed", "bar"))
+    == broken
+  expect broken_from(port, :surveyor, db => move_report(edit db, "assessed", "bar")) == ""
+}
+
+// ## Reports
 
 test "a report is of what its own filer has already noticed" {
   rule = "a report is of what its own filer has already noticed"
@@ -206,19 +222,7 @@ test "a report is never rewritten, and only voiding reopens one" {
   expect broken_by(:surveyor, db => set_status(edit db, "old", :open)) == rule
 }
 
-fn move_report(edit db: State, id: Str, stretch_id: Str) {
-  _ = db.reports.update(id, report => {
-    report.moved_to = Text(stretch_id)
-    report.move_count += 1
-  })
-}
-
-test "only an open report moves, and never by a pilot or to nowhere" {
-  expect broken_by(each(:office, :surveyor, :admin), db => move_report(edit db, "new", "bar")) == ""
-  expect broken_by(:pilot, db => move_report(edit db, "new", "bar"))
-    == "a pilot can't move a report"
-  expect broken_by(:surveyor, db => move_report(edit db, "new", "nowhere"))
-    == "every open report is on a stretch"
+test "only an open report moves" {
   expect broken_from(
     surveyed_rows(),
     :surveyor,
@@ -240,41 +244,13 @@ test "a move changes nothing else about a report" {
   }) == rule
 }
 
-test "only a surveyor moves a temporary depth off a stretch that would get deeper" {
-  cases: [(Depth, Str)] = [(9.0, ""), (9.1, "only a surveyor can raise a depth")]
-  (remaining, broken) = each(cases)
-  var port = starting_rows()
-  if each(true, false) {
-    set_temporary(edit port, "new", remaining)
-  } else {
-    list_reach(edit port, remaining)
-  }
-
-  expect broken_from(port, each(:office, :admin), db => move_report(edit db, "assessed", "bar"))
-    == broken
-  expect broken_from(port, :surveyor, db => move_report(edit db, "assessed", "bar")) == ""
-}
-
 test "only its filer withdraws a report" {
   expect broken_by(:pilot, db => set_status(edit db, "new", :withdrawn)) == ""
   expect broken_by(each(Role.all), db => set_status(edit db, "bo's", :withdrawn))
     == "only its filer withdraws a report"
 }
 
-test "a rank that no role has is a pilot's" {
-  before = starting_rows()
-  var after = copy before, tx = saved_state.fake_tx("ann", noon, each(2, 4, 6))
-  set_temporary(edit after, "new", 8.0)
-  saved_state.run_rules(before, after, edit tx)
-  expect tx.broken_rule is some(rule)
-    and "{rule.text()}" == "a pilot can't change the channel or set a temporary depth"
-}
-
-test "every open report is on a stretch" {
-  stray = Report { sighting: Sighting { ..report_by("ann").sighting, stretch_id: "nowhere" } }
-  expect broken_by(:pilot, db => db.reports.put("next", stray))
-    == "every open report is on a stretch"
-}
+// ## Temporary depths
 
 test "only a survey gets rid of a temporary depth" {
   rule = "only a survey gets rid of a temporary depth"
@@ -306,29 +282,7 @@ test "only a surveyor overrules a reading" {
   expect broken_from(port, role, db => set_temporary(edit db, "read", 10.0)) == ""
 }
 
-test "a pilot can't set a temporary depth" {
-  expect broken_by(:office, db => set_temporary(edit db, each("new", "assessed"), 8.0)) == ""
-  expect broken_by(:pilot, db => set_temporary(edit db, each("new", "assessed"), 8.0))
-    == "a pilot can't change the channel or set a temporary depth"
-}
-
-test "only a surveyor can raise or lift a temporary depth" {
-  (rule, role) = ("only a surveyor can raise a depth", each(Role.office, Role.admin))
-  expect broken_by(:surveyor, db => set_temporary(edit db, "assessed", 9.1)) == ""
-  expect broken_by(role, db => set_temporary(edit db, "assessed", 9.1)) == rule
-  expect broken_by(role, db => set_temporary(edit db, "assessed", none)) == rule
-  expect broken_by(role, db => set_status(edit db, "assessed", :withdrawn)) == rule
-}
-
-test "only a surveyor can raise a depth by changing a route" {
-  (rule, role) = ("only a surveyor can raise a depth", each(Role.office, Role.admin))
-  moved = Berth { name: "Quay", stretch_id: "bar" }
-  expect broken_by(:surveyor, db => db.berths.put("quay", moved)) == ""
-  expect broken_by(role, db => db.berths.put("quay", moved)) == rule
-  expect broken_by(role, db => db.berths.remove("quay")) == rule
-  expect broken_by(role, db => _ = db.stretches.update("reach", it => { it.parent_id = none }))
-    == rule
-}
+// ## Surveys
 
 test "a survey is a surveyor's own past measurement, and is final" {
   rule = "a survey is a surveyor's own past measurement, and is final"
@@ -368,6 +322,18 @@ test "a listed depth only goes up to the newest measurement" {
   })) == rule
 }
 
+test "only a smaller lowering since the measurement takes its place" {
+  rule = "a listed depth only goes up to the newest measurement"
+  cases: [(Duration, Depth, Str)] = [(60m, 11.5, ""), (59m, 11.5, rule), (60m, 7.9, rule)]
+  (age, depth, broken) = each(cases)
+  var lowered = starting_rows()
+  lower_reach(edit lowered, 8.0, noon - 1h)
+  expect broken_from(lowered, :surveyor, db => {
+    force_survey(edit db, Survey { ..survey_at(noon - age), depth })
+    list_reach(edit db, 8.0)
+  }) == broken
+}
+
 test "a survey lists its measurement, or a later lowering" {
   rule = "a survey lists its measurement, or a later lowering"
   shallower = Survey { ..survey_at(noon), depth: 8.0 }
@@ -392,6 +358,8 @@ test "a survey lists its measurement, or a later lowering" {
   })) == rule
 }
 
+// ## Lowerings
+
 test "each lowering by hand stays on record" {
   rule = "each lowering by hand stays on record"
   expect broken_by(each(:office, :surveyor), db => list_reach(edit db, 8.0)) == rule
@@ -414,17 +382,7 @@ test "a survey doesn't undo a lowering since its measurement" {
     == "a survey doesn't undo a lowering since its measurement"
 }
 
-test "only a smaller lowering since the measurement takes its place" {
-  rule = "a listed depth only goes up to the newest measurement"
-  cases: [(Duration, Depth, Str)] = [(60m, 11.5, ""), (59m, 11.5, rule), (60m, 7.9, rule)]
-  (age, depth, broken) = each(cases)
-  var lowered = starting_rows()
-  lower_reach(edit lowered, 8.0, noon - 1h)
-  expect broken_from(lowered, :surveyor, db => {
-    force_survey(edit db, Survey { ..survey_at(noon - age), depth })
-    list_reach(edit db, 8.0)
-  }) == broken
-}
+// ## Voidings
 
 test "a survey records what it replaces" {
   truth = Replaced { listed: 11.0, survey_id: "last", lowering_count: 0 }
@@ -440,12 +398,6 @@ test "a survey records what it replaces" {
       db.surveys.put("next", Survey { ..survey_at(noon), replaced })
     }) == "a survey records what it replaces"
   }
-}
-
-fn surveyed_rows() -> State {
-  var db = starting_rows()
-  force_survey(edit db, survey_at(noon - 1h))
-  db
 }
 
 const anns_voiding = Voiding { surveyor_id: "ann", reason: "A slip" }
@@ -498,32 +450,7 @@ test "voiding reopens just what the survey closed, as it was" {
     == "voiding reopens all that the survey closed"
 }
 
-test "a stretch that's in use isn't removed" {
-  rule = "a stretch that's in use isn't removed"
-  expect broken_by(:surveyor, db => db.stretches.remove(each("bar", "reach"))) == rule
-  expect broken_by(:surveyor, db => {
-    db.berths.remove("quay")
-    db.stretches.remove("reach")
-  }) == rule
-}
-
-fn call_at(berth_id: Str, due_at: Moment = noon + 24h) -> ShipCall {
-  ShipCall {
-    details: CallDetails { ship: "Maren", berth_id, due_at, draft: 8.0, clearance: 0.5, tide: 0.0 },
-  }
-}
-
-fn expecting_rows() -> State {
-  var db = starting_rows()
-  db.ship_calls.insert("maren", call_at("quay"))
-  db
-}
-
-const arrival = Ending { outcome: :arrived, at: noon, berth_name: "Quay" }
-
-fn end_call(edit db: State, ending: Ending?, call: ShipCall = call_at("quay")) {
-  db.ship_calls.put("maren", ShipCall { ..call, ending })
-}
+// ## Calls
 
 test "a call ends as it stood, and then never changes" {
   rule = "a call ends as it stood, and then never changes"
@@ -553,26 +480,6 @@ test "a call ends as it stood, and then never changes" {
   expect broken_from(port, :surveyor, db => db.berths.remove("quay")) == ""
 }
 
-test "a pilot can only mark a call arrived" {
-  expect broken_from(expecting_rows(), :pilot, db => end_call(edit db, arrival)) == ""
-  expect broken_from(expecting_rows(), :pilot, db => end_call(edit db, Ending {
-    ..arrival,
-    outcome: :cancelled,
-  })) == "a pilot can only mark a call arrived"
-
-  id = each("maren", "next")
-  expect broken_from(
-    expecting_rows(),
-    :office,
-    db => db.ship_calls.put(id, call_at("quay", due_at: noon)),
-  ) == ""
-  expect broken_from(
-    expecting_rows(),
-    :pilot,
-    db => db.ship_calls.put(id, call_at("quay", due_at: noon)),
-  ) == "a pilot can only mark a call arrived"
-}
-
 test "a time due is within a year of when it's set" {
   (id, way) = (each("maren", "next"), each(1, -1))
   cases: [(Duration, Str)] = [
@@ -596,21 +503,9 @@ test "no call changes a depth, a report or a warning" {
   }) == "no call changes a depth, a report or a warning"
 }
 
-test "every expected call is at a berth, which isn't removed" {
-  expect broken_by(:office, db => db.ship_calls.put("next", call_at("nowhere")))
-    == "every expected call is at a berth"
-  expect broken_from(expecting_rows(), :surveyor, db => db.berths.remove("quay"))
-    == "a berth with an expected call isn't removed"
-}
+// ## The log
 
-test "every change to the port is logged, and the log is never edited" {
-  rule = "every change to the port is logged"
-  expect broken_by(:office, is_logged: false, db => db.stretches.put("cut", cut_from("bar")))
-    == rule
-  expect broken_by(:office, is_logged: false, db => db.berths.put("pier", pier_on("bar"))) == rule
-  expect broken_by(:office, is_logged: false, db => set_temporary(edit db, "new", 8.0)) == rule
-  expect broken_by(:office, is_logged: false, db => db.ship_calls.put("next", call_at("quay")))
-    == rule
+test "the log is never edited" {
   expect broken_by(:admin, db => db.log.remove("first")) == "the log is never edited"
   expect broken_by(:admin, db => db.log.put("first", LogEntry { ..entry, text: "didn't" }))
     == "the log is never edited"
@@ -620,4 +515,139 @@ test "a line of the log has its author's name and the time" {
   rule = "a line of the log has its author's name and the time"
   expect broken_by(:admin, db => db.log.put("next", LogEntry { ..entry, user_id: "bo" })) == rule
   expect broken_by(:admin, db => db.log.put("next", LogEntry { ..entry, at: noon - 1s })) == rule
+}
+
+test "every change to the port is logged" {
+  rule = "every change to the port is logged"
+  expect broken_by(:office, is_logged: false, db => db.stretches.put("cut", cut_from("bar")))
+    == rule
+  expect broken_by(:office, is_logged: false, db => db.berths.put("pier", pier_on("bar"))) == rule
+  expect broken_by(:office, is_logged: false, db => set_temporary(edit db, "new", 8.0)) == rule
+  expect broken_by(:office, is_logged: false, db => db.ship_calls.put("next", call_at("quay")))
+    == rule
+}
+
+// ## How the rows fit together
+
+test "every stretch has a route from the sea" {
+  rule = "every stretch has a route from the sea"
+  expect broken_by(:surveyor, db => db.stretches.put("cut", cut_from("nowhere"))) == rule
+  circling = Stretch { ..cut_from(each("bar", "reach")), name: "Bar", listed: 12.0 }
+  expect broken_by(:surveyor, db => db.stretches.put("bar", circling)) == rule
+}
+
+test "every berth lies on a stretch" {
+  expect broken_by(:office, db => db.berths.put("pier", pier_on("bar"))) == ""
+  expect broken_by(:office, db => db.berths.put("pier", pier_on("nowhere")))
+    == "every berth lies on a stretch"
+}
+
+test "every open report is on a stretch" {
+  stray = Report { sighting: Sighting { ..report_by("ann").sighting, stretch_id: "nowhere" } }
+  rule = "every open report is on a stretch"
+  expect broken_by(:pilot, db => db.reports.put("next", stray)) == rule
+  expect broken_by(:surveyor, db => move_report(edit db, "new", "nowhere")) == rule
+}
+
+test "a stretch that's in use isn't removed" {
+  rule = "a stretch that's in use isn't removed"
+  expect broken_by(:surveyor, db => db.stretches.remove(each("bar", "reach"))) == rule
+  expect broken_by(:surveyor, db => {
+    db.berths.remove("quay")
+    db.stretches.remove("reach")
+  }) == rule
+}
+
+test "every expected call is at a berth, which isn't removed" {
+  expect broken_by(:office, db => db.ship_calls.put("next", call_at("nowhere")))
+    == "every expected call is at a berth"
+  expect broken_from(expecting_rows(), :surveyor, db => db.berths.remove("quay"))
+    == "a berth with an expected call isn't removed"
+}
+
+// ## What several subjects use
+
+fn cut_from(parent_id: Text?) -> Stretch { Stretch { name: "Cut", parent_id, listed: 9.0 } }
+
+fn pier_on(stretch_id: Str) -> Berth { Berth { name: "Pier", stretch_id } }
+
+fn list_reach(edit db: State, depth: Depth) {
+  _ = db.stretches.update("reach", reach => { reach.listed = depth })
+}
+
+fn lower_reach(edit db: State, depth: Depth, at: Moment) {
+  _ = db.stretches.update("reach", reach => {
+    reach.listed = depth
+    reach.lowerings.push(Lowering { at, depth })
+  })
+}
+
+fn report_by(reporter_id: Str, noticed_at: Moment = noon - 2h) -> Report {
+  Report {
+    sighting: Sighting {
+      stretch_id: "reach",
+      reporter_id,
+      noticed_at,
+      reading: none,
+      remarks: "Mud",
+    },
+  }
+}
+
+fn set_status(edit db: State, id: Str, status: ReportStatus) {
+  _ = db.reports.update(id, report => { report.status = copy status })
+}
+
+fn set_temporary(edit db: State, id: Str, depth: Depth?) {
+  _ = db.reports.update(id, report => { report.temporary = depth })
+}
+
+fn move_report(edit db: State, id: Str, stretch_id: Str) {
+  _ = db.reports.update(id, report => {
+    report.moved_to = Text(stretch_id)
+    report.move_count += 1
+  })
+}
+
+fn survey_at(measured_at: Moment) -> Survey {
+  Survey { stretch_id: "reach", surveyor_id: "ann", measured_at, depth: 11.5 }
+}
+
+// Saves a survey of the reach with none of the mutation's checks. By default it closes all three of
+// the open reports, which were noticed at ten.
+fn force_survey(edit db: State, survey: Survey, closing: [Str] = ["new", "bo's", "assessed"]) {
+  was = db.stretches.get("reach") else panic("it's among the starting rows")
+  replaced = Replaced {
+    listed: was.listed,
+    survey_id: was.survey_id,
+    lowering_count: was.lowerings.size,
+  }
+
+  db.surveys.put("next", Survey { ..survey, replaced })
+  _ = db.stretches.update("reach", reach => {
+    reach.listed = 11.5
+    reach.survey_id = "next"
+  })
+
+  for id in closing { set_status(edit db, id, :surveyed("next")) }
+}
+
+fn call_at(berth_id: Str, due_at: Moment = noon + 24h) -> ShipCall {
+  ShipCall {
+    details: CallDetails { ship: "Maren", berth_id, due_at, draft: 8.0, clearance: 0.5, tide: 0.0 },
+  }
+}
+
+const arrival = Ending { outcome: :arrived, at: noon, berth_name: "Quay" }
+
+fn end_call(edit db: State, ending: Ending?, call: ShipCall = call_at("quay")) {
+  db.ship_calls.put("maren", ShipCall { ..call, ending })
+}
+
+const entry = LogEntry {
+  at: noon,
+  user_id: "ann",
+  topic: :channel,
+  stretch_id: "bar",
+  text: "did it",
 }
