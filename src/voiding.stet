@@ -55,7 +55,7 @@ pub fn current_preview(db: State, survey_id: Str) -> Preview {
   restored = stretch_without(db, survey_id, survey)
   depths = db.reports.all_with_key(it => it.closed_by, survey_id).map(row => row.value().temporary)
   (reopened, chart) = (ReportTotals(depths), read_chart(db))
-  stretch = chart.stretch(survey.stretch_id) else panic("the chart has every stretch")
+  stretch = chart.stretch(survey.stretch_id) else never
   prospect = after_voiding(stretch, restored.listed, reopened)
   Preview {
     survey_id,
