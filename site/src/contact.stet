@@ -10,21 +10,26 @@ pub data Answer { revision: Size, asked: Duration }
 
 // A device's date may be set to anything, and its steady clock may stop while it sleeps. So
 // `elapsed` goes up by whichever has moved further since they were last read.
+//
+// `has_date_jumped` says that contact has just been lost by the date alone. The device has then
+// either slept or had its clock put right, and can't tell which until the server answers.
 pub type Contact {
   date: Moment,
   steady: MonotonicTime,
   pub readonly elapsed: Duration,
   answers: List<Answer>,
+  pub readonly has_date_jumped: Bool = false,
 }
+
+// Why the page is reading its clocks.
+pub type Occasion = tick | asking | shown_or_hidden
 
 // All that a page shows was fetched after it started.
 pub fn Contact.new(date: Moment, steady: MonotonicTime) -> Contact {
   Contact { date, steady, elapsed: 0s, answers: [Answer { revision: 0, asked: 0s }] }
 }
 
-// Returns whether contact has just been lost by the date alone. The device has then either slept or
-// had its clock put right, and can't tell which.
-pub fn Contact.advance(edit self, date: Moment, steady: MonotonicTime) -> Bool {
+pub fn Contact.advance(edit self, date: Moment, steady: MonotonicTime, occasion: Occasion) {
   claim @elapsed >= old @elapsed + (date - old @date)
   claim @elapsed >= old @elapsed + (steady - old @steady)
   claim @date == date and @steady == steady
@@ -33,8 +38,15 @@ pub fn Contact.advance(edit self, date: Moment, steady: MonotonicTime) -> Bool {
   by_steady = @elapsed + (steady - @steady)
   was_in_touch = @answers.any(it => is_recent(it, by_steady))
   elapsed = max(by_steady, @elapsed + (date - @date))
-  self = Contact { date, steady, elapsed, answers: @answers.filter(it => is_recent(it, elapsed)) }
-  was_in_touch and @answers.is_empty()
+  answers = @answers.filter(it => is_recent(it, elapsed))
+  is_jump = was_in_touch and answers.is_empty()
+  has_date_jumped = match occasion {
+    :tick => is_jump  // So a jump lasts until the next tick at most.
+    :asking => is_jump or @has_date_jumped
+    :shown_or_hidden => false  // A page that has been out of view has most likely slept.
+  }
+
+  self = Contact { date, steady, elapsed, answers, has_date_jumped }
 }
 
 pub fn Contact.hear(edit self, answer: Answer) { @answers.push(answer) }

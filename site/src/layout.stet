@@ -7,7 +7,7 @@ import widgets/toasts
 import ../../src/account
 import ../../src/port
 import ../../src/port_zone
-import ./in_touch { OutOfDateWarning }
+import ./in_touch { keep_in_touch }
 import ./port_time { Clocks }
 import ./sign_in { SignInAgain }
 
@@ -32,6 +32,7 @@ pub view Shell(children: view()) in Layout {
   live last_heard = await Server.port.minute()
   live time_zone = await Server.port_zone.get()
   live clocks = Clocks(@time_zone)
+  live contact = keep_in_touch()
 
   // A depth that's out of date could put a ship aground, so every screen follows others' changes.
   task live { await Server.follow_changes() }
@@ -61,11 +62,23 @@ pub view Shell(children: view()) in Layout {
         </button>
       </div>
     </header>
-    <OutOfDateWarning last_heard={@last_heard} clocks={@clocks}/>
+    if @contact.should_warn {
+      <OutOfDateWarning last_heard={@last_heard} clocks={@clocks}/>
+    }
     children()
   </div>
   <dialog.ConfirmDialog/>
   <toasts.ToastList/>
+}
+
+// `last_heard` is by the server's clock, since the device's may be wrong.
+view OutOfDateWarning(last_heard: Moment, clocks: Clocks) {
+  <p class="alert danger out-of-date" role="alert">
+    <span>
+      <strong>"These figures may be out of date."</strong>
+      " This page last heard from the server on {clocks.date_time(last_heard)}."
+    </span>
+  </p>
 }
 
 // `section` is the first part of the addresses for which the link is marked as current.
