@@ -28,8 +28,8 @@ pub type Route = List<Stretch> where not it.is_empty()
 
 pub data Berth { key id: Text, name: PlaceName, route: Route, depth: Depth }
 
-// `revision` is the port's when the chart was sent.
-pub data Chart { stretches: List<Stretch>, berths: List<Berth>, revision: Size = 0 }
+// `revision` is the port's when the chart was read.
+pub data Chart { stretches: List<Stretch>, berths: List<Berth>, revision: Size }
 
 // The depth that a ship can count on in this stretch.
 pub fn Stretch.usable(self) -> Depth {

@@ -11,7 +11,7 @@ fn stretch(name: Str, listed: Depth, temporary: Depth? = none, since: Duration =
 
 // Builds a chart with one berth at the end of each route.
 fn chart_of(routes: [Route]) -> Chart {
-  var chart = Chart { stretches: [], berths: [] }
+  var chart = Chart { stretches: [], berths: [], revision: 0 }
   for i, route in routes {
     chart.berths.push(Berth { id: "{i}", name: "{i}", route, depth: depth_along(route) })
     for it in route {

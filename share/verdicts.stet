@@ -28,7 +28,7 @@ pub data Ship {
   details: CallDetails,
   timing: Timing,
   berth: Berth,
-  revision: Size = 0,
+  revision: Size,
 }
 
 // A page gets the chart and the calls separately, so for a moment it may have a call whose berth is

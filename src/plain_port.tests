@@ -256,19 +256,20 @@ pub fn PlainPort.depth(self, berth_id: Str) -> Depth {
   depth
 }
 
-fn PlainPort.water_in(self, stretch_id: Str) -> Depth {
+pub fn PlainPort.water_in(self, stretch_id: Str) -> Depth {
   var depth = @stretch(stretch_id).listed
   for report in @open_on(stretch_id) { depth = min(depth, report.temporary else depth) }
   depth
 }
 
-pub fn PlainPort.chart(self) -> Chart {
+// A plain port keeps no log, so it has to be told its `revision`.
+pub fn PlainPort.chart(self, revision: Size) -> Chart {
   berths = @berths.map((id, it) => {
     route = Route.of(@way_to_berth(id).map(on => @charted(on))) else panic("it's on a stretch")
     Berth { id, name: it.name, route, depth: @depth(id) }
   })
 
-  Chart { stretches: @stretches.keys().map(id => @charted(id)), berths }
+  Chart { stretches: @stretches.keys().map(id => @charted(id)), berths, revision }
 }
 
 fn PlainPort.charted(self, id: Str) -> Stretch {

@@ -10,9 +10,9 @@ import ./true_chart {
 import ../share/depths { Depth }
 
 export query chart(_user: User, db: State) -> Chart {
-  claim succeeds and result == Chart { ..read_chart(db), revision: db.revision() }
+  claim succeeds and result == read_chart(db)
 
-  Chart { ..read_chart(db), revision: db.revision() }
+  read_chart(db)
 }
 
 // A page asks for this to confirm the figures that it has.
@@ -32,6 +32,7 @@ pub fn read_chart(db: State) -> Chart {
   Chart {
     stretches: db.stretches.all().keys().map(id => stretch(db, id)),
     berths: db.berths.all().keys().map(id => berth(db, id)),
+    revision: db.revision(),
   }
 }
 

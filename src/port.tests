@@ -163,7 +163,7 @@ test "entering a survey and at once voiding it leaves the port as it was" (
   expect day.step(:surveyor, :void_last(stretch))
 
   // The warnings and the ranking are worked out from the chart and the calls alone.
-  expect read_chart(day.db) == read_chart(before)
+  expect read_chart(day.db) == Chart { ..read_chart(before), revision: before.revision() + 2 }
   expect day.db.reports.all().values() == before.reports.all().values()
   expect day.db.ship_calls.all().values() == before.ship_calls.all().values()
 }
@@ -313,11 +313,10 @@ fn Day.step(edit self, role: Role, deed: Deed) -> Bool {
 // People know a place by its name. So that mustn't promise more water than there is at the place
 // that they last knew by it, unless a surveyor has removed that one.
 fn Day.check_no_name_is_deeper(self, before: PlainPort) {
-  (was, now) = (before.chart(), @plain.chart())
+  now = @plain.chart(@db.log.size())
   for shown in now.stretches {
-    known =
-      was.stretch(before.stretches_called.get(as_read(shown.name)) else continue) else continue
-    expect shown.usable() <= known.usable()
+    known_id = before.stretches_called.get(as_read(shown.name)) else continue
+    if before.stretches.has(known_id) { expect shown.usable() <= before.water_in(known_id) }
   }
 
   for shown in now.berths {
@@ -327,14 +326,17 @@ fn Day.check_no_name_is_deeper(self, before: PlainPort) {
 }
 
 fn ships_in(db: State, now: Moment) -> List<Ship> {
-  ships_on(read_chart(db), Expected { calls: ships.read_expected(db, now), revision: 0 })
+  ships_on(read_chart(db), Expected {
+    calls: ships.read_expected(db, now),
+    revision: db.revision(),
+  })
 }
 
 fn Day.ships(self) -> List<Ship> { ships_in(@db, @now) }
 
 fn Day.check_what_is_shown(self) {
   chart = read_chart(@db)
-  expect chart == @plain.chart()
+  expect chart == @plain.chart(@db.log.size())
   expect @db.reports.all().keys().filter(id => @db.reports.get(id)?.status == :open)
     == @plain.open.keys().sorted()
   expect @plain.ships(@now) == @ships().map(ship => PlainShip {

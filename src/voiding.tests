@@ -4,6 +4,7 @@ import test_tabs { css }
 import server/saved_state
 import server/scenarios
 import server/scenarios { wait }
+import ../share/chart { Chart }
 import ./account { signed_in }
 import ./main { play }
 import ./people { invited }
@@ -99,7 +100,7 @@ test "a survey from an earlier release can't be voided, though one after it can"
   _ = surveys.enter(edit db, edit tx, Seen.of(surveys.current_request(db, "bar")), 11.0, at)
   id = channel.stretch(db, "bar").survey_id else panic("it has just been surveyed")
   void(edit db, edit tx, Seen.of(current_preview(db, id)), "A slip")
-  expect read_chart(db) == before
+  expect read_chart(db) == Chart { ..before, revision: before.revision + 2 }
   expect current_preview(db, "old") fails e
     and e.message.contains("it was entered before the desk kept the depth that a survey replaces")
 }
