@@ -23,13 +23,7 @@ pub fn verdict_on(route: Route, need: Meters) -> Verdict {
 
 // An expected call, with its berth as that now stands. `revision` is the older of those that the
 // call and the berth came with.
-pub data Ship {
-  key id: Text,
-  details: CallDetails,
-  timing: Timing,
-  berth: Berth,
-  revision: Size,
-}
+pub data Ship { key id: Text, details: CallDetails, timing: Timing, berth: Berth, revision: Size }
 
 // A page gets the chart and the calls separately, so for a moment it may have a call whose berth is
 // missing. That call has no verdict, and is left out until they agree.

@@ -108,7 +108,7 @@ test "the zone is UTC until it's set, and setting it moves no saved moment" {
     report_by_form(tab, port.stretch_id("Bar"), "2027-03-01T08:30")
     expect tab.has_text(css(".report"), "8:30 AM")
     scenarios.start(["TIME_ZONE=Europe/Berlin"])
-    tab.reload()
+    if each(true, false) { tab.reload() } else { scenarios.wait(30s) }
     expect tab.has_text(css(".report"), "9:30 AM")
     expect "{port.open_reports()[0].noticed_at}" == "2027-03-01T08:30:00.000Z"
   })

@@ -4,7 +4,6 @@ import ../../share/chart { Berth, Chart, listed_along, shallowest }
 import ../../share/verdicts { ships_on }
 import ../../src/account { Profile }
 import ../../src/port
-import ../../src/port_zone
 import ../../src/reports
 import ../../src/ships
 import ./call_card { CallCard }
@@ -12,7 +11,6 @@ import ./depth_profile { DepthProfile }
 import ./edit_dialogs { BerthEditor }
 import ./figures { BerthStatus }
 import ./layout { Shell }
-import ./port_time { Clocks }
 import ./report_card { ReportCards }
 
 view BerthScreen(id: Text) at "/berths/{id}" in Shell {
@@ -20,8 +18,6 @@ view BerthScreen(id: Text) at "/berths/{id}" in Shell {
   live chart = await Server.port.chart()
   live open = await Server.reports.open()
   live expected = await Server.ships.expected()
-  live time_zone = await Server.port_zone.get()
-  live clocks = Clocks(@time_zone)
 
   <main class="flow">
     if @chart.berths.first_where(it => it.id == id) is some(berth) {
@@ -34,19 +30,14 @@ view BerthScreen(id: Text) at "/berths/{id}" in Shell {
       if due_here.is_empty() { <p class="muted">"No ship is expected here."</p> }
       <ul class="cards">
         for ship in due_here {
-          <CallCard
-            ship={ship}
-            berths={@chart.berths}
-            clocks={@clocks}
-            may_keep={@me.allowed.has(:keep_calls)}
-          />
+          <CallCard ship={ship} berths={@chart.berths} may_keep={@me.allowed.has(:keep_calls)}/>
         }
       </ul>
       <h2>"From the sea to the berth"</h2>
       <DepthProfile berth={berth}/>
       <h2>"Open reports on the way"</h2>
       if on_the_way.is_empty() { <p class="empty">"No stretch of this route is in doubt."</p> }
-      <ReportCards reports={on_the_way} clocks={@clocks}/>
+      <ReportCards reports={on_the_way}/>
     } else {
       <h1>"That berth isn't in the port any more."</h1>
       <a href="/berths">"See all the berths"</a>

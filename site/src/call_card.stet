@@ -8,11 +8,10 @@ import ../../share/verdicts { Ship }
 import ../../src/ships
 import ./call_forms { CallEditor }
 import ./figures { UncountedBadge }
-import ./port_time { Clocks }
 import ./ship_marks { DueTime, VerdictBadge, is_withheld }
 
 // `berths` are those that the call could be moved to.
-pub view CallCard(ship: Ship, berths: [Berth], clocks: Clocks, may_keep: Bool) {
+pub view CallCard(ship: Ship, berths: [Berth], may_keep: Bool) {
   var is_editing = false
 
   <li class="card report call">
@@ -25,7 +24,7 @@ pub view CallCard(ship: Ship, berths: [Berth], clocks: Clocks, may_keep: Bool) {
       <p class="due">
         <a href="/berths/{ship.berth.id}">{ship.berth.name}</a>
         ", "
-        <DueTime ship={ship} clocks={clocks}/>
+        <DueTime ship={ship}/>
       </p>
       if ship.verdict() is not :clear { <p class="why">{explanation(ship)}</p> }
       <CallFigures details={ship.details}/>
@@ -45,13 +44,7 @@ pub view CallCard(ship: Ship, berths: [Berth], clocks: Clocks, may_keep: Bool) {
       on.edit={@is_editing = true}
     />
     if @is_editing {
-      <CallEditor
-        id={ship.id}
-        saved={ship.details}
-        berths={berths}
-        clocks={clocks}
-        on.close={@is_editing = false}
-      />
+      <CallEditor id={ship.id} saved={ship.details} berths={berths} on.close={@is_editing = false}/>
     }
   </li>
 }

@@ -8,7 +8,7 @@ import ../../share/ship_calls { CallDetails, Clearance, ShipDraft, ShipName, Tid
 import ../../src/ships
 import ./forms { DepthField, FormButtons, FormDialog }
 import ./layout { Field }
-import ./port_time { Clocks }
+import ./port_time
 
 // A call as its form has it, by the port's clocks and with a tide that may be blank.
 data TypedCall {
@@ -20,27 +20,27 @@ data TypedCall {
   tide: Tide?,
 }
 
-fn TypedCall.new(saved: CallDetails, clocks: Clocks) -> TypedCall {
+fn TypedCall.new(saved: CallDetails) -> TypedCall {
   CallDetails { ship, berth_id, due_at, draft, clearance, tide } = saved
-  TypedCall { ship, berth_id, due_at: clocks.as_typed(due_at), draft, clearance, tide }
+  TypedCall { ship, berth_id, due_at: port_time.as_typed(due_at), draft, clearance, tide }
 }
 
-fn TypedCall.details(self, clocks: Clocks) -> CallDetails {
+fn TypedCall.details(self) -> CallDetails {
   TypedCall { ship, berth_id, due_at, draft, clearance, tide } = self
   CallDetails {
     ship,
     berth_id,
-    due_at: clocks.earliest(due_at),
+    due_at: port_time.earliest(due_at),
     draft,
     clearance,
     tide: tide else 0.0,
   }
 }
 
-pub view NewCallDialog(berths: [Berth], clocks: Clocks, on.close) {
+pub view NewCallDialog(berths: [Berth], on.close) {
   var typed = Draft<TypedCall>.blank().preset((edit new) => new.clearance.set(0.5))
 
-  fn add(call: TypedCall) { _ = await Server.ships.add(call.details(clocks)) }
+  fn add(call: TypedCall) { _ = await Server.ships.add(call.details()) }
 
   <FormDialog title="New call" on.close={on.close()}>
     <form
@@ -52,20 +52,20 @@ pub view NewCallDialog(berths: [Berth], clocks: Clocks, on.close) {
         on.close()
       }
     >
-      <CallFields typed={edit @typed} berths={berths} clocks={clocks}/>
+      <CallFields typed={edit @typed} berths={berths}/>
       <FormButtons label="Add call" on.cancel={on.close()}/>
     </form>
   </FormDialog>
 }
 
-pub view CallEditor(id: Str, saved: CallDetails, berths: [Berth], clocks: Clocks, on.close) {
-  live shown = TypedCall(saved, clocks)
+pub view CallEditor(id: Str, saved: CallDetails, berths: [Berth], on.close) {
+  live shown = TypedCall(saved)
   var typed = Draft.of(@shown)
 
   // The form stops for a change that the page has had, and the server refuses for any other.
   fn save(change: Edit<TypedCall>) {
     call = form_state.typed(change)
-    var details = call.details(clocks)
+    var details = call.details()
 
     // A time that's left alone stays the same moment, even in the hour that the clocks repeat.
     if call.due_at == @shown.due_at { details.due_at = saved.due_at }
@@ -82,13 +82,13 @@ pub view CallEditor(id: Str, saved: CallDetails, berths: [Berth], clocks: Clocks
         on.close()
       }
     >
-      <CallFields typed={edit @typed} berths={berths} clocks={clocks}/>
+      <CallFields typed={edit @typed} berths={berths}/>
       <FormButtons label="Save" on.cancel={on.close()}/>
     </form>
   </FormDialog>
 }
 
-view CallFields(edit typed: Draft<TypedCall>, berths: [Berth], clocks: Clocks) {
+view CallFields(edit typed: Draft<TypedCall>, berths: [Berth]) {
   <Field label="Ship" value={edit @typed.ship} required autocomplete="off" autofocus/>
   <div>
     <label>
@@ -105,7 +105,7 @@ view CallFields(edit typed: Draft<TypedCall>, berths: [Berth], clocks: Clocks) {
     <label>
       "When is it due?" <input type="datetime-local" value={edit @typed.due_at} required/>
     </label>
-    <small class="muted">{clocks.hint()}</small>
+    <small class="muted">{port_time.hint()}</small>
   </div>
   <DepthField label="Draft (m)" value={edit @typed.draft} required/>
   <DepthField label="Clearance under the keel (m)" value={edit @typed.clearance} required/>

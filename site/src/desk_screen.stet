@@ -7,12 +7,10 @@ import ../../share/ranking { Shoal }
 import ../../share/verdicts { Ship, ships_on }
 import ../../src/account
 import ../../src/port
-import ../../src/port_zone
 import ../../src/sample
 import ../../src/ships
 import ./layout { Shell }
 import ./port_map { PortMap }
-import ./port_time { Clocks }
 import ./shoal_card { ShoalCard }
 import ./trip_planner { TripPlanner }
 
@@ -20,8 +18,6 @@ view Desk() at "/" in Shell {
   live me = await Server.account.me()
   live chart = await Server.port.chart()
   live expected = await Server.ships.expected()
-  live time_zone = await Server.port_zone.get()
-  live clocks = Clocks(@time_zone)
   live due = ships_on(@chart, @expected)
   live shoals = ranking.rank(@chart, @due)
 
@@ -50,30 +46,24 @@ view Desk() at "/" in Shell {
       <Totals chart={@chart} first={@shoals.first()?.stretch}/>
       if @is_map_first { <PortMap chart={@chart} shoals={@shoals}/> }
       <h2>"Survey requests"</h2>
-      <Requests
-        shoals={@shoals}
-        chart={@chart}
-        due={@due}
-        clocks={@clocks}
-        may_survey={@me.allowed.has(:survey)}
-      />
+      <Requests shoals={@shoals} chart={@chart} due={@due} may_survey={@me.allowed.has(:survey)}/>
       if not @is_map_first { <PortMap chart={@chart} shoals={@shoals}/> }
     }
   </main>
 }
 
-view Requests(shoals: [Shoal], chart: Chart, due: [Ship], clocks: Clocks, may_survey: Bool) {
+view Requests(shoals: [Shoal], chart: Chart, due: [Ship], may_survey: Bool) {
   if shoals.is_empty() {
     <p class="empty">"No stretch is in doubt, so every berth has its listed depth."</p>
   }
   <div class="requests">
     <ol class="cards">
       for i, shoal in shoals key shoal.stretch.id {
-        <ShoalCard shoal={shoal} place={i + 1} clocks={clocks} may_survey={may_survey}/>
+        <ShoalCard shoal={shoal} place={i + 1} may_survey={may_survey}/>
       }
     </ol>
     if shoals.size > 1 {
-      <TripPlanner shoals={shoals} berths={chart.berths} ships={due} clocks={clocks}/>
+      <TripPlanner shoals={shoals} berths={chart.berths} ships={due}/>
     }
   </div>
 }

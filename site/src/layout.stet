@@ -8,7 +8,7 @@ import ../../src/account
 import ../../src/port
 import ../../src/port_zone
 import ./in_touch { keep_in_touch }
-import ./port_time { Clocks }
+import ./port_time { InPortZone }
 import ./sign_in { SignInAgain }
 
 // Goes around every screen, including the sign-in form.
@@ -31,7 +31,6 @@ pub view Shell(children: view()) in Layout {
   live me = await Server.account.me()
   live last_heard = await Server.port.minute()
   live time_zone = await Server.port_zone.get()
-  live clocks = Clocks(@time_zone)
   live contact = keep_in_touch()
 
   // A depth that's out of date could put a ship aground, so every screen follows others' changes.
@@ -62,21 +61,21 @@ pub view Shell(children: view()) in Layout {
         </button>
       </div>
     </header>
-    if @contact.should_warn {
-      <OutOfDateWarning last_heard={@last_heard} clocks={@clocks}/>
-    }
-    children()
+    <InPortZone sent={@time_zone}>
+      if @contact.should_warn { <OutOfDateWarning last_heard={@last_heard}/> }
+      children()
+    </InPortZone>
   </div>
   <dialog.ConfirmDialog/>
   <toasts.ToastList/>
 }
 
 // `last_heard` is by the server's clock, since the device's may be wrong.
-view OutOfDateWarning(last_heard: Moment, clocks: Clocks) {
+view OutOfDateWarning(last_heard: Moment) {
   <p class="alert danger out-of-date" role="alert">
     <span>
       <strong>"These figures may be out of date."</strong>
-      " This page last heard from the server on {clocks.date_time(last_heard)}."
+      " This page last heard from the server on {port_time.date_time(last_heard)}."
     </span>
   </p>
 }

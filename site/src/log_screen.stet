@@ -1,15 +1,12 @@
 // Who changed what, newest first.
 import icons { Icon }
 import ../../src/log { Line, Topic }
-import ../../src/port_zone
 import ./layout { Shell }
-import ./port_time { Clocks }
+import ./port_time
 
 // With `stretch`, it has only the lines about the one that has that id.
 view LogScreen(stretch: Text? = none, before: Text? = none) at "/log" in Shell {
   live page = await Server.log.lines(stretch, before)
-  live time_zone = await Server.port_zone.get()
-  live clocks = Clocks(@time_zone)
 
   <title>"Log"</title>
   <main class="flow">
@@ -18,7 +15,7 @@ view LogScreen(stretch: Text? = none, before: Text? = none) at "/log" in Shell {
       <p>"Every change to the channel, its depths and the ships' calls. Nobody can edit it."</p>
     </hgroup>
     if @page.lines.is_empty() { <p class="empty">"Nothing has happened yet."</p> }
-    <LogLines lines={@page.lines} clocks={@clocks}/>
+    <LogLines lines={@page.lines}/>
     <nav class="row">
       if before is not none or stretch is not none {
         <a href="/log">"The whole port's newest lines"</a>
@@ -34,7 +31,7 @@ view LogScreen(stretch: Text? = none, before: Text? = none) at "/log" in Shell {
   </main>
 }
 
-pub view LogLines(lines: [Line], clocks: Clocks) {
+pub view LogLines(lines: [Line]) {
   <ul class="list log">
     for line in lines {
       <li>
@@ -42,10 +39,10 @@ pub view LogLines(lines: [Line], clocks: Clocks) {
         <div>
           <p><strong>{line.person}</strong>" {line.text}"</p>
           if line.observed_at is some(at) {
-            <small>"{time_label(line.topic)} {clocks.date_time(at)}"</small>
+            <small>"{time_label(line.topic)} {port_time.date_time(at)}"</small>
           }
         </div>
-        <small class="muted">{clocks.date_time(line.at)}</small>
+        <small class="muted">{port_time.date_time(line.at)}</small>
       </li>
     }
   </ul>

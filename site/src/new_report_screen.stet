@@ -4,21 +4,18 @@ import zone { LocalTime }
 import widgets/toasts
 import ../../share/depths { Depth }
 import ../../src/port
-import ../../src/port_zone
 import ../../src/reports
 import ../../src/state { Remarks }
 import ./forms { DepthField, FormButtons, StretchSelect }
 import ./layout { Shell }
-import ./port_time { Clocks }
+import ./port_time
 
 // `stretch` is the id of the one to begin with.
 view NewReport(stretch: Text = "") at "/reports/new" in Shell {
   live chart = await Server.port.chart()
-  live time_zone = await Server.port_zone.get()
-  live clocks = Clocks(@time_zone)
 
   fn send(stretch_id: Text, noticed_at: LocalTime?, reading: Depth?, remarks: Remarks) {
-    _ = await Server.reports.file(stretch_id, @clocks.noticed(noticed_at), reading, remarks)
+    _ = await Server.reports.file(stretch_id, port_time.noticed(noticed_at), reading, remarks)
     toasts.show("Your report is with the survey office.", kind: :success)
     router.push("/reports")
   }
@@ -44,7 +41,7 @@ view NewReport(stretch: Text = "") at "/reports/new" in Shell {
           "When did you notice it?"
           <input name="noticed_at" type="datetime-local"/>
         </label>
-        <small class="muted">"Leave this blank if it was just now. {@clocks.hint()}"</small>
+        <small class="muted">"Leave this blank if it was just now. {port_time.hint()}"</small>
       </div>
       <DepthField
         label="Your reading (m)"

@@ -3,7 +3,7 @@ import ../../share/preview { BerthChange, Prospect }
 import ../../share/verdicts { Ship }
 import ../../src/reports { ListedReport }
 import ./figures { DepthChange, UncountedBadge }
-import ./port_time { Clocks }
+import ./port_time
 import ./ship_marks { ShipAndTime, VerdictBadge }
 
 // Lists the reports, each with a `badge` for what will become of it. If only some of the `total`
@@ -12,7 +12,6 @@ pub view ReportChanges(
   reports: [ListedReport],
   total: Size,
   if_none: Str,
-  clocks: Clocks,
   badge: view(ListedReport),
   counts: view(),
 ) {
@@ -26,7 +25,7 @@ pub view ReportChanges(
         <li>
           <div>
             <span class="remarks">{report.remarks}</span>
-            <small>"Noticed by {report.reporter}, {clocks.date_time(report.noticed_at)}"</small>
+            <small>"Noticed by {report.reporter}, {port_time.date_time(report.noticed_at)}"</small>
           </div>
           badge(report)
         </li>
@@ -53,7 +52,7 @@ pub view BerthChanges(berths: [BerthChange]) {
 
 // These are no part of what the surveyor sends back, so a change to a call never makes their screen
 // stale.
-pub view VerdictChanges(ships: [Ship], prospect: Prospect, clocks: Clocks) {
+pub view VerdictChanges(ships: [Ship], prospect: Prospect) {
   live changing = ships.filter(ship => prospect.verdict(ship) != ship.verdict())
 
   <h2>"Ships whose verdict would change"</h2>
@@ -61,7 +60,7 @@ pub view VerdictChanges(ships: [Ship], prospect: Prospect, clocks: Clocks) {
   <ul class="list ship-preview">
     for ship in @changing {
       <li>
-        <div><ShipAndTime ship={ship} clocks={clocks}/></div>
+        <div><ShipAndTime ship={ship}/></div>
         <span class="change">
           <VerdictBadge verdict={ship.verdict()} ship={ship}/>
           " → "

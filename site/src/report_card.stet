@@ -6,9 +6,9 @@ import ../../src/reports { ListedReport }
 import ./assess_form { AssessForm }
 import ./figures { Figure }
 import ./move_form { MoveDialog }
-import ./port_time { Clocks, TimeAgo }
+import ./port_time { TimeAgo }
 
-pub view ReportCards(reports: [ListedReport], clocks: Clocks) {
+pub view ReportCards(reports: [ListedReport]) {
   // The dialog isn't in a card, which would take it away unexplained if someone else moved or
   // closed that report first.
   var moving: (ListedReport, Chart)? = none
@@ -20,7 +20,7 @@ pub view ReportCards(reports: [ListedReport], clocks: Clocks) {
 
   <ul class="cards">
     for report in reports {
-      <ReportCard report={report} clocks={clocks} on.move={await open_dialog(report)}/>
+      <ReportCard report={report} on.move={await open_dialog(report)}/>
     }
   </ul>
   if @moving is some((report, chart)) {
@@ -28,7 +28,7 @@ pub view ReportCards(reports: [ListedReport], clocks: Clocks) {
   }
 }
 
-view ReportCard(report: ListedReport, clocks: Clocks, on.move) {
+view ReportCard(report: ListedReport, on.move) {
   <li class="card report" tabindex="-1">
     <div class="stack">
       <div class="row">
@@ -43,13 +43,13 @@ view ReportCard(report: ListedReport, clocks: Clocks, on.move) {
       }
       <p class="remarks">{report.remarks}</p>
       <small class="muted">
-        "Noticed by {report.reporter}, {clocks.date_time(report.noticed_at)} ("
-        <TimeAgo at={report.noticed_at} clocks={clocks}/>
+        "Noticed by {report.reporter}, {port_time.date_time(report.noticed_at)} ("
+        <TimeAgo at={report.noticed_at}/>
         ")"
       </small>
       if report.outcome is :surveyed(surveyor, measured_at, depth) {
         <p class="status success">
-          "Measured at {depth} m by {surveyor}, {clocks.date_time(measured_at)}"
+          "Measured at {depth} m by {surveyor}, {port_time.date_time(measured_at)}"
         </p>
       }
     </div>

@@ -1,36 +1,27 @@
 // The open reports, and the closed ones.
 import icons { Icon }
-import ../../src/port_zone
 import ../../src/reports
 import ./layout { Shell }
-import ./port_time { Clocks }
 import ./report_card { ReportCards }
 
 view OpenReports() at "/reports" in Shell {
   live open = await Server.reports.open()
-  live time_zone = await Server.port_zone.get()
-  live clocks = Clocks(@time_zone)
 
   <main class="flow">
     <ReportsHeader shows_closed={false}/>
     if @open.is_empty() { <p class="empty">"There are no open reports."</p> }
     // Those that have no temporary depth come first, since no berth's depth counts them yet.
-    <ReportCards
-      reports={@open.sorted_by(it => it.assessment.temporary is not none)}
-      clocks={@clocks}
-    />
+    <ReportCards reports={@open.sorted_by(it => it.assessment.temporary is not none)}/>
   </main>
 }
 
 view ClosedReports(before: Text? = none) at "/reports/closed" in Shell {
   live page = await Server.reports.closed(before)
-  live time_zone = await Server.port_zone.get()
-  live clocks = Clocks(@time_zone)
 
   <main class="flow">
     <ReportsHeader shows_closed={true}/>
     if @page.reports.is_empty() { <p class="empty">"There are no closed reports to show."</p> }
-    <ReportCards reports={@page.reports} clocks={@clocks}/>
+    <ReportCards reports={@page.reports}/>
     <nav class="row">
       if before is not none { <a href="/reports/closed">"Newest reports"</a> }
       if @page.next is some(next) {

@@ -1,7 +1,7 @@
 // Small parts that show a ship's verdict or its time.
 import ../../share/verdicts { Ship, Verdict }
 import ./in_touch { is_confirmed }
-import ./port_time { Clocks }
+import ./port_time
 
 // Whether this verdict, worked out from the ship's figures, is too old to show. Only Clear ever is,
 // since no other would send a ship in.
@@ -22,8 +22,8 @@ pub view VerdictBadge(verdict: Verdict, ship: Ship) {
   </span>
 }
 
-pub view DueTime(ship: Ship, clocks: Clocks) {
-  "due {clocks.date_time(ship.details.due_at)}"
+pub view DueTime(ship: Ship) {
+  "due {port_time.date_time(ship.details.due_at)}"
   if ship.timing is :overdue {
     " "
     <span class="badge warning">"Overdue"</span>
@@ -31,12 +31,12 @@ pub view DueTime(ship: Ship, clocks: Clocks) {
 }
 
 // Names may repeat, so a ship in a list comes with its berth and its time.
-pub view ShipAndTime(ship: Ship, clocks: Clocks) {
+pub view ShipAndTime(ship: Ship) {
   <span class="ship">
     <strong>{ship.details.ship}</strong>
     " at "
     <a href="/berths/{ship.berth.id}">{ship.berth.name}</a>
     ", "
-    <DueTime ship={ship} clocks={clocks}/>
+    <DueTime ship={ship}/>
   </span>
 }

@@ -3,19 +3,16 @@ import icons { Icon }
 import ../../share/verdicts { ships_on }
 import ../../src/account
 import ../../src/port
-import ../../src/port_zone
 import ../../src/ships { EndedCall }
 import ./call_card { CallCard, CallFigures }
 import ./call_forms { NewCallDialog }
 import ./layout { Shell }
-import ./port_time { Clocks }
+import ./port_time
 
 view ExpectedCalls() at "/ships" in Shell {
   live me = await Server.account.me()
   live chart = await Server.port.chart()
   live expected = await Server.ships.expected()
-  live time_zone = await Server.port_zone.get()
-  live clocks = Clocks(@time_zone)
   live may_keep = @me.allowed.has(:keep_calls)
   var is_adding = false
 
@@ -30,19 +27,17 @@ view ExpectedCalls() at "/ships" in Shell {
     if @expected.calls.is_empty() { <p class="empty">"No ship is expected."</p> }
     <ul class="cards">
       for ship in ships_on(@chart, @expected) {
-        <CallCard ship={ship} berths={@chart.berths} clocks={@clocks} may_keep={@may_keep}/>
+        <CallCard ship={ship} berths={@chart.berths} may_keep={@may_keep}/>
       }
     </ul>
   </main>
   if @is_adding {
-    <NewCallDialog berths={@chart.berths} clocks={@clocks} on.close={@is_adding = false}/>
+    <NewCallDialog berths={@chart.berths} on.close={@is_adding = false}/>
   }
 }
 
 view EndedCalls(before: Text? = none) at "/ships/ended" in Shell {
   live page = await Server.ships.ended(before)
-  live time_zone = await Server.port_zone.get()
-  live clocks = Clocks(@time_zone)
 
   <main class="flow">
     <ShipsHeader shows_ended={true}/>
@@ -50,7 +45,7 @@ view EndedCalls(before: Text? = none) at "/ships/ended" in Shell {
       <p class="empty">"There are no arrived or cancelled calls to show."</p>
     }
     <ul class="cards">
-      for call in @page.calls { <EndedCard call={call} clocks={@clocks}/> }
+      for call in @page.calls { <EndedCard call={call}/> }
     </ul>
     <nav class="row">
       if before is not none { <a href="/ships/ended">"Newest calls"</a> }
@@ -77,7 +72,7 @@ view ShipsHeader(shows_ended: Bool, children: view()) {
   </header>
 }
 
-view EndedCard(call: EndedCall, clocks: Clocks) {
+view EndedCard(call: EndedCall) {
   live has_arrived = call.outcome is :arrived
 
   <li class="card report call">
@@ -88,11 +83,11 @@ view EndedCard(call: EndedCall, clocks: Clocks) {
           if @has_arrived { "Arrived" } else { "Cancelled" }
         </span>
       </div>
-      <p class="due">"{call.berth_name}, was due {clocks.date_time(call.details.due_at)}"</p>
+      <p class="due">"{call.berth_name}, was due {port_time.date_time(call.details.due_at)}"</p>
       <CallFigures details={call.details}/>
     </div>
     <small class="muted">
-      "{if @has_arrived { "Marked arrived" } else { "Cancelled" }} {clocks.date_time(call.ended_at)}"
+      "{if @has_arrived { "Marked arrived" } else { "Cancelled" }} {port_time.date_time(call.ended_at)}"
     </small>
   </li>
 }

@@ -5,10 +5,10 @@ import ../../share/chart { Stretch }
 import ../../share/ranking { Shoal, Stake }
 import ../../share/verdicts { Ship }
 import ./figures { DepthChange }
-import ./port_time { Clocks, TimeAgo }
+import ./port_time { TimeAgo }
 import ./ship_marks { ShipAndTime }
 
-pub view ShoalCard(shoal: Shoal, place: Int, clocks: Clocks, may_survey: Bool) {
+pub view ShoalCard(shoal: Shoal, place: Int, may_survey: Bool) {
   live stretch = shoal.stretch
   live limited = shoal.stakes.filter(stake => stake.is_limited)
   live others = shoal.stakes.filter(stake => not stake.is_limited)
@@ -19,7 +19,7 @@ pub view ShoalCard(shoal: Shoal, place: Int, clocks: Clocks, may_survey: Bool) {
       <header>
         <div>
           <h3><a href="/channel/{@stretch.id}">{@stretch.name}</a></h3>
-          <Doubt stretch={@stretch} clocks={clocks}/>
+          <Doubt stretch={@stretch}/>
         </div>
         <dl class="figures">
           <div><dt>"Limits"</dt><dd>{@limited.size.with_noun("berth", "berths")}</dd></div>
@@ -36,7 +36,7 @@ pub view ShoalCard(shoal: Shoal, place: Int, clocks: Clocks, may_survey: Bool) {
           </a>
         }
       </header>
-      <HeldShips ships={shoal.held} stretch={@stretch} clocks={clocks}/>
+      <HeldShips ships={shoal.held} stretch={@stretch}/>
       if not @limited.is_empty() {
         <Stakes stakes={@limited} stretch={@stretch} class="limited"/>
       }
@@ -52,7 +52,7 @@ pub view ShoalCard(shoal: Shoal, place: Int, clocks: Clocks, may_survey: Bool) {
   </li>
 }
 
-view Doubt(stretch: Stretch, clocks: Clocks) {
+view Doubt(stretch: Stretch) {
   <small class="muted">
     if stretch.is_reduced() {
       <strong class="reduced">"{stretch.usable()} m"</strong>
@@ -63,18 +63,18 @@ view Doubt(stretch: Stretch, clocks: Clocks) {
     " · {stretch.open_reports.with_noun("report", "reports")}"
     if stretch.doubted_since is some(since) {
       ", first noticed "
-      <TimeAgo at={since} clocks={clocks}/>
+      <TimeAgo at={since}/>
     }
   </small>
   if stretch.unassessed > 0 { <span class="badge danger">"Needs a temporary depth"</span> }
 }
 
-view HeldShips(ships: [Ship], stretch: Stretch, clocks: Clocks) {
+view HeldShips(ships: [Ship], stretch: Stretch) {
   <ul class="stakes held">
     for ship in ships {
       others = ship.causes().filter(it => it.id != stretch.id).map(it => it.name)
       <li>
-        <span>"Holds " <ShipAndTime ship={ship} clocks={clocks}/></span>
+        <span>"Holds " <ShipAndTime ship={ship}/></span>
         if not others.is_empty() {
           <small class="muted">"also held by {locale.list(others)}"</small>
         }

@@ -4,13 +4,12 @@ import ../../share/chart { Berth, Chart, Stretch }
 import ../../src/account { Profile }
 import ../../src/log
 import ../../src/port
-import ../../src/port_zone
 import ../../src/reports
 import ./channel_screen { ChannelLayout }
 import ./edit_dialogs { StretchEditor }
 import ./figures { BerthStatus }
 import ./log_screen { LogLines }
-import ./port_time { Clocks }
+import ./port_time
 import ./report_card { ReportCards }
 import ./void_screen { VoidLink }
 
@@ -18,15 +17,13 @@ view StretchScreen(id: Text) at "/channel/{id}" in ChannelLayout {
   live me = await Server.account.me()
   live chart = await Server.port.chart()
   live here = await Server.reports.oldest_on(id)
-  live time_zone = await Server.port_zone.get()
-  live clocks = Clocks(@time_zone)
   live history = await Server.log.lines(id, none)
 
   <a class="narrow-only" href="/channel">"← The whole channel"</a>
   if @chart.stretch(id) is some(stretch) {
     <title>{stretch.name}</title>
     <StretchHeader stretch={stretch} chart={@chart} me={@me}/>
-    <StretchFigures stretch={stretch} clocks={@clocks}/>
+    <StretchFigures stretch={stretch}/>
     <h2>"Open reports"</h2>
     if @here.is_empty() { <p class="muted">"Nobody doubts this stretch."</p> }
     if @here.size < stretch.open_reports {
@@ -35,11 +32,11 @@ view StretchScreen(id: Text) at "/channel/{id}" in ChannelLayout {
         <a href="/reports">"See them all"</a>
       </p>
     }
-    <ReportCards reports={@here} clocks={@clocks}/>
+    <ReportCards reports={@here}/>
     <h2>"Berths beyond it"</h2>
     <BerthList berths={@chart.berths_beyond(id)}/>
     <h2>"History"</h2>
-    <LogLines lines={@history.lines} clocks={@clocks}/>
+    <LogLines lines={@history.lines}/>
     if @history.next is some(next) { <a href="/log?stretch={id}&before={next}">"Older lines"</a> }
   } else {
     <h1>"That stretch isn't in the channel any more."</h1>
@@ -76,7 +73,7 @@ view StretchHeader(stretch: Stretch, chart: Chart, me: Profile) {
   }
 }
 
-view StretchFigures(stretch: Stretch, clocks: Clocks) {
+view StretchFigures(stretch: Stretch) {
   <dl class="stats">
     <div>
       <dt>"Usable depth"</dt>
@@ -85,7 +82,7 @@ view StretchFigures(stretch: Stretch, clocks: Clocks) {
     <div><dt>"Listed depth"</dt><dd>"{stretch.listed} m"</dd></div>
     <div>
       <dt>"Last measured"</dt>
-      <dd>{stretch.measured_at.map(at => clocks.date(at)) else "Not yet"}</dd>
+      <dd>{stretch.measured_at.map(at => port_time.date(at)) else "Not yet"}</dd>
     </div>
   </dl>
 }

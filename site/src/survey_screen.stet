@@ -10,13 +10,12 @@ import ../../share/lowerings { depth_to_list, ruling }
 import ../../share/preview { Prospect, after_survey, surveyed_berth }
 import ../../share/verdicts { ships_on }
 import ../../src/port
-import ../../src/port_zone
 import ../../src/reports
 import ../../src/ships
 import ../../src/surveys { Request, Tally }
 import ./forms { DepthField, FormButtons }
 import ./layout { Shell }
-import ./port_time { Clocks }
+import ./port_time
 import ./preview_parts { BerthChanges, ReportChanges, VerdictChanges }
 
 view SurveyScreen(id: Text) at "/survey/{id}" in Shell {
@@ -25,8 +24,6 @@ view SurveyScreen(id: Text) at "/survey/{id}" in Shell {
   live open = await Server.surveys.open_reports(id)
   live oldest = await Server.reports.oldest_on(id)
   live expected = await Server.ships.expected()
-  live time_zone = await Server.port_zone.get()
-  live clocks = Clocks(@time_zone)
   live name = @chart.stretch(id)?.name else ""
   live decision = calls.deciding_on(@request)
   var depth: Depth? = none
@@ -34,11 +31,11 @@ view SurveyScreen(id: Text) at "/survey/{id}" in Shell {
   // This has no default. If it began as the present, a survey that's entered a day late would close
   // that day's reports.
   var typed_time: LocalTime? = none
-  live measured_at = @typed_time.map(typed => @clocks.earliest(typed))
+  live measured_at = @typed_time.map(typed => port_time.earliest(typed))
   live prospect = prospect_of(@request, @open, @depth, @measured_at)
 
   fn enter(depth: Depth, measured_at: LocalTime) {
-    tally = await Server.surveys.enter(@decision.seen, depth, @clocks.earliest(measured_at))
+    tally = await Server.surveys.enter(@decision.seen, depth, port_time.earliest(measured_at))
     toasts.show(summary(tally), kind: :success)
     router.push("/")
   }
@@ -49,7 +46,7 @@ view SurveyScreen(id: Text) at "/survey/{id}" in Shell {
       <h1>"Survey of {@name}"</h1>
       <p>
         "Listed at {@request.listed} m"
-        if @request.last_measured_at is some(at) { ", last measured {@clocks.date_time(at)}" }
+        if @request.last_measured_at is some(at) { ", last measured {port_time.date_time(at)}" }
       </p>
     </hgroup>
     <div class="columns survey">
@@ -66,7 +63,7 @@ view SurveyScreen(id: Text) at "/survey/{id}" in Shell {
             "When was it measured?"
             <input name="measured_at" type="datetime-local" value={edit @typed_time} required/>
           </label>
-          <small class="muted">"Give the time that the sounding began. {@clocks.hint()}"</small>
+          <small class="muted">"Give the time that the sounding began. {port_time.hint()}"</small>
         </div>
         if @depth is some(found) and found > @request.listed {
           <p class="alert warning">"That's {found - @request.listed} m deeper than listed."</p>
@@ -83,7 +80,6 @@ view SurveyScreen(id: Text) at "/survey/{id}" in Shell {
           reports={@oldest}
           total={@request.report_count}
           if_none="There are none on this stretch."
-          clocks={@clocks}
         >
           view badge(report) {
             if @measured_at is some(at) {
@@ -101,7 +97,7 @@ view SurveyScreen(id: Text) at "/survey/{id}" in Shell {
         }
         <BerthChanges berths={@chart.berths_beyond(id).map(it => surveyed_berth(it, @prospect))}/>
         if @prospect is some(prospect) {
-          <VerdictChanges ships={ships_on(@chart, @expected)} prospect={prospect} clocks={@clocks}/>
+          <VerdictChanges ships={ships_on(@chart, @expected)} prospect={prospect}/>
         }
       </div>
     </div>

@@ -5,10 +5,9 @@ import ../../share/outlook { depth_if_cleared, ships_let_in, verdict_if_cleared 
 import ../../share/ranking { Shoal }
 import ../../share/verdicts { Ship }
 import ./figures { DepthChange }
-import ./port_time { Clocks }
 import ./ship_marks { ShipAndTime }
 
-pub view TripPlanner(shoals: [Shoal], berths: [Berth], ships: [Ship], clocks: Clocks) {
+pub view TripPlanner(shoals: [Shoal], berths: [Berth], ships: [Ship]) {
   var chosen = List<Text>()
   live gaining = berths.filter(berth => depth_if_cleared(berth.route, @chosen) > berth.depth)
   live total = @gaining.sum(berth => depth_if_cleared(berth.route, @chosen) - berth.depth)
@@ -49,13 +48,13 @@ pub view TripPlanner(shoals: [Shoal], berths: [Berth], ships: [Ship], clocks: Cl
         }
       </ul>
       if ships.any(ship => ship.verdict() is :held) {
-        <ShipsLetIn ships={ships_let_in(ships, @chosen)} chosen={@chosen} clocks={clocks}/>
+        <ShipsLetIn ships={ships_let_in(ships, @chosen)} chosen={@chosen}/>
       }
     }
   </aside>
 }
 
-view ShipsLetIn(ships: [Ship], chosen: [Text], clocks: Clocks) {
+view ShipsLetIn(ships: [Ship], chosen: [Text]) {
   <p role="status">
     if ships.is_empty() {
       "No held ship would be let in."
@@ -66,7 +65,7 @@ view ShipsLetIn(ships: [Ship], chosen: [Text], clocks: Clocks) {
   <ul class="stakes let-in">
     for ship in ships {
       <li>
-        <ShipAndTime ship={ship} clocks={clocks}/>
+        <ShipAndTime ship={ship}/>
         if verdict_if_cleared(ship, chosen) is :unconfirmed {
           <span class="badge warning">"Still Unconfirmed"</span>
         }

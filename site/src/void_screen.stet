@@ -7,14 +7,13 @@ import ../../share/depths { Depth }
 import ../../share/preview { ReportTotals, after_voiding }
 import ../../share/verdicts { ships_on }
 import ../../src/port
-import ../../src/port_zone
 import ../../src/ships
 import ../../src/state { Reason }
 import ../../src/voiding
 import ./figures { DepthChange }
 import ./forms { FormButtons }
 import ./layout { Shell }
-import ./port_time { Clocks }
+import ./port_time
 import ./preview_parts { BerthChanges, ReportChanges, VerdictChanges }
 
 // Only draw this for a surveyor. It's empty if the stretch has no survey left.
@@ -29,8 +28,6 @@ view VoidScreen(id: Text) at "/void/{id}" in Shell {
   live reports = await Server.voiding.closed_reports(id)
   live chart = await Server.port.chart()
   live expected = await Server.ships.expected()
-  live time_zone = await Server.port_zone.get()
-  live clocks = Clocks(@time_zone)
   live decision = calls.deciding_on(@preview)
 
   fn confirm(reason: Reason) {
@@ -45,7 +42,7 @@ view VoidScreen(id: Text) at "/void/{id}" in Shell {
     <hgroup>
       <h1>"Void a survey of {@preview.stretch_name}"</h1>
       <p>
-        "Measured at {@preview.measured} m by {@preview.surveyor}, {@clocks.date_time(@preview.measured_at)}"
+        "Measured at {@preview.measured} m by {@preview.surveyor}, {port_time.date_time(@preview.measured_at)}"
       </p>
     </hgroup>
     <div class="columns survey">
@@ -69,7 +66,6 @@ view VoidScreen(id: Text) at "/void/{id}" in Shell {
           reports={@reports}
           total={@preview.reopened.count}
           if_none="This survey closed none."
-          clocks={@clocks}
         >
           view badge(report) { <ReopeningBadge temporary={report.assessment.temporary}/> }
           view counts() { <ReopeningCounts reopened={@preview.reopened}/> }
@@ -77,7 +73,7 @@ view VoidScreen(id: Text) at "/void/{id}" in Shell {
         <BerthChanges berths={@preview.berths}/>
         if @chart.stretch(@preview.stretch_id) is some(stretch) {
           prospect = after_voiding(stretch, @preview.listed_to, @preview.reopened)
-          <VerdictChanges ships={ships_on(@chart, @expected)} prospect={prospect} clocks={@clocks}/>
+          <VerdictChanges ships={ships_on(@chart, @expected)} prospect={prospect}/>
         }
       </div>
     </div>
