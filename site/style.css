@@ -22,7 +22,6 @@
 .sign-in-again > .row { order: -1 }
 .sign-in-again > .sign-in { width: 100%; margin: 0 }
 .sign-in-again::backdrop { background: var(--background) }
-fieldset[name=code] { display: contents }
 
 .alert, .narrow > form.card { max-width: none }
 .card h3 { font-size: 1.1rem }

@@ -1,7 +1,7 @@
 import server/access_test { Customer }
 import server/scenarios { anonymous }
 import server/two_worlds
-import ./account { joined, signed_in }
+import ./account { signed_in }
 import ./main { play }
 import ./people { invited }
 import ./sample
@@ -43,7 +43,7 @@ const only_for_surveyors =
 // This is called for each of two users, on one server. If the test can't make an export work, it
 // prints a line to add here, and a release waits for that.
 fn set_up_users(name: Str) -> Customer {
-  (pilot, signed_out, admin) = (joined(name), joined("old-{name}"), signed_in("admin"))
+  (pilot, signed_out, admin) = (invited(name).0, invited("old-{name}").0, signed_in("admin"))
   expect signed_out.post("/_calls/sign_out", "").status() == 204
   (office, _) = invited("office-{name}", :office)
   (surveyor, _) = invited("surveyor-{name}", :surveyor)
