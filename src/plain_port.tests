@@ -6,7 +6,7 @@ import ../share/ship_calls { CallDetails }
 import ./roles { Role }
 
 // What someone asks of the server, from a screen that's up to date.
-pub type Call =
+pub type Act =
   | add_stretch(parent_id: Text?, name: PlaceName, listed: Depth)
   | edit_stretch(id: Text, parent_id: Text?, name: PlaceName, listed: Depth)
   | remove_stretch(id: Text)
@@ -62,9 +62,9 @@ pub data PlainPort {
 
 // ## What people may do
 
-pub fn PlainPort.accepts(self, role: Role, now: Moment, call: Call) -> Bool {
+pub fn PlainPort.accepts(self, role: Role, now: Moment, act: Act) -> Bool {
   (is_staff, is_surveyor, year_ago) = (role is not :pilot, role is :surveyor, now - 8760h)
-  match call {
+  match act {
     :add_stretch(parent_id, name, _) =>
       is_staff and @is_on_channel(parent_id) and @is_free_for_stretch(role, name, "")
     :edit_stretch(id, parent_id, name, listed) => {
@@ -130,9 +130,9 @@ pub fn PlainPort.accepts(self, role: Role, now: Moment, call: Call) -> Bool {
 
 fn is_near(at: Moment, now: Moment) -> Bool { max(at, now) - min(at, now) <= 8760h }
 
-// `new_id` is the id that the server gave to whatever the call added.
-pub fn PlainPort.apply(edit self, role: Role, now: Moment, call: Call, new_id: Str) {
-  match call {
+// `new_id` is the id that the server gave to whatever the act added.
+pub fn PlainPort.apply(edit self, role: Role, now: Moment, act: Act, new_id: Str) {
+  match act {
     :add_stretch(parent_id, name, listed) => @stretches[new_id] = PlainStretch {
       name,
       parent_id,

@@ -13,8 +13,8 @@ import ../share/ship_calls { CallDetails, Expected }
 import ../share/verdicts { Ship, ships_on }
 import ./berths { BerthDetails }
 import ./channel { StretchDetails }
-import ./plain_port { Call, PlainPort, PlainRequest, PlainShip, as_read }
-import ./reports { Assessment }
+import ./plain_port { Act, PlainPort, PlainRequest, PlainShip, as_read }
+import ./reports { ReportVersion }
 import ./roles { Role }
 import ./ships
 import ./surveys
@@ -281,10 +281,10 @@ fn day_after(steps: [(Role, Deed)]) -> Day {
 // Takes one step in both ports, and returns whether it was accepted.
 fn Day.step(edit self, role: Role, deed: Deed) -> Bool {
   @now += 1s
-  call = @call_for(deed)
-  is_allowed = @plain.accepts(role, @now, call)
+  act = @act_for(deed)
+  is_allowed = @plain.accepts(role, @now, act)
   var db = copy @db, tx = saved_state.fake_tx(role.name, @now, role.rank())
-  new_id = perform(edit db, edit tx, call) catch _ {
+  new_id = perform(edit db, edit tx, act) catch _ {
     expect not is_allowed
     return false
   }
@@ -293,13 +293,13 @@ fn Day.step(edit self, role: Role, deed: Deed) -> Bool {
   saved_state.run_rules(@db, db, edit tx)
   expect tx.broken_rule is none
   before = copy @plain
-  @plain.apply(role, @now, call, new_id)
+  @plain.apply(role, @now, act, new_id)
   @db = db
-  if call is :add_stretch(..) { @stretch_ids.push(new_id) }
-  if call is :add_berth(..) { @berth_ids.push(new_id) }
-  if call is :report(..) { @report_ids.push(new_id) }
-  if call is :survey(..) { @survey_ids.push(new_id) }
-  if call is :add_call(..) { @call_ids.push(new_id) }
+  if act is :add_stretch(..) { @stretch_ids.push(new_id) }
+  if act is :add_berth(..) { @berth_ids.push(new_id) }
+  if act is :report(..) { @report_ids.push(new_id) }
+  if act is :survey(..) { @survey_ids.push(new_id) }
+  if act is :add_call(..) { @call_ids.push(new_id) }
 
   @check_what_is_shown()
   for id, _ in before.berths {
@@ -388,9 +388,9 @@ fn survey_as_listed(edit db: State, stretch: Stretch, now: Moment) {
   _ = perform(edit db, edit tx, :survey(stretch.id, stretch.listed, now))
 }
 
-// ## From a deed to a call
+// ## From a deed to an act
 
-fn Day.call_for(self, deed: Deed) -> Call {
+fn Day.act_for(self, deed: Deed) -> Act {
   (stretch_names, berth_names) = (@plain.stretches_called.keys(), @plain.berths_called.keys())
   match deed {
     :add_stretch(parent, listed, name) => {
@@ -507,9 +507,9 @@ fn Day.time(self, when: When) -> Moment {
   }
 }
 
-// Returns the id of whatever the call added, or "".
-fn perform(edit db: State, edit tx: Tx, call: Call) -> Text {
-  match call {
+// Returns the id of whatever the act added, or "".
+fn perform(edit db: State, edit tx: Tx, act: Act) -> Text {
+  match act {
     :add_stretch(parent_id, name, listed) =>
       return channel.add_stretch(edit db, edit tx, parent_id, name, listed)
     :edit_stretch(id, parent_id, name, listed) => {
@@ -525,12 +525,12 @@ fn perform(edit db: State, edit tx: Tx, call: Call) -> Text {
     :remove_berth(id) => berths.remove(edit db, edit tx, id, Seen.of(berth_details(db, id)))
     :report(stretch_id, at, reading) =>
       return reports.file(edit db, edit tx, stretch_id, :at(at), reading, "Mud")
-    :assess(id, depth) => reports.assess(edit db, edit tx, Seen.of(assessment(db, id)), depth)
+    :assess(id, depth) => reports.assess(edit db, edit tx, Seen.of(version_of(db, id)), depth)
     :move_report(id, stretch_id) =>
-      reports.move(edit db, edit tx, Seen.of(assessment(db, id)), stretch_id)
+      reports.move(edit db, edit tx, Seen.of(version_of(db, id)), stretch_id)
     :withdraw(id) => reports.withdraw(edit db, edit tx, id)
     :survey(id, depth, at) => {
-      (before, shown) = (copy db, surveys.current_request(db, id))
+      (before, shown) = (copy db, surveys.current_basis(db, id))
       _ = surveys.enter(edit db, edit tx, Seen.of(shown), depth, at)
       listed = depth_to_list(depth, at, shown.lowerings)
       check_prospect(
@@ -596,8 +596,8 @@ fn check_prospect(prospect: Prospect, before: State, after: State) {
     == ships_in(after, morning).map(ship => ship.verdict())
 }
 
-fn assessment(db: State, id: Str) -> Assessment {
-  Assessment(id, db.reports.get(id) else panic("reports are never removed"))
+fn version_of(db: State, id: Str) -> ReportVersion {
+  ReportVersion(id, db.reports.get(id) else panic("reports are never removed"))
 }
 
 fn call_details(db: State, id: Str) -> CallDetails {

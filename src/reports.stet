@@ -17,23 +17,26 @@ pub type Outcome = open | withdrawn | surveyed(surveyor: Text, measured_at: Mome
 
 // A report as someone saw it when they chose to move it, or to change its temporary depth. It
 // counts the moves, so that a screen is stale even if the report has gone away and come back.
-pub data Assessment { key report_id: Text, temporary: Depth?, move_count: Size = 0 }
+pub data ReportVersion { key report_id: Text, temporary: Depth?, move_count: Size = 0 }
 
-pub fn Assessment.new(id: Str, report: Report) -> Assessment {
-  Assessment { report_id: id, temporary: report.temporary, move_count: report.move_count }
+pub fn ReportVersion.new(id: Str, report: Report) -> ReportVersion {
+  ReportVersion { report_id: id, temporary: report.temporary, move_count: report.move_count }
 }
 
-pub data ListedReport {
+// A report as one person's screen shows it. Its `assessment` is what they send back, both to move
+// it and to set its temporary depth. Renaming a field would stop the pages that are open at a
+// deploy.
+pub data ShownReport {
   key id: Text,
   stretch_id: Text,
   stretch_name: Text,
   first_filed_on: Text?,  // This is a stretch's name, and is none while the report is on that one.
-  listed: Depth?,  // This is none once the report is closed, since it may be another depth by then.
+  listed: Depth?,  // This is its stretch's listed depth, and is none once the report is closed.
   reporter: Text,
   noticed_at: Moment,
   reading: Depth?,
   remarks: Text,
-  assessment: Assessment,
+  assessment: ReportVersion,
   outcome: Outcome,
   may_assess: Bool,
   may_move: Bool,
@@ -42,7 +45,7 @@ pub data ListedReport {
 }
 
 // `next` is what to pass as `before` for the following page, if there is one.
-pub data ReportPage { reports: List<ListedReport>, next: Text? }
+pub data ReportPage { reports: List<ShownReport>, next: Text? }
 
 const page_size = 30
 
@@ -50,36 +53,36 @@ const page_size = 30
 pub const longest_list = 500
 
 // Gives the longest-standing first.
-export query open(user: User, db: State) -> List<ListedReport> {
+export query open(user: User, db: State) -> List<ShownReport> {
   db.reports
     .all_by(it => it.open_on)
-    .map(row => listed(db, user, row.key(), row.value()))
+    .map(row => as_shown(db, user, row.key(), row.value()))
     .sorted_by(report => report.noticed_at)
 }
 
 // Gives one stretch's open reports in the same order, up to `longest_list`.
-export query oldest_on(user: User, db: State, stretch_id: Text) -> List<ListedReport> {
+export query oldest_on(user: User, db: State, stretch_id: Text) -> List<ShownReport> {
   var found = db.reports
     .all_with_key(it => it.open_on, stretch_id)
     .map(row => (row.value().sighting.noticed_at, row.key()))
     .sorted()
   found.truncate(longest_list)
-  found.map(((_, id)) => listed(db, user, id, saved_report(db, id)))
+  found.map(((_, id)) => as_shown(db, user, id, saved_report(db, id)))
 }
 
 // Gives the last to be filed first.
 export query closed(user: User, db: State, before: Text?) -> ReportPage {
   page = db.reports.all().reversed().page(before else "", page_size, (id, report) => {
-    if report.status is :open { none } else { some(listed(db, user, id, report)) }
+    if report.status is :open { none } else { some(as_shown(db, user, id, report)) }
   })
 
   ReportPage { reports: page.items, next: page.next }
 }
 
-pub fn listed(db: State, user: User, id: Str, report: Report) -> ListedReport {
+pub fn as_shown(db: State, user: User, id: Str, report: Report) -> ShownReport {
   sighting = report.sighting
   stretch = db.stretches.get(report.stretch_id())
-  ListedReport {
+  ShownReport {
     id,
     stretch_id: report.stretch_id(),
     stretch_name: stretch?.name else "A stretch that has been removed",
@@ -89,7 +92,7 @@ pub fn listed(db: State, user: User, id: Str, report: Report) -> ListedReport {
     noticed_at: sighting.noticed_at,
     reading: sighting.reading,
     remarks: sighting.remarks,
-    assessment: Assessment(id, report),
+    assessment: ReportVersion(id, report),
     outcome: outcome(db, report),
     may_assess: report.status is :open and access.allowed(user.role).has(:assess),
     may_move: report.status is :open and access.allowed(user.role).has(:move_report),
@@ -154,14 +157,14 @@ export mutation file(
 }
 
 // Gives a report its temporary depth, or changes that.
-export mutation assess(edit db: State, edit tx: Tx, seen: Seen<Assessment>, depth: Depth) {
+export mutation assess(edit db: State, edit tx: Tx, seen: Seen<ReportVersion>, depth: Depth) {
   claim succeeds == may_assess(old db, roles.with_rank(old tx.role), seen.value, depth)
   claim if succeeds { db.reports.row(seen.value.report_id)?.temporary == depth }
 
   access.permit(tx.role, :assess)
   id = seen.value.report_id
   var report = open_report(db, id)
-  seen.check_unchanged(Assessment(id, report))
+  seen.check_unchanged(ReportVersion(id, report))
 
   // A temporary depth can be lowered to any figure, even one that's still deeper than the reading.
   is_no_deeper = report.temporary is some(current) and depth <= current
@@ -190,7 +193,7 @@ export mutation assess(edit db: State, edit tx: Tx, seen: Seen<Assessment>, dept
 }
 
 // For a report that was filed on the wrong stretch.
-export mutation move(edit db: State, edit tx: Tx, seen: Seen<Assessment>, stretch_id: Text) {
+export mutation move(edit db: State, edit tx: Tx, seen: Seen<ReportVersion>, stretch_id: Text) {
   claim succeeds == may_move(old db, roles.with_rank(old tx.role), seen.value, stretch_id)
   claim if succeeds { is_moved(old db, db, seen.value.report_id, stretch_id) }
   claim if succeeds { is_move_logged(old db, db, seen.value.report_id, stretch_id) }
@@ -201,7 +204,7 @@ export mutation move(edit db: State, edit tx: Tx, seen: Seen<Assessment>, stretc
   left_id = report.stretch_id()
   left = channel.stretch(db, left_id)
   stale: Text = "That report has been moved or changed since you saw it, and is on {left.name}. Cancel, and check it again."
-  seen.check_unchanged(Assessment(id, report), message: stale)
+  seen.check_unchanged(ReportVersion(id, report), message: stale)
   joined = channel.stretch(db, stretch_id)
   if stretch_id == left_id {
     fail calls.invalid("That report is already on {left.name}.", field: "stretch_id")
@@ -255,7 +258,7 @@ fn open_report(db: State, id: Str) -> Report {
 // ## What has to be accepted
 // A server that refused everything would keep every rule in rules.stet.
 
-spec fn may_assess(db: State, role: Role, seen: Assessment, depth: Depth) -> Bool {
+spec fn may_assess(db: State, role: Role, seen: ReportVersion, depth: Depth) -> Bool {
   db.reports.row(seen.report_id) is some(report)
     and report.status is :open
     and report.temporary == seen.temporary
@@ -266,7 +269,7 @@ spec fn may_assess(db: State, role: Role, seen: Assessment, depth: Depth) -> Boo
       or role is not :pilot and depth <= (report.temporary else report.sighting.reading else depth))
 }
 
-spec fn may_move(db: State, role: Role, seen: Assessment, to: Str) -> Bool {
+spec fn may_move(db: State, role: Role, seen: ReportVersion, to: Str) -> Bool {
   db.reports.row(seen.report_id) is some(report)
     and report.status is :open
     and report.temporary == seen.temporary

@@ -128,7 +128,7 @@ export mutation load(edit db: State, edit tx: Tx) {
     stretch_id = ids.get(sample.stretch) else panic("each is on a sample stretch")
     noticed = Noticed.at(tx.now - sample.age)
     id = reports.file(edit db, edit tx, stretch_id, noticed, sample.reading, sample.remarks)
-    unassessed = Seen.of(reports.Assessment { report_id: id, temporary: none })
+    unassessed = Seen.of(reports.ReportVersion { report_id: id, temporary: none })
     if sample.temporary is some(depth) { reports.assess(edit db, edit tx, unassessed, depth) }
   }
 }

@@ -37,8 +37,10 @@ pub fn looks_blank(name: Str) -> Bool {
   true
 }
 
-// Unicode counts those that are listed as ordinary symbols, letters or marks, but they draw
-// nothing.
+// Whether it draws nothing. That takes in spaces, and the few at the end, which Unicode counts as
+// ordinary symbols, letters or marks. This can grow, since it only judges new names. So
+// `state.place_key` mustn't use it: that one's results are saved, and it keeps a space between
+// words.
 fn is_invisible(char: Char) -> Bool {
   char.is_space()
     or unicode.is_default_ignorable(char)

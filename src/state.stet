@@ -20,7 +20,9 @@ import ./spelling
 pub type UserName = Text
   where not it.is_blank() and it.char_count() <= 100, "Enter a name of up to 100 characters."
 
-// Two names have the same key if they'd look the same on a screen, apart from their case.
+// Two names have the same key if they only differ by case, extra spaces, or the characters that
+// Unicode says to ignore. That's fewer than `spelling.is_invisible` knows of, and has to stay so:
+// keys are saved in `name_holders`, and a name whose key changed would lose its record there.
 pub fn place_key(name: Str) -> Text {
   var visible = ""
   for char in name.chars {

@@ -16,7 +16,7 @@ import ./times
 // All that a survey of one stretch would replace or close. The surveyor sends it back as they saw
 // it, so they can't close a report that they haven't been shown. There may be too many reports to
 // send, so `fingerprint` is a hash of their ids and temporary depths.
-pub data Request {
+pub data Basis {
   key stretch_id: Text,
   listed: Depth,
   last_measured_at: Moment?,
@@ -27,14 +27,16 @@ pub data Request {
 
 pub data Tally { closed: Int, still_open: Int }
 
-export query request(user: User, db: State, stretch_id: Text) -> Request {
+// This has nothing to do with a survey request, which is a Shoal. Its name is its address, which
+// open pages and scripts go by.
+export query request(user: User, db: State, stretch_id: Text) -> Basis {
   access.permit(user.role, :survey)
-  current_request(db, stretch_id)
+  current_basis(db, stretch_id)
 }
 
-pub fn current_request(db: State, stretch_id: Str) -> Request {
+pub fn current_basis(db: State, stretch_id: Str) -> Basis {
   stretch = channel.stretch(db, stretch_id)
-  Request {
+  Basis {
     stretch_id,
     listed: stretch.listed,
     last_measured_at: db.last_measured_at(stretch),
@@ -70,7 +72,7 @@ pub fn read_open_reports(db: State, stretch_id: Str) -> List<OpenReport> {
 export mutation enter(
   edit db: State,
   edit tx: Tx,
-  seen: Seen<Request>,
+  seen: Seen<Basis>,
   depth: Depth,
   measured_at: Moment,
 ) -> Tally {
@@ -81,7 +83,7 @@ export mutation enter(
 
   access.permit(tx.role, :survey)
   stretch_id = seen.value.stretch_id
-  seen.check_unchanged(current_request(db, stretch_id))
+  seen.check_unchanged(current_basis(db, stretch_id))
   times.check_is_recent(measured_at, tx.now, "measured_at")
 
   stretch = channel.stretch(db, stretch_id)
@@ -152,9 +154,9 @@ fn close_reports(edit db: State, survey_id: Str, survey: Survey) -> Tally {
 // ## What the claims mean
 
 // The surveyor's screen is up to date, and the measurement is from the past year and is the newest.
-spec fn may_enter(db: State, seen: Request, measured_at: Moment, now: Moment) -> Bool {
+spec fn may_enter(db: State, seen: Basis, measured_at: Moment, now: Moment) -> Bool {
   db.stretches.row(seen.stretch_id) is not none
-    and current_request(db, seen.stretch_id) returns current
+    and current_basis(db, seen.stretch_id) returns current
     and current == seen
     and now - 8760h <= measured_at
     and measured_at <= now

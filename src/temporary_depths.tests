@@ -144,7 +144,7 @@ test "a surveyor whose screen is behind doesn't raise a depth without knowing" {
   play(() => {
     port = small_port()
     id = port.report("South Reach")
-    seen = port.assessment(id)
+    seen = port.version_of(id)
     port.office.send(Server.reports.assess(Seen.of(seen), 10.0))
     expect port.surveyor.send(Server.reports.assess(Seen.of(seen), 11.0)) fails e
       and e.code == "changed_elsewhere"
@@ -156,7 +156,7 @@ test "a report that has been withdrawn can't be given a depth" {
   play(() => {
     port = small_port()
     id = port.report("South Reach")
-    seen = port.assessment(id)
+    seen = port.version_of(id)
     port.pilot.send(Server.reports.withdraw(id))
     expect port.office.send(Server.reports.assess(Seen.of(seen), 10.0)) fails e
       and e.message == "That report has already been closed."

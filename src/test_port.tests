@@ -11,7 +11,7 @@ import ./channel { StretchDetails }
 import ./log
 import ./people { invited }
 import ./port
-import ./reports { Assessment, ListedReport }
+import ./reports { ReportVersion, ShownReport }
 import ./sample
 import ./ships { EndedCall }
 import ./state { Reason }
@@ -156,19 +156,19 @@ pub fn TestPort.doubt(self, stretch: Str, depth: Depth, ago: Duration = 2h) -> T
 }
 
 // These are as the pilot sees them, with the oldest first.
-pub fn TestPort.open_reports(self) -> List<ListedReport> { @pilot.send(Server.reports.open()) }
+pub fn TestPort.open_reports(self) -> List<ShownReport> { @pilot.send(Server.reports.open()) }
 
 // These are as the office sees them, with the oldest first.
-pub fn TestPort.reports_on(self, stretch: Str) -> List<ListedReport> {
+pub fn TestPort.reports_on(self, stretch: Str) -> List<ShownReport> {
   @office.send(Server.reports.open()).filter(it => it.stretch_name == stretch)
 }
 
-pub fn TestPort.assessment(self, id: Str) -> Assessment {
+pub fn TestPort.version_of(self, id: Str) -> ReportVersion {
   (@open_reports().first_where(report => report.id == id) else panic("it isn't open")).assessment
 }
 
 pub fn TestPort.assessing(self, report_id: Str, depth: Depth) -> ExportCall<()> {
-  Server.reports.assess(Seen.of(@assessment(report_id)), depth)
+  Server.reports.assess(Seen.of(@version_of(report_id)), depth)
 }
 
 // Has the office give a stretch's oldest open report this temporary depth.
@@ -177,7 +177,7 @@ pub fn TestPort.assess(self, stretch: Str, depth: Depth) {
 }
 
 // This one is from a screen that shows the report as it's given.
-pub fn TestPort.moving(self, report: ListedReport, stretch: Str) -> ExportCall<()> {
+pub fn TestPort.moving(self, report: ShownReport, stretch: Str) -> ExportCall<()> {
   Server.reports.move(Seen.of(report.assessment), @stretch_id(stretch))
 }
 

@@ -9,7 +9,7 @@ import ./channel
 import ./log
 import ./port { read_chart }
 import ./reports
-import ./reports { ListedReport }
+import ./reports { ShownReport }
 import ./roles { Role }
 import ./state { Reason, Report, State, Stretch, Survey, Voiding }
 
@@ -42,12 +42,12 @@ export query preview(user: User, db: State, survey_id: Text) -> Preview {
 }
 
 // Gives up to `longest_list` of them. They aren't in the preview, which has to be sent back.
-export query closed_reports(user: User, db: State, survey_id: Text) -> List<ListedReport> {
+export query closed_reports(user: User, db: State, survey_id: Text) -> List<ShownReport> {
   access.permit(user.role, :void_survey)
   db.reports
     .all_with_key(it => it.closed_by, survey_id)
     .limit(reports.longest_list)
-    .map(row => reports.listed(db, user, row.key(), row.value()))
+    .map(row => reports.as_shown(db, user, row.key(), row.value()))
 }
 
 pub fn current_preview(db: State, survey_id: Str) -> Preview {

@@ -97,7 +97,7 @@ test "a survey from an earlier release can't be voided, though one after it can"
   })
 
   before = read_chart(db)
-  _ = surveys.enter(edit db, edit tx, Seen.of(surveys.current_request(db, "bar")), 11.0, at)
+  _ = surveys.enter(edit db, edit tx, Seen.of(surveys.current_basis(db, "bar")), 11.0, at)
   id = channel.stretch(db, "bar").survey_id else panic("it has just been surveyed")
   void(edit db, edit tx, Seen.of(current_preview(db, id)), "A slip")
   expect read_chart(db) == Chart { ..before, revision: before.revision + 2 }

@@ -1,12 +1,12 @@
 // The form in which the survey office gives a report its temporary depth, or changes that.
 import calls
 import ../../share/depths { Depth }
-import ../../src/reports { ListedReport }
+import ../../src/reports { ShownReport }
 
 // How far below a pilot's reading the suggested depth is. The office can type over it.
 const margin: Depth = 0.3
 
-pub view AssessForm(report: ListedReport) {
+pub view AssessForm(report: ShownReport) {
   live decision = calls.deciding_on(report.assessment)
   live is_first = report.assessment.temporary is none
   var is_changing = false
@@ -41,7 +41,7 @@ pub view AssessForm(report: ListedReport) {
   }
 }
 
-fn suggestion(report: ListedReport) -> Text {
+fn suggestion(report: ShownReport) -> Text {
   (some(reading), some(listed)) = (report.reading, report.listed) else return ""
   "{max(0.0, min(reading - margin, listed))}"
 }

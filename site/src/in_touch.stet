@@ -49,7 +49,7 @@ pub helper keep_in_touch() {
 
   live is_behind = @oldest_confirmed is none
     or @chart is some(shown) and not is_confirmed(shown.revision)
-    or @expected is some(listed) and not is_confirmed(listed.revision)
+    or @expected is some(calls) and not is_confirmed(calls.revision)
 
   // If the clock has only been put right, the server's answer comes before the next tick.
   pub live should_warn = @is_behind and not @has_date_jumped

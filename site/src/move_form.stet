@@ -2,12 +2,12 @@
 import calls { Seen }
 import widgets/toasts
 import ../../share/chart { Stretch }
-import ../../src/reports { ListedReport }
+import ../../src/reports { ShownReport }
 import ./forms { FormButtons, FormDialog, StretchSelect }
 
 // `report` and `stretches` are as they were when the dialog opened. If either has changed since,
 // it's the server that refuses, and says why.
-pub view MoveDialog(report: ListedReport, stretches: [Stretch], on.close) {
+pub view MoveDialog(report: ShownReport, stretches: [Stretch], on.close) {
   // The card may leave this screen with its report, so a toast says what became of it.
   fn move(stretch_id: Text) {
     // allow(unchecked-edit): `report` is a copy, which no refresh changes.

@@ -1,7 +1,7 @@
 // The parts that the previews of a survey and a voiding both have.
 import ../../share/preview { BerthChange, Prospect }
 import ../../share/verdicts { Ship }
-import ../../src/reports { ListedReport }
+import ../../src/reports { ShownReport }
 import ./figures { DepthChange, UncountedBadge }
 import ./port_time
 import ./ship_marks { ShipAndTime, VerdictBadge }
@@ -9,10 +9,10 @@ import ./ship_marks { ShipAndTime, VerdictBadge }
 // Lists the reports, each with a `badge` for what will become of it. If only some of the `total`
 // were sent, it gives `counts` in place of the list.
 pub view ReportChanges(
-  reports: [ListedReport],
+  reports: [ShownReport],
   total: Size,
   if_none: Str,
-  badge: view(ListedReport),
+  badge: view(ShownReport),
   counts: view(),
 ) {
   if reports.size < total {

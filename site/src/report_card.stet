@@ -2,18 +2,18 @@
 import widgets/dialog
 import ../../share/chart { Chart }
 import ../../src/port
-import ../../src/reports { ListedReport }
+import ../../src/reports { ShownReport }
 import ./assess_form { AssessForm }
 import ./figures { Figure }
 import ./move_form { MoveDialog }
 import ./port_time { TimeAgo }
 
-pub view ReportCards(reports: [ListedReport]) {
+pub view ReportCards(reports: [ShownReport]) {
   // The dialog isn't in a card, which would take it away unexplained if someone else moved or
   // closed that report first.
-  var moving: (ListedReport, Chart)? = none
+  var moving: (ShownReport, Chart)? = none
 
-  fn open_dialog(take report: ListedReport) {
+  fn open_dialog(take report: ShownReport) {
     chart = await Server.port.chart()
     @moving = (report, chart)
   }
@@ -28,7 +28,7 @@ pub view ReportCards(reports: [ListedReport]) {
   }
 }
 
-view ReportCard(report: ListedReport, on.move) {
+view ReportCard(report: ShownReport, on.move) {
   <li class="card report" tabindex="-1">
     <div class="stack">
       <div class="row">

@@ -12,27 +12,27 @@ import ../../share/verdicts { ships_on }
 import ../../src/port
 import ../../src/reports
 import ../../src/ships
-import ../../src/surveys { Request, Tally }
+import ../../src/surveys { Basis, Tally }
 import ./forms { DepthField, FormButtons }
 import ./layout { Shell }
 import ./port_time
 import ./preview_parts { BerthChanges, ReportChanges, VerdictChanges }
 
 view SurveyScreen(id: Text) at "/survey/{id}" in Shell {
-  live request = await Server.surveys.request(id)
+  live basis = await Server.surveys.request(id)
   live chart = await Server.port.chart()
   live open = await Server.surveys.open_reports(id)
   live oldest = await Server.reports.oldest_on(id)
   live expected = await Server.ships.expected()
   live name = @chart.stretch(id)?.name else ""
-  live decision = calls.deciding_on(@request)
+  live decision = calls.deciding_on(@basis)
   var depth: Depth? = none
 
   // This has no default. If it began as the present, a survey that's entered a day late would close
   // that day's reports.
   var typed_time: LocalTime? = none
   live measured_at = @typed_time.map(typed => port_time.earliest(typed))
-  live prospect = prospect_of(@request, @open, @depth, @measured_at)
+  live prospect = prospect_of(@basis, @open, @depth, @measured_at)
 
   fn enter(depth: Depth, measured_at: LocalTime) {
     tally = await Server.surveys.enter(@decision.seen, depth, port_time.earliest(measured_at))
@@ -45,8 +45,8 @@ view SurveyScreen(id: Text) at "/survey/{id}" in Shell {
     <hgroup>
       <h1>"Survey of {@name}"</h1>
       <p>
-        "Listed at {@request.listed} m"
-        if @request.last_measured_at is some(at) { ", last measured {port_time.date_time(at)}" }
+        "Listed at {@basis.listed} m"
+        if @basis.last_measured_at is some(at) { ", last measured {port_time.date_time(at)}" }
       </p>
     </hgroup>
     <div class="columns survey">
@@ -65,11 +65,11 @@ view SurveyScreen(id: Text) at "/survey/{id}" in Shell {
           </label>
           <small class="muted">"Give the time that the sounding began. {port_time.hint()}"</small>
         </div>
-        if @depth is some(found) and found > @request.listed {
-          <p class="alert warning">"That's {found - @request.listed} m deeper than listed."</p>
+        if @depth is some(found) and found > @basis.listed {
+          <p class="alert warning">"That's {found - @basis.listed} m deeper than listed."</p>
         }
         if (@depth, @measured_at) is (some(found), some(at))
-            and ruling(found, at, @request.lowerings) is some(why) {
+            and ruling(found, at, @basis.lowerings) is some(why) {
           <p class="alert ruling">{why}</p>
         }
         <FormButtons label="Save survey" on.cancel={router.return_to("/")}/>
@@ -78,7 +78,7 @@ view SurveyScreen(id: Text) at "/survey/{id}" in Shell {
         <h2>"Open reports"</h2>
         <ReportChanges
           reports={@oldest}
-          total={@request.report_count}
+          total={@basis.report_count}
           if_none="There are none on this stretch."
         >
           view badge(report) {
@@ -105,15 +105,10 @@ view SurveyScreen(id: Text) at "/survey/{id}" in Shell {
 }
 
 // This is none until both fields are filled in.
-fn prospect_of(
-  request: Request,
-  open: [OpenReport],
-  depth: Depth?,
-  measured_at: Moment?,
-) -> Prospect? {
+fn prospect_of(basis: Basis, open: [OpenReport], depth: Depth?, measured_at: Moment?) -> Prospect? {
   at = try measured_at
-  listed = depth_to_list(try depth, at, request.lowerings)
-  after_survey(request.stretch_id, listed, at, open)
+  listed = depth_to_list(try depth, at, basis.lowerings)
+  after_survey(basis.stretch_id, listed, at, open)
 }
 
 fn summary(tally: Tally) -> Text {
