@@ -22,7 +22,7 @@ export query revision(_user: User, db: State) -> Size { db.revision() }
 export query minute(_user: User, now: Now) -> Moment { now - (now - Moment.epoch()) % 1m }
 
 pub fn read_chart(db: State) -> Chart {
-  claim is_true_chart(db, result)
+  claim is_true_chart(db, result) and result.revision == db.revision()
 
   // A berth is never without its warning while a report on the way has no temporary depth.
   claim every shown in result.berths {

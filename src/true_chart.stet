@@ -9,8 +9,7 @@ import ./state { Report, State }
 
 // It has every stretch and every berth once, and all that it says of them is true.
 pub spec fn is_true_chart(db: State, chart: Chart) -> Bool {
-  chart.revision == db.revision()
-    and chart.stretches.map(it => it.id) == db.stretches.entries().map(row => row.0)
+  chart.stretches.map(it => it.id) == db.stretches.entries().map(row => row.0)
     and chart.berths.map(it => it.id) == db.berths.entries().map(row => row.0)
     and (every shown in chart.stretches { is_true_stretch(db, shown) })
     and every shown in chart.berths {
