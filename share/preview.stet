@@ -31,8 +31,11 @@ pub fn after_survey(
   measured_at: Moment,
   open: [OpenReport],
 ) -> Prospect {
-  staying = open.filter(report => not is_answered(report.noticed_at, measured_at))
-  Prospect { stretch_id, listed, open: ReportTotals(staying.map(report => report.temporary)) }
+  staying = open.filter_map(report => {
+    if is_answered(report.noticed_at, measured_at) { none } else { some(report.temporary) }
+  })
+
+  Prospect { stretch_id, listed, open: ReportTotals(staying) }
 }
 
 // `listed` is the depth that the voiding would list.
