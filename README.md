@@ -35,16 +35,16 @@ The server saves everything in the folder data/. To start afresh, stop it and de
 ### What else is proved
 **The server sends what's saved.** No berth, stretch or expected call is left out, and each figure for a stretch is what the saved rows say. Each open report counts once, on the stretch that it's now on, and a berth is warned just when an open report on its route has no temporary depth. Calls come soonest first, and are marked overdue or due soon by the server's clock. That calls due together keep the order entered is only tested.
 
-**The page works out the ranking, each ship's verdict and the trip planner as NOTES.md defines them.** So no ship is Clear unless its whole route has the depth that it needs and every open report there has a temporary depth, and no survey is said to win more than the reports have cost. What a ship is short or has to spare is only tested, and so are the stretches that Too deep and Unconfirmed name, and the previews of a survey and a voiding.
+**The page works out the ranking, each ship's verdict and the stretches that hold it as NOTES.md defines them.** A route's shallowest points are exact, and so are the depths and the ships that the trip planner finds. No ship is Clear unless its whole route has the depth that it needs and every open report there has a temporary depth, and no survey is said to win more than the reports have cost. What a ship is short or has to spare is only tested, and so are the stretches that Too deep and Unconfirmed name, and the previews of a survey and a voiding.
 
 Those figures hold for the last data that the page was sent. Of how old that may be, it's only proved that the page's record of the server's answers counts none from over two minutes ago, and counts at least as much time as either of the device's two clocks. That the page keeps that record, compares its figures with it, warns, and shows "Not known" in place of Clear is only tested. It reads the clocks once a second, so a device that wakes with the page already in view may take that long to withhold a Clear, and a second more to warn.
 
 **Every change keeps the rules about saved data,** in src/rules.stet, apart from the few that are only checked (see below). These are the proved ones:
 - A survey or a voiding lists the depth that NOTES.md gives, and a voiding reopens just what its survey closed. That a survey undoes no later lowering is about listed depths: a temporary depth goes when its report is closed, even if it was set or lowered after the measurement.
 - A move changes nothing else about a report. Only a survey gets rid of a temporary depth, none is set deeper than the listed depth, and only a surveyor overrules a reading.
-- A pilot can't set a temporary depth, move a report or change the channel, and can only mark a call arrived. Only its filer withdraws a report.
+- A pilot can't set a temporary depth, move a report or change the channel, and can't change a call except to mark it arrived. Only its filer withdraws a report.
 - No call changes a depth, a report or a warning. None is deleted, or changed once it has ended, and a time due is within a year of when it's set.
-- The record is in the name of whoever made it, isn't dated in the future, and is never rewritten. Each change to the port adds a line to the log, though what that line says is only tested.
+- What was reported, surveys, voidings and lines of the log are in the name of whoever entered them, aren't dated in the future, and are never rewritten. Each change to the port adds a line to the log, though what that line says is only tested.
 - No berth or open report is put on a missing stretch, no expected call at a missing berth, and neither kind of place is removed while it's in use.
 
 **The server accepts each of these just when NOTES.md allows it:** filing, withdrawing or moving a report, setting a temporary depth, entering or voiding a survey, and adding a call, cancelling one or marking one arrived. It saves the depths and times that the page sent, except that it dates a report as NOTES.md says. A move takes just that report to the stretch that was asked for, and logs one line under both stretches. When a change to a stretch, a berth or a call's details is accepted, and that it saves what was typed, is only tested. So are which ships' names count as blank, and that a blank reason is refused.
@@ -52,12 +52,12 @@ Those figures hold for the last data that the page was sent. Of how old that may
 **The server refuses those if what the page says that it showed is out of date.** Filing a report, withdrawing one and adding a call have no such check, so a pilot can withdraw a report without having seen that it was moved. That the page tells the server what it really showed is only tested, as is that the survey form is sent all of a stretch's open reports. That form sends them back as a count and a SHA-256 hash, and it's only tested that the hash changes just when they do, and that what a survey or a voiding sends doesn't grow with them.
 
 ### What's only checked
-Some rules are checked on every change, which is refused if it breaks one. Every stretch has to have a route from the sea, with no circle, and working out a route only ends because of that. No two stretches or berths may be given one name, a new name has to follow the rule under [Names](#names), and only an admin may set someone else's. Only a surveyor may pass a place's old name on, though names that were given up before the table `name_holders` was added aren't known.
+Some rules are checked on every change, which is refused if it breaks one. Every stretch has to have a route from the sea, with no circle, and working out a route only ends because of that. No two stretches or berths may be given one name, a new name has to follow the rule under [Names](#names), and only an admin may set another person's name. Only a surveyor may pass a place's old name on, though names that were given up before the table `name_holders` was added aren't known.
 
 The compiler checks the limits in package.stet. Only the modules for accounts and routing may look up an email address, and no mutation may skip the proofs. Neither a form, the ranking nor Overdue may read the device's clock, or call the functions that go by its time zone.
 
 ### How the rest is tested
-- **A plain model of the port** is compared with the server, on generated days and on each role's next steps from one day. They have to agree on whether each change is accepted, and on the chart, the verdicts and the ranking after it. The same days test that each preview comes true, that no name gets deeper water without a surveyor, and that a survey that's voided at once leaves the depths and the reports as they were.
+- **A plain model of the port** is compared with the server, on generated days and on each role's next steps from one day. They have to agree on whether each change is accepted, and on the chart, the verdicts and the ranking after it. The same days test that the depths and verdicts in each preview come true, that no name gets deeper water without a surveyor, and that a survey that's voided at once leaves the depths and the reports as they were.
 - **Generated mishaps,** such as outages, lost answers, hiding, links and Back, test that no page shows a ship as Clear over two minutes after it stopped being so.
 - **Scenes** run the real page against the real server. They test what each screen shows, including long names, the map on a phone, a moved report's card and histories, and the warning that the server is lost. They also test stale screens, races, lost replies, crashes, time zones and changes of the clocks, that visitors see nothing, and that nobody but an admin can tell an email address from any reply.
 - **A script** has the built server close 25,000 reports with the longest remarks by a survey, and reopen them by voiding it. By hand, both worked from the page with 500,000 reports. With a million, Stet's store gave up on a survey after about ten seconds, and saved nothing.
